@@ -1,0 +1,49 @@
+# Notes
+
+## Open questions
+
+- **Which figures are "those figures"?** The brief asks for fresh agreement "whenever any of those
+  figures change". We take the widest reading: any member's figure, for any server. A figure for a
+  third server can change which move is fairest, and so the reason for agreeing. Someone joining or
+  leaving counts too.
+- **Who makes the move?** The brief ends at the engineer's offer. Here any member accepts it, once
+  everyone whom it slows has agreed, and the desk then records the group's new server. The app
+  doesn't talk to the game.
+
+## Rules that must always hold
+
+Who may see and do what:
+
+- A **visitor** sees only the screens for signing in and joining.
+- A **player** sees the list of servers, and the groups that they're in. They can start a group, or
+  join one by its link. In a group they enter their figures, write messages, ask for a move, agree
+  to one, accept one, and leave.
+- A group's **captain** also renames it, replaces its link and removes members.
+- An **engineer** keeps the list of servers and their capacity notes. They see a group once it has
+  asked for a move, and offer one or decline. They can also invite and disable players.
+- An **admin** is an engineer who also gives out roles.
+
+The rules:
+
+1. A server is ranked only when every member has given a figure for it.
+2. Servers are ranked by the group's worst delay, and then by the gap between its best and worst.
+3. Nobody can enter or change my figures, or put me in a group, but me.
+4. Nobody can agree to a move for me.
+5. I'm never moved to a slower server without my agreement, or while a figure that would tell is
+   missing.
+6. When any figure in the group changes, or someone joins or leaves, every agreement lapses.
+   Changing it back doesn't bring them back, and nor does an agreement pass to another offer.
+7. Only an engineer can offer a move or decline a request, and never for a group that they're in.
+8. Only a ranked server is offered.
+9. Only the captain can remove someone else, and never while an offer is open.
+10. Only engineers can read or write capacity notes, or change the list of servers.
+11. Nobody outside a group sees it, apart from engineers once it has asked for a move, and whoever
+    holds its link, who sees its name, its captain, its server and its size.
+12. A group's history is never rewritten, and nobody can write in it in someone else's name.
+
+## Other rules that a user would notice
+
+- A figure is a whole number of milliseconds from 1 to 9,999. A blank means that it isn't known.
+- Figures belong to one group, so a player in two groups enters them in each.
+- Servers that tie on both measures share a rank, and are listed by name.
+- A move slows someone down if it adds even 1 ms.
