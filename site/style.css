@@ -14,3 +14,7 @@
 .sign-in-again > .row { order: -1 }
 .sign-in-again::backdrop { background: var(--background) }
 fieldset[name=code] { display: contents }
+
+/* Text that people typed keeps its line breaks, and can't push the page wider. */
+.typed { white-space: pre-line; overflow-wrap: anywhere }
+dialog.editor { width: 30rem }

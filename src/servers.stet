@@ -1,10 +1,11 @@
 // The game's servers, which engineers keep and every player may list.
-import calls
+import calls { Edit }
 import unicode
 import server/backend { Staff, Tx, User }
-import ./state { GameServer, State }
+import ./access
+import ./state { Capacity, CapacityNote, GameServer, ServerName, State }
 
-pub type ServerName = state.ServerName
+pub type Headroom = state.Headroom
 
 pub data ListedServer { key id: Text, name: Text }
 
@@ -21,11 +22,53 @@ export query list(_: User, db: State) -> List<ListedServer> {
   listed
 }
 
-export mutation add(_: Staff, edit db: State, edit tx: Tx, name: ServerName) -> Text {
+// ## For engineers
+
+pub data Details {
+  name: ServerName,
+  headroom: Headroom = :unknown,
+  note: CapacityNote = "",
+  is_retired: Bool = false,
+}
+
+pub data ManagedServer { key id: Text, details: Details }
+
+// Every server, by name, with its capacity note.
+export query managed(engineer: Staff, db: State) -> List<ManagedServer> {
+  db.servers
+    .all_by(it => it.name)
+    .keys()
+    .map(id => { ManagedServer { id, details: details_of(db, engineer, id) } })
+}
+
+export mutation add(_: Staff, edit db: State, edit tx: Tx, details: Details) -> Text {
   id = tx.new_id()
-  check_name_is_free(db, id, name)
-  db.servers.insert(id, GameServer { name })
+  save(edit db, id, details)
   id
+}
+
+export mutation update(
+  engineer: Staff,
+  edit db: State,
+  id: Text,
+  change: Edit<Details>,
+) -> Details {
+  details = change.over(details_of(db, engineer, id))
+  save(edit db, id, details)
+  details
+}
+
+fn details_of(db: State, engineer: Staff, id: Str) -> Details {
+  GameServer { name, is_retired } = db.servers.get(id) else fail calls.not_found()
+  Capacity { headroom, note } = access.capacity(db, engineer, id)
+  Details { name, headroom, note, is_retired }
+}
+
+fn save(edit db: State, id: Str, details: Details) {
+  Details { name, headroom, note, is_retired } = details
+  check_name_is_free(db, id, name)
+  db.servers.put(id, GameServer { name, is_retired })
+  db.capacities.put(id, access.for_engineers(Capacity { headroom, note }))
 }
 
 // Players match these names to the ones in the game, so two mustn't look alike.

@@ -1,31 +1,82 @@
-import test_tabs { css }
-import server/scenarios
+import test_tabs { BrowserTab, css }
+import server/scenarios { TestClient }
 import ./account { joined, signed_in }
 import ./main { play }
+
+pub fn add_server(engineer: TestClient, name: Str) -> Text {
+  engineer.send(Server.servers.add(Details { name }))
+}
+
+pub fn retire(engineer: TestClient, id: Str) {
+  saved = engineer.send(Server.servers.managed()).first_where(it => it.id == id)?.details else never
+  _ = engineer.send(Server.servers.update(id, Edit.of(saved, Details {
+    ..saved,
+    is_retired: true,
+  })))
+}
+
+// The text of one column of a table, counting from 1.
+pub fn column(tab: BrowserTab, number: Int, within: Str = "main") -> List<Text> {
+  tab.texts(css("{within} tbody tr > :nth-child({number})"))
+}
 
 test "an engineer adds servers, which are listed by name" with scenarios, test_tabs {
   play(() => {
     tab = signed_in("admin").open_tab("/servers")
     for name in ["Virginia", "frankfurt", "London"] {
+      tab.click("Add a server")
       tab.type("Name", name)
       tab.click("Add")
     }
 
-    expect tab.texts(css("main li")) == ["frankfurt", "London", "Virginia"]
+    expect column(tab, 1) == ["frankfurt", "London", "Virginia"]
+  })
+}
+
+test "an engineer writes a capacity note, and retires a server" with scenarios, test_tabs {
+  play(() => {
+    admin = signed_in("admin")
+    _ = (add_server(admin, "London"), add_server(admin, "Tokyo"))
+    tab = admin.open_tab("/servers")
+    tab.click("Edit London")
+    tab.type("Room", "tight")
+    tab.type("Capacity note", "Two racks are down")
+    tab.click("Retired")
+    tab.click("Save")
+    expect column(tab, 2) == ["Retired", "In service"]
+    expect column(tab, 3) == ["Tight", "Not known"]
+    expect column(tab, 4) == ["Two racks are down", ""]
+    expect joined("ann").send(Server.servers.list()).map(it => it.name) == ["Tokyo"]
+  })
+}
+
+test "one engineer's note doesn't overwrite another's unseen" with scenarios {
+  play(() => {
+    admin = signed_in("admin")
+    (id, blank) = (add_server(admin, "London"), Details { name: "London" })
+    _ = admin.send(Server.servers.update(id, Edit.of(blank, Details { ..blank, note: "Full" })))
+    expect admin.send(Server.servers.update(id, Edit.of(blank, Details {
+      ..blank,
+      note: "Fine",
+    }))) fails e and e.code == "changed_elsewhere"
   })
 }
 
 test "two servers can't share a name, however it's typed" with scenarios {
   play(() => {
     admin = signed_in("admin")
-    _ = admin.send(Server.servers.add("London"))
-    expect admin.send(Server.servers.add(" LONDON ")) fails e
+    _ = add_server(admin, "London")
+    expect add_server(admin, " LONDON ") fails e
       and e.message == "There's already a server called London."
   })
 }
 
-test "a player can't add a server" with scenarios {
+test "a player can't add a server, change one, or read the notes" with scenarios {
   play(() => {
-    expect joined("ann").send(Server.servers.add("Mine")) fails e and e.kind is :forbidden
+    (ann, id) = (joined("ann"), add_server(signed_in("admin"), "London"))
+    renaming = Edit.of(Details { name: "London" }, Details { name: "Mine" })
+    expect add_server(ann, "Mine") fails e and e.kind is :forbidden
+    expect ann.send(Server.servers.update(id, renaming)) fails e and e.kind is :forbidden
+    expect ann.send(Server.servers.managed()) fails e and e.kind is :forbidden
   })
 }

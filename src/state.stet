@@ -2,6 +2,7 @@
 // the reply is sent.
 import unicode
 import server/members
+import server/private_rows { Private }
 import server/saved_state
 import server/store
 import ./roles { Role }
@@ -25,10 +26,16 @@ pub ServerIndexes is store.Indexes<Text, GameServer> {
   }
 }
 
+// What engineers know about a server's room. Players never see it.
+pub data Capacity { headroom: Headroom = :unknown, note: CapacityNote = "" }
+pub type Headroom = unknown | plenty | tight | full
+pub type CapacityNote = Text where it.char_count() <= 500, "Keep the note to 500 characters."
+
 pub type State {
   // By user id. Show these to others, and not email addresses.
   pub names: store.Table<Text, UserName> = store.Table(),
   pub servers: store.Table<Text, GameServer, store.InMemory, ServerIndexes> = store.Table(),
+  pub capacities: store.Table<Text, Private<Capacity>> = store.Table(),  // by server id
 }
 
 pub State is store.Tables
@@ -52,7 +59,7 @@ pub State is saved_state.Stored {
   // This runs after every change, whichever mutation, job or sign-up made it. If a rule is broken,
   // nothing is saved. `stet prove` shows that no change can break one that says `proved require`.
   fn rules(before: State, after: State, edit tx: saved_state.Tx) {
-    State { names, servers } = after
+    State { names, servers, capacities } = after
     is_engineer = tx.role >= Role.engineer.rank()
 
     only_own_name = names.all_changes(before.names, (member_id, _, _) => member_id == tx.user_id)
@@ -62,5 +69,9 @@ pub State is saved_state.Stored {
       servers.all_changes(before.servers, (_, _, server) => { is_engineer and server is not none })
     kept_servers = tx.keeps_rule("only engineers change servers, and none is removed", servers_kept)
     proved require kept_servers
+
+    capacities_kept = capacities.all_changes(before.capacities, (_, _, _) => is_engineer)
+    kept_capacities = tx.keeps_rule("only engineers write capacity notes", capacities_kept)
+    proved require kept_capacities
   }
 }

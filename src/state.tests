@@ -28,3 +28,9 @@ test "only engineers change servers, and none is removed" {
   expect not is_allowed("ann", db => db.servers.put(id, renamed))
   expect not is_allowed("eve", :engineer, db => db.servers.remove("london"))
 }
+
+test "only engineers write capacity notes" {
+  note = Private("engineers", Capacity { headroom: :full })
+  expect is_allowed("eve", :engineer, db => db.capacities.put("london", note))
+  expect not is_allowed("ann", db => db.capacities.put("london", note))
+}
