@@ -18,3 +18,12 @@ fieldset[name=code] { display: contents }
 /* Text that people typed keeps its line breaks, and can't push the page wider. */
 .typed { white-space: pre-line; overflow-wrap: anywhere }
 dialog.editor { width: 30rem }
+
+.faces { display: flex; flex-wrap: wrap; gap: 0.25rem }
+
+/* A card's title is its link, which is stretched over the whole card. */
+.group-cards { display: grid; grid-template-columns: repeat(auto-fill, minmax(min(19rem, 100%), 1fr)); gap: 1rem; padding: 0; list-style: none }
+.group-card { position: relative; margin: 0 }
+.group-card:hover { border-color: var(--primary) }
+.group-card h2 a { color: inherit; text-decoration: none; overflow-wrap: anywhere }
+.group-card h2 a::after { content: ""; position: absolute; inset: 0 }

@@ -1,12 +1,29 @@
 // Who may see and do what. Queries and mutations get their rows from these functions, and don't
 // test the user themselves.
+import calls
 import server/backend { Staff, User }
 import server/private_rows { Private }
+import ./group { Group }
 import ./roles { Role }
 import ./state { Capacity, State }
 
 // An admin is an engineer too.
 pub fn is_engineer(user: User) -> Bool { user.role >= Role.engineer.rank() }
+
+// ## Groups
+
+// The user's groups and their ids, oldest first.
+pub fn own_groups(db: State, user: User) -> List<(Text, Group)> {
+  db.groups.all_with_key(it => it.member, user.id).to_list()
+}
+
+// An outsider gets the same answer as for a group that doesn't exist.
+pub fn own_group(db: State, user: User, id: Str) -> Group {
+  claim succeeds == (db.groups.row(id) is some(saved) and saved.members.has(user.id))
+
+  if db.groups.get(id) is some(found) and found.members.has(user.id) { return found }
+  fail calls.not_found("You aren't in that group.")
+}
 
 // ## Capacity notes
 

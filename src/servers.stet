@@ -22,6 +22,16 @@ export query list(_: User, db: State) -> List<ListedServer> {
   listed
 }
 
+// No server is ever removed, so a saved id always has one.
+pub fn named(db: State, id: Str) -> ListedServer {
+  ListedServer { id, name: db.servers.get(id)?.name else panic("no server is removed") }
+}
+
+pub fn check_in_service(db: State, id: Str) {
+  server = db.servers.get(id) else fail calls.invalid("Choose a server from the list.")
+  if server.is_retired { fail calls.invalid("{server.name} has been retired.") }
+}
+
 // ## For engineers
 
 pub data Details {

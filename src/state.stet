@@ -5,7 +5,9 @@ import server/members
 import server/private_rows { Private }
 import server/saved_state
 import server/store
+import ./group { Group }
 import ./roles { Role }
+import ./rules { Change }
 
 // A form shows the message that follows each `where`.
 pub type UserName = Text
@@ -31,11 +33,20 @@ pub data Capacity { headroom: Headroom = :unknown, note: CapacityNote = "" }
 pub type Headroom = unknown | plenty | tight | full
 pub type CapacityNote = Text where it.char_count() <= 500, "Keep the note to 500 characters."
 
+pub data GroupIndexes { member: store.Index<Text> }
+
+pub GroupIndexes is store.Indexes<Text, Group> {
+  fn add_keys(edit self, _id: Text, group: Group) {
+    for member_id, _ in group.members { @member.add(member_id) }
+  }
+}
+
 pub type State {
   // By user id. Show these to others, and not email addresses.
   pub names: store.Table<Text, UserName> = store.Table(),
   pub servers: store.Table<Text, GameServer, store.InMemory, ServerIndexes> = store.Table(),
   pub capacities: store.Table<Text, Private<Capacity>> = store.Table(),  // by server id
+  pub groups: store.Table<Text, Group, store.InMemory, GroupIndexes> = store.Table(),
 }
 
 pub State is store.Tables
@@ -59,7 +70,7 @@ pub State is saved_state.Stored {
   // This runs after every change, whichever mutation, job or sign-up made it. If a rule is broken,
   // nothing is saved. `stet prove` shows that no change can break one that says `proved require`.
   fn rules(before: State, after: State, edit tx: saved_state.Tx) {
-    State { names, servers, capacities } = after
+    State { names, servers, capacities, groups: _ } = after
     is_engineer = tx.role >= Role.engineer.rank()
 
     only_own_name = names.all_changes(before.names, (member_id, _, _) => member_id == tx.user_id)
@@ -73,5 +84,17 @@ pub State is saved_state.Stored {
     capacities_kept = capacities.all_changes(before.capacities, (_, _, _) => is_engineer)
     kept_capacities = tx.keeps_rule("only engineers write capacity notes", capacities_kept)
     proved require kept_capacities
+
+    own_figures = all_groups(before, after, tx, change => change.edits_only_own_entry())
+    kept_own_figures =
+      tx.keeps_rule("only I can enter my figures or put me in a group", own_figures)
+    proved require kept_own_figures
   }
+}
+
+// Whether `rule` holds for each group that was added, edited or removed.
+fn all_groups(before: State, after: State, tx: saved_state.Tx, rule: fn(Change) -> Bool) -> Bool {
+  after.groups.all_changes(before.groups, (_, old_group, new_group) => {
+    rule(Change { user_id: tx.user_id, before: old_group, after: new_group })
+  })
 }

@@ -1,10 +1,24 @@
 // These tests break each rule in `State.rules` on purpose. The mutations never do, so nothing else
 // would notice if a rule were weakened or removed.
+import ./group { Member }
 
 fn sample_state() -> State {
   var sample = State {}
   sample.servers.insert("london", GameServer { name: "London" })
+  sample.groups.insert("owls", owls())
   sample
+}
+
+// Ann is the captain, and Bo is the other member.
+fn owls() -> Group {
+  var members = Map<Text, Member>()
+  members["ann"] = Member { place: "Leeds" }
+  members["bo"] = Member { place: "Boston" }
+  Group { name: "Owls", captain_id: "ann", home_id: "london", invite_code: "code", members }
+}
+
+fn may_edit_group(user_id: Str, role: Role = :player, make_edit: fn(edit Group)) -> Bool {
+  is_allowed(user_id, role, db => _ = db.groups.update("owls", make_edit))
 }
 
 // Returns whether the rules let `user_id` make this edit.
@@ -33,4 +47,16 @@ test "only engineers write capacity notes" {
   note = Private("engineers", Capacity { headroom: :full })
   expect is_allowed("eve", :engineer, db => db.capacities.put("london", note))
   expect not is_allowed("ann", db => db.capacities.put("london", note))
+}
+
+test "only I can enter my figures or put me in a group" {
+  expect may_edit_group("bo", owls => owls.members["bo"].delays["london"] = 80)
+  expect not may_edit_group(
+    each("ann", "eve"),
+    :admin,
+    owls => owls.members["bo"].delays["london"] = 80,
+  )
+  expect may_edit_group("cy", owls => owls.members["cy"] = Member { place: "Cairo" })
+  expect not may_edit_group("ann", owls => owls.members["cy"] = Member { place: "Cairo" })
+  expect not is_allowed("ann", db => db.groups.put("copy", Group { ..owls(), invite_code: "new" }))
 }

@@ -4,6 +4,8 @@ import calls { CallError }
 import site
 import ./layout { Layout }
 import ./account_screen
+import ./group_screen
+import ./home_screen
 import ./people_screen
 import ./reset_screens
 import ./servers_screen

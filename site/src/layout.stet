@@ -36,6 +36,7 @@ pub view Shell(children: view()) in Layout {
     <header>
       <a class="brand" href="/"><Icon name={icons.scale}/>"Fairer Server"</a>
       <nav aria-label="Main">
+        <a href="/" aria-current={current_if("groups")}><Icon name={icons.users}/>"Groups"</a>
         if @me.is_engineer {
           <a href="/servers" aria-current={current_if("servers")}>
             <Icon name={icons.server}/>"Servers"

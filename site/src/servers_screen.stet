@@ -8,8 +8,6 @@ import ../../src/servers { Details, Headroom, ManagedServer }
 import ./headroom { HeadroomBadge }
 import ./layout { Field, Shell }
 
-view Home() at "/" in Shell { <h1>"A Fairer Server for Us"</h1> }
-
 data ServerRow { id: Text, name: Text, is_retired: Bool, headroom: Headroom, note: Text }
 ServerRow is fields.Fields
 

@@ -1,0 +1,25 @@
+// A group of friends, as it's saved, and the ways in which it changes. These are plain values:
+// access.stet says who may make each change.
+
+pub type GroupName = Text
+  where not it.is_blank() and it.char_count() <= 60, "Enter a name of up to 60 characters."
+
+pub type Place = Text
+  where not it.is_blank() and it.char_count() <= 40,
+    "Enter a city or a country, in up to 40 characters."
+
+// In milliseconds.
+pub type Delay = Int where 1 <= it <= 9_999, "Enter a whole number from 1 to 9,999."
+
+pub data Member {
+  place: Place,
+  delays: Map<Text, Delay> = Map(),  // by server id
+}
+
+pub data Group {
+  name: GroupName,
+  captain_id: Text,
+  home_id: Text,  // the server that they play on now
+  invite_code: Text,
+  members: Map<Text, Member>,  // by user id, in the order that they joined
+}

@@ -1,0 +1,51 @@
+// Starting a group, and looking at one's own.
+import calls
+import server/backend { Tx, User }
+import ./access
+import ./group { Group, Member }
+import ./report { Report }
+import ./servers
+import ./state { State }
+
+pub type GroupName = group.GroupName
+pub type Place = group.Place
+
+const max_groups_per_player = 20
+
+export query mine(user: User, db: State) -> List<Report> {
+  access.own_groups(db, user).map(((id, saved)) => Report(db, user.id, id, saved))
+}
+
+export query show(user: User, db: State, id: Text) -> Report {
+  Report(db, user.id, id, access.own_group(db, user, id))
+}
+
+export mutation start(
+  user: User,
+  edit db: State,
+  edit tx: Tx,
+  name: GroupName,
+  home_id: Text,
+  place: Place,
+) -> Text {
+  check_has_room_for_group(db, user)
+  servers.check_in_service(db, home_id)
+  var members = Map<Text, Member>()
+  members[user.id] = Member { place }
+  id = tx.new_id()
+  db.groups.insert(id, Group {
+    name,
+    captain_id: user.id,
+    home_id,
+    invite_code: tx.new_id(),
+    members,
+  })
+
+  id
+}
+
+pub fn check_has_room_for_group(db: State, user: User) {
+  if db.groups.count_by(it => it.member, user.id) >= max_groups_per_player {
+    fail calls.invalid("You're in {max_groups_per_player} groups already. Leave one first.")
+  }
+}

@@ -1,0 +1,75 @@
+import test_tabs { css }
+import server/scenarios { TestClient, anonymous, kill, start }
+import ./account { joined, signed_in }
+import ./main { play }
+import ./servers { add_server, retire }
+
+test "a player starts a group, and finds it on their first screen" with scenarios, test_tabs {
+  play(() => {
+    admin = signed_in("admin")
+    _ = (add_server(admin, "London"), add_server(admin, "Virginia"))
+    tab = joined("ann").open_tab("/")
+    tab.click("Start a group")
+    tab.type("Group name", "Night Owls")
+    tab.type("Server you play on now", "Virginia")
+    tab.type("Where you play from", "Leeds")
+    tab.click("Start")
+    expect tab.texts(css("h1")) == ["Night Owls"]
+    expect tab.is_visible("1 player, on Virginia")
+    tab.click("Groups")
+    expect tab.texts(css(".group-card h2")) == ["Night Owls"]
+  })
+}
+
+test "with no servers listed, a player is told why they can't start a group"
+    with scenarios, test_tabs {
+  play(() => {
+    tab = joined("ann").open_tab("/")
+    expect tab.is_disabled("Start a group")
+    expect tab.has_text(css("main"), "The engineers haven't listed any servers yet")
+  })
+}
+
+test "a group can't start on a server that's retired or made up" with scenarios {
+  play(() => {
+    (admin, ann) = (signed_in("admin"), joined("ann"))
+    london = add_server(admin, "London")
+    retire(admin, london)
+    for id in [london, "atlantis"] {
+      expect ann.send(Server.groups.start("Owls", id, "Leeds")) fails e and e.kind is :invalid
+    }
+  })
+}
+
+test "a group is started once, even if the call is sent again after a restart" with scenarios {
+  play(() => {
+    (ann, london) = (joined("ann"), add_server(signed_in("admin"), "London"))
+    same_call = ann.with_header("idempotency-key", "k1")
+    id = same_call.send(Server.groups.start("Owls", london, "Leeds"))
+    kill()
+    start([])
+    expect same_call.send(Server.groups.start("Owls", london, "Leeds")) == id
+    expect ann.send(Server.groups.mine()).map(it => it.name) == ["Owls"]
+  })
+}
+
+test "nobody outside a group sees it" with scenarios {
+  play(() => {
+    (admin, ann, mal) = (signed_in("admin"), joined("ann"), joined("mal"))
+    id = ann.send(Server.groups.start("Owls", add_server(admin, "London"), "Leeds"))
+    expect anonymous().send(Server.groups.show(id)) fails e and e.kind is :signed_out
+    for outsider in [mal, admin] {
+      expect outsider.send(Server.groups.show(id)) fails e and e.kind is :not_found
+      expect outsider.send(Server.groups.mine()).is_empty()
+    }
+  })
+}
+
+test "a player is in at most 20 groups" with scenarios {
+  play(() => {
+    (ann, london) = (joined("ann"), add_server(signed_in("admin"), "London"))
+    for _ in 0..20 { _ = ann.send(Server.groups.start("Owls", london, "Leeds")) }
+    expect ann.send(Server.groups.start("Owls", london, "Leeds")) fails e
+      and e.message == "You're in 20 groups already. Leave one first."
+  })
+}

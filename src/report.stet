@@ -1,0 +1,28 @@
+// What the page is shown of a group.
+import ./account
+import ./group { Group }
+import ./servers { ListedServer }
+import ./state { State }
+
+pub data Player { key id: Text, name: Text, place: Text, is_me: Bool, is_captain: Bool }
+
+pub data Report { id: Text, name: Text, home: ListedServer, players: List<Player> }
+
+pub fn Report.new(db: State, viewer_id: Str, id: Str, group: Group) -> Report {
+  Report {
+    id,
+    name: group.name,
+    home: servers.named(db, group.home_id),
+    players: players(db, viewer_id, group),
+  }
+}
+
+fn players(db: State, viewer_id: Str, group: Group) -> List<Player> {
+  group.members.map((id, member) => Player {
+    id,
+    name: account.name_of(db, id),
+    place: member.place,
+    is_me: id == viewer_id,
+    is_captain: id == group.captain_id,
+  })
+}
