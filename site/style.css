@@ -27,3 +27,11 @@ dialog.editor { width: 30rem }
 .group-card:hover { border-color: var(--primary) }
 .group-card h2 a { color: inherit; text-decoration: none; overflow-wrap: anywhere }
 .group-card h2 a::after { content: ""; position: absolute; inset: 0 }
+
+.centered { margin-inline: auto; width: 100% }
+.group-nav { display: flex; gap: 0.25rem; padding: 0.25rem; border-radius: var(--radius); background: var(--secondary) }
+.group-nav a { padding: 0.375rem 0.875rem; border-radius: calc(var(--radius) - 2px); color: var(--muted-foreground); font-weight: 500; text-decoration: none; white-space: nowrap }
+.group-nav a:hover { color: var(--foreground) }
+.group-nav a[aria-current] { background: var(--card); color: var(--foreground); box-shadow: 0 1px 2px #0002 }
+.invite-link { flex-wrap: nowrap }
+.invite-link input { flex: 1; min-width: 0 }

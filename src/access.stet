@@ -25,6 +25,29 @@ pub fn own_group(db: State, user: User, id: Str) -> Group {
   fail calls.not_found("You aren't in that group.")
 }
 
+pub fn captained_group(db: State, user: User, id: Str) -> Group {
+  found = own_group(db, user, id)
+  if found.captain_id != user.id {
+    fail calls.forbidden("Only the group's captain can do that.")
+  }
+
+  found
+}
+
+// The code is all that it takes to join. Returns the group and its id.
+pub fn group_with_code(db: State, code: Str) -> (Text, Group) {
+  db.groups.find(it => it.invite_code, code)
+    else fail calls.not_found("That link no longer works. Ask the group for a new one.")
+}
+
+// What the page offers someone in a group.
+pub data Permissions { manage: Bool, remove_members: Bool }
+
+pub fn permissions(viewer_id: Str, group: Group) -> Permissions {
+  is_captain = viewer_id == group.captain_id
+  Permissions { manage: is_captain, remove_members: is_captain }
+}
+
 // ## Capacity notes
 
 // The engineers own every note together.

@@ -17,6 +17,8 @@ test "each route keeps users apart" with scenarios {
     :shared("/_calls/account/join"),
     :shared("/_calls/reset/*"),
     :shared("/_calls/servers/list"),
+    :shared_input("/_calls/membership/invitation", "code"),
+    :shared_input("/_calls/membership/join", "code"),
     :shared_input("/_calls/groups/start", "home_id"),
   ])
 }

@@ -1,6 +1,8 @@
 // A group of friends, as it's saved, and the ways in which it changes. These are plain values:
 // access.stet says who may make each change.
 
+pub const max_members = 16
+
 pub type GroupName = Text
   where not it.is_blank() and it.char_count() <= 60, "Enter a name of up to 60 characters."
 
@@ -22,4 +24,12 @@ pub data Group {
   home_id: Text,  // the server that they play on now
   invite_code: Text,
   members: Map<Text, Member>,  // by user id, in the order that they joined
+}
+
+pub fn Group.add_member(edit self, id: Str, place: Place) { @members[id] = Member { place } }
+
+// If they were the captain, the member who has been here longest takes over.
+pub fn Group.remove_member(edit self, id: Str) {
+  @members.retain((member_id, _) => member_id != id)
+  if id == @captain_id and not @members.is_empty() { @captain_id = @members.key_at(0) }
 }

@@ -1,4 +1,5 @@
 // What the page is shown of a group.
+import ./access { Permissions }
 import ./account
 import ./group { Group }
 import ./servers { ListedServer }
@@ -6,7 +7,13 @@ import ./state { State }
 
 pub data Player { key id: Text, name: Text, place: Text, is_me: Bool, is_captain: Bool }
 
-pub data Report { id: Text, name: Text, home: ListedServer, players: List<Player> }
+pub data Report {
+  id: Text,
+  name: Text,
+  home: ListedServer,
+  players: List<Player>,
+  may: Permissions,
+}
 
 pub fn Report.new(db: State, viewer_id: Str, id: Str, group: Group) -> Report {
   Report {
@@ -14,6 +21,7 @@ pub fn Report.new(db: State, viewer_id: Str, id: Str, group: Group) -> Report {
     name: group.name,
     home: servers.named(db, group.home_id),
     players: players(db, viewer_id, group),
+    may: access.permissions(viewer_id, group),
   }
 }
 

@@ -4,6 +4,7 @@ import server/http
 import ./account
 import ./account_mail
 import ./groups
+import ./membership
 import ./people
 import ./reset
 import ./servers
@@ -20,6 +21,7 @@ pub fn config() -> http.Config {
 pub fn add(edit router: backend.Router) {
   account.add_routes(edit router)
   groups.add_routes(edit router)
+  membership.add_routes(edit router)
   people.add_routes(edit router)
   reset.add_routes(edit router)
   servers.add_routes(edit router)

@@ -12,3 +12,19 @@ pub fn Change.edits_only_own_entry(self) -> Bool {
     id == @user_id or (@before is some(before) and before.members.get(id) == member)
   })
 }
+
+pub fn Change.removes_fairly(self) -> Bool {
+  before = @before else return true
+  @user_id == before.captain_id or before.members.all((id, _) => {
+    id == @user_id or (@after is some(after) and after.members.has(id))
+  })
+}
+
+pub fn Change.leaves_captains_things(self) -> Bool {
+  before = @before else return true
+  after = @after else return true
+  @user_id == before.captain_id
+    or (after.name == before.name
+      and after.invite_code == before.invite_code
+      and after.captain_id == before.captain_id)
+}

@@ -33,10 +33,11 @@ pub data Capacity { headroom: Headroom = :unknown, note: CapacityNote = "" }
 pub type Headroom = unknown | plenty | tight | full
 pub type CapacityNote = Text where it.char_count() <= 500, "Keep the note to 500 characters."
 
-pub data GroupIndexes { member: store.Index<Text> }
+pub data GroupIndexes { member: store.Index<Text>, invite_code: store.Index<Text> }
 
 pub GroupIndexes is store.Indexes<Text, Group> {
   fn add_keys(edit self, _id: Text, group: Group) {
+    @invite_code.add_unique(group.invite_code)
     for member_id, _ in group.members { @member.add(member_id) }
   }
 }
@@ -89,6 +90,15 @@ pub State is saved_state.Stored {
     kept_own_figures =
       tx.keeps_rule("only I can enter my figures or put me in a group", own_figures)
     proved require kept_own_figures
+
+    fair_removal = all_groups(before, after, tx, change => change.removes_fairly())
+    kept_fair_removal = tx.keeps_rule("only the captain removes someone else", fair_removal)
+    proved require kept_fair_removal
+
+    captains_own = all_groups(before, after, tx, change => change.leaves_captains_things())
+    kept_captains_own =
+      tx.keeps_rule("only the captain changes a group's name, link or captain", captains_own)
+    proved require kept_captains_own
   }
 }
 

@@ -60,3 +60,16 @@ test "only I can enter my figures or put me in a group" {
   expect not may_edit_group("ann", owls => owls.members["cy"] = Member { place: "Cairo" })
   expect not is_allowed("ann", db => db.groups.put("copy", Group { ..owls(), invite_code: "new" }))
 }
+
+test "only the captain removes someone else" {
+  expect may_edit_group(each("ann", "bo"), owls => owls.members.swap_remove("bo"))
+  expect not may_edit_group(each("bo", "eve"), :admin, owls => owls.members.swap_remove("ann"))
+  expect not is_allowed("bo", db => db.groups.remove("owls"))
+}
+
+test "only the captain changes a group's name, link or captain" {
+  user_id = each("ann", "bo")
+  expect may_edit_group(user_id, owls => owls.name = "Larks") == (user_id == "ann")
+  expect may_edit_group(user_id, owls => owls.invite_code = "new") == (user_id == "ann")
+  expect may_edit_group(user_id, owls => owls.captain_id = "bo") == (user_id == "ann")
+}

@@ -6,6 +6,8 @@ import ./layout { Layout }
 import ./account_screen
 import ./group_screen
 import ./home_screen
+import ./join_screen
+import ./members_screen
 import ./people_screen
 import ./reset_screens
 import ./servers_screen

@@ -1,4 +1,5 @@
 // A group's frame, and its overview.
+import router
 import ../../src/groups
 import ./layout { Shell }
 import ./words
@@ -12,8 +13,16 @@ pub view GroupFrame(id: Text, children: view()) at "/groups/{id}" in Shell {
       <h1 class="typed">{@group.name}</h1>
       <p>{words.summary(@group)}</p>
     </hgroup>
+    <nav class="group-nav" aria-label="Group">
+      <a href="/groups/{id}" aria-current={current_if("")}>"Overview"</a>
+      <a href="/groups/{id}/members" aria-current={current_if("members")}>"Members"</a>
+    </nav>
   </header>
   children()
+}
+
+fn current_if(part: Str) -> Literal? {
+  if (router.segments().get(2) else "") == part { "page" } else { none }
 }
 
 view Overview(id: Text) at "/groups/{id}" in GroupFrame {

@@ -1,0 +1,110 @@
+// Who is in a group, and how they join and leave.
+import avatar { Avatar }
+import browser { window }
+import icons { Icon }
+import router
+import widgets/dialog
+import widgets/toasts
+import ../../src/groups
+import ../../src/membership
+import ../../src/report { Player, Report }
+import ./group_screen { GroupFrame }
+
+view MembersScreen(id: Text) at "/groups/{id}/members" in GroupFrame {
+  live group = await Server.groups.show(id)
+  live code = await Server.membership.invite_code(id)
+
+  <div class="columns">
+    <section class="wide">
+      <h2>"Members"</h2>
+      <ul class="list members">
+        for player in @group.players { <MemberRow group={@group} player={player}/> }
+      </ul>
+      <p>
+        <button on.click={await leave(@group)}>
+          <Icon name={icons.log_out}/>"Leave the group"
+        </button>
+      </p>
+    </section>
+    <section>
+      <h2>"Invite your friends"</h2>
+      <InviteLink code={@code}/>
+      <p class="muted">"Anyone who has this link can join, and see everyone's figures."</p>
+      if @group.may.manage {
+        <p><button class="link" on.click={await replace_link(id)}>"Replace the link"</button></p>
+      }
+    </section>
+  </div>
+}
+
+view MemberRow(group: Report, player: Player) {
+  <li>
+    <Avatar name={player.name}/>
+    <div class="typed">
+      {player.name} if player.is_me { " (you)" }<small>{player.place}</small>
+    </div>
+    if player.is_captain { <span class="badge">"Captain"</span> }
+    if group.may.remove_members and not player.is_me {
+      <button
+        class="ghost small"
+        aria-label="Remove {player.name}"
+        on.click={await remove(group.id, player)}
+      >
+        "Remove…"
+      </button>
+    }
+  </li>
+}
+
+view InviteLink(code: Str) {
+  var origin = window.origin
+  live link: Text = "{@origin}/join/{code}"
+
+  <div class="row invite-link">
+    <input aria-label="The group's link" readonly value={@link}/>
+    <button
+      on.click={
+        if await Clipboard.write(@link) {
+          toasts.show("The link is on your clipboard.", kind: :success)
+        } else {
+          toasts.show(
+            "Your browser wouldn't copy it. Select the link, and copy it by hand.",
+            kind: :warning,
+          )
+        }
+      }
+    >
+      <Icon name={icons.link}/>"Copy link"
+    </button>
+  </div>
+}
+
+fn leave(group: Report) {
+  detail = if group.players.size == 1 {
+    "You're its last member, so it will be deleted."
+  } else {
+    "Your figures will be deleted. You'd need the group's link to come back."
+  }
+
+  if await dialog.confirm("Leave {group.name}?", detail, accept: "Leave", is_destructive: true) {
+    await Server.membership.leave(group.id)
+    router.replace("/")
+  }
+}
+
+fn remove(group_id: Str, player: Player) {
+  detail = "Their figures will be deleted, and the group will get a new link."
+  if await dialog.confirm("Remove {player.name}?", detail, accept: "Remove", is_destructive: true) {
+    await Server.membership.remove(group_id, player.id)
+  }
+}
+
+fn replace_link(group_id: Str) {
+  if await dialog.confirm(
+    "Replace the link?",
+    "The old one will stop working.",
+    accept: "Replace",
+  ) {
+    await Server.membership.replace_link(group_id)
+  }
+}

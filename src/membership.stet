@@ -1,0 +1,63 @@
+// Joining a group by its link, leaving it, and being removed.
+import calls
+import server/backend { Tx, User }
+import ./access
+import ./account
+import ./group { Place, max_members }
+import ./groups
+import ./servers
+import ./state { State }
+
+// All that a link shows of its group. `joined_id` is the group's id, for someone who is in it.
+pub data Invitation { name: Text, captain: Text, home: Text, size: Int, joined_id: Text? }
+
+export query invite_code(user: User, db: State, id: Text) -> Text {
+  access.own_group(db, user, id).invite_code
+}
+
+export query invitation(user: User, db: State, code: Text) -> Invitation {
+  (id, invited_to) = access.group_with_code(db, code)
+  Invitation {
+    name: invited_to.name,
+    captain: account.name_of(db, invited_to.captain_id),
+    home: servers.named(db, invited_to.home_id).name,
+    size: invited_to.members.size,
+    joined_id: if invited_to.members.has(user.id) { id } else { none },
+  }
+}
+
+// Returns the group's id. Joining twice changes nothing.
+export mutation join(user: User, edit db: State, code: Text, place: Place) -> Text {
+  var (id, joined) = access.group_with_code(db, code)
+  if joined.members.has(user.id) { return id }
+  if joined.members.size >= max_members {
+    fail calls.invalid("This group is full, with {max_members} players.")
+  }
+
+  groups.check_has_room_for_group(db, user)
+  joined.add_member(user.id, place)
+  db.groups.put(id, joined)
+  id
+}
+
+// A group ends when its last member leaves.
+export mutation leave(user: User, edit db: State, id: Text) {
+  var left = access.own_group(db, user, id)
+  left.remove_member(user.id)
+  if left.members.is_empty() { db.groups.remove(id) } else { db.groups.put(id, left) }
+}
+
+export mutation remove(user: User, edit db: State, edit tx: Tx, id: Text, member_id: Text) {
+  var changed = access.captained_group(db, user, id)
+  if member_id == user.id { fail calls.invalid("To take yourself out, leave the group.") }
+  if not changed.members.has(member_id) { fail calls.invalid("They're no longer in the group.") }
+  changed.remove_member(member_id)
+  changed.invite_code = tx.new_id()  // They know the old link, and could come straight back.
+  db.groups.put(id, changed)
+}
+
+export mutation replace_link(user: User, edit db: State, edit tx: Tx, id: Text) {
+  var changed = access.captained_group(db, user, id)
+  changed.invite_code = tx.new_id()
+  db.groups.put(id, changed)
+}

@@ -1,0 +1,131 @@
+import tasks
+import test_tabs { css, open_tab }
+import server/scenarios { TestClient, becomes_true, wait }
+import ./account { join_by_form, joined, signed_in }
+import ./main { play }
+import ./report { Report }
+import ./servers { add_server }
+
+// Adds a player to the group, by the link that `member` has.
+pub fn add_friend(member: TestClient, id: Str, name: Str, place: Str = "Somewhere") -> TestClient {
+  friend = joined(name)
+  _ = friend.send(Server.membership.join(member.send(Server.membership.invite_code(id)), place))
+  friend
+}
+
+pub fn id_of(group: Report, name: Str) -> Text {
+  group.players.first_where(player => player.name == name)?.id else panic("not in the group")
+}
+
+// Ann, and the id of a group that she has just started.
+fn new_group() -> (TestClient, Text) {
+  (ann, london) = (joined("ann"), add_server(signed_in("admin"), "London"))
+  id = ann.send(Server.groups.start("Owls", london, "Leeds"))
+  (ann, id)
+}
+
+fn names(member: TestClient, id: Str) -> List<Text> {
+  member.send(Server.groups.show(id)).players.map(player => player.name)
+}
+
+test "a friend with no account joins by the link that a member copied" with scenarios, test_tabs {
+  play(() => {
+    (ann, id) = new_group()
+    anns_tab = ann.open_tab("/groups/{id}/members")
+    anns_tab.click("Copy link")
+    code = (anns_tab.copied() else "").cut_text("/join/").1 else never
+
+    tab = open_tab("/join/{code}", browser: "bo's")
+    join_by_form(tab, "bo")
+    expect tab.is_visible("ann's group has 1 player, on London.")
+    tab.type("Where you play from", "Boston")
+    tab.click("Join the group")
+    expect tab.is_visible("2 players, on London")
+    expect becomes_true(5s, () => anns_tab.texts(css(".members small")) == ["Leeds", "Boston"])
+  })
+}
+
+test "joining twice changes nothing" with scenarios {
+  play(() => {
+    (ann, id) = new_group()
+    _ = ann.send(Server.membership.join(ann.send(Server.membership.invite_code(id)), "Mars"))
+    expect ann.send(Server.groups.show(id)).players.map(player => player.place) == ["Leeds"]
+  })
+}
+
+test "a group's id, or a link that was replaced, lets nobody in" with scenarios {
+  play(() => {
+    ((ann, id), mal) = (new_group(), joined("mal"))
+    old_code = ann.send(Server.membership.invite_code(id))
+    ann.send(Server.membership.replace_link(id))
+    for code in [copy id, old_code, ""] {
+      expect mal.send(Server.membership.join(code, "Mars")) fails e and e.kind is :not_found
+    }
+
+    expect mal.send(Server.membership.invite_code(id)) fails e and e.kind is :not_found
+  })
+}
+
+test "someone whom the captain removes can't see the group or come back" with scenarios, test_tabs {
+  play(() => {
+    (ann, id) = new_group()
+    bo = add_friend(ann, id, "bo")
+    code = bo.send(Server.membership.invite_code(id))
+    tab = ann.open_tab("/groups/{id}/members")
+    tab.click("Remove bo")
+    tab.click("Remove")
+    expect names(ann, id) == ["ann"]
+    expect bo.send(Server.groups.show(id)) fails e and e.kind is :not_found
+    expect bo.send(Server.membership.join(code, "Boston")) fails e and e.kind is :not_found
+  })
+}
+
+test "only the captain removes someone or replaces the link" with scenarios, test_tabs {
+  play(() => {
+    (ann, id) = new_group()
+    bo = add_friend(ann, id, "bo")
+    tab = bo.open_tab("/groups/{id}/members")
+    expect not tab.is_visible("Remove ann") and not tab.is_visible("Replace the link")
+    ann_id = id_of(bo.send(Server.groups.show(id)), "ann")
+    expect bo.send(Server.membership.remove(id, ann_id)) fails e and e.kind is :forbidden
+    expect bo.send(Server.membership.replace_link(id)) fails e and e.kind is :forbidden
+  })
+}
+
+test "when the captain leaves, whoever joined next takes over" with scenarios, test_tabs {
+  play(() => {
+    (ann, id) = new_group()
+    (bo, _) = (add_friend(ann, id, "bo"), add_friend(ann, id, "cy"))
+    tab = ann.open_tab("/groups/{id}/members")
+    tab.click("Leave the group")
+    tab.click("Leave")
+    expect tab.address() == "/" and tab.is_visible("You aren't in a group yet")
+    players = bo.send(Server.groups.show(id)).players
+    expect players.map(it => (it.name, it.is_captain)) == [("bo", true), ("cy", false)]
+  })
+}
+
+test "a group ends when its last member leaves" with scenarios {
+  play(() => {
+    (ann, id) = new_group()
+    code = ann.send(Server.membership.invite_code(id))
+    ann.send(Server.membership.leave(id))
+    expect ann.send(Server.membership.invitation(code)) fails e and e.kind is :not_found
+  })
+}
+
+test "three people race for the last place, and one gets it" with scenarios {
+  play(() => {
+    (ann, id) = new_group()
+    for number in 2..max_members {
+      _ = add_friend(ann, id, "friend{number}")
+      wait(10m)  // The server limits how fast accounts are made.
+    }
+
+    joining = Server.membership.join(ann.send(Server.membership.invite_code(id)), "Mars")
+    racers = ["bo", "cy", "di"].map(name => joined(name))
+    replies = tasks.map_index(racers.size, i => racers[i].post_call(joining))
+    expect replies.count(reply => reply.contains("This group is full")) == 2
+    expect names(ann, id).size == 16
+  })
+}
