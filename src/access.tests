@@ -4,6 +4,7 @@ import server/scenarios { anonymous }
 import server/two_worlds
 import ./account { joined, signed_in }
 import ./main { play }
+import ./membership { add_friend, id_of }
 import ./people { invited }
 import ./servers { Details, add_server }
 import ./groups
@@ -13,7 +14,7 @@ import ./groups
 // something, list that here.
 test "each route keeps users apart" with scenarios {
   set_time_limit(5m)
-  access_test.run(play, set_up_users, [
+  access_test.run(play_with_servers, set_up_users, [
     :shared("/_calls/account/join"),
     :shared("/_calls/reset/*"),
     :shared("/_calls/servers/list"),
@@ -51,6 +52,15 @@ test "no player can tell what a capacity note says" with scenarios {
   })
 }
 
+// Every player sees the same servers, so they belong to neither user's set-up.
+fn play_with_servers(scene: fn()) {
+  play(() => {
+    admin = signed_in("admin")
+    for name in ["London", "Tokyo"] { _ = add_server(admin, name) }
+    scene()
+  })
+}
+
 // List what a lower role may use after `except`, so that a route that's added later is refused too.
 const only_for_admins = """
   /_calls/people/* except /_calls/people/list /_calls/people/invite /_calls/people/withdraw
@@ -64,8 +74,12 @@ fn set_up_users(name: Str) -> Customer {
   expect signed_out.post("/_calls/sign_out", "").status() == 204
   ((clerk, _), (leaver, leaver_id)) =
     (invited("clerk-{name}", :engineer), invited("left-{name}", :engineer))
-  _ = user.send(
-    Server.groups.start("Team {name}", add_server(admin, "Server {name}"), "Town {name}")
+
+  home_id = copy user.send(Server.servers.list())[0].id
+  id = user.send(Server.groups.start("Team {name}", home_id, "Town {name}"))
+  _ = add_friend(user, id, "removed-{name}")
+  user.send(
+    Server.membership.remove(id, id_of(user.send(Server.groups.show(id)), "removed-{name}"))
   )
   Customer {
     people: [user],

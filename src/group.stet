@@ -28,6 +28,8 @@ pub data Group {
 
 pub fn Group.add_member(edit self, id: Str, place: Place) { @members[id] = Member { place } }
 
+pub fn Group.update_member(edit self, id: Str, take member: Member) { @members[id] = member }
+
 // If they were the captain, the member who has been here longest takes over.
 pub fn Group.remove_member(edit self, id: Str) {
   @members.retain((member_id, _) => member_id != id)

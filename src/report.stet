@@ -1,16 +1,25 @@
 // What the page is shown of a group.
 import ./access { Permissions }
 import ./account
-import ./group { Group }
+import ./group { Delay, Group }
 import ./servers { ListedServer }
 import ./state { State }
 
-pub data Player { key id: Text, name: Text, place: Text, is_me: Bool, is_captain: Bool }
+// by server id
+pub data Player {
+  key id: Text,
+  name: Text,
+  place: Text,
+  is_me: Bool,
+  is_captain: Bool,
+  delays: Map<Text, Delay>,
+}
 
 pub data Report {
   id: Text,
   name: Text,
   home: ListedServer,
+  servers: List<ListedServer>,
   players: List<Player>,
   may: Permissions,
 }
@@ -20,6 +29,7 @@ pub fn Report.new(db: State, viewer_id: Str, id: Str, group: Group) -> Report {
     id,
     name: group.name,
     home: servers.named(db, group.home_id),
+    servers: servers.compared_by(db, group),
     players: players(db, viewer_id, group),
     may: access.permissions(viewer_id, group),
   }
@@ -32,5 +42,6 @@ fn players(db: State, viewer_id: Str, group: Group) -> List<Player> {
     place: member.place,
     is_me: id == viewer_id,
     is_captain: id == group.captain_id,
+    delays: member.delays,
   })
 }

@@ -3,6 +3,7 @@ import calls { Edit }
 import unicode
 import server/backend { Staff, Tx, User }
 import ./access
+import ./group { Group }
 import ./state { Capacity, CapacityNote, GameServer, ServerName, State }
 
 pub type Headroom = state.Headroom
@@ -10,13 +11,19 @@ pub type Headroom = state.Headroom
 pub data ListedServer { key id: Text, name: Text }
 
 // The servers that are in service, by name.
-export query list(_: User, db: State) -> List<ListedServer> {
+export query list(_: User, db: State) -> List<ListedServer> { in_service(db, or_id: "") }
+
+// The servers that a group enters figures for. Its own is one even if it has been retired, since a
+// move is measured against it.
+pub fn compared_by(db: State, group: Group) -> List<ListedServer> {
+  in_service(db, or_id: group.home_id)
+}
+
+fn in_service(db: State, or_id: Str) -> List<ListedServer> {
   var listed = List<ListedServer>()
   for row in db.servers.all_by(it => it.name) {
-    server = row.value()
-    if not server.is_retired {
-      listed.push(ListedServer { id: row.key(), name: server.name })
-    }
+    (id, server) = (row.key(), row.value())
+    if not server.is_retired or id == or_id { listed.push(ListedServer { id, name: server.name }) }
   }
 
   listed

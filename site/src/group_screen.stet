@@ -15,6 +15,7 @@ pub view GroupFrame(id: Text, children: view()) at "/groups/{id}" in Shell {
     </hgroup>
     <nav class="group-nav" aria-label="Group">
       <a href="/groups/{id}" aria-current={current_if("")}>"Overview"</a>
+      <a href="/groups/{id}/figures" aria-current={current_if("figures")}>"Figures"</a>
       <a href="/groups/{id}/members" aria-current={current_if("members")}>"Members"</a>
     </nav>
   </header>

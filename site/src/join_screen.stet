@@ -20,7 +20,7 @@ view JoinScreen(code: Text) at "/join/{code}" in Shell {
       <form
         on.submit={
           id = await Server.membership.join(code, form)
-          router.replace("/groups/{id}")
+          router.replace("/groups/{id}/figures")
         }
       >
         <Field

@@ -1,0 +1,51 @@
+// A member's own figures. Nothing here takes a user's id, so there's no way to name someone else.
+import calls { Edit }
+import server/backend { User }
+import ./access
+import ./group { Delay, Group, Member, Place }
+import ./servers
+import ./state { State }
+
+pub data Figure { key server_id: Text, server_name: Text, delay: Delay? }
+
+// The form that a member fills in, with a row for each server that the group can compare.
+pub data Sheet { place: Place, figures: List<Figure> }
+
+export query mine(user: User, db: State, id: Text) -> Sheet {
+  sheet_of(db, access.own_group(db, user, id), user.id)
+}
+
+export mutation save(user: User, edit db: State, id: Text, change: Edit<Sheet>) -> Sheet {
+  var changed = access.own_group(db, user, id)
+  saved = sheet_of(db, changed, user.id)
+  typed = change.over(saved)
+  if typed.figures.map(it => it.server_id) != saved.figures.map(it => it.server_id) {
+    fail calls.invalid("Those aren't the servers on the list. Reload the page, and try again.")
+  }
+
+  changed.update_member(user.id, filled_in(changed.members[user.id], typed))
+  db.groups.put(id, changed)
+  sheet_of(db, changed, user.id)
+}
+
+fn sheet_of(db: State, of: Group, member_id: Str) -> Sheet {
+  member = of.members[member_id]
+  figures = servers.compared_by(db, of).map(server => {
+    Figure { server_id: server.id, server_name: server.name, delay: member.delays.get(server.id) }
+  })
+
+  Sheet { place: member.place, figures }
+}
+
+// A figure for a retired server isn't on the sheet, and is kept in case the server comes back.
+fn filled_in(member: Member, sheet: Sheet) -> Member {
+  var delays = copy member.delays
+  for figure in sheet.figures {
+    match figure.delay {
+      some(delay) => delays[figure.server_id] = delay
+      none => _ = delays.swap_remove(figure.server_id)
+    }
+  }
+
+  Member { place: sheet.place, delays }
+}
