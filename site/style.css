@@ -39,6 +39,8 @@ dialog.editor { width: 30rem }
 .figures-screen { display: grid; grid-template-columns: 22rem minmax(0, 1fr); gap: 2rem; align-items: start }
 .figure-fields { display: grid; grid-template-columns: 1fr 1fr; gap: 0.75rem; align-items: end }
 .figure-fields label { overflow-wrap: anywhere }
-.figure { display: inline-block; margin-inline-end: -0.4rem; padding: 0.1rem 0.4rem; border-radius: 0.375rem }
+.figure { display: inline-block; padding: 0.1rem 0.4rem; border-radius: 0.375rem }
 .figure.worst { background: var(--warning-soft); color: var(--warning); font-weight: 600 }
 @media (width < 56rem) { .figures-screen { grid-template-columns: minmax(0, 1fr) } }
+/* On a phone, where a row is a card, the drawing gets a line of its own. */
+.ranking .spread-cell { grid-column: 1 / -1; flex-basis: 100% }

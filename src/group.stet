@@ -26,6 +26,11 @@ pub data Group {
   members: Map<Text, Member>,  // by user id, in the order that they joined
 }
 
+// The ids of the members who haven't given a figure for a server.
+pub fn Group.missing_figure(self, server_id: Str) -> List<Text> {
+  @members.filter((_, member) => not member.delays.has(server_id)).keys()
+}
+
 pub fn Group.add_member(edit self, id: Str, place: Place) { @members[id] = Member { place } }
 
 pub fn Group.update_member(edit self, id: Str, take member: Member) { @members[id] = member }

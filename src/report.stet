@@ -3,6 +3,7 @@ import ./access { Permissions }
 import ./account
 import ./group { Delay, Group }
 import ./servers { ListedServer }
+import ./standings { Standing, Unranked }
 import ./state { State }
 
 // by server id
@@ -21,16 +22,21 @@ pub data Report {
   home: ListedServer,
   servers: List<ListedServer>,
   players: List<Player>,
+  ranking: List<Standing>,
+  unranked: List<Unranked>,
   may: Permissions,
 }
 
 pub fn Report.new(db: State, viewer_id: Str, id: Str, group: Group) -> Report {
+  compared = servers.compared_by(db, group)
   Report {
     id,
     name: group.name,
     home: servers.named(db, group.home_id),
-    servers: servers.compared_by(db, group),
+    servers: compared,
     players: players(db, viewer_id, group),
+    ranking: standings.ranked(db, group, compared),
+    unranked: standings.unranked(db, group, compared),
     may: access.permissions(viewer_id, group),
   }
 }

@@ -21,8 +21,9 @@ pub view FiguresTable(group: Report) {
         if group.players.first_where(player => player.id == field) is some(player) {
           <FigureCell players={group.players} player={player} server_id={row.id}/>
         } else {
-          {row.name}
-          if row.id == group.home.id { " " <span class="badge">"Now"</span> }
+          <span class="row">
+            "{row.name} " if row.id == group.home.id { <span class="badge">"Now"</span> }
+          </span>
         }
       }
     </data_table.Table>

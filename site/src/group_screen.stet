@@ -2,6 +2,7 @@
 import router
 import ../../src/groups
 import ./layout { Shell }
+import ./ranking_view { RankingView }
 import ./words
 
 pub view GroupFrame(id: Text, children: view()) at "/groups/{id}" in Shell {
@@ -29,7 +30,5 @@ fn current_if(part: Str) -> Literal? {
 view Overview(id: Text) at "/groups/{id}" in GroupFrame {
   live group = await Server.groups.show(id)
 
-  <ul class="list">
-    for player in @group.players { <li>{player.name}</li> }
-  </ul>
+  <RankingView group={@group}/>
 }

@@ -57,8 +57,11 @@ view MemberRow(group: Report, player: Player) {
 }
 
 view InviteLink(code: Str) {
-  var origin = window.origin
+  var origin = ""
   live link: Text = "{@origin}/join/{code}"
+
+  // Only a browser knows the address that the app was reached by.
+  task find_origin { @origin = window.origin }
 
   <div class="row invite-link">
     <input aria-label="The group's link" readonly value={@link}/>

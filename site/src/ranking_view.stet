@@ -1,0 +1,123 @@
+// The ranked servers, beside who would gain or lose on the one that's chosen.
+import avatar { Avatar }
+import fields
+import locale
+import extra/data_table
+import ../../src/report { Report }
+import ../../src/standings { Standing, Unranked }
+import ./comparison { Comparison }
+
+pub view RankingView(group: Report) {
+  var chosen_id: Text? = none
+  live chosen = to_compare(group, @chosen_id)
+
+  <div class="ranking-view">
+    <div class="stack">
+      <hgroup>
+        <h2>"Fairest servers"</h2>
+        <p>"By the group's worst delay, and then by the gap between its best and worst."</p>
+      </hgroup>
+      <RankingTable group={group} chosen_id={@chosen?.server_id} on.choose={@chosen_id = value}/>
+      if not group.unranked.is_empty() { <UnrankedList servers={group.unranked}/> }
+    </div>
+    if @chosen is some(standing) { <Comparison group={group} standing={standing}/> }
+  </div>
+}
+
+// The chosen server, or else the best one that the group could move to.
+fn to_compare(group: Report, chosen_id: Text?) -> Standing? {
+  if group.ranking.first_where(it => it.server_id == chosen_id) is some(chosen) { return chosen }
+  group.ranking.first_where(it => it.server_id != group.home.id)
+}
+
+data RankedRow { place: Int, name: Text, worst: Int, gap: Int, standing: Standing }
+RankedRow is fields.Fields
+
+fn RankedRow.new(standing: Standing) -> RankedRow {
+  Standing { place, name, worst, best, .. } = standing
+  RankedRow { place, name, worst, gap: worst - best, standing }
+}
+
+view RankingTable(group: Report, chosen_id: Text?, on.choose: Text) {
+  live columns = [
+    data_table.column("name", "Server", sortable: false, width: 220),
+    data_table.column(
+      "spread",
+      "Everyone's delay",
+      sortable: false,
+      cell_class: "spread-cell",
+      has_data: false,
+    ),
+    data_table.column("worst", "Worst", sortable: false, width: 96, numeric: true),
+    data_table.column("gap", "Gap", sortable: false, width: 88, numeric: true),
+  ]
+  live rows = group.ranking.map(standing => RankedRow(standing))
+  live table = data_table.table(@rows, row => row.standing.server_id, @columns, is_paged: false)
+  live longest = group.ranking.map(it => it.worst).max() else 1
+
+  <data_table.Table
+    table={@table}
+    label="Fairest servers"
+    class="ranking"
+    empty="A server is ranked once every member has given a figure for it."
+  >
+    view cell(row, field) {
+      id = row.standing.server_id
+      match field {
+        "name" => <span class="ranked-name">
+          <span class="place" class.first={row.place == 1}>{row.place}</span>
+          <button
+            class="plain row-link"
+            aria-label="Compare {row.name}"
+            aria-current={if id == chosen_id { "true" }}
+            on.click={on.choose(id)}
+          >
+            {row.name}
+          </button>
+          if id == group.home.id { <span class="badge">"Now"</span> }
+        </span>
+        "spread" => <Spread standing={row.standing} longest={@longest}/>
+        "worst" => <strong>"{row.worst} ms"</strong>
+        else => "{row.gap} ms"
+      }
+    }
+  </data_table.Table>
+}
+
+// Each member on a line that runs from 0 to `longest`, which is the same for every server.
+view Spread(standing: Standing, longest: Int) {
+  live described = standing.outcomes.map(it => "{it.name} {it.delay} ms").join(", ")
+  live from = percent(standing.best, longest)
+
+  <div class="spread" role="img" aria-label={@described}>
+    <div
+      class="spread-range"
+      style.inset-inline-start="{@from}%"
+      style.width="{percent(standing.worst, longest) - @from}%"
+    ></div>
+    for outcome in standing.outcomes {
+      <span
+        class="spread-dot"
+        title="{outcome.name}: {outcome.delay} ms"
+        style.inset-inline-start="{percent(outcome.delay, longest)}%"
+      >
+        <Avatar name={outcome.name}/>
+      </span>
+    }
+  </div>
+}
+
+fn percent(delay: Int, longest: Int) -> Int { delay * 100 / longest }
+
+view UnrankedList(servers: List<Unranked>) {
+  <h3>"Not ranked yet"</h3>
+  <ul class="unranked">
+    for server in servers {
+      <li>
+        <strong>{server.name}</strong> <span class="muted typed">
+          " needs {locale.list(server.waiting_for)}"
+        </span>
+      </li>
+    }
+  </ul>
+}
