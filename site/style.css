@@ -44,3 +44,17 @@ dialog.editor { width: 30rem }
 @media (width < 56rem) { .figures-screen { grid-template-columns: minmax(0, 1fr) } }
 /* On a phone, where a row is a card, the drawing gets a line of its own. */
 .ranking .spread-cell { grid-column: 1 / -1; flex-basis: 100% }
+
+.request-panel { background: linear-gradient(110deg, var(--selected), var(--card) 70%) }
+.steps { display: grid; grid-template-columns: repeat(4, 1fr); gap: 0.375rem; margin: 0; padding: 0; list-style: none }
+.steps li { margin: 0; color: var(--muted-foreground); font-size: 0.8125rem }
+.steps li::before { content: ""; display: block; height: 0.3125rem; margin-bottom: 0.375rem; border-radius: 1rem; background: var(--accent) }
+.steps .done::before { background: var(--primary) }
+.steps [aria-current] { color: var(--primary-text); font-weight: 600 }
+.steps [aria-current]::before { background: color-mix(in oklab, var(--primary) 40%, transparent) }
+.next-step { display: flex; flex-wrap: wrap; align-items: center; gap: 0.75rem }
+.next-step > hgroup { flex: 1 1 22rem; margin: 0 }
+.next-step h2 { font-size: 1.375rem }
+.quote { margin: 0; padding-inline-start: 0.875rem; border-inline-start: 3px solid var(--primary) }
+.quote blockquote { margin: 0; padding: 0; border: 0; color: inherit }
+.quote figcaption { margin-top: 0.25rem; color: var(--muted-foreground); font-size: 0.8125rem }

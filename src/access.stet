@@ -4,6 +4,7 @@ import calls
 import server/backend { Staff, User }
 import server/private_rows { Private }
 import ./group { Group }
+import ./requests
 import ./roles { Role }
 import ./state { Capacity, State }
 
@@ -40,12 +41,21 @@ pub fn group_with_code(db: State, code: Str) -> (Text, Group) {
     else fail calls.not_found("That link no longer works. Ask the group for a new one.")
 }
 
-// What the page offers someone in a group.
-pub data Permissions { manage: Bool, remove_members: Bool }
+pub fn may_withdraw(user_id: Str, group: Group) -> Bool {
+  group.has_open_request() and (user_id == group.captain_id or group.request?.asker_id == user_id)
+}
 
-pub fn permissions(viewer_id: Str, group: Group) -> Permissions {
+// What the page offers someone who is looking at a group.
+pub data Permissions { manage: Bool, remove_members: Bool, ask: Bool, withdraw: Bool }
+
+pub fn permissions(db: State, viewer_id: Str, group: Group) -> Permissions {
   is_captain = viewer_id == group.captain_id
-  Permissions { manage: is_captain, remove_members: is_captain }
+  Permissions {
+    manage: is_captain,
+    remove_members: is_captain,
+    ask: group.members.has(viewer_id) and requests.why_not_ask(db, group) is none,
+    withdraw: may_withdraw(viewer_id, group),
+  }
 }
 
 // ## Capacity notes

@@ -1,5 +1,7 @@
 // A group of friends, as it's saved, and the ways in which it changes. These are plain values:
 // access.stet says who may make each change.
+import calls
+import ./request { Request, Stage }
 
 pub const max_members = 16
 
@@ -24,6 +26,7 @@ pub data Group {
   home_id: Text,  // the server that they play on now
   invite_code: Text,
   members: Map<Text, Member>,  // by user id, in the order that they joined
+  request: Request? = none,    // the latest, which may be closed
 }
 
 // The ids of the members who haven't given a figure for a server.
@@ -39,4 +42,16 @@ pub fn Group.update_member(edit self, id: Str, take member: Member) { @members[i
 pub fn Group.remove_member(edit self, id: Str) {
   @members.retain((member_id, _) => member_id != id)
   if id == @captain_id and not @members.is_empty() { @captain_id = @members.key_at(0) }
+}
+
+// ## Its request
+
+pub fn Group.has_open_request(self) -> Bool { @request?.is_open() == true }
+
+pub fn Group.check_has_open_request(self) {
+  if not @has_open_request() { fail calls.invalid("That request has been closed.") }
+}
+
+pub fn Group.set_stage(edit self, take stage: Stage) {
+  if edit @request is some(latest) { latest.stage = stage }
 }

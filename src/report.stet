@@ -2,6 +2,7 @@
 import ./access { Permissions }
 import ./account
 import ./group { Delay, Group }
+import ./progress { Progress, Step }
 import ./servers { ListedServer }
 import ./standings { Standing, Unranked }
 import ./state { State }
@@ -24,6 +25,8 @@ pub data Report {
   players: List<Player>,
   ranking: List<Standing>,
   unranked: List<Unranked>,
+  progress: Progress?,
+  step: Step,
   may: Permissions,
 }
 
@@ -37,7 +40,9 @@ pub fn Report.new(db: State, viewer_id: Str, id: Str, group: Group) -> Report {
     players: players(db, viewer_id, group),
     ranking: standings.ranked(db, group, compared),
     unranked: standings.unranked(db, group, compared),
-    may: access.permissions(viewer_id, group),
+    progress: progress.of_group(db, group),
+    step: Step(id, group),
+    may: access.permissions(db, viewer_id, group),
   }
 }
 

@@ -7,6 +7,7 @@ import ./figures
 import ./groups
 import ./membership
 import ./people
+import ./requests
 import ./reset
 import ./servers
 import ./state { database }
@@ -25,6 +26,7 @@ pub fn add(edit router: backend.Router) {
   groups.add_routes(edit router)
   membership.add_routes(edit router)
   people.add_routes(edit router)
+  requests.add_routes(edit router)
   reset.add_routes(edit router)
   servers.add_routes(edit router)
   backend.add_sign_out(edit router, database)

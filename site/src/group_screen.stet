@@ -3,6 +3,7 @@ import router
 import ../../src/groups
 import ./layout { Shell }
 import ./ranking_view { RankingView }
+import ./request_panel { RequestPanel }
 import ./words
 
 pub view GroupFrame(id: Text, children: view()) at "/groups/{id}" in Shell {
@@ -30,5 +31,6 @@ fn current_if(part: Str) -> Literal? {
 view Overview(id: Text) at "/groups/{id}" in GroupFrame {
   live group = await Server.groups.show(id)
 
+  <RequestPanel group={@group}/>
   <RankingView group={@group}/>
 }

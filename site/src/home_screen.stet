@@ -7,6 +7,7 @@ import ../../src/groups
 import ../../src/report { Report }
 import ../../src/servers { ListedServer }
 import ./layout { Field, Shell }
+import ./situation { Situation }
 import ./words
 
 view HomeScreen() at "/" in Shell {
@@ -45,13 +46,18 @@ view HomeScreen() at "/" in Shell {
 }
 
 view GroupCard(group: Report) {
+  live now = Situation(group)
+
   <li class="card stack group-card">
     <hgroup>
       <h2><a href="/groups/{group.id}">{group.name}</a></h2>
       <p>{words.summary(group)}</p>
     </hgroup>
-    <div class="faces">
-      for player in group.players { <Avatar name={player.name}/> }
+    <div class="row">
+      <div class="faces">
+        for player in group.players { <Avatar name={player.name}/> }
+      </div>
+      <span class="badge end {@now.tone}">{@now.label}</span>
     </div>
   </li>
 }

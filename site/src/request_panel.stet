@@ -1,0 +1,143 @@
+// The top of a group's overview, which says how far its request has got and what to do next.
+import calls
+import icons { Icon }
+import widgets/dialog
+import widgets/relative_time { RelativeTime }
+import ../../src/progress { Progress }
+import ../../src/report { Report }
+import ../../src/requests
+import ./situation { Situation }
+
+pub view RequestPanel(group: Report) {
+  live now = Situation(group)
+
+  <div class="card stack request-panel">
+    <Steps done={@now.step}/>
+    match @now {
+      :needs_my_figures | :needs_figures => <Gathering group={group} situation={@now}/>
+      :ready_to_ask => <ReadyToAsk group={group}/>
+      :with_engineers => <Waiting group={group}/>
+    }
+  </div>
+}
+
+view Steps(done: Int) {
+  <ol class="steps" aria-label="Steps to a move">
+    for i, step in ["Figures", "Request", "Offer", "Move"] key i {
+      <li class.done={i < done} aria-current={if i == done { "step" }}>
+        {step}
+      </li>
+    }
+  </ol>
+}
+
+view Gathering(group: Report, situation: Situation) {
+  <div class="next-step">
+    <hgroup>
+      <h2>{situation.label}</h2>
+      <p>
+        "You can ask for a move once everyone has given a figure for {group.home.name}, and for at least one other server."
+      </p>
+    </hgroup>
+    if situation is :needs_my_figures {
+      <a class="button primary" href="/groups/{group.id}/figures">"Enter my figures"</a>
+    }
+  </div>
+}
+
+view ReadyToAsk(group: Report) {
+  var is_asking = false
+
+  <div class="next-step">
+    <hgroup>
+      <h2 class="typed">{advice(group)}</h2>
+      <p>"An engineer will see your figures, and either offer a move or decline."</p>
+    </hgroup>
+    if group.players.size == 1 {
+      <a class="button" href="/groups/{group.id}/members">"Invite your friends"</a>
+    }
+    <button class="primary" on.click={@is_asking = true}>
+      <Icon name={icons.send}/>"Ask for a move"
+    </button>
+  </div>
+  if @is_asking {
+    <AskDialog group_id={group.id} on.close={@is_asking = false}/>
+  }
+}
+
+fn advice(group: Report) -> Text {
+  home = group.ranking.first_where(it => it.server_id == group.home.id) else return ""
+  top = group.ranking[0]
+  if home.place == 1 {
+    "No ranked server is fairer than {home.name}"
+  } else if top.worst < home.worst {
+    "{top.name} would cut your worst delay by {home.worst - top.worst} ms"
+  } else {
+    "{top.name} would narrow your gap by {top.best - home.best} ms"
+  }
+}
+
+view AskDialog(group_id: Text, on.close) {
+  <dialog.Dialog class="editor" aria-label="Your request" on.close={on.close()}>
+    <form on.submit={await Server.requests.ask(group_id, form)}>
+      <h2>"Ask for a move"</h2>
+      <div>
+        <label>
+          "What's going wrong?"
+          <textarea
+            name="complaint"
+            required
+            autofocus
+            placeholder="Who suffers, when you play, and any server that you'd prefer"
+          ></textarea>
+        </label>
+      </div>
+      <p class="muted">"From now on, engineers will be able to see your group."</p>
+      <footer>
+        <button type="button" on.click={on.close()}>"Cancel"</button>
+        <button class="primary">"Send the request"</button>
+      </footer>
+    </form>
+  </dialog.Dialog>
+}
+
+view Waiting(group: Report) {
+  <div class="next-step">
+    <hgroup>
+      <h2>"Your request is with the engineers"</h2>
+      <p>"Keep your figures up to date meanwhile, since they see the latest ones."</p>
+    </hgroup>
+    <WithdrawButton group={group}/>
+  </div>
+  if group.progress is some(progress) { <Complaint progress={progress}/> }
+}
+
+pub view Complaint(progress: Progress) {
+  <figure class="quote">
+    <blockquote class="typed">{progress.complaint}</blockquote>
+    <figcaption>
+      "{progress.asker} asked " <RelativeTime at={progress.asked_at} is_past={true}/>
+    </figcaption>
+  </figure>
+}
+
+view WithdrawButton(group: Report) {
+  live decision = calls.deciding_on(group.step)
+
+  if group.may.withdraw {
+    <button
+      class="ghost"
+      on.click={
+        if await dialog.confirm(
+          "Withdraw the request?",
+          "You can ask again later.",
+          accept: "Withdraw",
+        ) {
+          await Server.requests.withdraw(@decision.seen)
+        }
+      }
+    >
+      "Withdraw the request"
+    </button>
+  }
+}

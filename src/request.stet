@@ -1,0 +1,17 @@
+// A group's request for a move, as it's saved.
+
+pub type Message = Text
+  where not it.is_blank() and it.char_count() <= 1_000,
+    "Write something, in up to 1,000 characters."
+
+pub data Request {
+  id: Text,
+  asker_id: Text,
+  complaint: Message,
+  asked_at: Moment,
+  stage: Stage = :waiting,
+}
+
+pub type Stage = waiting | withdrawn
+
+pub fn Request.is_open(self) -> Bool { @stage is :waiting }

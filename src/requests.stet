@@ -1,0 +1,40 @@
+// What a group's members do about a move.
+import calls { Seen }
+import server/backend { Tx, User }
+import ./access
+import ./group { Group }
+import ./progress { Step }
+import ./ranking
+import ./request { Request }
+import ./servers
+import ./state { State }
+
+pub type Message = request.Message
+
+export mutation ask(user: User, edit db: State, edit tx: Tx, id: Text, complaint: Message) {
+  var asking = access.own_group(db, user, id)
+  if why_not_ask(db, asking) is some(reason) { fail calls.invalid(reason) }
+  asking.request = Request { id: tx.new_id(), asker_id: user.id, complaint, asked_at: tx.now }
+  db.groups.put(id, asking)
+}
+
+// An engineer needs something to compare: the group's own server, and at least one other.
+pub fn why_not_ask(db: State, of: Group) -> Str? {
+  if of.has_open_request() { return "Your group has a request open already." }
+  ranked = ranking.rank(of, servers.compared_by(db, of).map(server => server.id))
+  if ranked.size >= 2 and ranked.any(it => it.server_id == of.home_id) { return none }
+  "First everyone has to give a figure for the server you're on, and for at least one other."
+}
+
+export mutation withdraw(user: User, edit db: State, seen: Seen<Step>) {
+  id = seen.value.group_id
+  var withdrawing = access.own_group(db, user, id)
+  seen.check_unchanged(Step(id, withdrawing))
+  withdrawing.check_has_open_request()
+  if not access.may_withdraw(user.id, withdrawing) {
+    fail calls.forbidden("Only the captain, or whoever asked, can withdraw the request.")
+  }
+
+  withdrawing.set_stage(:withdrawn)
+  db.groups.put(id, withdrawing)
+}
