@@ -58,3 +58,9 @@ dialog.editor { width: 30rem }
 .quote { margin: 0; padding-inline-start: 0.875rem; border-inline-start: 3px solid var(--primary) }
 .quote blockquote { margin: 0; padding: 0; border: 0; color: inherit }
 .quote figcaption { margin-top: 0.25rem; color: var(--muted-foreground); font-size: 0.8125rem }
+.next-step > .quote { flex: 1 1 22rem }
+
+.capacity-note { display: grid; gap: 0.375rem; padding: 0.75rem; border: 1px dashed var(--input); border-radius: var(--radius); background: var(--muted) }
+.capacity-note p { margin: 0 }
+.two-lines { display: grid; min-width: 0 }
+.two-lines > * { overflow: hidden; text-overflow: ellipsis; white-space: nowrap }

@@ -42,11 +42,13 @@ pub fn group_with_code(db: State, code: Str) -> (Text, Group) {
 }
 
 pub fn may_withdraw(user_id: Str, group: Group) -> Bool {
-  group.has_open_request() and (user_id == group.captain_id or group.request?.asker_id == user_id)
+  group.members.has(user_id)
+    and group.has_open_request()
+    and (user_id == group.captain_id or group.request?.asker_id == user_id)
 }
 
-// What the page offers someone who is looking at a group.
-pub data Permissions { manage: Bool, remove_members: Bool, ask: Bool, withdraw: Bool }
+// What the page offers someone who is looking at a group. Only an engineer can look from outside.
+pub data Permissions { manage: Bool, remove_members: Bool, ask: Bool, withdraw: Bool, answer: Bool }
 
 pub fn permissions(db: State, viewer_id: Str, group: Group) -> Permissions {
   is_captain = viewer_id == group.captain_id
@@ -55,7 +57,34 @@ pub fn permissions(db: State, viewer_id: Str, group: Group) -> Permissions {
     remove_members: is_captain,
     ask: group.members.has(viewer_id) and requests.why_not_ask(db, group) is none,
     withdraw: may_withdraw(viewer_id, group),
+    answer: group.has_open_request() and not group.members.has(viewer_id),
   }
+}
+
+// ## The desk
+
+const max_closed_requests = 100
+
+// The groups that have an open request, oldest first, and then those whose request was closed.
+pub fn groups_at_desk(db: State, _engineer: Staff) -> List<(Text, Group)> {
+  db.groups.all_by(it => it.open).to_list()
+    + db.groups.all_by(it => it.closed).reversed().limit(max_closed_requests).to_list()
+}
+
+pub fn group_to_review(db: State, _engineer: Staff, id: Str) -> Group {
+  claim succeeds == (db.groups.row(id) is some(saved) and saved.request is not none)
+
+  if db.groups.get(id) is some(found) and found.request is not none { return found }
+  fail calls.not_found("There's no such request.")
+}
+
+pub fn group_to_answer(db: State, engineer: Staff, id: Str) -> Group {
+  found = group_to_review(db, engineer, id)
+  if found.members.has(engineer.id) {
+    fail calls.forbidden("You're in this group, so only another engineer can answer it.")
+  }
+
+  found
 }
 
 // ## Capacity notes

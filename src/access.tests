@@ -85,7 +85,7 @@ fn set_up_users(name: Str) -> Customer {
     people: [user],
     staff: [copy admin, copy clerk],  // They may see every user's data.
     staff_only: [
-      "/_calls/people/*", "/_calls/servers/add", "/_calls/servers/managed",
+      "/_calls/desk/*", "/_calls/people/*", "/_calls/servers/add", "/_calls/servers/managed",
       "/_calls/servers/update",
     ],
     refused: [(signed_out, "/_calls/account/me"), (clerk, only_for_admins)],

@@ -2,7 +2,7 @@
 import ./access { Permissions }
 import ./account
 import ./group { Delay, Group }
-import ./progress { Progress, Step }
+import ./progress { Progress, Terms }
 import ./servers { ListedServer }
 import ./standings { Standing, Unranked }
 import ./state { State }
@@ -26,7 +26,7 @@ pub data Report {
   ranking: List<Standing>,
   unranked: List<Unranked>,
   progress: Progress?,
-  step: Step,
+  terms: Terms,
   may: Permissions,
 }
 
@@ -41,7 +41,7 @@ pub fn Report.new(db: State, viewer_id: Str, id: Str, group: Group) -> Report {
     ranking: standings.ranked(db, group, compared),
     unranked: standings.unranked(db, group, compared),
     progress: progress.of_group(db, group),
-    step: Step(id, group),
+    terms: Terms(id, group),
     may: access.permissions(db, viewer_id, group),
   }
 }

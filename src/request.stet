@@ -12,6 +12,8 @@ pub data Request {
   stage: Stage = :waiting,
 }
 
-pub type Stage = waiting | withdrawn
+pub type Stage = waiting | declined(Refusal) | withdrawn
+
+pub data Refusal { engineer_id: Text, reason: Message }
 
 pub fn Request.is_open(self) -> Bool { @stage is :waiting }

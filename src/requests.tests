@@ -81,12 +81,12 @@ test "of three members who ask at once, two are told that a request is open" wit
 test "only the captain or whoever asked can withdraw, and only once" with scenarios {
   play(() => {
     owls = owls_asking()
-    withdrawing = Server.requests.withdraw(Seen.of(owls.report().step))
+    withdrawing = Server.requests.withdraw(Seen.of(owls.report().terms.step))
     expect not owls.bo.send(Server.groups.show(owls.id)).may.withdraw
     expect owls.bo.send(withdrawing) fails e and e.kind is :forbidden
     expect joined("mal").send(withdrawing) fails e and e.kind is :not_found
     owls.ann.send(withdrawing)
-    expect owls.ann.send(Server.requests.withdraw(Seen.of(owls.report().step))) fails e
+    expect owls.ann.send(Server.requests.withdraw(Seen.of(owls.report().terms.step))) fails e
       and e.message == "That request has been closed."
   })
 }
@@ -94,7 +94,7 @@ test "only the captain or whoever asked can withdraw, and only once" with scenar
 test "a button for an old request doesn't withdraw the next one" with scenarios {
   play(() => {
     owls = owls_asking()
-    withdrawing = Server.requests.withdraw(Seen.of(owls.report().step))
+    withdrawing = Server.requests.withdraw(Seen.of(owls.report().terms.step))
     owls.cy.send(withdrawing)
     owls.bo.send(Server.requests.ask(owls.id, "Me too."))
     expect owls.ann.send(withdrawing) fails e and e.code == "changed_elsewhere"

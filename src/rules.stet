@@ -28,3 +28,13 @@ pub fn Change.leaves_captains_things(self) -> Bool {
       and after.invite_code == before.invite_code
       and after.captain_id == before.captain_id)
 }
+
+pub fn Change.is_by_outsider(self) -> Bool {
+  @before is some(before) and not before.members.has(@user_id)
+}
+
+// Whether the group now has a refusal that it didn't have.
+pub fn Change.answers_request(self) -> Bool {
+  stage = @after?.request?.stage else return false
+  stage is :declined(_) and @before?.request?.stage != stage
+}

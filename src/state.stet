@@ -33,12 +33,20 @@ pub data Capacity { headroom: Headroom = :unknown, note: CapacityNote = "" }
 pub type Headroom = unknown | plenty | tight | full
 pub type CapacityNote = Text where it.char_count() <= 500, "Keep the note to 500 characters."
 
-pub data GroupIndexes { member: store.Index<Text>, invite_code: store.Index<Text> }
+// `open` and `closed` have the groups that have asked for a move, by when they last did.
+pub data GroupIndexes {
+  member: store.Index<Text>,
+  invite_code: store.Index<Text>,
+  open: store.Index<Moment>,
+  closed: store.Index<Moment>,
+}
 
 pub GroupIndexes is store.Indexes<Text, Group> {
   fn add_keys(edit self, _id: Text, group: Group) {
     @invite_code.add_unique(group.invite_code)
     for member_id, _ in group.members { @member.add(member_id) }
+    request = group.request else return
+    if request.is_open() { @open.add(request.asked_at) } else { @closed.add(request.asked_at) }
   }
 }
 
@@ -99,6 +107,14 @@ pub State is saved_state.Stored {
     kept_captains_own =
       tx.keeps_rule("only the captain changes a group's name, link or captain", captains_own)
     proved require kept_captains_own
+
+    answered_fairly = all_groups(before, after, tx, change => {
+      not change.answers_request() or (is_engineer and change.is_by_outsider())
+    })
+
+    kept_answered_fairly =
+      tx.keeps_rule("only an engineer outside the group answers its request", answered_fairly)
+    proved require kept_answered_fairly
   }
 }
 

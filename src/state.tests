@@ -1,6 +1,7 @@
 // These tests break each rule in `State.rules` on purpose. The mutations never do, so nothing else
 // would notice if a rule were weakened or removed.
 import ./group { Member }
+import ./request { Refusal, Request, Stage }
 
 fn sample_state() -> State {
   var sample = State {}
@@ -9,12 +10,20 @@ fn sample_state() -> State {
   sample
 }
 
-// Ann is the captain, and Bo is the other member.
+// Ann is the captain, and Bo has asked for a move.
 fn owls() -> Group {
   var members = Map<Text, Member>()
   members["ann"] = Member { place: "Leeds" }
   members["bo"] = Member { place: "Boston" }
-  Group { name: "Owls", captain_id: "ann", home_id: "london", invite_code: "code", members }
+  request = Request { id: "1", asker_id: "bo", complaint: "I lag.", asked_at: Moment.epoch() }
+  Group {
+    name: "Owls",
+    captain_id: "ann",
+    home_id: "london",
+    invite_code: "code",
+    members,
+    request,
+  }
 }
 
 fn may_edit_group(user_id: Str, role: Role = :player, make_edit: fn(edit Group)) -> Bool {
@@ -72,4 +81,11 @@ test "only the captain changes a group's name, link or captain" {
   expect may_edit_group(user_id, owls => owls.name = "Larks") == (user_id == "ann")
   expect may_edit_group(user_id, owls => owls.invite_code = "new") == (user_id == "ann")
   expect may_edit_group(user_id, owls => owls.captain_id = "bo") == (user_id == "ann")
+}
+
+test "only an engineer outside the group answers its request" {
+  declined: Stage = :declined(Refusal { engineer_id: "eve", reason: "No." })
+  expect may_edit_group("eve", :engineer, owls => owls.set_stage(declined))
+  expect not may_edit_group("ann", :engineer, owls => owls.set_stage(declined))
+  expect not may_edit_group(each("ann", "mal"), owls => owls.set_stage(declined))
 }

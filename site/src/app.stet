@@ -4,6 +4,7 @@ import calls { CallError }
 import site
 import ./layout { Layout }
 import ./account_screen
+import ./desk_screen
 import ./figures_screen
 import ./group_screen
 import ./home_screen
@@ -11,6 +12,7 @@ import ./join_screen
 import ./members_screen
 import ./people_screen
 import ./reset_screens
+import ./review_screen
 import ./servers_screen
 import ./sign_in { SignInForm }
 

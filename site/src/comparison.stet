@@ -3,7 +3,7 @@ import avatar { Avatar }
 import ../../src/report { Report }
 import ../../src/standings { Outcome, Standing }
 
-pub view Comparison(group: Report, standing: Standing) {
+pub view Comparison(group: Report, standing: Standing, children: view()) {
   live is_home = standing.server_id == group.home.id
   live largest = standing.outcomes.map(it => (change(it) else 0).abs()).max() else 0
 
@@ -27,6 +27,7 @@ pub view Comparison(group: Report, standing: Standing) {
         </li>
       }
     </ul>
+    children()
   </aside>
 }
 

@@ -1,5 +1,6 @@
 // How much room a server has, as engineers see it.
-import ../../src/servers { Headroom }
+import icons { Icon }
+import ../../src/servers { Details, Headroom }
 
 pub table label(headroom: Headroom) -> Str {
   :unknown => "Not known"
@@ -17,4 +18,17 @@ pub view HeadroomBadge(headroom: Headroom) {
   >
     {label(headroom)}
   </span>
+}
+
+pub view CapacityNote(details: Details) {
+  <div class="capacity-note">
+    <div class="row">
+      <Icon name={icons.lock}/>
+      <strong>"Engineers only"</strong>
+      <span class="end"><HeadroomBadge headroom={details.headroom}/></span>
+    </div>
+    <p class="typed">
+      if details.note.is_blank() { "There's no capacity note." } else { "{details.note}" }
+    </p>
+  </div>
 }

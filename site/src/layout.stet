@@ -38,6 +38,7 @@ pub view Shell(children: view()) in Layout {
       <nav aria-label="Main">
         <a href="/" aria-current={current_if("groups")}><Icon name={icons.users}/>"Groups"</a>
         if @me.is_engineer {
+          <a href="/desk" aria-current={current_if("desk")}><Icon name={icons.inbox}/>"Desk"</a>
           <a href="/servers" aria-current={current_if("servers")}>
             <Icon name={icons.server}/>"Servers"
           </a>
@@ -66,3 +67,7 @@ fn current_if(part: Str) -> Literal? {
 // An input and its label. If what's typed is refused, Stet puts the reason after the label, inside
 // the div.
 pub view Field(label: Str, ...input) {<div><label>{label} <input .../></label></div>}
+
+pub view MessageField(label: Str, ...textarea) {
+  <div><label>{label} <textarea ...></textarea></label></div>
+}

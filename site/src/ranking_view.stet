@@ -4,10 +4,13 @@ import fields
 import locale
 import extra/data_table
 import ../../src/report { Report }
+import ../../src/servers { ManagedServer }
 import ../../src/standings { Standing, Unranked }
 import ./comparison { Comparison }
+import ./headroom { HeadroomBadge }
 
-pub view RankingView(group: Report) {
+// Only an engineer has `capacities`. `footer` goes under the chosen server's gains and losses.
+pub view RankingView(group: Report, capacities: List<ManagedServer> = [], footer: view(Standing)) {
   var chosen_id: Text? = none
   live chosen = to_compare(group, @chosen_id)
 
@@ -17,10 +20,17 @@ pub view RankingView(group: Report) {
         <h2>"Fairest servers"</h2>
         <p>"By the group's worst delay, and then by the gap between its best and worst."</p>
       </hgroup>
-      <RankingTable group={group} chosen_id={@chosen?.server_id} on.choose={@chosen_id = value}/>
+      <RankingTable
+        group={group}
+        capacities={capacities}
+        chosen_id={@chosen?.server_id}
+        on.choose={@chosen_id = value}
+      />
       if not group.unranked.is_empty() { <UnrankedList servers={group.unranked}/> }
     </div>
-    if @chosen is some(standing) { <Comparison group={group} standing={standing}/> }
+    if @chosen is some(standing) {
+      <Comparison group={group} standing={standing}>footer(standing)</Comparison>
+    }
   </div>
 }
 
@@ -38,7 +48,12 @@ fn RankedRow.new(standing: Standing) -> RankedRow {
   RankedRow { place, name, worst, gap: worst - best, standing }
 }
 
-view RankingTable(group: Report, chosen_id: Text?, on.choose: Text) {
+view RankingTable(
+  group: Report,
+  capacities: List<ManagedServer>,
+  chosen_id: Text?,
+  on.choose: Text,
+) {
   live columns = [
     data_table.column("name", "Server", sortable: false, width: 220),
     data_table.column(
@@ -50,6 +65,14 @@ view RankingTable(group: Report, chosen_id: Text?, on.choose: Text) {
     ),
     data_table.column("worst", "Worst", sortable: false, width: 96, numeric: true),
     data_table.column("gap", "Gap", sortable: false, width: 88, numeric: true),
+    data_table.column(
+      "room",
+      "Room",
+      sortable: false,
+      hidden: capacities.is_empty(),
+      width: 112,
+      has_data: false,
+    ),
   ]
   live rows = group.ranking.map(standing => RankedRow(standing))
   live table = data_table.table(@rows, row => row.standing.server_id, @columns, is_paged: false)
@@ -78,7 +101,10 @@ view RankingTable(group: Report, chosen_id: Text?, on.choose: Text) {
         </span>
         "spread" => <Spread standing={row.standing} longest={@longest}/>
         "worst" => <strong>"{row.worst} ms"</strong>
-        else => "{row.gap} ms"
+        "gap" => "{row.gap} ms"
+        else => <HeadroomBadge
+          headroom={capacities.first_where(it => it.id == id)?.details.headroom else :unknown}
+        />
       }
     }
   </data_table.Table>

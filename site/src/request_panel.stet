@@ -2,10 +2,10 @@
 import calls
 import icons { Icon }
 import widgets/dialog
-import widgets/relative_time { RelativeTime }
-import ../../src/progress { Progress }
 import ../../src/report { Report }
 import ../../src/requests
+import ./layout { MessageField }
+import ./quotes { Complaint, Declined }
 import ./situation { Situation }
 
 pub view RequestPanel(group: Report) {
@@ -18,6 +18,7 @@ pub view RequestPanel(group: Report) {
       :ready_to_ask => <ReadyToAsk group={group}/>
       :with_engineers => <Waiting group={group}/>
     }
+    if group.progress?.status is some(:declined(refusal)) { <Declined refusal={refusal}/> }
   </div>
 }
 
@@ -81,17 +82,13 @@ view AskDialog(group_id: Text, on.close) {
   <dialog.Dialog class="editor" aria-label="Your request" on.close={on.close()}>
     <form on.submit={await Server.requests.ask(group_id, form)}>
       <h2>"Ask for a move"</h2>
-      <div>
-        <label>
-          "What's going wrong?"
-          <textarea
-            name="complaint"
-            required
-            autofocus
-            placeholder="Who suffers, when you play, and any server that you'd prefer"
-          ></textarea>
-        </label>
-      </div>
+      <MessageField
+        label="What's going wrong?"
+        name="complaint"
+        required
+        autofocus
+        placeholder="Who suffers, when you play, and any server that you'd prefer"
+      />
       <p class="muted">"From now on, engineers will be able to see your group."</p>
       <footer>
         <button type="button" on.click={on.close()}>"Cancel"</button>
@@ -112,17 +109,8 @@ view Waiting(group: Report) {
   if group.progress is some(progress) { <Complaint progress={progress}/> }
 }
 
-pub view Complaint(progress: Progress) {
-  <figure class="quote">
-    <blockquote class="typed">{progress.complaint}</blockquote>
-    <figcaption>
-      "{progress.asker} asked " <RelativeTime at={progress.asked_at} is_past={true}/>
-    </figcaption>
-  </figure>
-}
-
 view WithdrawButton(group: Report) {
-  live decision = calls.deciding_on(group.step)
+  live decision = calls.deciding_on(group.terms.step)
 
   if group.may.withdraw {
     <button

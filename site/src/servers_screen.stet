@@ -6,7 +6,7 @@ import extra/data_table
 import widgets/dialog
 import ../../src/servers { Details, Headroom, ManagedServer }
 import ./headroom { HeadroomBadge }
-import ./layout { Field, Shell }
+import ./layout { Field, MessageField, Shell }
 
 data ServerRow { id: Text, name: Text, is_retired: Bool, headroom: Headroom, note: Text }
 ServerRow is fields.Fields
@@ -142,9 +142,5 @@ view ServerFields(edit details: Draft<Details>) {
       }
     </select>
   </label>
-  <div>
-    <label>
-      "Capacity note" <textarea value={edit @details.note} data-never-store=""></textarea>
-    </label>
-  </div>
+  <MessageField label="Capacity note" value={edit @details.note} data-never-store=""/>
 }

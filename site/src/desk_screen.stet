@@ -1,0 +1,105 @@
+// The engineers' queue of requests.
+import fields
+import extra/data_table { DataTable }
+import widgets/relative_time { RelativeTime }
+import ../../src/desk { Ticket }
+import ../../src/progress { Status }
+import ./layout { Shell }
+
+table Label | text: Str         | tone: Literal {
+  waiting   | "Needs an answer" | "warning"
+  declined  | "Declined"        | ""
+  withdrawn | "Withdrawn"       | ""
+}
+
+fn Label.new(status: Status) -> Label {
+  match status {
+    :waiting => :waiting
+    :declined(_) => :declined
+    :withdrawn => :withdrawn
+  }
+}
+
+pub view StatusBadge(status: Status) {
+  <span class="badge {Label(status).tone}">{Label(status).text}</span>
+}
+
+data TicketRow {
+  id: Text,
+  group: Text,
+  places: Text,
+  home: Text,
+  worst_now: Int?,
+  fairest: Text,
+  saving: Int?,
+  asked_at: Moment,
+  status: Label,
+}
+
+TicketRow is fields.Fields
+
+fn TicketRow.new(ticket: Ticket) -> TicketRow {
+  Ticket { id, group, places, home, worst_now, fairest, asked_at, status } = ticket
+  TicketRow {
+    id,
+    group,
+    places: places.join(" · "),
+    home,
+    worst_now,
+    fairest: fairest?.server else "",
+    saving: saving(ticket),
+    asked_at,
+    status: Label(status),
+  }
+}
+
+// How much the fairest server would take off the group's worst delay.
+fn saving(ticket: Ticket) -> Int? { (try ticket.worst_now) - (try ticket.fairest).delay }
+
+fn columns() -> List<data_table.Column> {
+  statuses =
+    Label.all.map(label => data_table.FilterOption { value: label.name, label: label.text })
+  [
+    data_table.column("group", "Group", width: 280, also_shows: ["places"]),
+    data_table.column("home", "On"),
+    data_table.column("worst_now", "Worst now", numeric: true),
+    data_table.column("fairest", "Fairest"),
+    data_table.column("saving", "Would save", numeric: true),
+    data_table.column("asked_at", "Asked"),
+    data_table.column("status", "Status", filter: true, options: statuses, width: 160),
+  ]
+}
+
+view DeskScreen() at "/desk" in Shell {
+  live tickets = await Server.desk.queue()
+  live rows = @tickets.map(ticket => TicketRow(ticket))
+  live table = data_table.table(@rows, row => row.id, columns())
+  live waiting = @rows.count(row => row.status is :waiting)
+
+  <title>"Desk"</title>
+  <header>
+    <hgroup>
+      <h1>"Lag desk"</h1>
+      <p>"{@waiting.with_noun("request needs", "requests need")} an answer."</p>
+    </hgroup>
+  </header>
+  <DataTable table={@table} label="Requests" empty="No group has asked for a move yet.">
+    view cell(row, field) {
+      match field {
+        "group" => <div class="two-lines">
+          <a class="row-link" href="/desk/{row.id}">{row.group}</a>
+          <small class="muted" title={row.places}>{row.places}</small>
+        </div>
+        "worst_now" => "{in_ms(row.worst_now)}"
+        "saving" => "{in_ms(row.saving)}"
+        "asked_at" => <RelativeTime at={row.asked_at} is_past={true}/>
+        "status" => <span class="badge {row.status.tone}">{row.status.text}</span>
+        else => "{@table.cell_text(row, field)}"
+      }
+    }
+  </DataTable>
+}
+
+fn in_ms(delay: Int?) -> Text {
+  if delay is some(known) { "{known} ms" } else { "–" }
+}

@@ -1,0 +1,20 @@
+// What a group and the engineers have said about its request.
+import widgets/relative_time { RelativeTime }
+import ../../src/progress { Progress, Reply }
+
+pub view Complaint(progress: Progress) {
+  <Quote text={progress.complaint}>
+    "{progress.asker} asked " <RelativeTime at={progress.asked_at} is_past={true}/>
+  </Quote>
+}
+
+pub view Declined(refusal: Reply) {
+  <Quote text={refusal.text}>"{refusal.engineer} declined the request"</Quote>
+}
+
+pub view Quote(text: Str, children: view()) {
+  <figure class="quote">
+    <blockquote class="typed">{text}</blockquote>
+    <figcaption>children()</figcaption>
+  </figure>
+}

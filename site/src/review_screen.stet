@@ -1,0 +1,80 @@
+// One group's request, as an engineer sees it.
+import calls
+import widgets/dialog
+import ../../src/desk
+import ../../src/progress { Progress }
+import ../../src/report { Report }
+import ../../src/servers { ManagedServer }
+import ./desk_screen { StatusBadge }
+import ./figures_table { FiguresTable }
+import ./headroom { CapacityNote }
+import ./layout { MessageField, Shell }
+import ./quotes { Complaint, Declined }
+import ./ranking_view { RankingView }
+import ./words
+
+view ReviewScreen(id: Text) at "/desk/{id}" in Shell {
+  live group = await Server.desk.review(id)
+  live managed = await Server.servers.managed()
+
+  <title>"{@group.name} at the desk"</title>
+  <header>
+    <hgroup>
+      <h1 class="typed">{@group.name}</h1>
+      <p>{words.summary(@group)}</p>
+    </hgroup>
+    if @group.progress is some(progress) { <StatusBadge status={progress.status}/> }
+  </header>
+  if @group.progress is some(progress) { <ReviewPanel group={@group} progress={progress}/> }
+  <RankingView group={@group} capacities={@managed}>
+    view footer(standing) {
+      if @managed.first_where(it => it.id == standing.server_id) is some(server) {
+        <CapacityNote details={server.details}/>
+      }
+    }
+  </RankingView>
+  <FiguresTable group={@group}/>
+}
+
+view ReviewPanel(group: Report, progress: Progress) {
+  var is_declining = false
+
+  <div class="card stack request-panel">
+    <div class="next-step">
+      <Complaint progress={progress}/>
+      if group.may.answer {
+        <button on.click={@is_declining = true}>"Decline…"</button>
+      }
+    </div>
+    if progress.status is :declined(refusal) { <Declined refusal={refusal}/> }
+    if group.players.any(player => player.is_me) {
+      <p class="alert">"You're in this group, so only another engineer can answer it."</p>
+    }
+  </div>
+  if @is_declining {
+    <DeclineDialog group={group} on.close={@is_declining = false}/>
+  }
+}
+
+view DeclineDialog(group: Report, on.close) {
+  live decision = calls.deciding_on(group.terms)
+
+  <dialog.Dialog class="editor" aria-label="Decline the request" on.close={on.close()}>
+    <form
+      on.submit={
+        await Server.desk.decline(@decision.seen, form)
+        on.close()
+      }
+    >
+      <h2>"Decline the request"</h2>
+      <MessageField label="Reason" name="reason" required autofocus/>
+      <p class="muted">
+        "The group will read this, so leave out anything from the capacity notes."
+      </p>
+      <footer>
+        <button type="button" on.click={on.close()}>"Cancel"</button>
+        <button class="danger">"Decline"</button>
+      </footer>
+    </form>
+  </dialog.Dialog>
+}

@@ -1,0 +1,111 @@
+import calls { Edit }
+import test_tabs { css }
+import server/scenarios { wait }
+import ./groups
+import ./main { play }
+import ./membership
+import ./owls { Owls, owls_with_figures }
+import ./people { invited }
+import ./requests { owls_asking }
+import ./servers { Details, column }
+
+test "the desk lists a request, with what the fairest server would save" with scenarios, test_tabs {
+  play(() => {
+    owls = owls_asking()
+    wait(3h)
+    tab = owls.eve.open_tab("/desk")
+    expect tab.is_visible("1 request needs an answer.")
+    expect tab.texts(css("tbody .two-lines > *")) == ["Owls", "Leeds · Boston · Lima"]
+    expect [2, 3, 4, 5, 6, 7].flat_map(number => column(tab, number))
+      == ["London", "210 ms", "Dallas", "80 ms", "3 hours ago", "Needs an answer"]
+  })
+}
+
+test "open requests come first, and the one that has waited longest leads" with scenarios {
+  play(() => {
+    owls = owls_asking()
+    for name in ["Second", "Third"] {
+      wait(1m)
+      id = owls.bo.send(Server.groups.start(name, owls.server_ids["London"], "Boston"))
+      Owls { ..owls, id }.enter(owls.bo, [("London", 90), ("Dallas", 50)])
+      owls.bo.send(Server.requests.ask(id, "Please"))
+    }
+
+    owls.eve.send(Server.desk.decline(Seen.of(owls.report().terms), "No."))
+    expect owls.eve.send(Server.desk.queue()).map(it => it.group) == ["Second", "Third", "Owls"]
+  })
+}
+
+test "an engineer sees the capacity notes beside the ranking, and a player never gets them"
+    with scenarios, test_tabs {
+  play(() => {
+    owls = owls_asking()
+    noted = Details { name: "Dallas", headroom: :full, note: "Two racks are down" }
+    _ = owls.eve.send(
+      Server.servers.update(owls.server_ids["Dallas"], Edit.of(Details { name: "Dallas" }, noted))
+    )
+    tab = owls.eve.open_tab("/desk")
+    tab.click("Owls")
+    expect column(tab, 5, within: ".ranking") == ["Full", "Not known", "Not known", "Not known"]
+    expect tab.has_text(css(".comparison"), "Two racks are down")
+    tab.click("Compare Virginia")
+    expect not tab.has_text(css(".comparison"), "Two racks are down")
+
+    anns_tab = owls.ann.open_tab("/groups/{owls.id}")
+    expect not anns_tab.received_text().contains("racks") and not anns_tab.is_visible("Full")
+  })
+}
+
+test "an engineer declines, and the group reads why and can ask again" with scenarios, test_tabs {
+  play(() => {
+    owls = owls_asking()
+    tab = owls.eve.open_tab("/desk/{owls.id}")
+    tab.click("Decline…")
+    tab.type("Reason", "Ask again in April.")
+    tab.click("Decline")
+    expect tab.is_visible("Declined") and not tab.is_visible("Decline…")
+
+    bos_tab = owls.bo.open_tab("/groups/{owls.id}")
+    expect bos_tab.texts(css(".quote > *")) == ["Ask again in April.", "Admin declined the request"]
+    expect bos_tab.is_enabled("Ask for a move")
+  })
+}
+
+test "engineers can't see a group until it asks, and players can't use the desk" with scenarios {
+  play(() => {
+    owls = owls_with_figures()
+    expect owls.eve.send(Server.desk.queue()).is_empty()
+    expect owls.eve.send(Server.desk.review(owls.id)) fails e and e.kind is :not_found
+
+    owls.cy.send(Server.requests.ask(owls.id, "Please"))
+    declining = Server.desk.decline(Seen.of(owls.report().terms), "No.")
+    expect owls.ann.send(Server.desk.queue()) fails e and e.kind is :forbidden
+    expect owls.ann.send(Server.desk.review(owls.id)) fails e and e.kind is :forbidden
+    expect owls.ann.send(declining) fails e and e.kind is :forbidden
+    expect owls.eve.send(Server.membership.invite_code(owls.id)) fails e and e.kind is :not_found
+  })
+}
+
+test "an engineer can't answer their own group" with scenarios {
+  play(() => {
+    (owls, (gus, _)) = (owls_asking(), invited("gus", :engineer))
+    _ = gus.send(
+      Server.membership.join(owls.ann.send(Server.membership.invite_code(owls.id)), "Oslo")
+    )
+    review = gus.send(Server.desk.review(owls.id))
+    expect not review.may.answer
+    expect gus.send(Server.desk.decline(Seen.of(review.terms), "No.")) fails e
+      and e.kind is :forbidden
+  })
+}
+
+test "a request isn't declined on old figures, or after it was withdrawn" with scenarios {
+  play(() => {
+    owls = owls_asking()
+    declining = Server.desk.decline(Seen.of(owls.report().terms), "That's fast enough.")
+    owls.enter(owls.cy, [("London", 400)])
+    expect owls.eve.send(declining) fails e and e.code == "changed_elsewhere"
+    owls.cy.send(Server.requests.withdraw(Seen.of(owls.report().terms.step)))
+    expect owls.eve.send(declining) fails e and e.message == "That request has been closed."
+  })
+}
