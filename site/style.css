@@ -64,3 +64,6 @@ dialog.editor { width: 30rem }
 .capacity-note p { margin: 0 }
 .two-lines { display: grid; min-width: 0 }
 .two-lines > * { overflow: hidden; text-overflow: ellipsis; white-space: nowrap }
+
+.consents { display: flex; flex-wrap: wrap; gap: 0.625rem; margin: 0; padding: 0; list-style: none }
+.consents li { display: flex; align-items: center; gap: 0.625rem; max-width: 100%; margin: 0; padding: 0.5rem 0.75rem; border: 1px solid var(--border); border-radius: var(--radius); background: var(--card) }

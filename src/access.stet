@@ -4,6 +4,7 @@ import calls
 import server/backend { Staff, User }
 import server/private_rows { Private }
 import ./group { Group }
+import ./moves
 import ./requests
 import ./roles { Role }
 import ./state { Capacity, State }
@@ -47,16 +48,29 @@ pub fn may_withdraw(user_id: Str, group: Group) -> Bool {
     and (user_id == group.captain_id or group.request?.asker_id == user_id)
 }
 
+pub fn may_turn_down(user_id: Str, group: Group) -> Bool {
+  moves.offer_of(group) is not none
+    and (user_id == group.captain_id or moves.is_slowed_by_offer(group, user_id))
+}
+
 // What the page offers someone who is looking at a group. Only an engineer can look from outside.
-pub data Permissions { manage: Bool, remove_members: Bool, ask: Bool, withdraw: Bool, answer: Bool }
+pub data Permissions {
+  manage: Bool,
+  remove_members: Bool,
+  ask: Bool,
+  withdraw: Bool,
+  turn_down: Bool,
+  answer: Bool,
+}
 
 pub fn permissions(db: State, viewer_id: Str, group: Group) -> Permissions {
   is_captain = viewer_id == group.captain_id
   Permissions {
     manage: is_captain,
-    remove_members: is_captain,
+    remove_members: is_captain and moves.offer_of(group) is none,
     ask: group.members.has(viewer_id) and requests.why_not_ask(db, group) is none,
     withdraw: may_withdraw(viewer_id, group),
+    turn_down: may_turn_down(viewer_id, group),
     answer: group.has_open_request() and not group.members.has(viewer_id),
   }
 }

@@ -1,12 +1,13 @@
 // The engineers' side: the queue of requests, and their answers.
 import calls { Seen }
-import server/backend { Staff }
+import server/backend { Staff, Tx }
 import ./access
 import ./group { Group }
+import ./moves
 import ./progress { Status, Terms }
 import ./ranking
 import ./report { Report }
-import ./request { Message }
+import ./request { Message, Offer, Refusal, Remark }
 import ./servers
 import ./state { State }
 
@@ -52,11 +53,37 @@ export query review(engineer: Staff, db: State, id: Text) -> Report {
   Report(db, engineer.id, id, access.group_to_review(db, engineer, id))
 }
 
+export mutation offer(
+  engineer: Staff,
+  edit db: State,
+  edit tx: Tx,
+  seen: Seen<Terms>,
+  server_id: Text,
+  remark: Remark,
+) {
+  var (id, answered) = group_as_seen(db, engineer, seen)
+  servers.check_in_service(db, server_id)
+  moves.make_offer(edit answered, Offer {
+    id: tx.new_id(),
+    server_id,
+    engineer_id: engineer.id,
+    remark,
+  })
+
+  db.groups.put(id, answered)
+}
+
 export mutation decline(engineer: Staff, edit db: State, seen: Seen<Terms>, reason: Message) {
+  var (id, answered) = group_as_seen(db, engineer, seen)
+  answered.set_stage(:declined(Refusal { engineer_id: engineer.id, reason }))
+  db.groups.put(id, answered)
+}
+
+// Returns a group and its id, if its request is open and is still as the engineer saw it.
+fn group_as_seen(db: State, engineer: Staff, seen: Seen<Terms>) -> (Text, Group) {
   id = seen.value.step.group_id
-  var declined = access.group_to_answer(db, engineer, id)
-  declined.check_has_open_request()
-  seen.check_unchanged(Terms(id, declined))
-  declined.set_stage(:declined(request.Refusal { engineer_id: engineer.id, reason }))
-  db.groups.put(id, declined)
+  found = access.group_to_answer(db, engineer, id)
+  found.check_has_open_request()
+  seen.check_unchanged(Terms(id, found))
+  (id, found)
 }

@@ -5,6 +5,7 @@ import ./access
 import ./account
 import ./group { Place, max_members }
 import ./groups
+import ./moves
 import ./servers
 import ./state { State }
 
@@ -51,6 +52,12 @@ export mutation remove(user: User, edit db: State, edit tx: Tx, id: Text, member
   var changed = access.captained_group(db, user, id)
   if member_id == user.id { fail calls.invalid("To take yourself out, leave the group.") }
   if not changed.members.has(member_id) { fail calls.invalid("They're no longer in the group.") }
+
+  // Otherwise a captain could push a move through, by removing whoever hadn't agreed to it.
+  if moves.offer_of(changed) is not none {
+    fail calls.invalid("Nobody can be removed while an offer is open. Turn it down first.")
+  }
+
   changed.remove_member(member_id)
   changed.invite_code = tx.new_id()  // They know the old link, and could come straight back.
   db.groups.put(id, changed)

@@ -1,12 +1,19 @@
 // How far a group's request has got, as the page shows it.
 import ./account
 import ./group { Delay, Group }
-import ./request { Stage }
+import ./moves
+import ./request { Offer, Stage }
+import ./servers { ListedServer }
 import ./state { State }
 
 pub data Progress { asker: Text, complaint: Text, asked_at: Moment, status: Status }
 
-pub type Status = waiting | declined(Reply) | withdrawn
+pub type Status = waiting | offered(Proposal) | declined(Reply) | withdrawn
+
+pub data Proposal { server: ListedServer, reply: Reply, slowed: List<Slowed> }
+
+// Someone whose delay an offer would raise, and by how many milliseconds.
+pub data Slowed { key player_id: Text, name: Text, added: Int }
 
 // What an engineer wrote, and their name.
 pub data Reply { engineer: Text, text: Text }
@@ -18,24 +25,45 @@ pub fn of_group(db: State, of: Group) -> Progress? {
     asker: account.name_of(db, latest.asker_id),
     complaint: latest.complaint,
     asked_at: latest.asked_at,
-    status: status(db, latest.stage),
+    status: status(db, of, latest.stage),
   }
 }
 
-fn status(db: State, stage: Stage) -> Status {
+fn status(db: State, of: Group, stage: Stage) -> Status {
   match stage {
     :waiting => :waiting
-    :declined(refusal) =>
-      :declined(Reply { engineer: account.name_of(db, refusal.engineer_id), text: refusal.reason })
+    :offered(offer) => :offered(proposal(db, of, offer))
+    :declined(refusal) => :declined(Reply(db, refusal.engineer_id, refusal.reason))
     :withdrawn => :withdrawn
   }
 }
 
+fn Reply.new(db: State, engineer_id: Str, text: Str) -> Reply {
+  Reply { engineer: account.name_of(db, engineer_id), text }
+}
+
+fn proposal(db: State, of: Group, offer: Offer) -> Proposal {
+  Proposal {
+    server: servers.named(db, offer.server_id),
+    reply: Reply(db, offer.engineer_id, offer.remark),
+    slowed: of.members.filter_map((id, member) => Slowed {
+      player_id: id,
+      name: account.name_of(db, id),
+      added: try moves.slowdown(of, member, offer.server_id),
+    }),
+  }
+}
+
 // A screen may be out of date, so a button sends back the step that it was drawn for.
-pub data Step { group_id: Text, request_id: Text?, is_open: Bool }
+pub data Step { group_id: Text, request_id: Text?, offer_id: Text?, is_open: Bool }
 
 pub fn Step.new(group_id: Str, of: Group) -> Step {
-  Step { group_id, request_id: of.request?.id, is_open: of.has_open_request() }
+  Step {
+    group_id,
+    request_id: of.request?.id,
+    offer_id: moves.offer_of(of)?.id,
+    is_open: of.has_open_request(),
+  }
 }
 
 // A decision that rests on the figures sends those back too, by member and then by server.

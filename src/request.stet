@@ -4,6 +4,8 @@ pub type Message = Text
   where not it.is_blank() and it.char_count() <= 1_000,
     "Write something, in up to 1,000 characters."
 
+pub type Remark = Text where it.char_count() <= 1_000, "Keep it to 1,000 characters."
+
 pub data Request {
   id: Text,
   asker_id: Text,
@@ -12,8 +14,9 @@ pub data Request {
   stage: Stage = :waiting,
 }
 
-pub type Stage = waiting | declined(Refusal) | withdrawn
+pub type Stage = waiting | offered(Offer) | declined(Refusal) | withdrawn
 
+pub data Offer { id: Text, server_id: Text, engineer_id: Text, remark: Remark }
 pub data Refusal { engineer_id: Text, reason: Message }
 
-pub fn Request.is_open(self) -> Bool { @stage is :waiting }
+pub fn Request.is_open(self) -> Bool { @stage is :waiting | :offered(_) }

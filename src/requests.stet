@@ -38,3 +38,18 @@ export mutation withdraw(user: User, edit db: State, seen: Seen<Step>) {
   withdrawing.set_stage(:withdrawn)
   db.groups.put(id, withdrawing)
 }
+
+// The request goes back to the engineers.
+export mutation turn_down(user: User, edit db: State, seen: Seen<Step>) {
+  id = seen.value.group_id
+  var changed = access.own_group(db, user, id)
+  seen.check_unchanged(Step(id, changed))
+  if not access.may_turn_down(user.id, changed) {
+    fail calls.forbidden(
+      "Only the captain, or someone whom it would slow down, can turn down an offer."
+    )
+  }
+
+  changed.set_stage(:waiting)
+  db.groups.put(id, changed)
+}

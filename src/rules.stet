@@ -1,6 +1,7 @@
 // The rules about how a group may change, which `State.rules` holds every change to. They don't
 // call the code that makes or permits changes, so that one slip can't fool both.
 import ./group { Group }
+import ./request { Offer }
 
 // One group's part in a change. `before` is none for a new group, and `after` for one that's gone.
 pub data Change { user_id: Text, before: Group?, after: Group? }
@@ -15,7 +16,8 @@ pub fn Change.edits_only_own_entry(self) -> Bool {
 
 pub fn Change.removes_fairly(self) -> Bool {
   before = @before else return true
-  @user_id == before.captain_id or before.members.all((id, _) => {
+  may_remove = @user_id == before.captain_id and offer_in(before) is none
+  may_remove or before.members.all((id, _) => {
     id == @user_id or (@after is some(after) and after.members.has(id))
   })
 }
@@ -33,8 +35,26 @@ pub fn Change.is_by_outsider(self) -> Bool {
   @before is some(before) and not before.members.has(@user_id)
 }
 
-// Whether the group now has a refusal that it didn't have.
+// Whether the group now has an offer or a refusal that it didn't have.
 pub fn Change.answers_request(self) -> Bool {
   stage = @after?.request?.stage else return false
-  stage is :declined(_) and @before?.request?.stage != stage
+  @new_offer() is not none or (stage is :declined(_) and @before?.request?.stage != stage)
+}
+
+pub fn Change.offers_only_ranked_server(self) -> Bool {
+  offer = @new_offer() else return true
+  @after is some(after) and after.members.all((_, member) => member.delays.has(offer.server_id))
+}
+
+fn Change.new_offer(self) -> Offer? {
+  offer = try offer_in(try @after)
+  is_old = @before is some(before)
+    and offer_in(before) is some(earlier)
+    and earlier.id == offer.id
+    and earlier.server_id == offer.server_id
+  if is_old { none } else { offer }
+}
+
+fn offer_in(group: Group) -> Offer? {
+  if group.request?.stage is some(:offered(offer)) { offer } else { none }
 }

@@ -100,7 +100,8 @@ pub State is saved_state.Stored {
     proved require kept_own_figures
 
     fair_removal = all_groups(before, after, tx, change => change.removes_fairly())
-    kept_fair_removal = tx.keeps_rule("only the captain removes someone else", fair_removal)
+    kept_fair_removal =
+      tx.keeps_rule("only the captain removes someone else, and not during an offer", fair_removal)
     proved require kept_fair_removal
 
     captains_own = all_groups(before, after, tx, change => change.leaves_captains_things())
@@ -115,6 +116,10 @@ pub State is saved_state.Stored {
     kept_answered_fairly =
       tx.keeps_rule("only an engineer outside the group answers its request", answered_fairly)
     proved require kept_answered_fairly
+
+    offer_ranked = all_groups(before, after, tx, change => change.offers_only_ranked_server())
+    kept_offer_ranked = tx.keeps_rule("only a ranked server is offered", offer_ranked)
+    proved require kept_offer_ranked
   }
 }
 

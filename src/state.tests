@@ -1,21 +1,26 @@
 // These tests break each rule in `State.rules` on purpose. The mutations never do, so nothing else
 // would notice if a rule were weakened or removed.
 import ./group { Member }
-import ./request { Refusal, Request, Stage }
+import ./request { Offer, Refusal, Request, Stage }
 
-fn sample_state() -> State {
-  var sample = State {}
-  sample.servers.insert("london", GameServer { name: "London" })
-  sample.groups.insert("owls", owls())
-  sample
-}
-
-// Ann is the captain, and Bo has asked for a move.
-fn owls() -> Group {
+// Ann is the captain, and Bo has asked for a move. Dallas would slow Ann down, and nobody has a
+// figure for Tokyo.
+fn owls(stage: Stage = :waiting) -> Group {
   var members = Map<Text, Member>()
-  members["ann"] = Member { place: "Leeds" }
-  members["bo"] = Member { place: "Boston" }
-  request = Request { id: "1", asker_id: "bo", complaint: "I lag.", asked_at: Moment.epoch() }
+  members["ann"] = Member {
+    place: "Leeds",
+    delays: Map.of_pairs([("london", 15), ("dallas", 120)]),
+  }
+
+  members["bo"] = Member { place: "Boston", delays: Map.of_pairs([("london", 90), ("dallas", 50)]) }
+  request = Request {
+    id: "1",
+    asker_id: "bo",
+    complaint: "I lag.",
+    asked_at: Moment.epoch(),
+    stage,
+  }
+
   Group {
     name: "Owls",
     captain_id: "ann",
@@ -26,17 +31,40 @@ fn owls() -> Group {
   }
 }
 
-fn may_edit_group(user_id: Str, role: Role = :player, make_edit: fn(edit Group)) -> Bool {
-  is_allowed(user_id, role, db => _ = db.groups.update("owls", make_edit))
+fn offered(server_id: Str) -> Stage {
+  :offered(Offer { id: "2", server_id, engineer_id: "eve", remark: "" })
 }
 
-// Returns whether the rules let `user_id` make this edit.
-fn is_allowed(user_id: Str, role: Role = :player, make_edit: fn(edit State)) -> Bool {
-  before = sample_state()
+fn sample_state(stage: Stage) -> State {
+  var sample = State {}
+  sample.servers.insert("london", GameServer { name: "London" })
+  sample.servers.insert("dallas", GameServer { name: "Dallas" })
+  sample.servers.insert("tokyo", GameServer { name: "Tokyo" })
+  sample.groups.insert("owls", owls(stage))
+  sample
+}
+
+// Returns whether the rules let `user_id` make this edit, while the Owls' request is at `stage`.
+fn is_allowed(
+  user_id: Str,
+  role: Role = :player,
+  stage: Stage = :waiting,
+  make_edit: fn(edit State),
+) -> Bool {
+  before = sample_state(stage)
   var after = copy before, tx = saved_state.fake_tx(user_id, Moment.epoch(), role.rank())
   make_edit(edit after)
   saved_state.run_rules(before, after, edit tx)
   tx.broken_rule is none
+}
+
+fn may_edit_group(
+  user_id: Str,
+  role: Role = :player,
+  stage: Stage = :waiting,
+  make_edit: fn(edit Group),
+) -> Bool {
+  is_allowed(user_id, role, stage, db => _ = db.groups.update("owls", make_edit))
 }
 
 test "only an engineer can set someone else's name" {
@@ -70,7 +98,8 @@ test "only I can enter my figures or put me in a group" {
   expect not is_allowed("ann", db => db.groups.put("copy", Group { ..owls(), invite_code: "new" }))
 }
 
-test "only the captain removes someone else" {
+test "only the captain removes someone else, and not during an offer" {
+  expect not may_edit_group("ann", stage: offered("dallas"), owls => owls.members.swap_remove("bo"))
   expect may_edit_group(each("ann", "bo"), owls => owls.members.swap_remove("bo"))
   expect not may_edit_group(each("bo", "eve"), :admin, owls => owls.members.swap_remove("ann"))
   expect not is_allowed("bo", db => db.groups.remove("owls"))
@@ -84,8 +113,17 @@ test "only the captain changes a group's name, link or captain" {
 }
 
 test "only an engineer outside the group answers its request" {
-  declined: Stage = :declined(Refusal { engineer_id: "eve", reason: "No." })
-  expect may_edit_group("eve", :engineer, owls => owls.set_stage(declined))
-  expect not may_edit_group("ann", :engineer, owls => owls.set_stage(declined))
-  expect not may_edit_group(each("ann", "mal"), owls => owls.set_stage(declined))
+  answer = each(offered("dallas"), Stage.declined(Refusal { engineer_id: "eve", reason: "No." }))
+  expect may_edit_group("eve", :engineer, owls => owls.set_stage(answer))
+  expect not may_edit_group("ann", :engineer, owls => owls.set_stage(answer))
+  expect not may_edit_group(each("ann", "mal"), owls => owls.set_stage(answer))
+}
+
+test "only a ranked server is offered" {
+  expect not may_edit_group(
+    "eve",
+    :engineer,
+    each(Stage.waiting, offered("dallas")),
+    owls => owls.set_stage(offered("tokyo")),
+  )
 }

@@ -8,6 +8,7 @@ import ./layout { Shell }
 
 table Label | text: Str         | tone: Literal {
   waiting   | "Needs an answer" | "warning"
+  offered   | "Offer made"      | "primary"
   declined  | "Declined"        | ""
   withdrawn | "Withdrawn"       | ""
 }
@@ -15,6 +16,7 @@ table Label | text: Str         | tone: Literal {
 fn Label.new(status: Status) -> Label {
   match status {
     :waiting => :waiting
+    :offered(_) => :offered
     :declined(_) => :declined
     :withdrawn => :withdrawn
   }

@@ -8,6 +8,7 @@ import ../../src/servers { ManagedServer }
 import ../../src/standings { Standing, Unranked }
 import ./comparison { Comparison }
 import ./headroom { HeadroomBadge }
+import ./situation { offer_in }
 
 // Only an engineer has `capacities`. `footer` goes under the chosen server's gains and losses.
 pub view RankingView(group: Report, capacities: List<ManagedServer> = [], footer: view(Standing)) {
@@ -34,9 +35,12 @@ pub view RankingView(group: Report, capacities: List<ManagedServer> = [], footer
   </div>
 }
 
-// The chosen server, or else the best one that the group could move to.
+// The chosen server, or else the one on offer, or else the best one that the group could move to.
 fn to_compare(group: Report, chosen_id: Text?) -> Standing? {
-  if group.ranking.first_where(it => it.server_id == chosen_id) is some(chosen) { return chosen }
+  for id in [chosen_id, offer_in(group)?.server.id] {
+    if group.ranking.first_where(it => it.server_id == id) is some(found) { return found }
+  }
+
   group.ranking.first_where(it => it.server_id != group.home.id)
 }
 
@@ -98,6 +102,7 @@ view RankingTable(
             {row.name}
           </button>
           if id == group.home.id { <span class="badge">"Now"</span> }
+          if id == offer_in(group)?.server.id { <span class="badge primary">"Offered"</span> }
         </span>
         "spread" => <Spread standing={row.standing} longest={@longest}/>
         "worst" => <strong>"{row.worst} ms"</strong>

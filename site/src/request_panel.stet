@@ -5,18 +5,23 @@ import widgets/dialog
 import ../../src/report { Report }
 import ../../src/requests
 import ./layout { MessageField }
+import ./offer_panel { OfferPanel }
 import ./quotes { Complaint, Declined }
-import ./situation { Situation }
+import ./situation { Situation, offer_in }
 
 pub view RequestPanel(group: Report) {
   live now = Situation(group)
 
   <div class="card stack request-panel">
     <Steps done={@now.step}/>
-    match @now {
-      :needs_my_figures | :needs_figures => <Gathering group={group} situation={@now}/>
-      :ready_to_ask => <ReadyToAsk group={group}/>
-      :with_engineers => <Waiting group={group}/>
+    if offer_in(group) is some(offer) {
+      <OfferPanel group={group} offer={offer}/>
+    } else if @now is :with_engineers {
+      <Waiting group={group}/>
+    } else if @now is :ready_to_ask {
+      <ReadyToAsk group={group}/>
+    } else {
+      <Gathering group={group} situation={@now}/>
     }
     if group.progress?.status is some(:declined(refusal)) { <Declined refusal={refusal}/> }
   </div>

@@ -5,12 +5,15 @@ import ../../src/desk
 import ../../src/progress { Progress }
 import ../../src/report { Report }
 import ../../src/servers { ManagedServer }
+import ../../src/standings { Standing }
 import ./desk_screen { StatusBadge }
 import ./figures_table { FiguresTable }
 import ./headroom { CapacityNote }
 import ./layout { MessageField, Shell }
+import ./offer_panel { OfferPanel }
 import ./quotes { Complaint, Declined }
 import ./ranking_view { RankingView }
+import ./situation { offer_in }
 import ./words
 
 view ReviewScreen(id: Text) at "/desk/{id}" in Shell {
@@ -31,6 +34,9 @@ view ReviewScreen(id: Text) at "/desk/{id}" in Shell {
       if @managed.first_where(it => it.id == standing.server_id) is some(server) {
         <CapacityNote details={server.details}/>
       }
+      if can_offer(@group, standing) {
+        <OfferButton key={standing.server_id} group={@group} standing={standing}/>
+      }
     }
   </RankingView>
   <FiguresTable group={@group}/>
@@ -46,6 +52,7 @@ view ReviewPanel(group: Report, progress: Progress) {
         <button on.click={@is_declining = true}>"Decline…"</button>
       }
     </div>
+    if progress.status is :offered(offer) { <OfferPanel group={group} offer={offer}/> }
     if progress.status is :declined(refusal) { <Declined refusal={refusal}/> }
     if group.players.any(player => player.is_me) {
       <p class="alert">"You're in this group, so only another engineer can answer it."</p>
@@ -54,6 +61,45 @@ view ReviewPanel(group: Report, progress: Progress) {
   if @is_declining {
     <DeclineDialog group={group} on.close={@is_declining = false}/>
   }
+}
+
+fn can_offer(group: Report, standing: Standing) -> Bool {
+  group.may.answer
+    and standing.server_id != group.home.id
+    and standing.server_id != offer_in(group)?.server.id
+    and standing.outcomes.all(outcome => outcome.now is not none)
+}
+
+view OfferButton(group: Report, standing: Standing) {
+  var is_offering = false
+
+  <button class="primary" on.click={@is_offering = true}>"Offer {standing.name}…"</button>
+  if @is_offering {
+    <OfferDialog group={group} standing={standing} on.close={@is_offering = false}/>
+  }
+}
+
+view OfferDialog(group: Report, standing: Standing, on.close) {
+  live decision = calls.deciding_on(group.terms)
+
+  <dialog.Dialog class="editor" aria-label="Offer a move" on.close={on.close()}>
+    <form on.submit={await Server.desk.offer(@decision.seen, standing.server_id, form)}>
+      <h2 class="typed">"Offer a move to {standing.name}"</h2>
+      if offer_in(group) is some(earlier) {
+        <p>"This replaces the offer of {earlier.server.name}."</p>
+      }
+      <MessageField label="Message (optional)" name="remark" autofocus/>
+      <PublicWarning/>
+      <footer>
+        <button type="button" on.click={on.close()}>"Cancel"</button>
+        <button class="primary">"Send the offer"</button>
+      </footer>
+    </form>
+  </dialog.Dialog>
+}
+
+view PublicWarning() {
+  <p class="muted">"The group will read this, so leave out anything from the capacity notes."</p>
 }
 
 view DeclineDialog(group: Report, on.close) {
@@ -68,9 +114,7 @@ view DeclineDialog(group: Report, on.close) {
     >
       <h2>"Decline the request"</h2>
       <MessageField label="Reason" name="reason" required autofocus/>
-      <p class="muted">
-        "The group will read this, so leave out anything from the capacity notes."
-      </p>
+      <PublicWarning/>
       <footer>
         <button type="button" on.click={on.close()}>"Cancel"</button>
         <button class="danger">"Decline"</button>

@@ -1,0 +1,103 @@
+// Making an offer and turning one down. The figures are in owls.tests.
+import calls { Seen }
+import test_tabs { css }
+import server/scenarios { becomes_true }
+import ./desk
+import ./groups
+import ./main { play }
+import ./membership { id_of }
+import ./owls { Owls }
+import ./requests { headline, owls_asking }
+import ./servers { retire }
+
+pub fn send_offer(owls: Owls, server: Str) {
+  owls.eve.send(Server.desk.offer(Seen.of(owls.report().terms), owls.server_ids[server], ""))
+}
+
+// The Owls, with an offer of Dallas, which slows only Ann.
+pub fn owls_with_offer() -> Owls {
+  owls = owls_asking()
+  send_offer(owls, "Dallas")
+  owls
+}
+
+test "an engineer offers a server, and the group sees whom it slows" with scenarios, test_tabs {
+  play(() => {
+    owls = owls_asking()
+    (tab, bos_tab) = (owls.eve.open_tab("/desk/{owls.id}"), owls.bo.open_tab("/groups/{owls.id}"))
+    tab.click("Compare London")
+    expect not tab.is_visible("Offer London…")
+    tab.click("Compare Virginia")
+    tab.click("Offer Virginia…")
+    tab.type("Message (optional)", "Dallas isn't possible.")
+    tab.click("Send the offer")
+
+    expect becomes_true(5s, () => headline(bos_tab) == "Admin offers a move to Virginia")
+    expect bos_tab.is_visible("Dallas isn't possible.") and bos_tab.is_visible("Moving to Virginia")
+    expect bos_tab.texts(css(".consents .two-lines > *")) == ["ann", "75 ms slower"]
+  })
+}
+
+test "only a ranked server that the group isn't on can be offered" with scenarios {
+  play(() => {
+    owls = owls_asking()
+    retire(owls.eve, owls.server_ids["Lisbon"])
+    expect send_offer(owls, "Tokyo") fails e
+      and e.message.starts_with("Everyone has to give a figure")
+    expect send_offer(owls, "London") fails e
+      and e.message == "The group is on that server already."
+    expect send_offer(owls, "Lisbon") fails e and e.message == "Lisbon has been retired."
+    owls.enter(owls.ann, [("London", none)])
+    expect send_offer(owls, "Dallas") fails e
+      and e.message.starts_with("Everyone has to give a figure")
+  })
+}
+
+test "an offer isn't made by a player, on old figures, or over another unseen" with scenarios {
+  play(() => {
+    owls = owls_asking()
+    offering = Server.desk.offer(Seen.of(owls.report().terms), owls.server_ids["Lisbon"], "")
+    expect owls.ann.send(offering) fails e and e.kind is :forbidden
+    if each(true, false) {
+      owls.enter(owls.cy, [("Lisbon", 300)])
+    } else {
+      send_offer(owls, "Dallas")
+    }
+
+    expect owls.eve.send(offering) fails e and e.code == "changed_elsewhere"
+  })
+}
+
+test "someone who would be slowed turns an offer down, and it's back at the desk"
+    with scenarios, test_tabs {
+  play(() => {
+    owls = owls_asking()
+    owls.enter(owls.bo, [("Lisbon", 91)])
+    send_offer(owls, "Lisbon")
+    tab = owls.bo.open_tab("/groups/{owls.id}")
+    tab.click("Turn down…")
+    tab.click("Turn it down")
+    expect headline(tab) == "Your request is with the engineers"
+    expect owls.eve.send(Server.desk.queue())[0].status is :waiting
+  })
+}
+
+test "someone who would only gain can't turn an offer down" with scenarios {
+  play(() => {
+    owls = owls_with_offer()
+    expect not owls.bo.send(Server.groups.show(owls.id)).may.turn_down
+    expect owls.bo.send(Server.requests.turn_down(Seen.of(owls.report().terms.step))) fails e
+      and e.kind is :forbidden
+  })
+}
+
+test "the captain can't remove anyone while an offer is open" with scenarios {
+  play(() => {
+    owls = owls_with_offer()
+    removing = Server.membership.remove(owls.id, id_of(owls.report(), "bo"))
+    expect not owls.report().may.remove_members
+    expect owls.ann.send(removing) fails e and e.message.contains("while an offer is open")
+    owls.ann.send(Server.requests.turn_down(Seen.of(owls.report().terms.step)))
+    owls.ann.send(removing)
+  })
+}
