@@ -49,7 +49,7 @@ pub fn may_withdraw(user_id: Str, group: Group) -> Bool {
 }
 
 pub fn may_turn_down(user_id: Str, group: Group) -> Bool {
-  moves.offer_of(group) is not none
+  group.offer() is not none
     and (user_id == group.captain_id or moves.is_slowed_by_offer(group, user_id))
 }
 
@@ -67,7 +67,7 @@ pub fn permissions(db: State, viewer_id: Str, group: Group) -> Permissions {
   is_captain = viewer_id == group.captain_id
   Permissions {
     manage: is_captain,
-    remove_members: is_captain and moves.offer_of(group) is none,
+    remove_members: is_captain and group.offer() is none,
     ask: group.members.has(viewer_id) and requests.why_not_ask(db, group) is none,
     withdraw: may_withdraw(viewer_id, group),
     turn_down: may_turn_down(viewer_id, group),

@@ -1,7 +1,7 @@
 // A group of friends, as it's saved, and the ways in which it changes. These are plain values:
 // access.stet says who may make each change.
 import calls
-import ./request { Request, Stage }
+import ./request { Offer, Request, Stage }
 
 pub const max_members = 16
 
@@ -34,14 +34,21 @@ pub fn Group.missing_figure(self, server_id: Str) -> List<Text> {
   @members.filter((_, member) => not member.delays.has(server_id)).keys()
 }
 
-pub fn Group.add_member(edit self, id: Str, place: Place) { @members[id] = Member { place } }
+pub fn Group.add_member(edit self, id: Str, place: Place) {
+  @members[id] = Member { place }
+  @lapse_agreements()
+}
 
-pub fn Group.update_member(edit self, id: Str, take member: Member) { @members[id] = member }
+pub fn Group.update_member(edit self, id: Str, take member: Member) {
+  if @members.get(id)?.delays != member.delays { @lapse_agreements() }
+  @members[id] = member
+}
 
 // If they were the captain, the member who has been here longest takes over.
 pub fn Group.remove_member(edit self, id: Str) {
   @members.retain((member_id, _) => member_id != id)
   if id == @captain_id and not @members.is_empty() { @captain_id = @members.key_at(0) }
+  @lapse_agreements()
 }
 
 // ## Its request
@@ -54,4 +61,15 @@ pub fn Group.check_has_open_request(self) {
 
 pub fn Group.set_stage(edit self, take stage: Stage) {
   if edit @request is some(latest) { latest.stage = stage }
+}
+
+// The offer that's open, if there is one.
+pub fn Group.offer(self) -> Offer? {
+  if @request?.stage is some(:offered(offer)) { offer } else { none }
+}
+
+// People agree to a move for the sake of the figures that they saw, so it ends when those change.
+fn Group.lapse_agreements(edit self) {
+  offer = @offer() else return
+  @set_stage(:offered(Offer { ..offer, agreed: Set(), lapsed: offer.lapsed.union(offer.agreed) }))
 }

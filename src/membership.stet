@@ -5,7 +5,6 @@ import ./access
 import ./account
 import ./group { Place, max_members }
 import ./groups
-import ./moves
 import ./servers
 import ./state { State }
 
@@ -54,7 +53,7 @@ export mutation remove(user: User, edit db: State, edit tx: Tx, id: Text, member
   if not changed.members.has(member_id) { fail calls.invalid("They're no longer in the group.") }
 
   // Otherwise a captain could push a move through, by removing whoever hadn't agreed to it.
-  if moves.offer_of(changed) is not none {
+  if changed.offer() is not none {
     fail calls.invalid("Nobody can be removed while an offer is open. Turn it down first.")
   }
 

@@ -1,12 +1,8 @@
-// The rules of a move, on plain values: what can be offered, and whom it would slow down.
+// The rules of a move, on plain values: what can be offered, whom it would slow down, and
+// their agreement.
 import calls
 import ./group { Group, Member }
 import ./request { Offer }
-
-// The offer that's open, if there is one.
-pub fn offer_of(group: Group) -> Offer? {
-  if group.request?.stage is some(:offered(offer)) { offer } else { none }
-}
 
 // Whether everyone has given both of the figures that say what a move would do to them.
 pub fn is_comparable(group: Group, server_id: Str) -> Bool {
@@ -22,7 +18,7 @@ pub fn slowdown(group: Group, member: Member, server_id: Str) -> Int? {
 }
 
 pub fn is_slowed_by_offer(group: Group, member_id: Str) -> Bool {
-  offer = offer_of(group) else return false
+  offer = group.offer() else return false
   group.members.get(member_id) is some(member)
     and slowdown(group, member, offer.server_id) is not none
 }
@@ -37,5 +33,22 @@ pub fn make_offer(edit group: Group, take offer: Offer) {
     )
   }
 
+  group.set_stage(:offered(offer))
+}
+
+pub fn agree(edit group: Group, member_id: Str) {
+  var offer = group.offer() else fail calls.invalid("That offer is no longer open.")
+  if not is_slowed_by_offer(group, member_id) {
+    fail calls.invalid("This move wouldn't slow you down, so it doesn't need your agreement.")
+  }
+
+  offer.agreed.add(member_id)
+  offer.lapsed.swap_remove(member_id)
+  group.set_stage(:offered(offer))
+}
+
+pub fn take_back(edit group: Group, member_id: Str) {
+  var offer = group.offer() else fail calls.invalid("That offer is no longer open.")
+  offer.agreed.swap_remove(member_id)
   group.set_stage(:offered(offer))
 }

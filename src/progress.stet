@@ -13,7 +13,9 @@ pub type Status = waiting | offered(Proposal) | declined(Reply) | withdrawn
 pub data Proposal { server: ListedServer, reply: Reply, slowed: List<Slowed> }
 
 // Someone whose delay an offer would raise, and by how many milliseconds.
-pub data Slowed { key player_id: Text, name: Text, added: Int }
+pub data Slowed { key player_id: Text, name: Text, added: Int, consent: Consent }
+
+pub type Consent = not_given | agreed | lapsed
 
 // What an engineer wrote, and their name.
 pub data Reply { engineer: Text, text: Text }
@@ -50,8 +52,14 @@ fn proposal(db: State, of: Group, offer: Offer) -> Proposal {
       player_id: id,
       name: account.name_of(db, id),
       added: try moves.slowdown(of, member, offer.server_id),
+      consent: consent(offer, id),
     }),
   }
+}
+
+fn consent(offer: Offer, member_id: Str) -> Consent {
+  if offer.agreed.has(member_id) { return :agreed }
+  if offer.lapsed.has(member_id) { :lapsed } else { :not_given }
 }
 
 // A screen may be out of date, so a button sends back the step that it was drawn for.
@@ -61,7 +69,7 @@ pub fn Step.new(group_id: Str, of: Group) -> Step {
   Step {
     group_id,
     request_id: of.request?.id,
-    offer_id: moves.offer_of(of)?.id,
+    offer_id: of.offer()?.id,
     is_open: of.has_open_request(),
   }
 }

@@ -16,7 +16,15 @@ pub data Request {
 
 pub type Stage = waiting | offered(Offer) | declined(Refusal) | withdrawn
 
-pub data Offer { id: Text, server_id: Text, engineer_id: Text, remark: Remark }
+pub data Offer {
+  id: Text,
+  server_id: Text,
+  engineer_id: Text,
+  remark: Remark,
+  agreed: Set<Text> = Set(),  // the members who have agreed to it, on the figures as they are now
+  lapsed: Set<Text> = Set(),  // those who had agreed when the figures changed
+}
+
 pub data Refusal { engineer_id: Text, reason: Message }
 
 pub fn Request.is_open(self) -> Bool { @stage is :waiting | :offered(_) }

@@ -3,7 +3,8 @@ import calls { Seen }
 import server/backend { Tx, User }
 import ./access
 import ./group { Group }
-import ./progress { Step }
+import ./moves
+import ./progress { Step, Terms }
 import ./ranking
 import ./request { Request }
 import ./servers
@@ -51,5 +52,21 @@ export mutation turn_down(user: User, edit db: State, seen: Seen<Step>) {
   }
 
   changed.set_stage(:waiting)
+  db.groups.put(id, changed)
+}
+
+// `seen` has the figures that were on the member's screen, which are what they're agreeing to.
+export mutation agree(user: User, edit db: State, seen: Seen<Terms>) {
+  id = seen.value.step.group_id
+  var changed = access.own_group(db, user, id)
+  seen.check_unchanged(Terms(id, changed))
+  moves.agree(edit changed, user.id)
+  db.groups.put(id, changed)
+}
+
+// This can't hurt the member, so it works from a screen that's out of date.
+export mutation take_back(user: User, edit db: State, id: Text) {
+  var changed = access.own_group(db, user, id)
+  moves.take_back(edit changed, user.id)
   db.groups.put(id, changed)
 }

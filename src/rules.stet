@@ -46,6 +46,27 @@ pub fn Change.offers_only_ranked_server(self) -> Bool {
   @after is some(after) and after.members.all((_, member) => member.delays.has(offer.server_id))
 }
 
+// Anyone else's agreement was already there, and for the same offer.
+pub fn Change.agrees_only_for_self(self) -> Bool {
+  agreed_in(@after)
+    .all(id => id == @user_id or (agreed_in(@before).has(id) and @new_offer() is none))
+}
+
+pub fn Change.lapses_stale_agreements(self) -> Bool {
+  @keeps_figures() or agreed_in(@after).is_empty()
+}
+
+// Whether the group has the same members as it had, each with the same figures.
+fn Change.keeps_figures(self) -> Bool {
+  (some(before), some(after)) = (@before, @after) else return false
+  before.members.all((id, _) => after.members.has(id))
+    and after.members.all((id, member) => before.members.get(id)?.delays == member.delays)
+}
+
+fn agreed_in(group: Group?) -> Set<Text> {
+  if group?.request?.stage is some(:offered(offer)) { offer.agreed } else { Set() }
+}
+
 fn Change.new_offer(self) -> Offer? {
   offer = try offer_in(try @after)
   is_old = @before is some(before)

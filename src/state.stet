@@ -120,6 +120,14 @@ pub State is saved_state.Stored {
     offer_ranked = all_groups(before, after, tx, change => change.offers_only_ranked_server())
     kept_offer_ranked = tx.keeps_rule("only a ranked server is offered", offer_ranked)
     proved require kept_offer_ranked
+
+    own_agreement = all_groups(before, after, tx, change => change.agrees_only_for_self())
+    kept_own_agreement = tx.keeps_rule("nobody can agree to a move for me", own_agreement)
+    proved require kept_own_agreement
+
+    fresh = all_groups(before, after, tx, change => change.lapses_stale_agreements())
+    kept_fresh = tx.keeps_rule("every agreement lapses when a figure or a member changes", fresh)
+    proved require kept_fresh
   }
 }
 

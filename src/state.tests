@@ -31,8 +31,8 @@ fn owls(stage: Stage = :waiting) -> Group {
   }
 }
 
-fn offered(server_id: Str) -> Stage {
-  :offered(Offer { id: "2", server_id, engineer_id: "eve", remark: "" })
+fn offered(server_id: Str, agreed: [Text] = [], id: Str = "2") -> Stage {
+  :offered(Offer { id, server_id, engineer_id: "eve", remark: "", agreed: Set.of(agreed) })
 }
 
 fn sample_state(stage: Stage) -> State {
@@ -126,4 +126,27 @@ test "only a ranked server is offered" {
     each(Stage.waiting, offered("dallas")),
     owls => owls.set_stage(offered("tokyo")),
   )
+}
+
+test "nobody can agree to a move for me" {
+  (open, agreed) = (offered("dallas"), offered("dallas", ["ann"]))
+  expect may_edit_group("ann", stage: open, owls => owls.set_stage(agreed))
+  expect not may_edit_group(each("bo", "eve"), :admin, open, owls => owls.set_stage(agreed))
+
+  next_offer = each(offered("dallas", ["ann"], id: "3"), offered("london", ["ann"]))
+  expect not may_edit_group("eve", :engineer, agreed, owls => owls.set_stage(next_offer))
+}
+
+test "every agreement lapses when a figure or a member changes" {
+  (open, agreed, user_id) = (offered("dallas"), offered("dallas", ["ann"]), each("bo", "cy"))
+  for stage in [copy open, copy agreed] {
+    expect may_edit_group(user_id, stage: stage, owls => owls.members[user_id] = Member {
+      place: "Oslo",
+    }) == (stage == open)
+
+    expect may_edit_group("bo", stage: stage, owls => owls.members["bo"].delays["tokyo"] = 9)
+      == (stage == open)
+    expect may_edit_group("bo", stage: stage, owls => owls.members.swap_remove("bo"))
+      == (stage == open)
+  }
 }

@@ -3,21 +3,23 @@ import editing { Draft }
 import widgets/toasts
 import ../../src/figures { Sheet }
 import ../../src/groups
+import ../../src/progress { Proposal }
 import ./figures_table { FiguresTable }
 import ./group_screen { GroupFrame }
 import ./layout { Field }
+import ./situation { offer_in }
 
 view FiguresScreen(id: Text) at "/groups/{id}/figures" in GroupFrame {
   live group = await Server.groups.show(id)
   live sheet = await Server.figures.mine(id)
 
   <div class="figures-screen">
-    <FiguresForm group_id={id} sheet={@sheet}/>
+    <FiguresForm group_id={id} sheet={@sheet} offer={offer_in(@group)}/>
     <FiguresTable group={@group}/>
   </div>
 }
 
-view FiguresForm(group_id: Text, sheet: Sheet) {
+view FiguresForm(group_id: Text, sheet: Sheet, offer: Proposal?) {
   var draft = Draft.of(sheet)
 
   <form
@@ -45,6 +47,11 @@ view FiguresForm(group_id: Text, sheet: Sheet) {
       }
     </div>
     <Field label="Where you play from" value={edit @draft.place} required/>
+    if offer is some(open) and open.slowed.any(slowed => slowed.consent is :agreed) {
+      <p class="alert warning">
+        "If you change a figure, everyone who has agreed to {open.server.name} will be asked again."
+      </p>
+    }
     <button class="primary">"Save my figures"</button>
   </form>
 }

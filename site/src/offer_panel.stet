@@ -2,10 +2,11 @@
 import avatar { Avatar }
 import calls
 import widgets/dialog
-import ../../src/progress { Proposal }
+import ../../src/progress { Consent, Proposal, Slowed }
 import ../../src/report { Report }
 import ../../src/requests
 import ./quotes { Quote }
+import ./situation { my_slowdown }
 
 pub view OfferPanel(group: Report, offer: Proposal) {
   <div class="next-step">
@@ -13,6 +14,7 @@ pub view OfferPanel(group: Report, offer: Proposal) {
       <h2 class="typed">"{offer.reply.engineer} offers a move to {offer.server.name}"</h2>
     </hgroup>
     if group.may.turn_down { <TurnDownButton group={group}/> }
+    if my_slowdown(group, offer) is some(mine) { <AgreeButton group={group} mine={mine}/> }
   </div>
   if not offer.reply.text.is_blank() {
     <Quote text={offer.reply.text}>{offer.reply.engineer}</Quote>
@@ -25,9 +27,30 @@ pub view OfferPanel(group: Report, offer: Proposal) {
           <div class="two-lines">
             <strong>{slowed.name}</strong><small class="danger">"{slowed.added} ms slower"</small>
           </div>
+          <ConsentBadge consent={slowed.consent}/>
         </li>
       }
     </ul>
+  }
+}
+
+view ConsentBadge(consent: Consent) {
+  match consent {
+    :not_given => <span class="badge">"Not yet"</span>
+    :agreed => <span class="badge success">"Agreed"</span>
+    :lapsed => <span class="badge warning">"Must agree again"</span>
+  }
+}
+
+view AgreeButton(group: Report, mine: Slowed) {
+  live decision = calls.deciding_on(group.terms)
+
+  if mine.consent is :agreed {
+    <button on.click={await Server.requests.take_back(group.id)}>"Take back my agreement"</button>
+  } else {
+    <button class="primary" on.click={await Server.requests.agree(@decision.seen)}>
+      "Agree to {mine.added} ms slower"
+    </button>
   }
 }
 

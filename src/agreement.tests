@@ -1,0 +1,139 @@
+// Agreeing to a move, and what makes an agreement lapse. The figures are in owls.tests.
+import calls { Edit, Seen }
+import test_tabs { BrowserTab, css }
+import server/scenarios { TestClient, becomes_true, wait }
+import ./figures { Sheet }
+import ./groups
+import ./main { play }
+import ./membership { add_friend }
+import ./moves { owls_with_offer, send_offer }
+import ./owls { Owls }
+import ./progress { Consent }
+import ./requests { owls_asking }
+
+pub fn agree(owls: Owls, member: TestClient) {
+  member.send(Server.requests.agree(Seen.of(member.send(Server.groups.show(owls.id)).terms)))
+}
+
+// The Owls, once Ann has agreed to Dallas.
+pub fn owls_agreed() -> Owls {
+  owls = owls_with_offer()
+  agree(owls, owls.ann)
+  owls
+}
+
+fn consents(owls: Owls) -> List<(Text, Consent)> {
+  some(:offered(offer)) = owls.report().progress?.status else panic("there's no offer")
+  offer.slowed.map(it => (it.name, it.consent))
+}
+
+fn badges(tab: BrowserTab) -> List<Text> { tab.texts(css(".consents .badge")) }
+
+test "someone who would be slowed agrees, and can take it back" with scenarios, test_tabs {
+  play(() => {
+    owls = owls_with_offer()
+    tab = owls.ann.open_tab("/")
+    expect tab.texts(css(".group-card .badge")) == ["Your agreement is needed"]
+    tab.click("Owls")
+    expect badges(tab) == ["Not yet"]
+    tab.click("Agree to 105 ms slower")
+    expect badges(tab) == ["Agreed"]
+    wait(1s)
+    tab.click("Take back my agreement")
+    expect badges(tab) == ["Not yet"]
+  })
+}
+
+test "a changed figure asks for agreement again, on a screen that's open"
+    with scenarios, test_tabs {
+  play(() => {
+    owls = owls_agreed()
+    (tab, cys_tab) =
+      (owls.ann.open_tab("/groups/{owls.id}"), owls.cy.open_tab("/groups/{owls.id}/figures"))
+    expect cys_tab.has_text(css("form"), "everyone who has agreed to Dallas will be asked again")
+    cys_tab.type("Dallas", "131")
+    cys_tab.click("Save my figures")
+    expect becomes_true(5s, () => badges(tab) == ["Must agree again"])
+    wait(1s)
+    tab.click("Agree to 105 ms slower")
+    expect badges(tab) == ["Agreed"]
+  })
+}
+
+test "any member's figure for any server makes an agreement lapse, even if it's put back"
+    with scenarios {
+  play(() => {
+    owls = owls_agreed()
+    (member, server, was) =
+      each((0, "Dallas", 120), (0, "London", 15), (1, "Dallas", 50), (1, "Tokyo", 170))
+    editor = if member == 0 { copy owls.ann } else { copy owls.bo }
+    owls.enter(editor, [(server, was - 1)])
+    owls.enter(editor, [(server, was)])
+    expect consents(owls) == [("ann", :lapsed)]
+  })
+}
+
+test "so does a first figure, a removed one, a newcomer or a leaver" with scenarios {
+  play(() => {
+    owls = owls_agreed()
+    match each(0..4) {
+      0 => owls.enter(owls.cy, [("Tokyo", 300)])
+      1 => owls.enter(owls.cy, [("Lisbon", none)])
+      2 => _ = add_friend(owls.ann, owls.id, "di")
+      else => owls.cy.send(Server.membership.leave(owls.id))
+    }
+
+    expect consents(owls) == [("ann", :lapsed)]
+  })
+}
+
+test "saving the same figures, or only a new place, leaves an agreement standing" with scenarios {
+  play(() => {
+    owls = owls_agreed()
+    owls.enter(owls.bo, [("Dallas", 50)])
+    sheet = owls.bo.send(Server.figures.mine(owls.id))
+    _ = owls.bo.send(Server.figures.save(owls.id, Edit.of(sheet, Sheet {
+      ..sheet,
+      place: "Salem",
+    })))
+
+    expect consents(owls) == [("ann", :agreed)]
+  })
+}
+
+test "an agreement doesn't pass to the next offer, even of the same server" with scenarios {
+  play(() => {
+    owls = owls_agreed()
+    agreeing = Server.requests.agree(Seen.of(owls.report().terms))
+    send_offer(owls, each("Virginia", "Dallas"))
+    expect owls.ann.send(agreeing) fails e and e.code == "changed_elsewhere"
+    expect consents(owls) == [("ann", :not_given)]
+  })
+}
+
+test "an agreement that's overtaken by a new figure isn't saved" with scenarios, test_tabs {
+  play(() => {
+    owls = owls_with_offer()
+    tab = owls.ann.open_tab("/groups/{owls.id}")
+    tab.set_network(:late_request(2s))
+    tab.click("Agree to 105 ms slower")
+    owls.enter(owls.cy, [("London", 131)])
+    expect becomes_true(10s, () => tab.has_text(css("body"), "changed since"))
+    expect consents(owls) == [("ann", :not_given)]
+  })
+}
+
+test "only someone who would be slowed can agree, by even 1 ms" with scenarios {
+  play(() => {
+    owls = owls_asking()
+    owls.enter(owls.bo, [("Dallas", 91)])
+    owls.enter(owls.cy, [("Dallas", 210)])
+    send_offer(owls, "Dallas")
+    expect agree(owls, owls.cy) fails e and e.message.contains("wouldn't slow you down")
+    expect owls.eve.send(Server.requests.agree(Seen.of(owls.report().terms))) fails e
+      and e.kind is :not_found
+    agree(owls, owls.bo)
+    owls.cy.send(Server.requests.take_back(owls.id))
+    expect consents(owls) == [("ann", :not_given), ("bo", :agreed)]
+  })
+}
