@@ -1,14 +1,12 @@
-// The rules of a move, on plain values: what can be offered, whom it would slow down, and
-// their agreement.
+// The rules of a move, on plain values: what can be offered, whose agreement it needs, and when
+// it can go ahead.
 import calls
 import ./group { Group, Member }
 import ./request { Offer }
 
-// Whether everyone has given both of the figures that say what a move would do to them.
-pub fn is_comparable(group: Group, server_id: Str) -> Bool {
-  group.members.all(
-    (_, member) => member.delays.has(group.home_id) and member.delays.has(server_id)
-  )
+// It takes both to say what a move would do to someone.
+fn has_both_figures(group: Group, member: Member, server_id: Str) -> Bool {
+  member.delays.has(group.home_id) and member.delays.has(server_id)
 }
 
 // How many milliseconds a move would add for a member, if it's known to slow them down.
@@ -23,11 +21,24 @@ pub fn is_slowed_by_offer(group: Group, member_id: Str) -> Bool {
     and slowdown(group, member, offer.server_id) is not none
 }
 
+// What keeps an offer from being accepted, and the ids of the members whom it's waiting for.
+pub type Obstacle = figures(List<Text>) | agreement(List<Text>)
+
+pub fn obstacle(group: Group, offer: Offer) -> Obstacle? {
+  to = offer.server_id
+  unmeasured = group.members.filter((_, member) => not has_both_figures(group, member, to))
+  if not unmeasured.is_empty() { return :figures(unmeasured.keys()) }
+  undecided = group.members.filter(
+    (id, member) => slowdown(group, member, to) is not none and not offer.agreed.has(id)
+  )
+  if undecided.is_empty() { none } else { :agreement(undecided.keys()) }
+}
+
 // This replaces any earlier offer.
 pub fn make_offer(edit group: Group, take offer: Offer) {
   group.check_has_open_request()
   if offer.server_id == group.home_id { fail calls.invalid("The group is on that server already.") }
-  if not is_comparable(group, offer.server_id) {
+  if not group.members.all((_, member) => has_both_figures(group, member, offer.server_id)) {
     fail calls.invalid(
       "Everyone has to give a figure for that server, and for their own, before it can be offered."
     )
@@ -51,4 +62,28 @@ pub fn take_back(edit group: Group, member_id: Str) {
   var offer = group.offer() else fail calls.invalid("That offer is no longer open.")
   offer.agreed.swap_remove(member_id)
   group.set_stage(:offered(offer))
+}
+
+// Returns whether the group has moved.
+pub fn accept(edit group: Group) -> Bool {
+  // The rules in rules.stet would all hold if no group ever moved, so this says exactly when one
+  // does.
+  claim result
+    == ((old group).offer() is some(open) and every id, member in (old group).members {
+      member.delays.get((old group).home_id) is some(now)
+        and member.delays.get(open.server_id) is some(then)
+        and (then <= now or open.agreed.has(id))
+    })
+
+  claim if result {
+    group.home_id == (old group).offer()?.server_id
+  } else {
+    identical(group, old group)
+  }
+
+  offer = group.offer() else return false
+  if obstacle(group, offer) is not none { return false }
+  group.set_stage(:moved(copy group.home_id))
+  group.home_id = offer.server_id
+  true
 }

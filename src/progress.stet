@@ -1,4 +1,5 @@
 // How far a group's request has got, as the page shows it.
+import ../share/wording
 import ./account
 import ./group { Delay, Group }
 import ./moves
@@ -8,9 +9,13 @@ import ./state { State }
 
 pub data Progress { asker: Text, complaint: Text, asked_at: Moment, status: Status }
 
-pub type Status = waiting | offered(Proposal) | declined(Reply) | withdrawn
+pub type Status = waiting | offered(Proposal) | moved(from: Text) | declined(Reply) | withdrawn
 
-pub data Proposal { server: ListedServer, reply: Reply, slowed: List<Slowed> }
+pub data Proposal { server: ListedServer, reply: Reply, slowed: List<Slowed>, outlook: Outlook }
+
+// What an offer is waiting for, with a sentence that says so.
+pub data Outlook { awaits: Awaited, text: Text }
+pub type Awaited = another_offer | figures | agreement | acceptance
 
 // Someone whose delay an offer would raise, and by how many milliseconds.
 pub data Slowed { key player_id: Text, name: Text, added: Int, consent: Consent }
@@ -35,6 +40,7 @@ fn status(db: State, of: Group, stage: Stage) -> Status {
   match stage {
     :waiting => :waiting
     :offered(offer) => :offered(proposal(db, of, offer))
+    :moved(from_id) => :moved(servers.named(db, from_id).name)
     :declined(refusal) => :declined(Reply(db, refusal.engineer_id, refusal.reason))
     :withdrawn => :withdrawn
   }
@@ -54,8 +60,37 @@ fn proposal(db: State, of: Group, offer: Offer) -> Proposal {
       added: try moves.slowdown(of, member, offer.server_id),
       consent: consent(offer, id),
     }),
+    outlook: outlook(db, of, offer),
   }
 }
+
+pub fn outlook(db: State, of: Group, offer: Offer) -> Outlook {
+  (from, to) = (servers.named(db, of.home_id).name, servers.named(db, offer.server_id).name)
+  if not servers.is_in_service(db, offer.server_id) {
+    return Outlook {
+      awaits: :another_offer,
+      text: "{to} has been retired, so it takes another offer.",
+    }
+  }
+
+  match moves.obstacle(of, offer) {
+    some(:figures(ids)) => Outlook {
+      awaits: :figures,
+      text: "It needs figures for both {from} and {to} from {names(db, ids)}.",
+    }
+    some(:agreement(ids)) => {
+      verb = if ids.size == 1 { "has" } else { "have" }
+      Outlook { awaits: :agreement, text: "It can go ahead once {names(db, ids)} {verb} agreed." }
+    }
+    none if offer.agreed.is_empty() => Outlook {
+      awaits: :acceptance,
+      text: "It slows nobody down.",
+    }
+    none => Outlook { awaits: :acceptance, text: "Everyone whom it slows down has agreed." }
+  }
+}
+
+fn names(db: State, ids: [Text]) -> Text { wording.names(ids.map(id => account.name_of(db, id))) }
 
 fn consent(offer: Offer, member_id: Str) -> Consent {
   if offer.agreed.has(member_id) { return :agreed }

@@ -70,3 +70,15 @@ export mutation take_back(user: User, edit db: State, id: Text) {
   moves.take_back(edit changed, user.id)
   db.groups.put(id, changed)
 }
+
+export mutation accept(user: User, edit db: State, seen: Seen<Terms>) {
+  id = seen.value.step.group_id
+  var moving = access.own_group(db, user, id)
+  offer = moving.offer() else fail calls.invalid("That offer is no longer open.")
+  seen.check_unchanged(Terms(id, moving))
+  if not (servers.is_in_service(db, offer.server_id) and moves.accept(edit moving)) {
+    fail calls.invalid(progress.outlook(db, moving, offer).text)
+  }
+
+  db.groups.put(id, moving)
+}

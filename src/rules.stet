@@ -56,6 +56,26 @@ pub fn Change.lapses_stale_agreements(self) -> Bool {
   @keeps_figures() or agreed_in(@after).is_empty()
 }
 
+// Until a group first asks for a move, its captain can correct which server it's on. After that it
+// takes an offer, and the agreement of everyone whose delay would rise.
+pub fn Change.moves_only_by_agreement(self) -> Bool {
+  (some(before), some(after)) = (@before, @after) else return true
+  if after.request is none {
+    return before.request is none
+      and (after.home_id == before.home_id or @user_id == before.captain_id)
+  }
+
+  if after.home_id == before.home_id { return true }
+  offer_in(before)?.server_id == after.home_id
+    and before.members.has(@user_id)
+    and @keeps_figures()
+    and before.members.all((id, member) => {
+      member.delays.get(before.home_id) is some(now)
+        and member.delays.get(after.home_id) is some(then)
+        and (then <= now or agreed_in(@before).has(id))
+    })
+}
+
 // Whether the group has the same members as it had, each with the same figures.
 fn Change.keeps_figures(self) -> Bool {
   (some(before), some(after)) = (@before, @after) else return false

@@ -34,6 +34,8 @@ pub fn named(db: State, id: Str) -> ListedServer {
   ListedServer { id, name: db.servers.get(id)?.name else panic("no server is removed") }
 }
 
+pub fn is_in_service(db: State, id: Str) -> Bool { db.servers.get(id)?.is_retired == false }
+
 pub fn check_in_service(db: State, id: Str) {
   server = db.servers.get(id) else fail calls.invalid("Choose a server from the list.")
   if server.is_retired { fail calls.invalid("{server.name} has been retired.") }

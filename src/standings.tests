@@ -87,7 +87,7 @@ test "a new group has nothing ranked, and is told why" with scenarios, test_tabs
     owls = owls_without_figures()
     tab = owls.bo.open_tab("/groups/{owls.id}")
     expect tab.is_visible("A server is ranked once every member has given a figure for it.")
-    expect tab.texts(css(".unranked li"))[0] == "Dallas needs ann, bo, and cy"
+    expect tab.texts(css(".unranked li"))[0] == "Dallas needs ann, bo and cy"
   })
 }
 

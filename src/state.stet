@@ -128,6 +128,10 @@ pub State is saved_state.Stored {
     fresh = all_groups(before, after, tx, change => change.lapses_stale_agreements())
     kept_fresh = tx.keeps_rule("every agreement lapses when a figure or a member changes", fresh)
     proved require kept_fresh
+
+    agreed_move = all_groups(before, after, tx, change => change.moves_only_by_agreement())
+    kept_agreed_move = tx.keeps_rule("nobody is slowed down without agreeing", agreed_move)
+    proved require kept_agreed_move
   }
 }
 

@@ -150,3 +150,24 @@ test "every agreement lapses when a figure or a member changes" {
       == (stage == open)
   }
 }
+
+test "nobody is slowed down without agreeing" {
+  agreed = offered("dallas", ["ann"])
+  expect may_edit_group("bo", stage: agreed, owls => owls.home_id = "dallas")
+  expect not may_edit_group("eve", :admin, agreed, owls => owls.home_id = "dallas")
+  expect not may_edit_group("bo", stage: agreed, owls => {
+    owls.home_id = "dallas"
+    owls.update_member("bo", Member { place: "Boston" })
+  })
+
+  unagreed = each(
+    Stage.waiting,
+    offered("dallas"),
+    offered("dallas", ["bo"]),
+    offered("tokyo", ["ann", "bo"]),
+  )
+  expect not may_edit_group("ann", stage: unagreed, owls => owls.home_id = each("dallas", "tokyo"))
+
+  // Forgetting the request would let the captain "correct" the server.
+  expect not may_edit_group("ann", owls => owls.request = none)
+}

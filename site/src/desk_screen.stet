@@ -9,6 +9,7 @@ import ./layout { Shell }
 table Label | text: Str         | tone: Literal {
   waiting   | "Needs an answer" | "warning"
   offered   | "Offer made"      | "primary"
+  moved     | "Moved"           | "success"
   declined  | "Declined"        | ""
   withdrawn | "Withdrawn"       | ""
 }
@@ -17,6 +18,7 @@ fn Label.new(status: Status) -> Label {
   match status {
     :waiting => :waiting
     :offered(_) => :offered
+    :moved(_) => :moved
     :declined(_) => :declined
     :withdrawn => :withdrawn
   }

@@ -6,15 +6,24 @@ import ../../src/progress { Consent, Proposal, Slowed }
 import ../../src/report { Report }
 import ../../src/requests
 import ./quotes { Quote }
-import ./situation { my_slowdown }
+import ./situation { Situation, my_slowdown }
 
 pub view OfferPanel(group: Report, offer: Proposal) {
   <div class="next-step">
     <hgroup>
       <h2 class="typed">"{offer.reply.engineer} offers a move to {offer.server.name}"</h2>
+      <p class="typed">{offer.outlook.text}</p>
     </hgroup>
     if group.may.turn_down { <TurnDownButton group={group}/> }
-    if my_slowdown(group, offer) is some(mine) { <AgreeButton group={group} mine={mine}/> }
+    if Situation(group) is :needs_my_figures {
+      <a class="button primary" href="/groups/{group.id}/figures">"Enter my figures"</a>
+    }
+    if my_slowdown(group, offer) is some(mine) {
+      <AgreeButton group={group} offer={offer} mine={mine}/>
+    }
+    if offer.outlook.awaits is :acceptance and group.players.any(player => player.is_me) {
+      <AcceptButton group={group} offer={offer}/>
+    }
   </div>
   if not offer.reply.text.is_blank() {
     <Quote text={offer.reply.text}>{offer.reply.engineer}</Quote>
@@ -42,16 +51,32 @@ view ConsentBadge(consent: Consent) {
   }
 }
 
-view AgreeButton(group: Report, mine: Slowed) {
+view AgreeButton(group: Report, offer: Proposal, mine: Slowed) {
   live decision = calls.deciding_on(group.terms)
 
   if mine.consent is :agreed {
     <button on.click={await Server.requests.take_back(group.id)}>"Take back my agreement"</button>
-  } else {
+  } else if offer.outlook.awaits is :agreement {
     <button class="primary" on.click={await Server.requests.agree(@decision.seen)}>
       "Agree to {mine.added} ms slower"
     </button>
   }
+}
+
+view AcceptButton(group: Report, offer: Proposal) {
+  live decision = calls.deciding_on(group.terms)
+
+  <button
+    class="primary"
+    on.click={
+      detail = "This moves the whole group. Coming back would take a new request."
+      if await dialog.confirm("Move to {offer.server.name}?", detail, accept: "Move") {
+        await Server.requests.accept(@decision.seen)
+      }
+    }
+  >
+    "Accept the move"
+  </button>
 }
 
 view TurnDownButton(group: Report) {

@@ -1,8 +1,8 @@
 // The ranked servers, beside who would gain or lose on the one that's chosen.
 import avatar { Avatar }
 import fields
-import locale
 import extra/data_table
+import ../../share/wording
 import ../../src/report { Report }
 import ../../src/servers { ManagedServer }
 import ../../src/standings { Standing, Unranked }
@@ -146,7 +146,7 @@ view UnrankedList(servers: List<Unranked>) {
     for server in servers {
       <li>
         <strong>{server.name}</strong> <span class="muted typed">
-          " needs {locale.list(server.waiting_for)}"
+          " needs {wording.names(server.waiting_for)}"
         </span>
       </li>
     }

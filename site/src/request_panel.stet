@@ -13,18 +13,28 @@ pub view RequestPanel(group: Report) {
   live now = Situation(group)
 
   <div class="card stack request-panel">
-    <Steps done={@now.step}/>
+    <Steps done={steps_done(group)}/>
     if offer_in(group) is some(offer) {
       <OfferPanel group={group} offer={offer}/>
     } else if @now is :with_engineers {
       <Waiting group={group}/>
-    } else if @now is :ready_to_ask {
+    } else if @now is :ready_to_ask | :moved {
       <ReadyToAsk group={group}/>
     } else {
       <Gathering group={group} situation={@now}/>
     }
     if group.progress?.status is some(:declined(refusal)) { <Declined refusal={refusal}/> }
   </div>
+}
+
+fn steps_done(group: Report) -> Int {
+  if offer_in(group) is not none { return 3 }
+  match Situation(group) {
+    :ready_to_ask => 1
+    :with_engineers => 2
+    :moved => 4
+    else => 0
+  }
 }
 
 view Steps(done: Int) {
@@ -56,13 +66,18 @@ view ReadyToAsk(group: Report) {
 
   <div class="next-step">
     <hgroup>
-      <h2 class="typed">{advice(group)}</h2>
-      <p>"An engineer will see your figures, and either offer a move or decline."</p>
+      if group.progress?.status is some(:moved(from)) {
+        <h2 class="typed">"You moved from {from} to {group.home.name}"</h2>
+        <p>"{advice(group)}."</p>
+      } else {
+        <h2 class="typed">{advice(group)}</h2>
+        <p>"An engineer will see your figures, and either offer a move or decline."</p>
+      }
     </hgroup>
     if group.players.size == 1 {
       <a class="button" href="/groups/{group.id}/members">"Invite your friends"</a>
     }
-    <button class="primary" on.click={@is_asking = true}>
+    <button class.primary={Situation(group) is :ready_to_ask} on.click={@is_asking = true}>
       <Icon name={icons.send}/>"Ask for a move"
     </button>
   </div>

@@ -1,34 +1,46 @@
 // Where a group stands, from one member's side, and what has to happen next.
 import ../../src/progress { Proposal, Slowed }
 import ../../src/report { Report }
+import ../../src/servers { ListedServer }
 
-// `step` is how many of the four steps to a move are done.
-pub table Situation  | label: Str                 | tone: Literal | step: Int {
-  needs_my_figures   | "Your figures are needed"  | "warning"     | 0
-  needs_figures      | "Waiting for figures"      | ""            | 0
-  ready_to_ask       | "Ready to ask"             | ""            | 1
-  with_engineers     | "With the engineers"       | "primary"     | 2
-  needs_my_agreement | "Your agreement is needed" | "warning"     | 3
-  offer_made         | "Offer made"               | "primary"     | 3
+pub table Situation  | label: Str                 | tone: Literal {
+  needs_my_figures   | "Your figures are needed"  | "warning"
+  needs_figures      | "Waiting for figures"      | ""
+  ready_to_ask       | "Ready to ask"             | ""
+  with_engineers     | "With the engineers"       | "primary"
+  needs_my_agreement | "Your agreement is needed" | "warning"
+  needs_agreement    | "Waiting for agreement"    | "primary"
+  ready_to_move      | "Ready to move"            | "success"
+  moved              | "Moved"                    | "success"
 }
 
 pub fn Situation.new(group: Report) -> Situation {
-  if group.progress?.status is some(:waiting) { return :with_engineers }
-  if offer_in(group) is some(offer) { return during_offer(group, offer) }
-  if group.may.ask { return :ready_to_ask }
-  has_blanks = group.players.any(player => {
-    player.is_me and group.servers.any(server => not player.delays.has(server.id))
-  })
-
-  if has_blanks { :needs_my_figures } else { :needs_figures }
+  match group.progress?.status {
+    some(:waiting) => :with_engineers
+    some(:offered(offer)) => during_offer(group, offer)
+    some(:moved(_)) if group.may.ask => :moved
+    _ if group.may.ask => :ready_to_ask
+    else => missing_figures(group, group.servers)
+  }
 }
 
 fn during_offer(group: Report, offer: Proposal) -> Situation {
-  if my_slowdown(group, offer) is some(mine) and mine.consent is not :agreed {
-    :needs_my_agreement
-  } else {
-    :offer_made
+  match offer.outlook.awaits {
+    :another_offer => :with_engineers
+    :figures => missing_figures(group, [copy group.home, copy offer.server])
+    :agreement if my_slowdown(group, offer)?.consent is some(:not_given | :lapsed) =>
+      :needs_my_agreement
+    :agreement => :needs_agreement
+    :acceptance => :ready_to_move
   }
+}
+
+fn missing_figures(group: Report, wanted: [ListedServer]) -> Situation {
+  are_mine = group.players.any(player => {
+    player.is_me and wanted.any(server => not player.delays.has(server.id))
+  })
+
+  if are_mine { :needs_my_figures } else { :needs_figures }
 }
 
 // Returns none if the offer wouldn't slow down whoever is looking at it.

@@ -1,0 +1,138 @@
+// Accepting an offer, which moves the group. The figures are in owls.tests.
+import calls { Seen }
+import tasks
+import test_tabs { css }
+import server/scenarios { becomes_true, kill, start, wait }
+import ./agreement { agree, owls_agreed }
+import ./main { play }
+import ./membership { add_friend }
+import ./moves { owls_with_offer, send_offer }
+import ./owls { Owls }
+import ./requests { headline, owls_asking }
+import ./servers { column, retire }
+
+// Cy accepts the offer as it stands now.
+pub fn accept(owls: Owls) {
+  owls.cy.send(Server.requests.accept(Seen.of(owls.report().terms)))
+}
+
+test "once everyone slowed has agreed, any member moves the group" with scenarios, test_tabs {
+  play(() => {
+    owls = owls_with_offer()
+    tab = owls.cy.open_tab("/groups/{owls.id}")
+    expect tab.is_visible("It can go ahead once ann has agreed.")
+      and not tab.is_visible("Accept the move")
+    agree(owls, owls.ann)
+    expect becomes_true(5s, () => tab.is_visible("Everyone whom it slows down has agreed."))
+    wait(1s)
+    tab.click("Accept the move")
+    tab.click("Move")
+    expect headline(tab) == "You moved from London to Dallas"
+      and tab.is_visible("3 players, on Dallas")
+    expect column(owls.eve.open_tab("/desk"), 7) == ["Moved"]
+
+    // Gains and losses are now measured from Dallas.
+    tab.click("Compare London")
+    expect tab.texts(css(".outcomes .change")) == ["105 ms faster", "40 ms slower", "80 ms slower"]
+  })
+}
+
+test "a move that slows nobody needs no agreement" with scenarios, test_tabs {
+  play(() => {
+    owls = owls_asking()
+    owls.enter(owls.ann, [("Lisbon", 15)])
+    send_offer(owls, "Lisbon")
+    expect owls.ann.open_tab("/groups/{owls.id}").is_visible("It slows nobody down.")
+    accept(owls)
+    expect owls.report().home.name == "Lisbon"
+  })
+}
+
+test "a move waits for everyone whom it slows, and the refusal names them" with scenarios {
+  play(() => {
+    owls = owls_agreed()
+    owls.enter(owls.bo, [("Dallas", 91)])
+    expect accept(owls) fails e and e.message == "It can go ahead once ann and bo have agreed."
+    agree(owls, owls.bo)
+    expect accept(owls) fails e and e.message == "It can go ahead once ann has agreed."
+    agree(owls, owls.ann)
+    accept(owls)
+    expect accept(owls) fails e and e.message == "That offer is no longer open."
+  })
+}
+
+test "a missing figure holds the move up, even from someone who had nothing to agree to"
+    with scenarios {
+  play(() => {
+    owls = owls_with_offer()
+    owls.enter(owls.bo, [(each("London", "Dallas"), none)])
+    agree(owls, owls.ann)
+    expect accept(owls) fails e
+      and e.message == "It needs figures for both London and Dallas from bo."
+  })
+}
+
+test "a newcomer's figures are needed, and then their agreement" with scenarios, test_tabs {
+  play(() => {
+    owls = owls_agreed()
+    di = add_friend(owls.ann, owls.id, "di")
+    expect di.open_tab("/").texts(css(".group-card .badge")) == ["Your figures are needed"]
+    expect accept(owls) fails e and e.message.ends_with("from di.")
+    owls.enter(di, [("London", 20), ("Dallas", 140)])
+    expect accept(owls) fails e and e.message == "It can go ahead once ann and di have agreed."
+  })
+}
+
+test "nobody moves to a server that was retired after it was offered" with scenarios {
+  play(() => {
+    owls = owls_agreed()
+    retire(owls.eve, owls.server_ids["Dallas"])
+    expect accept(owls) fails e and e.message.starts_with("Dallas has been retired")
+  })
+}
+
+test "an old screen can't move the group after an agreement is taken back" with scenarios {
+  play(() => {
+    owls = owls_agreed()
+    accepting = Server.requests.accept(Seen.of(owls.report().terms))
+    expect owls.eve.send(accepting) fails e and e.kind is :not_found
+    owls.ann.send(Server.requests.take_back(owls.id))
+    expect owls.cy.send(accepting) fails e and e.message == "It can go ahead once ann has agreed."
+  })
+}
+
+test "when taking back and accepting race, exactly one of them succeeds" with scenarios {
+  play(() => {
+    simulate(only: [], () => {
+      owls = owls_agreed()
+      racing = [
+        owls.cy.new_call(Server.requests.accept(Seen.of(owls.report().terms))),
+        owls.ann.new_call(Server.requests.take_back(owls.id)),
+      ]
+      succeeded = tasks.map_index(2, i => racing[i].send().status() == 200)
+      expect succeeded[0] != succeeded[1]
+      expect owls.report().home.name == if succeeded[0] { "Dallas" } else { "London" }
+    })
+  })
+}
+
+test "an agreement lasts through a restart, and so does its lapse" with scenarios {
+  play(() => {
+    (owls, has_lapsed) = (owls_agreed(), each(false, true))
+    if has_lapsed { owls.enter(owls.cy, [("Lisbon", 151)]) }
+    kill()
+    start([])
+    expect (accept(owls) fails _) == has_lapsed
+  })
+}
+
+test "a move is made once, even if the server crashes or its disk fails" with scenarios {
+  play(() => {
+    owls = owls_agreed()
+    accepting = Server.requests.accept(Seen.of(owls.report().terms))
+    same_call = owls.cy.with_header("idempotency-key", "the-move")
+    _ = simulate(() => same_call.post_call(accepting))
+    same_call.send(accepting)
+    expect owls.report().home.name == "Dallas"
+  })
+}
