@@ -1,7 +1,7 @@
 // Who may see and do what. Queries and mutations get their rows from these functions, and don't
 // test the user themselves.
 import calls
-import server/backend { Staff, User }
+import server/backend { Staff, Tx, User }
 import server/private_rows { Private }
 import ./group { Group }
 import ./moves
@@ -92,9 +92,9 @@ pub fn group_to_review(db: State, _engineer: Staff, id: Str) -> Group {
   fail calls.not_found("There's no such request.")
 }
 
-pub fn group_to_answer(db: State, engineer: Staff, id: Str) -> Group {
+pub fn group_to_answer(db: State, engineer: Staff, tx: Tx, id: Str) -> Group {
   found = group_to_review(db, engineer, id)
-  if found.members.has(engineer.id) {
+  if found.members.has(tx.user_id) {
     fail calls.forbidden("You're in this group, so only another engineer can answer it.")
   }
 

@@ -61,7 +61,7 @@ export mutation offer(
   server_id: Text,
   remark: Remark,
 ) {
-  var (id, answered) = group_as_seen(db, engineer, seen)
+  var (id, answered) = group_as_seen(db, engineer, tx, seen)
   servers.check_in_service(db, server_id)
   moves.make_offer(edit answered, Offer {
     id: tx.new_id(),
@@ -73,16 +73,22 @@ export mutation offer(
   db.groups.put(id, answered)
 }
 
-export mutation decline(engineer: Staff, edit db: State, seen: Seen<Terms>, reason: Message) {
-  var (id, answered) = group_as_seen(db, engineer, seen)
+export mutation decline(
+  engineer: Staff,
+  edit db: State,
+  edit tx: Tx,
+  seen: Seen<Terms>,
+  reason: Message,
+) {
+  var (id, answered) = group_as_seen(db, engineer, tx, seen)
   answered.set_stage(:declined(Refusal { engineer_id: engineer.id, reason }))
   db.groups.put(id, answered)
 }
 
 // Returns a group and its id, if its request is open and is still as the engineer saw it.
-fn group_as_seen(db: State, engineer: Staff, seen: Seen<Terms>) -> (Text, Group) {
+fn group_as_seen(db: State, engineer: Staff, tx: Tx, seen: Seen<Terms>) -> (Text, Group) {
   id = seen.value.step.group_id
-  found = access.group_to_answer(db, engineer, id)
+  found = access.group_to_answer(db, engineer, tx, id)
   found.check_has_open_request()
   seen.check_unchanged(Terms(id, found))
   (id, found)
