@@ -36,6 +36,20 @@ pub fn captained_group(db: State, user: User, id: Str) -> Group {
   found
 }
 
+// Its members see a group, and so do engineers once it has asked for a move.
+pub fn visible_group(db: State, user: User, id: Str) -> Group {
+  claim succeeds
+    == (db.groups.row(id) is some(saved)
+      and (saved.members.has(user.id)
+        or (user.role >= Role.engineer.rank() and saved.request is not none)))
+
+  if is_engineer(user) and db.groups.get(id) is some(found) and found.request is not none {
+    return found
+  }
+
+  own_group(db, user, id)
+}
+
 // The code is all that it takes to join. Returns the group and its id.
 pub fn group_with_code(db: State, code: Str) -> (Text, Group) {
   db.groups.find(it => it.invite_code, code)

@@ -3,6 +3,7 @@ import calls { Seen }
 import server/backend { Staff, Tx }
 import ./access
 import ./group { Group }
+import ./history
 import ./moves
 import ./progress { Status, Terms }
 import ./ranking
@@ -70,7 +71,7 @@ export mutation offer(
     remark,
   })
 
-  db.groups.put(id, answered)
+  history.save(edit db, edit tx, id, answered, :offered(server_id, remark))
 }
 
 export mutation decline(
@@ -82,7 +83,7 @@ export mutation decline(
 ) {
   var (id, answered) = group_as_seen(db, engineer, tx, seen)
   answered.set_stage(:declined(Refusal { engineer_id: engineer.id, reason }))
-  db.groups.put(id, answered)
+  history.save(edit db, edit tx, id, answered, :declined(reason))
 }
 
 // Returns a group and its id, if its request is open and is still as the engineer saw it.

@@ -1,8 +1,10 @@
 // A member's own figures. Nothing here takes a user's id, so there's no way to name someone else.
 import calls { Edit }
-import server/backend { User }
+import server/backend { Tx, User }
 import ./access
+import ./event { FigureChange }
 import ./group { Delay, Group, Member, Place }
+import ./history
 import ./servers
 import ./state { State }
 
@@ -15,7 +17,13 @@ export query mine(user: User, db: State, id: Text) -> Sheet {
   sheet_of(db, access.own_group(db, user, id), user.id)
 }
 
-export mutation save(user: User, edit db: State, id: Text, change: Edit<Sheet>) -> Sheet {
+export mutation save(
+  user: User,
+  edit db: State,
+  edit tx: Tx,
+  id: Text,
+  change: Edit<Sheet>,
+) -> Sheet {
   var changed = access.own_group(db, user, id)
   saved = sheet_of(db, changed, user.id)
   typed = change.over(saved)
@@ -24,8 +32,27 @@ export mutation save(user: User, edit db: State, id: Text, change: Edit<Sheet>) 
   }
 
   changed.update_member(user.id, filled_in(changed.members[user.id], typed))
-  db.groups.put(id, changed)
+  changes = differences(saved, typed)
+  if changes.is_empty() {
+    db.groups.put(id, changed)
+  } else {
+    history.save(edit db, edit tx, id, changed, :changed_figures(changes))
+  }
+
   sheet_of(db, changed, user.id)
+}
+
+// The two sheets list the same servers, in the same order.
+fn differences(saved: Sheet, typed: Sheet) -> List<FigureChange> {
+  var changes = List<FigureChange>()
+  for i, figure in saved.figures {
+    to = typed.figures[i].delay
+    if to != figure.delay {
+      changes.push(FigureChange { server_id: figure.server_id, from: figure.delay, to })
+    }
+  }
+
+  changes
 }
 
 fn sheet_of(db: State, of: Group, member_id: Str) -> Sheet {

@@ -3,6 +3,7 @@ import calls
 import server/backend { Tx, User }
 import ./access
 import ./group { Group, Member }
+import ./history
 import ./report { Report }
 import ./servers
 import ./state { State }
@@ -33,13 +34,9 @@ export mutation start(
   var members = Map<Text, Member>()
   members[user.id] = Member { place }
   id = tx.new_id()
-  db.groups.insert(id, Group {
-    name,
-    captain_id: user.id,
-    home_id,
-    invite_code: tx.new_id(),
-    members,
-  })
+  started = Group { name, captain_id: user.id, home_id, invite_code: tx.new_id(), members }
+  db.groups.insert(id, started)
+  history.record(edit db, edit tx, id, :started)
 
   id
 }

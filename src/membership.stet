@@ -5,6 +5,7 @@ import ./access
 import ./account
 import ./group { Place, max_members }
 import ./groups
+import ./history
 import ./servers
 import ./state { State }
 
@@ -27,7 +28,7 @@ export query invitation(user: User, db: State, code: Text) -> Invitation {
 }
 
 // Returns the group's id. Joining twice changes nothing.
-export mutation join(user: User, edit db: State, code: Text, place: Place) -> Text {
+export mutation join(user: User, edit db: State, edit tx: Tx, code: Text, place: Place) -> Text {
   var (id, joined) = access.group_with_code(db, code)
   if joined.members.has(user.id) { return id }
   if joined.members.size >= max_members {
@@ -36,15 +37,19 @@ export mutation join(user: User, edit db: State, code: Text, place: Place) -> Te
 
   groups.check_has_room_for_group(db, user)
   joined.add_member(user.id, place)
-  db.groups.put(id, joined)
+  history.save(edit db, edit tx, id, joined, :joined)
   id
 }
 
 // A group ends when its last member leaves.
-export mutation leave(user: User, edit db: State, id: Text) {
+export mutation leave(user: User, edit db: State, edit tx: Tx, id: Text) {
   var left = access.own_group(db, user, id)
   left.remove_member(user.id)
-  if left.members.is_empty() { db.groups.remove(id) } else { db.groups.put(id, left) }
+  if left.members.is_empty() {
+    history.delete_group(edit db, id)
+  } else {
+    history.save(edit db, edit tx, id, left, :left)
+  }
 }
 
 export mutation remove(user: User, edit db: State, edit tx: Tx, id: Text, member_id: Text) {
@@ -59,7 +64,7 @@ export mutation remove(user: User, edit db: State, edit tx: Tx, id: Text, member
 
   changed.remove_member(member_id)
   changed.invite_code = tx.new_id()  // They know the old link, and could come straight back.
-  db.groups.put(id, changed)
+  history.save(edit db, edit tx, id, changed, :removed(member_id))
 }
 
 export mutation replace_link(user: User, edit db: State, edit tx: Tx, id: Text) {

@@ -3,6 +3,7 @@ import calls { Seen }
 import server/backend { Tx, User }
 import ./access
 import ./group { Group }
+import ./history
 import ./moves
 import ./progress { Step, Terms }
 import ./ranking
@@ -16,7 +17,7 @@ export mutation ask(user: User, edit db: State, edit tx: Tx, id: Text, complaint
   var asking = access.own_group(db, user, id)
   if why_not_ask(db, asking) is some(reason) { fail calls.invalid(reason) }
   asking.request = Request { id: tx.new_id(), asker_id: user.id, complaint, asked_at: tx.now }
-  db.groups.put(id, asking)
+  history.save(edit db, edit tx, id, asking, :asked(complaint))
 }
 
 // An engineer needs something to compare: the group's own server, and at least one other.
@@ -27,7 +28,7 @@ pub fn why_not_ask(db: State, of: Group) -> Str? {
   "First everyone has to give a figure for the server you're on, and for at least one other."
 }
 
-export mutation withdraw(user: User, edit db: State, seen: Seen<Step>) {
+export mutation withdraw(user: User, edit db: State, edit tx: Tx, seen: Seen<Step>) {
   id = seen.value.group_id
   var withdrawing = access.own_group(db, user, id)
   seen.check_unchanged(Step(id, withdrawing))
@@ -37,11 +38,11 @@ export mutation withdraw(user: User, edit db: State, seen: Seen<Step>) {
   }
 
   withdrawing.set_stage(:withdrawn)
-  db.groups.put(id, withdrawing)
+  history.save(edit db, edit tx, id, withdrawing, :withdrew)
 }
 
 // The request goes back to the engineers.
-export mutation turn_down(user: User, edit db: State, seen: Seen<Step>) {
+export mutation turn_down(user: User, edit db: State, edit tx: Tx, seen: Seen<Step>) {
   id = seen.value.group_id
   var changed = access.own_group(db, user, id)
   seen.check_unchanged(Step(id, changed))
@@ -52,26 +53,26 @@ export mutation turn_down(user: User, edit db: State, seen: Seen<Step>) {
   }
 
   changed.set_stage(:waiting)
-  db.groups.put(id, changed)
+  history.save(edit db, edit tx, id, changed, :turned_down)
 }
 
 // `seen` has the figures that were on the member's screen, which are what they're agreeing to.
-export mutation agree(user: User, edit db: State, seen: Seen<Terms>) {
+export mutation agree(user: User, edit db: State, edit tx: Tx, seen: Seen<Terms>) {
   id = seen.value.step.group_id
   var changed = access.own_group(db, user, id)
   seen.check_unchanged(Terms(id, changed))
   moves.agree(edit changed, user.id)
-  db.groups.put(id, changed)
+  history.save(edit db, edit tx, id, changed, :agreed)
 }
 
 // This can't hurt the member, so it works from a screen that's out of date.
-export mutation take_back(user: User, edit db: State, id: Text) {
+export mutation take_back(user: User, edit db: State, edit tx: Tx, id: Text) {
   var changed = access.own_group(db, user, id)
   moves.take_back(edit changed, user.id)
-  db.groups.put(id, changed)
+  history.save(edit db, edit tx, id, changed, :took_back)
 }
 
-export mutation accept(user: User, edit db: State, seen: Seen<Terms>) {
+export mutation accept(user: User, edit db: State, edit tx: Tx, seen: Seen<Terms>) {
   id = seen.value.step.group_id
   var moving = access.own_group(db, user, id)
   offer = moving.offer() else fail calls.invalid("That offer is no longer open.")
@@ -80,5 +81,5 @@ export mutation accept(user: User, edit db: State, seen: Seen<Terms>) {
     fail calls.invalid(progress.outlook(db, moving, offer).text)
   }
 
-  db.groups.put(id, moving)
+  history.save(edit db, edit tx, id, moving, :moved(offer.server_id))
 }

@@ -6,6 +6,7 @@ import ./account_mail
 import ./desk
 import ./figures
 import ./groups
+import ./history
 import ./membership
 import ./people
 import ./requests
@@ -26,6 +27,7 @@ pub fn add(edit router: backend.Router) {
   desk.add_routes(edit router)
   figures.add_routes(edit router)
   groups.add_routes(edit router)
+  history.add_routes(edit router)
   membership.add_routes(edit router)
   people.add_routes(edit router)
   requests.add_routes(edit router)

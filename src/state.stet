@@ -5,6 +5,7 @@ import server/members
 import server/private_rows { Private }
 import server/saved_state
 import server/store
+import ./event { Entry }
 import ./group { Group }
 import ./roles { Role }
 import ./rules { Change }
@@ -56,6 +57,7 @@ pub type State {
   pub servers: store.Table<Text, GameServer, store.InMemory, ServerIndexes> = store.Table(),
   pub capacities: store.Table<Text, Private<Capacity>> = store.Table(),  // by server id
   pub groups: store.Table<Text, Group, store.InMemory, GroupIndexes> = store.Table(),
+  pub history: store.Table<(Text, Text), Entry> = store.Table(),  // by group, and then in order
 }
 
 pub State is store.Tables
@@ -79,7 +81,7 @@ pub State is saved_state.Stored {
   // This runs after every change, whichever mutation, job or sign-up made it. If a rule is broken,
   // nothing is saved. `stet prove` shows that no change can break one that says `proved require`.
   fn rules(before: State, after: State, edit tx: saved_state.Tx) {
-    State { names, servers, capacities, groups: _ } = after
+    State { names, servers, capacities, groups, history } = after
     is_engineer = tx.role >= Role.engineer.rank()
 
     only_own_name = names.all_changes(before.names, (member_id, _, _) => member_id == tx.user_id)
@@ -132,6 +134,18 @@ pub State is saved_state.Stored {
     agreed_move = all_groups(before, after, tx, change => change.moves_only_by_agreement())
     kept_agreed_move = tx.keeps_rule("nobody is slowed down without agreeing", agreed_move)
     proved require kept_agreed_move
+
+    history_is_true = history.all_changes(before.history, (key, old_entry, entry) => {
+      if entry is some(added) {
+        old_entry is none and added.author_id == tx.user_id
+      } else {
+        not groups.has(key.0)
+      }
+    })
+
+    kept_history =
+      tx.keeps_rule("history is never rewritten, or written in another's name", history_is_true)
+    proved require kept_history
   }
 }
 

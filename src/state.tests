@@ -41,8 +41,11 @@ fn sample_state(stage: Stage) -> State {
   sample.servers.insert("dallas", GameServer { name: "Dallas" })
   sample.servers.insert("tokyo", GameServer { name: "Tokyo" })
   sample.groups.insert("owls", owls(stage))
+  sample.history.insert(("owls", "1"), entry_by("ann"))
   sample
 }
+
+fn entry_by(author_id: Str) -> Entry { Entry { at: Moment.epoch(), author_id, event: :joined } }
 
 // Returns whether the rules let `user_id` make this edit, while the Owls' request is at `stage`.
 fn is_allowed(
@@ -170,4 +173,11 @@ test "nobody is slowed down without agreeing" {
 
   // Forgetting the request would let the captain "correct" the server.
   expect not may_edit_group("ann", owls => owls.request = none)
+}
+
+test "history is never rewritten, or written in another's name" {
+  expect is_allowed("bo", db => db.history.put(("owls", "2"), entry_by("bo")))
+  expect not is_allowed("bo", db => db.history.put(("owls", "2"), entry_by("ann")))
+  expect not is_allowed("bo", db => db.history.put(("owls", "1"), entry_by("bo")))
+  expect not is_allowed("ann", db => db.history.remove(("owls", "1")))
 }

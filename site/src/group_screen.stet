@@ -1,6 +1,7 @@
 // A group's frame, and its overview.
 import router
 import ../../src/groups
+import ./history_view { HistoryView }
 import ./layout { Shell }
 import ./ranking_view { RankingView }
 import ./request_panel { RequestPanel }
@@ -33,4 +34,5 @@ view Overview(id: Text) at "/groups/{id}" in GroupFrame {
 
   <RequestPanel group={@group}/>
   <RankingView group={@group}/>
+  <HistoryView group_id={id}/>
 }

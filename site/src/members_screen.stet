@@ -86,7 +86,7 @@ fn leave(group: Report) {
   detail = if group.players.size == 1 {
     "You're its last member, so it will be deleted."
   } else {
-    "Your figures will be deleted. You'd need the group's link to come back."
+    "Your figures will no longer count. You'd need the group's link to come back."
   }
 
   if await dialog.confirm("Leave {group.name}?", detail, accept: "Leave", is_destructive: true) {
@@ -96,7 +96,7 @@ fn leave(group: Report) {
 }
 
 fn remove(group_id: Str, player: Player) {
-  detail = "Their figures will be deleted, and the group will get a new link."
+  detail = "Their figures will no longer count, and the group will get a new link."
   if await dialog.confirm("Remove {player.name}?", detail, accept: "Remove", is_destructive: true) {
     await Server.membership.remove(group_id, player.id)
   }

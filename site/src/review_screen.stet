@@ -9,6 +9,7 @@ import ../../src/standings { Standing }
 import ./desk_screen { StatusBadge }
 import ./figures_table { FiguresTable }
 import ./headroom { CapacityNote }
+import ./history_view { HistoryView }
 import ./layout { MessageField, Shell }
 import ./offer_panel { OfferPanel }
 import ./quotes { Complaint, Declined }
@@ -40,6 +41,7 @@ view ReviewScreen(id: Text) at "/desk/{id}" in Shell {
     }
   </RankingView>
   <FiguresTable group={@group}/>
+  <HistoryView group_id={id}/>
 }
 
 view ReviewPanel(group: Report, progress: Progress) {

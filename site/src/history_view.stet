@@ -1,0 +1,43 @@
+// What has happened in a group, newest first.
+import avatar { Avatar }
+import calls
+import widgets/relative_time { RelativeTime }
+import ../../src/history
+import ../../src/narration { Line }
+
+pub view HistoryView(group_id: Text) {
+  var before = ""
+  live fetched = Server.history.page(group_id, @before)
+  live page = calls.keep_previous(@fetched)
+
+  <div class="stack history">
+    <h2>"History"</h2>
+    if @page.value is some(shown) {
+      <ol class="lines">
+        for line in shown.items { <HistoryLine line={line}/> }
+      </ol>
+      <div class="row">
+        if not @before.is_empty() {
+          <button class="ghost" on.click={@before = ""}>"Newest"</button>
+        }
+        if shown.next is some(next) {
+          <button class="ghost" on.click={@before = next}>"Older"</button>
+        }
+      </div>
+    }
+  </div>
+}
+
+view HistoryLine(line: Line) {
+  <li>
+    <Avatar name={line.author}/>
+    <div>
+      <p class="typed">
+        <span class="what"><strong>{line.author}</strong>" {line.action}"</span>
+        <small class="muted"><RelativeTime at={line.at} is_past={true}/></small>
+      </p>
+      if not line.quote.is_blank() { <p class="typed said">{line.quote}</p> }
+      if line.lapse is some(lapse) { <p class="warning lapse">{lapse}</p> }
+    </div>
+  </li>
+}

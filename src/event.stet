@@ -1,0 +1,23 @@
+// A group's history, as it's saved.
+import ./group { Delay }
+import ./request { Message, Remark }
+
+// `lapsed_ids` has the members whose agreement the event ended.
+pub data Entry { at: Moment, author_id: Text, event: Event, lapsed_ids: List<Text> = [] }
+
+pub type Event =
+  | started
+  | joined
+  | left
+  | removed(member_id: Text)
+  | changed_figures(List<FigureChange>)
+  | asked(complaint: Message)
+  | withdrew
+  | offered(server_id: Text, remark: Remark)
+  | declined(reason: Message)
+  | turned_down
+  | agreed
+  | took_back
+  | moved(server_id: Text)
+
+pub data FigureChange { server_id: Text, from: Delay?, to: Delay? }

@@ -1,0 +1,52 @@
+// Recording what happens in a group, and reading it back.
+import server/backend { Tx, User }
+import ./access
+import ./event { Entry, Event }
+import ./group { Group }
+import ./narration { Line }
+import ./state { State }
+
+const page_size = 12
+
+pub data Page { items: List<Line>, next: Text? }
+
+// Gives the newest lines first. `before` is "" at first, and then the last page's `next`.
+export query page(user: User, db: State, id: Text, before: Text) -> Page {
+  _ = access.visible_group(db, user, id)
+  newest_first = db.history.all().under(id).reversed()
+  found = newest_first.page(before, page_size, (key, entry) => Line(db, key.1, entry))
+  Page { items: found.items, next: found.next }
+}
+
+pub fn record(
+  edit db: State,
+  edit tx: Tx,
+  id: Str,
+  take event: Event,
+  take lapsed_ids: List<Text> = [],
+) {
+  db.history.insert((id, tx.new_id()), Entry {
+    at: tx.now,
+    author_id: tx.user_id,
+    event,
+    lapsed_ids,
+  })
+}
+
+// Saves a group, along with the event that changed it. If nothing has changed, there's no event.
+pub fn save(edit db: State, edit tx: Tx, id: Str, take changed: Group, take event: Event) {
+  earlier = db.groups.get(id) else panic("only a saved group is changed")
+  if earlier == changed { return }
+  record(edit db, edit tx, id, event, newly_lapsed(earlier, changed))
+  db.groups.put(id, changed)
+}
+
+fn newly_lapsed(earlier: Group, changed: Group) -> List<Text> {
+  (some(old_offer), some(offer)) = (earlier.offer(), changed.offer()) else return []
+  old_offer.agreed.keys().filter(id => offer.lapsed.has(id) and changed.members.has(id))
+}
+
+pub fn delete_group(edit db: State, id: Str) {
+  db.groups.remove(id)
+  _ = db.history.remove_range(:under(id))
+}

@@ -1,0 +1,80 @@
+import calls { Seen }
+import test_tabs { BrowserTab, css }
+import server/scenarios
+import ./accepting { accept }
+import ./account { joined }
+import ./agreement { agree, owls_agreed }
+import ./main { play }
+import ./moves { owls_with_offer }
+import ./owls { Owls, owls_with_figures }
+import ./requests
+import ./membership
+
+fn lines(tab: BrowserTab) -> List<Text> { tab.texts(css(".lines .what")) }
+
+fn latest(owls: Owls) -> Line { copy owls.bo.send(Server.history.page(owls.id, "")).items[0] }
+
+test "the history tells the whole story, newest first" with scenarios, test_tabs {
+  play(() => {
+    owls = owls_agreed()
+    owls.enter(owls.cy, [("Dallas", 131), ("Lisbon", none), ("Tokyo", 300)])
+    agree(owls, owls.ann)
+    owls.ann.send(Server.requests.take_back(owls.id))
+    agree(owls, owls.ann)
+    accept(owls)
+
+    tab = owls.bo.open_tab("/groups/{owls.id}")
+    expect lines(tab) == [
+      "cy accepted the move to Dallas",
+      "ann agreed to be slowed down",
+      "ann took back their agreement",
+      "ann agreed to be slowed down",
+      "cy changed Dallas from 130 to 131 ms, cleared Lisbon and entered 300 ms for Tokyo",
+      "ann agreed to be slowed down",
+      "Admin offered a move to Dallas",
+      "cy asked for a move",
+      "cy entered 4 figures",
+      "bo entered 5 figures",
+      "ann entered 5 figures",
+      "cy joined",
+    ]
+    expect tab.texts(css(".lapse")) == ["That ended the agreement from ann."]
+    expect tab.texts(css(".said")) == ["I lag in every fight."]
+    tab.click("Older")
+    expect lines(tab) == ["bo joined", "ann started the group"] and not tab.is_visible("Older")
+  })
+}
+
+test "a call that changes nothing adds no line" with scenarios {
+  play(() => {
+    owls = owls_agreed()
+    line = latest(owls)
+    agree(owls, owls.ann)
+    owls.enter(owls.bo, [("Dallas", 50)])
+    owls.bo.send(Server.requests.take_back(owls.id))
+    expect latest(owls) == line
+  })
+}
+
+test "an engineer sees who turned an offer down, and who was then removed"
+    with scenarios, test_tabs {
+  play(() => {
+    owls = owls_with_offer()
+    owls.ann.send(Server.requests.turn_down(Seen.of(owls.report().terms.step)))
+    owls.ann.send(Server.membership.remove(owls.id, owls.report().players[1].id))
+    expect lines(owls.eve.open_tab("/desk/{owls.id}"))[..2]
+      == ["ann removed bo", "ann turned down the offer"]
+  })
+}
+
+test "a stranger never reads the history, and an engineer only once the group has asked"
+    with scenarios {
+  play(() => {
+    (owls, mal) = (owls_with_figures(), joined("mal"))
+    reading = Server.history.page(owls.id, "")
+    expect owls.eve.send(reading) fails e and e.kind is :not_found
+    owls.cy.send(Server.requests.ask(owls.id, "Please"))
+    expect owls.eve.send(reading).items[0].quote == "Please"
+    expect mal.send(reading) fails e and e.kind is :not_found
+  })
+}
