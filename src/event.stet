@@ -19,5 +19,7 @@ pub type Event =
   | agreed
   | took_back
   | moved(server_id: Text)
+  | said(text: Message)
+  | replied(text: Message)  // by an engineer who isn't in the group
 
 pub data FigureChange { server_id: Text, from: Delay?, to: Delay? }

@@ -4,6 +4,7 @@ import ./access
 import ./event { Entry, Event }
 import ./group { Group }
 import ./narration { Line }
+import ./request { Message }
 import ./state { State }
 
 const page_size = 12
@@ -16,6 +17,11 @@ export query page(user: User, db: State, id: Text, before: Text) -> Page {
   newest_first = db.history.all().under(id).reversed()
   found = newest_first.page(before, page_size, (key, entry) => Line(db, key.1, entry))
   Page { items: found.items, next: found.next }
+}
+
+export mutation say(user: User, edit db: State, edit tx: Tx, id: Text, text: Message) {
+  is_member = access.visible_group(db, user, id).members.has(user.id)
+  record(edit db, edit tx, id, if is_member { :said(text) } else { :replied(text) })
 }
 
 pub fn record(

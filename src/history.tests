@@ -1,6 +1,6 @@
 import calls { Seen }
 import test_tabs { BrowserTab, css }
-import server/scenarios
+import server/scenarios { becomes_true, wait }
 import ./accepting { accept }
 import ./account { joined }
 import ./agreement { agree, owls_agreed }
@@ -76,5 +76,34 @@ test "a stranger never reads the history, and an engineer only once the group ha
     owls.cy.send(Server.requests.ask(owls.id, "Please"))
     expect owls.eve.send(reading).items[0].quote == "Please"
     expect mal.send(reading) fails e and e.kind is :not_found
+  })
+}
+
+test "a group and an engineer write to each other" with scenarios, test_tabs {
+  play(() => {
+    owls = owls_with_offer()
+    (tab, desk_tab) = (owls.ann.open_tab("/groups/{owls.id}"), owls.eve.open_tab("/desk/{owls.id}"))
+    tab.type("Message", "Could we have Lisbon?")
+    tab.set_network(each(:ok, :lost_reply(1)))
+    tab.click("Send")
+    wait(45s)
+    desk_tab.type("Message", "Not this month.")
+    desk_tab.click("Send")
+    expect becomes_true(
+      5s,
+      () => lines(tab)[..3]
+        == ["Admin wrote from the desk", "ann wrote", "Admin offered a move to Dallas"],
+    )
+    expect tab.texts(css(".said"))[..2] == ["Not this month.", "Could we have Lisbon?"]
+    expect tab.value("Message") == ""
+  })
+}
+
+test "nobody writes to a group that they can't see" with scenarios {
+  play(() => {
+    owls = owls_with_figures()
+    for outsider in [joined("mal"), copy owls.eve] {
+      expect outsider.send(Server.history.say(owls.id, "Hello")) fails e and e.kind is :not_found
+    }
   })
 }

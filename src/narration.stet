@@ -40,12 +40,14 @@ fn action(db: State, event: Event) -> Text {
     :agreed => "agreed to be slowed down"
     :took_back => "took back their agreement"
     :moved(server_id) => "accepted the move to {servers.named(db, server_id).name}"
+    :said(_) => "wrote"
+    :replied(_) => "wrote from the desk"
   }
 }
 
 fn quote(event: Event) -> Text {
   match event {
-    :asked(text) | :declined(text) => text
+    :asked(text) | :declined(text) | :said(text) | :replied(text) => text
     :offered(_, remark) => remark
     else => ""
   }

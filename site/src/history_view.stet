@@ -11,7 +11,30 @@ pub view HistoryView(group_id: Text) {
   live page = calls.keep_previous(@fetched)
 
   <div class="stack history">
-    <h2>"History"</h2>
+    <h2>"Messages and history"</h2>
+    <form
+      class="message-form"
+      key={group_id}
+      on.submit={
+        await Server.history.say(group_id, form)
+        form.reset()
+        @before = ""
+      }
+    >
+      <div>
+        <textarea
+          name="text"
+          aria-label="Message"
+          rows="1"
+          placeholder="Write a message"
+          required
+        ></textarea>
+        <small class="muted">
+          "The group reads this, and so do the engineers once it has asked for a move."
+        </small>
+      </div>
+      <button>"Send"</button>
+    </form>
     if @page.value is some(shown) {
       <ol class="lines">
         for line in shown.items { <HistoryLine line={line}/> }
