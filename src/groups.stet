@@ -1,5 +1,5 @@
-// Starting a group, and looking at one's own.
-import calls
+// Starting a group, looking at one's own, and the captain's settings.
+import calls { Edit }
 import server/backend { Tx, User }
 import ./access
 import ./group { Group, Member }
@@ -39,6 +39,33 @@ export mutation start(
   history.record(edit db, edit tx, id, :started)
 
   id
+}
+
+pub data Settings { name: GroupName, home_id: Text }
+
+export mutation update(
+  user: User,
+  edit db: State,
+  edit tx: Tx,
+  id: Text,
+  change: Edit<Settings>,
+) -> Settings {
+  var changed = access.captained_group(db, user, id)
+  settings = change.over(Settings { name: changed.name, home_id: changed.home_id })
+  if settings.home_id != changed.home_id {
+    if changed.request is not none {
+      fail calls.invalid(
+        "Once a group has asked for a move, only an engineer's offer changes its server."
+      )
+    }
+
+    servers.check_in_service(db, settings.home_id)
+    history.record(edit db, edit tx, id, :corrected_home(settings.home_id))
+  }
+
+  (changed.name, changed.home_id) = (settings.name, settings.home_id)
+  db.groups.put(id, changed)
+  settings
 }
 
 pub fn check_has_room_for_group(db: State, user: User) {

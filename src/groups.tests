@@ -1,7 +1,9 @@
 import test_tabs { css }
-import server/scenarios { TestClient, anonymous, kill, start }
+import server/scenarios { anonymous, kill, start }
 import ./account { joined, signed_in }
 import ./main { play }
+import ./owls { owls_with_figures }
+import ./requests { owls_asking }
 import ./servers { add_server, retire }
 
 test "a player starts a group, and finds it on their first screen" with scenarios, test_tabs {
@@ -71,5 +73,34 @@ test "a player is in at most 20 groups" with scenarios {
     for _ in 0..20 { _ = ann.send(Server.groups.start("Owls", london, "Leeds")) }
     expect ann.send(Server.groups.start("Owls", london, "Leeds")) fails e
       and e.message == "You're in 20 groups already. Leave one first."
+  })
+}
+
+test "the captain renames the group, and corrects its server" with scenarios, test_tabs {
+  play(() => {
+    owls = owls_with_figures()
+    tab = owls.ann.open_tab("/groups/{owls.id}/members")
+    tab.type("Group name", "Larks")
+    tab.type("Server you play on now", "Lisbon")
+    tab.click("Save")
+    expect tab.texts(css("h1")) == ["Larks"] and tab.is_visible("3 players, on Lisbon")
+  })
+}
+
+test "nobody else can, and the server is fixed once the group has asked" with scenarios, test_tabs {
+  play(() => {
+    owls = owls_asking()
+    saved = Settings { name: "Owls", home_id: owls.server_ids["London"] }
+    renaming = Server.groups.update(owls.id, Edit.of(saved, Settings { ..saved, name: "Larks" }))
+    moving = Server.groups.update(owls.id, Edit.of(saved, Settings {
+      ..saved,
+      home_id: owls.server_ids["Dallas"],
+    }))
+
+    expect not owls.bo.open_tab("/groups/{owls.id}/members").is_visible("Group name")
+    expect owls.bo.send(renaming) fails e and e.kind is :forbidden
+    expect not owls.ann.open_tab("/groups/{owls.id}/members").is_visible("Server you play on now")
+    expect owls.ann.send(moving) fails e and e.message.starts_with("Once a group has asked")
+    expect owls.ann.send(renaming).name == "Larks"
   })
 }

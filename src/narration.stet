@@ -28,6 +28,8 @@ pub fn Line.new(db: State, id: Str, entry: Entry) -> Line {
 fn action(db: State, event: Event) -> Text {
   match event {
     :started => "started the group"
+    :corrected_home(server_id) =>
+      "corrected the group's server to {servers.named(db, server_id).name}"
     :joined => "joined"
     :left => "left"
     :removed(member_id) => "removed {account.name_of(db, member_id)}"

@@ -9,6 +9,7 @@ import ../../src/groups
 import ../../src/membership
 import ../../src/report { Player, Report }
 import ./group_screen { GroupFrame }
+import ./settings_form { SettingsForm }
 
 view MembersScreen(id: Text) at "/groups/{id}/members" in GroupFrame {
   live group = await Server.groups.show(id)
@@ -33,6 +34,7 @@ view MembersScreen(id: Text) at "/groups/{id}/members" in GroupFrame {
       if @group.may.manage {
         <p><button class="link" on.click={await replace_link(id)}>"Replace the link"</button></p>
       }
+      if @group.may.manage { <SettingsForm group={@group}/> }
     </section>
   </div>
 }

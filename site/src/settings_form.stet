@@ -1,0 +1,35 @@
+// The captain's form, for the group's name and the server that it's on.
+import editing { Draft }
+import widgets/toasts
+import ../../src/groups { Settings }
+import ../../src/report { Report }
+import ./layout { Field }
+
+pub view SettingsForm(group: Report) {
+  live saved = Settings { name: group.name, home_id: group.home.id }
+  var draft = Draft.of(@saved)
+
+  <h2>"Settings"</h2>
+  <form
+    edits={edit @draft}
+    key={group.id}
+    on.submit={
+      await Server.groups.update(group.id, form)
+      toasts.show("The settings are saved.", kind: :success)
+    }
+  >
+    <Field label="Group name" value={edit @draft.name} required/>
+    if group.progress is none {
+      <div>
+        <label>
+          "Server you play on now"
+          <select value={edit @draft.home_id}>
+            for server in group.servers { <option value={server.id}>{server.name}</option> }
+          </select>
+        </label>
+        <small class="muted">"You can correct this until you first ask for a move."</small>
+      </div>
+    }
+    <footer><button>"Save"</button></footer>
+  </form>
+}
