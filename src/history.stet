@@ -4,6 +4,7 @@ import ./access
 import ./event { Entry, Event }
 import ./group { Group }
 import ./narration { Line }
+import ./notices
 import ./request { Message }
 import ./state { State }
 
@@ -43,7 +44,9 @@ pub fn record(
 pub fn save(edit db: State, edit tx: Tx, id: Str, take changed: Group, take event: Event) {
   earlier = db.groups.get(id) else panic("only a saved group is changed")
   if earlier == changed { return }
-  record(edit db, edit tx, id, event, newly_lapsed(earlier, changed))
+  lapsed_ids = newly_lapsed(earlier, changed)
+  notices.add(edit tx, id, changed, event, lapsed_ids)
+  record(edit db, edit tx, id, event, lapsed_ids)
   db.groups.put(id, changed)
 }
 

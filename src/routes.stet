@@ -8,6 +8,7 @@ import ./figures
 import ./groups
 import ./history
 import ./membership
+import ./notices
 import ./people
 import ./requests
 import ./reset
@@ -36,6 +37,7 @@ pub fn add(edit router: backend.Router) {
   backend.add_sign_out(edit router, database)
   router.background(() => account_mail.send_codes(database))
   router.background(() => account_mail.send_links(database))
+  router.background(() => notices.send_all())
 }
 
 // Says who sent each request.
