@@ -1,17 +1,22 @@
-import calls { Edit }
+import calls { Edit, Seen }
 import server/access_test { Customer }
 import server/scenarios { anonymous }
 import server/two_worlds
 import ./account { joined, signed_in }
+import ./agreement { agree }
+import ./desk
+import ./figures
+import ./groups { Settings }
 import ./main { play }
 import ./membership { add_friend, id_of }
+import ./moves { send_offer, owls_with_offer }
+import ./owls { Owls, owls_with_figures, with_delays }
 import ./people { invited }
+import ./requests
 import ./servers { Details, add_server }
-import ./groups
 
-// This fails if a user can see or change what's another's, or use what's only for staff. It finds
-// each export by itself, so keep it when you replace the example. If the app is meant to share
-// something, list that here.
+// This fails if a player can see or change what's another group's, or use what's only for
+// engineers. It finds each export by itself. The list has what's meant to be shared.
 test "each route keeps users apart" with scenarios {
   set_time_limit(5m)
   access_test.run(play_with_servers, set_up_users, [
@@ -21,12 +26,12 @@ test "each route keeps users apart" with scenarios {
     :shared_input("/_calls/membership/invitation", "code"),
     :shared_input("/_calls/membership/join", "code"),
     :shared_input("/_calls/groups/start", "home_id"),
+    :shared_input("/_calls/groups/update", "home_id"),
   ])
 }
 
-// The test above lets a `:shared` route send anything. This one plays a scene twice, changing only
-// a secret, and fails if any route then sends an outsider something different. Copy it for each
-// thing that your app hides, such as a private title or a bid.
+// The next three play a scene twice, changing only a secret, and fail if any route then sends an
+// outsider something different.
 test "only engineers can tell what a player's email address is" with scenarios {
   set_time_limit(5m)
   two_worlds.run(play, worlds => {
@@ -40,16 +45,38 @@ test "only engineers can tell what a player's email address is" with scenarios {
   })
 }
 
-test "no player can tell what a capacity note says" with scenarios {
+test "no player can tell what a capacity note says, even by moving to its server" with scenarios {
   set_time_limit(5m)
   two_worlds.run(play, worlds => {
-    (admin, ann) = (signed_in("admin"), joined("ann"))
-    id = add_server(admin, "London")
-    _ = worlds.secretly(owner: admin, outsiders: [ann, anonymous()], () => {
-      noted = Details { name: "London", headroom: :full, note: "Two racks are down" }
-      admin.post_call(Server.servers.update(id, Edit.of(Details { name: "London" }, noted)))
+    owls = owls_with_offer()
+    _ = worlds.secretly(owner: owls.eve, outsiders: [copy owls.ann, anonymous()], () => {
+      noted = Details { name: "Dallas", headroom: :full, note: "Two racks are down" }
+      owls.eve.post_call(
+        Server.servers.update(owls.server_ids["Dallas"], Edit.of(Details { name: "Dallas" }, noted))
+      )
     })
+
+    agree(owls, owls.ann)
+    owls.ann.send(Server.requests.accept(Seen.of(owls.report().terms)))
   })
+}
+
+// Outsiders are given every id and code in the scene, and the group's link is meant to let them in.
+test "until a group asks, neither a stranger nor an engineer can tell its figures" with scenarios {
+  set_time_limit(5m)
+  two_worlds.run(
+    play,
+    worlds => {
+      (owls, mal) = (owls_with_figures(), joined("mal"))
+      sheet = owls.cy.send(Server.figures.mine(owls.id))
+      _ = worlds.secretly(owner: owls.cy, outsiders: [mal, copy owls.eve], () => {
+        owls.cy.post_call(Server.figures.save(owls.id, Edit.of(sheet, with_delays(sheet, [
+          ("Tokyo", 321),
+        ]))))
+      })
+    },
+    except: ["POST /_calls/membership/join"],
+  )
 }
 
 // Every player sees the same servers, so they belong to neither user's set-up.
@@ -67,6 +94,11 @@ const only_for_admins = """
   /_calls/people/set_disabled
   """
 
+const only_for_members = """
+  /_calls/groups/show /_calls/groups/update /_calls/figures/* /_calls/history/* /_calls/requests/*
+  /_calls/membership/* except /_calls/membership/invitation /_calls/membership/join
+  """
+
 // This is called for each of two users, on one server. If the test can't make an export work, it
 // prints a line to add here, and a release waits for that.
 fn set_up_users(name: Str) -> Customer {
@@ -75,12 +107,13 @@ fn set_up_users(name: Str) -> Customer {
   ((clerk, _), (leaver, leaver_id)) =
     (invited("clerk-{name}", :engineer), invited("left-{name}", :engineer))
 
-  home_id = copy user.send(Server.servers.list())[0].id
-  id = user.send(Server.groups.start("Team {name}", home_id, "Town {name}"))
-  _ = add_friend(user, id, "removed-{name}")
-  user.send(
-    Server.membership.remove(id, id_of(user.send(Server.groups.show(id)), "removed-{name}"))
-  )
+  servers = Map.of(user.send(Server.servers.list()), server => (server.name, server.id))
+  id = user.send(Server.groups.start("Team {name}", servers["London"], "Town {name}"))
+  friend = add_friend(user, id, "friend-{name}")
+  removed = add_friend(user, id, "removed-{name}")
+  group = Owls { id, eve: admin, ann: user, bo: friend, cy: user, server_ids: servers }
+  user.send(Server.membership.remove(id, id_of(group.report(), "removed-{name}")))
+  go_through_every_step(group, "Lag for {name}")
   Customer {
     people: [user],
     staff: [copy admin, copy clerk],  // They may see every user's data.
@@ -88,7 +121,38 @@ fn set_up_users(name: Str) -> Customer {
       "/_calls/desk/*", "/_calls/people/*", "/_calls/servers/add", "/_calls/servers/managed",
       "/_calls/servers/update",
     ],
-    refused: [(signed_out, "/_calls/account/me"), (clerk, only_for_admins)],
+    refused: [
+      (signed_out, "/_calls/account/me"),
+      (clerk, only_for_admins),
+      (removed, only_for_members),
+    ],
     leavers: [(leaver, admin.new_call(Server.people.set_disabled(leaver_id, true)))],
   }
+}
+
+// Sends each call that only works at one step of a request. It leaves the group with one that's
+// open.
+fn go_through_every_step(group: Owls, complaint: Str) {
+  Owls { id, eve, ann, bo, .. } = group
+  settings = Settings { name: group.report().name, home_id: group.server_ids["London"] }
+  _ = ann.send(Server.groups.update(id, Edit.of(settings, Settings {
+    ..settings,
+    name: "{settings.name} FC",
+  })))
+
+  group.enter(ann, [("London", 10), ("Tokyo", 20)])
+  group.enter(bo, [("London", 30), ("Tokyo", 20)])
+  ann.send(Server.requests.ask(id, complaint))
+  ann.send(Server.requests.withdraw(Seen.of(group.report().terms.step)))
+  ann.send(Server.requests.ask(id, complaint))
+  eve.send(Server.desk.decline(Seen.of(group.report().terms), "No."))
+  ann.send(Server.requests.ask(id, complaint))
+  send_offer(group, "Tokyo")
+  ann.send(Server.requests.turn_down(Seen.of(group.report().terms.step)))
+  send_offer(group, "Tokyo")
+  agree(group, ann)
+  ann.send(Server.requests.take_back(id))
+  agree(group, ann)
+  ann.send(Server.requests.accept(Seen.of(group.report().terms)))
+  ann.send(Server.requests.ask(id, complaint))
 }
