@@ -36,6 +36,7 @@ test "a friend with no account joins by the link that a member copied" with scen
     code = (anns_tab.copied() else "").cut_text("/join/").1 else never
 
     tab = open_tab("/join/{code}", browser: "bo's")
+    expect tab.has_text(css("main"), "You've been invited to a group.")
     join_by_form(tab, "bo")
     expect tab.is_visible("ann's group has 1 player, on London.")
     tab.type("Where you play from", "Boston")
