@@ -5,6 +5,9 @@
 
 .account-link { display: flex; align-items: center; gap: 0.5rem; color: inherit; text-decoration: none }
 .account-link .wide-only { max-width: 10rem; overflow: hidden; text-overflow: ellipsis; white-space: nowrap }
+.part { margin-top: 2.25rem }
+.with-aside { display: grid; grid-template-columns: minmax(0, 1fr) 21rem; gap: 2rem; align-items: start }
+@media (width < 60rem) { .with-aside { grid-template-columns: minmax(0, 1fr) } }
 .short-form { max-width: 28rem }
 
 .sign-in { width: 100%; max-width: 24rem; margin-inline: auto }
@@ -24,6 +27,7 @@ dialog.editor { width: 30rem }
 /* A card's title is its link, which is stretched over the whole card. */
 .group-cards { display: grid; grid-template-columns: repeat(auto-fill, minmax(min(19rem, 100%), 1fr)); gap: 1rem; padding: 0; list-style: none }
 .group-card { position: relative; margin: 0 }
+.group-card .advice { padding-top: 0.75rem; border-top: 1px solid var(--border) }
 .group-card:hover { border-color: var(--primary) }
 .group-card h2 a { color: inherit; text-decoration: none; overflow-wrap: anywhere }
 .group-card h2 a::after { content: ""; position: absolute; inset: 0 }
@@ -33,6 +37,7 @@ dialog.editor { width: 30rem }
 .group-nav a { padding: 0.375rem 0.875rem; border-radius: calc(var(--radius) - 2px); color: var(--muted-foreground); font-weight: 500; text-decoration: none; white-space: nowrap }
 .group-nav a:hover { color: var(--foreground) }
 .group-nav a[aria-current] { background: var(--card); color: var(--foreground); box-shadow: 0 1px 2px #0002 }
+.members li { align-items: center; gap: 0.75rem }
 .invite-link { flex-wrap: nowrap }
 .invite-link input { flex: 1; min-width: 0 }
 
@@ -43,7 +48,8 @@ dialog.editor { width: 30rem }
 .figure.worst { background: var(--warning-soft); color: var(--warning); font-weight: 600 }
 @media (width < 56rem) { .figures-screen { grid-template-columns: minmax(0, 1fr) } }
 /* On a phone, where a row is a card, the drawing gets a line of its own. */
-.ranking .spread-cell { grid-column: 1 / -1; flex-basis: 100% }
+.ranking .spread-cell { order: 1; grid-column: 1 / -1; flex-basis: 100% }
+.ranking .spread-cell::before { display: none }
 
 .request-panel { background: linear-gradient(110deg, var(--selected), var(--card) 70%) }
 .steps { display: grid; grid-template-columns: repeat(4, 1fr); gap: 0.375rem; margin: 0; padding: 0; list-style: none }
@@ -65,5 +71,6 @@ dialog.editor { width: 30rem }
 .two-lines { display: grid; min-width: 0 }
 .two-lines > * { overflow: hidden; text-overflow: ellipsis; white-space: nowrap }
 
-.consents { display: flex; flex-wrap: wrap; gap: 0.625rem; margin: 0; padding: 0; list-style: none }
+.consents { display: grid; grid-template-columns: repeat(auto-fill, minmax(min(19rem, 100%), 1fr)); gap: 0.625rem; margin: 0; padding: 0; list-style: none }
 .consents li { display: flex; align-items: center; gap: 0.625rem; max-width: 100%; margin: 0; padding: 0.5rem 0.75rem; border: 1px solid var(--border); border-radius: var(--radius); background: var(--card) }
+.consents .badge { flex: none; margin-inline-start: auto }

@@ -19,7 +19,7 @@ test "a member asks for a move, and later withdraws the request" with scenarios,
   play(() => {
     owls = owls_with_figures()
     tab = owls.cy.open_tab("/groups/{owls.id}")
-    expect headline(tab) == "Dallas would cut your worst delay by 80 ms"
+    expect headline(tab) == "Dallas would cut the worst delay by 80 ms"
     tab.click("Ask for a move")
     tab.type("What's going wrong?", "I lag in every fight.")
     tab.click("Send the request")
@@ -39,7 +39,7 @@ test "the advice says when only the gap would narrow, or nothing is fairer"
     owls = owls_with_figures()
     owls.enter(owls.cy, [("London", 130)])
     tab = owls.cy.open_tab("/groups/{owls.id}")
-    expect headline(tab) == "Dallas would narrow your gap by 35 ms"
+    expect headline(tab) == "Dallas would narrow the gap by 35 ms"
     owls.enter(owls.ann, [("London", 50)])
     tab.reload()
     expect headline(tab) == "No ranked server is fairer than London"

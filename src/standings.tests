@@ -18,7 +18,7 @@ test "the ranking has each server's place, worst delay and gap" with scenarios, 
     expect column(tab, 3) == ["130 ms", "130 ms", "150 ms", "210 ms"]
     expect column(tab, 4) == ["80 ms", "100 ms", "115 ms", "195 ms"]
     expect tab.texts(css(".ranked-name:has(.badge) .row-link")) == ["London"]
-    expect tab.texts(css(".unranked li")) == ["Tokyo needs cy"]
+    expect tab.texts(css(".unranked li")) == ["Tokyo: waiting for cy"]
   })
 }
 
@@ -33,6 +33,11 @@ test "each member is drawn at their delay, on a scale that the servers share"
     for i, delay in [120.0, 50.0, 130.0] {
       expect ((dots[i].x + dots[i].width / 2.0 - line.x) / line.width - delay / 210.0).abs() < 0.011
     }
+
+    expect tab.texts(css(".spread-dot .avatar")) == ["c", "c", "c", "c"]
+    expect tab.bounding_box(css("{dallas} .avatar")) == dots[2]
+    expect tab.attribute(css("{dallas} .mine"), "title") == "bo: 50 ms"
+    expect (tab.bounding_box(css("{dallas} .now-line")).x - line.x - line.width).abs() < 1.0
 
     range = tab.bounding_box(css("{dallas} .spread-range"))
     expect ((range.x - line.x) / line.width - 50.0 / 210.0).abs() < 0.011
@@ -87,7 +92,8 @@ test "a new group has nothing ranked, and is told why" with scenarios, test_tabs
     owls = owls_without_figures()
     tab = owls.bo.open_tab("/groups/{owls.id}")
     expect tab.is_visible("A server is ranked once every member has given a figure for it.")
-    expect tab.texts(css(".unranked li"))[0] == "Dallas needs ann, bo and cy"
+    expect tab.texts(css(".unranked li"))
+      == ["Dallas, Lisbon, London, Tokyo and Virginia: waiting for ann, bo and cy"]
   })
 }
 

@@ -7,7 +7,7 @@ pub view Comparison(group: Report, standing: Standing, children: view()) {
   live is_home = standing.server_id == group.home.id
   live largest = standing.outcomes.map(it => (change(it) else 0).abs()).max() else 0
 
-  <aside class="card stack comparison" aria-label="Who gains and who loses">
+  <aside id="comparison" class="card stack comparison" aria-label="Who gains and who loses">
     <hgroup>
       <h2 class="typed">
         if @is_home { "Staying on {standing.name}" } else { "Moving to {standing.name}" }

@@ -10,7 +10,7 @@ pub view HistoryView(group_id: Text) {
   live fetched = Server.history.page(group_id, @before)
   live page = calls.keep_previous(@fetched)
 
-  <div class="stack history">
+  <div class="stack history part">
     <h2>"Messages and history"</h2>
     <form
       class="message-form"

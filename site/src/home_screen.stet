@@ -3,6 +3,7 @@ import avatar { Avatar }
 import icons { Icon }
 import router
 import widgets/dialog
+import ../../src/account
 import ../../src/groups
 import ../../src/report { Report }
 import ../../src/servers { ListedServer }
@@ -13,6 +14,7 @@ import ./words
 view HomeScreen() at "/" in Shell {
   live my_groups = await Server.groups.mine()
   live listed = await Server.servers.list()
+  live me = await Server.account.me()
   var is_starting = false
 
   <title>"Your groups"</title>
@@ -27,7 +29,8 @@ view HomeScreen() at "/" in Shell {
   </header>
   if @listed.is_empty() {
     <p class="alert">
-      "The engineers haven't listed any servers yet, so there's nothing to compare."
+      "The engineers haven't listed any servers yet, so there's nothing to compare. "
+      if @me.is_engineer { <a href="/servers">"Add the first"</a> }
     </p>
   }
   if @my_groups.is_empty() {
@@ -49,16 +52,15 @@ view GroupCard(group: Report) {
   live now = Situation(group)
 
   <li class="card stack group-card">
+    <div><span class="badge {@now.tone}">{@now.label}</span></div>
     <hgroup>
       <h2><a href="/groups/{group.id}">{group.name}</a></h2>
       <p>{words.summary(group)}</p>
     </hgroup>
-    <div class="row">
-      <div class="faces">
-        for player in group.players { <Avatar name={player.name}/> }
-      </div>
-      <span class="badge end {@now.tone}">{@now.label}</span>
+    <div class="faces">
+      for player in group.players { <Avatar name={player.name}/> }
     </div>
+    if words.advice(group) is some(advice) { <p class="typed advice">{advice}</p> }
   </li>
 }
 

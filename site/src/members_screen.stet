@@ -15,27 +15,28 @@ view MembersScreen(id: Text) at "/groups/{id}/members" in GroupFrame {
   live group = await Server.groups.show(id)
   live code = await Server.membership.invite_code(id)
 
-  <div class="columns">
-    <section class="wide">
+  <div class="with-aside">
+    <div class="stack">
       <h2>"Members"</h2>
       <ul class="list members">
         for player in @group.players { <MemberRow group={@group} player={player}/> }
       </ul>
-      <p>
-        <button on.click={await leave(@group)}>
-          <Icon name={icons.log_out}/>"Leave the group"
-        </button>
-      </p>
-    </section>
-    <section>
-      <h2>"Invite your friends"</h2>
-      <InviteLink code={@code}/>
-      <p class="muted">"Anyone who has this link can join, and see everyone's figures."</p>
-      if @group.may.manage {
-        <p><button class="link" on.click={await replace_link(id)}>"Replace the link"</button></p>
+      if @group.may.manage and not @group.may.remove_members {
+        <p class="muted">"Nobody can be removed while an offer is open."</p>
       }
+      <button on.click={await leave(@group)}><Icon name={icons.log_out}/>"Leave the group"</button>
+    </div>
+    <div class="stack">
+      <div class="card stack">
+        <h2>"Invite your friends"</h2>
+        <InviteLink code={@code}/>
+        <p class="muted">"Anyone who has this link can join, and see everyone's figures."</p>
+        if @group.may.manage {
+          <button class="link" on.click={await replace_link(id)}>"Replace the link"</button>
+        }
+      </div>
       if @group.may.manage { <SettingsForm group={@group}/> }
-    </section>
+    </div>
   </div>
 }
 

@@ -8,12 +8,14 @@ import ../../src/requests
 import ./quotes { Quote }
 import ./situation { Situation, my_slowdown }
 
-pub view OfferPanel(group: Report, offer: Proposal) {
+// `children` has any other buttons.
+pub view OfferPanel(group: Report, offer: Proposal, children: view()) {
   <div class="next-step">
     <hgroup>
       <h2 class="typed">"{offer.reply.engineer} offers a move to {offer.server.name}"</h2>
       <p class="typed">{offer.outlook.text}</p>
     </hgroup>
+    children()
     if group.may.turn_down { <TurnDownButton group={group}/> }
     if Situation(group) is :needs_my_figures {
       <a class="button primary" href="/groups/{group.id}/figures">"Enter my figures"</a>

@@ -1,5 +1,4 @@
 // The ranked servers, beside who would gain or lose on the one that's chosen.
-import avatar { Avatar }
 import fields
 import extra/data_table
 import ../../share/wording
@@ -9,24 +8,31 @@ import ../../src/standings { Standing, Unranked }
 import ./comparison { Comparison }
 import ./headroom { HeadroomBadge }
 import ./situation { offer_in }
+import ./spread { Spread, SpreadLegend }
 
 // Only an engineer has `capacities`. `footer` goes under the chosen server's gains and losses.
 pub view RankingView(group: Report, capacities: List<ManagedServer> = [], footer: view(Standing)) {
   var chosen_id: Text? = none
   live chosen = to_compare(group, @chosen_id)
 
-  <div class="ranking-view">
+  <div class="with-aside part">
     <div class="stack">
       <hgroup>
         <h2>"Fairest servers"</h2>
-        <p>"By the group's worst delay, and then by the gap between its best and worst."</p>
+        <p>
+          "By the worst delay, and then by the gap between best and worst. Choose one to compare it."
+        </p>
       </hgroup>
       <RankingTable
         group={group}
         capacities={capacities}
         chosen_id={@chosen?.server_id}
-        on.choose={@chosen_id = value}
+        on.choose={
+          @chosen_id = value
+          Window.scroll_into_view("comparison")  // On a phone, it's below the list.
+        }
       />
+      if not group.ranking.is_empty() { <SpreadLegend group={group}/> }
       if not group.unranked.is_empty() { <UnrankedList servers={group.unranked}/> }
     </div>
     if @chosen is some(standing) {
@@ -59,7 +65,7 @@ view RankingTable(
   on.choose: Text,
 ) {
   live columns = [
-    data_table.column("name", "Server", sortable: false, width: 220),
+    data_table.column("name", "Server", sortable: false, width: 210),
     data_table.column(
       "spread",
       "Everyone's delay",
@@ -67,20 +73,19 @@ view RankingTable(
       cell_class: "spread-cell",
       has_data: false,
     ),
-    data_table.column("worst", "Worst", sortable: false, width: 96, numeric: true),
+    data_table.column("worst", "Worst", sortable: false, width: 88, numeric: true),
     data_table.column("gap", "Gap", sortable: false, width: 88, numeric: true),
     data_table.column(
       "room",
       "Room",
       sortable: false,
       hidden: capacities.is_empty(),
-      width: 112,
+      width: 132,
       has_data: false,
     ),
   ]
   live rows = group.ranking.map(standing => RankedRow(standing))
   live table = data_table.table(@rows, row => row.standing.server_id, @columns, is_paged: false)
-  live longest = group.ranking.map(it => it.worst).max() else 1
 
   <data_table.Table
     table={@table}
@@ -104,7 +109,7 @@ view RankingTable(
           if id == group.home.id { <span class="badge">"Now"</span> }
           if id == offer_in(group)?.server.id { <span class="badge primary">"Offered"</span> }
         </span>
-        "spread" => <Spread standing={row.standing} longest={@longest}/>
+        "spread" => <Spread group={group} standing={row.standing}/>
         "worst" => <strong>"{row.worst} ms"</strong>
         "gap" => "{row.gap} ms"
         else => <HeadroomBadge
@@ -115,40 +120,25 @@ view RankingTable(
   </data_table.Table>
 }
 
-// Each member on a line that runs from 0 to `longest`, which is the same for every server.
-view Spread(standing: Standing, longest: Int) {
-  live described = standing.outcomes.map(it => "{it.name} {it.delay} ms").join(", ")
-  live from = percent(standing.best, longest)
-
-  <div class="spread" role="img" aria-label={@described}>
-    <div
-      class="spread-range"
-      style.inset-inline-start="{@from}%"
-      style.width="{percent(standing.worst, longest) - @from}%"
-    ></div>
-    for outcome in standing.outcomes {
-      <span
-        class="spread-dot"
-        title="{outcome.name}: {outcome.delay} ms"
-        style.inset-inline-start="{percent(outcome.delay, longest)}%"
-      >
-        <Avatar name={outcome.name}/>
-      </span>
-    }
+// Servers that are waiting for the same people share a line.
+view UnrankedList(servers: List<Unranked>) {
+  <div class="unranked">
+    <h3>"Not ranked yet"</h3>
+    <ul>
+      for (people, names) in by_people(servers) key people {
+        <li class="typed">
+          <strong>{wording.names(names)}</strong><span class="muted">": waiting for {people}"</span>
+        </li>
+      }
+    </ul>
   </div>
 }
 
-fn percent(delay: Int, longest: Int) -> Int { delay * 100 / longest }
+fn by_people(servers: [Unranked]) -> List<(Text, List<Text>)> {
+  var names = Map<Text, List<Text>>()
+  for server in servers {
+    names.get_or_insert(wording.names(server.waiting_for), []).push(server.name)
+  }
 
-view UnrankedList(servers: List<Unranked>) {
-  <h3>"Not ranked yet"</h3>
-  <ul class="unranked">
-    for server in servers {
-      <li>
-        <strong>{server.name}</strong> <span class="muted typed">
-          " needs {wording.names(server.waiting_for)}"
-        </span>
-      </li>
-    }
-  </ul>
+  names.into_list()
 }

@@ -8,6 +8,7 @@ import ./layout { MessageField }
 import ./offer_panel { OfferPanel }
 import ./quotes { Complaint, Declined }
 import ./situation { Situation, offer_in }
+import ./words
 
 pub view RequestPanel(group: Report) {
   live now = Situation(group)
@@ -15,7 +16,7 @@ pub view RequestPanel(group: Report) {
   <div class="card stack request-panel">
     <Steps done={steps_done(group)}/>
     if offer_in(group) is some(offer) {
-      <OfferPanel group={group} offer={offer}/>
+      <OfferPanel group={group} offer={offer}><WithdrawButton group={group}/></OfferPanel>
     } else if @now is :with_engineers {
       <Waiting group={group}/>
     } else if @now is :ready_to_ask | :moved {
@@ -55,6 +56,7 @@ view Gathering(group: Report, situation: Situation) {
         "You can ask for a move once everyone has given a figure for {group.home.name}, and for at least one other server."
       </p>
     </hgroup>
+    <InviteIfAlone group={group}/>
     if situation is :needs_my_figures {
       <a class="button primary" href="/groups/{group.id}/figures">"Enter my figures"</a>
     }
@@ -62,21 +64,20 @@ view Gathering(group: Report, situation: Situation) {
 }
 
 view ReadyToAsk(group: Report) {
+  live advice = words.advice(group) else ""
   var is_asking = false
 
   <div class="next-step">
     <hgroup>
       if group.progress?.status is some(:moved(from)) {
         <h2 class="typed">"You moved from {from} to {group.home.name}"</h2>
-        <p>"{advice(group)}."</p>
+        <p>"{@advice}."</p>
       } else {
-        <h2 class="typed">{advice(group)}</h2>
+        <h2 class="typed">{@advice}</h2>
         <p>"An engineer will see your figures, and either offer a move or decline."</p>
       }
     </hgroup>
-    if group.players.size == 1 {
-      <a class="button" href="/groups/{group.id}/members">"Invite your friends"</a>
-    }
+    <InviteIfAlone group={group}/>
     <button class.primary={Situation(group) is :ready_to_ask} on.click={@is_asking = true}>
       <Icon name={icons.send}/>"Ask for a move"
     </button>
@@ -86,15 +87,9 @@ view ReadyToAsk(group: Report) {
   }
 }
 
-fn advice(group: Report) -> Text {
-  home = group.ranking.first_where(it => it.server_id == group.home.id) else return ""
-  top = group.ranking[0]
-  if home.place == 1 {
-    "No ranked server is fairer than {home.name}"
-  } else if top.worst < home.worst {
-    "{top.name} would cut your worst delay by {home.worst - top.worst} ms"
-  } else {
-    "{top.name} would narrow your gap by {top.best - home.best} ms"
+view InviteIfAlone(group: Report) {
+  if group.players.size == 1 {
+    <a class="button" href="/groups/{group.id}/members">"Invite your friends"</a>
   }
 }
 

@@ -26,6 +26,9 @@ view ReviewScreen(id: Text) at "/desk/{id}" in Shell {
     <hgroup>
       <h1 class="typed">{@group.name}</h1>
       <p>{words.summary(@group)}</p>
+      <p class="typed">
+        {@group.players.map(player => "{player.name} ({player.place})").join(" · ")}
+      </p>
     </hgroup>
     if @group.progress is some(progress) { <StatusBadge status={progress.status}/> }
   </header>
@@ -40,7 +43,7 @@ view ReviewScreen(id: Text) at "/desk/{id}" in Shell {
       }
     }
   </RankingView>
-  <FiguresTable group={@group}/>
+  <div class="part"><FiguresTable group={@group}/></div>
   <HistoryView group_id={id}/>
 }
 

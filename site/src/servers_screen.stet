@@ -40,9 +40,9 @@ view ServersScreen() at "/servers" in Shell {
 
 view ServerTable(servers: List<ManagedServer>, on.choose: Text) {
   live columns = [
-    data_table.column("name", "Server"),
-    data_table.column("is_retired", "Status"),
-    data_table.column("headroom", "Room"),
+    data_table.column("name", "Server", width: 220),
+    data_table.column("is_retired", "Status", width: 150),
+    data_table.column("headroom", "Room", width: 150),
     data_table.column("note", "Capacity note", sortable: false),
     data_table.actions_column("Edit"),
   ]
@@ -116,7 +116,9 @@ view EditServerDialog(server: ManagedServer, on.close) {
       <ServerFields details={edit @draft}/>
       <div>
         <label><input type="checkbox" checked={edit @draft.is_retired}/>"Retired"</label>
-        <small class="muted">"A retired server isn't ranked, and no group can move to it."</small>
+        <small class="muted">
+          "No group can move to a retired server. Only those that are on it still see it."
+        </small>
       </div>
       <footer>
         <button type="button" on.click={on.close()}>"Cancel"</button>

@@ -9,8 +9,8 @@ pub view SettingsForm(group: Report) {
   live saved = Settings { name: group.name, home_id: group.home.id }
   var draft = Draft.of(@saved)
 
-  <h2>"Settings"</h2>
   <form
+    class="card"
     edits={edit @draft}
     key={group.id}
     on.submit={
@@ -18,6 +18,7 @@ pub view SettingsForm(group: Report) {
       toasts.show("The settings are saved.", kind: :success)
     }
   >
+    <h2>"Settings"</h2>
     <Field label="Group name" value={edit @draft.name} required/>
     if group.progress is none {
       <div>
@@ -30,6 +31,6 @@ pub view SettingsForm(group: Report) {
         <small class="muted">"You can correct this until you first ask for a move."</small>
       </div>
     }
-    <footer><button>"Save"</button></footer>
+    <button>"Save"</button>
   </form>
 }

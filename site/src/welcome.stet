@@ -10,13 +10,19 @@ pub view Welcome() {
       <h1>"Nobody should be the one who always lags."</h1>
       <ol>
         <li>"You and your friends each type in the delays that the game shows you."</li>
-        <li>"You see the server where the worst-connected of you does best, and who would gain or lose."</li>
-        <li>"An engineer offers a move, and it goes ahead only if everyone it slows down agrees."</li>
+        <li>
+          "You see the server where the worst-connected of you does best, and who would gain or lose."
+        </li>
+        <li>
+          "An engineer offers a move, and it goes ahead only if everyone it slows down agrees."
+        </li>
       </ol>
     </div>
     <div class="stack entrance">
       if router.segments().first() == "join" {
-        <p class="alert primary sign-in">"You've been invited to a group. Sign in or create an account to join it."</p>
+        <p class="alert primary sign-in">
+          "You've been invited to a group. Sign in or create an account to join it."
+        </p>
       }
       <SignInForm/>
     </div>
