@@ -1,13 +1,14 @@
 import calls { Edit }
 import test_tabs { css }
-import server/scenarios { wait }
+import server/scenarios { becomes_true, wait }
 import ./groups
 import ./main { play }
 import ./membership
+import ./moves { owls_with_offer }
 import ./owls { Owls, owls_with_figures }
 import ./people { invited }
 import ./requests { owls_asking }
-import ./servers { Details, column }
+import ./servers { Details, column, retire }
 
 test "the desk lists a request, with what the fairest server would save" with scenarios, test_tabs {
   play(() => {
@@ -107,5 +108,15 @@ test "a request isn't declined on old figures, or after it was withdrawn" with s
     expect owls.eve.send(declining) fails e and e.code == "changed_elsewhere"
     owls.cy.send(Server.requests.withdraw(Seen.of(owls.report().terms.step)))
     expect owls.eve.send(declining) fails e and e.message == "That request has been closed."
+  })
+}
+
+test "a request needs an answer again if the server on offer is retired" with scenarios, test_tabs {
+  play(() => {
+    owls = owls_with_offer()
+    tab = owls.eve.open_tab("/desk")
+    expect column(tab, 7) == ["Offer made"] and tab.is_visible("0 requests need an answer.")
+    retire(owls.eve, owls.server_ids["Dallas"])
+    expect becomes_true(5s, () => column(tab, 7) == ["Needs an answer"])
   })
 }

@@ -17,6 +17,7 @@ table Label | text: Str         | tone: Literal {
 fn Label.new(status: Status) -> Label {
   match status {
     :waiting => :waiting
+    :offered(offer) if offer.outlook.awaits is :another_offer => :waiting
     :offered(_) => :offered
     :moved(_) => :moved
     :declined(_) => :declined
