@@ -1,6 +1,7 @@
 // The game's servers, which engineers keep and every player may list.
 import calls { Edit }
 import unicode
+import extra/text_order
 import server/backend { Staff, Tx, User }
 import ./access
 import ./group { Group }
@@ -21,11 +22,12 @@ pub fn compared_by(db: State, group: Group) -> List<ListedServer> {
 
 fn in_service(db: State, or_id: Str) -> List<ListedServer> {
   var listed = List<ListedServer>()
-  for row in db.servers.all_by(it => it.name) {
+  for row in db.servers.all() {
     (id, server) = (row.key(), row.value())
     if not server.is_retired or id == or_id { listed.push(ListedServer { id, name: server.name }) }
   }
 
+  text_order.sort_by(edit listed, server => server.name)
   listed
 }
 
@@ -54,10 +56,10 @@ pub data ManagedServer { key id: Text, details: Details }
 
 // Every server, by name, with its capacity note.
 export query managed(engineer: Staff, db: State) -> List<ManagedServer> {
-  db.servers
-    .all_by(it => it.name)
-    .keys()
-    .map(id => { ManagedServer { id, details: details_of(db, engineer, id) } })
+  var all =
+    db.servers.all().keys().map(id => ManagedServer { id, details: details_of(db, engineer, id) })
+  text_order.sort_by(edit all, server => server.details.name)
+  all
 }
 
 export mutation add(_: Staff, edit db: State, edit tx: Tx, details: Details) -> Text {

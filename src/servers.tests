@@ -23,13 +23,14 @@ pub fn column(tab: BrowserTab, number: Int, within: Str = "main") -> List<Text> 
 test "an engineer adds servers, which are listed by name" with scenarios, test_tabs {
   play(() => {
     tab = signed_in("admin").open_tab("/servers")
-    for name in ["Virginia", "frankfurt", "London"] {
+    for name in ["Singapore", "frankfurt", "São Paulo", "London"] {
       tab.click("Add a server")
       tab.type("Name", name)
       tab.click("Add")
     }
 
-    expect column(tab, 1) == ["frankfurt", "London", "Virginia"]
+    expect column(tab, 1) == ["frankfurt", "London", "São Paulo", "Singapore"]
+    expect joined("ann").send(Server.servers.list()).map(it => it.name) == column(tab, 1)
   })
 }
 
