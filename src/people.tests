@@ -5,6 +5,7 @@ import ./main { play }
 import ./people
 import ./reset
 import ./roles { Role }
+import ./servers { column }
 
 // Returns someone whom the admin has invited, and their account's id.
 pub fn invited(name: Str, role: Role = :player) -> (TestClient, Text) {
@@ -32,9 +33,12 @@ test "an admin invites someone as an engineer, demotes them, and disables them"
 
     ann = signed_in("ann")
     expect ann.send(Server.people.list()).size == 2
-    office.click("Make ann@example.com player")
+    office.click("Change ann@example.com")
+    office.click("Make player")
     expect ann.send(Server.people.list()) fails e and e.kind is :forbidden
-    office.click("Disable ann@example.com")
+    office.click("Change ann@example.com")
+    office.click("Disable")
+    expect column(office, 3) == ["Admin", "Player Disabled"]
     expect ann.send(Server.people.list()) fails e and e.kind is :signed_out
   })
 }
