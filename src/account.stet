@@ -21,6 +21,8 @@ export query me(user: User, db: State) -> Profile {
   }
 }
 
+export mutation rename(user: User, edit db: State, name: UserName) { db.names.put(user.id, name) }
+
 // The page calls this twice: the first call mails a code, and the second brings it. Without that, a
 // stranger could take someone's address, and be given their records by staff who go by it. The
 // function that's passed last runs in the transaction that adds the user. It can refuse them or
