@@ -5,6 +5,7 @@ import ./account { joined }
 import ./main { play }
 import ./owls { owls_with_figures, owls_without_figures, with_delays }
 import ./servers { add_server, column, retire }
+import ./groups
 
 test "a member enters their figures, and a friend's screen shows them" with scenarios, test_tabs {
   play(() => {
@@ -92,5 +93,19 @@ test "the form lists a new server, and a retired one only if the group is on it"
     for name in ["London", "Tokyo"] { retire(owls.eve, owls.server_ids[name]) }
     expect owls.ann.send(Server.figures.mine(owls.id)).figures.map(it => it.server_name)
       == ["Dallas", "Lisbon", "London", "Paris", "Virginia"]
+  })
+}
+
+test "a player fills the blanks from another group, and nothing is saved until they say"
+    with scenarios, test_tabs {
+  play(() => {
+    owls = owls_with_figures()
+    id = owls.cy.send(Server.groups.start("Larks", owls.server_ids["Dallas"], "Lima"))
+    tab = owls.cy.open_tab("/groups/{id}/figures")
+    tab.type("Lisbon", "149")
+    tab.click("Fill the blanks from Owls")
+    expect column(tab, 2) == ["–", "–", "–", "–", "–"]
+    tab.click("Save my figures")
+    expect column(tab, 2) == ["130", "149", "210", "–", "130"]
   })
 }

@@ -16,7 +16,13 @@ view AccountScreen() at "/account" in Shell {
       toasts.show("Your name has been changed.", kind: :success)
     }
   >
-    <Field label="Name that others see" name="name" value={@me.name} required autocomplete="nickname"/>
+    <Field
+      label="Name that others see"
+      name="name"
+      value={@me.name}
+      required
+      autocomplete="nickname"
+    />
     <button>"Change name"</button>
   </form>
   <form

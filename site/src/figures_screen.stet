@@ -2,8 +2,10 @@
 import editing { Draft }
 import widgets/toasts
 import ../../src/figures { Sheet }
+import ../../src/group { Delay }
 import ../../src/groups
 import ../../src/progress { Proposal }
+import ../../src/report { Report }
 import ./figures_table { FiguresTable }
 import ./group_screen { GroupFrame }
 import ./layout { Field }
@@ -12,15 +14,41 @@ import ./situation { offer_in }
 view FiguresScreen(id: Text) at "/groups/{id}/figures" in GroupFrame {
   live group = await Server.groups.show(id)
   live sheet = await Server.figures.mine(id)
+  live my_groups = await Server.groups.mine()
 
   <div class="figures-screen">
-    <FiguresForm group_id={id} sheet={@sheet} offer={offer_in(@group)}/>
+    <FiguresForm
+      group_id={id}
+      sheet={@sheet}
+      offer={offer_in(@group)}
+      elsewhere={entered_elsewhere(@my_groups, id)}
+    />
     <FiguresTable group={@group}/>
   </div>
 }
 
-view FiguresForm(group_id: Text, sheet: Sheet, offer: Proposal?) {
+// The figures that this player has entered in another of their groups.
+data Entered { key group_id: Text, group_name: Text, delays: Map<Text, Delay> }
+
+fn entered_elsewhere(my_groups: [Report], except_id: Str) -> List<Entered> {
+  my_groups.filter_map(group => {
+    me = try group.players.first_where(player => player.is_me)
+    if group.id == except_id or me.delays.is_empty() { return none }
+    Entered { group_id: group.id, group_name: group.name, delays: me.delays }
+  })
+}
+
+view FiguresForm(group_id: Text, sheet: Sheet, offer: Proposal?, elsewhere: List<Entered>) {
   var draft = Draft.of(sheet)
+
+  // This only fills the form, since the player should check that the figures still hold.
+  fn fill_blanks(from: Entered) {
+    for edit figure in @draft.figures {
+      if figure.delay.text().is_blank() {
+        figure.delay.set(from.delays.get(figure.server_id.text()))
+      }
+    }
+  }
 
   <form
     class="card"
@@ -35,6 +63,13 @@ view FiguresForm(group_id: Text, sheet: Sheet, offer: Proposal?) {
       <h2>"Your figures"</h2>
       <p>"Type the delay that the game shows you for each location, in milliseconds."</p>
     </hgroup>
+    if sheet.figures.any(figure => figure.delay is none) {
+      for entered in elsewhere {
+        <button type="button" class="link" on.click={fill_blanks(entered)}>
+          "Fill the blanks from {entered.group_name}"
+        </button>
+      }
+    }
     <div class="figure-fields">
       for i, figure in @draft.figures {
         <Field

@@ -1,4 +1,5 @@
-// The engineers' list of accounts. For anyone else the query is refused, and they get the error page.
+// The engineers' list of accounts. For anyone else the query is refused, and they get the error
+// page.
 import fields
 import icons { Icon }
 import extra/data_table { DataTable }
@@ -30,7 +31,13 @@ view PeopleTable(everyone: List<Person>, is_admin: Bool) {
     data_table.column("role", "Role", filter: true),
     data_table.actions_column("Change"),
   ]
-  live rows = everyone.map(person => PersonRow { name: person.name, email: person.email, role: person.role, person })
+  live rows = everyone.map(person => PersonRow {
+    name: person.name,
+    email: person.email,
+    role: person.role,
+    person,
+  })
+
   live table = data_table.table(@rows, row => row.person.id, @columns)
 
   <DataTable table={@table} label="People">
@@ -41,7 +48,9 @@ view PeopleTable(everyone: List<Person>, is_admin: Bool) {
           if row.person.is_invited { <span class="badge">"Invited"</span> }
           if row.person.is_disabled { <span class="badge danger">"Disabled"</span> }
         </span>
-        "actions" => if row.person.may_change { <PersonMenu person={row.person} is_admin={is_admin}/> }
+        "actions" => if row.person.may_change {
+          <PersonMenu person={row.person} is_admin={is_admin}/>
+        }
         else => "{@table.cell_text(row, field)}"
       }
     }
@@ -52,13 +61,17 @@ view PersonMenu(person: Person, is_admin: Bool) {
   <menus.Menu class="ghost icon" aria-label="Change {person.email}">
     view label() { <Icon name={icons.ellipsis}/> }
     for role in Role.all.filter(it => is_admin and it != person.role) key role {
-      <menus.MenuItem on.click={Server.people.set_role(person.id, role)}>"Make {role.name}"</menus.MenuItem>
+      <menus.MenuItem on.click={Server.people.set_role(person.id, role)}>
+        "Make {role.name}"
+      </menus.MenuItem>
     }
     <menus.MenuItem on.click={Server.people.set_disabled(person.id, not person.is_disabled)}>
       if person.is_disabled { "Enable" } else { "Disable" }
     </menus.MenuItem>
     if person.is_invited {
-      <menus.MenuItem on.click={Server.people.withdraw(person.id)}>"Withdraw the invitation"</menus.MenuItem>
+      <menus.MenuItem on.click={Server.people.withdraw(person.id)}>
+        "Withdraw the invitation"
+      </menus.MenuItem>
     }
   </menus.Menu>
 }
