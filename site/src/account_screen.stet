@@ -1,28 +1,26 @@
 // A user's own account.
+import editing { Draft }
 import widgets/toasts
 import ../../src/account
 import ./layout { Field, Shell }
 
 view AccountScreen() at "/account" in Shell {
   live me = await Server.account.me()
+  var name = Draft.of(@me.name)
   var is_changed = false
 
   <title>"Your account"</title>
   <h1>"Your account"</h1>
   <form
     class="card short-form"
+    edits={edit @name}
+    key={1}
     on.submit={
       await Server.account.rename(form)
       toasts.show("Your name has been changed.", kind: :success)
     }
   >
-    <Field
-      label="Name that others see"
-      name="name"
-      value={@me.name}
-      required
-      autocomplete="nickname"
-    />
+    <Field label="Name that others see" value={edit @name} required autocomplete="nickname"/>
     <button>"Change name"</button>
   </form>
   <form
