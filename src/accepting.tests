@@ -66,7 +66,7 @@ test "a missing figure holds the move up, even from someone who had nothing to a
   play(() => {
     owls = owls_with_offer()
     owls.enter(owls.bo, [(each("London", "Dallas"), none)])
-    agree(owls, owls.ann)
+    expect agree(owls, owls.ann) fails e and e.message.starts_with("Some figures are missing")
     expect accept(owls) fails e
       and e.message == "It needs figures for both London and Dallas from bo."
   })
@@ -88,6 +88,7 @@ test "nobody moves to a server that was retired after it was offered" with scena
     owls = owls_agreed()
     retire(owls.eve, owls.server_ids["Dallas"])
     expect accept(owls) fails e and e.message.starts_with("Dallas has been retired")
+    expect agree(owls, owls.ann) fails e and e.message == "Dallas has been retired."
   })
 }
 

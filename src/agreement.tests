@@ -137,3 +137,18 @@ test "only someone who would be slowed can agree, by even 1 ms" with scenarios {
     expect consents(owls) == [("ann", :not_given), ("bo", :agreed)]
   })
 }
+
+test "if the figures change under the button, the first press only says so"
+    with scenarios, test_tabs {
+  play(() => {
+    owls = owls_with_offer()
+    tab = owls.ann.open_tab("/groups/{owls.id}")
+    owls.enter(owls.cy, [("London", 131)])
+    wait(2s)
+    tab.click("Agree to 105 ms slower")
+    expect tab.has_text(css("body"), "changed since") and badges(tab) == ["Not yet"]
+    wait(1s)
+    tab.click("Agree to 105 ms slower")
+    expect badges(tab) == ["Agreed"]
+  })
+}

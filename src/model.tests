@@ -52,7 +52,8 @@ fn Model.apply(edit self, step: Step) -> Bool {
       (@offered, @changed_at) = (some(at), @now)
     }
     :agree(player) => {
-      if not @is_slowed(player, @offered else return false) { return false }
+      to = @offered else return false
+      if not @is_slowed(player, to) or not @is_known(to) or not @is_known(@home) { return false }
       @agreed_at[Int(player)] = @now
     }
     :take_back(player) => {

@@ -53,6 +53,11 @@ pub fn agree(edit group: Group, member_id: Str) {
     fail calls.invalid("This move wouldn't slow you down, so it doesn't need your agreement.")
   }
 
+  // The missing figure would end the agreement as soon as it was entered.
+  if obstacle(group, offer) is some(:figures(_)) {
+    fail calls.invalid("Some figures are missing, so there's nothing to agree to yet.")
+  }
+
   offer.agreed.add(member_id)
   offer.lapsed.swap_remove(member_id)
   group.set_stage(:offered(offer))

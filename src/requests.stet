@@ -61,6 +61,7 @@ export mutation agree(user: User, edit db: State, edit tx: Tx, seen: Seen<Terms>
   id = seen.value.step.group_id
   var changed = access.own_group(db, user, id)
   seen.check_unchanged(Terms(id, changed))
+  if changed.offer() is some(offer) { servers.check_in_service(db, offer.server_id) }
   moves.agree(edit changed, user.id)
   history.save(edit db, edit tx, id, changed, :agreed)
 }
