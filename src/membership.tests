@@ -1,6 +1,6 @@
 import tasks
 import test_tabs { css, open_tab }
-import server/scenarios { TestClient, becomes_true, wait }
+import server/scenarios { TestClient, becomes_true, kill, start, wait }
 import ./account { join_by_form, joined, signed_in }
 import ./main { play }
 import ./report { Report }
@@ -128,5 +128,18 @@ test "three people race for the last place, and one gets it" with scenarios {
     replies = tasks.map_index(racers.size, i => racers[i].post_call(joining))
     expect replies.count(reply => reply.contains("This group is full")) == 2
     expect names(ann, id).size == 16
+  })
+}
+
+test "the order of joining lasts through a restart, whoever's account is older" with scenarios {
+  play(() => {
+    (older, (ann, id)) = (joined("older"), new_group())
+    bo = add_friend(ann, id, "bo")
+    _ = older.send(Server.membership.join(ann.send(Server.membership.invite_code(id)), "Oslo"))
+    kill()
+    start([])
+    ann.send(Server.membership.leave(id))
+    expect bo.send(Server.groups.show(id)).players.map(it => (it.name, it.is_captain))
+      == [("bo", true), ("older", false)]
   })
 }

@@ -6,6 +6,11 @@ import ./request { Offer }
 // One group's part in a change. `before` is none for a new group, and `after` for one that's gone.
 pub data Change { user_id: Text, before: Group?, after: Group? }
 
+// Someone who is joining or leaving counts as a member.
+pub fn Change.is_by_member(self) -> Bool {
+  @before?.members.has(@user_id) == true or @after?.members.has(@user_id) == true
+}
+
 // This covers joining too, since a newcomer's entry differs from the one that they didn't have.
 pub fn Change.edits_only_own_entry(self) -> Bool {
   after = @after else return true
@@ -22,7 +27,7 @@ pub fn Change.removes_fairly(self) -> Bool {
   })
 }
 
-pub fn Change.leaves_captains_things(self) -> Bool {
+pub fn Change.leaves_settings_to_captain(self) -> Bool {
   before = @before else return true
   after = @after else return true
   @user_id == before.captain_id
@@ -33,6 +38,10 @@ pub fn Change.leaves_captains_things(self) -> Bool {
 
 pub fn Change.is_by_outsider(self) -> Bool {
   @before is some(before) and not before.members.has(@user_id)
+}
+
+pub fn Change.ends_with_answer(self) -> Bool {
+  @after?.request?.stage is some(:offered(_) | :declined(_))
 }
 
 // Whether the group now has an offer or a refusal that it didn't have.

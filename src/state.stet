@@ -96,6 +96,14 @@ pub State is saved_state.Stored {
     kept_capacities = tx.keeps_rule("only engineers write capacity notes", capacities_kept)
     proved require kept_capacities
 
+    by_insider = all_groups(before, after, tx, change => {
+      change.is_by_member() or (is_engineer and change.ends_with_answer())
+    })
+
+    kept_by_insider =
+      tx.keeps_rule("only its members change a group, apart from an engineer's answer", by_insider)
+    proved require kept_by_insider
+
     own_figures = all_groups(before, after, tx, change => change.edits_only_own_entry())
     kept_own_figures =
       tx.keeps_rule("only I can enter my figures or put me in a group", own_figures)
@@ -106,7 +114,7 @@ pub State is saved_state.Stored {
       tx.keeps_rule("only the captain removes someone else, and not during an offer", fair_removal)
     proved require kept_fair_removal
 
-    captains_own = all_groups(before, after, tx, change => change.leaves_captains_things())
+    captains_own = all_groups(before, after, tx, change => change.leaves_settings_to_captain())
     kept_captains_own =
       tx.keeps_rule("only the captain changes a group's name, link or captain", captains_own)
     proved require kept_captains_own

@@ -89,6 +89,15 @@ test "only engineers write capacity notes" {
   expect not is_allowed("ann", db => db.capacities.put("london", note))
 }
 
+test "only its members change a group, apart from an engineer's answer" {
+  expect may_edit_group("bo", owls => owls.set_stage(:withdrawn))
+  expect not may_edit_group(
+    "mal",
+    each(Role.player, Role.admin),
+    owls => owls.set_stage(:withdrawn),
+  )
+}
+
 test "only I can enter my figures or put me in a group" {
   expect may_edit_group("bo", owls => owls.members["bo"].delays["london"] = 80)
   expect not may_edit_group(
