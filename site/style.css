@@ -1,8 +1,9 @@
 @import "stet/look";
 
-/* The build works out the page's colors from this one. `stet doc PAGE-PARTS.look` has the other settings, and the classes. */
+/* The build works out the page's colors, for light and dark, from this one. */
 @palette { color: #6246ea }
 
+/* The frame, and layouts that several screens use */
 .account-link { display: flex; align-items: center; gap: 0.5rem; color: inherit; text-decoration: none }
 .account-link .wide-only { max-width: 10rem; overflow: hidden; text-overflow: ellipsis; white-space: nowrap }
 .part { margin-top: 2.25rem }
@@ -10,6 +11,7 @@
 @media (width < 60rem) { .with-aside { grid-template-columns: minmax(0, 1fr) } }
 .short-form { max-width: 28rem }
 
+/* Signing in */
 .sign-in { width: 100%; max-width: 24rem; margin-inline: auto }
 .signed-out { visibility: hidden }
 .sign-in-again { width: 26rem; border: 0; background: none; box-shadow: none }
@@ -19,7 +21,8 @@
 fieldset[name=code] { display: contents }
 
 /* Text that people typed keeps its line breaks, and can't push the page wider. */
-.typed { white-space: pre-line; overflow-wrap: anywhere }
+.typed { white-space: pre-line }
+.typed, hgroup, .alert, .quote, .comparison { overflow-wrap: anywhere }
 dialog.editor { width: 30rem }
 
 .faces { display: flex; flex-wrap: wrap; gap: 0.25rem }
@@ -32,6 +35,7 @@ dialog.editor { width: 30rem }
 .group-card h2 a { color: inherit; text-decoration: none; overflow-wrap: anywhere }
 .group-card h2 a::after { content: ""; position: absolute; inset: 0 }
 
+/* A group's screens */
 .centered { margin-inline: auto; width: 100% }
 .group-nav { display: flex; gap: 0.25rem; padding: 0.25rem; border-radius: var(--radius); background: var(--secondary) }
 .group-nav a { padding: 0.375rem 0.875rem; border-radius: calc(var(--radius) - 2px); color: var(--muted-foreground); font-weight: 500; text-decoration: none; white-space: nowrap }
@@ -41,16 +45,19 @@ dialog.editor { width: 30rem }
 .invite-link { flex-wrap: nowrap }
 .invite-link input { flex: 1; min-width: 0 }
 
+/* Figures and the ranking */
 .figures-screen { display: grid; grid-template-columns: 22rem minmax(0, 1fr); gap: 2rem; align-items: start }
 .figure-fields { display: grid; grid-template-columns: 1fr 1fr; gap: 0.75rem; align-items: end }
 .figure-fields label { overflow-wrap: anywhere }
 .figure { display: inline-block; padding: 0.1rem 0.4rem; border-radius: 0.375rem }
 .figure.worst { background: var(--warning-soft); color: var(--warning); font-weight: 600 }
+.figures-table th, .figures-table th * { white-space: normal; overflow-wrap: anywhere }
 @media (width < 56rem) { .figures-screen { grid-template-columns: minmax(0, 1fr) } }
 /* On a phone, where a row is a card, the drawing gets a line of its own. */
 .ranking .spread-cell { order: 1; grid-column: 1 / -1; flex-basis: 100% }
 .ranking .spread-cell::before { display: none }
 
+/* A request and its offer */
 .request-panel { background: linear-gradient(110deg, var(--selected), var(--card) 70%) }
 .steps { display: grid; grid-template-columns: repeat(4, 1fr); gap: 0.375rem; margin: 0; padding: 0; list-style: none }
 .steps li { margin: 0; color: var(--muted-foreground); font-size: 0.8125rem }

@@ -2,7 +2,7 @@ import test_tabs { css }
 import server/scenarios { anonymous, kill, start }
 import ./account { joined, signed_in }
 import ./main { play }
-import ./owls { owls_with_figures }
+import ./owls { Owls, owls_with_figures }
 import ./requests { owls_asking }
 import ./servers { add_server, retire }
 
@@ -102,5 +102,24 @@ test "nobody else can, and the server is fixed once the group has asked" with sc
     expect not owls.ann.open_tab("/groups/{owls.id}/members").is_visible("Server you play on now")
     expect owls.ann.send(moving) fails e and e.message.starts_with("Once a group has asked")
     expect owls.ann.send(renaming).name == "Larks"
+  })
+}
+
+test "the longest names don't push any of a group's screens wider than a phone"
+    with scenarios, test_tabs {
+  play(() => {
+    (owls, long) = (owls_with_figures(), "W".repeat(40))
+    home_id = add_server(owls.eve, long)
+    _ = owls.ann.send(Server.account.rename(Edit.of("ann", long)))
+    id = owls.ann.send(Server.groups.start(long, home_id, long))
+    Owls { ..owls, id }.enter(owls.ann, [(long, 9_999), ("Tokyo", 1)])
+    owls.ann.send(Server.requests.ask(id, long.repeat(25)))
+    tab = owls.ann.open_tab("/")
+    tab.resize(390, 800)
+    paths: List<Text> = ["/", "/groups/{id}", "/groups/{id}/figures", "/groups/{id}/members"]
+    for path in paths {
+      tab.visit(path)
+      expect not tab.overflows_horizontally(css("html"))
+    }
   })
 }

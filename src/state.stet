@@ -12,7 +12,7 @@ import ./rules { Change }
 
 // A form shows the message that follows each `where`.
 pub type UserName = Text
-  where not it.is_blank() and it.char_count() <= 100, "Enter a name of up to 100 characters."
+  where not it.is_blank() and it.char_count() <= 40, "Enter a name of up to 40 characters."
 
 pub type ServerName = Text
   where not it.is_blank() and it.char_count() <= 40, "Enter a name of up to 40 characters."

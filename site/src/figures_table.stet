@@ -21,7 +21,7 @@ pub view FiguresTable(group: Report) {
         if group.players.first_where(player => player.id == field) is some(player) {
           <FigureCell players={group.players} player={player} server_id={row.id}/>
         } else {
-          <span class="row">
+          <span class="row typed">
             "{row.name} " if row.id == group.home.id { <span class="badge">"Now"</span> }
           </span>
         }
@@ -32,7 +32,9 @@ pub view FiguresTable(group: Report) {
 
 // A member's column has their id as its field.
 fn columns_for(players: [Player]) -> List<data_table.Column> {
-  var columns: List<data_table.Column> = [data_table.column("name", "Server", sortable: false)]
+  var columns: List<data_table.Column> = [
+    data_table.column("name", "Server", sortable: false, width: 150),
+  ]
   for player in players {
     columns.push(
       data_table.column(player.id, player.name, sortable: false, numeric: true, has_data: false)

@@ -51,7 +51,7 @@ view PeopleTable(everyone: List<Person>, is_admin: Bool) {
         "actions" => if row.person.may_change {
           <PersonMenu person={row.person} is_admin={is_admin}/>
         }
-        else => "{@table.cell_text(row, field)}"
+        else => <span class="typed">{@table.cell_text(row, field)}</span>
       }
     }
   </DataTable>

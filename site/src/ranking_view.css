@@ -5,3 +5,5 @@
 .unranked { padding: 0.75rem 1rem; border-radius: var(--radius); background: var(--muted) }
 .unranked h3 { margin: 0 0 0.25rem; color: var(--muted-foreground); font-size: 0.8125rem }
 .unranked ul { display: grid; gap: 0.25rem; margin: 0; padding: 0; list-style: none }
+.ranked-name button { flex: 0 1 auto; min-width: 0; text-align: start }
+.ranked-name .badge { flex: none }

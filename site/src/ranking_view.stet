@@ -99,7 +99,7 @@ view RankingTable(
         "name" => <span class="ranked-name">
           <span class="place" class.first={row.place == 1}>{row.place}</span>
           <button
-            class="plain row-link"
+            class="plain row-link typed"
             aria-label="Compare {row.name}"
             aria-current={if id == chosen_id { "true" }}
             on.click={on.choose(id)}

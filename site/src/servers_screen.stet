@@ -60,7 +60,7 @@ view ServerTable(servers: List<ManagedServer>, on.choose: Text) {
   >
     view cell(row, field) {
       match field {
-        "name" => <strong>{row.name}</strong>
+        "name" => <strong class="typed">{row.name}</strong>
         "is_retired" => <span class="status" class.success={not row.is_retired}>
           if row.is_retired { "Retired" } else { "In service" }
         </span>
