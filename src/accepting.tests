@@ -137,3 +137,29 @@ test "a move is made once, even if the server crashes or its disk fails" with sc
     expect owls.report().home.name == "Dallas"
   })
 }
+
+test "a button for one offer doesn't accept or turn down the next" with scenarios {
+  play(() => {
+    owls = owls_agreed()
+    seen = owls.report().terms
+    send_offer(owls, "Virginia")
+    agree(owls, owls.ann)
+    expect owls.cy.send(Server.requests.accept(Seen.of(seen))) fails e
+      and e.code == "changed_elsewhere"
+    expect owls.ann.send(Server.requests.turn_down(Seen.of(seen.step))) fails e
+      and e.code == "changed_elsewhere"
+  })
+}
+
+test "a member's first screen follows the move from offer to end" with scenarios, test_tabs {
+  play(() => {
+    owls = owls_with_offer()
+    tab = owls.bo.open_tab("/")
+    expect tab.is_visible("Waiting for agreement")
+    agree(owls, owls.ann)
+    expect becomes_true(5s, () => tab.is_visible("Ready to move"))
+    accept(owls)
+    expect becomes_true(5s, () => tab.is_visible("Moved"))
+    expect tab.is_visible("No ranked server is fairer than Dallas")
+  })
+}

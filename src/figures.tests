@@ -109,3 +109,12 @@ test "a player fills the blanks from another group, and nothing is saved until t
     expect column(tab, 2) == ["130", "149", "210", "–", "130"]
   })
 }
+
+test "a figure for a retired server outlasts a save" with scenarios {
+  play(() => {
+    owls = owls_with_figures()
+    retire(owls.eve, owls.server_ids["Tokyo"])
+    owls.enter(owls.ann, [("London", 16)])
+    expect owls.report().players[0].delays.get(owls.server_ids["Tokyo"]) == 240
+  })
+}

@@ -5,6 +5,7 @@ import ./main { play }
 import ./owls { Owls, owls_with_figures }
 import ./requests { owls_asking }
 import ./servers { add_server, retire }
+import ./membership
 
 test "a player starts a group, and finds it on their first screen" with scenarios, test_tabs {
   play(() => {
@@ -73,6 +74,13 @@ test "a player is in at most 20 groups" with scenarios {
     for _ in 0..20 { _ = ann.send(Server.groups.start("Owls", london, "Leeds")) }
     expect ann.send(Server.groups.start("Owls", london, "Leeds")) fails e
       and e.message == "You're in 20 groups already. Leave one first."
+
+    bo = joined("bo")
+    code = bo.send(
+      Server.membership.invite_code(bo.send(Server.groups.start("Larks", london, "Boston")))
+    )
+    expect ann.send(Server.membership.join(code, "Leeds")) fails e
+      and e.message.contains("20 groups")
   })
 }
 

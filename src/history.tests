@@ -107,3 +107,13 @@ test "nobody writes to a group that they can't see" with scenarios {
     }
   })
 }
+
+test "deleting a group deletes its history, and no other's" {
+  var db = State {}
+  for id in ["larks", "owls", "wrens"] {
+    db.history.insert((id, "1"), Entry { at: Moment.epoch(), author_id: "ann", event: :started })
+  }
+
+  delete_group(edit db, "owls")
+  expect db.history.all().keys().map(key => key.0) == ["larks", "wrens"]
+}

@@ -7,6 +7,7 @@ import ./main { play }
 import ./membership
 import ./moves { send_offer }
 import ./requests { owls_asking }
+import ./people
 
 // Who has been sent a mail that says `words`, once for each mail.
 fn told(since: Checkpoint, words: Str) -> List<Text> {
@@ -46,5 +47,14 @@ test "a mail waits out an outage, and isn't sent to someone who has left by then
     set_peer("smtp", :ok)
     wait(15m)
     expect told(since, "The engineer has said why") == ["ann", "cy"]
+  })
+}
+
+test "someone whose account is disabled gets no mail" with scenarios {
+  play(() => {
+    (owls, since) = (owls_asking(), checkpoint())
+    owls.eve.send(Server.people.set_disabled(membership.id_of(owls.report(), "cy"), true))
+    send_offer(owls, "Dallas")
+    expect told(since, "news for Owls") == ["ann", "bo"]
   })
 }
