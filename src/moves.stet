@@ -74,11 +74,12 @@ pub fn accept(edit group: Group) -> Bool {
   // The rules in rules.stet would all hold if no group ever moved, so this says exactly when one
   // does.
   claim result
-    == ((old group).offer() is some(open) and every id, member in (old group).members {
-      member.delays.get((old group).home_id) is some(now)
-        and member.delays.get(open.server_id) is some(then)
-        and (then <= now or open.agreed.has(id))
-    })
+    == ((old group).request?.stage is some(:offered(open))
+      and every id, member in (old group).members {
+        member.delays.get((old group).home_id) is some(now)
+          and member.delays.get(open.server_id) is some(then)
+          and (then <= now or open.agreed.has(id))
+      })
 
   claim if result {
     group.home_id == (old group).offer()?.server_id

@@ -39,6 +39,8 @@ pub fn rank(group: Group, server_ids: [Text]) -> List<Score> {
     }
   }
 
+  claim result.size == server_ids.count(id => score(group, id) is not none)  // So none is repeated.
+
   claim every i in 0..result.size {
     every j in i..result.size { not result[j].is_fairer_than(result[i]) }
   }
