@@ -9,6 +9,9 @@
 - **Who makes the move?** The brief ends at the engineer's offer. Here any member accepts it, once
   everyone whom it slows has agreed, and the desk then records the group's new server. The app
   doesn't talk to the game.
+- **May a captain remove someone who won't agree?** Not while the offer is open. They can turn it
+  down, remove that member and wait for another offer, since a group also needs a way to drop someone
+  who has stopped playing. The engineer sees all of that in the history before offering again.
 
 ## Rules that must always hold
 
@@ -18,9 +21,11 @@ Who may see and do what:
 - A **player** sees the list of servers, and the groups that they're in. They can start a group, or
   join one by its link. In a group they enter their figures, write messages, ask for a move, agree
   to one, accept one, and leave.
-- A group's **captain** also renames it, replaces its link and removes members.
+- A group's **captain** also renames it, replaces its link, removes members, turns down an offer
+  and withdraws a request.
 - An **engineer** keeps the list of servers and their capacity notes. They see a group once it has
-  asked for a move, and offer one or decline. They can also invite and disable players.
+  asked for a move, write to it, and offer a move or decline. They also see every account's email
+  address, and can invite and disable players.
 - An **admin** is an engineer who also gives out roles.
 
 The rules:
@@ -44,6 +49,26 @@ The rules:
 ## Other rules that a user would notice
 
 - A figure is a whole number of milliseconds from 1 to 9,999. A blank means that it isn't known.
-- Figures belong to one group, so a player in two groups enters them in each.
+- Figures belong to one group. A player can fill their blanks from another of their groups.
 - Servers that tie on both measures share a rank, and are listed by name.
 - A move slows someone down if it adds even 1 ms.
+- A group has at most 16 members, and a player is in at most 20 groups.
+- The captain is whoever started the group. If they leave, the member who joined next takes over. When
+  the last member leaves, the group and its history are deleted.
+- Removing someone also replaces the group's link. The figure changes of someone who has gone stay in
+  the history.
+- The captain can correct which server the group is on, until it first asks for a move.
+- A group can ask once its own server and one other are ranked, and has one open request at a time.
+  Whoever asked can withdraw it too. After it's closed the group can ask again.
+- Engineers go on seeing a group after its request is closed, with all of its messages, but never its
+  link. The desk lists every open request, and the 100 closed ones that were made most recently.
+- An engineer may offer any ranked server, even a less fair or a full one, while the group's own is
+  ranked too. A new offer replaces the last, and they can still decline while one is open.
+- An offer doesn't expire. Someone whom it would slow down can turn it down, which sends the request
+  back to the engineers, and can take back their agreement until the group moves.
+- Nobody can agree or accept while a figure for either server is missing.
+- Saving the same figures again, or a new place, doesn't make an agreement lapse.
+- A retired server can't be offered, agreed to or moved to. It's ranked only for a group that's on it.
+- Members are mailed about an offer, a declined request, a move, and their own lapsed agreement,
+  unless they caused it themselves.
+- A disabled player stays in their groups, and holds up a move like anyone else, until they're removed.
