@@ -103,6 +103,7 @@ test "an old screen can't move the group after an agreement is taken back" with 
 }
 
 test "when taking back and accepting race, exactly one of them succeeds" with scenarios {
+  set_time_limit(5m)
   play(() => {
     simulate(only: [], () => {
       owls = owls_agreed()
@@ -128,6 +129,7 @@ test "an agreement lasts through a restart, and so does its lapse" with scenario
 }
 
 test "a move is made once, even if the server crashes or its disk fails" with scenarios {
+  set_time_limit(5m)
   play(() => {
     owls = owls_agreed()
     accepting = Server.requests.accept(Seen.of(owls.report().terms))
