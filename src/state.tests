@@ -1,5 +1,6 @@
 // These tests break each rule in `State.rules` on purpose. The mutations never do, so nothing else
-// would notice if a rule were weakened or removed.
+// would notice if a rule were weakened or removed. Each names the rule that it expects to break,
+// since a bad change often breaks a second one, which would hide the loss of the first.
 import ./group { Member }
 import ./request { Offer, Refusal, Request, Stage }
 
@@ -35,6 +36,8 @@ fn offered(server_id: Str, agreed: [Text] = [], id: Str = "2") -> Stage {
   :offered(Offer { id, server_id, engineer_id: "eve", remark: "", agreed: Set.of(agreed) })
 }
 
+fn declined() -> Stage { :declined(Refusal { engineer_id: "eve", reason: "No." }) }
+
 fn sample_state(stage: Stage) -> State {
   var sample = State {}
   sample.servers.insert("london", GameServer { name: "London" })
@@ -47,130 +50,132 @@ fn sample_state(stage: Stage) -> State {
 
 fn entry_by(author_id: Str) -> Entry { Entry { at: Moment.epoch(), author_id, event: :joined } }
 
-// Returns whether the rules let `user_id` make this edit, while the Owls' request is at `stage`.
-fn is_allowed(
+const allowed = "allowed"
+
+// Returns the first rule that this edit would break, if `user_id` made it while the Owls' request
+// is at `stage`, or else `allowed`.
+fn verdict(
   user_id: Str,
   role: Role = :player,
   stage: Stage = :waiting,
   make_edit: fn(edit State),
-) -> Bool {
+) -> Text {
   before = sample_state(stage)
   var after = copy before, tx = saved_state.fake_tx(user_id, Moment.epoch(), role.rank())
   make_edit(edit after)
   saved_state.run_rules(before, after, edit tx)
-  tx.broken_rule is none
+  tx.broken_rule?.text() else allowed
 }
 
-fn may_edit_group(
+fn on_group(
   user_id: Str,
   role: Role = :player,
   stage: Stage = :waiting,
   make_edit: fn(edit Group),
-) -> Bool {
-  is_allowed(user_id, role, stage, db => _ = db.groups.update("owls", make_edit))
+) -> Text {
+  verdict(user_id, role, stage, db => _ = db.groups.update("owls", make_edit))
 }
 
 test "only an engineer can set someone else's name" {
-  expect is_allowed("ann", db => db.names.put("ann", "Ann"))
-  expect not is_allowed("bo", db => db.names.put("ann", "Ann"))
-  expect is_allowed("eve", :engineer, db => db.names.put("ann", "Ann"))
+  rule = "only an engineer can set someone else's name"
+  expect verdict("ann", db => db.names.put("ann", "Ann")) == allowed
+  expect verdict("bo", db => db.names.put("ann", "Ann")) == rule
+  expect verdict("eve", :engineer, db => db.names.put("ann", "Ann")) == allowed
 }
 
 test "only engineers change servers, and none is removed" {
+  rule = "only engineers change servers, and none is removed"
   (id, renamed) = (each("london", "new"), GameServer { name: "Slough" })
-  expect is_allowed("eve", :engineer, db => db.servers.put(id, renamed))
-  expect not is_allowed("ann", db => db.servers.put(id, renamed))
-  expect not is_allowed("eve", :engineer, db => db.servers.remove("london"))
+  expect verdict("eve", :engineer, db => db.servers.put(id, renamed)) == allowed
+  expect verdict("ann", db => db.servers.put(id, renamed)) == rule
+  expect verdict("eve", :engineer, db => db.servers.remove("london")) == rule
 }
 
 test "only engineers write capacity notes" {
+  rule = "only engineers write capacity notes"
   note = Private("engineers", Capacity { headroom: :full })
-  expect is_allowed("eve", :engineer, db => db.capacities.put("london", note))
-  expect not is_allowed("ann", db => db.capacities.put("london", note))
+  expect verdict("eve", :engineer, db => db.capacities.put("london", note)) == allowed
+  expect verdict("ann", db => db.capacities.put("london", note)) == rule
 }
 
 test "only its members change a group, apart from an engineer's answer" {
-  expect may_edit_group("bo", owls => owls.set_stage(:withdrawn))
-  expect not may_edit_group(
-    "mal",
-    each(Role.player, Role.admin),
-    owls => owls.set_stage(:withdrawn),
-  )
+  rule = "only its members change a group, apart from an engineer's answer"
+  expect on_group("bo", owls => owls.set_stage(:withdrawn)) == allowed
+  expect on_group("mal", each(Role.player, Role.admin), owls => owls.set_stage(:withdrawn)) == rule
+  expect on_group("eve", :admin, owls => owls.members["bo"].delays["london"] = 80) == rule
+  expect on_group("eve", :admin, owls => owls.members.swap_remove("ann")) == rule
+  expect on_group("mal", owls => owls.set_stage(each(offered("dallas"), declined()))) == rule
+  expect verdict("mal", db => db.groups.put("copy", Group { ..owls(), invite_code: "new" })) == rule
 }
 
 test "only I can enter my figures or put me in a group" {
-  expect may_edit_group("bo", owls => owls.members["bo"].delays["london"] = 80)
-  expect not may_edit_group(
-    each("ann", "eve"),
-    :admin,
-    owls => owls.members["bo"].delays["london"] = 80,
-  )
-  expect may_edit_group("cy", owls => owls.members["cy"] = Member { place: "Cairo" })
-  expect not may_edit_group("ann", owls => owls.members["cy"] = Member { place: "Cairo" })
-  expect not is_allowed("ann", db => db.groups.put("copy", Group { ..owls(), invite_code: "new" }))
+  rule = "only I can enter my figures or put me in a group"
+  expect on_group("bo", owls => owls.members["bo"].delays["london"] = 80) == allowed
+  expect on_group("ann", :admin, owls => owls.members["bo"].delays["london"] = 80) == rule
+  expect on_group("cy", owls => owls.members["cy"] = Member { place: "Cairo" }) == allowed
+  expect on_group("ann", owls => owls.members["cy"] = Member { place: "Cairo" }) == rule
+  expect verdict("ann", db => db.groups.put("copy", Group { ..owls(), invite_code: "new" })) == rule
 }
 
 test "only the captain removes someone else, and not during an offer" {
-  expect not may_edit_group("ann", stage: offered("dallas"), owls => owls.members.swap_remove("bo"))
-  expect may_edit_group(each("ann", "bo"), owls => owls.members.swap_remove("bo"))
-  expect not may_edit_group(each("bo", "eve"), :admin, owls => owls.members.swap_remove("ann"))
-  expect not is_allowed("bo", db => db.groups.remove("owls"))
+  rule = "only the captain removes someone else, and not during an offer"
+  expect on_group("ann", stage: offered("dallas"), owls => owls.members.swap_remove("bo")) == rule
+  expect on_group(each("ann", "bo"), owls => owls.members.swap_remove("bo")) == allowed
+  expect on_group("bo", :admin, owls => owls.members.swap_remove("ann")) == rule
+  expect verdict("bo", db => db.groups.remove("owls")) == rule
 }
 
 test "only the captain changes a group's name, link or captain" {
-  user_id = each("ann", "bo")
-  expect may_edit_group(user_id, owls => owls.name = "Larks") == (user_id == "ann")
-  expect may_edit_group(user_id, owls => owls.invite_code = "new") == (user_id == "ann")
-  expect may_edit_group(user_id, owls => owls.captain_id = "bo") == (user_id == "ann")
+  (user_id, expected) =
+    each(("ann", allowed), ("bo", "only the captain changes a group's name, link or captain"))
+  expect on_group(user_id, owls => owls.name = "Larks") == expected
+  expect on_group(user_id, owls => owls.invite_code = "new") == expected
+  expect on_group(user_id, owls => owls.captain_id = "bo") == expected
 }
 
 test "only an engineer outside the group answers its request" {
-  answer = each(offered("dallas"), Stage.declined(Refusal { engineer_id: "eve", reason: "No." }))
-  expect may_edit_group("eve", :engineer, owls => owls.set_stage(answer))
-  expect not may_edit_group("ann", :engineer, owls => owls.set_stage(answer))
-  expect not may_edit_group(each("ann", "mal"), owls => owls.set_stage(answer))
+  rule = "only an engineer outside the group answers its request"
+  answer = each(offered("dallas"), declined())
+  expect on_group("eve", :engineer, owls => owls.set_stage(answer)) == allowed
+  expect on_group("ann", each(Role.player, Role.engineer), owls => owls.set_stage(answer)) == rule
 }
 
 test "only a ranked server is offered" {
-  expect not may_edit_group(
-    "eve",
-    :engineer,
-    each(Stage.waiting, offered("dallas")),
-    owls => owls.set_stage(offered("tokyo")),
-  )
+  earlier = each(Stage.waiting, offered("dallas"))
+  expect on_group("eve", :engineer, earlier, owls => owls.set_stage(offered("tokyo")))
+    == "only a ranked server is offered"
 }
 
 test "nobody can agree to a move for me" {
+  rule = "nobody can agree to a move for me"
   (open, agreed) = (offered("dallas"), offered("dallas", ["ann"]))
-  expect may_edit_group("ann", stage: open, owls => owls.set_stage(agreed))
-  expect not may_edit_group(each("bo", "eve"), :admin, open, owls => owls.set_stage(agreed))
+  expect on_group("ann", stage: open, owls => owls.set_stage(agreed)) == allowed
+  expect on_group(each("bo", "eve"), :admin, open, owls => owls.set_stage(agreed)) == rule
 
   next_offer = each(offered("dallas", ["ann"], id: "3"), offered("london", ["ann"]))
-  expect not may_edit_group("eve", :engineer, agreed, owls => owls.set_stage(next_offer))
+  expect on_group("eve", :engineer, agreed, owls => owls.set_stage(next_offer)) == rule
 }
 
 test "every agreement lapses when a figure or a member changes" {
-  (open, agreed, user_id) = (offered("dallas"), offered("dallas", ["ann"]), each("bo", "cy"))
-  for stage in [copy open, copy agreed] {
-    expect may_edit_group(user_id, stage: stage, owls => owls.members[user_id] = Member {
-      place: "Oslo",
-    }) == (stage == open)
-
-    expect may_edit_group("bo", stage: stage, owls => owls.members["bo"].delays["tokyo"] = 9)
-      == (stage == open)
-    expect may_edit_group("bo", stage: stage, owls => owls.members.swap_remove("bo"))
-      == (stage == open)
-  }
+  (stage, expected) = each(
+    (offered("dallas"), allowed),
+    (offered("dallas", ["ann"]), "every agreement lapses when a figure or a member changes"),
+  )
+  (user_id, in_oslo) = (each("bo", "cy"), Member { place: "Oslo" })
+  expect on_group(user_id, stage: stage, owls => owls.members[user_id] = in_oslo) == expected
+  expect on_group("bo", stage: stage, owls => owls.members["bo"].delays["tokyo"] = 9) == expected
+  expect on_group("bo", stage: stage, owls => owls.members.swap_remove("bo")) == expected
 }
 
 test "nobody is slowed down without agreeing" {
+  rule = "nobody is slowed down without agreeing"
   agreed = offered("dallas", ["ann"])
-  expect may_edit_group("bo", stage: agreed, owls => owls.home_id = "dallas")
-  expect not may_edit_group("eve", :admin, agreed, owls => owls.home_id = "dallas")
-  expect not may_edit_group("bo", stage: agreed, owls => {
+  expect on_group("bo", stage: agreed, owls => owls.home_id = "dallas") == allowed
+  expect on_group("eve", :admin, agreed, owls => owls.home_id = "dallas") == rule
+  expect on_group("bo", stage: agreed, owls => {
     owls.home_id = "dallas"
     owls.update_member("bo", Member { place: "Boston" })
-  })
+  }) == rule
 
   unagreed = each(
     Stage.waiting,
@@ -178,15 +183,16 @@ test "nobody is slowed down without agreeing" {
     offered("dallas", ["bo"]),
     offered("tokyo", ["ann", "bo"]),
   )
-  expect not may_edit_group("ann", stage: unagreed, owls => owls.home_id = each("dallas", "tokyo"))
+  expect on_group("ann", stage: unagreed, owls => owls.home_id = each("dallas", "tokyo")) == rule
 
   // Forgetting the request would let the captain "correct" the server.
-  expect not may_edit_group("ann", owls => owls.request = none)
+  expect on_group("ann", owls => owls.request = none) == rule
 }
 
 test "history is never rewritten, or written in another's name" {
-  expect is_allowed("bo", db => db.history.put(("owls", "2"), entry_by("bo")))
-  expect not is_allowed("bo", db => db.history.put(("owls", "2"), entry_by("ann")))
-  expect not is_allowed("bo", db => db.history.put(("owls", "1"), entry_by("bo")))
-  expect not is_allowed("ann", db => db.history.remove(("owls", "1")))
+  rule = "history is never rewritten, or written in another's name"
+  expect verdict("bo", db => db.history.put(("owls", "2"), entry_by("bo"))) == allowed
+  expect verdict("bo", db => db.history.put(("owls", "2"), entry_by("ann"))) == rule
+  expect verdict("bo", db => db.history.put(("owls", "1"), entry_by("bo"))) == rule
+  expect verdict("ann", db => db.history.remove(("owls", "1"))) == rule
 }
