@@ -154,6 +154,16 @@ pub State is saved_state.Stored {
     kept_history =
       tx.keeps_rule("history is never rewritten, or written in another's name", history_is_true)
     proved require kept_history
+
+    written_by_insider = all_new_lines(before, after, tx, (change, _) => {
+      change.is_by_member() or (is_engineer and change.before?.request is not none)
+    })
+
+    kept_written_by_insider = tx.keeps_rule(
+      "only its members write in a group's history, and engineers once it has asked",
+      written_by_insider,
+    )
+    proved require kept_written_by_insider
   }
 }
 
@@ -161,5 +171,19 @@ pub State is saved_state.Stored {
 fn all_groups(before: State, after: State, tx: saved_state.Tx, rule: fn(Change) -> Bool) -> Bool {
   after.groups.all_changes(before.groups, (_, old_group, new_group) => {
     rule(Change { user_id: tx.user_id, before: old_group, after: new_group })
+  })
+}
+
+// Whether `rule` holds for each line that was added to the history, and the change to its group.
+fn all_new_lines(
+  before: State,
+  after: State,
+  tx: saved_state.Tx,
+  rule: fn(Change, Entry) -> Bool,
+) -> Bool {
+  after.history.all_changes(before.history, (key, _, entry) => {
+    added = entry else return true
+    (old_group, new_group) = (before.groups.get(key.0), after.groups.get(key.0))
+    rule(Change { user_id: tx.user_id, before: old_group, after: new_group }, added)
   })
 }

@@ -1,6 +1,7 @@
 // These tests break each rule in `State.rules` on purpose. The mutations never do, so nothing else
 // would notice if a rule were weakened or removed. Each names the rule that it expects to break,
 // since a bad change often breaks a second one, which would hide the loss of the first.
+import ./event { Event }
 import ./group { Member }
 import ./request { Offer, Refusal, Request, Stage }
 
@@ -38,17 +39,21 @@ fn offered(server_id: Str, agreed: [Text] = [], id: Str = "2") -> Stage {
 
 fn declined() -> Stage { :declined(Refusal { engineer_id: "eve", reason: "No." }) }
 
+// The Larks are the same two players, and have never asked for a move.
 fn sample_state(stage: Stage) -> State {
   var sample = State {}
   sample.servers.insert("london", GameServer { name: "London" })
   sample.servers.insert("dallas", GameServer { name: "Dallas" })
   sample.servers.insert("tokyo", GameServer { name: "Tokyo" })
   sample.groups.insert("owls", owls(stage))
+  sample.groups.insert("larks", Group { ..owls(), invite_code: "larks", request: none })
   sample.history.insert(("owls", "1"), entry_by("ann"))
   sample
 }
 
-fn entry_by(author_id: Str) -> Entry { Entry { at: Moment.epoch(), author_id, event: :joined } }
+fn entry_by(author_id: Str, event: Event = :said("Hello")) -> Entry {
+  Entry { at: Moment.epoch(), author_id, event }
+}
 
 const allowed = "allowed"
 
@@ -195,4 +200,15 @@ test "history is never rewritten, or written in another's name" {
   expect verdict("bo", db => db.history.put(("owls", "2"), entry_by("ann"))) == rule
   expect verdict("bo", db => db.history.put(("owls", "1"), entry_by("bo"))) == rule
   expect verdict("ann", db => db.history.remove(("owls", "1"))) == rule
+}
+
+test "only its members write in a group's history, and engineers once it has asked" {
+  rule = "only its members write in a group's history, and engineers once it has asked"
+  reply = entry_by("eve", :replied("Hello"))
+  expect verdict("bo", db => db.history.put(("larks", "2"), entry_by("bo"))) == allowed
+  expect verdict("mal", db => db.history.put(("owls", "2"), entry_by("mal"))) == rule
+  expect verdict("bo", db => db.history.put(("gone", "2"), entry_by("bo"))) == rule
+  expect verdict("eve", :engineer, db => db.history.put(("owls", "2"), reply)) == allowed
+  expect verdict("eve", :player, db => db.history.put(("owls", "2"), reply)) == rule
+  expect verdict("eve", :admin, db => db.history.put((each("larks", "gone"), "2"), reply)) == rule
 }
