@@ -67,7 +67,7 @@ export mutation offer(
   moves.make_offer(edit answered, Offer {
     id: tx.new_id(),
     server_id,
-    engineer_id: engineer.id,
+    engineer_id: tx.user_id,
     remark,
   })
 
@@ -82,7 +82,7 @@ export mutation decline(
   reason: Message,
 ) {
   var (id, answered) = group_as_seen(db, engineer, tx, seen)
-  answered.set_stage(:declined(Refusal { engineer_id: engineer.id, reason }))
+  answered.set_stage(:declined(Refusal { engineer_id: tx.user_id, reason }))
   history.save(edit db, edit tx, id, answered, :declined(reason))
 }
 

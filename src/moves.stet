@@ -36,6 +36,8 @@ pub fn obstacle(group: Group, offer: Offer) -> Obstacle? {
 
 // This replaces any earlier offer.
 pub fn make_offer(edit group: Group, take offer: Offer) {
+  require offer.id != group.offer()?.id  // Ids never repeat, but a proof doesn't know that.
+
   group.check_has_open_request()
   if offer.server_id == group.home_id { fail calls.invalid("The group is on that server already.") }
   if not group.members.all((_, member) => has_both_figures(group, member, offer.server_id)) {

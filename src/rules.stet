@@ -1,7 +1,7 @@
 // The rules about how a group may change, which `State.rules` holds every change to. They don't
 // call the code that makes or permits changes, so that one slip can't fool both.
 import ./group { Group }
-import ./request { Offer }
+import ./request { Offer, Request }
 
 // One group's part in a change. `before` is none for a new group, and `after` for one that's gone.
 pub data Change { user_id: Text, before: Group?, after: Group? }
@@ -21,7 +21,7 @@ pub fn Change.edits_only_own_entry(self) -> Bool {
 
 pub fn Change.removes_fairly(self) -> Bool {
   before = @before else return true
-  may_remove = @user_id == before.captain_id and offer_in(before) is none
+  may_remove = @user_id == before.captain_id and offer_in(@before) is none
   may_remove or before.members.all((id, _) => {
     id == @user_id or (@after is some(after) and after.members.has(id))
   })
@@ -40,19 +40,44 @@ pub fn Change.is_by_outsider(self) -> Bool {
   @before is some(before) and not before.members.has(@user_id)
 }
 
-pub fn Change.ends_with_answer(self) -> Bool {
-  @after?.request?.stage is some(:offered(_) | :declined(_))
-}
-
 // Whether the group now has an offer or a refusal that it didn't have.
 pub fn Change.answers_request(self) -> Bool {
   stage = @after?.request?.stage else return false
   @new_offer() is not none or (stage is :declined(_) and @before?.request?.stage != stage)
 }
 
+// Whether it answers the request, and leaves the rest of the group alone.
+pub fn Change.only_answers(self) -> Bool {
+  (some(before), some(after)) = (@before, @after) else return false
+  (some(asked), some(answered)) = (before.request, after.request) else return false
+  @answers_request()
+    and after == Group { ..before, request: Request { ..asked, stage: answered.stage } }
+}
+
+pub fn Change.answers_in_own_name(self) -> Bool {
+  match @after?.request?.stage {
+    some(:offered(offer)) => offer.engineer_id == @user_id
+    some(:declined(refusal)) => refusal.engineer_id == @user_id
+    else => false
+  }
+}
+
+// A member agrees by the offer's id, so that has to stand for the same offer for as long as it's
+// open.
+pub fn Change.keeps_offer_as_made(self) -> Bool {
+  (some(earlier), some(offer)) = (offer_in(@before), offer_in(@after)) else return true
+  offer.id != earlier.id
+    or (offer.server_id == earlier.server_id
+      and offer.engineer_id == earlier.engineer_id
+      and offer.remark == earlier.remark)
+}
+
+// The group's own server has to be ranked too, or nobody could tell whom the move would slow.
 pub fn Change.offers_only_ranked_server(self) -> Bool {
-  offer = @new_offer() else return true
-  @after is some(after) and after.members.all((_, member) => member.delays.has(offer.server_id))
+  (some(offer), some(after)) = (@new_offer(), @after) else return true
+  offer.server_id != after.home_id and after.members.all((_, member) => {
+    member.delays.has(offer.server_id) and member.delays.has(after.home_id)
+  })
 }
 
 // Anyone else's agreement was already there, and for the same offer.
@@ -75,7 +100,7 @@ pub fn Change.moves_only_by_agreement(self) -> Bool {
   }
 
   if after.home_id == before.home_id { return true }
-  offer_in(before)?.server_id == after.home_id
+  offer_in(@before)?.server_id == after.home_id
     and before.members.has(@user_id)
     and @keeps_figures()
     and before.members.all((id, member) => {
@@ -97,14 +122,10 @@ fn agreed_in(group: Group?) -> Set<Text> {
 }
 
 fn Change.new_offer(self) -> Offer? {
-  offer = try offer_in(try @after)
-  is_old = @before is some(before)
-    and offer_in(before) is some(earlier)
-    and earlier.id == offer.id
-    and earlier.server_id == offer.server_id
-  if is_old { none } else { offer }
+  offer = try offer_in(@after)
+  if offer_in(@before)?.id == offer.id { none } else { offer }
 }
 
-fn offer_in(group: Group) -> Offer? {
-  if group.request?.stage is some(:offered(offer)) { offer } else { none }
+fn offer_in(group: Group?) -> Offer? {
+  if group?.request?.stage is some(:offered(offer)) { offer } else { none }
 }

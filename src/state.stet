@@ -97,7 +97,7 @@ pub State is saved_state.Stored {
     proved require kept_capacities
 
     by_insider = all_groups(before, after, tx, change => {
-      change.is_by_member() or (is_engineer and change.ends_with_answer())
+      change.is_by_member() or (is_engineer and change.only_answers())
     })
 
     kept_by_insider =
@@ -120,15 +120,23 @@ pub State is saved_state.Stored {
     proved require kept_captains_own
 
     answered_fairly = all_groups(before, after, tx, change => {
-      not change.answers_request() or (is_engineer and change.is_by_outsider())
+      not change.answers_request()
+        or (is_engineer and change.is_by_outsider() and change.answers_in_own_name())
     })
 
-    kept_answered_fairly =
-      tx.keeps_rule("only an engineer outside the group answers its request", answered_fairly)
+    kept_answered_fairly = tx.keeps_rule(
+      "only an engineer outside the group answers, in their own name",
+      answered_fairly,
+    )
     proved require kept_answered_fairly
 
+    offer_as_made = all_groups(before, after, tx, change => change.keeps_offer_as_made())
+    kept_offer_as_made = tx.keeps_rule("an offer is never rewritten", offer_as_made)
+    proved require kept_offer_as_made
+
     offer_ranked = all_groups(before, after, tx, change => change.offers_only_ranked_server())
-    kept_offer_ranked = tx.keeps_rule("only a ranked server is offered", offer_ranked)
+    kept_offer_ranked =
+      tx.keeps_rule("an offer is of another server, and both are ranked", offer_ranked)
     proved require kept_offer_ranked
 
     own_agreement = all_groups(before, after, tx, change => change.agrees_only_for_self())

@@ -3,10 +3,10 @@
 // since a bad change often breaks a second one, which would hide the loss of the first.
 import ./event { Event }
 import ./group { Member }
-import ./request { Offer, Refusal, Request, Stage }
+import ./request { Offer, Refusal, Remark, Request, Stage }
 
-// Ann is the captain, and Bo has asked for a move. Dallas would slow Ann down, and nobody has a
-// figure for Tokyo.
+// Ann is the captain, and Bo has asked for a move. Dallas would slow Ann down, only Bo has a
+// figure for Lisbon, and nobody has one for Tokyo.
 fn owls(stage: Stage = :waiting) -> Group {
   var members = Map<Text, Member>()
   members["ann"] = Member {
@@ -14,7 +14,11 @@ fn owls(stage: Stage = :waiting) -> Group {
     delays: Map.of_pairs([("london", 15), ("dallas", 120)]),
   }
 
-  members["bo"] = Member { place: "Boston", delays: Map.of_pairs([("london", 90), ("dallas", 50)]) }
+  members["bo"] = Member {
+    place: "Boston",
+    delays: Map.of_pairs([("london", 90), ("dallas", 50), ("lisbon", 60)]),
+  }
+
   request = Request {
     id: "1",
     asker_id: "bo",
@@ -33,19 +37,26 @@ fn owls(stage: Stage = :waiting) -> Group {
   }
 }
 
-fn offered(server_id: Str, agreed: [Text] = [], id: Str = "2") -> Stage {
-  :offered(Offer { id, server_id, engineer_id: "eve", remark: "", agreed: Set.of(agreed) })
+fn offered(
+  server_id: Str,
+  agreed: [Text] = [],
+  id: Str = "2",
+  by: Str = "eve",
+  remark: Remark = "",
+) -> Stage {
+  :offered(Offer { id, server_id, engineer_id: by, remark, agreed: Set.of(agreed) })
 }
 
-fn declined() -> Stage { :declined(Refusal { engineer_id: "eve", reason: "No." }) }
+fn declined(by: Str = "eve") -> Stage { :declined(Refusal { engineer_id: by, reason: "No." }) }
 
 // The Larks are the same two players, and have never asked for a move.
-fn sample_state(stage: Stage) -> State {
+fn sample_state(group: Group) -> State {
   var sample = State {}
   sample.servers.insert("london", GameServer { name: "London" })
   sample.servers.insert("dallas", GameServer { name: "Dallas" })
+  sample.servers.insert("lisbon", GameServer { name: "Lisbon" })
   sample.servers.insert("tokyo", GameServer { name: "Tokyo" })
-  sample.groups.insert("owls", owls(stage))
+  sample.groups.insert("owls", group)
   sample.groups.insert("larks", Group { ..owls(), invite_code: "larks", request: none })
   sample.history.insert(("owls", "1"), entry_by("ann"))
   sample
@@ -58,14 +69,15 @@ fn entry_by(author_id: Str, event: Event = :said("Hello")) -> Entry {
 const allowed = "allowed"
 
 // Returns the first rule that this edit would break, if `user_id` made it while the Owls' request
-// is at `stage`, or else `allowed`.
+// is at `stage`, or else `allowed`. `from` is a group to put in their place.
 fn verdict(
   user_id: Str,
   role: Role = :player,
   stage: Stage = :waiting,
+  from: Group? = none,
   make_edit: fn(edit State),
 ) -> Text {
-  before = sample_state(stage)
+  before = sample_state(from else owls(stage))
   var after = copy before, tx = saved_state.fake_tx(user_id, Moment.epoch(), role.rank())
   make_edit(edit after)
   saved_state.run_rules(before, after, edit tx)
@@ -76,9 +88,10 @@ fn on_group(
   user_id: Str,
   role: Role = :player,
   stage: Stage = :waiting,
+  from: Group? = none,
   make_edit: fn(edit Group),
 ) -> Text {
-  verdict(user_id, role, stage, db => _ = db.groups.update("owls", make_edit))
+  verdict(user_id, role, stage, from, db => _ = db.groups.update("owls", make_edit))
 }
 
 test "only an engineer can set someone else's name" {
@@ -113,6 +126,22 @@ test "only its members change a group, apart from an engineer's answer" {
   expect verdict("mal", db => db.groups.put("copy", Group { ..owls(), invite_code: "new" })) == rule
 }
 
+test "an engineer's answer changes nothing else" {
+  rule = "only its members change a group, apart from an engineer's answer"
+  expect on_group("eve", :engineer, offered("dallas", ["ann"]), owls => {
+    owls.set_stage(offered("dallas"))
+  }) == rule
+
+  expect on_group("eve", :engineer, owls => {
+    owls.set_stage(each(offered("dallas"), declined()))
+    match each(0..3) {
+      0 => owls.home_id = "tokyo"
+      1 => owls.name = "Larks"
+      else => if edit owls.request is some(latest) { latest.complaint = "It's fine." }
+    }
+  }) == rule
+}
+
 test "only I can enter my figures or put me in a group" {
   rule = "only I can enter my figures or put me in a group"
   expect on_group("bo", owls => owls.members["bo"].delays["london"] = 80) == allowed
@@ -138,27 +167,49 @@ test "only the captain changes a group's name, link or captain" {
   expect on_group(user_id, owls => owls.captain_id = "bo") == expected
 }
 
-test "only an engineer outside the group answers its request" {
-  rule = "only an engineer outside the group answers its request"
-  answer = each(offered("dallas"), declined())
-  expect on_group("eve", :engineer, owls => owls.set_stage(answer)) == allowed
-  expect on_group("ann", each(Role.player, Role.engineer), owls => owls.set_stage(answer)) == rule
+test "only an engineer outside the group answers, in their own name" {
+  rule = "only an engineer outside the group answers, in their own name"
+  expect on_group("eve", :engineer, owls => owls.set_stage(each(offered("dallas"), declined())))
+    == allowed
+
+  (user_id, role, name) =
+    each(("ann", Role.player, "ann"), ("ann", Role.engineer, "ann"), ("gus", Role.engineer, "eve"))
+  answer = each(offered("dallas", by: name), declined(by: name))
+  expect on_group(user_id, role, owls => owls.set_stage(answer)) == rule
 }
 
-test "only a ranked server is offered" {
-  earlier = each(Stage.waiting, offered("dallas"))
-  expect on_group("eve", :engineer, earlier, owls => owls.set_stage(offered("tokyo")))
-    == "only a ranked server is offered"
+test "an offer is never rewritten" {
+  (open, rule) = (offered("dallas"), "an offer is never rewritten")
+  rewritten =
+    each(offered("tokyo"), offered("dallas", by: "gus"), offered("dallas", remark: "Last chance."))
+  expect on_group(each("ann", "bo"), stage: open, owls => owls.set_stage(rewritten)) == rule
+
+  replacement = offered("dallas", id: "3", by: "gus", remark: "Last chance.")
+  expect on_group("gus", :engineer, open, owls => owls.set_stage(replacement)) == allowed
+}
+
+test "an offer is of another server, and both are ranked" {
+  rule = "an offer is of another server, and both are ranked"
+  (earlier, server_id) = (each(Stage.waiting, offered("dallas")), each("london", "tokyo", "lisbon"))
+  expect on_group("eve", :engineer, earlier, owls => owls.set_stage(offered(server_id, id: "3")))
+    == rule
+
+  on_lisbon = Group { ..owls(), home_id: "lisbon" }
+  expect on_group("eve", :engineer, from: on_lisbon, owls => owls.set_stage(offered("dallas")))
+    == rule
 }
 
 test "nobody can agree to a move for me" {
   rule = "nobody can agree to a move for me"
   (open, agreed) = (offered("dallas"), offered("dallas", ["ann"]))
   expect on_group("ann", stage: open, owls => owls.set_stage(agreed)) == allowed
-  expect on_group(each("bo", "eve"), :admin, open, owls => owls.set_stage(agreed)) == rule
+  expect on_group("bo", :admin, open, owls => owls.set_stage(agreed)) == rule
+  expect on_group("eve", :admin, open, owls => owls.set_stage(agreed)) != allowed
 
-  next_offer = each(offered("dallas", ["ann"], id: "3"), offered("london", ["ann"]))
+  next_offer = offered("dallas", ["ann"], id: "3")
   expect on_group("eve", :engineer, agreed, owls => owls.set_stage(next_offer)) == rule
+  expect on_group("eve", :engineer, agreed, owls => owls.set_stage(offered("london", ["ann"])))
+    != allowed
 }
 
 test "every agreement lapses when a figure or a member changes" {
@@ -176,7 +227,7 @@ test "nobody is slowed down without agreeing" {
   rule = "nobody is slowed down without agreeing"
   agreed = offered("dallas", ["ann"])
   expect on_group("bo", stage: agreed, owls => owls.home_id = "dallas") == allowed
-  expect on_group("eve", :admin, agreed, owls => owls.home_id = "dallas") == rule
+  expect on_group("eve", :admin, agreed, owls => owls.home_id = "dallas") != allowed
   expect on_group("bo", stage: agreed, owls => {
     owls.home_id = "dallas"
     owls.update_member("bo", Member { place: "Boston" })
