@@ -4,7 +4,7 @@ import ./group { Group }
 import ./request { Offer, Request }
 
 // One group's part in a change. `before` is none for a new group, and `after` for one that's gone.
-pub data Change { user_id: Text, before: Group?, after: Group? }
+pub data Change { user_id: Text, now: Moment, before: Group?, after: Group? }
 
 // Someone who is joining or leaving counts as a member.
 pub fn Change.is_by_member(self) -> Bool {
@@ -34,6 +34,40 @@ pub fn Change.leaves_settings_to_captain(self) -> Bool {
     or (after.name == before.name
       and after.invite_code == before.invite_code
       and after.captain_id == before.captain_id)
+}
+
+// An open request keeps all but its stage.
+pub fn Change.keeps_request_as_made(self) -> Bool {
+  (some(asked), some(after)) = (@open_request(), @after) else return true
+  after.request is some(latest) and latest == Request { ..asked, stage: latest.stage }
+}
+
+// A closed request stays as it is, until a member makes a new one.
+pub fn Change.opens_only_new_request(self) -> Bool {
+  if @open_request() is not none or @after is none or @after?.request == @before?.request {
+    return true
+  }
+
+  @after?.request is some(latest)
+    and latest.stage is :waiting
+    and latest.asker_id == @user_id
+    and latest.asked_at == @now
+}
+
+pub fn Change.withdraws_fairly(self) -> Bool {
+  asked = @open_request() else return true
+  @after?.request?.stage is not some(:withdrawn)
+    or @user_id == asked.asker_id
+    or @before?.captain_id == @user_id
+}
+
+pub fn Change.turns_down_fairly(self) -> Bool {
+  (some(before), some(offer)) = (@before, offer_in(@before)) else return true
+  if @after?.request?.stage is not some(:waiting) or @user_id == before.captain_id { return true }
+  before.members.get(@user_id) is some(member)
+    and member.delays.get(before.home_id) is some(now)
+    and member.delays.get(offer.server_id) is some(then)
+    and then > now
 }
 
 pub fn Change.is_by_outsider(self) -> Bool {
@@ -119,6 +153,12 @@ fn Change.keeps_figures(self) -> Bool {
 
 fn agreed_in(group: Group?) -> Set<Text> {
   if group?.request?.stage is some(:offered(offer)) { offer.agreed } else { Set() }
+}
+
+// The request that was open before the change, if there was one.
+fn Change.open_request(self) -> Request? {
+  asked = try @before?.request
+  if asked.stage is :waiting | :offered(_) { asked } else { none }
 }
 
 fn Change.new_offer(self) -> Offer? {

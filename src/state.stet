@@ -119,6 +119,27 @@ pub State is saved_state.Stored {
       tx.keeps_rule("only the captain changes a group's name, link or captain", captains_own)
     proved require kept_captains_own
 
+    request_as_made = all_groups(before, after, tx, change => change.keeps_request_as_made())
+    kept_request_as_made = tx.keeps_rule("an open request is never rewritten", request_as_made)
+    proved require kept_request_as_made
+
+    stays_closed = all_groups(before, after, tx, change => change.opens_only_new_request())
+    kept_stays_closed =
+      tx.keeps_rule("a closed request stays closed, and a new one is its asker's own", stays_closed)
+    proved require kept_stays_closed
+
+    fair_withdrawal = all_groups(before, after, tx, change => change.withdraws_fairly())
+    kept_fair_withdrawal =
+      tx.keeps_rule("only the captain, or whoever asked, withdraws a request", fair_withdrawal)
+    proved require kept_fair_withdrawal
+
+    fair_turn_down = all_groups(before, after, tx, change => change.turns_down_fairly())
+    kept_fair_turn_down = tx.keeps_rule(
+      "only the captain, or someone whom it slows, turns an offer down",
+      fair_turn_down,
+    )
+    proved require kept_fair_turn_down
+
     answered_fairly = all_groups(before, after, tx, change => {
       not change.answers_request()
         or (is_engineer and change.is_by_outsider() and change.answers_in_own_name())
@@ -178,7 +199,7 @@ pub State is saved_state.Stored {
 // Whether `rule` holds for each group that was added, edited or removed.
 fn all_groups(before: State, after: State, tx: saved_state.Tx, rule: fn(Change) -> Bool) -> Bool {
   after.groups.all_changes(before.groups, (_, old_group, new_group) => {
-    rule(Change { user_id: tx.user_id, before: old_group, after: new_group })
+    rule(Change { user_id: tx.user_id, now: tx.now, before: old_group, after: new_group })
   })
 }
 
@@ -192,6 +213,6 @@ fn all_new_lines(
   after.history.all_changes(before.history, (key, _, entry) => {
     added = entry else return true
     (old_group, new_group) = (before.groups.get(key.0), after.groups.get(key.0))
-    rule(Change { user_id: tx.user_id, before: old_group, after: new_group }, added)
+    rule(Change { user_id: tx.user_id, now: tx.now, before: old_group, after: new_group }, added)
   })
 }

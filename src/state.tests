@@ -2,7 +2,7 @@
 // would notice if a rule were weakened or removed. Each names the rule that it expects to break,
 // since a bad change often breaks a second one, which would hide the loss of the first.
 import ./event { Event }
-import ./group { Member }
+import ./group { Delay, Member }
 import ./request { Offer, Refusal, Remark, Request, Stage }
 
 // Ann is the captain, and Bo has asked for a move. Dallas would slow Ann down, only Bo has a
@@ -19,22 +19,18 @@ fn owls(stage: Stage = :waiting) -> Group {
     delays: Map.of_pairs([("london", 90), ("dallas", 50), ("lisbon", 60)]),
   }
 
-  request = Request {
-    id: "1",
-    asker_id: "bo",
-    complaint: "I lag.",
-    asked_at: Moment.epoch(),
-    stage,
-  }
-
   Group {
     name: "Owls",
     captain_id: "ann",
     home_id: "london",
     invite_code: "code",
     members,
-    request,
+    request: asked_by("bo", stage),
   }
+}
+
+fn asked_by(asker_id: Str, stage: Stage = :waiting) -> Request {
+  Request { id: "1", asker_id, complaint: "I lag.", asked_at: Moment.epoch(), stage }
 }
 
 fn offered(
@@ -167,6 +163,66 @@ test "only the captain changes a group's name, link or captain" {
   expect on_group(user_id, owls => owls.captain_id = "bo") == expected
 }
 
+test "an open request is never rewritten" {
+  (rule, stage) = ("an open request is never rewritten", each(Stage.waiting, offered("dallas")))
+  asked = asked_by("bo", stage)
+  rewritten = each(
+    Request { ..asked, id: "9" },
+    Request { ..asked, asker_id: "ann" },
+    Request { ..asked, complaint: "It's fine." },
+    Request { ..asked, asked_at: Moment.epoch() - 1h },
+  )
+  expect on_group(each("ann", "bo"), stage: stage, owls => owls.request = rewritten) == rule
+
+  // Forgetting the request would let the captain "correct" the server.
+  expect on_group("ann", stage: stage, owls => owls.request = none) == rule
+}
+
+test "a closed request stays closed" {
+  rule = "a closed request stays closed, and a new one is its asker's own"
+  closed = each(Stage.withdrawn, declined(by: "gus"), Stage.moved("tokyo"))
+  for answer in [offered("dallas"), declined()] {
+    expect on_group("eve", :engineer, closed, owls => owls.set_stage(answer)) == rule
+  }
+
+  expect on_group("ann", stage: closed, owls => owls.set_stage(:waiting)) == rule
+  expect on_group("bo", stage: closed, owls => owls.set_stage(:moved("dallas"))) == rule
+  expect on_group("ann", stage: closed, owls => owls.request = none) == rule
+}
+
+test "a new request is its asker's own, and joins the end of the queue" {
+  rule = "a closed request stays closed, and a new one is its asker's own"
+  (group, asked) = (each(owls(:withdrawn), Group { ..owls(), request: none }), asked_by("ann"))
+  expect on_group("ann", from: group, owls => owls.request = asked) == allowed
+  expect on_group("bo", from: group, owls => owls.request = asked) == rule
+
+  backdated = Request { ..asked, asked_at: Moment.epoch() - 1h }
+  expect on_group("ann", from: group, owls => owls.request = backdated) == rule
+}
+
+test "only the captain, or whoever asked, withdraws a request" {
+  rule = "only the captain, or whoever asked, withdraws a request"
+  stage = each(Stage.waiting, offered("dallas"))
+  expect on_group(each("ann", "bo"), stage: stage, owls => owls.set_stage(:withdrawn)) == allowed
+
+  anns = Group { ..owls(), request: asked_by("ann", stage) }
+  expect on_group("bo", :admin, from: anns, owls => owls.set_stage(:withdrawn)) == rule
+}
+
+test "only the captain, or someone whom it slows, turns an offer down" {
+  rule = "only the captain, or someone whom it slows, turns an offer down"
+
+  // Bo's delay on London is 90 ms.
+  (on_dallas, expected) = each((89, rule), (90, rule), (91, allowed), (0, rule))
+  var group = owls(offered("dallas"))
+  group.members["ann"].delays["dallas"] = 10
+  group.members["bo"].delays.swap_remove("dallas")
+  if Delay.of(on_dallas) is some(delay) { group.members["bo"].delays["dallas"] = delay }
+
+  expect on_group("bo", from: group, owls => owls.set_stage(:waiting)) == expected
+  expect on_group("ann", from: group, owls => owls.set_stage(:waiting)) == allowed
+}
+
 test "only an engineer outside the group answers, in their own name" {
   rule = "only an engineer outside the group answers, in their own name"
   expect on_group("eve", :engineer, owls => owls.set_stage(each(offered("dallas"), declined())))
@@ -240,9 +296,6 @@ test "nobody is slowed down without agreeing" {
     offered("tokyo", ["ann", "bo"]),
   )
   expect on_group("ann", stage: unagreed, owls => owls.home_id = each("dallas", "tokyo")) == rule
-
-  // Forgetting the request would let the captain "correct" the server.
-  expect on_group("ann", owls => owls.request = none) == rule
 }
 
 test "history is never rewritten, or written in another's name" {
