@@ -120,6 +120,14 @@ pub fn Change.agrees_only_for_self(self) -> Bool {
     .all(id => id == @user_id or (agreed_in(@before).has(id) and @new_offer() is none))
 }
 
+// Anyone else's agreement stands for as long as the offer and the figures do.
+pub fn Change.takes_back_only_own_agreement(self) -> Bool {
+  (some(earlier), some(offer)) = (offer_in(@before), offer_in(@after)) else return true
+  offer.id != earlier.id
+    or not @keeps_figures()
+    or earlier.agreed.all(id => id == @user_id or offer.agreed.has(id))
+}
+
 pub fn Change.lapses_stale_agreements(self) -> Bool {
   @keeps_figures() or agreed_in(@after).is_empty()
 }
@@ -142,6 +150,24 @@ pub fn Change.moves_only_by_agreement(self) -> Bool {
         and member.delays.get(after.home_id) is some(then)
         and (then <= now or agreed_in(@before).has(id))
     })
+}
+
+pub fn Change.records_move_truly(self) -> Bool {
+  (some(before), some(after)) = (@before, @after) else return true
+  if @open_request() is not none and after.request?.stage is some(:moved(from_id)) {
+    from_id == before.home_id and offer_in(@before)?.server_id == after.home_id
+  } else {
+    after.request is none or after.home_id == before.home_id
+  }
+}
+
+// `is_in_service` is asked about each server that the change offers, agrees to or moves to.
+pub fn Change.chooses_only_server_that(self, is_in_service: fn(Str) -> Bool) -> Bool {
+  after = @after else return true
+  if @before?.home_id != after.home_id and not is_in_service(after.home_id) { return false }
+  offer = offer_in(@after) else return true
+  has_agreed = offer.agreed.has(@user_id) and not agreed_in(@before).has(@user_id)
+  (@new_offer() is none and not has_agreed) or is_in_service(offer.server_id)
 }
 
 // Whether the group has the same members as it had, each with the same figures.

@@ -164,6 +164,12 @@ pub State is saved_state.Stored {
     kept_own_agreement = tx.keeps_rule("nobody can agree to a move for me", own_agreement)
     proved require kept_own_agreement
 
+    agreement_stands =
+      all_groups(before, after, tx, change => change.takes_back_only_own_agreement())
+    kept_agreement_stands =
+      tx.keeps_rule("nobody can take back my agreement for me", agreement_stands)
+    proved require kept_agreement_stands
+
     fresh = all_groups(before, after, tx, change => change.lapses_stale_agreements())
     kept_fresh = tx.keeps_rule("every agreement lapses when a figure or a member changes", fresh)
     proved require kept_fresh
@@ -171,6 +177,19 @@ pub State is saved_state.Stored {
     agreed_move = all_groups(before, after, tx, change => change.moves_only_by_agreement())
     kept_agreed_move = tx.keeps_rule("nobody is slowed down without agreeing", agreed_move)
     proved require kept_agreed_move
+
+    true_move = all_groups(before, after, tx, change => change.records_move_truly())
+    kept_true_move =
+      tx.keeps_rule("a request ends as moved just when the group takes its offer", true_move)
+    proved require kept_true_move
+
+    in_service = all_groups(before, after, tx, change => {
+      change.chooses_only_server_that(id => servers.get(id)?.is_retired == false)
+    })
+
+    kept_in_service =
+      tx.keeps_rule("a retired server isn't offered, agreed to or moved to", in_service)
+    proved require kept_in_service
 
     history_is_true = history.all_changes(before.history, (key, old_entry, entry) => {
       if entry is some(added) {

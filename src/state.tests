@@ -6,17 +6,17 @@ import ./group { Delay, Member }
 import ./request { Offer, Refusal, Remark, Request, Stage }
 
 // Ann is the captain, and Bo has asked for a move. Dallas would slow Ann down, only Bo has a
-// figure for Lisbon, and nobody has one for Tokyo.
+// figure for Lisbon, and nobody has one for Tokyo. Paris has been retired.
 fn owls(stage: Stage = :waiting) -> Group {
   var members = Map<Text, Member>()
   members["ann"] = Member {
     place: "Leeds",
-    delays: Map.of_pairs([("london", 15), ("dallas", 120)]),
+    delays: Map.of_pairs([("london", 15), ("dallas", 120), ("paris", 30)]),
   }
 
   members["bo"] = Member {
     place: "Boston",
-    delays: Map.of_pairs([("london", 90), ("dallas", 50), ("lisbon", 60)]),
+    delays: Map.of_pairs([("london", 90), ("dallas", 50), ("lisbon", 60), ("paris", 80)]),
   }
 
   Group {
@@ -51,6 +51,7 @@ fn sample_state(group: Group) -> State {
   sample.servers.insert("london", GameServer { name: "London" })
   sample.servers.insert("dallas", GameServer { name: "Dallas" })
   sample.servers.insert("lisbon", GameServer { name: "Lisbon" })
+  sample.servers.insert("paris", GameServer { name: "Paris", is_retired: true })
   sample.servers.insert("tokyo", GameServer { name: "Tokyo" })
   sample.groups.insert("owls", group)
   sample.groups.insert("larks", Group { ..owls(), invite_code: "larks", request: none })
@@ -268,6 +269,18 @@ test "nobody can agree to a move for me" {
     != allowed
 }
 
+test "nobody can take back my agreement for me" {
+  (open, agreed) = (offered("dallas"), offered("dallas", ["ann"]))
+  expect on_group("ann", stage: agreed, owls => owls.set_stage(open)) == allowed
+  expect on_group("bo", stage: agreed, owls => owls.set_stage(open))
+    == "nobody can take back my agreement for me"
+
+  expect on_group("bo", stage: agreed, owls => {
+    owls.members["bo"].delays["tokyo"] = 9
+    owls.set_stage(open)
+  }) == allowed
+}
+
 test "every agreement lapses when a figure or a member changes" {
   (stage, expected) = each(
     (offered("dallas"), allowed),
@@ -279,13 +292,18 @@ test "every agreement lapses when a figure or a member changes" {
   expect on_group("bo", stage: stage, owls => owls.members.swap_remove("bo")) == expected
 }
 
+fn move_to(edit group: Group, server_id: Str) {
+  group.set_stage(:moved(copy group.home_id))
+  group.home_id = server_id
+}
+
 test "nobody is slowed down without agreeing" {
   rule = "nobody is slowed down without agreeing"
   agreed = offered("dallas", ["ann"])
-  expect on_group("bo", stage: agreed, owls => owls.home_id = "dallas") == allowed
-  expect on_group("eve", :admin, agreed, owls => owls.home_id = "dallas") != allowed
+  expect on_group("bo", stage: agreed, owls => move_to(edit owls, "dallas")) == allowed
+  expect on_group("eve", :admin, agreed, owls => move_to(edit owls, "dallas")) != allowed
   expect on_group("bo", stage: agreed, owls => {
-    owls.home_id = "dallas"
+    move_to(edit owls, "dallas")
     owls.update_member("bo", Member { place: "Boston" })
   }) == rule
 
@@ -295,7 +313,37 @@ test "nobody is slowed down without agreeing" {
     offered("dallas", ["bo"]),
     offered("tokyo", ["ann", "bo"]),
   )
-  expect on_group("ann", stage: unagreed, owls => owls.home_id = each("dallas", "tokyo")) == rule
+  expect on_group("ann", stage: unagreed, owls => move_to(edit owls, each("dallas", "tokyo")))
+    == rule
+}
+
+test "only the captain corrects a group's server, and only until it has asked" {
+  (rule, new) = ("nobody is slowed down without agreeing", Group { ..owls(), request: none })
+  expect on_group("ann", from: new, owls => owls.home_id = "dallas") == allowed
+  expect on_group("bo", from: new, owls => owls.home_id = "dallas") == rule
+  expect on_group("ann", stage: :withdrawn, owls => owls.home_id = "dallas") == rule
+}
+
+test "a request ends as moved just when the group takes its offer" {
+  rule = "a request ends as moved just when the group takes its offer"
+  agreed = offered("dallas", ["ann"])
+  expect on_group("bo", stage: each(Stage.waiting, copy agreed), owls => {
+    owls.set_stage(:moved("london"))
+  }) == rule
+
+  expect on_group("bo", stage: agreed, owls => {
+    owls.home_id = "dallas"
+    owls.set_stage(each(copy agreed, Stage.withdrawn, Stage.moved("tokyo")))
+  }) == rule
+}
+
+test "a retired server isn't offered, agreed to or moved to" {
+  rule = "a retired server isn't offered, agreed to or moved to"
+  (open, agreed) = (offered("paris"), offered("paris", ["ann"]))
+  expect on_group("eve", :engineer, owls => owls.set_stage(open)) == rule
+  expect on_group("ann", stage: open, owls => owls.set_stage(agreed)) == rule
+  expect on_group("bo", stage: agreed, owls => move_to(edit owls, "paris")) == rule
+  expect on_group("ann", stage: agreed, owls => owls.set_stage(open)) == allowed
 }
 
 test "history is never rewritten, or written in another's name" {
