@@ -31,12 +31,13 @@ export mutation save(
     fail calls.invalid("Those aren't the servers on the list. Reload the page, and try again.")
   }
 
-  changed.update_member(user.id, filled_in(changed.members[user.id], typed))
-  changes = differences(saved, typed)
-  if changes.is_empty() {
+  member = filled_in(changed.members[user.id], typed)
+  has_same_figures = member.delays == changed.members[user.id].delays
+  changed.update_member(user.id, member)
+  if has_same_figures {
     db.groups.put(id, changed)
   } else {
-    history.save(edit db, edit tx, id, changed, :changed_figures(changes))
+    history.save(edit db, edit tx, id, changed, :changed_figures(differences(saved, typed)))
   }
 
   sheet_of(db, changed, user.id)

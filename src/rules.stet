@@ -1,5 +1,6 @@
 // The rules about how a group may change, which `State.rules` holds every change to. They don't
 // call the code that makes or permits changes, so that one slip can't fool both.
+import ./event { Event }
 import ./group { Group }
 import ./request { Offer, Request }
 
@@ -168,6 +169,46 @@ pub fn Change.chooses_only_server_that(self, is_in_service: fn(Str) -> Bool) -> 
   offer = offer_in(@after) else return true
   has_agreed = offer.agreed.has(@user_id) and not agreed_in(@before).has(@user_id)
   (@new_offer() is none and not has_agreed) or is_in_service(offer.server_id)
+}
+
+// Whether a line of history may say that this is what its author did.
+pub fn Change.bears_out(self, event: Event) -> Bool {
+  after = @after else return false
+  (old_stage, stage) = (@open_request()?.stage, after.request?.stage)
+  is_member = after.members.has(@user_id)
+  match event {
+    :started => @before is none
+    :corrected_home(server_id) => @before?.home_id != server_id and after.home_id == server_id
+    :joined => @is_by_outsider() and is_member
+    :left => @removes(@user_id)
+    :removed(member_id) => @removes(member_id)
+    :changed_figures(_) => is_member and not @keeps_figures()
+    :asked(complaint) =>
+      old_stage is none and stage is some(:waiting) and after.request?.complaint == complaint
+    :withdrew => old_stage is not none and stage is some(:withdrawn)
+    :offered(server_id, remark) =>
+      @new_offer() is some(offer) and offer.server_id == server_id and offer.remark == remark
+    :declined(reason) =>
+      old_stage is not none and stage is some(:declined(refusal)) and refusal.reason == reason
+    :turned_down => old_stage is some(:offered(_)) and stage is some(:waiting)
+    :agreed => agreed_in(@after).has(@user_id)
+    :took_back => is_member and offer_in(@after) is some(offer) and not offer.agreed.has(@user_id)
+    :moved(server_id) =>
+      old_stage is not none and stage is some(:moved(_)) and after.home_id == server_id
+    :said(_) => is_member
+    :replied(_) => not @is_by_member()
+  }
+}
+
+// Whether the history has to tell of it. It leaves out a new name, link or place.
+pub fn Change.is_news(self) -> Bool {
+  after = @after else return false
+  before = @before else return true
+  after.request != before.request or after.home_id != before.home_id or not @keeps_figures()
+}
+
+fn Change.removes(self, member_id: Str) -> Bool {
+  @before?.members.has(member_id) == true and @after?.members.has(member_id) == false
 }
 
 // Whether the group has the same members as it had, each with the same figures.

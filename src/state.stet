@@ -212,6 +212,26 @@ pub State is saved_state.Stored {
       written_by_insider,
     )
     proved require kept_written_by_insider
+
+    borne_out = all_new_lines(before, after, tx, (change, line) => {
+      line.at == tx.now and change.bears_out(line.event)
+    })
+
+    kept_borne_out = tx.keeps_rule("a line of history says what happened, and when", borne_out)
+    proved require kept_borne_out
+
+    recorded = groups.all_changes(before.groups, (id, old_group, new_group) => {
+      change = Change { user_id: tx.user_id, now: tx.now, before: old_group, after: new_group }
+      if new_group is none {
+        history.count_under(id) == 0
+      } else {
+        not change.is_news() or history.count_under(id) > before.history.count_under(id)
+      }
+    })
+
+    kept_recorded =
+      tx.keeps_rule("a group's news adds to its history, which goes when it does", recorded)
+    proved require kept_recorded
   }
 }
 

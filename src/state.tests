@@ -81,14 +81,30 @@ fn verdict(
   tx.broken_rule?.text() else allowed
 }
 
+// Edits the Owls, and adds `event` to their history. By default that's one which is true.
 fn on_group(
   user_id: Str,
   role: Role = :player,
   stage: Stage = :waiting,
   from: Group? = none,
+  event: Event? = none,
   make_edit: fn(edit Group),
 ) -> Text {
-  verdict(user_id, role, stage, from, db => _ = db.groups.update("owls", make_edit))
+  verdict(user_id, role, stage, from, db => {
+    was_member = db.groups.get("owls")?.members.has(user_id) == true
+    _ = db.groups.update("owls", make_edit)
+    is_member = db.groups.get("owls")?.members.has(user_id) == true
+    db.history.insert(
+      ("owls", "2"),
+      entry_by(user_id, event else true_event(was_member, is_member)),
+    )
+  })
+}
+
+table true_event(was_member: Bool, is_member: Bool) -> Event {
+  _     | true  => :said("Hello")
+  true  | false => :left
+  false | false => :replied("Hello")
 }
 
 test "only an engineer can set someone else's name" {
@@ -363,4 +379,70 @@ test "only its members write in a group's history, and engineers once it has ask
   expect verdict("eve", :engineer, db => db.history.put(("owls", "2"), reply)) == allowed
   expect verdict("eve", :player, db => db.history.put(("owls", "2"), reply)) == rule
   expect verdict("eve", :admin, db => db.history.put((each("larks", "gone"), "2"), reply)) == rule
+}
+
+test "a line of history can't tell of something that didn't happen" {
+  rule = "a line of history says what happened, and when"
+  made_up: List<Event> = [
+    :started, :corrected_home("london"), :joined, :left, :removed("ann"), :removed("mal"),
+    :changed_figures([]), :asked("I lag."), :withdrew, :offered("dallas", ""), :declined("No."),
+    :turned_down, :agreed, :moved("london"),
+  ]
+  (user_id, stage) = (
+    each("bo", "eve"),
+    each(Stage.waiting, offered("dallas"), Stage.withdrawn, declined(), Stage.moved("tokyo")),
+  )
+  for event in made_up {
+    expect on_group(user_id, :engineer, stage, event: event, _ => {}) == rule
+  }
+}
+
+test "a line of history has the right details, side and time" {
+  rule = "a line of history says what happened, and when"
+  (offer, agreed) = (offered("dallas", remark: "Try it."), offered("dallas", ["ann"]))
+  (event, expected) = each(
+    (Event.offered("dallas", "Try it."), allowed),
+    (Event.offered("tokyo", "Try it."), rule),
+    (Event.offered("dallas", "Take it."), rule),
+  )
+  expect on_group("eve", :engineer, event: event, owls => owls.set_stage(offer)) == expected
+  expect on_group("eve", :engineer, event: :declined("Never."), owls => owls.set_stage(declined()))
+    == rule
+  expect on_group(
+    "ann",
+    stage: :withdrawn,
+    event: :asked("Hi."),
+    owls => owls.request = asked_by("ann"),
+  ) == rule
+  expect on_group("bo", stage: agreed, event: :moved("tokyo"), owls => move_to(edit owls, "dallas"))
+    == rule
+  expect on_group("ann", stage: agreed, event: :took_back, _ => {}) == rule
+
+  expect on_group("bo", event: :replied("From the desk"), _ => {}) == rule
+  expect on_group("eve", :engineer, event: :said("From the group"), _ => {}) == rule
+
+  backdated = Entry { ..entry_by("bo"), at: Moment.epoch() - 1h }
+  expect verdict("bo", db => db.history.put(("owls", "2"), backdated)) == rule
+}
+
+test "a group's news adds to its history" {
+  rule = "a group's news adds to its history, which goes when it does"
+  expect verdict("ann", db => _ = db.groups.update("owls", owls => owls.name = "Wrens")) == allowed
+  expect verdict("ann", db => _ = db.groups.update("larks", larks => larks.home_id = "dallas"))
+    == rule
+  expect verdict("ann", db => _ = db.groups.update("owls", owls => match each(0..3) {
+    0 => owls.set_stage(:withdrawn)
+    1 => owls.remove_member("bo")
+    else => owls.members["ann"].delays["tokyo"] = 9
+  })) == rule
+}
+
+test "a group's history goes when it does" {
+  expect verdict("ann", db => db.groups.remove("owls"))
+    == "a group's news adds to its history, which goes when it does"
+
+  expect verdict("ann", db => {
+    db.groups.remove("owls")
+    db.history.remove(("owls", "1"))
+  }) == allowed
 }
