@@ -11,6 +11,7 @@ import ./report { Report }
 import ./request { Message, Offer, Refusal, Remark }
 import ./servers
 import ./state { State }
+import ./truth
 
 // A server's name, and the group's worst delay there.
 pub data Worst { server: Text, delay: Int }
@@ -51,6 +52,10 @@ fn ticket(db: State, id: Str, of: Group) -> Ticket? {
 }
 
 export query review(engineer: Staff, db: State, id: Text) -> Report {
+  claim if succeeds {
+    db.groups.row(id) is some(saved) and truth.is_report(db, saved, result)
+  }
+
   Report(db, engineer.id, id, access.group_to_review(db, engineer, id))
 }
 

@@ -7,6 +7,7 @@ import ./history
 import ./report { Report }
 import ./servers
 import ./state { State }
+import ./truth
 
 pub type GroupName = group.GroupName
 pub type Place = group.Place
@@ -14,10 +15,18 @@ pub type Place = group.Place
 const max_groups_per_player = 20
 
 export query mine(user: User, db: State) -> List<Report> {
+  claim succeeds and every report in result {
+    db.groups.row(report.id) is some(saved) and truth.is_report(db, saved, report)
+  }
+
   access.own_groups(db, user).map(((id, saved)) => Report(db, user.id, id, saved))
 }
 
 export query show(user: User, db: State, id: Text) -> Report {
+  claim if succeeds {
+    db.groups.row(id) is some(saved) and truth.is_report(db, saved, result)
+  }
+
   Report(db, user.id, id, access.own_group(db, user, id))
 }
 

@@ -40,6 +40,7 @@ pub fn rank(group: Group, server_ids: [Text]) -> List<Score> {
   }
 
   claim result.size == server_ids.count(id => score(group, id) is not none)  // So none is repeated.
+  claim if server_ids.all_distinct(id => id) { result.all_distinct(it => it.server_id) }
 
   claim every i in 0..result.size {
     every j in i..result.size { not result[j].is_fairer_than(result[i]) }

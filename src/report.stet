@@ -6,6 +6,7 @@ import ./progress { Progress, Terms }
 import ./servers { ListedServer }
 import ./standings { Standing, Unranked }
 import ./state { State }
+import ./truth
 
 // by server id
 pub data Player {
@@ -31,6 +32,8 @@ pub data Report {
 }
 
 pub fn Report.new(db: State, viewer_id: Str, id: Str, group: Group) -> Report {
+  claim truth.is_report(db, group, result)
+
   compared = servers.compared_by(db, group)
   Report {
     id,

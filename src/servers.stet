@@ -6,6 +6,7 @@ import server/backend { Staff, Tx, User }
 import ./access
 import ./group { Group }
 import ./state { Capacity, CapacityNote, GameServer, ServerName, State }
+import ./truth
 
 pub type Headroom = state.Headroom
 
@@ -17,17 +18,56 @@ export query list(_: User, db: State) -> List<ListedServer> { in_service(db, or_
 // The servers that a group enters figures for. Its own is one even if it has been retired, since a
 // move is measured against it.
 pub fn compared_by(db: State, group: Group) -> List<ListedServer> {
+  claim truth.are_compared(db, group, result)
+
   in_service(db, or_id: group.home_id)
 }
 
 fn in_service(db: State, or_id: Str) -> List<ListedServer> {
+  claim every server in result {
+    db.servers.row(server.id) is some(saved)
+      and saved.name == server.name
+      and (not saved.is_retired or server.id == or_id)
+  }
+
+  claim every id: Text {
+    if db.servers.row(id) is some(saved) and (not saved.is_retired or id == or_id) {
+      any server in result { server.id == id }
+    }
+  }
+
+  claim result.all_distinct(server => server.id)
+
+  rows = db.servers.all().to_list()
+  prove rows.all_distinct(row => row.0)
+  prove every id: Text {
+    if db.servers.row(id) is some(saved) {
+      any row in rows { row.0 == id and row.1 == saved }
+    }
+  }
+
   var listed = List<ListedServer>()
-  for row in db.servers.all() {
-    (id, server) = (row.key(), row.value())
+  for at, (id, server) in rows {
+    invariant every it in listed {
+      any row in rows[..at] {
+        row.0 == it.id and row.1.name == it.name and (not row.1.is_retired or row.0 == or_id)
+      }
+    }
+
+    invariant every row in rows[..at] {
+      if not row.1.is_retired or row.0 == or_id {
+        any it in listed { it.id == row.0 }
+      }
+    }
+
+    invariant listed.all_distinct(it => it.id)
+
     if not server.is_retired or id == or_id { listed.push(ListedServer { id, name: server.name }) }
   }
 
+  spec unsorted = listed
   text_order.sort_by(edit listed, server => server.name)
+  prove is_permutation(listed, unsorted)
   listed
 }
 

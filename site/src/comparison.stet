@@ -5,7 +5,7 @@ import ../../src/standings { Outcome, Standing }
 
 pub view Comparison(group: Report, standing: Standing, children: view()) {
   live is_home = standing.server_id == group.home.id
-  live largest = standing.outcomes.map(it => (change(it) else 0).abs()).max() else 0
+  live largest = standing.outcomes.map(it => (it.added else 0).abs()).max() else 0
 
   <aside id="comparison" class="card stack comparison" aria-label="Who gains and who loses">
     <hgroup>
@@ -31,9 +31,6 @@ pub view Comparison(group: Report, standing: Standing, children: view()) {
   </aside>
 }
 
-// How many milliseconds the move adds, which is negative for a gain.
-pub fn change(outcome: Outcome) -> Int? { outcome.delay - try outcome.now }
-
 fn verdict(group: Report, standing: Standing) -> Text {
   home = group.ranking.first_where(it => it.server_id == group.home.id)
     else return "The worst delay would be {standing.worst} ms. {group.home.name} still needs figures."
@@ -49,8 +46,7 @@ fn verdict(group: Report, standing: Standing) -> Text {
 
 // A gain's bar grows one way from the middle, and a loss's the other. `largest` fills its half.
 view Change(outcome: Outcome, largest: Int) {
-  if outcome.now is some(now) {
-    added = outcome.delay - now
+  if (outcome.now, outcome.added) is (some(now), some(added)) {
     <span class="change" class.success={added < 0} class.danger={added > 0}>{in_words(added)}</span>
     <small class="muted number">"{now} → {outcome.delay} ms"</small>
     <div class="change-track" aria-hidden="true">
