@@ -30,12 +30,28 @@ pub data Ticket {
 
 // Every open request, oldest first, and then the latest of those that are closed.
 export query queue(engineer: Staff, db: State) -> List<Ticket> {
+  claim succeeds and every it in result {
+    db.groups.row(it.id) is some(saved) and truth.is_ticket(db, saved, it)
+  }
+
   access.groups_at_desk(db, engineer).filter_map(((id, asking)) => ticket(db, id, asking))
 }
 
 fn ticket(db: State, id: Str, of: Group) -> Ticket? {
+  claim (result is none) == (of.request is none)
+  claim if result is some(found) { found.id == id and truth.is_ticket(db, of, found) }
+
   latest = try progress.of_group(db, of)
-  fairest = ranking.rank(of, servers.compared_by(db, of).map(server => server.id)).first()
+  scores = ranking.rank(of, servers.compared_by(db, of).map(server => server.id))
+  fairest = scores.first()
+
+  prove every other: Text {
+    if truth.is_ranked(db, of, other) {
+      any it in scores { it.server_id == other }
+    }
+  }
+
+  prove if fairest is some(top) { truth.is_fairest(db, of, top.server_id) }
   Ticket {
     id,
     group: of.name,

@@ -6,6 +6,7 @@ import ./moves
 import ./request { Offer, Stage }
 import ./servers { ListedServer }
 import ./state { State }
+import ./truth
 
 pub data Progress { asker: Text, complaint: Text, asked_at: Moment, status: Status }
 
@@ -27,6 +28,9 @@ pub data Reply { engineer: Text, text: Text }
 
 // Returns none if the group has never asked.
 pub fn of_group(db: State, of: Group) -> Progress? {
+  claim (result is none) == (of.request is none)
+  claim truth.shows_offer(db, of, result?.status)
+
   latest = try of.request
   Progress {
     asker: account.name_of(db, latest.asker_id),

@@ -1,5 +1,6 @@
 // Ranks servers by how the group's worst-connected member would do on each.
 import ./group { Delay, Group }
+import ./truth
 
 pub data Score { server_id: Text, worst: Delay, best: Delay }
 
@@ -18,6 +19,10 @@ pub fn Score.is_fairer_than(self, other: Score) -> Bool {
 pub fn score(group: Group, server_id: Str) -> Score? {
   claim (result is not none) == (not group.members.is_empty() and is_measured(group, server_id))
   claim if result is some(found) { found.server_id == server_id and is_true_of(found, group) }
+  claim if result is some(found) {
+    found.worst == truth.worst_on(group, server_id)
+      and found.best == truth.best_on(group, server_id)
+  }
 
   if not group.members.all((_, member) => member.delays.has(server_id)) { return none }
   delays = group.members.values().map(member => member.delays[server_id])
@@ -31,6 +36,8 @@ pub fn rank(group: Group, server_ids: [Text]) -> List<Score> {
     server_ids.has(ranked.server_id)
       and is_measured(group, ranked.server_id)
       and is_true_of(ranked, group)
+      and ranked.worst == truth.worst_on(group, ranked.server_id)
+      and ranked.best == truth.best_on(group, ranked.server_id)
   }
 
   claim every id in server_ids {

@@ -1,6 +1,8 @@
 // What it takes for the page to be told the truth about a group. The queries claim these, and they
 // go by the saved rows alone: they don't call the code that they judge.
-import ./group { Group, Member }
+import ./desk { Ticket }
+import ./group { Group }
+import ./progress { Slowed, Status }
 import ./report { Report }
 import ./servers { ListedServer }
 import ./standings { Outcome, Standing, Unranked }
@@ -11,6 +13,7 @@ pub spec fn is_report(db: State, group: Group, report: Report) -> Bool {
     and are_compared(db, group, report.servers)
     and is_ranking(db, group, report.ranking)
     and are_unranked(db, group, report.unranked)
+    and shows_offer(db, group, report.progress?.status)
 }
 
 // ## The ranking
@@ -34,9 +37,11 @@ pub spec fn are_compared(db: State, group: Group, servers: [ListedServer]) -> Bo
 }
 
 pub spec fn is_ranked(db: State, group: Group, server_id: Str) -> Bool {
-  is_compared(db, group, server_id)
-    and not group.members.is_empty()
-    and every _, member in group.members { member.delays.has(server_id) }
+  is_compared(db, group, server_id) and is_measured(group, server_id)
+}
+
+spec fn is_measured(group: Group, server_id: Str) -> Bool {
+  not group.members.is_empty() and every _, member in group.members { member.delays.has(server_id) }
 }
 
 pub spec fn is_ranking(db: State, group: Group, ranking: [Standing]) -> Bool {
@@ -64,21 +69,18 @@ pub spec fn is_standing(db: State, group: Group, standing: Standing) -> Bool {
   Standing { server_id, name, worst, best, outcomes, .. } = standing
   is_ranked(db, group, server_id)
     and db.servers.row(server_id)?.name == name
-    and is_worst(group, server_id, worst)
-    and is_best(group, server_id, best)
+    and worst == worst_on(group, server_id)
+    and best == best_on(group, server_id)
     and are_outcomes(db, group, server_id, outcomes)
 }
 
-pub spec fn is_worst(group: Group, server_id: Str, worst: Int) -> Bool {
-  (every _, member in group.members {
-    member.delays.get(server_id) is some(delay) and delay <= worst
-  }) and any _, member in group.members { member.delays.get(server_id) == worst }
+// These two are only asked about a server that has everyone's figure.
+pub spec fn worst_on(group: Group, server_id: Str) -> Int {
+  group.members.values().map(member => member.delays.get(server_id) else 0).max() else 0
 }
 
-spec fn is_best(group: Group, server_id: Str, best: Int) -> Bool {
-  (every _, member in group.members {
-    member.delays.get(server_id) is some(delay) and delay >= best
-  }) and any _, member in group.members { member.delays.get(server_id) == best }
+pub spec fn best_on(group: Group, server_id: Str) -> Int {
+  group.members.values().map(member => member.delays.get(server_id) else 0).min() else 0
 }
 
 pub spec fn are_outcomes(db: State, group: Group, server_id: Str, outcomes: [Outcome]) -> Bool {
@@ -100,5 +102,61 @@ pub spec fn are_unranked(db: State, group: Group, unranked: [Unranked]) -> Bool 
   every id: Text {
     (any it in unranked { it.server_id == id })
       == (is_compared(db, group, id) and not is_ranked(db, group, id))
+  }
+}
+
+// ## An offer
+
+pub spec fn shows_offer(db: State, group: Group, status: Status?) -> Bool {
+  some(:offered(offer)) = group.request?.stage else return status is not some(:offered(_))
+  some(:offered(shown)) = status else return false
+  shown.server.id == offer.server_id
+    and db.servers.row(offer.server_id)?.name == shown.server.name
+    and (every it in shown.slowed {
+      group.members.get(it.player_id) is some(member)
+        and member.delays.get(group.home_id) is some(now)
+        and member.delays.get(offer.server_id) == now + it.added
+        and it.added > 0
+        and (it.consent is :agreed) == offer.agreed.has(it.player_id)
+    })
+    and every id, member in group.members {
+      if member.delays.get(group.home_id) is some(now)
+          and member.delays.get(offer.server_id) is some(then)
+          and then > now {
+        any it in shown.slowed { it.player_id == id }
+      }
+    }
+}
+
+// ## The desk
+
+pub spec fn is_ticket(db: State, group: Group, ticket: Ticket) -> Bool {
+  has_worst_now = if ticket.worst_now is some(worst) {
+    is_measured(group, group.home_id) and worst == worst_on(group, group.home_id)
+  } else {
+    not is_measured(group, group.home_id)
+  }
+
+  has_fairest = if ticket.fairest is some(fairest) {
+    any id: Text {
+      is_fairest(db, group, id)
+        and db.servers.row(id)?.name == fairest.server
+        and fairest.delay == worst_on(group, id)
+    }
+  } else {
+    every id: Text { not is_ranked(db, group, id) }
+  }
+
+  has_worst_now and has_fairest
+}
+
+// No ranked server has a lower worst delay, or the same one and a narrower gap.
+pub spec fn is_fairest(db: State, group: Group, server_id: Str) -> Bool {
+  (worst, best) = (worst_on(group, server_id), best_on(group, server_id))
+  is_ranked(db, group, server_id) and every other: Text {
+    if is_ranked(db, group, other) {
+      worst_on(group, other) > worst
+        or (worst_on(group, other) == worst and best_on(group, other) <= best)
+    }
   }
 }
