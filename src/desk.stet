@@ -30,6 +30,7 @@ pub data Ticket {
 
 // Every open request, oldest first, and then the latest of those that are closed.
 export query queue(engineer: Staff, db: State) -> List<Ticket> {
+  claim succeeds and every it in result { truth.has_asked(db, it.id) }
   claim succeeds and every it in result {
     db.groups.row(it.id) is some(saved) and truth.is_ticket(db, saved, it)
   }
@@ -68,6 +69,7 @@ fn ticket(db: State, id: Str, of: Group) -> Ticket? {
 }
 
 export query review(engineer: Staff, db: State, id: Text) -> Report {
+  claim succeeds == truth.has_asked(db, id)
   claim if succeeds {
     db.groups.row(id) is some(saved) and truth.is_report(db, saved, result)
   }

@@ -7,6 +7,7 @@ import ./group { Delay, Group, Member, Place }
 import ./history
 import ./servers
 import ./state { State }
+import ./truth
 
 pub data Figure { key server_id: Text, server_name: Text, delay: Delay? }
 
@@ -14,6 +15,8 @@ pub data Figure { key server_id: Text, server_name: Text, delay: Delay? }
 pub data Sheet { place: Place, figures: List<Figure> }
 
 export query mine(user: User, db: State, id: Text) -> Sheet {
+  claim succeeds == truth.is_member(db, user.id, id)
+
   sheet_of(db, access.own_group(db, user, id), user.id)
 }
 

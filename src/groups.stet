@@ -15,6 +15,7 @@ pub type Place = group.Place
 const max_groups_per_player = 20
 
 export query mine(user: User, db: State) -> List<Report> {
+  claim succeeds and every report in result { truth.is_member(db, user.id, report.id) }
   claim succeeds and every report in result {
     db.groups.row(report.id) is some(saved) and truth.is_report(db, saved, report)
   }
@@ -23,6 +24,7 @@ export query mine(user: User, db: State) -> List<Report> {
 }
 
 export query show(user: User, db: State, id: Text) -> Report {
+  claim succeeds == truth.is_member(db, user.id, id)
   claim if succeeds {
     db.groups.row(id) is some(saved) and truth.is_report(db, saved, result)
   }

@@ -6,7 +6,9 @@ import ./group { Group }
 import ./narration { Line }
 import ./notices
 import ./request { Message }
+import ./roles { Role }
 import ./state { State }
+import ./truth
 
 const page_size = 12
 
@@ -14,10 +16,19 @@ pub data Page { items: List<Line>, next: Text? }
 
 // Gives the newest lines first. `before` is "" at first, and then the last page's `next`.
 export query page(user: User, db: State, id: Text, before: Text) -> Page {
+  claim if succeeds {
+    truth.is_member(db, user.id, id)
+      or (user.role >= Role.engineer.rank() and truth.has_asked(db, id))
+  }
+
+  claim if succeeds {
+    every line in result.items { db.history.row((id, line.id)) is not none }
+  }
+
   _ = access.visible_group(db, user, id)
   newest_first = db.history.all().under(id).reversed()
-  found = newest_first.page(before, page_size, (key, entry) => Line(db, key.1, entry))
-  Page { items: found.items, next: found.next }
+  found = newest_first.page(before, page_size, (key, entry) => some((copy key.1, copy entry)))
+  Page { items: found.items.map(((line_id, entry)) => Line(db, line_id, entry)), next: found.next }
 }
 
 export mutation say(user: User, edit db: State, edit tx: Tx, id: Text, text: Message) {

@@ -8,15 +8,22 @@ import ./groups
 import ./history
 import ./servers
 import ./state { State }
+import ./truth
 
 // All that a link shows of its group. `joined_id` is the group's id, for someone who is in it.
 pub data Invitation { name: Text, captain: Text, home: Text, size: Int, joined_id: Text? }
 
 export query invite_code(user: User, db: State, id: Text) -> Text {
+  claim succeeds == truth.is_member(db, user.id, id)
+
   access.own_group(db, user, id).invite_code
 }
 
 export query invitation(user: User, db: State, code: Text) -> Invitation {
+  claim if succeeds {
+    any id: Text { db.groups.row(id)?.invite_code == code }
+  }
+
   (id, invited_to) = access.group_with_code(db, code)
   Invitation {
     name: invited_to.name,
@@ -29,6 +36,10 @@ export query invitation(user: User, db: State, code: Text) -> Invitation {
 
 // Returns the group's id. Joining twice changes nothing.
 export mutation join(user: User, edit db: State, edit tx: Tx, code: Text, place: Place) -> Text {
+  claim if succeeds {
+    (old db).groups.row(result)?.invite_code == code and truth.is_member(db, user.id, result)
+  }
+
   var (id, joined) = access.group_with_code(db, code)
   if joined.members.has(user.id) { return id }
   if joined.members.size >= max_members {

@@ -10,6 +10,7 @@ import ./ranking
 import ./request { Request }
 import ./servers
 import ./state { State }
+import ./truth
 
 pub type Message = request.Message
 

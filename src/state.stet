@@ -44,6 +44,14 @@ pub data GroupIndexes {
 
 pub GroupIndexes is store.Indexes<Text, Group> {
   fn add_keys(edit self, _id: Text, group: Group) {
+    claim every id: Text {
+      @member.has(id) == ((old @member).has(id) or group.members.has(id))
+    }
+
+    claim every code: Text {
+      @invite_code.has(code) == ((old @invite_code).has(code) or code == group.invite_code)
+    }
+
     @invite_code.add_unique(group.invite_code)
     for member_id, _ in group.members { @member.add(member_id) }
     request = group.request else return

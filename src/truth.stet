@@ -160,3 +160,13 @@ pub spec fn is_fairest(db: State, group: Group, server_id: Str) -> Bool {
     }
   }
 }
+
+// ## Who may look
+
+pub spec fn is_member(db: State, user_id: Str, group_id: Str) -> Bool {
+  db.groups.row(group_id) is some(group) and group.members.has(user_id)
+}
+
+pub spec fn has_asked(db: State, group_id: Str) -> Bool {
+  db.groups.row(group_id) is some(group) and group.request is not none
+}
