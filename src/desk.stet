@@ -85,6 +85,20 @@ export mutation offer(
   server_id: Text,
   remark: Remark,
 ) {
+  spec group_id = seen.value.step.group_id
+  claim succeeds
+    == (truth.is_up_to_date(old db, seen.value)
+      and seen.value.step.is_open
+      and (old db).groups.row(group_id) is some(saved)
+      and not saved.members.has((old tx).user_id)
+      and server_id != saved.home_id
+      and truth.can_compare(old db, saved, server_id))
+  claim if succeeds {
+    truth.offer_to(db, group_id) is some(made)
+      and made.server_id == server_id
+      and made.remark == remark
+  }
+
   var (id, answered) = group_as_seen(db, engineer, tx, seen)
   servers.check_in_service(db, server_id)
   moves.make_offer(edit answered, Offer {
@@ -104,6 +118,11 @@ export mutation decline(
   seen: Seen<Terms>,
   reason: Message,
 ) {
+  claim succeeds
+    == (truth.is_up_to_date(old db, seen.value)
+      and seen.value.step.is_open
+      and not truth.is_member(old db, (old tx).user_id, seen.value.step.group_id))
+
   var (id, answered) = group_as_seen(db, engineer, tx, seen)
   answered.set_stage(:declined(Refusal { engineer_id: tx.user_id, reason }))
   history.save(edit db, edit tx, id, answered, :declined(reason))
@@ -114,6 +133,6 @@ fn group_as_seen(db: State, engineer: Staff, tx: Tx, seen: Seen<Terms>) -> (Text
   id = seen.value.step.group_id
   found = access.group_to_answer(db, engineer, tx, id)
   found.check_has_open_request()
-  seen.check_unchanged(Terms(id, found))
+  progress.check_terms(seen, found)
   (id, found)
 }

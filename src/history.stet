@@ -53,6 +53,8 @@ pub fn record(
 
 // Saves a group, along with the event that changed it. If nothing has changed, there's no event.
 pub fn save(edit db: State, edit tx: Tx, id: Str, take changed: Group, take event: Event) {
+  claim db.groups.row(id) is some(saved) and saved == old changed
+
   earlier = db.groups.get(id) else panic("only a saved group is changed")
   if earlier == changed { return }
   lapsed_ids = newly_lapsed(earlier, changed)

@@ -1,4 +1,5 @@
 // How far a group's request has got, as the page shows it.
+import calls { Seen }
 import ../share/wording
 import ./account
 import ./group { Delay, Group }
@@ -117,6 +118,14 @@ pub fn Step.new(group_id: Str, of: Group) -> Step {
 pub data Terms { step: Step, figures: Map<Text, Map<Text, Delay>> }
 
 pub fn Terms.new(group_id: Str, of: Group) -> Terms {
+  claim result.step.group_id == group_id and truth.are_terms(of, result)
+
   figures = Map.of_pairs(of.members.map((id, member) => (id, member.delays)))
   Terms { step: Step(group_id, of), figures }
+}
+
+pub fn check_terms(seen: Seen<Terms>, of: Group) {
+  claim succeeds == truth.are_terms(of, seen.value)
+
+  seen.check_unchanged(Terms(seen.value.step.group_id, of))
 }

@@ -59,9 +59,18 @@ export mutation turn_down(user: User, edit db: State, edit tx: Tx, seen: Seen<St
 
 // `seen` has the figures that were on the member's screen, which are what they're agreeing to.
 export mutation agree(user: User, edit db: State, edit tx: Tx, seen: Seen<Terms>) {
+  spec group_id = seen.value.step.group_id
+  claim succeeds
+    == (truth.is_up_to_date(old db, seen.value)
+      and (old db).groups.row(group_id) is some(saved)
+      and truth.offer_in(saved) is some(open)
+      and truth.can_compare(old db, saved, open.server_id)
+      and truth.is_slowed(saved, user.id, open.server_id))
+  claim if succeeds { truth.offer_to(db, group_id)?.agreed.has(user.id) == true }
+
   id = seen.value.step.group_id
   var changed = access.own_group(db, user, id)
-  seen.check_unchanged(Terms(id, changed))
+  progress.check_terms(seen, changed)
   if changed.offer() is some(offer) { servers.check_in_service(db, offer.server_id) }
   moves.agree(edit changed, user.id)
   history.save(edit db, edit tx, id, changed, :agreed)
@@ -69,16 +78,35 @@ export mutation agree(user: User, edit db: State, edit tx: Tx, seen: Seen<Terms>
 
 // This can't hurt the member, so it works from a screen that's out of date.
 export mutation take_back(user: User, edit db: State, edit tx: Tx, id: Text) {
+  claim succeeds
+    == (truth.is_member(old db, user.id, id) and truth.offer_to(old db, id) is not none)
+  claim if succeeds { truth.offer_to(db, id)?.agreed.has(user.id) == false }
+
   var changed = access.own_group(db, user, id)
   moves.take_back(edit changed, user.id)
   history.save(edit db, edit tx, id, changed, :took_back)
 }
 
 export mutation accept(user: User, edit db: State, edit tx: Tx, seen: Seen<Terms>) {
+  spec group_id = seen.value.step.group_id
+  claim succeeds
+    == (truth.is_up_to_date(old db, seen.value)
+      and (old db).groups.row(group_id) is some(saved)
+      and saved.members.has(user.id)
+      and truth.offer_in(saved) is some(open)
+      and truth.can_compare(old db, saved, open.server_id)
+      and every member_id, _ in saved.members {
+        open.agreed.has(member_id) or not truth.is_slowed(saved, member_id, open.server_id)
+      })
+
+  claim if succeeds {
+    db.groups.row(group_id)?.home_id == truth.offer_to(old db, group_id)?.server_id
+  }
+
   id = seen.value.step.group_id
   var moving = access.own_group(db, user, id)
   offer = moving.offer() else fail calls.invalid("That offer is no longer open.")
-  seen.check_unchanged(Terms(id, moving))
+  progress.check_terms(seen, moving)
   if not (servers.is_in_service(db, offer.server_id) and moves.accept(edit moving)) {
     fail calls.invalid(progress.outlook(db, moving, offer).text)
   }

@@ -2,8 +2,9 @@
 // go by the saved rows alone: they don't call the code that they judge.
 import ./desk { Ticket }
 import ./group { Group }
-import ./progress { Slowed, Status }
+import ./progress { Status, Terms }
 import ./report { Report }
+import ./request { Offer }
 import ./servers { ListedServer }
 import ./standings { Outcome, Standing, Unranked }
 import ./state { State }
@@ -14,6 +15,7 @@ pub spec fn is_report(db: State, group: Group, report: Report) -> Bool {
     and is_ranking(db, group, report.ranking)
     and are_unranked(db, group, report.unranked)
     and shows_offer(db, group, report.progress?.status)
+    and are_terms(group, report.terms)
 }
 
 // ## The ranking
@@ -119,13 +121,45 @@ pub spec fn shows_offer(db: State, group: Group, status: Status?) -> Bool {
         and it.added > 0
         and (it.consent is :agreed) == offer.agreed.has(it.player_id)
     })
-    and every id, member in group.members {
-      if member.delays.get(group.home_id) is some(now)
-          and member.delays.get(offer.server_id) is some(then)
-          and then > now {
+    and every id, _ in group.members {
+      if is_slowed(group, id, offer.server_id) {
         any it in shown.slowed { it.player_id == id }
       }
     }
+}
+
+pub spec fn is_slowed(group: Group, member_id: Str, server_id: Str) -> Bool {
+  group.members.get(member_id) is some(member)
+    and member.delays.get(group.home_id) is some(now)
+    and member.delays.get(server_id) is some(then)
+    and then > now
+}
+
+// Whether a server is in service, and everyone has a figure for it and for the group's own.
+pub spec fn can_compare(db: State, group: Group, server_id: Str) -> Bool {
+  db.servers.row(server_id)?.is_retired == false and every _, member in group.members {
+    member.delays.has(server_id) and member.delays.has(group.home_id)
+  }
+}
+
+pub spec fn offer_in(group: Group) -> Offer? {
+  if group.request?.stage is some(:offered(offer)) { offer } else { none }
+}
+
+pub spec fn offer_to(db: State, group_id: Str) -> Offer? { offer_in(try db.groups.row(group_id)) }
+
+// ## What a screen showed
+
+// Whether these are the group's request, offer, members and figures, as they are now.
+pub spec fn are_terms(group: Group, terms: Terms) -> Bool {
+  terms.step.request_id == group.request?.id
+    and terms.step.offer_id == offer_in(group)?.id
+    and terms.step.is_open == (group.request?.stage is some(:waiting | :offered(_)))
+    and every id: Text { terms.figures.get(id) == group.members.get(id)?.delays }
+}
+
+pub spec fn is_up_to_date(db: State, terms: Terms) -> Bool {
+  db.groups.row(terms.step.group_id) is some(group) and are_terms(group, terms)
 }
 
 // ## The desk
