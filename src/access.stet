@@ -2,12 +2,11 @@
 // test the user themselves.
 import calls
 import server/backend { Staff, Tx, User }
-import server/private_rows { Private }
 import ./group { Group }
 import ./moves
 import ./requests
 import ./roles { Role }
-import ./state { Capacity, State }
+import ./state { State }
 
 // An admin is an engineer too.
 pub fn is_engineer(user: User) -> Bool { user.role >= Role.engineer.rank() }
@@ -114,16 +113,3 @@ pub fn group_to_answer(db: State, engineer: Staff, tx: Tx, id: Str) -> Group {
 
   found
 }
-
-// ## Capacity notes
-
-// The engineers own every note together.
-const notes_owner = "engineers"
-
-// This is the only way to read a note, and it takes a `Staff`, which a player's call never has.
-pub fn capacity(db: State, _engineer: Staff, server_id: Str) -> Capacity {
-  stored = db.capacities.get(server_id) else return Capacity {}
-  stored.read(private_rows.read_as(notes_owner)) else panic("engineers own every note")
-}
-
-pub fn for_engineers(take note: Capacity) -> Private<Capacity> { Private(notes_owner, note) }

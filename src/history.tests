@@ -109,7 +109,7 @@ test "nobody writes to a group that they can't see" with scenarios {
 }
 
 test "deleting a group deletes its history, and no other's" {
-  var db = State {}
+  var db = state.empty()
   for id in ["larks", "owls", "wrens"] {
     db.history.insert((id, "1"), Entry { at: Moment.epoch(), author_id: "ann", event: :started })
   }

@@ -12,13 +12,18 @@ import server/earlier_pages
 import server/http
 import server/private_rows
 import server/saved_state
-import ./access
 import ./people
+import ./privacy  // for its proofs
 import ./routes
+import ./servers
 import ./state { database }
 
-// Only access.capacity can look inside a saved capacity note.
-claim never uses private_rows.read_as except [access.capacity]
+// Only the engineers' list of servers, and their form for one, can read a capacity note. So no
+// other query, mutation or mail can depend on one.
+claim never uses private_rows.read_as except [state.State.capacity]
+claim never uses state.State.capacity except [servers.managed, servers.update]
+claim never uses servers.managed except [servers.add_routes]
+claim never uses servers.update except [servers.add_routes]
 
 fn main() {
   system.private_file_modes()  // so that this machine's other users can't read what it saves

@@ -3,7 +3,6 @@ import calls { Edit }
 import unicode
 import extra/text_order
 import server/backend { Staff, Tx, User }
-import ./access
 import ./group { Group }
 import ./state { Capacity, CapacityNote, GameServer, ServerName, State }
 import ./truth
@@ -121,15 +120,23 @@ export mutation update(
 
 fn details_of(db: State, engineer: Staff, id: Str) -> Details {
   GameServer { name, is_retired } = db.servers.get(id) else fail calls.not_found()
-  Capacity { headroom, note } = access.capacity(db, engineer, id)
+  Capacity { headroom, note } = db.capacity(engineer, id)
   Details { name, headroom, note, is_retired }
 }
 
 fn save(edit db: State, id: Str, details: Details) {
+  // Of what players can see, only the server's name and whether it's retired are saved.
+  claim if succeeds {
+    db.servers.row(id) == GameServer { name: details.name, is_retired: details.is_retired }
+  }
+
+  claim db.servers.differs_only_at(old db.servers, id)
+  claim identical((db.names, db.groups, db.history), old (db.names, db.groups, db.history))
+
   Details { name, headroom, note, is_retired } = details
   check_name_is_free(db, id, name)
   db.servers.put(id, GameServer { name, is_retired })
-  db.capacities.put(id, access.for_engineers(Capacity { headroom, note }))
+  db.set_capacity(id, Capacity { headroom, note })
 }
 
 // Players match these names to the ones in the game, so two mustn't look alike.

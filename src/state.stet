@@ -1,6 +1,9 @@
 // What the server saves. Rows are held in memory, and each change is synced to a log on disk before
 // the reply is sent.
+part capacity_notes
+
 import unicode
+import server/backend { Staff }
 import server/members
 import server/private_rows { Private }
 import server/saved_state
@@ -63,7 +66,7 @@ pub type State {
   // By user id. Show these to others, and not email addresses.
   pub names: store.Table<Text, UserName> = store.Table(),
   pub servers: store.Table<Text, GameServer, store.InMemory, ServerIndexes> = store.Table(),
-  pub capacities: store.Table<Text, Private<Capacity>> = store.Table(),  // by server id
+  capacities: store.Table<Text, Private<Capacity>> = store.Table(),  // by server id
   pub groups: store.Table<Text, Group, store.InMemory, GroupIndexes> = store.Table(),
   pub history: store.Table<(Text, Text), Entry> = store.Table(),  // by group, and then in order
 }

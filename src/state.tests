@@ -45,6 +45,8 @@ fn offered(
 
 fn declined(by: Str = "eve") -> Stage { :declined(Refusal { engineer_id: by, reason: "No." }) }
 
+pub fn empty() -> State { State {} }
+
 // The Larks are the same two players, and have never asked for a move.
 fn sample_state(group: Group) -> State {
   var sample = State {}
