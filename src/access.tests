@@ -1,5 +1,5 @@
-import calls { Edit, Seen }
-import server/access_test { Customer }
+import calls { CallError, Edit, Seen }
+import server/access_test { Customer, Exception }
 import server/scenarios { anonymous }
 import server/two_worlds
 import ./account { joined, signed_in }
@@ -15,19 +15,29 @@ import ./people { invited }
 import ./requests
 import ./servers { Details, add_server }
 
-// This fails if a player can see or change what's another group's, or use what's only for
-// engineers. It finds each export by itself. The list has what's meant to be shared.
-test "each route keeps users apart" with scenarios {
+const meant_to_be_shared: List<Exception> = [
+  :shared("/_calls/account/join"),
+  :shared("/_calls/reset/*"),
+  :shared("/_calls/servers/list"),
+  :shared_input("/_calls/membership/invitation", "code"),
+  :shared_input("/_calls/membership/join", "code"),
+  :shared_input("/_calls/groups/start", "home_id"),
+  :shared_input("/_calls/groups/update", "home_id"),
+]
+
+// These two fail if a player can see or change what's another group's, or use what's only for
+// engineers. They find each export by themselves. An answer can't be replayed once the set-up has
+// gone past it, and a member's steps need an answer first, so each leaves some to the other.
+test "each route keeps users apart, at every step of a request" with scenarios {
   set_time_limit(5m)
-  access_test.run(play_with_servers, set_up_users, [
-    :shared("/_calls/account/join"),
-    :shared("/_calls/reset/*"),
-    :shared("/_calls/servers/list"),
-    :shared_input("/_calls/membership/invitation", "code"),
-    :shared_input("/_calls/membership/join", "code"),
-    :shared_input("/_calls/groups/start", "home_id"),
-    :shared_input("/_calls/groups/update", "home_id"),
-  ])
+  answers: List<Exception> = [:untested("/_calls/desk/offer"), :untested("/_calls/desk/decline")]
+  access_test.run(play_with_servers, set_up_every_step, meant_to_be_shared + answers)
+}
+
+test "each route keeps users apart, while a request waits for its answer" with scenarios {
+  set_time_limit(5m)
+  members_steps: List<Exception> = [:untested("/_calls/requests/*")]
+  access_test.run(play_with_servers, set_up_request, meant_to_be_shared + members_steps)
 }
 
 // The next three play a scene twice, changing only a secret, and fail if any route then sends an
@@ -99,9 +109,17 @@ const only_for_members = """
   /_calls/membership/* except /_calls/membership/invitation /_calls/membership/join
   """
 
+fn set_up_request(name: Str) -> Customer {
+  set_up_users(name, (group, complaint) => ask(group, complaint))
+}
+
+fn set_up_every_step(name: Str) -> Customer {
+  set_up_users(name, (group, complaint) => go_through_every_step(group, complaint))
+}
+
 // This is called for each of two users, on one server. If the test can't make an export work, it
 // prints a line to add here, and a release waits for that.
-fn set_up_users(name: Str) -> Customer {
+fn set_up_users(name: Str, take_steps: fn(Owls, Str) fails CallError) -> Customer {
   (user, signed_out, admin) = (joined(name), joined("old-{name}"), signed_in("admin"))
   expect signed_out.post("/_calls/sign_out", "").status() == 204
   ((clerk, _), (leaver, leaver_id)) =
@@ -113,7 +131,7 @@ fn set_up_users(name: Str) -> Customer {
   removed = add_friend(user, id, "removed-{name}")
   group = Owls { id, eve: admin, ann: user, bo: friend, cy: user, server_ids: servers }
   user.send(Server.membership.remove(id, id_of(group.report(), "removed-{name}")))
-  go_through_every_step(group, "Lag for {name}")
+  take_steps(group, "Lag for {name}")
   Customer {
     people: [user],
     staff: [copy admin, copy clerk],  // They may see every user's data.
@@ -130,10 +148,8 @@ fn set_up_users(name: Str) -> Customer {
   }
 }
 
-// Sends each call that only works at one step of a request. It leaves the group with one that's
-// open.
-fn go_through_every_step(group: Owls, complaint: Str) {
-  Owls { id, eve, ann, bo, .. } = group
+fn ask(group: Owls, complaint: Str) {
+  Owls { id, ann, bo, .. } = group
   settings = Settings { name: group.report().name, home_id: group.server_ids["London"] }
   _ = ann.send(Server.groups.update(id, Edit.of(settings, Settings {
     ..settings,
@@ -143,6 +159,13 @@ fn go_through_every_step(group: Owls, complaint: Str) {
   group.enter(ann, [("London", 10), ("Tokyo", 20)])
   group.enter(bo, [("London", 30), ("Tokyo", 20)])
   ann.send(Server.requests.ask(id, complaint))
+}
+
+// Sends each call that only works at one step of a request. It leaves the group with one that's
+// open.
+fn go_through_every_step(group: Owls, complaint: Str) {
+  Owls { id, eve, ann, .. } = group
+  ask(group, complaint)
   ann.send(Server.requests.withdraw(Seen.of(group.report().terms.step)))
   ann.send(Server.requests.ask(id, complaint))
   eve.send(Server.desk.decline(Seen.of(group.report().terms), "No."))
