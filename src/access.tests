@@ -1,19 +1,21 @@
 import calls { CallError, Edit, Seen }
 import server/access_test { Customer, Exception }
-import server/scenarios { anonymous }
+import server/scenarios { TestClient, anonymous }
 import server/two_worlds
 import ./account { joined, signed_in }
 import ./agreement { agree }
 import ./desk
 import ./figures
 import ./groups { Settings }
+import ./history
 import ./main { play }
 import ./membership { add_friend, id_of }
-import ./moves { send_offer, owls_with_offer }
+import ./moves { send_offer }
 import ./owls { Owls, owls_with_figures, with_delays }
 import ./people { invited }
 import ./requests
-import ./servers { Details, add_server }
+import ./reset { reset_a_password }
+import ./servers { add_server }
 
 const meant_to_be_shared: List<Exception> = [
   :shared("/_calls/account/join"),
@@ -40,8 +42,8 @@ test "each route keeps users apart, while a request waits for its answer" with s
   access_test.run(play_with_servers, set_up_request, meant_to_be_shared + members_steps)
 }
 
-// The next three play a scene twice, changing only a secret, and fail if any route then sends an
-// outsider something different.
+// The next two play a scene twice, changing only a secret, and fail if any route then sends an
+// outsider something different. privacy.tests does the same for capacity notes.
 test "only engineers can tell what a player's email address is" with scenarios {
   set_time_limit(5m)
   two_worlds.run(play, worlds => {
@@ -52,22 +54,8 @@ test "only engineers can tell what a player's email address is" with scenarios {
       () => admin.post_call(Server.people.invite("Ann", "ann@example.com", :player)),
       () => admin.post_call(Server.people.invite("Ann", "amy@example.com", :player)),
     )
-  })
-}
 
-test "no player can tell what a capacity note says, even by moving to its server" with scenarios {
-  set_time_limit(5m)
-  two_worlds.run(play, worlds => {
-    owls = owls_with_offer()
-    _ = worlds.secretly(owner: owls.eve, outsiders: [copy owls.ann, anonymous()], () => {
-      noted = Details { name: "Dallas", headroom: :full, note: "Two racks are down" }
-      owls.eve.post_call(
-        Server.servers.update(owls.server_ids["Dallas"], Edit.of(Details { name: "Dallas" }, noted))
-      )
-    })
-
-    agree(owls, owls.ann)
-    owls.ann.send(Server.requests.accept(Seen.of(owls.report().terms)))
+    make_every_write(bo, admin, add_two_servers(admin))
   })
 }
 
@@ -84,16 +72,36 @@ test "until a group asks, neither a stranger nor an engineer can tell its figure
           ("Tokyo", 321),
         ]))))
       })
+
+      for i, outsider in [copy mal, copy owls.eve] {
+        _ = outsider.post_call(Server.history.page(owls.id, ""))
+        reset_a_password(outsider, "spare{i}")
+      }
     },
     except: ["POST /_calls/membership/join"],
   )
 }
 
+// Returns their ids, by name.
+pub fn add_two_servers(engineer: TestClient) -> Map<Text, Text> {
+  names: List<Text> = ["London", "Tokyo"]
+  Map.of(names, name => (name, add_server(engineer, name)))
+}
+
+// Has a player send the writes that two_worlds can't find arguments for.
+pub fn make_every_write(player: TestClient, engineer: TestClient, server_ids: Map<Text, Text>) {
+  id = player.send(Server.groups.start("Owls", server_ids["London"], "Leeds"))
+  friend = add_friend(player, id, "friend")
+  group = Owls { id, eve: engineer, ann: player, bo: friend, cy: player, server_ids }
+  go_through_every_step(group, "We lag.")
+  player.send(Server.membership.remove(id, id_of(group.report(), "friend")))
+  reset_a_password(player, "spare")
+}
+
 // Every player sees the same servers, so they belong to neither user's set-up.
 fn play_with_servers(scene: fn()) {
   play(() => {
-    admin = signed_in("admin")
-    for name in ["London", "Tokyo"] { _ = add_server(admin, name) }
+    _ = add_two_servers(signed_in("admin"))
     scene()
   })
 }

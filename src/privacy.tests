@@ -1,0 +1,56 @@
+// These play a scene twice, changing only the capacity notes, and fail if any route then sends a
+// player something different. Unlike the proof, they find each export by themselves.
+import calls { Edit, Seen }
+import server/scenarios { Reply, TestClient, anonymous }
+import server/two_worlds
+import ./access { add_two_servers, make_every_write }
+import ./account { joined, signed_in }
+import ./agreement { agree }
+import ./desk
+import ./history
+import ./main { play }
+import ./moves { owls_with_offer }
+import ./reset { reset_a_password }
+import ./servers { Details, Headroom }
+import ./requests
+
+fn write_note(engineer: TestClient, id: Str, name: Str, headroom: Headroom, note: Str) -> Reply {
+  noted = Details { name, headroom, note }
+  engineer.post_call(Server.servers.update(id, Edit.of(Details { name }, noted)))
+}
+
+test "no player can tell what a note says, at any step from starting a group to moving"
+    with scenarios {
+  set_time_limit(5m)
+  (at_home, on_offer) = each((Headroom.tight, Headroom.full), (Headroom.full, Headroom.plenty))
+  two_worlds.run(play, worlds => {
+    (eve, ann) = (signed_in("admin"), joined("ann"))
+    server_ids = add_two_servers(eve)
+    _ = worlds.secretly(owner: eve, outsiders: [copy ann], () => {
+      _ = write_note(eve, server_ids["London"], "London", at_home, "x".repeat(500))
+      write_note(eve, server_ids["Tokyo"], "Tokyo", on_offer, "Two racks are down")
+    })
+
+    make_every_write(ann, eve, server_ids)
+  })
+}
+
+test "no player can tell what a capacity note says, even by moving to its server" with scenarios {
+  set_time_limit(5m)
+  two_worlds.run(play, worlds => {
+    (owls, visitor) = (owls_with_offer(), anonymous())
+    _ = worlds.secretly(owner: owls.eve, outsiders: [copy owls.ann, copy visitor], () => {
+      write_note(owls.eve, owls.server_ids["Dallas"], "Dallas", :full, "Two racks are down")
+    })
+
+    for i, outsider in [copy owls.ann, copy visitor] {
+      _ = outsider.post_call(Server.desk.decline(Seen.of(owls.report().terms), "No."))
+      _ = outsider.post_call(Server.requests.take_back(owls.id))
+      _ = outsider.post_call(Server.history.page(owls.id, ""))
+      reset_a_password(outsider, "spare{i}")
+    }
+
+    agree(owls, owls.ann)
+    owls.ann.send(Server.requests.accept(Seen.of(owls.report().terms)))
+  })
+}
