@@ -96,7 +96,9 @@ pub State is saved_state.Stored {
     is_engineer = tx.role >= Role.engineer.rank()
 
     only_own_name = names.all_changes(before.names, (member_id, _, _) => member_id == tx.user_id)
-    tx.guard_rule("only an engineer can set someone else's name", only_own_name or is_engineer)
+    kept_names =
+      tx.keeps_rule("only an engineer can set someone else's name", only_own_name or is_engineer)
+    proved require kept_names
 
     servers_kept =
       servers.all_changes(before.servers, (_, _, server) => { is_engineer and server is not none })

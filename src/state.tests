@@ -386,9 +386,21 @@ test "only its members write in a group's history, and engineers once it has ask
 test "a line of history can't tell of something that didn't happen" {
   rule = "a line of history says what happened, and when"
   made_up: List<Event> = [
-    :started, :corrected_home("london"), :joined, :left, :removed("ann"), :removed("mal"),
-    :changed_figures([]), :asked("I lag."), :withdrew, :offered("dallas", ""), :declined("No."),
-    :turned_down, :agreed, :moved("london"),
+    :started,
+    :corrected_home("london"),
+    :corrected_home("dallas"),
+    :joined,
+    :left,
+    :removed("ann"),
+    :removed("mal"),
+    :changed_figures([]),
+    :asked("I lag."),
+    :withdrew,
+    :offered("dallas", ""),
+    :declined("No."),
+    :turned_down,
+    :agreed,
+    :moved("london"),
   ]
   (user_id, stage) = (
     each("bo", "eve"),
@@ -419,6 +431,8 @@ test "a line of history has the right details, side and time" {
   expect on_group("bo", stage: agreed, event: :moved("tokyo"), owls => move_to(edit owls, "dallas"))
     == rule
   expect on_group("ann", stage: agreed, event: :took_back, _ => {}) == rule
+  expect on_group("eve", :engineer, agreed, event: :took_back, _ => {}) == rule
+  expect on_group("bo", event: :changed_figures([]), owls => owls.remove_member("bo")) == rule
 
   expect on_group("bo", event: :replied("From the desk"), _ => {}) == rule
   expect on_group("eve", :engineer, event: :said("From the group"), _ => {}) == rule
