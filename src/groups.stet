@@ -16,6 +16,12 @@ const max_groups_per_player = 20
 
 export query mine(user: User, db: State) -> List<Report> {
   claim succeeds and every report in result { truth.is_member(db, user.id, report.id) }
+  claim succeeds and every id: Text {
+    if truth.is_member(db, user.id, id) {
+      any report in result { report.id == id }
+    }
+  }
+
   claim succeeds and every report in result {
     db.groups.row(report.id) is some(saved) and truth.is_report(db, saved, report)
   }

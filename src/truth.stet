@@ -3,7 +3,7 @@
 import ./desk { Ticket }
 import ./group { Group }
 import ./progress { Status, Terms }
-import ./report { Report }
+import ./report { Player, Report }
 import ./request { Offer }
 import ./servers { ListedServer }
 import ./standings { Outcome, Standing, Unranked }
@@ -11,11 +11,20 @@ import ./state { State }
 
 pub spec fn is_report(db: State, group: Group, report: Report) -> Bool {
   report.home.id == group.home_id
+    and are_players(db, group, report.players)
     and are_compared(db, group, report.servers)
     and is_ranking(db, group, report.ranking)
     and are_unranked(db, group, report.unranked)
     and shows_offer(db, group, report.progress?.status)
     and are_terms(group, report.terms)
+}
+
+pub spec fn are_players(db: State, group: Group, players: [Player]) -> Bool {
+  players.size == group.members.size and every i, entry in group.members.entry_list() {
+    players[i].id == entry.key
+      and players[i].name == (db.names.row(entry.key) else "")
+      and players[i].delays == entry.value.delays
+  }
 }
 
 // ## The ranking
