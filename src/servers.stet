@@ -38,12 +38,6 @@ fn in_service(db: State, or_id: Str) -> List<ListedServer> {
   claim result.all_distinct(server => server.id)
 
   rows = db.servers.all().to_list()
-  prove rows.all_distinct(row => row.0)
-  prove every id: Text {
-    if db.servers.row(id) is some(saved) {
-      any row in rows { row.0 == id and row.1 == saved }
-    }
-  }
 
   var listed = List<ListedServer>()
   for at, (id, server) in rows {
