@@ -33,18 +33,22 @@ The rules:
 1. A server is ranked only when every member has given a figure for it.
 2. Servers are ranked by the group's worst delay, and then by the gap between its best and worst.
 3. Nobody can enter or change my figures, or put me in a group, but me.
-4. Nobody can agree to a move for me.
+4. Nobody can agree to a move for me, or take my agreement back.
 5. I'm never moved to a slower server without my agreement, or while a figure that would tell is
    missing.
 6. When any figure in the group changes, or someone joins or leaves, every agreement lapses.
    Changing it back doesn't bring them back, and nor does an agreement pass to another offer.
-7. Only an engineer can offer a move or decline a request, and never for a group that they're in.
-8. Only a ranked server is offered.
+7. Only an engineer can offer a move or decline a request, only while it's open, and never for a group
+   that they're in. Their answer changes nothing else about the group.
+8. Only a ranked server is offered, and never the one that the group is on.
 9. Only the captain can remove someone else, and never while an offer is open.
 10. Only engineers can read or write capacity notes, or change the list of servers.
 11. Nobody outside a group sees it, apart from engineers once it has asked for a move, and whoever
     holds its link, who sees its name, its captain, its server and its size.
-12. A group's history is never rewritten, and nobody can write in it in someone else's name.
+12. A group's history is never rewritten, and nobody can write in it in someone else's name. It
+    tells only of what happened, and only those who may see the group write in it.
+13. A request or an offer is never rewritten, and a closed request stays closed. A request is marked
+    as moved only when the group moves.
 
 ## Other rules that a user would notice
 

@@ -20,42 +20,78 @@ demote or disable another.
 
 ## What's proved, and what's only tested
 
-Proved for every change that the server can save (`State.rules` in src/state.stet, and src/rules.stet):
+The proofs trust Stet's store and sign-in, and say nothing about a call that panics. They stop at the
+server's reply, so the whole page is only tested, with its wording and the sums that it does itself,
+such as a server's gap and the desk's saving. Nothing can check that a figure is the one that the game
+showed.
 
-- Only you can enter your figures, put yourself in a group, or agree to a move for yourself.
-- Once a group has asked for a move, its server changes only to the one on offer. By then every
-  member has a figure for both servers, and everyone whose delay would rise has agreed.
+**Proved for every change that the server can save,** including those of a route that's added later
+(`State.rules` in src/state.stet, and src/rules.stet). Rows that were saved earlier aren't checked.
+
+- Nobody outside a group changes it, apart from joining it and an engineer's answer, which changes
+  nothing else. Only its members add to its history, and engineers once it has asked for a move.
+- Only you can enter your figures, put yourself in a group, or agree to a move for yourself. Nobody
+  else can take back your agreement while the offer, the members and the figures stay the same.
 - When a figure changes, or someone joins or leaves, no agreement is left standing. Nobody's
   agreement is carried over to another offer.
-- Only an engineer outside the group offers a move or declines, and only a server that has everyone's
-  figure is offered. Nobody else outside a group can change it, apart from joining it.
+- A request is made in its asker's name and isn't rewritten. Only they or the captain withdraw it.
+  Once it's closed it stays as it is, until a member asks again.
+- Only an engineer outside the group offers a move or declines, in their own name, and only while the
+  request is open. An offer is of another server, and everyone has a figure for both. Its server,
+  engineer and remark never change. Only the captain, or someone whom it slows, turns it down.
+- Once a group has asked for a move, its server changes only to the one on offer, and its request is
+  marked as moved just then. By then every member has a figure for both servers, and everyone whose
+  delay would rise has agreed. A retired server isn't offered, agreed to or moved to.
 - Only the captain removes someone else, and not while an offer is open. Only the captain changes the
   group's name or link.
-- Only engineers change the servers or their capacity notes.
-- A line of history is added only in its author's name, is never edited, and goes only with its group.
+- Only engineers change the servers, their capacity notes, or someone else's name.
+- A line of history has its real author and time, is never edited, and goes just when its group does.
+  It can't tell of a step that the saved group doesn't bear out. Any change to a group's members,
+  figures, server or request adds a line. That the line is about that change, and which figures and
+  lapsed agreements it lists, are only tested.
 
-Proved for one function each:
+**Proved for each of today's queries and mutations that's named here** (their claims, and
+src/truth.stet). A new one needs its own claim.
 
-- Of the servers that it's given, `ranking.rank` ranks just those that have everyone's figure, with
-  their true worst and best, in order of worst delay and then gap. Choosing those servers, numbering
-  their places, and working out who gains are only tested.
-- `moves.accept` moves a group exactly when the figures and agreements are all there. That the move
-  is then saved, and is refused if its server has been retired, is only tested.
-- `own_group`, `visible_group` and `group_to_review`, in src/access.stet, refuse just those who may
-  not see a group. That each call gets its group from that file is only tested.
+- In `groups.show`, `groups.mine` and `desk.review`, the ranking has just the servers that are in
+  service or are the group's own, and that have everyone's figure. Each comes once, with its true
+  worst and best, its place, and what each member would gain or lose. They're in order of worst delay
+  and then gap, and the other servers that the group compares are listed as unranked. An offer lists
+  just those whom it slows, by how much, and whether they've agreed. The order of servers that tie,
+  whom an unranked server waits for, the sentence about what an offer needs, and which buttons someone
+  gets are only tested.
+- In `desk.queue`, a request's worst delay now is right, and no ranked server is fairer than its
+  fairest. That the queue has every open request, oldest first, is only tested.
+- `requests.agree`, `requests.accept`, `desk.offer` and `desk.decline` go through exactly when they
+  should, and never if the request, the offer, the members or a figure differs from what was on the
+  screen. `requests.take_back` goes through for any member while an offer is open. An agreement, its
+  taking back, an offer and a move are then saved. That the other mutations accept a valid call and
+  save what was typed is only tested.
+- `groups.show`, `groups.mine`, `figures.mine` and `membership.invite_code` answer only a group's
+  members, and `desk.review` and `desk.queue` only about groups that have asked. `history.page` gives
+  a group's own lines, only to its members and, once it has asked, to engineers.
+  `membership.invitation` and `membership.join` take a group's current link. That nothing else in a
+  reply gives away another group, or an email address, is only tested.
 
-The compiler checks that only `access.capacity`, which takes an engineer, can read a saved capacity
-note. That no reply to a player depends on one is tested.
+**Capacity notes.** Their table is private to src/state.stet and src/capacity_notes.stet. The compiler
+checks that only `servers.managed` and `servers.update`, which take an engineer, can read a note, so
+no other query, mutation or mail can. It's proved that saving a server puts nothing of its note where
+players can see it, and that no note changes the reply or the refusal of any query listed in
+src/privacy.stet, which today is all that a player can ask of the saved data. Scenes that differ only
+in their notes test every route too. Nothing stops an engineer from typing a note into a message.
 
-Everything else is only tested: that an agreement is refused if the screen was out of date, that
-joining takes the group's link, that each event gets its line of history, the mail, the accounts, and
-the whole page. The tests include races, lost replies, crashes, and generated histories that are
-compared with a plain model. Nothing can check that a figure is the one that the game showed.
+**Checked at run time:** that a new offer's id differs from that of the one it replaces, which the
+proofs about offers rest on, and that a name, a figure or a message is within its limits.
+
+**Everything else is only tested,** such as the limits on a group's size and a player's groups, when a
+group may ask, that removing someone replaces the link, the mail and the accounts. The tests include
+races, lost replies, crashes, and generated histories that are compared with a plain model.
 
 ## The code
 
 - src/ is the server. Start with group.stet, ranking.stet and moves.stet, which work on plain values,
-  and then state.stet and access.stet. routes.stet lists the files whose exports the page calls.
+  and then state.stet and access.stet. rules.stet and truth.stet say what's proved, and don't call the
+  code that they judge. routes.stet lists the files whose exports the page calls.
 - site/src/ is the page, and share/ has what both use.
 - The .tests files are the tests. Most use the group in src/owls.tests.
 - After changing a saved type, run `stet accept`.

@@ -38,7 +38,6 @@ fn in_service(db: State, or_id: Str) -> List<ListedServer> {
   claim result.all_distinct(server => server.id)
 
   rows = db.servers.all().to_list()
-
   var listed = List<ListedServer>()
   for at, (id, server) in rows {
     invariant every it in listed {
