@@ -74,11 +74,12 @@ src/truth.stet). A new one needs its own claim.
   reply gives away another group, or an email address, is only tested.
 
 **Capacity notes.** Their table is private to src/state.stet and src/capacity_notes.stet. The compiler
-checks that only `servers.managed` and `servers.update`, which take an engineer, can read a note, so
-no other query, mutation or mail can. It's proved that saving a server puts nothing of its note where
-players can see it, and that no note changes the reply or the refusal of any query listed in
-src/privacy.stet, which today is all that a player can ask of the saved data. Scenes that differ only
-in their notes test every route too. Nothing stops an engineer from typing a note into a message.
+checks that only `servers.managed` and `servers.update`, which take an engineer, can look inside a
+note, so no other query, mutation or mail can. It's proved that `servers.save`, which writes a note,
+puts none of it where players can see, and that no note changes the reply or the refusal of any query
+listed in src/privacy.stet. Today that's every query in src/ that a player can call. Mutations have no
+such proof, but scenes that differ only in their notes test every route. Nothing stops an engineer
+from typing a note into a message.
 
 **Checked at run time:** that a new offer's id differs from that of the one it replaces, which the
 proofs about offers rest on, and that a name, a figure or a message is within its limits.
