@@ -123,6 +123,29 @@ test "an agreement that's overtaken by a new figure isn't saved" with scenarios,
   })
 }
 
+test "an agreement that arrives late doesn't undo taking it back" with scenarios, test_tabs {
+  play(() => {
+    owls = owls_with_offer()
+    stuck_tab = owls.ann.open_tab("/groups/{owls.id}")
+    stuck_tab.set_network(:late_request(20s))
+    stuck_tab.click("Agree to 105 ms slower")
+    agree(owls, owls.ann)
+    owls.ann.send(Server.requests.take_back(owls.id))
+    wait(30s)
+    expect consents(owls) == [("ann", :not_given)]
+  })
+}
+
+test "an agreement from before a figure changed isn't fresh, even if that's put back"
+    with scenarios {
+  play(() => {
+    owls = owls_with_offer()
+    agreeing = Server.requests.agree(Seen.of(owls.report().terms))
+    for delay in [131, 130] { owls.enter(owls.cy, [("Dallas", delay)]) }
+    expect owls.ann.send(agreeing) fails e and e.code == "changed_elsewhere"
+  })
+}
+
 test "only someone who would be slowed can agree, by even 1 ms" with scenarios {
   play(() => {
     owls = owls_asking()
