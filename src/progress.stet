@@ -115,13 +115,13 @@ pub fn Step.new(group_id: Str, of: Group) -> Step {
 }
 
 // A decision that rests on the figures sends those back too, by member and then by server.
-pub data Terms { step: Step, figures: Map<Text, Map<Text, Delay>> }
+pub data Terms { step: Step, round: Int?, figures: Map<Text, Map<Text, Delay>> }
 
 pub fn Terms.new(group_id: Str, of: Group) -> Terms {
   claim result.step.group_id == group_id and truth.are_terms(of, result)
 
   figures = Map.of_pairs(of.members.map((id, member) => (id, member.delays)))
-  Terms { step: Step(group_id, of), figures }
+  Terms { step: Step(group_id, of), round: of.offer()?.round, figures }
 }
 
 pub fn check_terms(seen: Seen<Terms>, of: Group) {

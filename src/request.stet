@@ -23,6 +23,10 @@ pub data Offer {
   remark: Remark,
   agreed: Set<Text> = Set(),  // the members who have agreed to it, on the figures as they are now
   lapsed: Set<Text> = Set(),  // those who had agreed when the figures changed
+
+  // This goes up whenever the figures change or an agreement is taken back. Either can be undone,
+  // so nothing else would show that a decision which arrives late was made before that.
+  round: Int = 0,
 }
 
 pub data Refusal { engineer_id: Text, reason: Message }

@@ -133,6 +133,16 @@ pub fn Change.lapses_stale_agreements(self) -> Bool {
   @keeps_figures() or agreed_in(@after).is_empty()
 }
 
+// A decision names its round, so one from before an agreement ended, or before the figures changed,
+// can never be taken for a fresh one.
+pub fn Change.outdates_earlier_decisions(self) -> Bool {
+  (some(earlier), some(offer)) = (offer_in(@before), offer_in(@after)) else return true
+  is_undisturbed = @keeps_figures() and earlier.agreed.all(id => offer.agreed.has(id))
+  offer.id != earlier.id
+    or offer.round > earlier.round
+    or (offer.round == earlier.round and is_undisturbed)
+}
+
 // Until a group first asks for a move, its captain can correct which server it's on. After that it
 // takes an offer, and the agreement of everyone whose delay would rise.
 pub fn Change.moves_only_by_agreement(self) -> Bool {

@@ -187,6 +187,11 @@ pub State is saved_state.Stored {
     kept_fresh = tx.keeps_rule("every agreement lapses when a figure or a member changes", fresh)
     proved require kept_fresh
 
+    new_round = all_groups(before, after, tx, change => change.outdates_earlier_decisions())
+    kept_new_round =
+      tx.keeps_rule("a new round begins when a figure changes or an agreement ends", new_round)
+    proved require kept_new_round
+
     agreed_move = all_groups(before, after, tx, change => change.moves_only_by_agreement())
     kept_agreed_move = tx.keeps_rule("nobody is slowed down without agreeing", agreed_move)
     proved require kept_agreed_move

@@ -39,8 +39,9 @@ fn offered(
   id: Str = "2",
   by: Str = "eve",
   remark: Remark = "",
+  round: Int = 0,
 ) -> Stage {
-  :offered(Offer { id, server_id, engineer_id: by, remark, agreed: Set.of(agreed) })
+  :offered(Offer { id, server_id, engineer_id: by, remark, agreed: Set.of(agreed), round })
 }
 
 fn declined(by: Str = "eve") -> Stage { :declined(Refusal { engineer_id: by, reason: "No." }) }
@@ -288,7 +289,7 @@ test "nobody can agree to a move for me" {
 }
 
 test "nobody can take back my agreement for me" {
-  (open, agreed) = (offered("dallas"), offered("dallas", ["ann"]))
+  (open, agreed) = (offered("dallas", round: 1), offered("dallas", ["ann"]))
   expect on_group("ann", stage: agreed, owls => owls.set_stage(open)) == allowed
   expect on_group("bo", stage: agreed, owls => owls.set_stage(open))
     == "nobody can take back my agreement for me"
@@ -300,14 +301,34 @@ test "nobody can take back my agreement for me" {
 }
 
 test "every agreement lapses when a figure or a member changes" {
-  (stage, expected) = each(
-    (offered("dallas"), allowed),
-    (offered("dallas", ["ann"]), "every agreement lapses when a figure or a member changes"),
+  (agreed, expected) = each(
+    (List<Text>(), allowed),
+    (["ann"], "every agreement lapses when a figure or a member changes"),
   )
-  (user_id, in_oslo) = (each("bo", "cy"), Member { place: "Oslo" })
-  expect on_group(user_id, stage: stage, owls => owls.members[user_id] = in_oslo) == expected
-  expect on_group("bo", stage: stage, owls => owls.members["bo"].delays["tokyo"] = 9) == expected
-  expect on_group("bo", stage: stage, owls => owls.members.swap_remove("bo")) == expected
+  expect on_new_figures(offered("dallas", agreed), offered("dallas", agreed, round: 1)) == expected
+}
+
+// Tries each way of changing the group's figures, while its request goes from `stage` to `next`.
+fn on_new_figures(stage: Stage, next: Stage) -> Text {
+  way = each(0..4)
+  user_id = if way == 0 { "cy" } else { "bo" }
+  on_group(user_id, stage: stage, owls => {
+    owls.set_stage(next)
+    match way {
+      0 | 1 => owls.members[user_id] = Member { place: "Oslo" }
+      2 => owls.members["bo"].delays["tokyo"] = 9
+      else => _ = owls.members.swap_remove("bo")
+    }
+  })
+}
+
+test "a new round begins when a figure changes or an agreement ends" {
+  rule = "a new round begins when a figure changes or an agreement ends"
+  (round, expected) = each((4, rule), (5, rule), (6, allowed))
+  (agreed, next) = (offered("dallas", ["ann"], round: 5), offered("dallas", round: round))
+  expect on_group("ann", stage: agreed, owls => owls.set_stage(next)) == expected
+  expect on_new_figures(offered("dallas", round: 5), next) == expected
+  expect on_group("ann", stage: offered("dallas", round: 7), owls => owls.set_stage(next)) == rule
 }
 
 fn move_to(edit group: Group, server_id: Str) {
@@ -361,7 +382,8 @@ test "a retired server isn't offered, agreed to or moved to" {
   expect on_group("eve", :engineer, owls => owls.set_stage(open)) == rule
   expect on_group("ann", stage: open, owls => owls.set_stage(agreed)) == rule
   expect on_group("bo", stage: agreed, owls => move_to(edit owls, "paris")) == rule
-  expect on_group("ann", stage: agreed, owls => owls.set_stage(open)) == allowed
+  expect on_group("ann", stage: agreed, owls => owls.set_stage(offered("paris", round: 1)))
+    == allowed
 }
 
 test "history is never rewritten, or written in another's name" {

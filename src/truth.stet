@@ -159,10 +159,11 @@ pub spec fn offer_to(db: State, group_id: Str) -> Offer? { offer_in(try db.group
 
 // ## What a screen showed
 
-// Whether these are the group's request, offer, members and figures, as they are now.
+// Whether these are the group's request, offer, round, members and figures, as they are now.
 pub spec fn are_terms(group: Group, terms: Terms) -> Bool {
   terms.step.request_id == group.request?.id
     and terms.step.offer_id == offer_in(group)?.id
+    and terms.round == offer_in(group)?.round
     and terms.step.is_open == (group.request?.stage is some(:waiting | :offered(_)))
     and every id: Text { terms.figures.get(id) == group.members.get(id)?.delays }
 }
