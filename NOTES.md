@@ -37,7 +37,8 @@ The rules:
 5. I'm never moved to a slower server without my agreement, or while a figure that would tell is
    missing.
 6. When any figure in the group changes, or someone joins or leaves, every agreement lapses.
-   Changing it back doesn't bring them back, and nor does an agreement pass to another offer.
+   Changing it back doesn't bring them back, and nor does an agreement pass to another offer. An
+   agreement that arrives late doesn't count if one was taken back, or a figure changed, meanwhile.
 7. Only an engineer can offer a move or decline a request, only while it's open, and never for a group
    that they're in. Their answer changes nothing else about the group.
 8. Only a ranked server is offered, and never the one that the group is on.

@@ -33,7 +33,8 @@ showed.
 - Only you can enter your figures, put yourself in a group, or agree to a move for yourself. Nobody
   else can take back your agreement while the offer, the members and the figures stay the same.
 - When a figure changes, or someone joins or leaves, no agreement is left standing. Nobody's
-  agreement is carried over to another offer.
+  agreement is carried over to another offer. Each such change, and each agreement that's taken back,
+  starts a new round of the offer, and an old round never returns.
 - A request is made in its asker's name and isn't rewritten. Only they or the captain withdraw it.
   Once it's closed it stays as it is, until a member asks again.
 - Only an engineer outside the group offers a move or declines, in their own name, and only while the
@@ -63,8 +64,8 @@ src/truth.stet). A new one needs its own claim.
 - In `desk.queue`, a request's worst delay now is right, and no ranked server is fairer than its
   fairest. That the queue has every open request, oldest first, is only tested.
 - `requests.agree`, `requests.accept`, `desk.offer` and `desk.decline` go through exactly when they
-  should, and never if the request, the offer, the members or a figure differs from what was on the
-  screen. `requests.take_back` goes through for any member while an offer is open. An agreement, its
+  should, and never if the request, the offer, its round, the members or a figure differs from what
+  was on the screen. `requests.take_back` goes through for any member while an offer is open. An agreement, its
   taking back, an offer and a move are then saved. That the other mutations accept a valid call and
   save what was typed is only tested.
 - `groups.show`, `groups.mine`, `figures.mine` and `membership.invite_code` answer only a group's

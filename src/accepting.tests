@@ -98,7 +98,8 @@ test "an old screen can't move the group after an agreement is taken back" with 
     accepting = Server.requests.accept(Seen.of(owls.report().terms))
     expect owls.eve.send(accepting) fails e and e.kind is :not_found
     owls.ann.send(Server.requests.take_back(owls.id))
-    expect owls.cy.send(accepting) fails e and e.message == "It can go ahead once ann has agreed."
+    expect owls.cy.send(accepting) fails e and e.code == "changed_elsewhere"
+    expect accept(owls) fails e and e.message == "It can go ahead once ann has agreed."
   })
 }
 

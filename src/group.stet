@@ -71,5 +71,6 @@ pub fn Group.offer(self) -> Offer? {
 // People agree to a move for the sake of the figures that they saw, so it ends when those change.
 fn Group.lapse_agreements(edit self) {
   offer = @offer() else return
-  @set_stage(:offered(Offer { ..offer, agreed: Set(), lapsed: offer.lapsed.union(offer.agreed) }))
+  lapsed = offer.lapsed.union(offer.agreed)
+  @set_stage(:offered(Offer { ..offer, agreed: Set(), lapsed, round: offer.round + 1 }))
 }

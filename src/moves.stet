@@ -67,7 +67,9 @@ pub fn agree(edit group: Group, member_id: Str) {
 
 pub fn take_back(edit group: Group, member_id: Str) {
   var offer = group.offer() else fail calls.invalid("That offer is no longer open.")
+  if not offer.agreed.has(member_id) { return }
   offer.agreed.swap_remove(member_id)
+  offer.round += 1
   group.set_stage(:offered(offer))
 }
 
