@@ -108,17 +108,6 @@ test "nobody writes to a group that they can't see" with scenarios {
   })
 }
 
-test "one player can't fill the server with messages" with scenarios {
-  set_time_limit(5m)
-  play(() => {
-    owls = owls_with_figures()
-    saying = Server.history.say(owls.id, "Spam")
-    for _ in 0..500 { _ = owls.cy.post_call(saying) }
-    expect owls.cy.send(saying) fails e and e.message.contains("try again tomorrow")
-    owls.bo.send(saying)
-  })
-}
-
 test "deleting a group deletes its history, and no other's" {
   var db = state.empty()
   for id in ["larks", "owls", "wrens"] {

@@ -1,0 +1,87 @@
+// Anyone can make an account, so whatever a player can repeat has to run out.
+import calls { Edit, Seen }
+import server/scenarios { wait }
+import ./agreement { agree, owls_agreed }
+import ./figures
+import ./history
+import ./main { play }
+import ./membership { id_of }
+import ./moves { owls_with_offer }
+import ./owls { Owls }
+import ./requests
+import ./groups
+
+type Flood = messages | figures | requests | agreements | memberships
+
+// Has Ann do something, and then undo it. That's two lines of history.
+fn there_and_back(owls: Owls, flood: Flood) {
+  Owls { id, ann, bo, .. } = owls
+  match flood {
+    :messages => for text in ["Spam", "More spam"] { ann.send(Server.history.say(id, text)) }
+    :figures => for delay in [16, 15] { owls.enter(ann, [("London", delay)]) }
+    :requests => {
+      ann.send(Server.requests.withdraw(Seen.of(owls.report().terms.step)))
+      ann.send(Server.requests.ask(id, "Again"))
+    }
+    :agreements => {
+      agree(owls, ann)
+      ann.send(Server.requests.take_back(id))
+    }
+    :memberships => {
+      ann.send(Server.membership.leave(id))
+      _ = ann.send(Server.membership.join(bo.send(Server.membership.invite_code(id)), "Leeds"))
+    }
+  }
+}
+
+fn repeat(owls: Owls, flood: Flood, times: Int) {
+  for _ in 0..times { there_and_back(owls, flood) }
+}
+
+test "a player can write a lot in a day, but not without end" with scenarios {
+  set_time_limit(5m)
+  flood = each(Flood.all)
+  play(() => {
+    owls = owls_with_offer()
+    repeat(owls, flood, 240)
+    expect repeat(owls, flood, 261) fails e and e.message.contains("try again tomorrow")
+    owls.bo.send(Server.history.say(owls.id, "I can still write."))
+    wait(24h)
+    _ = owls.ann.send(Server.groups.start("Larks", owls.server_ids["London"], "Leeds"))
+  })
+}
+
+test "a player who has written too much can still stop a move, and leave" with scenarios {
+  set_time_limit(5m)
+  play(() => {
+    owls = owls_agreed()
+    expect repeat(owls, :messages, 251) fails e and e.message.contains("try again tomorrow")
+    owls.ann.send(Server.requests.take_back(owls.id))
+    owls.ann.send(Server.requests.turn_down(Seen.of(owls.report().terms.step)))
+    owls.ann.send(Server.requests.withdraw(Seen.of(owls.report().terms.step)))
+    owls.ann.send(Server.membership.remove(owls.id, id_of(owls.report(), "bo")))
+    owls.ann.send(Server.membership.leave(owls.id))
+  })
+}
+
+test "a busy engineer isn't stopped" with scenarios {
+  set_time_limit(5m)
+  play(() => {
+    owls = owls_with_offer()
+    for _ in 0..600 {
+      owls.eve.send(Server.history.say(owls.id, "We're looking into it."))
+    }
+  })
+}
+
+// The server keeps each one's reply for a day, in case the call is sent again.
+test "saves that change nothing run out too" with scenarios {
+  set_time_limit(5m)
+  play(() => {
+    owls = owls_with_offer()
+    sheet = owls.ann.send(Server.figures.mine(owls.id))
+    saving = Server.figures.save(owls.id, Edit.of(sheet, sheet))
+    statuses = List.filled_by(5_000, _ => owls.ann.post_call(saving).status())
+    expect statuses[..4_900].all(status => status == 200) and statuses.last() == 429
+  })
+}
