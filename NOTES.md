@@ -58,6 +58,9 @@ The rules:
 - Servers that tie on both measures share a rank, and are listed by name.
 - A move slows someone down if it adds even 1 ms.
 - A group has at most 16 members, and a player is in at most 20 groups.
+- A player adds at most 500 lines to their groups' histories in a day (UTC). Leaving, removing someone,
+  withdrawing, turning down and taking back don't count, and still work after that. Engineers have no
+  such limit. Any account's page can save 5,000 times in 24 hours.
 - The captain is whoever started the group. If they leave, the member who joined next takes over. When
   the last member leaves, the group and its history are deleted.
 - Removing someone also replaces the group's link. The figure changes of someone who has gone stay in

@@ -65,7 +65,8 @@ src/truth.stet). A new one needs its own claim.
   fairest. That the queue has every open request, oldest first, is only tested.
 - `requests.agree`, `requests.accept`, `desk.offer` and `desk.decline` go through exactly when they
   should, and never if the request, the offer, its round, the members or a figure differs from what
-  was on the screen. `requests.take_back` goes through for any member while an offer is open. An agreement, its
+  was on the screen. The daily limits in NOTES.md come on top of that, and aren't in these claims.
+  `requests.take_back` goes through for any member while an offer is open. An agreement, its
   taking back, an offer and a move are then saved. That the other mutations accept a valid call and
   save what was typed is only tested.
 - `groups.show`, `groups.mine`, `figures.mine` and `membership.invite_code` answer only a group's
@@ -83,7 +84,8 @@ such proof, but scenes that differ only in their notes test every route. Nothing
 from typing a note into a message.
 
 **Checked at run time:** that a new offer's id differs from that of the one it replaces, which the
-proofs about offers rest on, and that a name, a figure or a message is within its limits.
+proofs about offers rest on, that a name, a figure or a message is within its limits, and that a
+player is within their daily limit.
 
 **Everything else is only tested,** such as the limits on a group's size and a player's groups, when a
 group may ask, that removing someone replaces the link, the mail and the accounts. The tests include

@@ -2,6 +2,7 @@
 // the reply is sent.
 part capacity_notes
 
+import time
 import unicode
 import server/backend { Staff }
 import server/members
@@ -62,13 +63,29 @@ pub GroupIndexes is store.Indexes<Text, Group> {
   }
 }
 
+// The history is never trimmed and anyone can make an account, so each player's part of it has a
+// daily limit. `counted` has the lines that go toward that, by their author and day.
+const max_lines_per_day = 500
+
+pub data HistoryIndexes { counted: store.Index<(Text, time.Date)> }
+
+pub HistoryIndexes is store.Indexes<(Text, Text), Entry> {
+  fn add_keys(edit self, _key: (Text, Text), line: Entry) {
+    if not line.event.backs_out() { @counted.add(author_and_day(line)) }
+  }
+}
+
+fn author_and_day(line: Entry) -> (Text, time.Date) { (line.author_id, time.date(line.at)) }
+
 pub type State {
   // By user id. Show these to others, and not email addresses.
   pub names: store.Table<Text, UserName> = store.Table(),
   pub servers: store.Table<Text, GameServer, store.InMemory, ServerIndexes> = store.Table(),
   capacities: store.Table<Text, Private<Capacity>> = store.Table(),  // by server id
   pub groups: store.Table<Text, Group, store.InMemory, GroupIndexes> = store.Table(),
-  pub history: store.Table<(Text, Text), Entry> = store.Table(),  // by group, and then in order
+
+  // By group, and then in order.
+  pub history: store.Table<(Text, Text), Entry, store.InMemory, HistoryIndexes> = store.Table(),
 }
 
 pub State is store.Tables
@@ -82,6 +99,9 @@ pub const store_options: saved_state.Options = saved_state.Options {
     names: :confirmed_emails,
     top_role: Role.admin.rank(),  // so that an admin who leaves can be removed by another
   },
+
+  // The reply to each of the page's saves is kept in memory for a day, even if it changed nothing.
+  max_idempotency_keys_per_caller: 5_000,
 }
 
 pub State is saved_state.Stored {
@@ -250,6 +270,19 @@ pub State is saved_state.Stored {
     kept_recorded =
       tx.keeps_rule("a group's news adds to its history, which goes when it does", recorded)
     proved require kept_recorded
+
+    within_limit = is_engineer or history.all_changes(before.history, (_, _, entry) => {
+      line = entry else return true
+      line.event.backs_out()
+        or history.count_by(it => it.counted, author_and_day(line)) <= max_lines_per_day
+    })
+
+    // An honest call can break this one, so it has a message, and no mutation tests it first.
+    tx.guard_rule(
+      "a player adds only so many lines of history in a day",
+      within_limit,
+      message: "You've made a great many changes today. Please try again tomorrow.",
+    )
   }
 }
 

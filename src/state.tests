@@ -484,3 +484,14 @@ test "a group's history goes when it does" {
     db.history.remove(("owls", "1"))
   }) == allowed
 }
+
+test "a player adds only so many lines of history in a day, in all of their groups" {
+  (in_larks, expected) = each(
+    (499, allowed),
+    (500, "You've made a great many changes today. Please try again tomorrow."),
+  )
+  expect verdict("bo", db => {
+    for i in 0..in_larks { db.history.insert(("larks", "{i}"), entry_by("bo")) }
+    db.history.insert(("owls", "2"), entry_by("bo"))
+  }) == expected
+}
