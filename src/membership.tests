@@ -115,6 +115,27 @@ test "a group ends when its last member leaves" with scenarios {
   })
 }
 
+test "a group isn't deleted by someone who was told that they could come back"
+    with scenarios, test_tabs {
+  play(() => {
+    (ann, id) = new_group()
+    bo = add_friend(ann, id, "bo")
+    tab = ann.open_tab("/groups/{id}/members")
+    tab.click("Leave the group")
+    expect tab.has_text(css("dialog"), "You'd need the group's link to come back.")
+    bo.send(Server.membership.leave(id))
+    wait(2s)
+    tab.click("Leave")
+    expect ann.send(Server.groups.mine()).size == 1 and tab.has_text(css("body"), "changed since")
+
+    wait(1s)
+    tab.click("Leave the group")
+    expect tab.has_text(css("dialog"), "it will be deleted")
+    tab.click("Leave")
+    expect ann.send(Server.groups.mine()).is_empty()
+  })
+}
+
 test "three people race for the last place, and one gets it" with scenarios {
   play(() => {
     (ann, id) = new_group()
