@@ -80,7 +80,7 @@ test "so does a first figure, a removed one, a newcomer or a leaver" with scenar
       0 => owls.enter(owls.cy, [("Tokyo", 300)])
       1 => owls.enter(owls.cy, [("Lisbon", none)])
       2 => _ = add_friend(owls.ann, owls.id, "di")
-      else => owls.cy.send(Server.membership.leave(owls.id))
+      else => owls.cy.send(Server.membership.leave(owls.id, Seen.of(false)))
     }
 
     expect consents(owls) == [("ann", :lapsed)]

@@ -23,8 +23,8 @@ pub type Event =
   | said(text: Message)
   | replied(text: Message)  // by an engineer who isn't in the group
 
-// The daily limit on lines leaves these out, so that it never traps anyone in a move. Each undoes an
-// earlier event, so they can't pile up by themselves.
+// The daily limit on lines leaves these out, so that it never traps anyone in a move. Each undoes
+// an earlier event, so they can't pile up by themselves.
 pub fn Event.backs_out(self) -> Bool {
   self is :left | :removed(_) | :withdrew | :turned_down | :took_back
 }

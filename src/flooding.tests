@@ -28,7 +28,7 @@ fn there_and_back(owls: Owls, flood: Flood) {
       ann.send(Server.requests.take_back(id))
     }
     :memberships => {
-      ann.send(Server.membership.leave(id))
+      ann.send(Server.membership.leave(id, Seen.of(false)))
       _ = ann.send(Server.membership.join(bo.send(Server.membership.invite_code(id)), "Leeds"))
     }
   }
@@ -60,7 +60,7 @@ test "a player who has written too much can still stop a move, and leave" with s
     owls.ann.send(Server.requests.turn_down(Seen.of(owls.report().terms.step)))
     owls.ann.send(Server.requests.withdraw(Seen.of(owls.report().terms.step)))
     owls.ann.send(Server.membership.remove(owls.id, id_of(owls.report(), "bo")))
-    owls.ann.send(Server.membership.leave(owls.id))
+    owls.ann.send(Server.membership.leave(owls.id, Seen.of(false)))
   })
 }
 

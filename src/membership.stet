@@ -1,5 +1,5 @@
 // Joining a group by its link, leaving it, and being removed.
-import calls
+import calls { Seen }
 import server/backend { Tx, User }
 import ./access
 import ./account
@@ -52,8 +52,11 @@ export mutation join(user: User, edit db: State, edit tx: Tx, code: Text, place:
   id
 }
 
-// A group ends when its last member leaves.
-export mutation leave(user: User, edit db: State, edit tx: Tx, id: Text) {
+// A group ends when its last member leaves. `is_last` is whether they were told that it would.
+export mutation leave(user: User, edit db: State, edit tx: Tx, id: Text, is_last: Seen<Bool>) {
+  claim if succeeds { (db.groups.row(id) is none) == is_last.value }
+  claim if succeeds { not truth.is_member(db, user.id, id) }
+
   var left = access.own_group(db, user, id)
   left.remove_member(user.id)
   if left.members.is_empty() {

@@ -110,8 +110,17 @@ test "a group ends when its last member leaves" with scenarios {
   play(() => {
     (ann, id) = new_group()
     code = ann.send(Server.membership.invite_code(id))
-    ann.send(Server.membership.leave(id))
+    ann.send(Server.membership.leave(id, Seen.of(true)))
     expect ann.send(Server.membership.invitation(code)) fails e and e.kind is :not_found
+  })
+}
+
+test "a group doesn't outlive someone who was told that it would be deleted" with scenarios {
+  play(() => {
+    (ann, id) = new_group()
+    _ = add_friend(ann, id, "bo")
+    expect ann.send(Server.membership.leave(id, Seen.of(true))) fails e
+      and e.code == "changed_elsewhere"
   })
 }
 
@@ -123,7 +132,7 @@ test "a group isn't deleted by someone who was told that they could come back"
     tab = ann.open_tab("/groups/{id}/members")
     tab.click("Leave the group")
     expect tab.has_text(css("dialog"), "You'd need the group's link to come back.")
-    bo.send(Server.membership.leave(id))
+    bo.send(Server.membership.leave(id, Seen.of(false)))
     wait(2s)
     tab.click("Leave")
     expect ann.send(Server.groups.mine()).size == 1 and tab.has_text(css("body"), "changed since")
@@ -159,7 +168,7 @@ test "the order of joining lasts through a restart, whoever's account is older" 
     _ = older.send(Server.membership.join(ann.send(Server.membership.invite_code(id)), "Oslo"))
     kill()
     start([])
-    ann.send(Server.membership.leave(id))
+    ann.send(Server.membership.leave(id, Seen.of(false)))
     expect bo.send(Server.groups.show(id)).players.map(it => (it.name, it.is_captain))
       == [("bo", true), ("older", false)]
   })

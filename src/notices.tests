@@ -42,7 +42,7 @@ test "a mail waits out an outage, and isn't sent to someone who has left by then
     set_peer("smtp", :down)
     owls.eve.send(Server.desk.decline(Seen.of(owls.report().terms), "No."))
     wait(1m)
-    owls.bo.send(Server.membership.leave(owls.id))
+    owls.bo.send(Server.membership.leave(owls.id, Seen.of(false)))
     since = checkpoint()
     set_peer("smtp", :ok)
     wait(15m)

@@ -1,6 +1,7 @@
 // Who is in a group, and how they join and leave.
 import avatar { Avatar }
 import browser { window }
+import calls { Seen }
 import icons { Icon }
 import router
 import widgets/dialog
@@ -86,14 +87,16 @@ view InviteLink(code: Str) {
 }
 
 fn leave(group: Report) {
-  detail = if group.players.size == 1 {
+  is_last = group.players.size == 1
+  detail = if is_last {
     "You're its last member, so it will be deleted."
   } else {
     "Your figures will no longer count. You'd need the group's link to come back."
   }
 
   if await dialog.confirm("Leave {group.name}?", detail, accept: "Leave", is_destructive: true) {
-    await Server.membership.leave(group.id)
+    // allow(unchecked-edit): this is what the question said, since it was read before the wait
+    await Server.membership.leave(group.id, Seen.of(is_last))
     router.replace("/")
   }
 }
