@@ -67,7 +67,8 @@ src/truth.stet). A new one needs its own claim.
   should, and never if the request, the offer, its round, the members or a figure differs from what
   was on the screen. The daily limits in NOTES.md come on top of that, and aren't in these claims.
   `requests.take_back` goes through for any member while an offer is open. An agreement, its
-  taking back, an offer and a move are then saved. That the other mutations accept a valid call and
+  taking back, an offer and a move are then saved. `membership.leave` deletes the group just when the
+  member was told that it would. That the other mutations accept a valid call and
   save what was typed is only tested.
 - `groups.show`, `groups.mine`, `figures.mine` and `membership.invite_code` answer only a group's
   members, and `desk.review` and `desk.queue` only about groups that have asked. `history.page` gives

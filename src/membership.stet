@@ -59,6 +59,7 @@ export mutation leave(user: User, edit db: State, edit tx: Tx, id: Text, is_last
 
   var left = access.own_group(db, user, id)
   left.remove_member(user.id)
+  is_last.check_unchanged(left.members.is_empty())
   if left.members.is_empty() {
     history.delete_group(edit db, id)
   } else {
