@@ -111,6 +111,28 @@ test "a request isn't declined on old figures, or after it was withdrawn" with s
   })
 }
 
+test "if the figures change while an engineer is reading, their first answer only says so"
+    with scenarios, test_tabs {
+  (opener, field, sender, outcome) = each(
+    ("Decline…", "Reason", "Decline", "Declined"),
+    ("Offer Dallas…", "Message (optional)", "Send the offer", "Offer made"),
+  )
+  play(() => {
+    owls = owls_asking()
+    tab = owls.eve.open_tab("/desk/{owls.id}")
+    owls.enter(owls.cy, [("London", 400)])
+    wait(3s)
+    tab.click(opener)
+    tab.type(field, "210 ms isn't so bad.")
+    tab.click(sender)
+    expect owls.report().progress?.status is some(:waiting)
+    expect tab.has_text(css("body"), "changed since") and tab.value(field) == "210 ms isn't so bad."
+    wait(1s)
+    tab.click(sender)
+    expect tab.is_visible(outcome)
+  })
+}
+
 test "a request needs an answer again if the server on offer is retired" with scenarios, test_tabs {
   play(() => {
     owls = owls_with_offer()
