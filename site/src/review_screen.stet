@@ -1,8 +1,8 @@
 // One group's request, as an engineer sees it.
-import calls
+import calls { Seen }
 import widgets/dialog
 import ../../src/desk
-import ../../src/progress { Progress }
+import ../../src/progress { Progress, Terms }
 import ../../src/report { Report }
 import ../../src/servers { ManagedServer }
 import ../../src/standings { Standing }
@@ -21,6 +21,9 @@ view ReviewScreen(id: Text) at "/desk/{id}" in Shell {
   live group = await Server.desk.review(id)
   live managed = await Server.servers.managed()
 
+  // In a dialog, this would miss a change from before that opened.
+  live decision = calls.deciding_on(@group.terms)
+
   <title>"{@group.name} at the desk"</title>
   <header>
     <hgroup>
@@ -32,14 +35,14 @@ view ReviewScreen(id: Text) at "/desk/{id}" in Shell {
     </hgroup>
     if @group.progress is some(progress) { <StatusBadge status={progress.status}/> }
   </header>
-  if @group.progress is some(progress) { <ReviewPanel group={@group} progress={progress}/> }
+  if @group.progress is some(progress) { <ReviewPanel group={@group} progress={progress} seen={@decision.seen}/> }
   <RankingView group={@group} capacities={@managed}>
     view footer(standing) {
       if @managed.first_where(it => it.id == standing.server_id) is some(server) {
         <CapacityNote details={server.details}/>
       }
       if can_offer(@group, standing) {
-        <OfferButton key={standing.server_id} group={@group} standing={standing}/>
+        <OfferButton key={standing.server_id} group={@group} standing={standing} seen={@decision.seen}/>
       }
     }
   </RankingView>
@@ -47,7 +50,7 @@ view ReviewScreen(id: Text) at "/desk/{id}" in Shell {
   <HistoryView group_id={id}/>
 }
 
-view ReviewPanel(group: Report, progress: Progress) {
+view ReviewPanel(group: Report, progress: Progress, seen: Seen<Terms>) {
   var is_declining = false
 
   <div class="card stack request-panel">
@@ -64,7 +67,7 @@ view ReviewPanel(group: Report, progress: Progress) {
     }
   </div>
   if @is_declining {
-    <DeclineDialog group={group} on.close={@is_declining = false}/>
+    <DeclineDialog seen={seen} on.close={@is_declining = false}/>
   }
 }
 
@@ -75,20 +78,18 @@ fn can_offer(group: Report, standing: Standing) -> Bool {
     and standing.outcomes.all(outcome => outcome.now is not none)
 }
 
-view OfferButton(group: Report, standing: Standing) {
+view OfferButton(group: Report, standing: Standing, seen: Seen<Terms>) {
   var is_offering = false
 
   <button class="primary" on.click={@is_offering = true}>"Offer {standing.name}…"</button>
   if @is_offering {
-    <OfferDialog group={group} standing={standing} on.close={@is_offering = false}/>
+    <OfferDialog group={group} standing={standing} seen={seen} on.close={@is_offering = false}/>
   }
 }
 
-view OfferDialog(group: Report, standing: Standing, on.close) {
-  live decision = calls.deciding_on(group.terms)
-
+view OfferDialog(group: Report, standing: Standing, seen: Seen<Terms>, on.close) {
   <dialog.Dialog class="editor" aria-label="Offer a move" on.close={on.close()}>
-    <form on.submit={await Server.desk.offer(@decision.seen, standing.server_id, form)}>
+    <form on.submit={await Server.desk.offer(seen, standing.server_id, form)}>
       <h2 class="typed">"Offer a move to {standing.name}"</h2>
       if offer_in(group) is some(earlier) {
         <p>"This replaces the offer of {earlier.server.name}."</p>
@@ -107,13 +108,11 @@ view PublicWarning() {
   <p class="muted">"The group will read this, so leave out anything from the capacity notes."</p>
 }
 
-view DeclineDialog(group: Report, on.close) {
-  live decision = calls.deciding_on(group.terms)
-
+view DeclineDialog(seen: Seen<Terms>, on.close) {
   <dialog.Dialog class="editor" aria-label="Decline the request" on.close={on.close()}>
     <form
       on.submit={
-        await Server.desk.decline(@decision.seen, form)
+        await Server.desk.decline(seen, form)
         on.close()
       }
     >
