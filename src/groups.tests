@@ -1,5 +1,5 @@
 import test_tabs { css }
-import server/scenarios { anonymous, kill, start }
+import server/scenarios { anonymous, kill, start, wait }
 import ./account { joined, signed_in }
 import ./main { play }
 import ./owls { Owls, owls_with_figures }
@@ -110,6 +110,20 @@ test "nobody else can, and the server is fixed once the group has asked" with sc
     expect not owls.ann.open_tab("/groups/{owls.id}/members").is_visible("Server you play on now")
     expect owls.ann.send(moving) fails e and e.message.starts_with("Once a group has asked")
     expect owls.ann.send(renaming).name == "Larks"
+  })
+}
+
+test "the captain can still rename the group if it asks while they're correcting its server"
+    with scenarios, test_tabs {
+  play(() => {
+    owls = owls_with_figures()
+    tab = owls.ann.open_tab("/groups/{owls.id}/members")
+    tab.type("Group name", "Larks")
+    tab.type("Server you play on now", "Lisbon")
+    owls.cy.send(Server.requests.ask(owls.id, "Please"))
+    wait(3s)
+    tab.click("Save")
+    expect tab.texts(css("h1")) == ["Larks"] and tab.is_visible("3 players, on London")
   })
 }
 
