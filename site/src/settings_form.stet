@@ -8,6 +8,14 @@ import ./layout { Field }
 pub view SettingsForm(group: Report) {
   live saved = Settings { name: group.name, home_id: group.home.id }
   var draft = Draft.of(@saved)
+  live is_home_fixed = group.progress is not none
+
+  // A choice that was left in the hidden field would get every save refused.
+  task drop_correction {
+    restart on @is_home_fixed
+
+    if @is_home_fixed { @draft.home_id.set(group.home.id) }
+  }
 
   <form
     class="card"
@@ -20,7 +28,7 @@ pub view SettingsForm(group: Report) {
   >
     <h2>"Settings"</h2>
     <Field label="Group name" value={edit @draft.name} required/>
-    if group.progress is none {
+    if not @is_home_fixed {
       <div>
         <label>
           "Server you play on now"
