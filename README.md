@@ -61,8 +61,8 @@ src/truth.stet). A new one needs its own claim.
   just those whom it slows, by how much, and whether they've agreed. The order of servers that tie,
   whom an unranked server waits for, the sentence about what an offer needs, and which buttons someone
   gets are only tested.
-- In `desk.queue`, a request's worst delay now is right, and no ranked server is fairer than its
-  fairest. That the queue has every open request, oldest first, is only tested.
+- `desk.queue` has every open request. Its worst delay now is right, and no ranked server is fairer
+  than its fairest. That the oldest comes first is only tested.
 - `requests.agree`, `requests.accept`, `desk.offer` and `desk.decline` go through exactly when they
   should, and never if the request, the offer, its round, the members or a figure differs from what
   was on the screen. The daily limits in NOTES.md come on top of that, and aren't in these claims.

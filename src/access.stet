@@ -7,6 +7,7 @@ import ./moves
 import ./requests
 import ./roles { Role }
 import ./state { State }
+import ./truth
 
 // An admin is an engineer too.
 pub fn is_engineer(user: User) -> Bool { user.role >= Role.engineer.rank() }
@@ -94,8 +95,22 @@ const max_closed_requests = 100
 
 // The groups that have an open request, oldest first, and then those whose request was closed.
 pub fn groups_at_desk(db: State, _engineer: Staff) -> List<(Text, Group)> {
-  db.groups.all_by(it => it.open).to_list()
-    + db.groups.all_by(it => it.closed).reversed().limit(max_closed_requests).to_list()
+  claim every id: Text {
+    if truth.has_open_request(db, id) {
+      any it in result { it.0 == id }
+    }
+  }
+
+  claim every it in result { db.groups.row(it.0) == it.1 }
+
+  open = db.groups.all_by(it => it.open).to_list()
+  prove every id: Text {
+    if truth.has_open_request(db, id) {
+      any it in open { it.0 == id }
+    }
+  }
+
+  open + db.groups.all_by(it => it.closed).reversed().limit(max_closed_requests).to_list()
 }
 
 pub fn group_to_review(db: State, _engineer: Staff, id: Str) -> Group {

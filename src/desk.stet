@@ -31,6 +31,12 @@ pub data Ticket {
 // Every open request, oldest first, and then the latest of those that are closed.
 export query queue(engineer: Staff, db: State) -> List<Ticket> {
   claim succeeds and every it in result { truth.has_asked(db, it.id) }
+  claim succeeds and every id: Text {
+    if truth.has_open_request(db, id) {
+      any it in result { it.id == id }
+    }
+  }
+
   claim succeeds and every it in result {
     db.groups.row(it.id) is some(saved) and truth.is_ticket(db, saved, it)
   }

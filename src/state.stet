@@ -56,6 +56,12 @@ pub GroupIndexes is store.Indexes<Text, Group> {
       @invite_code.has(code) == ((old @invite_code).has(code) or code == group.invite_code)
     }
 
+    claim every at: Moment {
+      @open.has(at)
+        == ((old @open).has(at)
+          or (group.request is some(asked) and asked.is_open() and asked.asked_at == at))
+    }
+
     @invite_code.add_unique(group.invite_code)
     for member_id, _ in group.members { @member.add(member_id) }
     request = group.request else return

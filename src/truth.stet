@@ -125,6 +125,7 @@ pub spec fn shows_offer(db: State, group: Group, status: Status?) -> Bool {
     and db.servers.row(offer.server_id)?.name == shown.server.name
     and (every it in shown.slowed {
       group.members.get(it.player_id) is some(member)
+        and it.name == (db.names.row(it.player_id) else "")
         and member.delays.get(group.home_id) is some(now)
         and member.delays.get(offer.server_id) == now + it.added
         and it.added > 0
@@ -209,6 +210,10 @@ pub spec fn is_fairest(db: State, group: Group, server_id: Str) -> Bool {
 
 pub spec fn is_member(db: State, user_id: Str, group_id: Str) -> Bool {
   db.groups.row(group_id) is some(group) and group.members.has(user_id)
+}
+
+pub spec fn has_open_request(db: State, group_id: Str) -> Bool {
+  db.groups.row(group_id)?.request?.stage is some(:waiting | :offered(_))
 }
 
 pub spec fn has_asked(db: State, group_id: Str) -> Bool {

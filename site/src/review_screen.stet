@@ -35,14 +35,21 @@ view ReviewScreen(id: Text) at "/desk/{id}" in Shell {
     </hgroup>
     if @group.progress is some(progress) { <StatusBadge status={progress.status}/> }
   </header>
-  if @group.progress is some(progress) { <ReviewPanel group={@group} progress={progress} seen={@decision.seen}/> }
+  if @group.progress is some(progress) {
+    <ReviewPanel group={@group} progress={progress} seen={@decision.seen}/>
+  }
   <RankingView group={@group} capacities={@managed}>
     view footer(standing) {
       if @managed.first_where(it => it.id == standing.server_id) is some(server) {
         <CapacityNote details={server.details}/>
       }
       if can_offer(@group, standing) {
-        <OfferButton key={standing.server_id} group={@group} standing={standing} seen={@decision.seen}/>
+        <OfferButton
+          key={standing.server_id}
+          group={@group}
+          standing={standing}
+          seen={@decision.seen}
+        />
       }
     }
   </RankingView>
