@@ -23,7 +23,8 @@ demote or disable another.
 The proofs trust Stet's store and sign-in, and say nothing about a call that panics. They stop at the
 server's reply, so the whole page is only tested, with its wording and the sums that it does itself,
 such as a server's gap and the desk's saving. Nothing can check that a figure is the one that the game
-showed.
+showed, or that a group is on the server that its captain says. NOTES.md's open questions say what
+that allows.
 
 **Proved for every change that the server can save,** including those of a route that's added later
 (`State.rules` in src/state.stet, and src/rules.stet). Rows that were saved earlier aren't checked.
@@ -32,9 +33,9 @@ showed.
   nothing else. Only its members add to its history, and engineers once it has asked for a move.
 - Only you can enter your figures, put yourself in a group, or agree to a move for yourself. Nobody
   else can take back your agreement while the offer, the members and the figures stay the same.
-- When a figure changes, or someone joins or leaves, no agreement is left standing. Nobody's
-  agreement is carried over to another offer. Each such change, and each agreement that's taken back,
-  starts a new round of the offer, and an old round never returns.
+- When a figure changes, or someone joins or leaves, no agreement is left standing. Nobody's agreement
+  is carried over to another offer. Each such change, and each agreement that's taken back, starts a
+  new round of the offer, and an old round never returns.
 - A request is made in its asker's name and isn't rewritten. Only they or the captain withdraw it.
   Once it's closed it stays as it is, until a member asks again.
 - Only an engineer outside the group offers a move or declines, in their own name, and only while the
@@ -46,10 +47,11 @@ showed.
 - Only the captain removes someone else, and not while an offer is open. Only the captain changes the
   group's name or link.
 - Only engineers change the servers, their capacity notes, or someone else's name.
-- A line of history has its real author and time, is never edited, and goes just when its group does.
-  It can't tell of a step that the saved group doesn't bear out. Any change to a group's members,
-  figures, server or request adds a line. That the line is about that change, and which figures and
-  lapsed agreements it lists, are only tested.
+- A line of history has its author's account and its real time, is never edited, and goes just when
+  its group does. The name that's shown for an account is whatever it's called today. It can't tell of
+  a step that the saved group doesn't bear out. Any change to a group's members, figures, server or
+  request adds a line. That the line is about that change, and which figures and lapsed agreements it
+  lists, are only tested.
 
 **Proved for each of today's queries and mutations that's named here** (their claims, and
 src/truth.stet). A new one needs its own claim.
@@ -66,10 +68,10 @@ src/truth.stet). A new one needs its own claim.
 - `requests.agree`, `requests.accept`, `desk.offer` and `desk.decline` go through exactly when they
   should, and never if the request, the offer, its round, the members or a figure differs from what
   was on the screen. The daily limits in NOTES.md come on top of that, and aren't in these claims.
-  `requests.take_back` goes through for any member while an offer is open. An agreement, its
-  taking back, an offer and a move are then saved. `membership.leave` deletes the group just when the
-  member was told that it would. That the other mutations accept a valid call and
-  save what was typed is only tested.
+  `requests.take_back` goes through for any member while an offer is open. An agreement, its taking
+  back, an offer and a move are then saved. `membership.leave` deletes the group just when the member
+  was told that it would. That the other mutations accept a valid call and save what was typed is only
+  tested.
 - `groups.show`, `groups.mine`, `figures.mine` and `membership.invite_code` answer only a group's
   members, and `desk.review` and `desk.queue` only about groups that have asked. `history.page` gives
   a group's own lines, only to its members and, once it has asked, to engineers.
@@ -78,11 +80,12 @@ src/truth.stet). A new one needs its own claim.
 
 **Capacity notes.** Their table is private to src/state.stet and src/capacity_notes.stet. The compiler
 checks that only `servers.managed` and `servers.update`, which take an engineer, can look inside a
-note, so no other query, mutation or mail can. It's proved that `servers.save`, which writes a note,
-puts none of it where players can see, and that no note changes the reply or the refusal of any query
-listed in src/privacy.stet. Today that's every query in src/ that a player can call. Mutations have no
-such proof, but scenes that differ only in their notes test every route. Nothing stops an engineer
-from typing a note into a message.
+note, and that only an export in src/servers.stet can call those. None does today, and one that did
+would need an engineer too. It's proved that `servers.save`, which writes a note, puts none of it
+where players can see, and that no note changes the reply or the refusal of any query listed in
+src/privacy.stet. Today that's every query in src/ that a player can call. Mutations have no such
+proof, but scenes that differ only in their notes test every route. Nothing stops an engineer from
+typing a note into a message.
 
 **Checked at run time:** that a new offer's id differs from that of the one it replaces, which the
 proofs about offers rest on, that a name, a figure or a message is within its limits, and that a

@@ -18,8 +18,8 @@ import ./routes
 import ./servers
 import ./state { database }
 
-// Only the engineers' list of servers, and their form for one, can read a capacity note. So no
-// other query, mutation or mail can depend on one.
+// Only the engineers' list of servers, and their form for one, can read a capacity note. Listing
+// `add_routes` lets any export in servers.stet call those two, so take care with a new one there.
 claim never uses private_rows.read_as except [state.State.capacity]
 claim never uses state.State.capacity except [servers.managed, servers.update]
 claim never uses servers.managed except [servers.add_routes]
