@@ -105,7 +105,7 @@ The rules:
   back to the engineers, and can take back their agreement until the group moves.
 - Nobody can agree or accept while a figure for either server is missing.
 - If the figures change or an agreement is taken back while someone has the group's screen open, their
-  next press to agree, accept, offer or decline only tells them so.
+  next press to agree, accept, offer or decline only tells them so, unless that change brought the button.
 - Saving the same figures again, or a new place, doesn't make an agreement lapse.
 - A retired server can't be offered, agreed to or moved to. It's ranked only for a group that's on it.
 - Members are mailed about an offer, a declined request, a move, and their own lapsed agreement,
