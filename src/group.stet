@@ -27,7 +27,12 @@ pub data Group {
   invite_code: Text,
   members: Map<Text, Member>,  // by user id, in the order that they joined
   request: Request? = none,    // the latest, which may be closed
+  correction: Correction? = none,  // the latest
 }
+
+// A captain's change of the server that the group is on. The app can't check that against the
+// game, so the other members have to confirm it. Anyone who isn't in `unconfirmed` has done so.
+pub data Correction { captain_id: Text, from_id: Text, unconfirmed: Set<Text> }
 
 // The ids of the members who haven't given a figure for a server.
 pub fn Group.missing_figure(self, server_id: Str) -> List<Text> {

@@ -143,6 +143,27 @@ pub fn Change.outdates_earlier_decisions(self) -> Bool {
     or (offer.round == earlier.round and is_undisturbed)
 }
 
+// Anyone else's confirmation was already there, and a correction leaves none standing.
+pub fn Change.confirms_only_for_self(self) -> Bool {
+  after = @after else return true
+  after.members.all((id, _) => {
+    id == @user_id
+      or not has_confirmed(@after, id)
+      or (has_confirmed(@before, id) and not @is_correction())
+  })
+}
+
+// Whether a change keeps `holds` true of the group. A new group has to start out with it.
+pub fn Change.preserves(self, holds: fn(Group) -> Bool) -> Bool {
+  after = @after else return true
+  holds(after) or (@before is some(before) and not holds(before))
+}
+
+pub fn is_confirmed_while_asking(group: Group) -> Bool {
+  group.request?.stage is not some(:waiting | :offered(_))
+    or group.members.all((id, _) => group.correction?.unconfirmed.has(id) != true)
+}
+
 // Until a group first asks for a move, its captain can correct which server it's on. After that it
 // takes an offer, and the agreement of everyone whose delay would rise.
 pub fn Change.moves_only_by_agreement(self) -> Bool {
@@ -215,6 +236,16 @@ pub fn Change.is_news(self) -> Bool {
   after = @after else return false
   before = @before else return true
   after.request != before.request or after.home_id != before.home_id or not @keeps_figures()
+}
+
+// Whether the group's server changed while no request was open.
+fn Change.is_correction(self) -> Bool {
+  (some(before), some(after)) = (@before, @after) else return false
+  after.home_id != before.home_id and @open_request() is none
+}
+
+fn has_confirmed(group: Group?, id: Str) -> Bool {
+  group?.members.has(id) == true and group?.correction?.unconfirmed.has(id) != true
 }
 
 fn Change.removes(self, member_id: Str) -> Bool {

@@ -235,6 +235,16 @@ pub State is saved_state.Stored {
       tx.keeps_rule("a retired server isn't offered, agreed to or moved to", in_service)
     proved require kept_in_service
 
+    own_confirmation = all_groups(before, after, tx, change => change.confirms_only_for_self())
+    kept_own_confirmation = tx.keeps_rule("nobody can confirm a server for me", own_confirmation)
+    proved require kept_own_confirmation
+
+    confirmed =
+      all_groups(before, after, tx, change => change.preserves(rules.is_confirmed_while_asking))
+    kept_confirmed =
+      tx.keeps_rule("while a request is open, every member has confirmed the server", confirmed)
+    proved require kept_confirmed
+
     history_is_true = history.all_changes(before.history, (key, old_entry, entry) => {
       if entry is some(added) {
         old_entry is none and added.author_id == tx.user_id

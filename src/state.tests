@@ -2,7 +2,7 @@
 // would notice if a rule were weakened or removed. Each names the rule that it expects to break,
 // since a bad change often breaks a second one, which would hide the loss of the first.
 import ./event { Event }
-import ./group { Delay, Member }
+import ./group { Correction, Delay, Member }
 import ./request { Offer, Refusal, Remark, Request, Stage }
 
 // Ann is the captain, and Bo has asked for a move. Dallas would slow Ann down, only Bo has a
@@ -356,11 +356,48 @@ test "nobody is slowed down without agreeing" {
     == rule
 }
 
+fn correct_to(edit group: Group, server_id: Str, unconfirmed: [Text] = ["bo"]) {
+  group.correction = Correction {
+    captain_id: "ann",
+    from_id: group.home_id,
+    unconfirmed: Set.of(unconfirmed),
+  }
+
+  group.home_id = server_id
+}
+
+// The Owls have never asked, and Ann has corrected their server to Dallas.
+fn corrected(unconfirmed: [Text] = ["bo"]) -> Group {
+  var group = Group { ..owls(), request: none }
+  correct_to(edit group, "dallas", unconfirmed)
+  group
+}
+
 test "only the captain corrects a group's server, and only until it has asked" {
   (rule, new) = ("nobody is slowed down without agreeing", Group { ..owls(), request: none })
-  expect on_group("ann", from: new, owls => owls.home_id = "dallas") == allowed
-  expect on_group("bo", from: new, owls => owls.home_id = "dallas") == rule
-  expect on_group("ann", stage: :withdrawn, owls => owls.home_id = "dallas") == rule
+  expect on_group("ann", from: new, owls => correct_to(edit owls, "dallas")) == allowed
+  expect on_group("bo", from: new, owls => correct_to(edit owls, "dallas", ["ann"])) == rule
+  expect on_group("ann", stage: :withdrawn, owls => correct_to(edit owls, "dallas")) == rule
+}
+
+test "nobody can confirm a server for me" {
+  rule = "nobody can confirm a server for me"
+  confirmed = each(corrected([]), Group { ..corrected(), correction: none })
+  expect on_group("bo", from: corrected(), owls => owls = confirmed) == allowed
+  expect on_group("ann", :admin, from: corrected(), owls => owls = confirmed) == rule
+
+  // Bo's confirmation of Dallas doesn't pass to another server, even one that he was on before.
+  expect on_group("ann", from: confirmed, owls => owls.home_id = each("tokyo", "london")) == rule
+}
+
+test "while a request is open, every member has confirmed the server" {
+  rule = "while a request is open, every member has confirmed the server"
+  user_id = each("ann", "bo")
+  expect on_group(user_id, from: corrected([]), owls => owls.request = asked_by(user_id)) == allowed
+  expect on_group(user_id, from: corrected(), owls => owls.request = asked_by(user_id)) == rule
+  expect on_group(user_id, stage: each(Stage.waiting, offered("dallas")), owls => {
+    owls.correction = corrected().correction
+  }) == rule
 }
 
 test "a request ends as moved just when the group takes its offer" {
@@ -466,8 +503,10 @@ test "a line of history has the right details, side and time" {
 test "a group's news adds to its history" {
   rule = "a group's news adds to its history, which goes when it does"
   expect verdict("ann", db => _ = db.groups.update("owls", owls => owls.name = "Wrens")) == allowed
-  expect verdict("ann", db => _ = db.groups.update("larks", larks => larks.home_id = "dallas"))
-    == rule
+  expect verdict(
+    "ann",
+    db => _ = db.groups.update("larks", larks => correct_to(edit larks, "dallas")),
+  ) == rule
   expect verdict("ann", db => _ = db.groups.update("owls", owls => match each(0..3) {
     0 => owls.set_stage(:withdrawn)
     1 => owls.remove_member("bo")
