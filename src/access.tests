@@ -4,6 +4,7 @@ import server/scenarios { TestClient, anonymous }
 import server/two_worlds
 import ./account { joined, signed_in }
 import ./agreement { agree }
+import ./confirming { confirm }
 import ./desk
 import ./figures
 import ./groups { Settings }
@@ -113,8 +114,8 @@ const only_for_admins = """
   """
 
 const only_for_members = """
-  /_calls/groups/show /_calls/groups/update /_calls/figures/* /_calls/history/* /_calls/requests/*
-  /_calls/membership/* except /_calls/membership/invitation /_calls/membership/join
+  /_calls/groups/show /_calls/groups/update /_calls/groups/confirm /_calls/figures/* /_calls/history/*
+  /_calls/requests/* /_calls/membership/* except /_calls/membership/invitation /_calls/membership/join
   """
 
 fn set_up_request(name: Str) -> Customer {
@@ -164,6 +165,7 @@ fn ask(group: Owls, complaint: Str) {
     name: "{settings.name} FC",
   })))
 
+  confirm(group, bo, "London")
   group.enter(ann, [("London", 10), ("Tokyo", 20)])
   group.enter(bo, [("London", 30), ("Tokyo", 20)])
   ann.send(Server.requests.ask(id, complaint))

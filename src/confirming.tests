@@ -1,15 +1,18 @@
 // Confirming which server a group is on.
 import calls { Edit, Seen }
-import server/scenarios { TestClient }
+import tasks
+import server/scenarios { TestClient, checkpoint, kill, start }
+import ./agreement { agree }
+import ./history
+import ./notices { told }
 import ./account { joined, signed_in }
-import ./desk
 import ./groups { Settings }
 import ./main { play }
 import ./membership { add_friend }
 import ./moves { send_offer }
-import ./owls { Owls }
+import ./owls { Owls, owls_with_figures }
 import ./requests
-import ./servers { add_server }
+import ./servers { Details, add_server }
 
 // Just Ann and Bo, on London, and `cy` isn't a member. Dallas slows Bo down by 105 ms, but from
 // Tokyo it would slow nobody.
@@ -31,10 +34,32 @@ pub fn correct(owls: Owls, captain: TestClient, server: Str) {
   _ = captain.send(Server.groups.update(owls.id, Edit.of(saved, corrected)))
 }
 
-fn move_alone(owls: Owls) {
-  owls.ann.send(Server.requests.ask(owls.id, "Please"))
-  send_offer(owls, "Dallas")
+pub fn confirm(owls: Owls, member: TestClient, server: Str) {
+  member.send(Server.groups.confirm(owls.id, Seen.of(owls.server_ids[server])))
+}
+
+fn ask(owls: Owls, member: TestClient) { member.send(Server.requests.ask(owls.id, "Please")) }
+
+fn accept(owls: Owls) {
   owls.ann.send(Server.requests.accept(Seen.of(owls.report().terms)))
+}
+
+fn move_alone(owls: Owls) {
+  ask(owls, owls.ann)
+  send_offer(owls, "Dallas")
+  accept(owls)
+}
+
+fn expect_waiting_for(owls: Owls, names: Str, server: Str) {
+  expect not owls.report().may.ask
+  for member in [copy owls.ann, copy owls.bo] {
+    expect ask(owls, member) fails e
+      and e.message == "First {names} must confirm that the group is on {server}."
+  }
+}
+
+fn lines(owls: Owls) -> List<Text> {
+  owls.ann.send(Server.history.page(owls.id, "")).items.map(it => "{it.author} {it.action}")
 }
 
 test "a captain can't get round someone's agreement by correcting the server" with scenarios {
@@ -43,5 +68,112 @@ test "a captain can't get round someone's agreement by correcting the server" wi
     correct(owls, owls.ann, "Tokyo")
     expect move_alone(owls) fails e and e.kind is :invalid
     expect owls.report().home.name == "Tokyo"
+  })
+}
+
+test "a correction is mailed, and has to be confirmed even if it's put back" with scenarios {
+  play(() => {
+    (owls, since) = (two_owls(), checkpoint())
+    correct(owls, owls.ann, "Tokyo")
+    expect told(since, "has changed which server") == ["bo"]
+    expect_waiting_for(owls, "bo", "Tokyo")
+    correct(owls, owls.ann, "London")
+    kill()
+    start([])
+    expect_waiting_for(owls, "bo", "London")
+
+    confirm(owls, owls.bo, "London")
+    expect move_alone(owls) fails e and e.message == "It can go ahead once bo has agreed."
+    some(:offered(offer)) = owls.report().progress?.status else never
+    expect offer.slowed.map(it => (it.name, it.added)) == [("bo", 105)]
+    agree(owls, owls.bo)
+    accept(owls)
+    expect owls.report().home.name == "Dallas"
+  })
+}
+
+test "a confirmation is for the server that was shown, and a second changes nothing"
+    with scenarios {
+  play(() => {
+    owls = two_owls()
+    correct(owls, owls.ann, "Tokyo")
+    correct(owls, owls.ann, "Dallas")
+    expect confirm(owls, owls.bo, "Tokyo") fails e and e.code == "changed_elsewhere"
+    confirm(owls, owls.ann, "Dallas")
+    expect confirm(owls, each(copy owls.cy, copy owls.eve), "Dallas") fails e
+      and e.kind is :not_found
+    expect_waiting_for(owls, "bo", "Dallas")
+
+    for _ in 0..2 { confirm(owls, owls.bo, "Dallas") }
+    expect lines(owls)[..2]
+      == ["bo confirmed that the group is on Dallas", "ann corrected the group's server to Dallas"]
+    ask(owls, owls.ann)
+  })
+}
+
+test "new figures or names neither end a confirmation nor give one" with scenarios {
+  play(() => {
+    (owls, has_confirmed) = (two_owls(), each(false, true))
+    correct(owls, owls.ann, "Tokyo")
+    if has_confirmed { confirm(owls, owls.bo, "Tokyo") }
+    owls.enter(owls.bo, [("Tokyo", 250)])
+    _ = owls.bo.send(Server.account.rename(Edit.of("bo", "Beau")))
+    tokyo = owls.server_ids["Tokyo"]
+    _ = owls.ann.send(
+      Server.groups.update(
+        owls.id,
+        Edit.of(
+          Settings { name: "Owls", home_id: tokyo },
+          Settings { name: "Larks", home_id: tokyo },
+        ),
+      )
+    )
+    _ = owls.eve.send(
+      Server.servers.update(tokyo, Edit.of(Details { name: "Tokyo" }, Details { name: "Osaka" }))
+    )
+    if has_confirmed { ask(owls, owls.ann) } else { expect_waiting_for(owls, "Beau", "Osaka") }
+  })
+}
+
+test "a group doesn't wait for someone who has gone, but does for a new captain" with scenarios {
+  play(() => {
+    owls = owls_with_figures()
+    correct(owls, owls.ann, "Lisbon")
+    expect_waiting_for(owls, "bo and cy", "Lisbon")
+    owls.cy.send(Server.membership.leave(owls.id, Seen.of(false)))
+    expect_waiting_for(owls, "bo", "Lisbon")
+    owls.ann.send(Server.membership.leave(owls.id, Seen.of(false)))
+    expect ask(owls, owls.bo) fails e and e.message.starts_with("First bo must confirm")
+    if each(true, false) {
+      confirm(owls, owls.bo, "Lisbon")
+    } else {
+      correct(owls, owls.bo, "Dallas")
+    }
+
+    ask(owls, owls.bo)
+  })
+}
+
+test "when a correction, a confirmation and a request race, no request rests on the correction"
+    with scenarios {
+  set_time_limit(5m)
+  play(() => {
+    simulate(only: [], () => {
+      owls = two_owls()
+      saved = Settings { name: "Owls", home_id: owls.server_ids["London"] }
+      corrected = Settings { ..saved, home_id: owls.server_ids["Tokyo"] }
+      racing = [
+        owls.ann.new_call(Server.groups.update(owls.id, Edit.of(saved, corrected))),
+        owls.bo.new_call(Server.requests.ask(owls.id, "Please")),
+        owls.bo.new_call(Server.groups.confirm(owls.id, Seen.of(saved.home_id))),
+      ]
+      succeeded = tasks.map_index(3, i => racing[i].send().status() == 200)
+      expect succeeded[0] != succeeded[1]
+      if succeeded[0] {
+        expect_waiting_for(owls, "bo", "Tokyo")
+      } else {
+        expect succeeded[2] and owls.report().home.name == "London"
+      }
+    })
   })
 }

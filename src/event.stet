@@ -8,6 +8,7 @@ pub data Entry { at: Moment, author_id: Text, event: Event, lapsed_ids: List<Tex
 pub type Event =
   | started
   | corrected_home(server_id: Text)
+  | confirmed_home(server_id: Text)
   | joined
   | left
   | removed(member_id: Text)

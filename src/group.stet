@@ -25,8 +25,8 @@ pub data Group {
   captain_id: Text,
   home_id: Text,  // the server that they play on now
   invite_code: Text,
-  members: Map<Text, Member>,  // by user id, in the order that they joined
-  request: Request? = none,    // the latest, which may be closed
+  members: Map<Text, Member>,      // by user id, in the order that they joined
+  request: Request? = none,        // the latest, which may be closed
   correction: Correction? = none,  // the latest
 }
 
@@ -41,6 +41,7 @@ pub fn Group.missing_figure(self, server_id: Str) -> List<Text> {
 
 pub fn Group.add_member(edit self, id: Str, place: Place) {
   @members[id] = Member { place }
+  @confirm_home(id)  // They may have left without doing so.
   @lapse_agreements()
 }
 
@@ -54,6 +55,23 @@ pub fn Group.remove_member(edit self, id: Str) {
   @members.retain((member_id, _) => member_id != id)
   if id == @captain_id and not @members.is_empty() { @captain_id = @members.key_at(0) }
   @lapse_agreements()
+}
+
+// ## Its server
+
+pub fn Group.correct_home(edit self, server_id: Str) {
+  others = Set.of(@members.keys().filter(id => id != @captain_id))
+  @correction = Correction { captain_id: @captain_id, from_id: @home_id, unconfirmed: others }
+  @home_id = server_id
+}
+
+pub fn Group.confirm_home(edit self, member_id: Str) {
+  if edit @correction is some(latest) { latest.unconfirmed.swap_remove(member_id) }
+}
+
+// The ids of the members who haven't confirmed the server that it's on.
+pub fn Group.unconfirmed(self) -> List<Text> {
+  @members.filter((id, _) => @correction?.unconfirmed.has(id) == true).keys()
 }
 
 // ## Its request

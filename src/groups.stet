@@ -1,5 +1,5 @@
-// Starting a group, looking at one's own, and the captain's settings.
-import calls { Edit }
+// Starting a group, looking at one's own, the captain's settings, and confirming its server.
+import calls { Edit, Seen }
 import server/backend { Tx, User }
 import ./access
 import ./group { Group, Member }
@@ -69,20 +69,34 @@ export mutation update(
 ) -> Settings {
   var changed = access.captained_group(db, user, id)
   settings = change.over(Settings { name: changed.name, home_id: changed.home_id })
-  if settings.home_id != changed.home_id {
-    if changed.request is not none {
-      fail calls.invalid(
-        "Once a group has asked for a move, only an engineer's offer changes its server."
-      )
-    }
-
-    servers.check_in_service(db, settings.home_id)
-    history.record(edit db, edit tx, id, :corrected_home(settings.home_id))
+  changed.name = settings.name
+  if settings.home_id == changed.home_id {
+    db.groups.put(id, changed)
+    return settings
   }
 
-  (changed.name, changed.home_id) = (settings.name, settings.home_id)
-  db.groups.put(id, changed)
+  if changed.request is not none {
+    fail calls.invalid(
+      "Once a group has asked for a move, only an engineer's offer changes its server."
+    )
+  }
+
+  servers.check_in_service(db, settings.home_id)
+  changed.correct_home(settings.home_id)
+  history.save(edit db, edit tx, id, changed, :corrected_home(settings.home_id))
   settings
+}
+
+// `home_id` is the server that was on the member's screen.
+export mutation confirm(user: User, edit db: State, edit tx: Tx, id: Text, home_id: Seen<Text>) {
+  claim succeeds
+    == (truth.is_member(old db, user.id, id) and (old db).groups.row(id)?.home_id == home_id.value)
+  claim if succeeds { truth.has_confirmed(db, user.id, id, home_id.value) }
+
+  var changed = access.own_group(db, user, id)
+  home_id.check_unchanged(changed.home_id)
+  changed.confirm_home(user.id)
+  history.save(edit db, edit tx, id, changed, :confirmed_home(home_id.value))
 }
 
 pub fn check_has_room_for_group(db: State, user: User) {

@@ -30,6 +30,8 @@ fn action(db: State, event: Event) -> Text {
     :started => "started the group"
     :corrected_home(server_id) =>
       "corrected the group's server to {servers.named(db, server_id).name}"
+    :confirmed_home(server_id) =>
+      "confirmed that the group is on {servers.named(db, server_id).name}"
     :joined => "joined"
     :left => "left"
     :removed(member_id) => "removed {account.name_of(db, member_id)}"

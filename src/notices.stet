@@ -11,11 +11,12 @@ import ./group { Group }
 import ./mail_settings { Mailer }
 import ./state { database }
 
-table News | subject: Str                         | sentence: Str {
-  offered  | "Your group has been offered a move" | "See whom it would slow down, and agree if that's you."
-  lapsed   | "Your agreement is needed again"     | "The group or its figures have changed since you agreed to its move."
-  declined | "Your group's request was declined"  | "The engineer has said why."
-  moved    | "Your group has moved"               | "It has accepted the engineer's offer."
+table News  | subject: Str                         | sentence: Str {
+  corrected | "Please confirm your group's server" | "Its captain has changed which server it's on. Confirm it if that's where you play."
+  offered   | "Your group has been offered a move" | "See whom it would slow down, and agree if that's you."
+  lapsed    | "Your agreement is needed again"     | "The group or its figures have changed since you agreed to its move."
+  declined  | "Your group's request was declined"  | "The engineer has said why."
+  moved     | "Your group has moved"               | "It has accepted the engineer's offer."
 }
 
 data Notice { group_id: Text, member_id: Text, news: News }
@@ -39,11 +40,12 @@ pub fn add(edit tx: Tx, group_id: Str, changed: Group, event: Event, lapsed_ids:
 }
 
 table news_of(event: Event, has_lapsed: Bool) -> News? {
-  :offered(_, _) | _     => :offered
-  :declined(_)   | _     => :declined
-  :moved(_)      | _     => :moved
-  _              | true  => :lapsed
-  _              | false => none
+  :corrected_home(_) | _     => :corrected
+  :offered(_, _)     | _     => :offered
+  :declined(_)       | _     => :declined
+  :moved(_)          | _     => :moved
+  _                  | true  => :lapsed
+  _                  | false => none
 }
 
 // Runs until the server stops. `account_mail.send_links` logs what's wrong with the settings.

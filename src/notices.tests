@@ -10,7 +10,7 @@ import ./requests { owls_asking }
 import ./people
 
 // Who has been sent a mail that says `words`, once for each mail.
-fn told(since: Checkpoint, words: Str) -> List<Text> {
+pub fn told(since: Checkpoint, words: Str) -> List<Text> {
   wait(1m)
   names: List<Text> = ["ann", "bo", "cy"]
   names.flat_map(name => {

@@ -95,7 +95,9 @@ pub fn outlook(db: State, of: Group, offer: Offer) -> Outlook {
   }
 }
 
-fn names(db: State, ids: [Text]) -> Text { wording.names(ids.map(id => account.name_of(db, id))) }
+pub fn names(db: State, ids: [Text]) -> Text {
+  wording.names(ids.map(id => account.name_of(db, id)))
+}
 
 fn consent(offer: Offer, member_id: Str) -> Consent {
   if offer.agreed.has(member_id) { return :agreed }

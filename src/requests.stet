@@ -21,9 +21,16 @@ export mutation ask(user: User, edit db: State, edit tx: Tx, id: Text, complaint
   history.save(edit db, edit tx, id, asking, :asked(complaint))
 }
 
-// An engineer needs something to compare: the group's own server, and at least one other.
-pub fn why_not_ask(db: State, of: Group) -> Str? {
+// Every slowdown is measured from the group's own server, so everyone has to have confirmed that.
+// An engineer also needs something to compare: that server, and at least one other.
+pub fn why_not_ask(db: State, of: Group) -> Text? {
   if of.has_open_request() { return "Your group has a request open already." }
+  unconfirmed = of.unconfirmed()
+  if not unconfirmed.is_empty() {
+    home = servers.named(db, of.home_id).name
+    return "First {progress.names(db, unconfirmed)} must confirm that the group is on {home}."
+  }
+
   ranked = ranking.rank(of, servers.compared_by(db, of).map(server => server.id))
   if ranked.size >= 2 and ranked.any(it => it.server_id == of.home_id) { return none }
   "First everyone has to give a figure for the server you're on, and for at least one other."

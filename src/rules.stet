@@ -153,6 +153,17 @@ pub fn Change.confirms_only_for_self(self) -> Bool {
   })
 }
 
+// Whoever starts a group, joins it or corrects its server confirms that. Only a correction ends a
+// confirmation.
+pub fn Change.keeps_confirmations(self) -> Bool {
+  after = @after else return true
+  if @is_correction() { return has_confirmed(@after, @user_id) }
+  after.members.all((id, _) => {
+    has_confirmed(@after, id)
+      or (@before?.members.has(id) == true and not has_confirmed(@before, id))
+  })
+}
+
 // Whether a change keeps `holds` true of the group. A new group has to start out with it.
 pub fn Change.preserves(self, holds: fn(Group) -> Bool) -> Bool {
   after = @after else return true
@@ -210,6 +221,7 @@ pub fn Change.bears_out(self, event: Event) -> Bool {
   match event {
     :started => @before is none
     :corrected_home(server_id) => @before?.home_id != server_id and after.home_id == server_id
+    :confirmed_home(server_id) => @confirms() and after.home_id == server_id
     :joined => @is_by_outsider() and is_member
     :left => @removes(@user_id)
     :removed(member_id) => @removes(member_id)
@@ -235,7 +247,14 @@ pub fn Change.bears_out(self, event: Event) -> Bool {
 pub fn Change.is_news(self) -> Bool {
   after = @after else return false
   before = @before else return true
-  after.request != before.request or after.home_id != before.home_id or not @keeps_figures()
+  after.request != before.request
+    or after.home_id != before.home_id
+    or @confirms()
+    or not @keeps_figures()
+}
+
+fn Change.confirms(self) -> Bool {
+  has_confirmed(@after, @user_id) and not has_confirmed(@before, @user_id)
 }
 
 // Whether the group's server changed while no request was open.

@@ -245,6 +245,11 @@ pub State is saved_state.Stored {
       tx.keeps_rule("while a request is open, every member has confirmed the server", confirmed)
     proved require kept_confirmed
 
+    confirmation_stands = all_groups(before, after, tx, change => change.keeps_confirmations())
+    kept_confirmation_stands =
+      tx.keeps_rule("only someone else's correction leaves me to confirm", confirmation_stands)
+    proved require kept_confirmation_stands
+
     history_is_true = history.all_changes(before.history, (key, old_entry, entry) => {
       if entry is some(added) {
         old_entry is none and added.author_id == tx.user_id

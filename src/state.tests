@@ -400,6 +400,21 @@ test "while a request is open, every member has confirmed the server" {
   }) == rule
 }
 
+test "only someone else's correction leaves me to confirm" {
+  (rule, settled) = ("only someone else's correction leaves me to confirm", corrected([]))
+  expect on_group(each("ann", "bo"), from: settled, owls => owls = corrected()) == rule
+  expect on_group("ann", from: settled, owls => correct_to(edit owls, "tokyo", ["ann", "bo"]))
+    == rule
+  expect on_group("cy", from: corrected(["cy"]), owls => owls.members["cy"] = Member {
+    place: "Cairo",
+  }) == rule
+
+  expect on_group("bo", stage: offered("dallas", ["ann"]), owls => {
+    move_to(edit owls, "dallas")
+    owls.correction = corrected().correction
+  }) == rule
+}
+
 test "a request ends as moved just when the group takes its offer" {
   rule = "a request ends as moved just when the group takes its offer"
   agreed = offered("dallas", ["ann"])
@@ -448,6 +463,7 @@ test "a line of history can't tell of something that didn't happen" {
     :started,
     :corrected_home("london"),
     :corrected_home("dallas"),
+    :confirmed_home("london"),
     :joined,
     :left,
     :removed("ann"),
@@ -493,6 +509,10 @@ test "a line of history has the right details, side and time" {
   expect on_group("eve", :engineer, agreed, event: :took_back, _ => {}) == rule
   expect on_group("bo", event: :changed_figures([]), owls => owls.remove_member("bo")) == rule
 
+  expect on_group("bo", from: corrected(), event: :confirmed_home("london"), owls => {
+    owls = corrected([])
+  }) == rule
+
   expect on_group("bo", event: :replied("From the desk"), _ => {}) == rule
   expect on_group("eve", :engineer, event: :said("From the group"), _ => {}) == rule
 
@@ -512,6 +532,8 @@ test "a group's news adds to its history" {
     1 => owls.remove_member("bo")
     else => owls.members["ann"].delays["tokyo"] = 9
   })) == rule
+
+  expect verdict("bo", from: corrected(), db => db.groups.put("owls", corrected([]))) == rule
 }
 
 test "a group's history goes when it does" {

@@ -173,6 +173,18 @@ pub spec fn is_up_to_date(db: State, terms: Terms) -> Bool {
   db.groups.row(terms.step.group_id) is some(group) and are_terms(group, terms)
 }
 
+// Whether a group is on this server, and this member has confirmed it.
+pub spec fn has_confirmed(db: State, user_id: Str, group_id: Str, server_id: Str) -> Bool {
+  db.groups.row(group_id) is some(group)
+    and group.home_id == server_id
+    and group.members.has(user_id)
+    and not is_unconfirmed(group, user_id)
+}
+
+spec fn is_unconfirmed(group: Group, member_id: Str) -> Bool {
+  group.members.has(member_id) and group.correction?.unconfirmed.has(member_id) == true
+}
+
 // ## The desk
 
 pub spec fn is_ticket(db: State, group: Group, ticket: Ticket) -> Bool {
