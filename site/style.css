@@ -67,6 +67,7 @@ dialog.editor { width: 30rem }
 .steps [aria-current]::before { background: color-mix(in oklab, var(--primary) 40%, transparent) }
 .next-step { display: flex; flex-wrap: wrap; align-items: center; gap: 0.75rem }
 .next-step > hgroup { flex: 1 1 22rem; margin: 0 }
+.confirm-home { max-width: 100%; height: auto; white-space: normal; overflow-wrap: anywhere }
 .next-step h2 { font-size: 1.375rem }
 .quote { margin: 0; padding-inline-start: 0.875rem; border-inline-start: 3px solid var(--primary) }
 .quote blockquote { margin: 0; padding: 0; border: 0; color: inherit }

@@ -1,7 +1,8 @@
 // Confirming which server a group is on.
 import calls { Edit, Seen }
 import tasks
-import server/scenarios { TestClient, checkpoint, kill, start }
+import test_tabs { css }
+import server/scenarios { TestClient, becomes_true, checkpoint, kill, start, wait }
 import ./agreement { agree }
 import ./history
 import ./notices { told }
@@ -11,7 +12,7 @@ import ./main { play }
 import ./membership { add_friend }
 import ./moves { send_offer }
 import ./owls { Owls, owls_with_figures }
-import ./requests
+import ./requests { headline }
 import ./servers { Details, add_server }
 
 // Just Ann and Bo, on London, and `cy` isn't a member. Dallas slows Bo down by 105 ms, but from
@@ -175,5 +176,72 @@ test "when a correction, a confirmation and a request race, no request rests on 
         expect succeeded[2] and owls.report().home.name == "London"
       }
     })
+  })
+}
+
+test "a member is told who changed the server, and confirms it" with scenarios, test_tabs {
+  play(() => {
+    owls = owls_with_figures()
+    correct(owls, owls.ann, "Lisbon")
+    (anns_tab, tab) = (owls.ann.open_tab("/groups/{owls.id}"), owls.bo.open_tab("/"))
+    expect tab.texts(css(".group-card .badge")) == ["Your confirmation is needed"]
+    tab.click("Owls")
+    for it in [copy anns_tab, copy tab] {
+      expect it.texts(css(".request-panel hgroup p")) == [
+        "ann changed the group's server from London to Lisbon.",
+        "Before you can ask for a move, bo and cy must confirm it.",
+      ]
+    }
+
+    expect headline(anns_tab) == "Waiting for confirmation"
+    expect anns_tab.count(css(".request-panel button")) == 0
+    tab.click("Confirm that we play on Lisbon")
+    expect headline(tab) == "Waiting for confirmation"
+    expect tab.is_visible("Before you can ask for a move, cy must confirm it.")
+    confirm(owls, owls.cy, "Lisbon")
+    expect becomes_true(5s, () => anns_tab.is_visible("Ask for a move"))
+  })
+}
+
+test "a press meant for one server doesn't confirm the next" with scenarios, test_tabs {
+  play(() => {
+    owls = two_owls()
+    correct(owls, owls.ann, "Tokyo")
+    tab = owls.bo.open_tab("/groups/{owls.id}")
+    correct(owls, owls.ann, "Dallas")
+    wait(3s)
+    tab.click("Confirm that we play on Dallas")
+    expect tab.has_text(css("body"), "changed since")
+    expect tab.is_visible("ann changed the group's server from Tokyo to Dallas.")
+    expect_waiting_for(owls, "bo", "Dallas")
+    wait(1s)
+    tab.click("Confirm that we play on Dallas")
+    expect tab.is_visible("Ask for a move")
+  })
+}
+
+test "someone who has confirmed is still told that their figures are missing"
+    with scenarios, test_tabs {
+  play(() => {
+    owls = owls_with_figures()
+    correct(owls, owls.ann, "Tokyo")
+    tab = owls.cy.open_tab("/groups/{owls.id}")
+    tab.click("Confirm that we play on Tokyo")
+    expect headline(tab) == "Your figures are needed" and tab.is_visible("Enter my figures")
+    expect tab.is_visible("Before you can ask for a move, bo must confirm it.")
+  })
+}
+
+test "the longest names don't push a correction wider than a phone" with scenarios, test_tabs {
+  play(() => {
+    var owls = two_owls()
+    long = "W".repeat(40)
+    owls.server_ids[long] = add_server(owls.eve, long)
+    _ = owls.ann.send(Server.account.rename(Edit.of("ann", long)))
+    correct(owls, owls.ann, long)
+    tab = owls.bo.open_tab("/groups/{owls.id}")
+    tab.resize(390, 800)
+    expect tab.is_visible("Confirm that we play on {long}")
+    expect not tab.overflows_horizontally(css("html"))
   })
 }

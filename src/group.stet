@@ -69,9 +69,13 @@ pub fn Group.confirm_home(edit self, member_id: Str) {
   if edit @correction is some(latest) { latest.unconfirmed.swap_remove(member_id) }
 }
 
+pub fn Group.has_confirmed(self, member_id: Str) -> Bool {
+  @correction?.unconfirmed.has(member_id) != true
+}
+
 // The ids of the members who haven't confirmed the server that it's on.
 pub fn Group.unconfirmed(self) -> List<Text> {
-  @members.filter((id, _) => @correction?.unconfirmed.has(id) == true).keys()
+  @members.filter((id, _) => not @has_confirmed(id)).keys()
 }
 
 // ## Its request

@@ -15,13 +15,19 @@ pub data Player {
   place: Text,
   is_me: Bool,
   is_captain: Bool,
+  has_confirmed: Bool,
   delays: Map<Text, Delay>,
 }
+
+// A correction that someone has yet to confirm. It has the names of the captain who made it, and of
+// the server that it replaced.
+pub data PendingCorrection { captain: Text, from: Text }
 
 pub data Report {
   id: Text,
   name: Text,
   home: ListedServer,
+  correction: PendingCorrection?,
   servers: List<ListedServer>,
   players: List<Player>,
   ranking: List<Standing>,
@@ -39,6 +45,7 @@ pub fn Report.new(db: State, viewer_id: Str, id: Str, group: Group) -> Report {
     id,
     name: group.name,
     home: servers.named(db, group.home_id),
+    correction: pending_correction(db, group),
     servers: compared,
     players: players(db, viewer_id, group),
     ranking: standings.ranked(db, group, compared),
@@ -56,6 +63,16 @@ fn players(db: State, viewer_id: Str, group: Group) -> List<Player> {
     place: member.place,
     is_me: id == viewer_id,
     is_captain: id == group.captain_id,
+    has_confirmed: group.has_confirmed(id),
     delays: member.delays,
   })
+}
+
+fn pending_correction(db: State, group: Group) -> PendingCorrection? {
+  if group.unconfirmed().is_empty() { return none }
+  latest = try group.correction
+  PendingCorrection {
+    captain: account.name_of(db, latest.captain_id),
+    from: servers.named(db, latest.from_id).name,
+  }
 }

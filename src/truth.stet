@@ -11,6 +11,7 @@ import ./state { State }
 
 pub spec fn is_report(db: State, group: Group, report: Report) -> Bool {
   report.home.id == group.home_id
+    and db.servers.row(group.home_id)?.name == report.home.name
     and are_players(db, group, report.players)
     and are_compared(db, group, report.servers)
     and is_ranking(db, group, report.ranking)
@@ -23,6 +24,7 @@ pub spec fn are_players(db: State, group: Group, players: [Player]) -> Bool {
   players.size == group.members.size and every i, entry in group.members.entry_list() {
     players[i].id == entry.key
       and players[i].name == (db.names.row(entry.key) else "")
+      and players[i].has_confirmed != is_unconfirmed(group, entry.key)
       and players[i].delays == entry.value.delays
   }
 }
@@ -182,7 +184,7 @@ pub spec fn has_confirmed(db: State, user_id: Str, group_id: Str, server_id: Str
 }
 
 spec fn is_unconfirmed(group: Group, member_id: Str) -> Bool {
-  group.members.has(member_id) and group.correction?.unconfirmed.has(member_id) == true
+  group.correction?.unconfirmed.has(member_id) == true
 }
 
 // ## The desk

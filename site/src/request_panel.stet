@@ -2,7 +2,9 @@
 import calls
 import icons { Icon }
 import widgets/dialog
-import ../../src/report { Report }
+import ../../share/wording
+import ../../src/groups
+import ../../src/report { PendingCorrection, Report }
 import ../../src/requests
 import ./layout { MessageField }
 import ./offer_panel { OfferPanel }
@@ -21,6 +23,8 @@ pub view RequestPanel(group: Report) {
       <Waiting group={group}/>
     } else if @now is :ready_to_ask | :moved {
       <ReadyToAsk group={group}/>
+    } else if group.correction is some(correction) {
+      <Confirming group={group} correction={correction} situation={@now}/>
     } else {
       <Gathering group={group} situation={@now}/>
     }
@@ -46,6 +50,36 @@ view Steps(done: Int) {
       </li>
     }
   </ol>
+}
+
+view Confirming(group: Report, correction: PendingCorrection, situation: Situation) {
+  live decision = calls.deciding_on(group.home.id)
+  live awaited = group.players.filter(it => not it.has_confirmed).map(it => it.name)
+
+  <div class="next-step">
+    <hgroup>
+      <h2>{situation.label}</h2>
+      <p>
+        "{correction.captain} changed the group's server from {correction.from} to {group.home.name}."
+      </p>
+      <p>"Before you can ask for a move, {wording.names(@awaited)} must confirm it."</p>
+    </hgroup>
+    if situation is :needs_my_confirmation {
+      <button
+        class="primary confirm-home"
+        on.click={await Server.groups.confirm(group.id, @decision.seen)}
+      >
+        "Confirm that we play on {group.home.name}"
+      </button>
+    } else if situation is :needs_my_figures {
+      <a class="button primary" href="/groups/{group.id}/figures">"Enter my figures"</a>
+    }
+  </div>
+  if situation is :needs_my_confirmation {
+    <p class="muted">
+      "Check it in the game first. Whether a move needs your agreement is measured from this server."
+    </p>
+  }
 }
 
 view Gathering(group: Report, situation: Situation) {

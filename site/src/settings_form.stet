@@ -36,7 +36,9 @@ pub view SettingsForm(group: Report) {
             for server in group.servers { <option value={server.id}>{server.name}</option> }
           </select>
         </label>
-        <small class="muted">"You can correct this until you first ask for a move."</small>
+        <small class="muted">
+          "You can correct this until you first ask for a move. The others then have to confirm it."
+        </small>
       </div>
     }
     <button>"Save"</button>

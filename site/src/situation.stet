@@ -2,16 +2,19 @@
 import ../../src/progress { Proposal, Slowed }
 import ../../src/report { Report }
 import ../../src/servers { ListedServer }
+import ./words
 
-pub table Situation  | label: Str                 | tone: Literal {
-  needs_my_figures   | "Your figures are needed"  | "warning"
-  needs_figures      | "Waiting for figures"      | ""
-  ready_to_ask       | "Ready to ask"             | ""
-  with_engineers     | "With the engineers"       | "primary"
-  needs_my_agreement | "Your agreement is needed" | "warning"
-  needs_agreement    | "Waiting for agreement"    | "primary"
-  ready_to_move      | "Ready to move"            | "success"
-  moved              | "Moved"                    | "success"
+pub table Situation     | label: Str                    | tone: Literal {
+  needs_my_confirmation | "Your confirmation is needed" | "warning"
+  needs_confirmation    | "Waiting for confirmation"    | ""
+  needs_my_figures      | "Your figures are needed"     | "warning"
+  needs_figures         | "Waiting for figures"         | ""
+  ready_to_ask          | "Ready to ask"                | ""
+  with_engineers        | "With the engineers"          | "primary"
+  needs_my_agreement    | "Your agreement is needed"    | "warning"
+  needs_agreement       | "Waiting for agreement"       | "primary"
+  ready_to_move         | "Ready to move"               | "success"
+  moved                 | "Moved"                       | "success"
 }
 
 pub fn Situation.new(group: Report) -> Situation {
@@ -20,8 +23,19 @@ pub fn Situation.new(group: Report) -> Situation {
     some(:offered(offer)) => during_offer(group, offer)
     some(:moved(_)) if group.may.ask => :moved
     _ if group.may.ask => :ready_to_ask
+    _ if group.correction is not none => during_correction(group)
     else => missing_figures(group, group.servers)
   }
+}
+
+fn during_correction(group: Report) -> Situation {
+  if group.players.any(player => player.is_me and not player.has_confirmed) {
+    return :needs_my_confirmation
+  }
+
+  lacks_my_figures =
+    words.advice(group) is none and missing_figures(group, group.servers) is :needs_my_figures
+  if lacks_my_figures { :needs_my_figures } else { :needs_confirmation }
 }
 
 fn during_offer(group: Report, offer: Proposal) -> Situation {
