@@ -9,7 +9,7 @@ import ./notices { told }
 import ./account { joined, signed_in }
 import ./groups { Settings }
 import ./main { play }
-import ./membership { add_friend }
+import ./membership { add_friend, join_by_link }
 import ./moves { send_offer }
 import ./owls { Owls, owls_with_figures }
 import ./requests { headline }
@@ -48,6 +48,13 @@ fn accept(owls: Owls) {
 fn move_alone(owls: Owls) {
   ask(owls, owls.ann)
   send_offer(owls, "Dallas")
+  accept(owls)
+}
+
+fn move_to_dallas(owls: Owls) {
+  ask(owls, owls.ann)
+  send_offer(owls, "Dallas")
+  agree(owls, owls.bo)
   accept(owls)
 }
 
@@ -243,5 +250,56 @@ test "the longest names don't push a correction wider than a phone" with scenari
     tab.resize(390, 800)
     expect tab.is_visible("Confirm that we play on {long}")
     expect not tab.overflows_horizontally(css("html"))
+  })
+}
+
+fn invite_code(owls: Owls) -> Text { owls.ann.send(Server.membership.invite_code(owls.id)) }
+
+test "joining confirms the server that the invitation showed, and no other"
+    with scenarios, test_tabs {
+  is_following = each(true, false)
+  play(() => {
+    owls = two_owls()
+    tab = owls.cy.open_tab("/join/{invite_code(owls)}")
+    expect tab.is_visible("By joining, you confirm that the group plays on London.")
+    tab.type("Where you play from", "Cairo")
+    if is_following {
+      correct(owls, owls.ann, "Tokyo")
+      wait(3s)
+      tab.click("Join the group")
+    } else {
+      tab.set_network(:late_request(5s))
+      tab.click("Join the group")
+      correct(owls, owls.ann, "Tokyo")
+      tab.set_network(:ok)
+    }
+
+    wait(10s)
+    expect owls.report().players.size == 2 and tab.has_text(css("body"), "changed since")
+    expect tab.is_visible("By joining, you confirm that the group plays on Tokyo.")
+    tab.click("Join the group")
+    owls.enter(owls.cy, [("London", 90), ("Dallas", 80), ("Tokyo", 70)])
+    expect_waiting_for(owls, "bo", "Tokyo")
+  })
+}
+
+test "an invitation from before a move is refused too" with scenarios {
+  play(() => {
+    owls = two_owls()
+    joining = Server.membership.join(invite_code(owls), Seen.of(owls.report().home.id), "Cairo")
+    move_to_dallas(owls)
+    expect owls.cy.send(joining) fails e and e.code == "changed_elsewhere"
+  })
+}
+
+test "a member confirms nothing by following the link, unless they had left" with scenarios {
+  play(() => {
+    owls = two_owls()
+    correct(owls, owls.ann, "Tokyo")
+    join_by_link(owls.bo, invite_code(owls), "Leeds")
+    expect_waiting_for(owls, "bo", "Tokyo")
+    owls.bo.send(Server.membership.leave(owls.id, Seen.of(false)))
+    join_by_link(owls.bo, invite_code(owls), "Leeds")
+    expect owls.report().correction is none
   })
 }

@@ -3,7 +3,7 @@ import test_tabs { css }
 import server/scenarios { becomes_true, wait }
 import ./groups
 import ./main { play }
-import ./membership
+import ./membership { join_by_link }
 import ./moves { owls_with_offer }
 import ./owls { Owls, owls_with_figures }
 import ./people { invited }
@@ -90,9 +90,7 @@ test "engineers can't see a group until it asks, and players can't use the desk"
 test "an engineer can't answer their own group" with scenarios {
   play(() => {
     (owls, (gus, _)) = (owls_asking(), invited("gus", :engineer))
-    _ = gus.send(
-      Server.membership.join(owls.ann.send(Server.membership.invite_code(owls.id)), "Oslo")
-    )
+    join_by_link(gus, owls.ann.send(Server.membership.invite_code(owls.id)), "Oslo")
     review = gus.send(Server.desk.review(owls.id))
     expect not review.may.answer
     expect gus.send(Server.desk.decline(Seen.of(review.terms), "No.")) fails e

@@ -5,7 +5,7 @@ import ./agreement { agree, owls_agreed }
 import ./figures
 import ./history
 import ./main { play }
-import ./membership { id_of }
+import ./membership { id_of, join_by_link }
 import ./moves { owls_with_offer }
 import ./owls { Owls }
 import ./requests
@@ -29,7 +29,7 @@ fn there_and_back(owls: Owls, flood: Flood) {
     }
     :memberships => {
       ann.send(Server.membership.leave(id, Seen.of(false)))
-      _ = ann.send(Server.membership.join(bo.send(Server.membership.invite_code(id)), "Leeds"))
+      join_by_link(ann, bo.send(Server.membership.invite_code(id)), "Leeds")
     }
   }
 }

@@ -5,7 +5,7 @@ import ./main { play }
 import ./owls { Owls, owls_with_figures }
 import ./requests { owls_asking }
 import ./servers { add_server, retire }
-import ./membership
+import ./membership { join_by_link }
 
 test "a player starts a group, and finds it on their first screen" with scenarios, test_tabs {
   play(() => {
@@ -79,8 +79,7 @@ test "a player is in at most 20 groups" with scenarios {
     code = bo.send(
       Server.membership.invite_code(bo.send(Server.groups.start("Larks", london, "Boston")))
     )
-    expect ann.send(Server.membership.join(code, "Leeds")) fails e
-      and e.message.contains("20 groups")
+    expect join_by_link(ann, code, "Leeds") fails e and e.message.contains("20 groups")
   })
 }
 

@@ -6,12 +6,12 @@ import ./account
 import ./group { Place, max_members }
 import ./groups
 import ./history
-import ./servers
+import ./servers { ListedServer }
 import ./state { State }
 import ./truth
 
 // All that a link shows of its group. `joined_id` is the group's id, for someone who is in it.
-pub data Invitation { name: Text, captain: Text, home: Text, size: Int, joined_id: Text? }
+pub data Invitation { name: Text, captain: Text, home: ListedServer, size: Int, joined_id: Text? }
 
 export query invite_code(user: User, db: State, id: Text) -> Text {
   claim succeeds == truth.is_member(db, user.id, id)
@@ -21,23 +21,40 @@ export query invite_code(user: User, db: State, id: Text) -> Text {
 
 export query invitation(user: User, db: State, code: Text) -> Invitation {
   claim if succeeds {
-    any id: Text { db.groups.row(id)?.invite_code == code }
+    any id: Text {
+      db.groups.row(id) is some(saved)
+        and saved.invite_code == code
+        and saved.home_id == result.home.id
+        and db.servers.row(saved.home_id)?.name == result.home.name
+    }
   }
 
   (id, invited_to) = access.group_with_code(db, code)
   Invitation {
     name: invited_to.name,
     captain: account.name_of(db, invited_to.captain_id),
-    home: servers.named(db, invited_to.home_id).name,
+    home: servers.named(db, invited_to.home_id),
     size: invited_to.members.size,
     joined_id: if invited_to.members.has(user.id) { id } else { none },
   }
 }
 
-// Returns the group's id. Joining twice changes nothing.
-export mutation join(user: User, edit db: State, edit tx: Tx, code: Text, place: Place) -> Text {
+// Joining confirms `home_id`, which is the server that the invitation showed. Returns the group's
+// id. Joining twice changes nothing.
+export mutation join(
+  user: User,
+  edit db: State,
+  edit tx: Tx,
+  code: Text,
+  home_id: Seen<Text>,
+  place: Place,
+) -> Text {
   claim if succeeds {
     (old db).groups.row(result)?.invite_code == code and truth.is_member(db, user.id, result)
+  }
+
+  claim if succeeds and not truth.is_member(old db, user.id, result) {
+    truth.has_confirmed(db, user.id, result, home_id.value)
   }
 
   var (id, joined) = access.group_with_code(db, code)
@@ -47,6 +64,7 @@ export mutation join(user: User, edit db: State, edit tx: Tx, code: Text, place:
   }
 
   groups.check_has_room_for_group(db, user)
+  home_id.check_unchanged(joined.home_id)
   joined.add_member(user.id, place)
   history.save(edit db, edit tx, id, joined, :joined)
   id

@@ -9,8 +9,18 @@ import ./servers { add_server }
 // Adds a player to the group, by the link that `member` has.
 pub fn add_friend(member: TestClient, id: Str, name: Str, place: Str = "Somewhere") -> TestClient {
   friend = joined(name)
-  _ = friend.send(Server.membership.join(member.send(Server.membership.invite_code(id)), place))
+  join_by_link(friend, member.send(Server.membership.invite_code(id)), place)
   friend
+}
+
+// Opens an invitation, and joins.
+pub fn join_by_link(player: TestClient, code: Str, place: Str) {
+  shown = player.send(Server.membership.invitation(code))
+  _ = player.send(Server.membership.join(code, Seen.of(shown.home.id), place))
+}
+
+fn seen_home(member: TestClient, id: Str) -> Seen<Text> {
+  Seen.of(member.send(Server.groups.show(id)).home.id)
 }
 
 pub fn id_of(group: Report, name: Str) -> Text {
@@ -49,7 +59,7 @@ test "a friend with no account joins by the link that a member copied" with scen
 test "joining twice changes nothing" with scenarios {
   play(() => {
     (ann, id) = new_group()
-    _ = ann.send(Server.membership.join(ann.send(Server.membership.invite_code(id)), "Mars"))
+    join_by_link(ann, ann.send(Server.membership.invite_code(id)), "Mars")
     expect ann.send(Server.groups.show(id)).players.map(player => player.place) == ["Leeds"]
   })
 }
@@ -60,7 +70,8 @@ test "a group's id, or a link that was replaced, lets nobody in" with scenarios 
     old_code = ann.send(Server.membership.invite_code(id))
     ann.send(Server.membership.replace_link(id))
     for code in [copy id, old_code, ""] {
-      expect mal.send(Server.membership.join(code, "Mars")) fails e and e.kind is :not_found
+      expect mal.send(Server.membership.join(code, seen_home(ann, id), "Mars")) fails e
+        and e.kind is :not_found
     }
 
     expect mal.send(Server.membership.invite_code(id)) fails e and e.kind is :not_found
@@ -77,7 +88,8 @@ test "someone whom the captain removes can't see the group or come back" with sc
     tab.click("Remove")
     expect names(ann, id) == ["ann"]
     expect bo.send(Server.groups.show(id)) fails e and e.kind is :not_found
-    expect bo.send(Server.membership.join(code, "Boston")) fails e and e.kind is :not_found
+    expect bo.send(Server.membership.join(code, seen_home(ann, id), "Boston")) fails e
+      and e.kind is :not_found
   })
 }
 
@@ -153,7 +165,8 @@ test "three people race for the last place, and one gets it" with scenarios {
       wait(10m)  // The server limits how fast accounts are made.
     }
 
-    joining = Server.membership.join(ann.send(Server.membership.invite_code(id)), "Mars")
+    code = ann.send(Server.membership.invite_code(id))
+    joining = Server.membership.join(code, seen_home(ann, id), "Mars")
     racers = ["bo", "cy", "di"].map(name => joined(name))
     replies = tasks.map_index(racers.size, i => racers[i].post_call(joining))
     expect replies.count(reply => reply.contains("This group is full")) == 2
@@ -165,7 +178,7 @@ test "the order of joining lasts through a restart, whoever's account is older" 
   play(() => {
     (older, (ann, id)) = (joined("older"), new_group())
     bo = add_friend(ann, id, "bo")
-    _ = older.send(Server.membership.join(ann.send(Server.membership.invite_code(id)), "Oslo"))
+    join_by_link(older, ann.send(Server.membership.invite_code(id)), "Oslo")
     kill()
     start([])
     ann.send(Server.membership.leave(id, Seen.of(false)))

@@ -1,4 +1,5 @@
 // Where a group's link leads.
+import calls
 import router
 import ../../src/membership
 import ./layout { Field, Shell }
@@ -6,12 +7,13 @@ import ./layout { Field, Shell }
 view JoinScreen(code: Text) at "/join/{code}" in Shell {
   live invitation = await Server.membership.invitation(code)
   live size = @invitation.size.with_noun("player", "players")
+  live decision = calls.deciding_on(@invitation.home.id)
 
   <title>"Join {@invitation.name}"</title>
   <div class="card stack short-form centered">
     <hgroup>
       <h1 class="typed">"Join {@invitation.name}"</h1>
-      <p>"{@invitation.captain}'s group has {@size}, on {@invitation.home}."</p>
+      <p>"{@invitation.captain}'s group has {@size}, on {@invitation.home.name}."</p>
     </hgroup>
     if @invitation.joined_id is some(id) {
       <p>"You're in this group."</p>
@@ -19,7 +21,7 @@ view JoinScreen(code: Text) at "/join/{code}" in Shell {
     } else {
       <form
         on.submit={
-          id = await Server.membership.join(code, form)
+          id = await Server.membership.join(code, @decision.seen, form)
           router.replace("/groups/{id}/figures")
         }
       >
@@ -30,6 +32,9 @@ view JoinScreen(code: Text) at "/join/{code}" in Shell {
           required
           autofocus
         />
+        <p class="typed">
+          "By joining, you confirm that the group plays on {@invitation.home.name}."
+        </p>
         <p class="muted">
           "The group will see your name, your place and your delays. So will the game's engineers, once it has asked for a move."
         </p>
