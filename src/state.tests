@@ -183,6 +183,18 @@ test "only the captain changes a group's name, link or captain" {
   expect on_group(user_id, owls => owls.captain_id = "bo") == expected
 }
 
+test "a group's captain is one of its members" {
+  rule = "a group's captain is one of its members"
+  expect on_group("ann", owls => owls.captain_id = "mal") == rule
+  expect on_group("ann", owls => owls.members.retain((id, _) => id != "ann")) == rule
+  expect on_group("ann", owls => owls.remove_member("ann")) == allowed
+  expect on_group("ann", owls => owls.members.retain((_, _) => false)) == rule
+
+  var wrens = Group { ..owls(), invite_code: "wrens", request: none }
+  wrens.members.swap_remove("ann")
+  expect verdict("bo", db => db.groups.put("wrens", wrens)) == rule
+}
+
 test "an open request is never rewritten" {
   (rule, stage) = ("an open request is never rewritten", each(Stage.waiting, offered("dallas")))
   asked = asked_by("bo", stage)
