@@ -170,6 +170,8 @@ pub fn Change.preserves(self, holds: fn(Group) -> Bool) -> Bool {
   holds(after) or (@before is some(before) and not holds(before))
 }
 
+pub fn has_its_captain(group: Group) -> Bool { group.members.has(group.captain_id) }
+
 pub fn is_confirmed_while_asking(group: Group) -> Bool {
   group.request?.stage is not some(:waiting | :offered(_))
     or group.members.all((id, _) => group.correction?.unconfirmed.has(id) != true)

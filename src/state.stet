@@ -158,6 +158,10 @@ pub State is saved_state.Stored {
       tx.keeps_rule("only the captain changes a group's name, link or captain", captains_own)
     proved require kept_captains_own
 
+    has_captain = all_groups(before, after, tx, change => change.preserves(rules.has_its_captain))
+    kept_has_captain = tx.keeps_rule("a group's captain is one of its members", has_captain)
+    proved require kept_has_captain
+
     request_as_made = all_groups(before, after, tx, change => change.keeps_request_as_made())
     kept_request_as_made = tx.keeps_rule("an open request is never rewritten", request_as_made)
     proved require kept_request_as_made
@@ -303,6 +307,20 @@ pub State is saved_state.Stored {
       "a player adds only so many lines of history in a day",
       within_limit,
       message: "You've made a great many changes today. Please try again tomorrow.",
+    )
+  }
+
+  // `rules` proves that every change preserves these two. A start also runs this on the rows that
+  // were saved earlier, so they're true of every group.
+  fn invariants(before: State, after: State, edit checks: saved_state.Checks) {
+    is_sound = after.groups.all_changes(before.groups, (_, _, saved) => {
+      group = saved else return true
+      rules.has_its_captain(group) and rules.is_confirmed_while_asking(group)
+    })
+
+    checks.guard_rule(
+      "a group has its captain, and has confirmed its server if it's asking",
+      is_sound,
     )
   }
 }
