@@ -1,7 +1,9 @@
 // A group of friends, as it's saved, and the ways in which it changes. These are plain values:
 // access.stet says who may make each change.
 import calls
+import server/store
 import ./request { Offer, Request, Stage }
+import ./upgrade { GroupV1 }
 
 pub const max_members = 16
 
@@ -28,6 +30,11 @@ pub data Group {
   members: Map<Text, Member>,      // by user id, in the order that they joined
   request: Request? = none,        // the latest, which may be closed
   correction: Correction? = none,  // the latest
+}
+
+pub Group is store.Row {
+  version = 2
+  fn upgrade(take old: GroupV1) -> Group { old.upgraded() }
 }
 
 // A captain's change of the server that the group is on. The app can't check that against the

@@ -93,7 +93,7 @@ pub fn accept(edit group: Group) -> Bool {
 
   offer = group.offer() else return false
   if obstacle(group, offer) is not none { return false }
-  group.set_stage(:moved(copy group.home_id))
+  group.set_stage(:moved(copy group.home_id, copy offer.server_id))
   group.home_id = offer.server_id
   true
 }

@@ -11,7 +11,10 @@ import ./truth
 
 pub data Progress { asker: Text, complaint: Text, asked_at: Moment, status: Status }
 
-pub type Status = waiting | offered(Proposal) | moved(from: Text) | declined(Reply) | withdrawn
+pub type Status = waiting | offered(Proposal) | moved(Route) | declined(Reply) | withdrawn
+
+// The names of the servers that a group moved between. It may since have corrected where it is.
+pub data Route { from: Text, to: Text }
 
 pub data Proposal { server: ListedServer, reply: Reply, slowed: List<Slowed>, outlook: Outlook }
 
@@ -31,6 +34,7 @@ pub data Reply { engineer: Text, text: Text }
 pub fn of_group(db: State, of: Group) -> Progress? {
   claim (result is none) == (of.request is none)
   claim truth.shows_offer(db, of, result?.status)
+  claim truth.shows_move(db, of, result?.status)
 
   latest = try of.request
   Progress {
@@ -45,7 +49,8 @@ fn status(db: State, of: Group, stage: Stage) -> Status {
   match stage {
     :waiting => :waiting
     :offered(offer) => :offered(proposal(db, of, offer))
-    :moved(from_id) => :moved(servers.named(db, from_id).name)
+    :moved(from_id, to_id) =>
+      :moved(Route { from: servers.named(db, from_id).name, to: servers.named(db, to_id).name })
     :declined(refusal) => :declined(Reply(db, refusal.engineer_id, refusal.reason))
     :withdrawn => :withdrawn
   }

@@ -14,7 +14,12 @@ pub data Request {
   stage: Stage = :waiting,
 }
 
-pub type Stage = waiting | offered(Offer) | moved(from_id: Text) | declined(Refusal) | withdrawn
+pub type Stage =
+  | waiting
+  | offered(Offer)
+  | moved(from_id: Text, to_id: Text)
+  | declined(Refusal)
+  | withdrawn
 
 pub data Offer {
   id: Text,

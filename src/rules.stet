@@ -199,8 +199,10 @@ pub fn Change.moves_only_by_agreement(self) -> Bool {
 
 pub fn Change.records_move_truly(self) -> Bool {
   (some(before), some(after)) = (@before, @after) else return true
-  if @open_request() is not none and after.request?.stage is some(:moved(from_id)) {
-    from_id == before.home_id and offer_in(@before)?.server_id == after.home_id
+  if @open_request() is not none and after.request?.stage is some(:moved(from_id, to_id)) {
+    from_id == before.home_id
+      and to_id == after.home_id
+      and offer_in(@before)?.server_id == after.home_id
   } else {
     after.request is none or after.home_id == before.home_id
   }
@@ -239,7 +241,7 @@ pub fn Change.bears_out(self, event: Event) -> Bool {
     :agreed => agreed_in(@after).has(@user_id)
     :took_back => is_member and offer_in(@after) is some(offer) and not offer.agreed.has(@user_id)
     :moved(server_id) =>
-      old_stage is not none and stage is some(:moved(_)) and after.home_id == server_id
+      old_stage is not none and stage is some(:moved(_, _)) and after.home_id == server_id
     :said(_) => is_member
     :replied(_) => not @is_by_member()
   }

@@ -212,13 +212,13 @@ test "an open request is never rewritten" {
 
 test "a closed request stays closed" {
   rule = "a closed request stays closed, and a new one is its asker's own"
-  closed = each(Stage.withdrawn, declined(by: "gus"), Stage.moved("tokyo"))
+  closed = each(Stage.withdrawn, declined(by: "gus"), Stage.moved("tokyo", "london"))
   for answer in [offered("dallas"), declined()] {
     expect on_group("eve", :engineer, closed, owls => owls.set_stage(answer)) == rule
   }
 
   expect on_group("ann", stage: closed, owls => owls.set_stage(:waiting)) == rule
-  expect on_group("bo", stage: closed, owls => owls.set_stage(:moved("dallas"))) == rule
+  expect on_group("bo", stage: closed, owls => owls.set_stage(:moved("dallas", "london"))) == rule
   expect on_group("ann", stage: closed, owls => owls.request = none) == rule
 }
 
@@ -344,7 +344,7 @@ test "a new round begins when a figure changes or an agreement ends" {
 }
 
 fn move_to(edit group: Group, server_id: Str) {
-  group.set_stage(:moved(copy group.home_id))
+  group.set_stage(:moved(copy group.home_id, server_id))
   group.home_id = server_id
 }
 
@@ -431,12 +431,19 @@ test "a request ends as moved just when the group takes its offer" {
   rule = "a request ends as moved just when the group takes its offer"
   agreed = offered("dallas", ["ann"])
   expect on_group("bo", stage: each(Stage.waiting, copy agreed), owls => {
-    owls.set_stage(:moved("london"))
+    owls.set_stage(:moved("london", each("london", "dallas")))
   }) == rule
 
   expect on_group("bo", stage: agreed, owls => {
     owls.home_id = "dallas"
-    owls.set_stage(each(copy agreed, Stage.withdrawn, Stage.moved("tokyo")))
+    owls.set_stage(
+      each(
+        copy agreed,
+        Stage.withdrawn,
+        Stage.moved("tokyo", "dallas"),
+        Stage.moved("london", "tokyo"),
+      )
+    )
   }) == rule
 }
 
@@ -491,7 +498,13 @@ test "a line of history can't tell of something that didn't happen" {
   ]
   (user_id, stage) = (
     each("bo", "eve"),
-    each(Stage.waiting, offered("dallas"), Stage.withdrawn, declined(), Stage.moved("tokyo")),
+    each(
+      Stage.waiting,
+      offered("dallas"),
+      Stage.withdrawn,
+      declined(),
+      Stage.moved("tokyo", "london"),
+    ),
   )
   for event in made_up {
     expect on_group(user_id, :engineer, stage, event: event, _ => {}) == rule

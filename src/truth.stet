@@ -17,6 +17,7 @@ pub spec fn is_report(db: State, group: Group, report: Report) -> Bool {
     and is_ranking(db, group, report.ranking)
     and are_unranked(db, group, report.unranked)
     and shows_offer(db, group, report.progress?.status)
+    and shows_move(db, group, report.progress?.status)
     and are_terms(group, report.terms)
 }
 
@@ -140,6 +141,13 @@ pub spec fn shows_offer(db: State, group: Group, status: Status?) -> Bool {
     }
 }
 
+pub spec fn shows_move(db: State, group: Group, status: Status?) -> Bool {
+  some(:moved(from_id, to_id)) = group.request?.stage else return status is not some(:moved(_))
+  status is some(:moved(route))
+    and db.servers.row(from_id)?.name == route.from
+    and db.servers.row(to_id)?.name == route.to
+}
+
 pub spec fn is_slowed(group: Group, member_id: Str, server_id: Str) -> Bool {
   group.members.get(member_id) is some(member)
     and member.delays.get(group.home_id) is some(now)
@@ -206,7 +214,7 @@ pub spec fn is_ticket(db: State, group: Group, ticket: Ticket) -> Bool {
     every id: Text { not is_ranked(db, group, id) }
   }
 
-  has_worst_now and has_fairest
+  has_worst_now and has_fairest and shows_move(db, group, ticket.status)
 }
 
 // No ranked server has a lower worst delay, or the same one and a narrower gap.

@@ -103,8 +103,8 @@ view ReadyToAsk(group: Report) {
 
   <div class="next-step">
     <hgroup>
-      if group.progress?.status is some(:moved(from)) {
-        <h2 class="typed">"You moved from {from} to {group.home.name}"</h2>
+      if group.progress?.status is some(:moved(route)) {
+        <h2 class="typed">"You moved from {route.from} to {route.to}"</h2>
         <p>"{@advice}."</p>
       } else {
         <h2 class="typed">{@advice}</h2>

@@ -1,0 +1,64 @@
+// golden/ has the data of a scene that ran on the last build to save a GroupV1.
+//
+// - The Owls are as in `two_owls`, with an open offer of Dallas that Bo has agreed to.
+// - Ann corrected the Larks' server from Tokyo to London and removed Cy. They then moved to Dallas,
+//   and she removed Bo.
+import calls { Seen }
+import server/scenarios { kill, move_clock, start, write_file }
+import ./account { signed_in }
+import ./groups
+import ./main { play }
+import ./owls { Owls }
+import ./progress { Route }
+import ./requests
+import ./servers
+
+const log: [u8] = embed "golden/state.0"
+const spare_log: [u8] = embed "golden/state.1"
+
+// Starts the server again on that data, and finds one of Ann's groups.
+fn saved_earlier(name: Str) -> Owls {
+  kill()
+  move_clock(48h)  // Every scene uses the same idempotency keys, which the server keeps for a day.
+  write_file("earlier/state.0", log)
+  write_file("earlier/state.1", spare_log)
+  start(["DATA=earlier"])
+  (eve, ann, bo, cy) = (signed_in("admin"), signed_in("ann"), signed_in("bo"), signed_in("cy"))
+  id = ann.send(Server.groups.mine()).first_where(it => it.name == name)?.id else never
+  server_ids = Map.of(ann.send(Server.servers.list()), it => (it.name, it.id))
+  Owls { id, eve, ann, bo, cy, server_ids }
+}
+
+test "nobody in a group that was saved earlier has to confirm, and its offer can be accepted"
+    with scenarios {
+  play(() => {
+    owls = saved_earlier("Owls")
+    group = owls.report()
+    expect group.correction is none and group.players.map(it => it.has_confirmed) == [true, true]
+    owls.ann.send(Server.requests.accept(Seen.of(group.terms)))
+    expect owls.report().home.name == "Dallas"
+  })
+}
+
+test "a move that was saved earlier says where it went" with scenarios {
+  play(() => {
+    larks = saved_earlier("Larks")
+    expect larks.report().progress?.status == some(:moved(Route { from: "London", to: "Dallas" }))
+    expect larks.report().may.ask
+  })
+}
+
+test "a request at any other stage is kept as it was" {
+  offer = Offer { id: "2", server_id: "dallas", engineer_id: "eve", remark: "Try it.", round: 3 }
+  refusal = Refusal { engineer_id: "eve", reason: "No." }
+  (stage, expected) = each(
+    (StageV1.waiting, Stage.waiting),
+    (StageV1.offered(offer), Stage.offered(offer)),
+    (StageV1.declined(refusal), Stage.declined(refusal)),
+    (StageV1.withdrawn, Stage.withdrawn),
+  )
+  asked_at = Moment.epoch() + 1h
+  expect RequestV1 { id: "1", asker_id: "bo", complaint: "I lag.", asked_at, stage }.upgraded(
+    "london"
+  ) == Request { id: "1", asker_id: "bo", complaint: "I lag.", asked_at, stage: expected }
+}
