@@ -29,7 +29,8 @@ test "once everyone slowed has agreed, any member moves the group" with scenario
     tab.click("Move")
     expect headline(tab) == "You moved from London to Dallas"
       and tab.is_visible("3 players, on Dallas")
-    expect column(owls.eve.open_tab("/desk"), 7) == ["Moved"]
+    expect owls.eve.open_tab("/desk").texts(css("tbody td:nth-child(7) .two-lines > *"))
+      == ["Moved", "from London to Dallas"]
 
     // Gains and losses are now measured from Dallas.
     tab.click("Compare London")

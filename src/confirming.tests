@@ -13,7 +13,7 @@ import ./membership { add_friend, join_by_link }
 import ./moves { send_offer }
 import ./owls { Owls, owls_with_figures }
 import ./requests { headline }
-import ./servers { Details, add_server }
+import ./servers { Details, add_server, column }
 
 // Just Ann and Bo, on London, and `cy` isn't a member. Dallas slows Bo down by 105 ms, but from
 // Tokyo it would slow nobody.
@@ -301,5 +301,77 @@ test "a member confirms nothing by following the link, unless they had left" wit
     owls.bo.send(Server.membership.leave(owls.id, Seen.of(false)))
     join_by_link(owls.bo, invite_code(owls), "Leeds")
     expect owls.report().correction is none
+  })
+}
+
+test "only the captain corrects the server, and only while no request is open"
+    with scenarios, test_tabs {
+  play(() => {
+    owls = two_owls()
+    expect correct(owls, owls.bo, "Tokyo") fails e and e.kind is :forbidden
+    ask(owls, owls.ann)
+    if each(false, true) { send_offer(owls, "Dallas") }
+    expect correct(owls, owls.ann, "Tokyo") fails e
+      and e.message.starts_with("While a request is open")
+    owls.ann.send(Server.requests.withdraw(Seen.of(owls.report().terms.step)))
+    expect correct(owls, owls.bo, "Tokyo") fails e and e.kind is :forbidden
+
+    tab = owls.ann.open_tab("/groups/{owls.id}/members")
+    tab.type("Server you play on now", "Tokyo")
+    tab.click("Save")
+    expect_waiting_for(owls, "bo", "Tokyo")
+  })
+}
+
+test "a move needs no confirming, and is still told as it was after a correction"
+    with scenarios, test_tabs {
+  play(() => {
+    owls = two_owls()
+    move_to_dallas(owls)
+    expect owls.report().may.ask and owls.report().correction is none
+    correct(owls, owls.ann, "Tokyo")
+    expect_waiting_for(owls, "bo", "Tokyo")
+
+    desk_tab = owls.eve.open_tab("/desk")
+    expect desk_tab.is_visible("from London to Dallas") and column(desk_tab, 2) == ["Tokyo"]
+    desk_tab.click("Owls")
+    expect desk_tab.texts(css("main > header .row > *")) == ["Moved", "from London to Dallas"]
+
+    tab = owls.bo.open_tab("/groups/{owls.id}")
+    expect tab.is_visible("ann changed the group's server from Dallas to Tokyo.")
+    tab.click("Confirm that we play on Tokyo")
+    expect headline(tab) == "You moved from London to Dallas"
+      and tab.is_visible("2 players, on Tokyo")
+    tab.click("Groups")
+    expect tab.texts(css(".group-card .row > *")) == ["Moved", "from London to Dallas"]
+  })
+}
+
+test "a form that was open during a move doesn't put the old server back"
+    with scenarios, test_tabs {
+  (opens_first, types_first) = (each(false, true), each(false, true))
+  play(() => {
+    owls = two_owls()
+    if not opens_first { ask(owls, owls.ann) }
+    tab = owls.ann.open_tab("/groups/{owls.id}/members")
+    if types_first { tab.type("Group name", "Larks") }
+    if opens_first {
+      tab.type("Server you play on now", "Tokyo")
+      ask(owls, owls.ann)
+    }
+
+    wait(3s)
+    send_offer(owls, "Dallas")
+    agree(owls, owls.bo)
+    accept(owls)
+    wait(3s)
+    expect tab.value("Server you play on now") == owls.server_ids["Dallas"]
+    tab.type("Group name", "Larks")
+    for _ in 0..2 {
+      tab.click("Save")  // The first press may only tell her of the change.
+      wait(1s)
+    }
+
+    expect tab.texts(css("h1")) == ["Larks"] and tab.is_visible("2 players, on Dallas")
   })
 }

@@ -16,7 +16,8 @@ test "the desk lists a request, with what the fairest server would save" with sc
     wait(3h)
     tab = owls.eve.open_tab("/desk")
     expect tab.is_visible("1 request needs an answer.")
-    expect tab.texts(css("tbody .two-lines > *")) == ["Owls", "Leeds · Boston · Lima"]
+    expect tab.texts(css("tbody tr > :first-child .two-lines > *"))
+      == ["Owls", "Leeds · Boston · Lima"]
     expect [2, 3, 4, 5, 6, 7].flat_map(number => column(tab, number))
       == ["London", "210 ms", "Dallas", "80 ms", "3 hours ago", "Needs an answer"]
   })

@@ -75,9 +75,9 @@ export mutation update(
     return settings
   }
 
-  if changed.request is not none {
+  if changed.has_open_request() {
     fail calls.invalid(
-      "Once a group has asked for a move, only an engineer's offer changes its server."
+      "While a request is open, only an engineer's offer changes the group's server."
     )
   }
 

@@ -94,7 +94,7 @@ test "the captain renames the group, and corrects its server" with scenarios, te
   })
 }
 
-test "nobody else can, and the server is fixed once the group has asked" with scenarios, test_tabs {
+test "nobody else can, and the server is fixed while a request is open" with scenarios, test_tabs {
   play(() => {
     owls = owls_asking()
     saved = Settings { name: "Owls", home_id: owls.server_ids["London"] }
@@ -107,7 +107,7 @@ test "nobody else can, and the server is fixed once the group has asked" with sc
     expect not owls.bo.open_tab("/groups/{owls.id}/members").is_visible("Group name")
     expect owls.bo.send(renaming) fails e and e.kind is :forbidden
     expect not owls.ann.open_tab("/groups/{owls.id}/members").is_visible("Server you play on now")
-    expect owls.ann.send(moving) fails e and e.message.starts_with("Once a group has asked")
+    expect owls.ann.send(moving) fails e and e.message.starts_with("While a request is open")
     expect owls.ann.send(renaming).name == "Larks"
   })
 }

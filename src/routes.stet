@@ -10,6 +10,7 @@ import ./history
 import ./membership
 import ./notices
 import ./people
+import ./removals
 import ./requests
 import ./reset
 import ./servers
@@ -31,6 +32,7 @@ pub fn add(edit router: backend.Router) {
   history.add_routes(edit router)
   membership.add_routes(edit router)
   people.add_routes(edit router)
+  removals.add_routes(edit router)
   requests.add_routes(edit router)
   reset.add_routes(edit router)
   servers.add_routes(edit router)

@@ -177,16 +177,15 @@ pub fn is_confirmed_while_asking(group: Group) -> Bool {
     or group.members.all((id, _) => group.correction?.unconfirmed.has(id) != true)
 }
 
-// Until a group first asks for a move, its captain can correct which server it's on. After that it
-// takes an offer, and the agreement of everyone whose delay would rise.
+// While no request is open, the captain can correct which server a group is on. Otherwise it takes
+// an offer, and the agreement of everyone whose delay would rise.
 pub fn Change.moves_only_by_agreement(self) -> Bool {
   (some(before), some(after)) = (@before, @after) else return true
-  if after.request is none {
-    return before.request is none
-      and (after.home_id == before.home_id or @user_id == before.captain_id)
+  if after.home_id == before.home_id { return true }
+  if @is_correction() {
+    return @user_id == before.captain_id and after.request == before.request
   }
 
-  if after.home_id == before.home_id { return true }
   offer_in(@before)?.server_id == after.home_id
     and before.members.has(@user_id)
     and @keeps_figures()
@@ -204,7 +203,7 @@ pub fn Change.records_move_truly(self) -> Bool {
       and to_id == after.home_id
       and offer_in(@before)?.server_id == after.home_id
   } else {
-    after.request is none or after.home_id == before.home_id
+    @open_request() is none or after.home_id == before.home_id
   }
 }
 
@@ -224,7 +223,7 @@ pub fn Change.bears_out(self, event: Event) -> Bool {
   is_member = after.members.has(@user_id)
   match event {
     :started => @before is none
-    :corrected_home(server_id) => @before?.home_id != server_id and after.home_id == server_id
+    :corrected_home(server_id) => @is_correction() and after.home_id == server_id
     :confirmed_home(server_id) => @confirms() and after.home_id == server_id
     :joined => @is_by_outsider() and is_member
     :left => @removes(@user_id)

@@ -73,10 +73,14 @@ pub GroupIndexes is store.Indexes<Text, Group> {
 // daily limit. `counted` has the lines that go toward that, by their author and day.
 const max_lines_per_day = 500
 
-pub data HistoryIndexes { counted: store.Index<(Text, time.Date)> }
+pub data HistoryIndexes {
+  counted: store.Index<(Text, time.Date)>,
+  removals_and_moves: store.Index<Text>,  // by group id
+}
 
 pub HistoryIndexes is store.Indexes<(Text, Text), Entry> {
-  fn add_keys(edit self, _key: (Text, Text), line: Entry) {
+  fn add_keys(edit self, key: (Text, Text), line: Entry) {
+    if line.event is :removed(_) | :moved(_) { @removals_and_moves.add(key.0) }
     if not line.event.backs_out() { @counted.add(author_and_day(line)) }
   }
 }

@@ -385,11 +385,25 @@ fn corrected(unconfirmed: [Text] = ["bo"]) -> Group {
   group
 }
 
-test "only the captain corrects a group's server, and only until it has asked" {
-  (rule, new) = ("nobody is slowed down without agreeing", Group { ..owls(), request: none })
-  expect on_group("ann", from: new, owls => correct_to(edit owls, "dallas")) == allowed
-  expect on_group("bo", from: new, owls => correct_to(edit owls, "dallas", ["ann"])) == rule
-  expect on_group("ann", stage: :withdrawn, owls => correct_to(edit owls, "dallas")) == rule
+test "only the captain corrects a group's server, and only while no request is open" {
+  rule = "nobody is slowed down without agreeing"
+  idle = each(
+    Group { ..owls(), request: none },
+    owls(:withdrawn),
+    owls(declined()),
+    owls(:moved("tokyo", "london")),
+  )
+  expect on_group("ann", from: idle, owls => correct_to(edit owls, "dallas")) == allowed
+  expect on_group("bo", from: idle, owls => correct_to(edit owls, "dallas", ["ann"])) == rule
+  expect on_group("ann", from: idle, owls => {
+    correct_to(edit owls, "dallas")
+    owls.request = asked_by("ann")
+  }) == rule
+
+  expect on_group("ann", stage: each(Stage.waiting, offered("dallas")), owls => {
+    correct_to(edit owls, "dallas")
+    if each(false, true) { owls.set_stage(:withdrawn) }
+  }) == rule
 }
 
 test "nobody can confirm a server for me" {
@@ -530,6 +544,12 @@ test "a line of history has the right details, side and time" {
   ) == rule
   expect on_group("bo", stage: agreed, event: :moved("tokyo"), owls => move_to(edit owls, "dallas"))
     == rule
+  expect on_group(
+    "bo",
+    stage: agreed,
+    event: :corrected_home("dallas"),
+    owls => move_to(edit owls, "dallas"),
+  ) == rule
   expect on_group("ann", stage: agreed, event: :took_back, _ => {}) == rule
   expect on_group("eve", :engineer, agreed, event: :took_back, _ => {}) == rule
   expect on_group("bo", event: :changed_figures([]), owls => owls.remove_member("bo")) == rule

@@ -6,10 +6,12 @@
 import calls { Seen }
 import server/scenarios { kill, move_clock, start, write_file }
 import ./account { signed_in }
+import ./confirming { correct }
 import ./groups
 import ./main { play }
 import ./owls { Owls }
 import ./progress { Route }
+import ./removals { named }
 import ./requests
 import ./servers
 
@@ -40,11 +42,21 @@ test "nobody in a group that was saved earlier has to confirm, and its offer can
   })
 }
 
-test "a move that was saved earlier says where it went" with scenarios {
+test "a move that was saved earlier says where it went, even after a correction" with scenarios {
   play(() => {
     larks = saved_earlier("Larks")
-    expect larks.report().progress?.status == some(:moved(Route { from: "London", to: "Dallas" }))
     expect larks.report().may.ask
+    correct(larks, larks.ann, "Tokyo")
+    expect larks.report().progress?.status == some(:moved(Route { from: "London", to: "Dallas" }))
+  })
+}
+
+test "the engineer is told of a removal that was saved earlier, if it came after the move"
+    with scenarios {
+  play(() => {
+    larks = saved_earlier("Larks")
+    larks.ann.send(Server.requests.ask(larks.id, "Please"))
+    expect named(larks) == ["bo"]
   })
 }
 

@@ -5,6 +5,7 @@ import widgets/relative_time { RelativeTime }
 import ../../src/desk { Ticket }
 import ../../src/progress { Status }
 import ./layout { Shell }
+import ./words
 
 table Label | text: Str         | tone: Literal {
   waiting   | "Needs an answer" | "warning"
@@ -39,6 +40,7 @@ data TicketRow {
   saving: Int?,
   asked_at: Moment,
   status: Label,
+  route: Text?,
 }
 
 TicketRow is fields.Fields
@@ -55,6 +57,7 @@ fn TicketRow.new(ticket: Ticket) -> TicketRow {
     saving: saving(ticket),
     asked_at,
     status: Label(status),
+    route: words.route(status),
   }
 }
 
@@ -71,7 +74,9 @@ fn columns() -> List<data_table.Column> {
     data_table.column("fairest", "Fairest"),
     data_table.column("saving", "Would save", numeric: true),
     data_table.column("asked_at", "Asked"),
-    data_table.column("status", "Status", filter: true, options: statuses, width: 160),
+    data_table.column("status", "Status", filter: true, options: statuses, width: 200, also_shows: [
+      "route",
+    ]),
   ]
 }
 
@@ -98,7 +103,10 @@ view DeskScreen() at "/desk" in Shell {
         "worst_now" => "{in_ms(row.worst_now)}"
         "saving" => "{in_ms(row.saving)}"
         "asked_at" => <RelativeTime at={row.asked_at} is_past={true}/>
-        "status" => <span class="badge {row.status.tone}">{row.status.text}</span>
+        "status" => <div class="two-lines">
+          <div><span class="badge {row.status.tone}">{row.status.text}</span></div>
+          if row.route is some(route) { <small class="muted" title={route}>{route}</small> }
+        </div>
         else => "{@table.cell_text(row, field)}"
       }
     }

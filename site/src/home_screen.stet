@@ -52,7 +52,14 @@ view GroupCard(group: Report) {
   live now = Situation(group)
 
   <li class="card stack group-card">
-    <div><span class="badge {@now.tone}">{@now.label}</span></div>
+    <div class="row">
+      <span class="badge {@now.tone}">{@now.label}</span>
+      if @now is :moved
+          and group.progress is some(progress)
+          and words.route(progress.status) is some(route) {
+        <small class="muted typed">{route}</small>
+      }
+    </div>
     <hgroup>
       <h2><a href="/groups/{group.id}">{group.name}</a></h2>
       <p>{words.summary(group)}</p>

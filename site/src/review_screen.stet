@@ -1,8 +1,10 @@
 // One group's request, as an engineer sees it.
 import calls { Seen }
 import widgets/dialog
+import widgets/relative_time { RelativeTime }
 import ../../src/desk
 import ../../src/progress { Progress, Terms }
+import ../../src/removals { Removal }
 import ../../src/report { Report }
 import ../../src/servers { ManagedServer }
 import ../../src/standings { Standing }
@@ -19,6 +21,7 @@ import ./words
 
 view ReviewScreen(id: Text) at "/desk/{id}" in Shell {
   live group = await Server.desk.review(id)
+  live removed = await Server.removals.since_move(id)
   live managed = await Server.servers.managed()
 
   // In a dialog, this would miss a change from before that opened.
@@ -33,11 +36,19 @@ view ReviewScreen(id: Text) at "/desk/{id}" in Shell {
         {@group.players.map(player => "{player.name} ({player.place})").join(" · ")}
       </p>
     </hgroup>
-    if @group.progress is some(progress) { <StatusBadge status={progress.status}/> }
+    if @group.progress is some(progress) {
+      <div class="row">
+        <StatusBadge status={progress.status}/>
+        if words.route(progress.status) is some(route) {
+          <small class="muted typed">{route}</small>
+        }
+      </div>
+    }
   </header>
   if @group.progress is some(progress) {
     <ReviewPanel group={@group} progress={progress} seen={@decision.seen}/>
   }
+  if not @removed.is_empty() { <Removals removed={@removed}/> }
   <RankingView group={@group} capacities={@managed}>
     view footer(standing) {
       if @managed.first_where(it => it.id == standing.server_id) is some(server) {
@@ -76,6 +87,19 @@ view ReviewPanel(group: Report, progress: Progress, seen: Seen<Terms>) {
   if @is_declining {
     <DeclineDialog seen={seen} on.close={@is_declining = false}/>
   }
+}
+
+view Removals(removed: List<Removal>) {
+  <div class="alert warning removals">
+    <p>"A captain has removed these players, so their figures and agreement no longer count."</p>
+    <ul>
+      for removal in removed {
+        <li>
+          <strong>{removal.name}</strong>", removed " <RelativeTime at={removal.at} is_past={true}/>
+        </li>
+      }
+    </ul>
+  </div>
 }
 
 fn can_offer(group: Report, standing: Standing) -> Bool {

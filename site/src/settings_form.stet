@@ -8,7 +8,7 @@ import ./layout { Field }
 pub view SettingsForm(group: Report) {
   live saved = Settings { name: group.name, home_id: group.home.id }
   var draft = Draft.of(@saved)
-  live is_home_fixed = group.progress is not none
+  live is_home_fixed = group.terms.step.is_open
 
   // A choice that was left in the hidden field would get every save refused.
   task drop_correction {
@@ -37,7 +37,7 @@ pub view SettingsForm(group: Report) {
           </select>
         </label>
         <small class="muted">
-          "You can correct this until you first ask for a move. The others then have to confirm it."
+          "You can correct this whenever no request is open. The others then have to confirm it."
         </small>
       </div>
     }

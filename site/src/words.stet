@@ -1,8 +1,15 @@
 // Wording that several screens share.
+import ../../src/progress { Status }
 import ../../src/report { Report }
 
 pub fn summary(group: Report) -> Text {
   "{group.players.size.with_noun("player", "players")}, on {group.home.name}"
+}
+
+// Goes beside "Moved", since the group may have corrected its server after that.
+pub fn route(status: Status) -> Text? {
+  :moved(moved) = status else return none
+  "from {moved.from} to {moved.to}"
 }
 
 // What the ranking suggests, or none until the group's own server and another are in it.
