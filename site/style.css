@@ -74,6 +74,8 @@ dialog.editor { width: 30rem }
 .quote figcaption { margin-top: 0.25rem; color: var(--muted-foreground); font-size: 0.8125rem }
 .next-step > .quote { flex: 1 1 22rem }
 
+.removals { display: block }
+.removals > * { margin: 0 }
 .capacity-note { display: grid; gap: 0.375rem; padding: 0.75rem; border: 1px dashed var(--input); border-radius: var(--radius); background: var(--muted) }
 .capacity-note p { margin: 0 }
 .two-lines { display: grid; min-width: 0 }
