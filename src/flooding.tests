@@ -2,6 +2,7 @@
 import calls { Edit, Seen }
 import server/scenarios { wait }
 import ./agreement { agree, owls_agreed }
+import ./confirming { correct }
 import ./figures
 import ./history
 import ./main { play }
@@ -11,7 +12,7 @@ import ./owls { Owls }
 import ./requests
 import ./groups
 
-type Flood = messages | figures | requests | agreements | memberships
+type Flood = messages | figures | requests | agreements | memberships | corrections
 
 // Has Ann do something, and then undo it. That's two lines of history.
 fn there_and_back(owls: Owls, flood: Flood) {
@@ -30,6 +31,11 @@ fn there_and_back(owls: Owls, flood: Flood) {
     :memberships => {
       ann.send(Server.membership.leave(id, Seen.of(false)))
       join_by_link(ann, bo.send(Server.membership.invite_code(id)), "Leeds")
+    }
+    :corrections => {
+      step = owls.report().terms.step
+      if step.is_open { ann.send(Server.requests.withdraw(Seen.of(step))) }
+      for server in ["Lisbon", "London"] { correct(owls, ann, server) }
     }
   }
 }
