@@ -6,6 +6,9 @@ best and worst, and shows who would gain or lose. The group asks for a move, and
 also sees private capacity notes, offers one or declines. It goes ahead once everyone whom it slows
 down has agreed, on the figures as they are now. [NOTES.md](NOTES.md) has the rules.
 
+The app can't check against the game which server a group is on, so each member confirms it before
+the group can ask.
+
 ## Starting it
 
 It's written in Stet, and needs Node 22.15 or later to build and test.
@@ -23,11 +26,12 @@ demote or disable another.
 The proofs trust Stet's store and sign-in, and say nothing about a call that panics. They stop at the
 server's reply, so the whole page is only tested, with its wording and the sums that it does itself,
 such as a server's gap and the desk's saving. Nothing can check that a figure is the one that the game
-showed, or that a group is on the server that its captain says. NOTES.md's open questions say what
-that allows.
+showed, or that a group is on the server that its members confirmed.
 
 **Proved for every change that the server can save,** including those of a route that's added later
-(`State.rules` in src/state.stet, and src/rules.stet). Rows that were saved earlier aren't checked.
+(`State.rules` in src/state.stet, and src/rules.stet). Rows that were saved earlier aren't checked,
+except that the server won't start if a group's captain isn't a member, or if someone hasn't confirmed
+the server of a group whose request is open.
 
 - Nobody outside a group changes it, apart from joining it and an engineer's answer, which changes
   nothing else. Only its members add to its history, and engineers once it has asked for a move.
@@ -41,17 +45,20 @@ that allows.
 - Only an engineer outside the group offers a move or declines, in their own name, and only while the
   request is open. An offer is of another server, and everyone has a figure for both. Its server,
   engineer and remark never change. Only the captain, or someone whom it slows, turns it down.
-- Once a group has asked for a move, its server changes only to the one on offer, and its request is
-  marked as moved just then. By then every member has a figure for both servers, and everyone whose
-  delay would rise has agreed. A retired server isn't offered, agreed to or moved to.
-- Only the captain removes someone else, and not while an offer is open. Only the captain changes the
-  group's name or link.
+- Only you can confirm a server for yourself. Starting a group, joining it or correcting its server
+  confirms it. Only the captain corrects it, and only while no request is open. That ends everyone
+  else's confirmation, and nothing else ends one. While a request is open, every member has confirmed.
+- While a request is open, the group's server changes only to the one on offer, and the request is
+  marked as moved just then, with both servers. By then every member has a figure for both, and everyone
+  whose delay would rise has agreed. A retired server isn't offered, agreed to or moved to.
+- The captain is always a member. Only they remove someone else, and not while an offer is open. Only
+  they change the group's name or link. Who takes over when they leave is only tested.
 - Only engineers change the servers, their capacity notes, or someone else's name.
 - A line of history has its author's account and its real time, is never edited, and goes just when
   its group does. The name that's shown for an account is whatever it's called today. It can't tell of
-  a step that the saved group doesn't bear out. Any change to a group's members, figures, server or
-  request adds a line. That the line is about that change, and which figures and lapsed agreements it
-  lists, are only tested.
+  a step that the saved group doesn't bear out. Any change to a group's members, figures, server,
+  confirmations or request adds a line. That the line is about that change, and which figures and lapsed
+  agreements it lists, are only tested.
 
 **Proved for each of today's queries and mutations that's named here** (their claims, and
 src/truth.stet). A new one needs its own claim.
@@ -60,11 +67,17 @@ src/truth.stet). A new one needs its own claim.
   service or are the group's own, and that have everyone's figure. Each comes once, with its true
   worst and best, its place, and what each member would gain or lose. They're in order of worst delay
   and then gap, and the other servers that the group compares are listed as unranked. An offer lists
-  just those whom it slows, by how much, and whether they've agreed. The order of servers that tie,
-  whom an unranked server waits for, the sentence about what an offer needs, and which buttons someone
-  gets are only tested.
-- `desk.queue` has every open request. Its worst delay now is right, and no ranked server is fairer
-  than its fairest. That the oldest comes first is only tested.
+  just those whom it slows, by how much, and whether they've agreed. Each member is shown as having
+  confirmed just when they have, and a move with the servers that it was between. The order of servers
+  that tie, whom an unranked server waits for, the sentence about what an offer needs, who is said to
+  have corrected the server and from what, and which buttons someone gets are only tested.
+- `desk.queue` has every open request. Its worst delay now is right, no ranked server is fairer than
+  its fairest, and a move has the right servers. That the oldest comes first is only tested.
+- `removals.since_move` names at most five people, each once, and none who is a member. That they're
+  the latest to have been removed since the last move, and when, are only tested.
+- `groups.confirm` goes through just when a member names the server that the group is on, and they've
+  then confirmed it. A newcomer gets through `membership.join` only by naming that server, which is
+  the one that `membership.invitation` shows. The daily limits come on top of that.
 - `requests.agree`, `requests.accept`, `desk.offer` and `desk.decline` go through exactly when they
   should, and never if the request, the offer, its round, the members or a figure differs from what
   was on the screen. The daily limits in NOTES.md come on top of that, and aren't in these claims.
@@ -73,8 +86,8 @@ src/truth.stet). A new one needs its own claim.
   was told that it would. That the other mutations accept a valid call and save what was typed is only
   tested.
 - `groups.show`, `groups.mine`, `figures.mine` and `membership.invite_code` answer only a group's
-  members, and `desk.review` and `desk.queue` only about groups that have asked. `history.page` gives
-  a group's own lines, only to its members and, once it has asked, to engineers.
+  members, and `desk.review`, `desk.queue` and `removals.since_move` only about groups that have asked.
+  `history.page` gives a group's own lines, only to its members and, once it has asked, to engineers.
   `membership.invitation` and `membership.join` take a group's current link. That nothing else in a
   reply gives away another group, or an email address, is only tested.
 
@@ -91,9 +104,10 @@ typing a note into a message.
 proofs about offers rest on, that a name, a figure or a message is within its limits, and that a
 player is within their daily limit.
 
-**Everything else is only tested,** such as the limits on a group's size and a player's groups, when a
-group may ask, that removing someone replaces the link, the mail and the accounts. The tests include
-races, lost replies, crashes, and generated histories that are compared with a plain model.
+**Everything else is only tested,** such as the limits on a group's size and a player's groups, the
+figures that a group needs before it asks, that removing someone replaces the link, the upgrade of
+earlier data, the mail and the accounts. The tests include races, lost replies, crashes, and generated
+histories that are compared with plain models.
 
 ## The code
 
@@ -102,7 +116,8 @@ races, lost replies, crashes, and generated histories that are compared with a p
   code that they judge. routes.stet lists the files whose exports the page calls.
 - site/src/ is the page, and share/ has what both use.
 - The .tests files are the tests. Most use the group in src/owls.tests.
-- After changing a saved type, run `stet accept`.
+- After changing a saved type, run `stet accept`. src/upgrade.stet reads groups in their first form,
+  and its tests open the data in src/golden/.
 
 The page uses Stet's look, data tables, dialogs, menus, toasts, avatars, icons and relative times. It
 leaves out widgets/tabs, since a group's three parts are links with addresses of their own;
@@ -116,5 +131,6 @@ For a hosting service, run `stet release --verify --target x86_64-linux-gnu` and
 - HOST=0.0.0.0 serves other machines, and PORT is 8080 by default. HOSTS lists the names that people call it by, separated by commas, such as notes.example.com or a router's nas.lan or nas.fritz.box. The server refuses any other, apart from an address or a local name such as localhost.
 - STET_BEHIND_PROXY=https says that a proxy in front of it handles TLS. With no proxy, as on a local network, set it to `none`. Passwords and cookies then travel unencrypted.
 - DATA is the folder that it saves in, which has to be on a disk that lasts. After the first start, set DATA_THERE=1, so that it won't start empty if that disk is missing. Back it up with `out/backup --from FOLDER --to NEW_FOLDER`, and never with cp.
+- Take a backup before you deploy over a release that had no confirmations. Its data is upgraded, and going back takes that backup.
 - ADMIN_EMAIL and ADMIN_PASSWORD add an admin. Use an address that's yours, since its mail can reset the password. If no admin can sign in, a new address adds another.
 - SMTP is the mail relay's HOST:PORT, and SMTP_LOGIN is user:password@HOST if it needs a login. MAIL_FROM is the sender's address, and SITE_URL is where a mail's links lead.
