@@ -15,8 +15,8 @@ Who may see and do what:
 - A group's **captain** also renames it, corrects its server, replaces its link, removes members,
   turns down an offer and withdraws a request.
 - An **engineer** keeps the list of servers and their capacity notes. They see a group once it has
-  asked for a move, write to it, and offer a move or decline. They also see every account's email
-  address, and can invite and disable players.
+  asked for a move, write to it, offer a move or decline, and carry out a move that it has accepted.
+  They also see every account's email address, which no player does, and can invite and disable players.
 - An **admin** is an engineer who also gives out roles.
 
 The rules:
@@ -30,21 +30,29 @@ The rules:
 6. When any figure in the group changes, or someone joins or leaves, every agreement lapses.
    Changing it back doesn't bring them back, and nor does an agreement pass to another offer. An
    agreement that arrives late doesn't count if one was taken back, or a figure changed, meanwhile.
-7. Only an engineer can offer a move or decline a request, only while it's open, and never for a group
-   that they're in. Their answer changes nothing else about the group.
+7. Only an engineer can offer a move, decline a request, or start or end a move, only while the request
+   is open, and never for a group that they're in. That changes nothing else about the group, apart from
+   its server when a move is done.
 8. Only a ranked server is offered, and never the one that the group is on.
 9. Only the captain can remove someone else, and never while an offer is open.
 10. Only engineers can read or write capacity notes, or change the list of servers.
 11. Nobody outside a group sees it, apart from engineers once it has asked for a move, and whoever
-    holds its link, who sees its name, its captain, its server and its size.
+    holds its link, who sees its name, its captain, its server and its size. If they try to join
+    during a move, they're told that one is under way.
 12. A group's history is never rewritten, and nobody can write in it as someone else's account. It
     tells only of what happened, and only those who may see the group write in it.
 13. A request or an offer is never rewritten, and a closed request stays closed. A request is marked
     as moved only when the group moves, and goes on saying from where and to where.
 14. While a request is open, every member has confirmed the server that the group is on, and it changes
-    only by an accepted offer.
+    only when an engineer outside the group marks a started move as done.
 15. Nobody can confirm a server for me.
 16. A group's captain is always one of its members.
+17. A move starts only if a member has accepted it and everyone whom it slows has agreed, on the members
+    and figures as they are then. Those can't change until it ends, as done or failed.
+18. An acceptance ends when a figure changes, someone joins or leaves, or an agreement is taken back.
+    Undoing that doesn't bring it back, and it never passes to another offer.
+19. An engineer's press counts only for what was on their screen. It's refused if the group has since
+    accepted, or if the acceptance or the start that they saw has ended, even when another has followed.
 
 ## Other rules that a user would notice
 
@@ -63,12 +71,12 @@ The rules:
 - A captain may remove someone between offers. The engineer's screen for an open request names those
   whom a captain has removed since the group last moved, or else since it started: the latest five,
   each once, latest first, with when. It leaves out anyone who is a member again, or who only left by
-  choice. Someone who was removed, came back and then left is still named.
+  choice. Someone who was removed, came back and then left is still named. A move counts once it's done.
 - Starting a group confirms its server, and so does joining it. A join is refused if the group isn't on
   the server that the invitation showed. A member who follows the link again confirms nothing.
 - The captain can correct the server whenever no request is open. That counts as their confirmation,
   and ends everyone else's, even if it goes back to an earlier server. Nothing else ends one, and after
-  an accepted move everyone has confirmed the new server. So has everyone in a group that was saved
+  a move is done everyone has confirmed the new server. So has everyone in a group that was saved
   before there were confirmations.
 - Until everyone has confirmed, the group's screen tells of the latest correction and names those who
   haven't. A confirmation is refused if the group isn't on the server that the member's screen showed.
@@ -80,21 +88,39 @@ The rules:
 - An engineer may offer any ranked server, even a less fair or a full one, while the group's own is
   ranked too. A new offer replaces the last, and they can still decline while one is open.
 - An offer doesn't expire. Someone whom it would slow down can turn it down, which sends the request
-  back to the engineers, and can take back their agreement until the group moves.
+  back to the engineers, and can take back their agreement until the move starts.
 - Nobody can agree or accept while a figure for either server is missing.
-- Any member accepts an offer, once everyone whom it slows has agreed. The desk then records the
-  group's new server. The app doesn't talk to the game.
+- Any member accepts an offer, once everyone whom it slows has agreed. It then waits for an engineer,
+  and is still an open offer until the move starts. A second acceptance changes nothing, whoever's it is.
+- The app doesn't talk to the game. An engineer presses Start, which needs the new server in service,
+  and makes the move there. Any engineer outside the group ends it, as Done or Failed. Time never does.
+- While a move is under way, changing a figure, joining, leaving, removing, taking back, turning down,
+  withdrawing, offering, declining and retiring the new server are refused, with the reason. Members see
+  who started it, and when. Messages, names, places and replacing the link still work.
+- Failed needs a reason, which the group's screen shows until the request is answered or withdrawn, and
+  its history after that. The offer and its agreements are gone, and the request needs an answer again.
+- The desk lists the moves to make above the requests, where they also stay. Those under way come first,
+  by when they started, and then the accepted ones, by when they were last accepted, oldest first. One
+  that has been under way for over an hour is overdue. An acceptance stands while its server is retired.
+- While a move is accepted or under way, the engineer's screen gives each member's email address.
+- A move from before engineers carried them out stays moved, and its line of history is the acceptance.
 - An engineer who has left a group may answer it, and may then rejoin by its link and accept.
 - If the figures change or an agreement is taken back while someone has the group's screen open, their
   next press to agree, accept, offer or decline only tells them so, unless that change brought the button.
-  The same goes for a press to confirm or to join, if the server has changed.
+  The same goes for a press to confirm or to join, if the server has changed, and for any of an
+  engineer's, if a move has been accepted, started or ended.
 - Any member's figure for any server ends the agreements when it changes, even one for a third server.
   Saving the same figures again doesn't, and nor does a new place.
 - A server that's renamed is the same place, and keeps its figures, confirmations and agreements.
 - A retired server can't be offered, agreed to or moved to. It's ranked only for a group that's on it,
   which still needs everyone's figure for it, even a newcomer's, before it can ask or move.
-- Members are mailed about a corrected server, an offer, a declined request, a move, and their own
-  lapsed agreement, unless they caused it themselves. A mail has the group's name as it was typed.
+- Members are mailed about a corrected server, an offer, a declined request, an acceptance, a move that
+  starts, is done or fails, and their own lapsed agreement, unless they caused it themselves. A mail has
+  the group's name as it was typed.
+- Whoever made an offer is mailed when it's accepted, if they're still an engineer and aren't disabled.
+  If they've joined the group, they only get what a member does.
+- The member who accepted is mailed when someone else ends that, even by turning the offer down or
+  withdrawing. After an engineer's new offer or refusal, they only get the mail about that.
 - A disabled player stays in their groups, and holds up a move like anyone else, until the captain
   removes them. Nobody can remove or replace a captain who is disabled or has stopped playing, so if a
   move needs them, the others have to start a new group.
