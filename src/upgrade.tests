@@ -3,11 +3,17 @@
 // - The Owls are as in `two_owls`, with an open offer of Dallas that Bo has agreed to.
 // - Ann corrected the Larks' server from Tokyo to London and removed Cy. They then moved to Dallas,
 //   and she removed Bo.
+//
+// golden/v2/ is from the last build in which accepting an offer moved the group.
+//
+// - The Owls are the same.
+// - Ann removed Cy from the Larks, who then moved from London to Tokyo.
 import calls { Seen }
 import server/scenarios { kill, move_clock, start, write_file }
 import ./account { signed_in }
 import ./confirming { correct }
 import ./groups
+import ./history
 import ./main { play }
 import ./owls { Owls }
 import ./progress { Route }
@@ -15,15 +21,19 @@ import ./removals { named }
 import ./requests
 import ./servers
 
+type Release = first | moved_on_accepting
+
 const log: [u8] = embed "golden/state.0"
 const spare_log: [u8] = embed "golden/state.1"
+const v2_log: [u8] = embed "golden/v2/state.0"
+const v2_spare_log: [u8] = embed "golden/v2/state.1"
 
 // Starts the server again on that data, and finds one of Ann's groups.
-fn saved_earlier(name: Str) -> Owls {
+fn saved_earlier(name: Str, by: Release = :first) -> Owls {
   kill()
   move_clock(48h)  // Every scene uses the same idempotency keys, which the server keeps for a day.
-  write_file("earlier/state.0", log)
-  write_file("earlier/state.1", spare_log)
+  write_file("earlier/state.0", if by is :first { log } else { v2_log })
+  write_file("earlier/state.1", if by is :first { spare_log } else { v2_spare_log })
   start(["DATA=earlier"])
   (eve, ann, bo, cy) = (signed_in("admin"), signed_in("ann"), signed_in("bo"), signed_in("cy"))
   id = ann.send(Server.groups.mine()).first_where(it => it.name == name)?.id else never
@@ -57,6 +67,28 @@ test "the engineer is told of a removal that was saved earlier, if it came after
     larks = saved_earlier("Larks")
     larks.ann.send(Server.requests.ask(larks.id, "Please"))
     expect named(larks) == ["bo"]
+  })
+}
+
+test "a group that moved by accepting is still moved, and its history reads as it did"
+    with scenarios {
+  play(() => {
+    larks = saved_earlier("Larks", :moved_on_accepting)
+    expect larks.report().home.name == "Tokyo"
+    expect larks.report().progress?.status == some(:moved(Route { from: "London", to: "Tokyo" }))
+    lines = larks.ann.send(Server.history.page(larks.id, "")).items
+    expect lines.map(it => "{it.author} {it.action}") == [
+      "ann accepted the move to Tokyo",
+      "Admin offered a move to Tokyo",
+      "ann asked for a move",
+      "ann entered 2 figures",
+      "ann removed cy",
+      "cy joined",
+      "ann started the group",
+    ]
+
+    larks.ann.send(Server.requests.ask(larks.id, "Please"))
+    expect named(larks).is_empty()
   })
 }
 
