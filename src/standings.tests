@@ -35,13 +35,33 @@ test "each member is drawn at their delay, on a scale that the servers share"
     }
 
     expect tab.texts(css(".spread-dot .avatar")) == ["c", "c", "c", "c"]
-    expect tab.bounding_box(css("{dallas} .avatar")) == dots[2]
+    initial = tab.bounding_box(css("{dallas} .avatar"))
+    expect (initial.x + initial.width / 2.0 - dots[2].x - dots[2].width / 2.0).abs() < 1.0
     expect tab.attribute(css("{dallas} .mine"), "title") == "bo: 50 ms"
     expect (tab.bounding_box(css("{dallas} .now-line")).x - line.x - line.width).abs() < 1.0
 
     range = tab.bounding_box(css("{dallas} .spread-range"))
     expect ((range.x - line.x) / line.width - 50.0 / 210.0).abs() < 0.011
     expect (range.width / line.width - 80.0 / 210.0).abs() < 0.011
+  })
+}
+
+test "the worst member's initial hides no dot, such as 120 ms beside 130 ms"
+    with scenarios, test_tabs {
+  play(() => {
+    owls = owls_with_figures()
+    tab = owls.bo.open_tab("/groups/{owls.id}")
+    dallas = "[aria-label='ann 120 ms, bo 50 ms, cy 130 ms']"
+    for width in [1280, 390] {
+      tab.resize(width, 800)
+      dots = tab.bounding_boxes(css(".spread-dot"))
+      for initial in tab.bounding_boxes(css(".spread .avatar")) {
+        expect not dots.any(dot => dot.overlaps(initial))
+      }
+
+      [anns, _, cys] = tab.bounding_boxes(css("{dallas} .spread-dot")) else never
+      expect not anns.overlaps(cys)
+    }
   })
 }
 

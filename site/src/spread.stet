@@ -30,7 +30,6 @@ pub view Spread(group: Report, standing: Standing) {
       <span
         class="spread-dot"
         class.mine={outcome.player_id == @my_id}
-        class.worst={outcome.delay == standing.worst}
         title="{outcome.name}: {outcome.delay} ms"
         style.left="{percent(group, outcome.delay)}%"
       >
