@@ -1,22 +1,32 @@
-// Accepting an offer, which moves the group. The figures are in owls.tests.
+// Accepting an offer, which hands the move to the engineers. The figures are in owls.tests.
 import calls { Seen }
 import tasks
 import test_tabs { css }
 import server/scenarios { becomes_true, kill, start, wait }
 import ./agreement { agree, owls_agreed }
+import ./confirming { lines }
 import ./main { play }
 import ./membership { add_friend }
+import ./moving { carry_out }
 import ./moves { owls_with_offer, send_offer }
 import ./owls { Owls }
 import ./requests { headline, owls_asking }
 import ./servers { column, retire }
+import ./desk
 
 // Cy accepts the offer as it stands now.
 pub fn accept(owls: Owls) {
   owls.cy.send(Server.requests.accept(Seen.of(owls.report().terms)))
 }
 
-test "once everyone slowed has agreed, any member moves the group" with scenarios, test_tabs {
+// The name of the member whose acceptance stands.
+pub fn accepted_by(owls: Owls) -> Text? {
+  some(:offered(offer)) = owls.report().progress?.status else return none
+  offer.accepted?.by
+}
+
+test "once everyone slowed has agreed, any member accepts, and an engineer moves the group"
+    with scenarios, test_tabs {
   play(() => {
     owls = owls_with_offer()
     tab = owls.cy.open_tab("/groups/{owls.id}")
@@ -26,8 +36,13 @@ test "once everyone slowed has agreed, any member moves the group" with scenario
     expect becomes_true(5s, () => tab.is_visible("Everyone whom it slows down has agreed."))
     wait(1s)
     tab.click("Accept the move")
-    tab.click("Move")
-    expect headline(tab) == "You moved from London to Dallas"
+    tab.click("Accept")
+    expect headline(tab) == "cy accepted the move to Dallas"
+      and tab.is_visible("It's waiting for an engineer to make the move in the game.")
+      and tab.is_visible("3 players, on London")
+      and not tab.is_visible("Accept the move")
+    carry_out(owls)
+    expect becomes_true(5s, () => headline(tab) == "You moved from London to Dallas")
       and tab.is_visible("3 players, on Dallas")
     expect owls.eve.open_tab("/desk").texts(css("tbody td:nth-child(7) .two-lines > *"))
       == ["Moved", "from London to Dallas"]
@@ -45,6 +60,7 @@ test "a move that slows nobody needs no agreement" with scenarios, test_tabs {
     send_offer(owls, "Lisbon")
     expect owls.ann.open_tab("/groups/{owls.id}").is_visible("It slows nobody down.")
     accept(owls)
+    carry_out(owls)
     expect owls.report().home.name == "Lisbon"
   })
 }
@@ -58,6 +74,7 @@ test "a move waits for everyone whom it slows, and the refusal names them" with 
     expect accept(owls) fails e and e.message == "It can go ahead once ann has agreed."
     agree(owls, owls.ann)
     accept(owls)
+    carry_out(owls)
     expect accept(owls) fails e and e.message == "That offer is no longer open."
   })
 }
@@ -93,7 +110,7 @@ test "nobody moves to a server that was retired after it was offered" with scena
   })
 }
 
-test "an old screen can't move the group after an agreement is taken back" with scenarios {
+test "an old screen can't accept after an agreement is taken back" with scenarios {
   play(() => {
     owls = owls_agreed()
     accepting = Server.requests.accept(Seen.of(owls.report().terms))
@@ -104,7 +121,7 @@ test "an old screen can't move the group after an agreement is taken back" with 
   })
 }
 
-test "when taking back and accepting race, exactly one of them succeeds" with scenarios {
+test "when taking back and accepting race, no acceptance is left standing" with scenarios {
   set_time_limit(5m)
   play(() => {
     simulate(only: [], () => {
@@ -114,8 +131,8 @@ test "when taking back and accepting race, exactly one of them succeeds" with sc
         owls.ann.new_call(Server.requests.take_back(owls.id)),
       ]
       succeeded = tasks.map_index(2, i => racing[i].send().status() == 200)
-      expect succeeded[0] != succeeded[1]
-      expect owls.report().home.name == if succeeded[0] { "Dallas" } else { "London" }
+      expect succeeded[1] and accepted_by(owls) is none
+      expect accept(owls) fails e and e.message == "It can go ahead once ann has agreed."
     })
   })
 }
@@ -130,7 +147,7 @@ test "an agreement lasts through a restart, and so does its lapse" with scenario
   })
 }
 
-test "a move is made once, even if the server crashes or its disk fails" with scenarios {
+test "a move is accepted once, even if the server crashes or its disk fails" with scenarios {
   set_time_limit(5m)
   play(() => {
     owls = owls_agreed()
@@ -138,7 +155,7 @@ test "a move is made once, even if the server crashes or its disk fails" with sc
     same_call = owls.cy.with_header("idempotency-key", "the-move")
     _ = simulate(() => same_call.post_call(accepting))
     same_call.send(accepting)
-    expect owls.report().home.name == "Dallas"
+    expect accepted_by(owls) == "cy" and lines(owls).count(it => it.contains("accepted")) == 1
   })
 }
 
@@ -163,7 +180,65 @@ test "a member's first screen follows the move from offer to end" with scenarios
     agree(owls, owls.ann)
     expect becomes_true(5s, () => tab.is_visible("Ready to move"))
     accept(owls)
+    expect becomes_true(5s, () => tab.is_visible("Waiting for an engineer"))
+    carry_out(owls)
     expect becomes_true(5s, () => tab.is_visible("Moved"))
     expect tab.is_visible("No ranked server is fairer than Dallas")
+  })
+}
+
+test "accepting twice changes nothing, even from a screen that hasn't had the first"
+    with scenarios {
+  play(() => {
+    owls = owls_agreed()
+    accepting = Server.requests.accept(Seen.of(owls.report().terms))
+    owls.cy.send(accepting)
+    (group, history) = (owls.report(), lines(owls))
+    wait(5m)
+    for member in [copy owls.cy, copy owls.bo] { member.send(accepting) }
+    expect owls.report() == group and lines(owls) == history
+  })
+}
+
+test "a new figure, a newcomer, a leaver or taking back ends an acceptance, even once it's undone"
+    with scenarios {
+  play(() => {
+    owls = owls_agreed()
+    accept(owls)
+    match each(0..4) {
+      0 => for delay in [241, 240] { owls.enter(owls.ann, [("Tokyo", delay)]) }
+      1 => add_friend(owls.ann, owls.id, "di")
+        .send(Server.membership.leave(owls.id, Seen.of(false)))
+      2 => owls.bo.send(Server.membership.leave(owls.id, Seen.of(false)))
+      else => owls.ann.send(Server.requests.take_back(owls.id))
+    }
+
+    agree(owls, owls.ann)
+    expect accepted_by(owls) is none and carry_out(owls) fails e and e.kind is :invalid
+  })
+}
+
+test "an accepted offer can still be replaced, declined, turned down or withdrawn" with scenarios {
+  play(() => {
+    owls = owls_agreed()
+    step = Seen.of(owls.report().terms.step)
+    accept(owls)
+    match each(0..4) {
+      0 => send_offer(owls, "Dallas")
+      1 => owls.eve.send(Server.desk.decline(Seen.of(owls.report().terms), "No."))
+      2 => owls.ann.send(Server.requests.turn_down(step))
+      else => owls.ann.send(Server.requests.withdraw(step))
+    }
+
+    expect accepted_by(owls) is none and carry_out(owls) fails e and e.kind is :invalid
+  })
+}
+
+test "the form for figures warns that a change would end the acceptance" with scenarios, test_tabs {
+  play(() => {
+    owls = owls_agreed()
+    accept(owls)
+    tab = owls.bo.open_tab("/groups/{owls.id}/figures")
+    expect tab.is_visible("If you change a figure, the move will have to be accepted again.")
   })
 }

@@ -75,6 +75,7 @@ pub data Permissions {
   withdraw: Bool,
   turn_down: Bool,
   answer: Bool,
+  end_move: Bool,
 }
 
 pub fn permissions(db: State, viewer_id: Str, group: Group) -> Permissions {
@@ -86,6 +87,7 @@ pub fn permissions(db: State, viewer_id: Str, group: Group) -> Permissions {
     withdraw: may_withdraw(viewer_id, group),
     turn_down: may_turn_down(viewer_id, group),
     answer: group.has_open_request() and not group.members.has(viewer_id),
+    end_move: group.acceptance() is not none and not group.members.has(viewer_id),
   }
 }
 

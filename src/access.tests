@@ -12,6 +12,7 @@ import ./history
 import ./main { play }
 import ./membership { add_friend, id_of }
 import ./moves { send_offer }
+import ./moving { carry_out }
 import ./owls { Owls, owls_with_figures, with_delays }
 import ./people { invited }
 import ./requests
@@ -39,7 +40,7 @@ test "each route keeps users apart, at every step of a request" with scenarios {
 
 test "each route keeps users apart, while a request waits for its answer" with scenarios {
   set_time_limit(5m)
-  members_steps: List<Exception> = [:untested("/_calls/requests/*")]
+  members_steps: List<Exception> = [:untested("/_calls/requests/*"), :untested("/_calls/moving/*")]
   access_test.run(play_with_servers, set_up_request, meant_to_be_shared + members_steps)
 }
 
@@ -145,8 +146,8 @@ fn set_up_users(name: Str, take_steps: fn(Owls, Str) fails CallError) -> Custome
     people: [user],
     staff: [copy admin, copy clerk],  // They may see every user's data.
     staff_only: [
-      "/_calls/desk/*", "/_calls/people/*", "/_calls/removals/*", "/_calls/servers/add",
-      "/_calls/servers/managed", "/_calls/servers/update",
+      "/_calls/desk/*", "/_calls/moving/*", "/_calls/people/*", "/_calls/removals/*",
+      "/_calls/servers/add", "/_calls/servers/managed", "/_calls/servers/update",
     ],
     refused: [
       (signed_out, "/_calls/account/me"),
@@ -187,5 +188,6 @@ fn go_through_every_step(group: Owls, complaint: Str) {
   ann.send(Server.requests.take_back(id))
   agree(group, ann)
   ann.send(Server.requests.accept(Seen.of(group.report().terms)))
+  carry_out(group)
   ann.send(Server.requests.ask(id, complaint))
 }

@@ -7,6 +7,7 @@ import ./confirming { confirm, correct }
 import ./main { play }
 import ./membership { id_of }
 import ./moves { send_offer }
+import ./moving { carry_out }
 import ./owls { Owls, owls_without_figures }
 import ./removals
 import ./requests
@@ -135,6 +136,7 @@ fn send(owls: Owls, before: Model, player_ids: [Text], step: Step) {
     :move => {
       send_offer(group, before.elsewhere().title)
       captain.send(Server.requests.accept(Seen.of(group.report().terms)))
+      carry_out(group)
     }
   }
 }

@@ -11,6 +11,7 @@ import ./groups { Settings }
 import ./main { play }
 import ./membership { add_friend, join_by_link }
 import ./moves { send_offer }
+import ./moving { accept_as, carry_out }
 import ./owls { Owls, owls_with_figures }
 import ./requests { headline }
 import ./servers { Details, add_server, column }
@@ -41,21 +42,22 @@ pub fn confirm(owls: Owls, member: TestClient, server: Str) {
 
 fn ask(owls: Owls, member: TestClient) { member.send(Server.requests.ask(owls.id, "Please")) }
 
-fn accept(owls: Owls) {
-  owls.ann.send(Server.requests.accept(Seen.of(owls.report().terms)))
+fn take_offer(owls: Owls) {
+  accept_as(owls, owls.ann)
+  carry_out(owls)
 }
 
 fn move_alone(owls: Owls) {
   ask(owls, owls.ann)
   send_offer(owls, "Dallas")
-  accept(owls)
+  take_offer(owls)
 }
 
 fn move_to_dallas(owls: Owls) {
   ask(owls, owls.ann)
   send_offer(owls, "Dallas")
   agree(owls, owls.bo)
-  accept(owls)
+  take_offer(owls)
 }
 
 fn expect_waiting_for(owls: Owls, names: Str, server: Str) {
@@ -66,7 +68,7 @@ fn expect_waiting_for(owls: Owls, names: Str, server: Str) {
   }
 }
 
-fn lines(owls: Owls) -> List<Text> {
+pub fn lines(owls: Owls) -> List<Text> {
   owls.ann.send(Server.history.page(owls.id, "")).items.map(it => "{it.author} {it.action}")
 }
 
@@ -95,7 +97,7 @@ test "a correction is mailed, and has to be confirmed even if it's put back" wit
     some(:offered(offer)) = owls.report().progress?.status else never
     expect offer.slowed.map(it => (it.name, it.added)) == [("bo", 105)]
     agree(owls, owls.bo)
-    accept(owls)
+    take_offer(owls)
     expect owls.report().home.name == "Dallas"
   })
 }
@@ -363,7 +365,7 @@ test "a form that was open during a move doesn't put the old server back"
     wait(3s)
     send_offer(owls, "Dallas")
     agree(owls, owls.bo)
-    accept(owls)
+    take_offer(owls)
     wait(3s)
     expect tab.value("Server you play on now") == owls.server_ids["Dallas"]
     tab.type("Group name", "Larks")

@@ -135,7 +135,7 @@ export mutation decline(
 }
 
 // Returns a group and its id, if its request is open and is still as the engineer saw it.
-fn group_as_seen(db: State, engineer: Staff, tx: Tx, seen: Seen<Terms>) -> (Text, Group) {
+pub fn group_as_seen(db: State, engineer: Staff, tx: Tx, seen: Seen<Terms>) -> (Text, Group) {
   id = seen.value.step.group_id
   found = access.group_to_answer(db, engineer, tx, id)
   found.check_has_open_request()

@@ -20,7 +20,9 @@ pub type Event =
   | turned_down
   | agreed
   | took_back
-  | moved(server_id: Text)
+  | accepted(server_id: Text)
+  | finished_move(server_id: Text)
+  | moved(server_id: Text)  // an acceptance, from when that was all it took to move
   | said(text: Message)
   | replied(text: Message)  // by an engineer who isn't in the group
 

@@ -2,7 +2,7 @@
 // access.stet says who may make each change.
 import calls
 import server/store
-import ./request { Offer, Request, Stage }
+import ./request { Acceptance, Offer, Request, Stage }
 import ./upgrade { GroupV1 }
 
 pub const max_members = 16
@@ -102,9 +102,14 @@ pub fn Group.offer(self) -> Offer? {
   if @request?.stage is some(:offered(offer)) { offer } else { none }
 }
 
-// People agree to a move for the sake of the figures that they saw, so it ends when those change.
+// The open offer's acceptance, if one stands.
+pub fn Group.acceptance(self) -> Acceptance? { @offer()?.acceptance }
+
+// People agree to a move, and accept it, for the sake of the figures that they saw. So both end
+// when those change.
 fn Group.lapse_agreements(edit self) {
   offer = @offer() else return
   lapsed = offer.lapsed.union(offer.agreed)
-  @set_stage(:offered(Offer { ..offer, agreed: Set(), lapsed, round: offer.round + 1 }))
+  round = offer.round + 1
+  @set_stage(:offered(Offer { ..offer, agreed: Set(), lapsed, round, acceptance: none }))
 }

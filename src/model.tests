@@ -5,6 +5,7 @@ import server/scenarios
 import ./agreement { agree }
 import ./main { play }
 import ./moves { send_offer }
+import ./moving { carry_out }
 import ./owls { Owls, owls_without_figures }
 import ./requests
 
@@ -84,6 +85,7 @@ fn send(owls: Owls, step: Step) {
     :take_back(player) => clients[Int(player)].send(Server.requests.take_back(owls.id))
     :accept(player) => {
       clients[Int(player)].send(Server.requests.accept(Seen.of(owls.report().terms)))
+      carry_out(owls)
       owls.ann.send(Server.requests.ask(owls.id, "Again, so that the history can go on."))
     }
   }

@@ -2,7 +2,7 @@
 // it can go ahead.
 import calls
 import ./group { Group, Member }
-import ./request { Offer }
+import ./request { Acceptance, Offer }
 
 // It takes both to say what a move would do to someone.
 fn has_both_figures(group: Group, member: Member, server_id: Str) -> Bool {
@@ -70,30 +70,21 @@ pub fn take_back(edit group: Group, member_id: Str) {
   if not offer.agreed.has(member_id) { return }
   offer.agreed.swap_remove(member_id)
   offer.round += 1
+  offer.acceptance = none
   group.set_stage(:offered(offer))
 }
 
-// Returns whether the group has moved.
-pub fn accept(edit group: Group) -> Bool {
-  // The rules in rules.stet would all hold if no group ever moved, so this says exactly when one
-  // does.
-  claim result
-    == ((old group).request?.stage is some(:offered(open))
-      and every id, member in (old group).members {
-        member.delays.get((old group).home_id) is some(now)
-          and member.delays.get(open.server_id) is some(then)
-          and (then <= now or open.agreed.has(id))
-      })
+// A second acceptance changes nothing, so the first keeps its place at the desk.
+pub fn accept(edit group: Group, take acceptance: Acceptance) {
+  var offer = group.offer() else fail calls.invalid("That offer is no longer open.")
+  if offer.acceptance is not none { return }
+  offer.acceptance = acceptance
+  group.set_stage(:offered(offer))
+}
 
-  claim if result {
-    group.home_id == (old group).offer()?.server_id
-  } else {
-    identical(group, old group)
-  }
-
-  offer = group.offer() else return false
-  if obstacle(group, offer) is not none { return false }
+pub fn finish(edit group: Group) {
+  offer = group.offer() else fail calls.invalid("That offer is no longer open.")
+  if offer.acceptance is none { fail calls.invalid("The group hasn't accepted the move.") }
   group.set_stage(:moved(copy group.home_id, copy offer.server_id))
   group.home_id = offer.server_id
-  true
 }

@@ -43,7 +43,9 @@ fn action(db: State, event: Event) -> Text {
     :turned_down => "turned down the offer"
     :agreed => "agreed to be slowed down"
     :took_back => "took back their agreement"
-    :moved(server_id) => "accepted the move to {servers.named(db, server_id).name}"
+    :accepted(server_id) | :moved(server_id) =>
+      "accepted the move to {servers.named(db, server_id).name}"
+    :finished_move(server_id) => "marked the move to {servers.named(db, server_id).name} as done"
     :said(_) => "wrote"
     :replied(_) => "wrote from the desk"
   }

@@ -16,7 +16,8 @@ table News  | subject: Str                         | sentence: Str {
   offered   | "Your group has been offered a move" | "See whom it would slow down, and agree if that's you."
   lapsed    | "Your agreement is needed again"     | "The group or its figures have changed since you agreed to its move."
   declined  | "Your group's request was declined"  | "The engineer has said why."
-  moved     | "Your group has moved"               | "It has accepted the engineer's offer."
+  accepted  | "Your group has accepted a move"     | "It has accepted the offer, and is waiting for an engineer."
+  moved     | "Your group has moved"               | "Its move is done."
 }
 
 data Notice { group_id: Text, member_id: Text, news: News }
@@ -43,7 +44,8 @@ table news_of(event: Event, has_lapsed: Bool) -> News? {
   :corrected_home(_) | _     => :corrected
   :offered(_, _)     | _     => :offered
   :declined(_)       | _     => :declined
-  :moved(_)          | _     => :moved
+  :accepted(_)       | _     => :accepted
+  :finished_move(_)  | _     => :moved
   _                  | true  => :lapsed
   _                  | false => none
 }

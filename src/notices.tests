@@ -6,6 +6,7 @@ import ./desk
 import ./main { play }
 import ./membership
 import ./moves { send_offer }
+import ./moving { carry_out }
 import ./requests { owls_asking }
 import ./people
 
@@ -33,6 +34,9 @@ test "members are mailed about an offer, their own lapsed agreement, and the mov
     agree(owls, owls.ann)
     accept(owls)
     expect told(since, "It has accepted") == ["ann", "bo"]
+    expect told(since, "moved").is_empty() and told(since, "is done").is_empty()
+    carry_out(owls)
+    expect told(since, "Its move is done") == ["ann", "bo", "cy"]
   })
 }
 

@@ -10,6 +10,7 @@ import ./desk
 import ./history
 import ./main { play }
 import ./moves { owls_with_offer }
+import ./moving { carry_out }
 import ./reset { reset_a_password }
 import ./servers { Details, Headroom }
 import ./requests
@@ -52,5 +53,6 @@ test "no player can tell what a capacity note says, even by moving to its server
 
     agree(owls, owls.ann)
     owls.ann.send(Server.requests.accept(Seen.of(owls.report().terms)))
+    carry_out(owls)
   })
 }

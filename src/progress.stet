@@ -16,11 +16,20 @@ pub type Status = waiting | offered(Proposal) | moved(Route) | declined(Reply) |
 // The names of the servers that a group moved between. It may since have corrected where it is.
 pub data Route { from: Text, to: Text }
 
-pub data Proposal { server: ListedServer, reply: Reply, slowed: List<Slowed>, outlook: Outlook }
+pub data Proposal {
+  server: ListedServer,
+  reply: Reply,
+  slowed: List<Slowed>,
+  outlook: Outlook,
+  accepted: Act?,
+}
+
+// The name of whoever took a step, and when they did.
+pub data Act { by: Text, at: Moment }
 
 // What an offer is waiting for, with a sentence that says so.
 pub data Outlook { awaits: Awaited, text: Text }
-pub type Awaited = another_offer | figures | agreement | acceptance
+pub type Awaited = another_offer | figures | agreement | acceptance | engineer
 
 // Someone whose delay an offer would raise, and by how many milliseconds.
 pub data Slowed { key player_id: Text, name: Text, added: Int, consent: Consent }
@@ -71,10 +80,11 @@ fn proposal(db: State, of: Group, offer: Offer) -> Proposal {
       consent: consent(offer, id),
     }),
     outlook: outlook(db, of, offer),
+    accepted: offer.acceptance.map(it => Act { by: account.name_of(db, it.member_id), at: it.at }),
   }
 }
 
-pub fn outlook(db: State, of: Group, offer: Offer) -> Outlook {
+fn outlook(db: State, of: Group, offer: Offer) -> Outlook {
   (from, to) = (servers.named(db, of.home_id).name, servers.named(db, offer.server_id).name)
   if not servers.is_in_service(db, offer.server_id) {
     return Outlook {
@@ -92,12 +102,28 @@ pub fn outlook(db: State, of: Group, offer: Offer) -> Outlook {
       verb = if ids.size == 1 { "has" } else { "have" }
       Outlook { awaits: :agreement, text: "It can go ahead once {names(db, ids)} {verb} agreed." }
     }
+    none if offer.acceptance is not none => Outlook {
+      awaits: :engineer,
+      text: "It's waiting for an engineer to make the move in the game.",
+    }
     none if offer.agreed.is_empty() => Outlook {
       awaits: :acceptance,
       text: "It slows nobody down.",
     }
     none => Outlook { awaits: :acceptance, text: "Everyone whom it slows down has agreed." }
   }
+}
+
+// Returns the open offer, if its server is in service and everyone whom it slows has agreed.
+pub fn offer_to_go_ahead(db: State, of: Group) -> Offer {
+  claim succeeds == truth.can_go_ahead(db, of)
+
+  offer = of.offer() else fail calls.invalid("That offer is no longer open.")
+  if not servers.is_in_service(db, offer.server_id) or moves.obstacle(of, offer) is not none {
+    fail calls.invalid(outlook(db, of, offer).text)
+  }
+
+  offer
 }
 
 pub fn names(db: State, ids: [Text]) -> Text {

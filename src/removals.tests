@@ -5,6 +5,7 @@ import ./confirming { correct, two_owls }
 import ./main { play }
 import ./membership { add_friend, id_of, join_by_link }
 import ./moves { send_offer }
+import ./moving { carry_out }
 import ./owls { Owls }
 import ./requests
 import ./groups
@@ -26,6 +27,7 @@ fn withdraw(owls: Owls) {
 fn move_to(owls: Owls, server: Str) {
   send_offer(owls, server)
   owls.ann.send(Server.requests.accept(Seen.of(owls.report().terms)))
+  carry_out(owls)
 }
 
 pub fn named(owls: Owls) -> List<Text> {

@@ -32,7 +32,10 @@ pub data Offer {
   // This goes up whenever the figures change or an agreement is taken back. Either can be undone,
   // so nothing else would show that a decision which arrives late was made before that.
   round: Int = 0,
+  acceptance: Acceptance? = none,  // It ends with the round.
 }
+
+pub data Acceptance { member_id: Text, at: Moment }
 
 pub data Refusal { engineer_id: Text, reason: Message }
 

@@ -7,7 +7,7 @@ import ./history
 import ./moves
 import ./progress { Step, Terms }
 import ./ranking
-import ./request { Request }
+import ./request { Acceptance, Request }
 import ./servers
 import ./state { State }
 import ./truth
@@ -94,29 +94,25 @@ export mutation take_back(user: User, edit db: State, edit tx: Tx, id: Text) {
   history.save(edit db, edit tx, id, changed, :took_back)
 }
 
+// This hands the move to the engineers, in moving.stet.
 export mutation accept(user: User, edit db: State, edit tx: Tx, seen: Seen<Terms>) {
   spec group_id = seen.value.step.group_id
   claim succeeds
     == (truth.is_up_to_date(old db, seen.value)
       and (old db).groups.row(group_id) is some(saved)
       and saved.members.has(user.id)
-      and truth.offer_in(saved) is some(open)
-      and truth.can_compare(old db, saved, open.server_id)
-      and every member_id, _ in saved.members {
-        open.agreed.has(member_id) or not truth.is_slowed(saved, member_id, open.server_id)
-      })
+      and truth.can_go_ahead(old db, saved))
 
-  claim if succeeds {
-    db.groups.row(group_id)?.home_id == truth.offer_to(old db, group_id)?.server_id
+  claim if succeeds { truth.offer_to(db, group_id)?.acceptance is not none }
+  claim if succeeds and truth.offer_to(old db, group_id)?.acceptance is not none {
+    identical(db, old db)
   }
 
   id = seen.value.step.group_id
-  var moving = access.own_group(db, user, id)
-  offer = moving.offer() else fail calls.invalid("That offer is no longer open.")
-  progress.check_terms(seen, moving)
-  if not (servers.is_in_service(db, offer.server_id) and moves.accept(edit moving)) {
-    fail calls.invalid(progress.outlook(db, moving, offer).text)
-  }
-
-  history.save(edit db, edit tx, id, moving, :moved(offer.server_id))
+  var changed = access.own_group(db, user, id)
+  if changed.offer() is none { fail calls.invalid("That offer is no longer open.") }
+  progress.check_terms(seen, changed)
+  offer = progress.offer_to_go_ahead(db, changed)
+  moves.accept(edit changed, Acceptance { member_id: user.id, at: tx.now })
+  history.save(edit db, edit tx, id, changed, :accepted(offer.server_id))
 }

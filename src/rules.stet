@@ -2,7 +2,7 @@
 // call the code that makes or permits changes, so that one slip can't fool both.
 import ./event { Event }
 import ./group { Group }
-import ./request { Offer, Request }
+import ./request { Acceptance, Offer, Request }
 
 // One group's part in a change. `before` is none for a new group, and `after` for one that's gone.
 pub data Change { user_id: Text, now: Moment, before: Group?, after: Group? }
@@ -87,6 +87,21 @@ pub fn Change.only_answers(self) -> Bool {
   (some(asked), some(answered)) = (before.request, after.request) else return false
   @answers_request()
     and after == Group { ..before, request: Request { ..asked, stage: answered.stage } }
+}
+
+// Whether it moves the group while its request is open.
+pub fn Change.carries_out(self) -> Bool {
+  @open_request() is not none and @after is some(after) and @before?.home_id != after.home_id
+}
+
+// Whether it carries out a move, and leaves all but the request's stage and the server alone.
+pub fn Change.only_carries_out(self) -> Bool {
+  (some(before), some(after)) = (@before, @after) else return false
+  (some(asked), some(latest)) = (before.request, after.request) else return false
+  request = Request { ..asked, stage: latest.stage }
+  @carries_out()
+    and not @answers_request()
+    and after == Group { ..before, home_id: after.home_id, request }
 }
 
 pub fn Change.answers_in_own_name(self) -> Bool {
@@ -178,7 +193,7 @@ pub fn is_confirmed_while_asking(group: Group) -> Bool {
 }
 
 // While no request is open, the captain can correct which server a group is on. Otherwise it takes
-// an offer, and the agreement of everyone whose delay would rise.
+// an accepted offer, and the agreement of everyone whose delay would rise.
 pub fn Change.moves_only_by_agreement(self) -> Bool {
   (some(before), some(after)) = (@before, @after) else return true
   if after.home_id == before.home_id { return true }
@@ -187,7 +202,7 @@ pub fn Change.moves_only_by_agreement(self) -> Bool {
   }
 
   offer_in(@before)?.server_id == after.home_id
-    and before.members.has(@user_id)
+    and acceptance_in(@before) is not none
     and @keeps_figures()
     and before.members.all((id, member) => {
       member.delays.get(before.home_id) is some(now)
@@ -239,8 +254,10 @@ pub fn Change.bears_out(self, event: Event) -> Bool {
     :turned_down => old_stage is some(:offered(_)) and stage is some(:waiting)
     :agreed => agreed_in(@after).has(@user_id)
     :took_back => is_member and offer_in(@after) is some(offer) and not offer.agreed.has(@user_id)
-    :moved(server_id) =>
+    :accepted(server_id) => @accepts() and offer_in(@after)?.server_id == server_id
+    :finished_move(server_id) =>
       old_stage is not none and stage is some(:moved(_, _)) and after.home_id == server_id
+    :moved(_) => false  // Only earlier releases wrote this.
     :said(_) => is_member
     :replied(_) => not @is_by_member()
   }
@@ -254,6 +271,10 @@ pub fn Change.is_news(self) -> Bool {
     or after.home_id != before.home_id
     or @confirms()
     or not @keeps_figures()
+}
+
+fn Change.accepts(self) -> Bool {
+  acceptance_in(@before) is none and acceptance_in(@after) is not none
 }
 
 fn Change.confirms(self) -> Bool {
@@ -299,3 +320,5 @@ fn Change.new_offer(self) -> Offer? {
 fn offer_in(group: Group?) -> Offer? {
   if group?.request?.stage is some(:offered(offer)) { offer } else { none }
 }
+
+fn acceptance_in(group: Group?) -> Acceptance? { offer_in(group)?.acceptance }

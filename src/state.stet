@@ -80,7 +80,7 @@ pub data HistoryIndexes {
 
 pub HistoryIndexes is store.Indexes<(Text, Text), Entry> {
   fn add_keys(edit self, key: (Text, Text), line: Entry) {
-    if line.event is :removed(_) | :moved(_) { @removals_and_moves.add(key.0) }
+    if line.event is :removed(_) | :finished_move(_) | :moved(_) { @removals_and_moves.add(key.0) }
     if not line.event.backs_out() { @counted.add(author_and_day(line)) }
   }
 }
@@ -140,11 +140,12 @@ pub State is saved_state.Stored {
     proved require kept_capacities
 
     by_insider = all_groups(before, after, tx, change => {
-      change.is_by_member() or (is_engineer and change.only_answers())
+      change.is_by_member()
+        or (is_engineer and (change.only_answers() or change.only_carries_out()))
     })
 
     kept_by_insider =
-      tx.keeps_rule("only its members change a group, apart from an engineer's answer", by_insider)
+      tx.keeps_rule("only its members change a group, apart from an engineer's steps", by_insider)
     proved require kept_by_insider
 
     own_figures = all_groups(before, after, tx, change => change.edits_only_own_entry())
@@ -257,6 +258,14 @@ pub State is saved_state.Stored {
     kept_confirmation_stands =
       tx.keeps_rule("only someone else's correction leaves me to confirm", confirmation_stands)
     proved require kept_confirmation_stands
+
+    carried_out = all_groups(before, after, tx, change => {
+      not change.carries_out() or (is_engineer and change.is_by_outsider())
+    })
+
+    kept_carried_out =
+      tx.keeps_rule("only an engineer outside the group carries out a move", carried_out)
+    proved require kept_carried_out
 
     history_is_true = history.all_changes(before.history, (key, old_entry, entry) => {
       if entry is some(added) {

@@ -3,7 +3,7 @@
 // since a bad change often breaks a second one, which would hide the loss of the first.
 import ./event { Event }
 import ./group { Correction, Delay, Member }
-import ./request { Offer, Refusal, Remark, Request, Stage }
+import ./request { Acceptance, Offer, Refusal, Remark, Request, Stage }
 
 // Ann is the captain, and Bo has asked for a move. Dallas would slow Ann down, only Bo has a
 // figure for Lisbon, and nobody has one for Tokyo. Paris has been retired.
@@ -42,6 +42,12 @@ fn offered(
   round: Int = 0,
 ) -> Stage {
   :offered(Offer { id, server_id, engineer_id: by, remark, agreed: Set.of(agreed), round })
+}
+
+// The offer, once Bo has accepted it.
+fn accepted(open: Stage = offered("dallas", ["ann"])) -> Stage {
+  :offered(offer) = open else never
+  :offered(Offer { ..offer, acceptance: Acceptance { member_id: "bo", at: Moment.epoch() } })
 }
 
 fn declined(by: Str = "eve") -> Stage { :declined(Refusal { engineer_id: by, reason: "No." }) }
@@ -132,8 +138,8 @@ test "only engineers write capacity notes" {
   expect verdict("ann", db => db.capacities.put("london", note)) == rule
 }
 
-test "only its members change a group, apart from an engineer's answer" {
-  rule = "only its members change a group, apart from an engineer's answer"
+test "only its members change a group, apart from an engineer's steps" {
+  rule = "only its members change a group, apart from an engineer's steps"
   expect on_group("bo", owls => owls.set_stage(:withdrawn)) == allowed
   expect on_group("mal", each(Role.player, Role.admin), owls => owls.set_stage(:withdrawn)) == rule
   expect on_group("eve", :admin, owls => owls.members["bo"].delays["london"] = 80) == rule
@@ -143,7 +149,7 @@ test "only its members change a group, apart from an engineer's answer" {
 }
 
 test "an engineer's answer changes nothing else" {
-  rule = "only its members change a group, apart from an engineer's answer"
+  rule = "only its members change a group, apart from an engineer's steps"
   expect on_group("eve", :engineer, offered("dallas", ["ann"]), owls => {
     owls.set_stage(offered("dallas"))
   }) == rule
@@ -350,22 +356,34 @@ fn move_to(edit group: Group, server_id: Str) {
 
 test "nobody is slowed down without agreeing" {
   rule = "nobody is slowed down without agreeing"
-  agreed = offered("dallas", ["ann"])
-  expect on_group("bo", stage: agreed, owls => move_to(edit owls, "dallas")) == allowed
-  expect on_group("eve", :admin, agreed, owls => move_to(edit owls, "dallas")) != allowed
-  expect on_group("bo", stage: agreed, owls => {
+  expect on_group("eve", :engineer, accepted(), owls => move_to(edit owls, "dallas")) == allowed
+  expect on_group("bo", stage: accepted(), owls => {
     move_to(edit owls, "dallas")
-    owls.update_member("bo", Member { place: "Boston" })
+    owls.members["bo"] = Member { place: "Boston" }
   }) == rule
 
   unagreed = each(
     Stage.waiting,
-    offered("dallas"),
-    offered("dallas", ["bo"]),
-    offered("tokyo", ["ann", "bo"]),
+    offered("dallas", ["ann"]),
+    accepted(offered("dallas")),
+    accepted(offered("dallas", ["bo"])),
+    accepted(offered("tokyo", ["ann", "bo"])),
   )
-  expect on_group("ann", stage: unagreed, owls => move_to(edit owls, each("dallas", "tokyo")))
+  expect on_group("eve", :engineer, unagreed, owls => move_to(edit owls, each("dallas", "tokyo")))
     == rule
+}
+
+test "only an engineer outside the group carries out a move" {
+  expect on_group("bo", each(Role.player, Role.admin), accepted(), owls => {
+    move_to(edit owls, "dallas")
+  }) == "only an engineer outside the group carries out a move"
+
+  rule = "only its members change a group, apart from an engineer's steps"
+  expect on_group("mal", stage: accepted(), owls => move_to(edit owls, "dallas")) == rule
+  expect on_group("eve", :engineer, accepted(), owls => {
+    move_to(edit owls, "dallas")
+    if each(true, false) { owls.name = "Larks" } else { owls.correction = corrected().correction }
+  }) == rule
 }
 
 fn correct_to(edit group: Group, server_id: Str, unconfirmed: [Text] = ["bo"]) {
@@ -435,7 +453,7 @@ test "only someone else's correction leaves me to confirm" {
     place: "Cairo",
   }) == rule
 
-  expect on_group("bo", stage: offered("dallas", ["ann"]), owls => {
+  expect on_group("bo", stage: accepted(), owls => {
     move_to(edit owls, "dallas")
     owls.correction = corrected().correction
   }) == rule
@@ -443,7 +461,7 @@ test "only someone else's correction leaves me to confirm" {
 
 test "a request ends as moved just when the group takes its offer" {
   rule = "a request ends as moved just when the group takes its offer"
-  agreed = offered("dallas", ["ann"])
+  agreed = accepted()
   expect on_group("bo", stage: each(Stage.waiting, copy agreed), owls => {
     owls.set_stage(:moved("london", each("london", "dallas")))
   }) == rule
@@ -466,7 +484,7 @@ test "a retired server isn't offered, agreed to or moved to" {
   (open, agreed) = (offered("paris"), offered("paris", ["ann"]))
   expect on_group("eve", :engineer, owls => owls.set_stage(open)) == rule
   expect on_group("ann", stage: open, owls => owls.set_stage(agreed)) == rule
-  expect on_group("bo", stage: agreed, owls => move_to(edit owls, "paris")) == rule
+  expect on_group("eve", :engineer, accepted(agreed), owls => move_to(edit owls, "paris")) == rule
   expect on_group("ann", stage: agreed, owls => owls.set_stage(offered("paris", round: 1)))
     == allowed
 }
@@ -508,6 +526,8 @@ test "a line of history can't tell of something that didn't happen" {
     :declined("No."),
     :turned_down,
     :agreed,
+    :accepted("dallas"),
+    :finished_move("london"),
     :moved("london"),
   ]
   (user_id, stage) = (
@@ -542,13 +562,23 @@ test "a line of history has the right details, side and time" {
     event: :asked("Hi."),
     owls => owls.request = asked_by("ann"),
   ) == rule
-  expect on_group("bo", stage: agreed, event: :moved("tokyo"), owls => move_to(edit owls, "dallas"))
-    == rule
+  for wrong in [
+    Event.finished_move("tokyo"), Event.moved("dallas"), Event.corrected_home("dallas"),
+  ] {
+    expect on_group(
+      "eve",
+      :engineer,
+      accepted(),
+      event: wrong,
+      owls => move_to(edit owls, "dallas"),
+    ) == rule
+  }
+
   expect on_group(
     "bo",
     stage: agreed,
-    event: :corrected_home("dallas"),
-    owls => move_to(edit owls, "dallas"),
+    event: :accepted("tokyo"),
+    owls => owls.set_stage(accepted()),
   ) == rule
   expect on_group("ann", stage: agreed, event: :took_back, _ => {}) == rule
   expect on_group("eve", :engineer, agreed, event: :took_back, _ => {}) == rule

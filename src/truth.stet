@@ -162,6 +162,15 @@ pub spec fn can_compare(db: State, group: Group, server_id: Str) -> Bool {
   }
 }
 
+// Whether the group has an offer that can be compared, and everyone whom it slows has agreed.
+pub spec fn can_go_ahead(db: State, group: Group) -> Bool {
+  offer_in(group) is some(offer)
+    and can_compare(db, group, offer.server_id)
+    and every id, _ in group.members {
+      offer.agreed.has(id) or not is_slowed(group, id, offer.server_id)
+    }
+}
+
 pub spec fn offer_in(group: Group) -> Offer? {
   if group.request?.stage is some(:offered(offer)) { offer } else { none }
 }

@@ -15,6 +15,7 @@ import ./confirming { correct }
 import ./groups
 import ./history
 import ./main { play }
+import ./moving { carry_out }
 import ./owls { Owls }
 import ./progress { Route }
 import ./removals { named }
@@ -48,6 +49,7 @@ test "nobody in a group that was saved earlier has to confirm, and its offer can
     group = owls.report()
     expect group.correction is none and group.players.map(it => it.has_confirmed) == [true, true]
     owls.ann.send(Server.requests.accept(Seen.of(group.terms)))
+    carry_out(owls)
     expect owls.report().home.name == "Dallas"
   })
 }

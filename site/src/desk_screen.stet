@@ -10,6 +10,7 @@ import ./words
 table Label | text: Str         | tone: Literal {
   waiting   | "Needs an answer" | "warning"
   offered   | "Offer made"      | "primary"
+  accepted  | "Accepted"        | "warning"
   moved     | "Moved"           | "success"
   declined  | "Declined"        | ""
   withdrawn | "Withdrawn"       | ""
@@ -19,6 +20,7 @@ fn Label.new(status: Status) -> Label {
   match status {
     :waiting => :waiting
     :offered(offer) if offer.outlook.awaits is :another_offer => :waiting
+    :offered(offer) if offer.accepted is not none => :accepted
     :offered(_) => :offered
     :moved(_) => :moved
     :declined(_) => :declined

@@ -87,6 +87,11 @@ view FiguresForm(group_id: Text, sheet: Sheet, offer: Proposal?, elsewhere: List
         "If you change a figure, everyone who has agreed to {open.server.name} will be asked again."
       </p>
     }
+    if offer?.accepted is not none {
+      <p class="alert warning">
+        "If you change a figure, the move will have to be accepted again."
+      </p>
+    }
     <button class="primary">"Save my figures"</button>
   </form>
 }

@@ -12,7 +12,7 @@ import ./situation { Situation, my_slowdown }
 pub view OfferPanel(group: Report, offer: Proposal, children: view()) {
   <div class="next-step">
     <hgroup>
-      <h2 class="typed">"{offer.reply.engineer} offers a move to {offer.server.name}"</h2>
+      <h2 class="typed">{headline(offer)}</h2>
       <p class="typed">{offer.outlook.text}</p>
     </hgroup>
     children()
@@ -45,6 +45,12 @@ pub view OfferPanel(group: Report, offer: Proposal, children: view()) {
   }
 }
 
+fn headline(offer: Proposal) -> Text {
+  to = offer.server.name
+  if offer.accepted is some(accepted) { return "{accepted.by} accepted the move to {to}" }
+  "{offer.reply.engineer} offers a move to {to}"
+}
+
 view ConsentBadge(consent: Consent) {
   match consent {
     :not_given => <span class="badge">"Not yet"</span>
@@ -71,8 +77,8 @@ view AcceptButton(group: Report, offer: Proposal) {
   <button
     class="primary"
     on.click={
-      detail = "This moves the whole group. Coming back would take a new request."
-      if await dialog.confirm("Move to {offer.server.name}?", detail, accept: "Move") {
+      detail = "An engineer will then move the whole group. Coming back would take a new request."
+      if await dialog.confirm("Move to {offer.server.name}?", detail, accept: "Accept") {
         await Server.requests.accept(@decision.seen)
       }
     }

@@ -13,6 +13,7 @@ import ./figures_table { FiguresTable }
 import ./headroom { CapacityNote }
 import ./history_view { HistoryView }
 import ./layout { MessageField, Shell }
+import ./move_buttons { MoveButtons }
 import ./offer_panel { OfferPanel }
 import ./quotes { Complaint, Declined }
 import ./ranking_view { RankingView }
@@ -78,7 +79,11 @@ view ReviewPanel(group: Report, progress: Progress, seen: Seen<Terms>) {
         <button on.click={@is_declining = true}>"Decline…"</button>
       }
     </div>
-    if progress.status is :offered(offer) { <OfferPanel group={group} offer={offer}/> }
+    if progress.status is :offered(offer) {
+      <OfferPanel group={group} offer={offer}>
+        <MoveButtons group={group} offer={offer} seen={seen}/>
+      </OfferPanel>
+    }
     if progress.status is :declined(refusal) { <Declined refusal={refusal}/> }
     if group.players.any(player => player.is_me) {
       <p class="alert">"You're in this group, so only another engineer can answer it."</p>

@@ -14,6 +14,7 @@ pub table Situation     | label: Str                    | tone: Literal {
   needs_my_agreement    | "Your agreement is needed"    | "warning"
   needs_agreement       | "Waiting for agreement"       | "primary"
   ready_to_move         | "Ready to move"               | "success"
+  accepted              | "Waiting for an engineer"     | "primary"
   moved                 | "Moved"                       | "success"
 }
 
@@ -46,6 +47,7 @@ fn during_offer(group: Report, offer: Proposal) -> Situation {
       :needs_my_agreement
     :agreement => :needs_agreement
     :acceptance => :ready_to_move
+    :engineer => :accepted
   }
 }
 

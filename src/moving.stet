@@ -1,0 +1,16 @@
+// Seeing an accepted move through. The app doesn't talk to the game, so an engineer makes the move
+// there, and says here how far it has got.
+import calls { Seen }
+import server/backend { Staff, Tx }
+import ./desk
+import ./history
+import ./moves
+import ./progress { Terms }
+import ./state { State }
+
+export mutation mark_done(engineer: Staff, edit db: State, edit tx: Tx, seen: Seen<Terms>) {
+  var (id, moved) = desk.group_as_seen(db, engineer, tx, seen)
+  offer = progress.offer_to_go_ahead(db, moved)
+  moves.finish(edit moved)
+  history.save(edit db, edit tx, id, moved, :finished_move(offer.server_id))
+}
