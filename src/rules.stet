@@ -158,6 +158,39 @@ pub fn Change.outdates_earlier_decisions(self) -> Bool {
     or (offer.round == earlier.round and is_undisturbed)
 }
 
+// A member accepts in their own name, and only an offer that was already open.
+pub fn Change.accepts_only_for_self(self) -> Bool {
+  if not @accepts() { return true }
+  acceptance_in(@after) == Acceptance { member_id: @user_id, at: @now }
+    and @before?.members.has(@user_id) == true
+    and @new_offer() is none
+    and @keeps_figures()
+}
+
+// An acceptance stays as it was made, for just as long as its offer, the figures and the agreements.
+pub fn Change.keeps_acceptance_while_undisturbed(self) -> Bool {
+  (some(accepted), some(offer)) = (acceptance_in(@before), offer_in(@after)) else return true
+  is_undisturbed = @new_offer() is none
+    and @keeps_figures()
+    and agreed_in(@before).all(id => offer.agreed.has(id))
+  standing = offer.acceptance else return not is_undisturbed
+  is_undisturbed and standing.member_id == accepted.member_id and standing.at == accepted.at
+}
+
+pub fn is_agreed_while_accepted(group: Group) -> Bool {
+  acceptance_in(group) is none or is_agreed(group)
+}
+
+// Whether there's an offer, and everyone is known not to be slowed by it or has agreed.
+fn is_agreed(group: Group) -> Bool {
+  offer = offer_in(group) else return false
+  group.members.all((id, member) => {
+    member.delays.get(group.home_id) is some(now)
+      and member.delays.get(offer.server_id) is some(then)
+      and (then <= now or offer.agreed.has(id))
+  })
+}
+
 // Anyone else's confirmation was already there, and a correction leaves none standing.
 pub fn Change.confirms_only_for_self(self) -> Bool {
   after = @after else return true
@@ -204,11 +237,7 @@ pub fn Change.moves_only_by_agreement(self) -> Bool {
   offer_in(@before)?.server_id == after.home_id
     and acceptance_in(@before) is not none
     and @keeps_figures()
-    and before.members.all((id, member) => {
-      member.delays.get(before.home_id) is some(now)
-        and member.delays.get(after.home_id) is some(then)
-        and (then <= now or agreed_in(@before).has(id))
-    })
+    and is_agreed(before)
 }
 
 pub fn Change.records_move_truly(self) -> Bool {
@@ -222,13 +251,13 @@ pub fn Change.records_move_truly(self) -> Bool {
   }
 }
 
-// `is_in_service` is asked about each server that the change offers, agrees to or moves to.
+// `is_in_service` is asked about each server that the change offers, agrees to, accepts or moves to.
 pub fn Change.chooses_only_server_that(self, is_in_service: fn(Str) -> Bool) -> Bool {
   after = @after else return true
   if @before?.home_id != after.home_id and not is_in_service(after.home_id) { return false }
   offer = offer_in(@after) else return true
   has_agreed = offer.agreed.has(@user_id) and not agreed_in(@before).has(@user_id)
-  (@new_offer() is none and not has_agreed) or is_in_service(offer.server_id)
+  (@new_offer() is none and not has_agreed and not @accepts()) or is_in_service(offer.server_id)
 }
 
 // Whether a line of history may say that this is what its author did.

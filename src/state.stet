@@ -227,6 +227,22 @@ pub State is saved_state.Stored {
       tx.keeps_rule("a new round begins when a figure changes or an agreement ends", new_round)
     proved require kept_new_round
 
+    own_acceptance = all_groups(before, after, tx, change => change.accepts_only_for_self())
+    kept_own_acceptance = tx.keeps_rule("only a member accepts, in their own name", own_acceptance)
+    proved require kept_own_acceptance
+
+    acceptance_lasts =
+      all_groups(before, after, tx, change => change.keeps_acceptance_while_undisturbed())
+    kept_acceptance_lasts =
+      tx.keeps_rule("an acceptance lasts just as long as what was accepted", acceptance_lasts)
+    proved require kept_acceptance_lasts
+
+    agreed_acceptance =
+      all_groups(before, after, tx, change => change.preserves(rules.is_agreed_while_accepted))
+    kept_agreed_acceptance =
+      tx.keeps_rule("an accepted move has every agreement that it needs", agreed_acceptance)
+    proved require kept_agreed_acceptance
+
     agreed_move = all_groups(before, after, tx, change => change.moves_only_by_agreement())
     kept_agreed_move = tx.keeps_rule("nobody is slowed down without agreeing", agreed_move)
     proved require kept_agreed_move
@@ -323,16 +339,18 @@ pub State is saved_state.Stored {
     )
   }
 
-  // `rules` proves that every change preserves these two. A start also runs this on the rows that
+  // `rules` proves that every change preserves these three. A start also runs this on the rows that
   // were saved earlier, so they're true of every group.
   fn invariants(before: State, after: State, edit checks: saved_state.Checks) {
     is_sound = after.groups.all_changes(before.groups, (_, _, saved) => {
       group = saved else return true
-      rules.has_its_captain(group) and rules.is_confirmed_while_asking(group)
+      rules.has_its_captain(group)
+        and rules.is_confirmed_while_asking(group)
+        and rules.is_agreed_while_accepted(group)
     })
 
     checks.guard_rule(
-      "a group has its captain, and has confirmed its server if it's asking",
+      "a group has its captain, has confirmed its server if it's asking, and agreed to what it accepted",
       is_sound,
     )
   }

@@ -45,9 +45,13 @@ fn offered(
 }
 
 // The offer, once Bo has accepted it.
-fn accepted(open: Stage = offered("dallas", ["ann"])) -> Stage {
+fn accepted(
+  open: Stage = offered("dallas", ["ann"]),
+  by: Str = "bo",
+  at: Moment = Moment.epoch(),
+) -> Stage {
   :offered(offer) = open else never
-  :offered(Offer { ..offer, acceptance: Acceptance { member_id: "bo", at: Moment.epoch() } })
+  :offered(Offer { ..offer, acceptance: Acceptance { member_id: by, at } })
 }
 
 fn declined(by: Str = "eve") -> Stage { :declined(Refusal { engineer_id: by, reason: "No." }) }
@@ -349,6 +353,38 @@ test "a new round begins when a figure changes or an agreement ends" {
   expect on_group("ann", stage: offered("dallas", round: 7), owls => owls.set_stage(next)) == rule
 }
 
+test "only a member accepts, in their own name" {
+  (rule, agreed) = ("only a member accepts, in their own name", offered("dallas", ["ann"]))
+  expect on_group("bo", stage: agreed, owls => owls.set_stage(accepted())) == allowed
+  expect on_group("ann", :admin, agreed, owls => owls.set_stage(accepted())) == rule
+  expect on_group("bo", stage: agreed, owls => owls.set_stage(accepted(at: Moment.epoch() - 1h)))
+    == rule
+  expect on_group("eve", :engineer, owls => owls.set_stage(accepted(offered("dallas"), by: "eve")))
+    == rule
+}
+
+test "an acceptance lasts just as long as what was accepted" {
+  rule = "an acceptance lasts just as long as what was accepted"
+  (next_round, next_offer) = (offered("dallas", round: 1), offered("dallas", id: "3"))
+  expect on_new_figures(accepted(), next_round) == allowed
+  expect on_new_figures(accepted(), accepted(next_round)) == rule
+  expect on_group("ann", stage: accepted(), owls => owls.set_stage(next_round)) == allowed
+  expect on_group("ann", stage: accepted(), owls => owls.set_stage(accepted(next_round))) == rule
+  expect on_group("eve", :engineer, accepted(), owls => owls.set_stage(next_offer)) == allowed
+  expect on_group("eve", :engineer, accepted(), owls => owls.set_stage(accepted(next_offer)))
+    == rule
+
+  rewritten =
+    each(offered("dallas", ["ann"]), accepted(by: "ann"), accepted(at: Moment.epoch() - 1h))
+  expect on_group("ann", stage: accepted(), owls => owls.set_stage(rewritten)) == rule
+}
+
+test "an accepted move has every agreement that it needs" {
+  open = each(offered("dallas"), offered("dallas", ["bo"]), offered("lisbon", ["ann", "bo"]))
+  expect on_group("bo", stage: open, owls => owls.set_stage(accepted(open)))
+    == "an accepted move has every agreement that it needs"
+}
+
 fn move_to(edit group: Group, server_id: Str) {
   group.set_stage(:moved(copy group.home_id, server_id))
   group.home_id = server_id
@@ -484,6 +520,7 @@ test "a retired server isn't offered, agreed to or moved to" {
   (open, agreed) = (offered("paris"), offered("paris", ["ann"]))
   expect on_group("eve", :engineer, owls => owls.set_stage(open)) == rule
   expect on_group("ann", stage: open, owls => owls.set_stage(agreed)) == rule
+  expect on_group("bo", stage: agreed, owls => owls.set_stage(accepted(agreed))) == rule
   expect on_group("eve", :engineer, accepted(agreed), owls => move_to(edit owls, "paris")) == rule
   expect on_group("ann", stage: agreed, owls => owls.set_stage(offered("paris", round: 1)))
     == allowed
