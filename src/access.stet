@@ -6,6 +6,7 @@ import ./group { Group }
 import ./moves
 import ./requests
 import ./roles { Role }
+import ./servers
 import ./state { State }
 import ./truth
 
@@ -75,19 +76,25 @@ pub data Permissions {
   withdraw: Bool,
   turn_down: Bool,
   answer: Bool,
+  start_move: Bool,
   end_move: Bool,
 }
 
 pub fn permissions(db: State, viewer_id: Str, group: Group) -> Permissions {
-  is_captain = viewer_id == group.captain_id
+  (is_captain, is_moving) = (viewer_id == group.captain_id, group.is_moving())
+  may_answer = group.has_open_request() and not group.members.has(viewer_id) and not is_moving
+  awaits_start = group.offer() is some(offer)
+    and offer.acceptance is not none
+    and servers.is_in_service(db, offer.server_id)
   Permissions {
     manage: is_captain,
     remove_members: is_captain and group.offer() is none,
     ask: group.members.has(viewer_id) and requests.why_not_ask(db, group) is none,
-    withdraw: may_withdraw(viewer_id, group),
-    turn_down: may_turn_down(viewer_id, group),
-    answer: group.has_open_request() and not group.members.has(viewer_id),
-    end_move: group.acceptance() is not none and not group.members.has(viewer_id),
+    withdraw: may_withdraw(viewer_id, group) and not is_moving,
+    turn_down: may_turn_down(viewer_id, group) and not is_moving,
+    answer: may_answer,
+    start_move: may_answer and awaits_start,
+    end_move: is_moving and not group.members.has(viewer_id),
   }
 }
 

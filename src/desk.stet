@@ -97,6 +97,7 @@ export mutation offer(
       and seen.value.step.is_open
       and (old db).groups.row(group_id) is some(saved)
       and not saved.members.has((old tx).user_id)
+      and not truth.is_moving(old db, group_id)
       and server_id != saved.home_id
       and truth.can_compare(old db, saved, server_id))
   claim if succeeds {
@@ -106,6 +107,7 @@ export mutation offer(
   }
 
   var (id, answered) = group_as_seen(db, engineer, tx, seen)
+  answered.check_is_not_moving()
   servers.check_in_service(db, server_id)
   moves.make_offer(edit answered, Offer {
     id: tx.new_id(),
@@ -127,9 +129,11 @@ export mutation decline(
   claim succeeds
     == (truth.is_up_to_date(old db, seen.value)
       and seen.value.step.is_open
+      and not truth.is_moving(old db, seen.value.step.group_id)
       and not truth.is_member(old db, (old tx).user_id, seen.value.step.group_id))
 
   var (id, answered) = group_as_seen(db, engineer, tx, seen)
+  answered.check_is_not_moving()
   answered.set_stage(:declined(Refusal { engineer_id: tx.user_id, reason }))
   history.save(edit db, edit tx, id, answered, :declined(reason))
 }

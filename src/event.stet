@@ -21,6 +21,7 @@ pub type Event =
   | agreed
   | took_back
   | accepted(server_id: Text)
+  | started_move(server_id: Text)
   | finished_move(server_id: Text)
   | moved(server_id: Text)  // an acceptance, from when that was all it took to move
   | said(text: Message)

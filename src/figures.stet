@@ -36,6 +36,7 @@ export mutation save(
 
   member = filled_in(changed.members[user.id], typed)
   has_same_figures = member.delays == changed.members[user.id].delays
+  if not has_same_figures { changed.check_is_not_moving() }
   changed.update_member(user.id, member)
   if has_same_figures {
     db.groups.put(id, changed)

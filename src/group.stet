@@ -105,6 +105,15 @@ pub fn Group.offer(self) -> Offer? {
 // The open offer's acceptance, if one stands.
 pub fn Group.acceptance(self) -> Acceptance? { @offer()?.acceptance }
 
+pub fn Group.is_moving(self) -> Bool { @acceptance()?.start is not none }
+
+// A group is held still from the start of a move to its end.
+pub fn Group.check_is_not_moving(self) {
+  if @is_moving() {
+    fail calls.invalid("The group's move is under way, so that has to wait until it has ended.")
+  }
+}
+
 // People agree to a move, and accept it, for the sake of the figures that they saw. So both end
 // when those change.
 fn Group.lapse_agreements(edit self) {

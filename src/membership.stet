@@ -59,6 +59,7 @@ export mutation join(
 
   var (id, joined) = access.group_with_code(db, code)
   if joined.members.has(user.id) { return id }
+  joined.check_is_not_moving()
   if joined.members.size >= max_members {
     fail calls.invalid("This group is full, with {max_members} players.")
   }
@@ -76,6 +77,7 @@ export mutation leave(user: User, edit db: State, edit tx: Tx, id: Text, is_last
   claim if succeeds { not truth.is_member(db, user.id, id) }
 
   var left = access.own_group(db, user, id)
+  left.check_is_not_moving()
   left.remove_member(user.id)
   is_last.check_unchanged(left.members.is_empty())
   if left.members.is_empty() {
@@ -87,6 +89,7 @@ export mutation leave(user: User, edit db: State, edit tx: Tx, id: Text, is_last
 
 export mutation remove(user: User, edit db: State, edit tx: Tx, id: Text, member_id: Text) {
   var changed = access.captained_group(db, user, id)
+  changed.check_is_not_moving()
   if member_id == user.id { fail calls.invalid("To take yourself out, leave the group.") }
   if not changed.members.has(member_id) { fail calls.invalid("They're no longer in the group.") }
 

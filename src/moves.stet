@@ -2,7 +2,7 @@
 // it can go ahead.
 import calls
 import ./group { Group, Member }
-import ./request { Acceptance, Offer }
+import ./request { Acceptance, Offer, Start }
 
 // It takes both to say what a move would do to someone.
 fn has_both_figures(group: Group, member: Member, server_id: Str) -> Bool {
@@ -82,9 +82,22 @@ pub fn accept(edit group: Group, take acceptance: Acceptance) {
   group.set_stage(:offered(offer))
 }
 
+pub fn start(edit group: Group, take start: Start) {
+  var offer = group.offer() else fail calls.invalid("That offer is no longer open.")
+  accepted = offer.acceptance else fail calls.invalid("The group hasn't accepted the move.")
+  if accepted.start is not none { fail calls.invalid("The move is already under way.") }
+  offer.acceptance = Acceptance { ..accepted, start }
+  group.set_stage(:offered(offer))
+}
+
+// The offer whose move is under way.
+fn started_offer(group: Group) -> Offer {
+  if group.offer() is some(offer) and group.is_moving() { return offer }
+  fail calls.invalid("The move hasn't been started.")
+}
+
 pub fn finish(edit group: Group) {
-  offer = group.offer() else fail calls.invalid("That offer is no longer open.")
-  if offer.acceptance is none { fail calls.invalid("The group hasn't accepted the move.") }
+  offer = started_offer(group)
   group.set_stage(:moved(copy group.home_id, copy offer.server_id))
   group.home_id = offer.server_id
 }

@@ -6,7 +6,15 @@ import ./desk
 import ./history
 import ./moves
 import ./progress { Terms }
+import ./request { Start }
 import ./state { State }
+
+export mutation start(engineer: Staff, edit db: State, edit tx: Tx, seen: Seen<Terms>) {
+  var (id, started) = desk.group_as_seen(db, engineer, tx, seen)
+  offer = progress.offer_to_go_ahead(db, started)
+  moves.start(edit started, Start { engineer_id: tx.user_id, at: tx.now })
+  history.save(edit db, edit tx, id, started, :started_move(offer.server_id))
+}
 
 export mutation mark_done(engineer: Staff, edit db: State, edit tx: Tx, seen: Seen<Terms>) {
   var (id, moved) = desk.group_as_seen(db, engineer, tx, seen)

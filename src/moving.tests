@@ -1,15 +1,20 @@
 // An engineer sees an accepted move through. These use the two Owls of confirming.tests.
+import calls { Edit }
+import tasks
 import test_tabs { css }
-import server/scenarios { TestClient }
+import server/scenarios { TestClient, kill, wait }
 import ./agreement { agree }
 import ./confirming { correct, lines, two_owls }
+import ./figures { Sheet }
+import ./groups { Settings }
 import ./main { play }
-import ./membership { id_of }
+import ./membership { id_of, join_by_link }
 import ./moves { send_offer }
 import ./owls { Owls }
 import ./people { invited }
 import ./progress { Route }
 import ./requests
+import ./account
 
 // Ann has asked, Eve has offered Dallas, and Bo has agreed.
 pub fn owls_to_accept() -> Owls {
@@ -24,22 +29,43 @@ pub fn accept_as(owls: Owls, member: TestClient) {
   member.send(Server.requests.accept(Seen.of(owls.report().terms)))
 }
 
+// What an engineer who opens the group's screen now would see.
+pub fn fresh(owls: Owls) -> Seen<Terms> { Seen.of(owls.report().terms) }
+
 // Eve sees the accepted move through.
 pub fn carry_out(owls: Owls) {
-  owls.eve.send(Server.moving.mark_done(Seen.of(owls.report().terms)))
+  owls.eve.send(Server.moving.start(fresh(owls)))
+  owls.eve.send(Server.moving.mark_done(fresh(owls)))
+}
+
+// Ann has accepted, and Eve has started the move.
+pub fn owls_moving() -> Owls {
+  owls = owls_to_accept()
+  accept_as(owls, owls.ann)
+  owls.eve.send(Server.moving.start(fresh(owls)))
+  owls
 }
 
 test "an accepted move waits for an engineer, who sees it through" with scenarios, test_tabs {
   play(() => {
     (owls, (fay, _)) = (owls_to_accept(), invited("fay", :engineer))
+    expect fay.send(Server.moving.start(fresh(owls))) fails e
+      and e.message == "The group hasn't accepted the move."
     accept_as(owls, owls.ann)
     expect owls.report().home.name == "London"
+    expect fay.send(Server.moving.mark_done(fresh(owls))) fails e
+      and e.message == "The move hasn't been started."
     expect correct(owls, owls.ann, "Tokyo") fails e and e.message.starts_with("While a request")
     expect owls.ann.send(Server.membership.remove(owls.id, id_of(owls.report(), "bo"))) fails e
       and e.message.contains("while an offer is open")
 
     tab = fay.open_tab("/desk/{owls.id}")
     expect tab.texts(css("main > header .row > *")) == ["Accepted"]
+    expect not tab.is_visible("Done…")
+    tab.click("Start…")
+    tab.click("Start the move")
+    expect owls.report().home.name == "London" and not tab.is_visible("Decline…")
+    wait(1s)
     tab.click("Done…")
     tab.click("Mark it done")
     expect tab.texts(css("main > header .row > *")) == ["Moved", "from London to Dallas"]
@@ -47,8 +73,130 @@ test "an accepted move waits for an engineer, who sees it through" with scenario
     group = owls.report()
     expect group.home.name == "Dallas" and group.players.all(it => it.has_confirmed)
     expect group.progress?.status == some(:moved(Route { from: "London", to: "Dallas" }))
-    expect lines(owls)[..2]
-      == ["fay marked the move to Dallas as done", "ann accepted the move to Dallas"]
+    expect lines(owls)[..3] == [
+      "fay marked the move to Dallas as done",
+      "fay started the move to Dallas",
+      "ann accepted the move to Dallas",
+    ]
     owls.bo.send(Server.requests.ask(owls.id, "Again"))
+  })
+}
+
+test "a group is held still while it moves, through a restart and for as long as it takes"
+    with scenarios {
+  play(() => {
+    (owls, (fay, fay_id), (gus, _)) =
+      (owls_to_accept(), invited("fay", :engineer), invited("gus", :engineer))
+    Owls { id, eve, ann, bo, cy, .. } = owls
+    accept_as(owls, ann)
+    fay.send(Server.moving.start(fresh(owls)))
+    if each(false, true) {
+      kill()
+      scenarios.start([])
+      wait(72h)
+    }
+
+    (before, reason) =
+      (owls.report(), "The group's move is under way, so that has to wait until it has ended.")
+    step = Seen.of(before.terms.step)
+    expect gus.send(Server.moving.start(fresh(owls))) fails e
+      and e.message == "The move is already under way."
+    expect owls.enter(bo, [("Tokyo", 241)]) fails e and e.message == reason
+    expect bo.send(Server.requests.take_back(id)) fails e and e.message == reason
+    expect bo.send(Server.membership.leave(id, Seen.of(false))) fails e and e.message == reason
+    expect ann.send(Server.requests.withdraw(step)) fails e and e.message == reason
+    expect ann.send(Server.requests.turn_down(step)) fails e and e.message == reason
+    expect ann.send(Server.membership.remove(id, id_of(before, "bo"))) fails e
+      and e.message == reason
+    expect join_by_link(cy, ann.send(Server.membership.invite_code(id)), "Cairo") fails e
+      and e.message == reason
+    expect gus.send(Server.desk.decline(fresh(owls), "No.")) fails e and e.message == reason
+    expect send_offer(owls, "Tokyo") fails e and e.message == reason
+    accept_as(owls, bo)
+    agree(owls, bo)
+    expect owls.report() == before
+
+    eve.send(Server.people.set_disabled(fay_id, true))
+    gus.send(Server.moving.mark_done(fresh(owls)))
+    expect owls.report().home.name == "Dallas"
+  })
+}
+
+test "messages, names and places still work during a move" with scenarios {
+  play(() => {
+    owls = owls_moving()
+    Owls { id, eve, ann, bo, .. } = owls
+    seen = fresh(owls)
+    for writer in [copy bo, copy eve] { writer.send(Server.history.say(id, "Nearly there")) }
+    _ = bo.send(Server.account.rename(Edit.of("bo", "Bob")))
+    sheet = bo.send(Server.figures.mine(id))
+    _ = bo.send(Server.figures.save(id, Edit.of(sheet, Sheet { ..sheet, place: "Salem" })))
+    settings = Settings { name: "Owls", home_id: owls.server_ids["London"] }
+    _ = ann.send(Server.groups.update(id, Edit.of(settings, Settings {
+      ..settings,
+      name: "Wrens",
+    })))
+
+    eve.send(Server.moving.mark_done(seen))
+    group = owls.report()
+    expect (group.name, group.players[1].name, group.players[1].place) == ("Wrens", "Bob", "Salem")
+  })
+}
+
+test "a member can't start or end the move, even as an engineer" with scenarios {
+  play(() => {
+    owls = owls_to_accept()
+    if each(false, true) {
+      owls.eve.send(Server.people.set_role(id_of(owls.report(), "bo"), :engineer))
+    }
+
+    accept_as(owls, owls.ann)
+    expect not owls.bo.send(Server.groups.show(owls.id)).may.start_move
+    expect owls.bo.send(Server.moving.start(fresh(owls))) fails e and e.kind is :forbidden
+    owls.eve.send(Server.moving.start(fresh(owls)))
+    expect not owls.bo.send(Server.groups.show(owls.id)).may.end_move
+    expect owls.bo.send(Server.moving.mark_done(fresh(owls))) fails e and e.kind is :forbidden
+  })
+}
+
+test "when starting and taking back race, exactly one of them succeeds" with scenarios {
+  set_time_limit(5m)
+  play(() => {
+    owls = owls_to_accept()
+    accept_as(owls, owls.ann)
+    racing = [
+      owls.eve.new_call(Server.moving.start(fresh(owls))),
+      owls.bo.new_call(Server.requests.take_back(owls.id)),
+    ]
+    succeeded = simulate(only: [], () => tasks.map_index(2, i => racing[i].send().status() == 200))
+    expect succeeded[0] != succeeded[1]
+
+    group = owls.eve.send(Server.desk.review(owls.id))
+    some(:offered(offer)) = group.progress?.status else never
+    expect (group.may.end_move, offer.accepted is not none, offer.slowed[0].consent is :agreed)
+      == (succeeded[0], succeeded[0], succeeded[0])
+  })
+}
+
+test "a move is started once and done once, even if the server crashes or its disk fails"
+    with scenarios {
+  set_time_limit(5m)
+  play(() => {
+    owls = owls_to_accept()
+    accept_as(owls, owls.ann)
+    for step in ["start", "done"] {
+      press = if step == "start" {
+        Server.moving.start(fresh(owls))
+      } else {
+        Server.moving.mark_done(fresh(owls))
+      }
+
+      same_call = owls.eve.with_header("idempotency-key", step)
+      _ = simulate(() => same_call.post_call(press))
+      same_call.send(press)
+    }
+
+    expect owls.report().home.name == "Dallas"
+    expect lines(owls).count(it => it.contains("the move to Dallas")) == 3
   })
 }

@@ -45,6 +45,7 @@ fn action(db: State, event: Event) -> Text {
     :took_back => "took back their agreement"
     :accepted(server_id) | :moved(server_id) =>
       "accepted the move to {servers.named(db, server_id).name}"
+    :started_move(server_id) => "started the move to {servers.named(db, server_id).name}"
     :finished_move(server_id) => "marked the move to {servers.named(db, server_id).name} as done"
     :said(_) => "wrote"
     :replied(_) => "wrote from the desk"

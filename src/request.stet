@@ -35,7 +35,10 @@ pub data Offer {
   acceptance: Acceptance? = none,  // It ends with the round.
 }
 
-pub data Acceptance { member_id: Text, at: Moment }
+pub data Acceptance { member_id: Text, at: Moment, start: Start? = none }
+
+// An engineer has begun the move in the game, where it can't be stopped halfway.
+pub data Start { engineer_id: Text, at: Moment }
 
 pub data Refusal { engineer_id: Text, reason: Message }
 

@@ -39,6 +39,7 @@ pub fn why_not_ask(db: State, of: Group) -> Text? {
 export mutation withdraw(user: User, edit db: State, edit tx: Tx, seen: Seen<Step>) {
   id = seen.value.group_id
   var withdrawing = access.own_group(db, user, id)
+  withdrawing.check_is_not_moving()
   seen.check_unchanged(Step(id, withdrawing))
   withdrawing.check_has_open_request()
   if not access.may_withdraw(user.id, withdrawing) {
@@ -53,6 +54,7 @@ export mutation withdraw(user: User, edit db: State, edit tx: Tx, seen: Seen<Ste
 export mutation turn_down(user: User, edit db: State, edit tx: Tx, seen: Seen<Step>) {
   id = seen.value.group_id
   var changed = access.own_group(db, user, id)
+  changed.check_is_not_moving()
   seen.check_unchanged(Step(id, changed))
   if not access.may_turn_down(user.id, changed) {
     fail calls.forbidden(
@@ -86,10 +88,13 @@ export mutation agree(user: User, edit db: State, edit tx: Tx, seen: Seen<Terms>
 // This can't hurt the member, so it works from a screen that's out of date.
 export mutation take_back(user: User, edit db: State, edit tx: Tx, id: Text) {
   claim succeeds
-    == (truth.is_member(old db, user.id, id) and truth.offer_to(old db, id) is not none)
+    == (truth.is_member(old db, user.id, id)
+      and truth.offer_to(old db, id) is not none
+      and not truth.is_moving(old db, id))
   claim if succeeds { truth.offer_to(db, id)?.agreed.has(user.id) == false }
 
   var changed = access.own_group(db, user, id)
+  changed.check_is_not_moving()
   moves.take_back(edit changed, user.id)
   history.save(edit db, edit tx, id, changed, :took_back)
 }

@@ -2,7 +2,7 @@
 // call the code that makes or permits changes, so that one slip can't fool both.
 import ./event { Event }
 import ./group { Group }
-import ./request { Acceptance, Offer, Request }
+import ./request { Acceptance, Offer, Request, Start }
 
 // One group's part in a change. `before` is none for a new group, and `after` for one that's gone.
 pub data Change { user_id: Text, now: Moment, before: Group?, after: Group? }
@@ -89,9 +89,10 @@ pub fn Change.only_answers(self) -> Bool {
     and after == Group { ..before, request: Request { ..asked, stage: answered.stage } }
 }
 
-// Whether it moves the group while its request is open.
+// Whether it starts a move, ends one, or changes the server while the request is open.
 pub fn Change.carries_out(self) -> Bool {
-  @open_request() is not none and @after is some(after) and @before?.home_id != after.home_id
+  start_in(@before) != start_in(@after)
+    or (@open_request() is not none and @after is some(after) and @before?.home_id != after.home_id)
 }
 
 // Whether it carries out a move, and leaves all but the request's stage and the server alone.
@@ -167,14 +168,34 @@ pub fn Change.accepts_only_for_self(self) -> Bool {
     and @keeps_figures()
 }
 
-// An acceptance stays as it was made, for just as long as its offer, the figures and the agreements.
+// An acceptance stays as it was made, for just as long as its offer, the figures and the
+// agreements.
 pub fn Change.keeps_acceptance_while_undisturbed(self) -> Bool {
   (some(accepted), some(offer)) = (acceptance_in(@before), offer_in(@after)) else return true
-  is_undisturbed = @new_offer() is none
-    and @keeps_figures()
-    and agreed_in(@before).all(id => offer.agreed.has(id))
+  is_undisturbed =
+    @new_offer() is none and @keeps_figures() and agreed_in(@before).all(id => offer.agreed.has(id))
   standing = offer.acceptance else return not is_undisturbed
   is_undisturbed and standing.member_id == accepted.member_id and standing.at == accepted.at
+}
+
+// A move starts in its engineer's name, on an acceptance that stands and the agreements that it
+// needs.
+pub fn Change.starts_only_accepted_move(self) -> Bool {
+  if not @starts() { return true }
+  (some(before), some(after)) = (@before, @after) else return false
+  start_in(@after) == Start { engineer_id: @user_id, at: @now }
+    and acceptance_in(@before) is not none
+    and @new_offer() is none
+    and @keeps_figures()
+    and is_agreed(before)
+    and is_agreed(after)
+}
+
+// Once a move has started, the members, the figures and the request stay as they are until it ends.
+pub fn Change.holds_moving_group_still(self) -> Bool {
+  if start_in(@before) is none { return true }
+  @keeps_figures()
+    and (@after?.request == @before?.request or @after?.request?.stage is some(:moved(_, _)))
 }
 
 pub fn is_agreed_while_accepted(group: Group) -> Bool {
@@ -226,7 +247,7 @@ pub fn is_confirmed_while_asking(group: Group) -> Bool {
 }
 
 // While no request is open, the captain can correct which server a group is on. Otherwise it takes
-// an accepted offer, and the agreement of everyone whose delay would rise.
+// a started move, and the agreement of everyone whose delay would rise.
 pub fn Change.moves_only_by_agreement(self) -> Bool {
   (some(before), some(after)) = (@before, @after) else return true
   if after.home_id == before.home_id { return true }
@@ -235,7 +256,7 @@ pub fn Change.moves_only_by_agreement(self) -> Bool {
   }
 
   offer_in(@before)?.server_id == after.home_id
-    and acceptance_in(@before) is not none
+    and start_in(@before) is not none
     and @keeps_figures()
     and is_agreed(before)
 }
@@ -251,13 +272,15 @@ pub fn Change.records_move_truly(self) -> Bool {
   }
 }
 
-// `is_in_service` is asked about each server that the change offers, agrees to, accepts or moves to.
+// `is_in_service` is asked about each server that the change offers, agrees to, accepts, starts on
+// or moves to.
 pub fn Change.chooses_only_server_that(self, is_in_service: fn(Str) -> Bool) -> Bool {
   after = @after else return true
   if @before?.home_id != after.home_id and not is_in_service(after.home_id) { return false }
   offer = offer_in(@after) else return true
   has_agreed = offer.agreed.has(@user_id) and not agreed_in(@before).has(@user_id)
-  (@new_offer() is none and not has_agreed and not @accepts()) or is_in_service(offer.server_id)
+  (@new_offer() is none and not has_agreed and not @accepts() and not @starts())
+    or is_in_service(offer.server_id)
 }
 
 // Whether a line of history may say that this is what its author did.
@@ -284,6 +307,7 @@ pub fn Change.bears_out(self, event: Event) -> Bool {
     :agreed => agreed_in(@after).has(@user_id)
     :took_back => is_member and offer_in(@after) is some(offer) and not offer.agreed.has(@user_id)
     :accepted(server_id) => @accepts() and offer_in(@after)?.server_id == server_id
+    :started_move(server_id) => @starts() and offer_in(@after)?.server_id == server_id
     :finished_move(server_id) =>
       old_stage is not none and stage is some(:moved(_, _)) and after.home_id == server_id
     :moved(_) => false  // Only earlier releases wrote this.
@@ -305,6 +329,8 @@ pub fn Change.is_news(self) -> Bool {
 fn Change.accepts(self) -> Bool {
   acceptance_in(@before) is none and acceptance_in(@after) is not none
 }
+
+fn Change.starts(self) -> Bool { start_in(@before) is none and start_in(@after) is not none }
 
 fn Change.confirms(self) -> Bool {
   has_confirmed(@after, @user_id) and not has_confirmed(@before, @user_id)
@@ -351,3 +377,5 @@ fn offer_in(group: Group?) -> Offer? {
 }
 
 fn acceptance_in(group: Group?) -> Acceptance? { offer_in(group)?.acceptance }
+
+fn start_in(group: Group?) -> Start? { acceptance_in(group)?.start }

@@ -275,6 +275,15 @@ pub State is saved_state.Stored {
       tx.keeps_rule("only someone else's correction leaves me to confirm", confirmation_stands)
     proved require kept_confirmation_stands
 
+    accepted_start = all_groups(before, after, tx, change => change.starts_only_accepted_move())
+    kept_accepted_start =
+      tx.keeps_rule("a move starts only once it's accepted and agreed", accepted_start)
+    proved require kept_accepted_start
+
+    held_still = all_groups(before, after, tx, change => change.holds_moving_group_still())
+    kept_held_still = tx.keeps_rule("a group is held still while it moves", held_still)
+    proved require kept_held_still
+
     carried_out = all_groups(before, after, tx, change => {
       not change.carries_out() or (is_engineer and change.is_by_outsider())
     })

@@ -3,7 +3,7 @@
 // since a bad change often breaks a second one, which would hide the loss of the first.
 import ./event { Event }
 import ./group { Correction, Delay, Member }
-import ./request { Acceptance, Offer, Refusal, Remark, Request, Stage }
+import ./request { Acceptance, Offer, Refusal, Remark, Request, Stage, Start }
 
 // Ann is the captain, and Bo has asked for a move. Dallas would slow Ann down, only Bo has a
 // figure for Lisbon, and nobody has one for Tokyo. Paris has been retired.
@@ -52,6 +52,17 @@ fn accepted(
 ) -> Stage {
   :offered(offer) = open else never
   :offered(Offer { ..offer, acceptance: Acceptance { member_id: by, at } })
+}
+
+// The offer, once Bo has accepted it and an engineer has started the move.
+fn started(
+  open: Stage = offered("dallas", ["ann"]),
+  by: Str = "eve",
+  at: Moment = Moment.epoch(),
+) -> Stage {
+  :offered(offer) = open else never
+  start = Start { engineer_id: by, at }
+  :offered(Offer { ..offer, acceptance: Acceptance { member_id: "bo", at: Moment.epoch(), start } })
 }
 
 fn declined(by: Str = "eve") -> Stage { :declined(Refusal { engineer_id: by, reason: "No." }) }
@@ -392,8 +403,8 @@ fn move_to(edit group: Group, server_id: Str) {
 
 test "nobody is slowed down without agreeing" {
   rule = "nobody is slowed down without agreeing"
-  expect on_group("eve", :engineer, accepted(), owls => move_to(edit owls, "dallas")) == allowed
-  expect on_group("bo", stage: accepted(), owls => {
+  expect on_group("eve", :engineer, started(), owls => move_to(edit owls, "dallas")) == allowed
+  expect on_group("bo", stage: started(), owls => {
     move_to(edit owls, "dallas")
     owls.members["bo"] = Member { place: "Boston" }
   }) == rule
@@ -401,22 +412,66 @@ test "nobody is slowed down without agreeing" {
   unagreed = each(
     Stage.waiting,
     offered("dallas", ["ann"]),
-    accepted(offered("dallas")),
-    accepted(offered("dallas", ["bo"])),
-    accepted(offered("tokyo", ["ann", "bo"])),
+    accepted(),
+    started(offered("dallas")),
+    started(offered("dallas", ["bo"])),
+    started(offered("tokyo", ["ann", "bo"])),
   )
   expect on_group("eve", :engineer, unagreed, owls => move_to(edit owls, each("dallas", "tokyo")))
     == rule
 }
 
+test "a move starts only once it's accepted and agreed" {
+  rule = "a move starts only once it's accepted and agreed"
+  expect on_group("eve", :engineer, accepted(), owls => owls.set_stage(started())) == allowed
+
+  misreported = each(started(by: "gus"), started(at: Moment.epoch() - 1h))
+  expect on_group("eve", :engineer, accepted(), owls => owls.set_stage(misreported)) == rule
+  expect on_group(
+    "bo",
+    :engineer,
+    offered("dallas", ["ann"]),
+    owls => owls.set_stage(started(by: "bo")),
+  ) == "only a member accepts, in their own name"
+
+  unagreed = each(offered("dallas"), offered("lisbon", ["ann", "bo"]))
+  expect on_group("eve", :engineer, accepted(unagreed), owls => owls.set_stage(started(unagreed)))
+    == rule
+}
+
+test "a group is held still while it moves" {
+  (rule, next_round) = ("a group is held still while it moves", offered("dallas", round: 1))
+  expect on_new_figures(started(), next_round) == rule
+  for stage in [copy next_round, Stage.waiting, Stage.withdrawn, accepted(), started(by: "gus")] {
+    expect on_group("ann", stage: started(), owls => owls.set_stage(stage)) == rule
+  }
+
+  for stage in [offered("dallas", id: "3"), declined()] {
+    expect on_group("eve", :engineer, started(), owls => owls.set_stage(stage)) == rule
+  }
+
+  var alone = owls(started())
+  alone.members.swap_remove("bo")
+  expect verdict("ann", from: alone, db => db.groups.remove("owls")) == rule
+
+  expect on_group("ann", stage: started(), owls => {
+    owls.name = "Larks"
+    owls.members["ann"].place = "York"
+  }) == allowed
+}
+
 test "only an engineer outside the group carries out a move" {
   expect on_group("bo", each(Role.player, Role.admin), accepted(), owls => {
+    owls.set_stage(started(by: "bo"))
+  }) == "only an engineer outside the group carries out a move"
+
+  expect on_group("bo", each(Role.player, Role.admin), started(), owls => {
     move_to(edit owls, "dallas")
   }) == "only an engineer outside the group carries out a move"
 
   rule = "only its members change a group, apart from an engineer's steps"
-  expect on_group("mal", stage: accepted(), owls => move_to(edit owls, "dallas")) == rule
-  expect on_group("eve", :engineer, accepted(), owls => {
+  expect on_group("mal", stage: started(), owls => move_to(edit owls, "dallas")) == rule
+  expect on_group("eve", :engineer, started(), owls => {
     move_to(edit owls, "dallas")
     if each(true, false) { owls.name = "Larks" } else { owls.correction = corrected().correction }
   }) == rule
@@ -489,7 +544,7 @@ test "only someone else's correction leaves me to confirm" {
     place: "Cairo",
   }) == rule
 
-  expect on_group("bo", stage: accepted(), owls => {
+  expect on_group("bo", stage: started(), owls => {
     move_to(edit owls, "dallas")
     owls.correction = corrected().correction
   }) == rule
@@ -497,7 +552,7 @@ test "only someone else's correction leaves me to confirm" {
 
 test "a request ends as moved just when the group takes its offer" {
   rule = "a request ends as moved just when the group takes its offer"
-  agreed = accepted()
+  agreed = started()
   expect on_group("bo", stage: each(Stage.waiting, copy agreed), owls => {
     owls.set_stage(:moved("london", each("london", "dallas")))
   }) == rule
@@ -521,7 +576,9 @@ test "a retired server isn't offered, agreed to or moved to" {
   expect on_group("eve", :engineer, owls => owls.set_stage(open)) == rule
   expect on_group("ann", stage: open, owls => owls.set_stage(agreed)) == rule
   expect on_group("bo", stage: agreed, owls => owls.set_stage(accepted(agreed))) == rule
-  expect on_group("eve", :engineer, accepted(agreed), owls => move_to(edit owls, "paris")) == rule
+  expect on_group("eve", :engineer, accepted(agreed), owls => owls.set_stage(started(agreed)))
+    == rule
+  expect on_group("eve", :engineer, started(agreed), owls => move_to(edit owls, "paris")) == rule
   expect on_group("ann", stage: agreed, owls => owls.set_stage(offered("paris", round: 1)))
     == allowed
 }
@@ -564,6 +621,7 @@ test "a line of history can't tell of something that didn't happen" {
     :turned_down,
     :agreed,
     :accepted("dallas"),
+    :started_move("dallas"),
     :finished_move("london"),
     :moved("london"),
   ]
@@ -602,13 +660,8 @@ test "a line of history has the right details, side and time" {
   for wrong in [
     Event.finished_move("tokyo"), Event.moved("dallas"), Event.corrected_home("dallas"),
   ] {
-    expect on_group(
-      "eve",
-      :engineer,
-      accepted(),
-      event: wrong,
-      owls => move_to(edit owls, "dallas"),
-    ) == rule
+    expect on_group("eve", :engineer, started(), event: wrong, owls => move_to(edit owls, "dallas"))
+      == rule
   }
 
   expect on_group(

@@ -177,6 +177,10 @@ pub spec fn offer_in(group: Group) -> Offer? {
 
 pub spec fn offer_to(db: State, group_id: Str) -> Offer? { offer_in(try db.groups.row(group_id)) }
 
+pub spec fn is_moving(db: State, group_id: Str) -> Bool {
+  offer_to(db, group_id)?.acceptance?.start is not none
+}
+
 // ## What a screen showed
 
 // Whether these are the group's request, offer, round, members and figures, as they are now.
