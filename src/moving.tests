@@ -14,6 +14,7 @@ import ./owls { Owls }
 import ./people { invited }
 import ./progress { Route }
 import ./requests
+import ./servers { Details, retire }
 import ./account
 
 // Ann has asked, Eve has offered Dallas, and Bo has agreed.
@@ -112,6 +113,8 @@ test "a group is held still while it moves, through a restart and for as long as
       and e.message == reason
     expect gus.send(Server.desk.decline(fresh(owls), "No.")) fails e and e.message == reason
     expect send_offer(owls, "Tokyo") fails e and e.message == reason
+    expect retire(gus, owls.server_ids["Dallas"]) fails e
+      and e.message.starts_with("A move to this server is under way")
     accept_as(owls, bo)
     agree(owls, bo)
     expect owls.report() == before
@@ -140,6 +143,49 @@ test "messages, names and places still work during a move" with scenarios {
     eve.send(Server.moving.mark_done(seen))
     group = owls.report()
     expect (group.name, group.players[1].name, group.players[1].place) == ("Wrens", "Bob", "Salem")
+  })
+}
+
+test "a move can't start while its server is retired, and then needs no new acceptance"
+    with scenarios {
+  play(() => {
+    owls = owls_to_accept()
+    (eve, dallas) = (copy owls.eve, owls.server_ids["Dallas"])
+    accept_as(owls, owls.ann)
+    retire(eve, dallas)
+    expect not eve.send(Server.desk.review(owls.id)).may.start_move
+    expect eve.send(Server.moving.start(fresh(owls))) fails e
+      and e.message.starts_with("Dallas has been retired")
+    retire(eve, dallas, is_retired: false)
+    eve.send(Server.moving.start(fresh(owls)))
+
+    // Only retiring it has to wait, and only the new server.
+    _ = eve.send(
+      Server.servers.update(
+        dallas,
+        Edit.of(Details { name: "Dallas" }, Details { name: "Texas", note: "Busy" }),
+      )
+    )
+    retire(eve, owls.server_ids["London"])
+    eve.send(Server.moving.mark_done(fresh(owls)))
+    retire(eve, dallas)
+    expect owls.report().home.name == "Texas"
+  })
+}
+
+test "when starting a move and retiring its server race, exactly one of them succeeds"
+    with scenarios {
+  set_time_limit(5m)
+  play(() => {
+    owls = owls_to_accept()
+    accept_as(owls, owls.ann)
+    retiring = Edit.of(Details { name: "Dallas" }, Details { name: "Dallas", is_retired: true })
+    racing = [
+      owls.eve.new_call(Server.moving.start(fresh(owls))),
+      owls.eve.new_call(Server.servers.update(owls.server_ids["Dallas"], retiring)),
+    ]
+    succeeded = simulate(only: [], () => tasks.map_index(2, i => racing[i].send().status() == 200))
+    expect succeeded[0] != succeeded[1]
   })
 }
 

@@ -198,6 +198,10 @@ pub fn Change.holds_moving_group_still(self) -> Bool {
     and (@after?.request == @before?.request or @after?.request?.stage is some(:moved(_, _)))
 }
 
+pub fn is_moving_to(group: Group, server_id: Str) -> Bool {
+  start_in(group) is not none and offer_in(group)?.server_id == server_id
+}
+
 pub fn is_agreed_while_accepted(group: Group) -> Bool {
   acceptance_in(group) is none or is_agreed(group)
 }

@@ -128,6 +128,12 @@ fn save(edit db: State, id: Str, details: Details) {
 
   Details { name, headroom, note, is_retired } = details
   check_name_is_free(db, id, name)
+  if is_retired and db.groups.count_by(it => it.moving_to, id) > 0 {
+    fail calls.invalid(
+      "A move to this server is under way, so it can't be retired until that has ended."
+    )
+  }
+
   db.servers.put(id, GameServer { name, is_retired })
   db.set_capacity(id, Capacity { headroom, note })
 }

@@ -7,12 +7,9 @@ pub fn add_server(engineer: TestClient, name: Str) -> Text {
   engineer.send(Server.servers.add(Details { name }))
 }
 
-pub fn retire(engineer: TestClient, id: Str) {
+pub fn retire(engineer: TestClient, id: Str, is_retired: Bool = true) {
   saved = engineer.send(Server.servers.managed()).first_where(it => it.id == id)?.details else never
-  _ = engineer.send(Server.servers.update(id, Edit.of(saved, Details {
-    ..saved,
-    is_retired: true,
-  })))
+  _ = engineer.send(Server.servers.update(id, Edit.of(saved, Details { ..saved, is_retired })))
 }
 
 // The text of one column of a table, counting from 1.

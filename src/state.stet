@@ -39,11 +39,13 @@ pub type Headroom = unknown | plenty | tight | full
 pub type CapacityNote = Text where it.char_count() <= 500, "Keep the note to 500 characters."
 
 // `open` and `closed` have the groups that have asked for a move, by when they last did.
+// `moving_to` has those whose move is under way, by their new server.
 pub data GroupIndexes {
   member: store.Index<Text>,
   invite_code: store.Index<Text>,
   open: store.Index<Moment>,
   closed: store.Index<Moment>,
+  moving_to: store.Index<Text>,
 }
 
 pub GroupIndexes is store.Indexes<Text, Group> {
@@ -62,10 +64,15 @@ pub GroupIndexes is store.Indexes<Text, Group> {
           or (group.request is some(asked) and asked.is_open() and asked.asked_at == at))
     }
 
+    claim every id: Text {
+      @moving_to.has(id) == ((old @moving_to).has(id) or rules.is_moving_to(group, id))
+    }
+
     @invite_code.add_unique(group.invite_code)
     for member_id, _ in group.members { @member.add(member_id) }
     request = group.request else return
     if request.is_open() { @open.add(request.asked_at) } else { @closed.add(request.asked_at) }
+    if group.is_moving() and group.offer() is some(offer) { @moving_to.add(offer.server_id) }
   }
 }
 
@@ -134,6 +141,14 @@ pub State is saved_state.Stored {
       servers.all_changes(before.servers, (_, _, server) => { is_engineer and server is not none })
     kept_servers = tx.keeps_rule("only engineers change servers, and none is removed", servers_kept)
     proved require kept_servers
+
+    stays_in_service = servers.all_changes(before.servers, (id, _, server) => {
+      server?.is_retired != true or groups.count_by(it => it.moving_to, id) == 0
+    })
+
+    kept_stays_in_service =
+      tx.keeps_rule("a server isn't retired during a move to it", stays_in_service)
+    proved require kept_stays_in_service
 
     capacities_kept = capacities.all_changes(before.capacities, (_, _, _) => is_engineer)
     kept_capacities = tx.keeps_rule("only engineers write capacity notes", capacities_kept)

@@ -146,6 +146,16 @@ test "only engineers change servers, and none is removed" {
   expect verdict("eve", :engineer, db => db.servers.remove("london")) == rule
 }
 
+test "a server isn't retired during a move to it" {
+  (stage, id, expected) = each(
+    (started(), "dallas", "a server isn't retired during a move to it"),
+    (started(), "london", allowed),
+    (accepted(), "dallas", allowed),
+  )
+  retired = GameServer { name: "Gone", is_retired: true }
+  expect verdict("eve", :engineer, stage, db => db.servers.put(id, retired)) == expected
+}
+
 test "only engineers write capacity notes" {
   rule = "only engineers write capacity notes"
   note = Private("engineers", Capacity { headroom: :full })
