@@ -13,7 +13,7 @@ import ./moves { send_offer }
 import ./owls { Owls }
 import ./people { invited }
 import ./progress { Route }
-import ./requests
+import ./requests { headline }
 import ./servers { Details, retire }
 import ./account
 
@@ -122,6 +122,33 @@ test "a group is held still while it moves, through a restart and for as long as
     eve.send(Server.people.set_disabled(fay_id, true))
     gus.send(Server.moving.mark_done(fresh(owls)))
     expect owls.report().home.name == "Dallas"
+  })
+}
+
+test "members see who started the move and when, and have nothing to press"
+    with scenarios, test_tabs {
+  play(() => {
+    owls = owls_to_accept()
+    accept_as(owls, owls.ann)
+    wait(2h)
+    owls.eve.send(Server.moving.start(fresh(owls)))
+    wait(5m)
+    for member in [copy owls.ann, copy owls.bo] {
+      tab = member.open_tab("/")
+      expect tab.texts(css(".group-card .badge")) == ["Move under way"]
+      tab.click("Owls")
+      expect headline(tab) == "The move to Dallas is under way"
+      expect tab.texts(css(".started")) == ["Admin started it 5 minutes ago."]
+      expect tab.count(css(".request-panel button")) == 0
+      tab.click("Figures")
+      expect tab.texts(css("form .alert"))
+        == ["Figures can't be changed while the move is under way."]
+      tab.click("Members")
+      expect tab.is_disabled("Leave the group")
+    }
+
+    expect owls.eve.open_tab("/desk/{owls.id}").texts(css("main > header .row > *"))
+      == ["Under way"]
   })
 }
 

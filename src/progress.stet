@@ -22,6 +22,7 @@ pub data Proposal {
   slowed: List<Slowed>,
   outlook: Outlook,
   accepted: Act?,
+  started: Act?,
 }
 
 // The name of whoever took a step, and when they did.
@@ -29,7 +30,7 @@ pub data Act { by: Text, at: Moment }
 
 // What an offer is waiting for, with a sentence that says so.
 pub data Outlook { awaits: Awaited, text: Text }
-pub type Awaited = another_offer | figures | agreement | acceptance | engineer
+pub type Awaited = another_offer | figures | agreement | acceptance | start | end
 
 // Someone whose delay an offer would raise, and by how many milliseconds.
 pub data Slowed { key player_id: Text, name: Text, added: Int, consent: Consent }
@@ -69,6 +70,8 @@ fn Reply.new(db: State, engineer_id: Str, text: Str) -> Reply {
   Reply { engineer: account.name_of(db, engineer_id), text }
 }
 
+fn Act.new(db: State, user_id: Str, at: Moment) -> Act { Act { by: account.name_of(db, user_id), at } }
+
 fn proposal(db: State, of: Group, offer: Offer) -> Proposal {
   Proposal {
     server: servers.named(db, offer.server_id),
@@ -80,7 +83,8 @@ fn proposal(db: State, of: Group, offer: Offer) -> Proposal {
       consent: consent(offer, id),
     }),
     outlook: outlook(db, of, offer),
-    accepted: offer.acceptance.map(it => Act { by: account.name_of(db, it.member_id), at: it.at }),
+    accepted: offer.acceptance.map(it => Act(db, it.member_id, it.at)),
+    started: (offer.acceptance?.start).map(it => Act(db, it.engineer_id, it.at)),
   }
 }
 
@@ -102,8 +106,12 @@ fn outlook(db: State, of: Group, offer: Offer) -> Outlook {
       verb = if ids.size == 1 { "has" } else { "have" }
       Outlook { awaits: :agreement, text: "It can go ahead once {names(db, ids)} {verb} agreed." }
     }
+    none if of.is_moving() => Outlook {
+      awaits: :end,
+      text: "It can't be stopped halfway, so the figures and members are held still until it ends.",
+    }
     none if offer.acceptance is not none => Outlook {
-      awaits: :engineer,
+      awaits: :start,
       text: "It's waiting for an engineer to make the move in the game.",
     }
     none if offer.agreed.is_empty() => Outlook {

@@ -2,7 +2,7 @@
 // go by the saved rows alone: they don't call the code that they judge.
 import ./desk { Ticket }
 import ./group { Group }
-import ./progress { Status, Terms }
+import ./progress { Act, Status, Terms }
 import ./report { Player, Report }
 import ./request { Offer }
 import ./servers { ListedServer }
@@ -126,6 +126,8 @@ pub spec fn shows_offer(db: State, group: Group, status: Status?) -> Bool {
   some(:offered(shown)) = status else return false
   shown.server.id == offer.server_id
     and db.servers.row(offer.server_id)?.name == shown.server.name
+    and is_act(db, offer.acceptance?.member_id, offer.acceptance?.at, shown.accepted)
+    and is_act(db, offer.acceptance?.start?.engineer_id, offer.acceptance?.start?.at, shown.started)
     and (every it in shown.slowed {
       group.members.get(it.player_id) is some(member)
         and it.name == (db.names.row(it.player_id) else "")
@@ -139,6 +141,12 @@ pub spec fn shows_offer(db: State, group: Group, status: Status?) -> Bool {
         any it in shown.slowed { it.player_id == id }
       }
     }
+}
+
+// A step is shown just if someone has taken it, with their name and its time.
+spec fn is_act(db: State, user_id: Text?, at: Moment?, shown: Act?) -> Bool {
+  id = user_id else return shown is none
+  shown is some(act) and act.by == (db.names.row(id) else "") and act.at == at
 }
 
 pub spec fn shows_move(db: State, group: Group, status: Status?) -> Bool {

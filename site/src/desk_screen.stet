@@ -11,6 +11,7 @@ table Label | text: Str         | tone: Literal {
   waiting   | "Needs an answer" | "warning"
   offered   | "Offer made"      | "primary"
   accepted  | "Accepted"        | "warning"
+  under_way | "Under way" | "primary"
   moved     | "Moved"           | "success"
   declined  | "Declined"        | ""
   withdrawn | "Withdrawn"       | ""
@@ -20,6 +21,7 @@ fn Label.new(status: Status) -> Label {
   match status {
     :waiting => :waiting
     :offered(offer) if offer.outlook.awaits is :another_offer => :waiting
+    :offered(offer) if offer.started is not none => :under_way
     :offered(offer) if offer.accepted is not none => :accepted
     :offered(_) => :offered
     :moved(_) => :moved

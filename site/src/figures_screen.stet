@@ -82,16 +82,22 @@ view FiguresForm(group_id: Text, sheet: Sheet, offer: Proposal?, elsewhere: List
       }
     </div>
     <Field label="Where you play from" value={edit @draft.place} required/>
-    if offer is some(open) and open.slowed.any(slowed => slowed.consent is :agreed) {
-      <p class="alert warning">
-        "If you change a figure, everyone who has agreed to {open.server.name} will be asked again."
-      </p>
-    }
-    if offer?.accepted is not none {
-      <p class="alert warning">
-        "If you change a figure, the move will have to be accepted again."
-      </p>
-    }
+    if offer is some(open) { <ChangeWarning offer={open}/> }
     <button class="primary">"Save my figures"</button>
   </form>
+}
+
+view ChangeWarning(offer: Proposal) {
+  if offer.started is not none {
+    <p class="alert warning">"Figures can't be changed while the move is under way."</p>
+    return
+  }
+  if offer.slowed.any(slowed => slowed.consent is :agreed) {
+    <p class="alert warning">
+      "If you change a figure, everyone who has agreed to {offer.server.name} will be asked again."
+    </p>
+  }
+  if offer.accepted is not none {
+    <p class="alert warning">"If you change a figure, the move will have to be accepted again."</p>
+  }
 }

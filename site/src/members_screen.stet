@@ -11,6 +11,7 @@ import ../../src/membership
 import ../../src/report { Player, Report }
 import ./group_screen { GroupFrame }
 import ./settings_form { SettingsForm }
+import ./situation { is_moving }
 
 view MembersScreen(id: Text) at "/groups/{id}/members" in GroupFrame {
   live group = await Server.groups.show(id)
@@ -22,10 +23,12 @@ view MembersScreen(id: Text) at "/groups/{id}/members" in GroupFrame {
       <ul class="list members">
         for player in @group.players { <MemberRow group={@group} player={player}/> }
       </ul>
-      if @group.may.manage and not @group.may.remove_members {
+      if is_moving(@group) {
+        <p class="muted">"Nobody can join, leave or be removed while the move is under way."</p>
+      } else if @group.may.manage and not @group.may.remove_members {
         <p class="muted">"Nobody can be removed while an offer is open."</p>
       }
-      <button on.click={await leave(@group)}><Icon name={icons.log_out}/>"Leave the group"</button>
+      <button disabled={is_moving(@group)} on.click={await leave(@group)}><Icon name={icons.log_out}/>"Leave the group"</button>
     </div>
     <div class="stack">
       <div class="card stack">

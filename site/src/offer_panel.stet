@@ -2,6 +2,7 @@
 import avatar { Avatar }
 import calls
 import widgets/dialog
+import widgets/relative_time { RelativeTime }
 import ../../src/progress { Consent, Proposal, Slowed }
 import ../../src/report { Report }
 import ../../src/requests
@@ -13,6 +14,9 @@ pub view OfferPanel(group: Report, offer: Proposal, children: view()) {
   <div class="next-step">
     <hgroup>
       <h2 class="typed">{headline(offer)}</h2>
+      if offer.started is some(started) {
+        <p class="typed started">"{started.by} started it " <RelativeTime at={started.at} is_past={true}/>"."</p>
+      }
       <p class="typed">{offer.outlook.text}</p>
     </hgroup>
     children()
@@ -20,7 +24,7 @@ pub view OfferPanel(group: Report, offer: Proposal, children: view()) {
     if Situation(group) is :needs_my_figures {
       <a class="button primary" href="/groups/{group.id}/figures">"Enter my figures"</a>
     }
-    if my_slowdown(group, offer) is some(mine) {
+    if offer.started is none and my_slowdown(group, offer) is some(mine) {
       <AgreeButton group={group} offer={offer} mine={mine}/>
     }
     if offer.outlook.awaits is :acceptance and group.players.any(player => player.is_me) {
@@ -47,6 +51,7 @@ pub view OfferPanel(group: Report, offer: Proposal, children: view()) {
 
 fn headline(offer: Proposal) -> Text {
   to = offer.server.name
+  if offer.started is not none { return "The move to {to} is under way" }
   if offer.accepted is some(accepted) { return "{accepted.by} accepted the move to {to}" }
   "{offer.reply.engineer} offers a move to {to}"
 }

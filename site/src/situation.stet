@@ -15,6 +15,7 @@ pub table Situation     | label: Str                    | tone: Literal {
   needs_agreement       | "Waiting for agreement"       | "primary"
   ready_to_move         | "Ready to move"               | "success"
   accepted              | "Waiting for an engineer"     | "primary"
+  moving | "Move under way" | "primary"
   moved                 | "Moved"                       | "success"
 }
 
@@ -47,7 +48,8 @@ fn during_offer(group: Report, offer: Proposal) -> Situation {
       :needs_my_agreement
     :agreement => :needs_agreement
     :acceptance => :ready_to_move
-    :engineer => :accepted
+    :start => :accepted
+    :end => :moving
   }
 }
 
@@ -68,3 +70,5 @@ pub fn my_slowdown(group: Report, offer: Proposal) -> Slowed? {
 pub fn offer_in(group: Report) -> Proposal? {
   if group.progress?.status is some(:offered(offer)) { offer } else { none }
 }
+
+pub fn is_moving(group: Report) -> Bool { offer_in(group)?.started is not none }
