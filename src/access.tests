@@ -12,7 +12,7 @@ import ./history
 import ./main { play }
 import ./membership { add_friend, id_of }
 import ./moves { send_offer }
-import ./moving { carry_out }
+import ./moving { accept_as, carry_out, fresh }
 import ./owls { Owls, owls_with_figures, with_delays }
 import ./people { invited }
 import ./requests
@@ -187,7 +187,12 @@ fn go_through_every_step(group: Owls, complaint: Str) {
   agree(group, ann)
   ann.send(Server.requests.take_back(id))
   agree(group, ann)
-  ann.send(Server.requests.accept(Seen.of(group.report().terms)))
+  accept_as(group, ann)
+  eve.send(Server.moving.start(fresh(group)))
+  eve.send(Server.moving.mark_failed(fresh(group), "It timed out."))
+  send_offer(group, "Tokyo")
+  agree(group, ann)
+  accept_as(group, ann)
   carry_out(group)
   ann.send(Server.requests.ask(id, complaint))
 }

@@ -23,6 +23,7 @@ pub type Event =
   | accepted(server_id: Text)
   | started_move(server_id: Text)
   | finished_move(server_id: Text)
+  | failed_move(server_id: Text, reason: Message)
   | moved(server_id: Text)  // an acceptance, from when that was all it took to move
   | said(text: Message)
   | replied(text: Message)  // by an engineer who isn't in the group

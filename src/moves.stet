@@ -91,7 +91,7 @@ pub fn start(edit group: Group, take start: Start) {
 }
 
 // The offer whose move is under way.
-fn started_offer(group: Group) -> Offer {
+pub fn started_offer(group: Group) -> Offer {
   if group.offer() is some(offer) and group.is_moving() { return offer }
   fail calls.invalid("The move hasn't been started.")
 }

@@ -6,7 +6,7 @@ import ./desk
 import ./history
 import ./moves
 import ./progress { Terms }
-import ./request { Start }
+import ./request { FailedMove, Message, Start }
 import ./state { State }
 
 export mutation start(engineer: Staff, edit db: State, edit tx: Tx, seen: Seen<Terms>) {
@@ -21,4 +21,18 @@ export mutation mark_done(engineer: Staff, edit db: State, edit tx: Tx, seen: Se
   offer = progress.offer_to_go_ahead(db, moved)
   moves.finish(edit moved)
   history.save(edit db, edit tx, id, moved, :finished_move(offer.server_id))
+}
+
+// The offer goes, along with its agreements, and the request needs an answer again.
+export mutation mark_failed(
+  engineer: Staff,
+  edit db: State,
+  edit tx: Tx,
+  seen: Seen<Terms>,
+  reason: Message,
+) {
+  var (id, staying) = desk.group_as_seen(db, engineer, tx, seen)
+  server_id = moves.started_offer(staying).server_id
+  staying.set_stage(:failed(FailedMove { engineer_id: tx.user_id, server_id, reason }))
+  history.save(edit db, edit tx, id, staying, :failed_move(server_id, reason))
 }

@@ -5,6 +5,7 @@ import test_tabs { css }
 import server/scenarios { TestClient, kill, wait }
 import ./agreement { agree }
 import ./confirming { correct, lines, two_owls }
+import ./history
 import ./figures { Sheet }
 import ./groups { Settings }
 import ./main { play }
@@ -13,6 +14,7 @@ import ./moves { send_offer }
 import ./owls { Owls }
 import ./people { invited }
 import ./progress { Route }
+import ./removals { named }
 import ./requests { headline }
 import ./servers { Details, retire }
 import ./account
@@ -216,6 +218,79 @@ test "when starting a move and retiring its server race, exactly one of them suc
   })
 }
 
+test "a move that fails leaves the group where it was, and its request needs an answer again"
+    with scenarios, test_tabs {
+  play(() => {
+    (owls, (fay, _)) = (owls_moving(), invited("fay", :engineer))
+    eves_done = Server.moving.mark_done(fresh(owls))
+    tab = fay.open_tab("/desk/{owls.id}")
+    tab.click("Failed…")
+    tab.type("What went wrong?", " ")
+    tab.click("Mark it failed")
+    expect owls.eve.send(Server.desk.review(owls.id)).may.end_move
+    tab.type("What went wrong?", "The transfer timed out")
+    tab.click("Mark it failed")
+    expect tab.is_visible("Needs an answer") and not tab.is_visible("Mark it failed")
+    expect fay.open_tab("/desk").is_visible("1 request needs an answer.")
+
+    bos_tab = owls.bo.open_tab("/groups/{owls.id}")
+    expect bos_tab.is_visible("2 players, on London")
+      and headline(bos_tab) == "Your request is with the engineers"
+    expect bos_tab.texts(css(".quote > *"))[..2]
+      == ["The transfer timed out", "fay marked the move to Dallas as failed"]
+    line = copy owls.bo.send(Server.history.page(owls.id, "")).items[0]
+    expect (line.author, line.action, line.quote)
+      == ("fay", "marked the move to Dallas as failed", "The transfer timed out")
+    expect owls.eve.send(eves_done) fails e and e.code == "changed_elsewhere"
+
+    fay.send(Server.desk.offer(fresh(owls), owls.server_ids["Dallas"], ""))
+    expect accept_as(owls, owls.ann) fails e and e.message == "It can go ahead once bo has agreed."
+    agree(owls, owls.bo)
+    accept_as(owls, owls.ann)
+    expect fay.send(Server.moving.mark_failed(fresh(owls), "No.")) fails e
+      and e.message == "The move hasn't been started."
+    fay.send(Server.moving.start(fresh(owls)))
+    expect owls.eve.send(eves_done) fails e and e.code == "changed_elsewhere"
+    expect owls.eve.send(Server.desk.review(owls.id)).may.end_move
+  })
+}
+
+test "after a failure the group is free again, and only a move that's done clears its removals"
+    with scenarios {
+  play(() => {
+    owls = owls_moving()
+    owls.eve.send(Server.moving.mark_failed(fresh(owls), "It timed out."))
+    expect correct(owls, owls.ann, "Tokyo") fails e and e.message.starts_with("While a request")
+    owls.ann.send(Server.membership.remove(owls.id, id_of(owls.report(), "bo")))
+
+    send_offer(owls, "Dallas")
+    accept_as(owls, owls.ann)
+    owls.eve.send(Server.moving.start(fresh(owls)))
+    owls.eve.send(Server.moving.mark_failed(fresh(owls), "It timed out again."))
+    expect named(owls) == ["bo"]
+
+    send_offer(owls, "Dallas")
+    accept_as(owls, owls.ann)
+    carry_out(owls)
+    owls.ann.send(Server.requests.ask(owls.id, "Again"))
+    expect named(owls).is_empty()
+  })
+}
+
+test "when Done and Failed race, exactly one of them succeeds" with scenarios {
+  set_time_limit(5m)
+  play(() => {
+    (owls, (fay, _)) = (owls_moving(), invited("fay", :engineer))
+    racing = [
+      owls.eve.new_call(Server.moving.mark_done(fresh(owls))),
+      fay.new_call(Server.moving.mark_failed(fresh(owls), "It timed out.")),
+    ]
+    succeeded = simulate(only: [], () => tasks.map_index(2, i => racing[i].send().status() == 200))
+    expect succeeded[0] != succeeded[1]
+    expect owls.report().home.name == if succeeded[0] { "Dallas" } else { "London" }
+  })
+}
+
 test "a member can't start or end the move, even as an engineer" with scenarios {
   play(() => {
     owls = owls_to_accept()
@@ -229,6 +304,8 @@ test "a member can't start or end the move, even as an engineer" with scenarios 
     owls.eve.send(Server.moving.start(fresh(owls)))
     expect not owls.bo.send(Server.groups.show(owls.id)).may.end_move
     expect owls.bo.send(Server.moving.mark_done(fresh(owls))) fails e and e.kind is :forbidden
+    expect owls.bo.send(Server.moving.mark_failed(fresh(owls), "No.")) fails e
+      and e.kind is :forbidden
   })
 }
 

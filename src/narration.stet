@@ -47,6 +47,7 @@ fn action(db: State, event: Event) -> Text {
       "accepted the move to {servers.named(db, server_id).name}"
     :started_move(server_id) => "started the move to {servers.named(db, server_id).name}"
     :finished_move(server_id) => "marked the move to {servers.named(db, server_id).name} as done"
+    :failed_move(server_id, _) => "marked the move to {servers.named(db, server_id).name} as failed"
     :said(_) => "wrote"
     :replied(_) => "wrote from the desk"
   }
@@ -54,7 +55,7 @@ fn action(db: State, event: Event) -> Text {
 
 fn quote(event: Event) -> Text {
   match event {
-    :asked(text) | :declined(text) | :said(text) | :replied(text) => text
+    :asked(text) | :declined(text) | :failed_move(_, text) | :said(text) | :replied(text) => text
     :offered(_, remark) => remark
     else => ""
   }

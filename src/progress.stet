@@ -11,7 +11,16 @@ import ./truth
 
 pub data Progress { asker: Text, complaint: Text, asked_at: Moment, status: Status }
 
-pub type Status = waiting | offered(Proposal) | moved(Route) | declined(Reply) | withdrawn
+pub type Status =
+  | waiting
+  | offered(Proposal)
+  | failed(Setback)
+  | moved(Route)
+  | declined(Reply)
+  | withdrawn
+
+// The name of the server that a move failed to reach, and the engineer's reason.
+pub data Setback { server: Text, reply: Reply }
 
 // The names of the servers that a group moved between. It may since have corrected where it is.
 pub data Route { from: Text, to: Text }
@@ -45,6 +54,7 @@ pub fn of_group(db: State, of: Group) -> Progress? {
   claim (result is none) == (of.request is none)
   claim truth.shows_offer(db, of, result?.status)
   claim truth.shows_move(db, of, result?.status)
+  claim truth.shows_failure(db, of, result?.status)
 
   latest = try of.request
   Progress {
@@ -59,6 +69,10 @@ fn status(db: State, of: Group, stage: Stage) -> Status {
   match stage {
     :waiting => :waiting
     :offered(offer) => :offered(proposal(db, of, offer))
+    :failed(failed) => :failed(Setback {
+      server: servers.named(db, failed.server_id).name,
+      reply: Reply(db, failed.engineer_id, failed.reason),
+    })
     :moved(from_id, to_id) =>
       :moved(Route { from: servers.named(db, from_id).name, to: servers.named(db, to_id).name })
     :declined(refusal) => :declined(Reply(db, refusal.engineer_id, refusal.reason))
@@ -70,7 +84,9 @@ fn Reply.new(db: State, engineer_id: Str, text: Str) -> Reply {
   Reply { engineer: account.name_of(db, engineer_id), text }
 }
 
-fn Act.new(db: State, user_id: Str, at: Moment) -> Act { Act { by: account.name_of(db, user_id), at } }
+fn Act.new(db: State, user_id: Str, at: Moment) -> Act {
+  Act { by: account.name_of(db, user_id), at }
+}
 
 fn proposal(db: State, of: Group, offer: Offer) -> Proposal {
   Proposal {

@@ -17,6 +17,7 @@ pub data Request {
 pub type Stage =
   | waiting
   | offered(Offer)
+  | failed(FailedMove)  // It's waiting for an answer again.
   | moved(from_id: Text, to_id: Text)
   | declined(Refusal)
   | withdrawn
@@ -40,6 +41,8 @@ pub data Acceptance { member_id: Text, at: Moment, start: Start? = none }
 // An engineer has begun the move in the game, where it can't be stopped halfway.
 pub data Start { engineer_id: Text, at: Moment }
 
+pub data FailedMove { engineer_id: Text, server_id: Text, reason: Message }
+
 pub data Refusal { engineer_id: Text, reason: Message }
 
-pub fn Request.is_open(self) -> Bool { @stage is :waiting | :offered(_) }
+pub fn Request.is_open(self) -> Bool { @stage is :waiting | :offered(_) | :failed(_) }

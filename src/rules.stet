@@ -195,7 +195,17 @@ pub fn Change.starts_only_accepted_move(self) -> Bool {
 pub fn Change.holds_moving_group_still(self) -> Bool {
   if start_in(@before) is none { return true }
   @keeps_figures()
-    and (@after?.request == @before?.request or @after?.request?.stage is some(:moved(_, _)))
+    and (@after?.request == @before?.request
+      or @after?.request?.stage is some(:moved(_, _) | :failed(_)))
+}
+
+// Only a move that's under way can fail. That's recorded in the name of whoever says so.
+pub fn Change.records_failure_truly(self) -> Bool {
+  some(:failed(failed)) = @after?.request?.stage else return true
+  @after?.request == @before?.request
+    or (start_in(@before) is not none
+      and offer_in(@before)?.server_id == failed.server_id
+      and failed.engineer_id == @user_id)
 }
 
 pub fn is_moving_to(group: Group, server_id: Str) -> Bool {
@@ -246,7 +256,7 @@ pub fn Change.preserves(self, holds: fn(Group) -> Bool) -> Bool {
 pub fn has_its_captain(group: Group) -> Bool { group.members.has(group.captain_id) }
 
 pub fn is_confirmed_while_asking(group: Group) -> Bool {
-  group.request?.stage is not some(:waiting | :offered(_))
+  group.request?.stage is not some(:waiting | :offered(_) | :failed(_))
     or group.members.all((id, _) => group.correction?.unconfirmed.has(id) != true)
 }
 
@@ -314,6 +324,10 @@ pub fn Change.bears_out(self, event: Event) -> Bool {
     :started_move(server_id) => @starts() and offer_in(@after)?.server_id == server_id
     :finished_move(server_id) =>
       old_stage is not none and stage is some(:moved(_, _)) and after.home_id == server_id
+    :failed_move(server_id, reason) => start_in(@before) is not none
+      and stage is some(:failed(failed))
+      and failed.server_id == server_id
+      and failed.reason == reason
     :moved(_) => false  // Only earlier releases wrote this.
     :said(_) => is_member
     :replied(_) => not @is_by_member()
@@ -368,7 +382,7 @@ fn agreed_in(group: Group?) -> Set<Text> {
 // The request that was open before the change, if there was one.
 fn Change.open_request(self) -> Request? {
   asked = try @before?.request
-  if asked.stage is :waiting | :offered(_) { asked } else { none }
+  if asked.stage is :waiting | :offered(_) | :failed(_) { asked } else { none }
 }
 
 fn Change.new_offer(self) -> Offer? {

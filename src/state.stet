@@ -299,6 +299,10 @@ pub State is saved_state.Stored {
     kept_held_still = tx.keeps_rule("a group is held still while it moves", held_still)
     proved require kept_held_still
 
+    true_failure = all_groups(before, after, tx, change => change.records_failure_truly())
+    kept_true_failure = tx.keeps_rule("only a move that's under way can fail", true_failure)
+    proved require kept_true_failure
+
     carried_out = all_groups(before, after, tx, change => {
       not change.carries_out() or (is_engineer and change.is_by_outsider())
     })

@@ -3,7 +3,7 @@
 // since a bad change often breaks a second one, which would hide the loss of the first.
 import ./event { Event }
 import ./group { Correction, Delay, Member }
-import ./request { Acceptance, Offer, Refusal, Remark, Request, Stage, Start }
+import ./request { Acceptance, FailedMove, Offer, Refusal, Remark, Request, Stage, Start }
 
 // Ann is the captain, and Bo has asked for a move. Dallas would slow Ann down, only Bo has a
 // figure for Lisbon, and nobody has one for Tokyo. Paris has been retired.
@@ -63,6 +63,10 @@ fn started(
   :offered(offer) = open else never
   start = Start { engineer_id: by, at }
   :offered(Offer { ..offer, acceptance: Acceptance { member_id: "bo", at: Moment.epoch(), start } })
+}
+
+fn failed(server_id: Str = "dallas", by: Str = "eve") -> Stage {
+  :failed(FailedMove { engineer_id: by, server_id, reason: "It timed out." })
 }
 
 fn declined(by: Str = "eve") -> Stage { :declined(Refusal { engineer_id: by, reason: "No." }) }
@@ -470,7 +474,35 @@ test "a group is held still while it moves" {
   }) == allowed
 }
 
+test "only a move that's under way can fail" {
+  rule = "only a move that's under way can fail"
+  expect on_group("gus", :engineer, started(), owls => owls.set_stage(failed(by: "gus"))) == allowed
+  expect on_group(
+    "eve",
+    :engineer,
+    started(),
+    owls => owls.set_stage(each(failed("tokyo"), failed(by: "gus"))),
+  ) == rule
+
+  unstarted = each(Stage.waiting, offered("dallas"), accepted(), failed())
+  expect on_group("bo", stage: unstarted, owls => owls.set_stage(failed(by: "bo"))) == rule
+}
+
+test "a move that fails leaves the group where it was, with its request open" {
+  expect on_group("eve", :engineer, started(), owls => {
+    owls.set_stage(failed())
+    owls.home_id = "dallas"
+  }) == "a request ends as moved just when the group takes its offer"
+
+  expect on_group("ann", stage: failed(), owls => correct_to(edit owls, "dallas"))
+    == "nobody is slowed down without agreeing"
+  expect on_group("ann", stage: failed(), owls => owls.request = asked_by("ann"))
+    == "an open request is never rewritten"
+}
+
 test "only an engineer outside the group carries out a move" {
+  expect on_group("bo", :admin, started(), owls => owls.set_stage(failed(by: "bo")))
+    == "only an engineer outside the group carries out a move"
   expect on_group("bo", each(Role.player, Role.admin), accepted(), owls => {
     owls.set_stage(started(by: "bo"))
   }) == "only an engineer outside the group carries out a move"
@@ -633,6 +665,7 @@ test "a line of history can't tell of something that didn't happen" {
     :accepted("dallas"),
     :started_move("dallas"),
     :finished_move("london"),
+    :failed_move("dallas", "It timed out."),
     :moved("london"),
   ]
   (user_id, stage) = (
@@ -679,6 +712,22 @@ test "a line of history has the right details, side and time" {
     stage: agreed,
     event: :accepted("tokyo"),
     owls => owls.set_stage(accepted()),
+  ) == rule
+  for wrong in [
+    Event.failed_move("tokyo", "It timed out."),
+    Event.failed_move("dallas", "No."),
+    Event.turned_down,
+  ] {
+    expect on_group("eve", :engineer, started(), event: wrong, owls => owls.set_stage(failed()))
+      == rule
+  }
+
+  expect on_group(
+    "eve",
+    :engineer,
+    accepted(),
+    event: :started_move("tokyo"),
+    owls => owls.set_stage(started()),
   ) == rule
   expect on_group("ann", stage: agreed, event: :took_back, _ => {}) == rule
   expect on_group("eve", :engineer, agreed, event: :took_back, _ => {}) == rule

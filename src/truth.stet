@@ -18,6 +18,7 @@ pub spec fn is_report(db: State, group: Group, report: Report) -> Bool {
     and are_unranked(db, group, report.unranked)
     and shows_offer(db, group, report.progress?.status)
     and shows_move(db, group, report.progress?.status)
+    and shows_failure(db, group, report.progress?.status)
     and are_terms(group, report.terms)
 }
 
@@ -156,6 +157,13 @@ pub spec fn shows_move(db: State, group: Group, status: Status?) -> Bool {
     and db.servers.row(to_id)?.name == route.to
 }
 
+pub spec fn shows_failure(db: State, group: Group, status: Status?) -> Bool {
+  some(:failed(failed)) = group.request?.stage else return status is not some(:failed(_))
+  status is some(:failed(shown))
+    and db.servers.row(failed.server_id)?.name == shown.server
+    and shown.reply.text == failed.reason
+}
+
 pub spec fn is_slowed(group: Group, member_id: Str, server_id: Str) -> Bool {
   group.members.get(member_id) is some(member)
     and member.delays.get(group.home_id) is some(now)
@@ -196,7 +204,7 @@ pub spec fn are_terms(group: Group, terms: Terms) -> Bool {
   terms.step.request_id == group.request?.id
     and terms.step.offer_id == offer_in(group)?.id
     and terms.round == offer_in(group)?.round
-    and terms.step.is_open == (group.request?.stage is some(:waiting | :offered(_)))
+    and terms.step.is_open == (group.request?.stage is some(:waiting | :offered(_) | :failed(_)))
     and every id: Text { terms.figures.get(id) == group.members.get(id)?.delays }
 }
 
@@ -256,7 +264,7 @@ pub spec fn is_member(db: State, user_id: Str, group_id: Str) -> Bool {
 }
 
 pub spec fn has_open_request(db: State, group_id: Str) -> Bool {
-  db.groups.row(group_id)?.request?.stage is some(:waiting | :offered(_))
+  db.groups.row(group_id)?.request?.stage is some(:waiting | :offered(_) | :failed(_))
 }
 
 pub spec fn has_asked(db: State, group_id: Str) -> Bool {

@@ -11,7 +11,7 @@ table Label | text: Str         | tone: Literal {
   waiting   | "Needs an answer" | "warning"
   offered   | "Offer made"      | "primary"
   accepted  | "Accepted"        | "warning"
-  under_way | "Under way" | "primary"
+  under_way | "Under way"       | "primary"
   moved     | "Moved"           | "success"
   declined  | "Declined"        | ""
   withdrawn | "Withdrawn"       | ""
@@ -19,7 +19,7 @@ table Label | text: Str         | tone: Literal {
 
 fn Label.new(status: Status) -> Label {
   match status {
-    :waiting => :waiting
+    :waiting | :failed(_) => :waiting
     :offered(offer) if offer.outlook.awaits is :another_offer => :waiting
     :offered(offer) if offer.started is not none => :under_way
     :offered(offer) if offer.accepted is not none => :accepted

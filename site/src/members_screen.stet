@@ -28,7 +28,9 @@ view MembersScreen(id: Text) at "/groups/{id}/members" in GroupFrame {
       } else if @group.may.manage and not @group.may.remove_members {
         <p class="muted">"Nobody can be removed while an offer is open."</p>
       }
-      <button disabled={is_moving(@group)} on.click={await leave(@group)}><Icon name={icons.log_out}/>"Leave the group"</button>
+      <button disabled={is_moving(@group)} on.click={await leave(@group)}>
+        <Icon name={icons.log_out}/>"Leave the group"
+      </button>
     </div>
     <div class="stack">
       <div class="card stack">

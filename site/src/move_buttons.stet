@@ -4,13 +4,36 @@ import widgets/dialog
 import ../../src/moving
 import ../../src/progress { Proposal, Terms }
 import ../../src/report { Report }
+import ./layout { MessageField }
+import ./quotes { PublicWarning }
 
 pub view MoveButtons(group: Report, offer: Proposal, seen: Seen<Terms>) {
   if group.may.start_move {
     <button class="primary" on.click={await start(offer.server.name, seen)}>"Start…"</button>
   }
   if group.may.end_move {
+    <FailedButton seen={seen}/>
     <button class="primary" on.click={await mark_done(offer.server.name, seen)}>"Done…"</button>
+  }
+}
+
+view FailedButton(seen: Seen<Terms>) {
+  var is_open = false
+
+  <button on.click={@is_open = true}>"Failed…"</button>
+  if @is_open {
+    <dialog.Dialog class="editor" aria-label="The move failed" on.close={@is_open = false}>
+      <form on.submit={await Server.moving.mark_failed(seen, form)}>
+        <h2>"The move failed"</h2>
+        <p>"The group stays where it was, and its request needs an answer again."</p>
+        <MessageField label="What went wrong?" name="reason" required autofocus/>
+        <PublicWarning/>
+        <footer>
+          <button type="button" on.click={@is_open = false}>"Cancel"</button>
+          <button class="danger">"Mark it failed"</button>
+        </footer>
+      </form>
+    </dialog.Dialog>
   }
 }
 

@@ -15,7 +15,9 @@ pub view OfferPanel(group: Report, offer: Proposal, children: view()) {
     <hgroup>
       <h2 class="typed">{headline(offer)}</h2>
       if offer.started is some(started) {
-        <p class="typed started">"{started.by} started it " <RelativeTime at={started.at} is_past={true}/>"."</p>
+        <p class="typed started">
+          "{started.by} started it " <RelativeTime at={started.at} is_past={true}/>"."
+        </p>
       }
       <p class="typed">{offer.outlook.text}</p>
     </hgroup>

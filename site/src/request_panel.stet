@@ -8,7 +8,7 @@ import ../../src/report { PendingCorrection, Report }
 import ../../src/requests
 import ./layout { MessageField }
 import ./offer_panel { OfferPanel }
-import ./quotes { Complaint, Declined }
+import ./quotes { Complaint, Declined, Failed }
 import ./situation { Situation, offer_in }
 import ./words
 
@@ -155,6 +155,7 @@ view Waiting(group: Report) {
     </hgroup>
     <WithdrawButton group={group}/>
   </div>
+  if group.progress?.status is some(:failed(setback)) { <Failed setback={setback}/> }
   if group.progress is some(progress) { <Complaint progress={progress}/> }
 }
 

@@ -15,7 +15,7 @@ import ./history_view { HistoryView }
 import ./layout { MessageField, Shell }
 import ./move_buttons { MoveButtons }
 import ./offer_panel { OfferPanel }
-import ./quotes { Complaint, Declined }
+import ./quotes { Complaint, Declined, Failed, PublicWarning }
 import ./ranking_view { RankingView }
 import ./situation { offer_in }
 import ./words
@@ -84,6 +84,7 @@ view ReviewPanel(group: Report, progress: Progress, seen: Seen<Terms>) {
         <MoveButtons group={group} offer={offer} seen={seen}/>
       </OfferPanel>
     }
+    if progress.status is :failed(setback) { <Failed setback={setback}/> }
     if progress.status is :declined(refusal) { <Declined refusal={refusal}/> }
     if group.players.any(player => player.is_me) {
       <p class="alert">"You're in this group, so only another engineer can answer it."</p>
@@ -138,10 +139,6 @@ view OfferDialog(group: Report, standing: Standing, seen: Seen<Terms>, on.close)
       </footer>
     </form>
   </dialog.Dialog>
-}
-
-view PublicWarning() {
-  <p class="muted">"The group will read this, so leave out anything from the capacity notes."</p>
 }
 
 view DeclineDialog(seen: Seen<Terms>, on.close) {

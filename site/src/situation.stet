@@ -15,13 +15,13 @@ pub table Situation     | label: Str                    | tone: Literal {
   needs_agreement       | "Waiting for agreement"       | "primary"
   ready_to_move         | "Ready to move"               | "success"
   accepted              | "Waiting for an engineer"     | "primary"
-  moving | "Move under way" | "primary"
+  moving                | "Move under way"              | "primary"
   moved                 | "Moved"                       | "success"
 }
 
 pub fn Situation.new(group: Report) -> Situation {
   match group.progress?.status {
-    some(:waiting) => :with_engineers
+    some(:waiting | :failed(_)) => :with_engineers
     some(:offered(offer)) => during_offer(group, offer)
     some(:moved(_)) if group.may.ask => :moved
     _ if group.may.ask => :ready_to_ask
