@@ -225,7 +225,7 @@ test "an accepted offer can still be replaced, declined, turned down or withdraw
     accept(owls)
     match each(0..4) {
       0 => send_offer(owls, "Dallas")
-      1 => owls.eve.send(Server.desk.decline(Seen.of(owls.report().terms), "No."))
+      1 => owls.eve.send(Server.desk.decline(owls.at_desk(), "No."))
       2 => owls.ann.send(Server.requests.turn_down(step))
       else => owls.ann.send(Server.requests.withdraw(step))
     }

@@ -12,7 +12,7 @@ import ./history
 import ./main { play }
 import ./membership { add_friend, id_of }
 import ./moves { send_offer }
-import ./moving { accept_as, carry_out, fresh }
+import ./moving { accept_as, carry_out }
 import ./owls { Owls, owls_with_figures, with_delays }
 import ./people { invited }
 import ./requests
@@ -179,7 +179,7 @@ fn go_through_every_step(group: Owls, complaint: Str) {
   ask(group, complaint)
   ann.send(Server.requests.withdraw(Seen.of(group.report().terms.step)))
   ann.send(Server.requests.ask(id, complaint))
-  eve.send(Server.desk.decline(Seen.of(group.report().terms), "No."))
+  eve.send(Server.desk.decline(group.at_desk(), "No."))
   ann.send(Server.requests.ask(id, complaint))
   send_offer(group, "Tokyo")
   ann.send(Server.requests.turn_down(Seen.of(group.report().terms.step)))
@@ -188,8 +188,8 @@ fn go_through_every_step(group: Owls, complaint: Str) {
   ann.send(Server.requests.take_back(id))
   agree(group, ann)
   accept_as(group, ann)
-  eve.send(Server.moving.start(fresh(group)))
-  eve.send(Server.moving.mark_failed(fresh(group), "It timed out."))
+  eve.send(Server.moving.start(group.at_desk()))
+  eve.send(Server.moving.mark_failed(group.at_desk(), "It timed out."))
   send_offer(group, "Tokyo")
   agree(group, ann)
   accept_as(group, ann)

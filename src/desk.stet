@@ -5,7 +5,7 @@ import ./access
 import ./group { Group }
 import ./history
 import ./moves
-import ./progress { Status, Terms }
+import ./progress { DeskTerms, Status }
 import ./ranking
 import ./report { Report }
 import ./request { Message, Offer, Refusal, Remark }
@@ -87,16 +87,14 @@ export mutation offer(
   engineer: Staff,
   edit db: State,
   edit tx: Tx,
-  seen: Seen<Terms>,
+  seen: Seen<DeskTerms>,
   server_id: Text,
   remark: Remark,
 ) {
-  spec group_id = seen.value.step.group_id
+  spec group_id = seen.value.terms.step.group_id
   claim succeeds
-    == (truth.is_up_to_date(old db, seen.value)
-      and seen.value.step.is_open
+    == (truth.may_act_on(old db, (old tx).user_id, seen.value)
       and (old db).groups.row(group_id) is some(saved)
-      and not saved.members.has((old tx).user_id)
       and not truth.is_moving(old db, group_id)
       and server_id != saved.home_id
       and truth.can_compare(old db, saved, server_id))
@@ -107,7 +105,6 @@ export mutation offer(
   }
 
   var (id, answered) = group_as_seen(db, engineer, tx, seen)
-  answered.check_is_not_moving()
   servers.check_in_service(db, server_id)
   moves.make_offer(edit answered, Offer {
     id: tx.new_id(),
@@ -123,26 +120,24 @@ export mutation decline(
   engineer: Staff,
   edit db: State,
   edit tx: Tx,
-  seen: Seen<Terms>,
+  seen: Seen<DeskTerms>,
   reason: Message,
 ) {
   claim succeeds
-    == (truth.is_up_to_date(old db, seen.value)
-      and seen.value.step.is_open
-      and not truth.is_moving(old db, seen.value.step.group_id)
-      and not truth.is_member(old db, (old tx).user_id, seen.value.step.group_id))
+    == (truth.may_act_on(old db, (old tx).user_id, seen.value)
+      and not truth.is_moving(old db, seen.value.terms.step.group_id))
 
   var (id, answered) = group_as_seen(db, engineer, tx, seen)
-  answered.check_is_not_moving()
   answered.set_stage(:declined(Refusal { engineer_id: tx.user_id, reason }))
   history.save(edit db, edit tx, id, answered, :declined(reason))
 }
 
-// Returns a group and its id, if its request is open and is still as the engineer saw it.
-pub fn group_as_seen(db: State, engineer: Staff, tx: Tx, seen: Seen<Terms>) -> (Text, Group) {
-  id = seen.value.step.group_id
+// Returns a group and its id, if its request can be answered and is still as the engineer saw it.
+fn group_as_seen(db: State, engineer: Staff, tx: Tx, seen: Seen<DeskTerms>) -> (Text, Group) {
+  id = seen.value.terms.step.group_id
   found = access.group_to_answer(db, engineer, tx, id)
   found.check_has_open_request()
-  progress.check_terms(seen, found)
+  found.check_is_not_moving()
+  progress.check_desk_terms(seen, found)
   (id, found)
 }

@@ -33,7 +33,7 @@ test "open requests come first, and the one that has waited longest leads" with 
       owls.bo.send(Server.requests.ask(id, "Please"))
     }
 
-    owls.eve.send(Server.desk.decline(Seen.of(owls.report().terms), "No."))
+    owls.eve.send(Server.desk.decline(owls.at_desk(), "No."))
     expect owls.eve.send(Server.desk.queue()).map(it => it.group) == ["Second", "Third", "Owls"]
   })
 }
@@ -80,7 +80,7 @@ test "engineers can't see a group until it asks, and players can't use the desk"
     expect owls.eve.send(Server.desk.review(owls.id)) fails e and e.kind is :not_found
 
     owls.cy.send(Server.requests.ask(owls.id, "Please"))
-    declining = Server.desk.decline(Seen.of(owls.report().terms), "No.")
+    declining = Server.desk.decline(owls.at_desk(), "No.")
     expect owls.ann.send(Server.desk.queue()) fails e and e.kind is :forbidden
     expect owls.ann.send(Server.desk.review(owls.id)) fails e and e.kind is :forbidden
     expect owls.ann.send(declining) fails e and e.kind is :forbidden
@@ -94,15 +94,14 @@ test "an engineer can't answer their own group" with scenarios {
     join_by_link(gus, owls.ann.send(Server.membership.invite_code(owls.id)), "Oslo")
     review = gus.send(Server.desk.review(owls.id))
     expect not review.may.answer
-    expect gus.send(Server.desk.decline(Seen.of(review.terms), "No.")) fails e
-      and e.kind is :forbidden
+    expect gus.send(Server.desk.decline(owls.at_desk(), "No.")) fails e and e.kind is :forbidden
   })
 }
 
 test "a request isn't declined on old figures, or after it was withdrawn" with scenarios {
   play(() => {
     owls = owls_asking()
-    declining = Server.desk.decline(Seen.of(owls.report().terms), "That's fast enough.")
+    declining = Server.desk.decline(owls.at_desk(), "That's fast enough.")
     owls.enter(owls.cy, [("London", 400)])
     expect owls.eve.send(declining) fails e and e.code == "changed_elsewhere"
     owls.cy.send(Server.requests.withdraw(Seen.of(owls.report().terms.step)))

@@ -30,6 +30,11 @@ pub data Group {
   members: Map<Text, Member>,      // by user id, in the order that they joined
   request: Request? = none,        // the latest, which may be closed
   correction: Correction? = none,  // the latest
+
+  // How many times it has accepted an offer. One that fails or is turned down leaves the request
+  // looking much as it did, so nothing else would show that an engineer's screen is from before
+  // that.
+  acceptances: Int = 0,
 }
 
 pub Group is store.Row {

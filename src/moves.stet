@@ -79,6 +79,7 @@ pub fn accept(edit group: Group, take acceptance: Acceptance) {
   var offer = group.offer() else fail calls.invalid("That offer is no longer open.")
   if offer.acceptance is not none { return }
   offer.acceptance = acceptance
+  group.acceptances += 1
   group.set_stage(:offered(offer))
 }
 

@@ -11,7 +11,7 @@ import ./requests { headline, owls_asking }
 import ./servers { retire }
 
 pub fn send_offer(owls: Owls, server: Str) {
-  owls.eve.send(Server.desk.offer(Seen.of(owls.report().terms), owls.server_ids[server], ""))
+  owls.eve.send(Server.desk.offer(owls.at_desk(), owls.server_ids[server], ""))
 }
 
 // The Owls, with an offer of Dallas, which slows only Ann.
@@ -56,7 +56,7 @@ test "only a ranked server that the group isn't on can be offered" with scenario
 test "an offer isn't made by a player, on old figures, or over another unseen" with scenarios {
   play(() => {
     owls = owls_asking()
-    offering = Server.desk.offer(Seen.of(owls.report().terms), owls.server_ids["Lisbon"], "")
+    offering = Server.desk.offer(owls.at_desk(), owls.server_ids["Lisbon"], "")
     expect owls.ann.send(offering) fails e and e.kind is :forbidden
     if each(true, false) {
       owls.enter(owls.cy, [("Lisbon", 300)])

@@ -3,6 +3,7 @@ import calls { Edit }
 import tasks
 import test_tabs { css }
 import server/scenarios { TestClient, kill, wait }
+import ./accepting { accepted_by }
 import ./agreement { agree }
 import ./confirming { correct, lines, two_owls }
 import ./history
@@ -18,6 +19,7 @@ import ./removals { named }
 import ./requests { headline }
 import ./servers { Details, retire }
 import ./account
+import ./desk
 
 // Ann has asked, Eve has offered Dallas, and Bo has agreed.
 pub fn owls_to_accept() -> Owls {
@@ -32,31 +34,28 @@ pub fn accept_as(owls: Owls, member: TestClient) {
   member.send(Server.requests.accept(Seen.of(owls.report().terms)))
 }
 
-// What an engineer who opens the group's screen now would see.
-pub fn fresh(owls: Owls) -> Seen<Terms> { Seen.of(owls.report().terms) }
-
 // Eve sees the accepted move through.
 pub fn carry_out(owls: Owls) {
-  owls.eve.send(Server.moving.start(fresh(owls)))
-  owls.eve.send(Server.moving.mark_done(fresh(owls)))
+  owls.eve.send(Server.moving.start(owls.at_desk()))
+  owls.eve.send(Server.moving.mark_done(owls.at_desk()))
 }
 
 // Ann has accepted, and Eve has started the move.
 pub fn owls_moving() -> Owls {
   owls = owls_to_accept()
   accept_as(owls, owls.ann)
-  owls.eve.send(Server.moving.start(fresh(owls)))
+  owls.eve.send(Server.moving.start(owls.at_desk()))
   owls
 }
 
 test "an accepted move waits for an engineer, who sees it through" with scenarios, test_tabs {
   play(() => {
     (owls, (fay, _)) = (owls_to_accept(), invited("fay", :engineer))
-    expect fay.send(Server.moving.start(fresh(owls))) fails e
+    expect fay.send(Server.moving.start(owls.at_desk())) fails e
       and e.message == "The group hasn't accepted the move."
     accept_as(owls, owls.ann)
     expect owls.report().home.name == "London"
-    expect fay.send(Server.moving.mark_done(fresh(owls))) fails e
+    expect fay.send(Server.moving.mark_done(owls.at_desk())) fails e
       and e.message == "The move hasn't been started."
     expect correct(owls, owls.ann, "Tokyo") fails e and e.message.starts_with("While a request")
     expect owls.ann.send(Server.membership.remove(owls.id, id_of(owls.report(), "bo"))) fails e
@@ -92,7 +91,7 @@ test "a group is held still while it moves, through a restart and for as long as
       (owls_to_accept(), invited("fay", :engineer), invited("gus", :engineer))
     Owls { id, eve, ann, bo, cy, .. } = owls
     accept_as(owls, ann)
-    fay.send(Server.moving.start(fresh(owls)))
+    fay.send(Server.moving.start(owls.at_desk()))
     if each(false, true) {
       kill()
       scenarios.start([])
@@ -102,7 +101,7 @@ test "a group is held still while it moves, through a restart and for as long as
     (before, reason) =
       (owls.report(), "The group's move is under way, so that has to wait until it has ended.")
     step = Seen.of(before.terms.step)
-    expect gus.send(Server.moving.start(fresh(owls))) fails e
+    expect gus.send(Server.moving.start(owls.at_desk())) fails e
       and e.message == "The move is already under way."
     expect owls.enter(bo, [("Tokyo", 241)]) fails e and e.message == reason
     expect bo.send(Server.requests.take_back(id)) fails e and e.message == reason
@@ -113,7 +112,7 @@ test "a group is held still while it moves, through a restart and for as long as
       and e.message == reason
     expect join_by_link(cy, ann.send(Server.membership.invite_code(id)), "Cairo") fails e
       and e.message == reason
-    expect gus.send(Server.desk.decline(fresh(owls), "No.")) fails e and e.message == reason
+    expect gus.send(Server.desk.decline(owls.at_desk(), "No.")) fails e and e.message == reason
     expect send_offer(owls, "Tokyo") fails e and e.message == reason
     expect retire(gus, owls.server_ids["Dallas"]) fails e
       and e.message.starts_with("A move to this server is under way")
@@ -122,7 +121,7 @@ test "a group is held still while it moves, through a restart and for as long as
     expect owls.report() == before
 
     eve.send(Server.people.set_disabled(fay_id, true))
-    gus.send(Server.moving.mark_done(fresh(owls)))
+    gus.send(Server.moving.mark_done(owls.at_desk()))
     expect owls.report().home.name == "Dallas"
   })
 }
@@ -133,7 +132,7 @@ test "members see who started the move and when, and have nothing to press"
     owls = owls_to_accept()
     accept_as(owls, owls.ann)
     wait(2h)
-    owls.eve.send(Server.moving.start(fresh(owls)))
+    owls.eve.send(Server.moving.start(owls.at_desk()))
     wait(5m)
     for member in [copy owls.ann, copy owls.bo] {
       tab = member.open_tab("/")
@@ -158,7 +157,7 @@ test "messages, names and places still work during a move" with scenarios {
   play(() => {
     owls = owls_moving()
     Owls { id, eve, ann, bo, .. } = owls
-    seen = fresh(owls)
+    seen = owls.at_desk()
     for writer in [copy bo, copy eve] { writer.send(Server.history.say(id, "Nearly there")) }
     _ = bo.send(Server.account.rename(Edit.of("bo", "Bob")))
     sheet = bo.send(Server.figures.mine(id))
@@ -183,10 +182,10 @@ test "a move can't start while its server is retired, and then needs no new acce
     accept_as(owls, owls.ann)
     retire(eve, dallas)
     expect not eve.send(Server.desk.review(owls.id)).may.start_move
-    expect eve.send(Server.moving.start(fresh(owls))) fails e
+    expect eve.send(Server.moving.start(owls.at_desk())) fails e
       and e.message.starts_with("Dallas has been retired")
     retire(eve, dallas, is_retired: false)
-    eve.send(Server.moving.start(fresh(owls)))
+    eve.send(Server.moving.start(owls.at_desk()))
 
     // Only retiring it has to wait, and only the new server.
     _ = eve.send(
@@ -196,7 +195,7 @@ test "a move can't start while its server is retired, and then needs no new acce
       )
     )
     retire(eve, owls.server_ids["London"])
-    eve.send(Server.moving.mark_done(fresh(owls)))
+    eve.send(Server.moving.mark_done(owls.at_desk()))
     retire(eve, dallas)
     expect owls.report().home.name == "Texas"
   })
@@ -210,7 +209,7 @@ test "when starting a move and retiring its server race, exactly one of them suc
     accept_as(owls, owls.ann)
     retiring = Edit.of(Details { name: "Dallas" }, Details { name: "Dallas", is_retired: true })
     racing = [
-      owls.eve.new_call(Server.moving.start(fresh(owls))),
+      owls.eve.new_call(Server.moving.start(owls.at_desk())),
       owls.eve.new_call(Server.servers.update(owls.server_ids["Dallas"], retiring)),
     ]
     succeeded = simulate(only: [], () => tasks.map_index(2, i => racing[i].send().status() == 200))
@@ -222,7 +221,7 @@ test "a move that fails leaves the group where it was, and its request needs an 
     with scenarios, test_tabs {
   play(() => {
     (owls, (fay, _)) = (owls_moving(), invited("fay", :engineer))
-    eves_done = Server.moving.mark_done(fresh(owls))
+    eves_done = Server.moving.mark_done(owls.at_desk())
     tab = fay.open_tab("/desk/{owls.id}")
     tab.click("Failed…")
     tab.type("What went wrong?", " ")
@@ -243,13 +242,13 @@ test "a move that fails leaves the group where it was, and its request needs an 
       == ("fay", "marked the move to Dallas as failed", "The transfer timed out")
     expect owls.eve.send(eves_done) fails e and e.code == "changed_elsewhere"
 
-    fay.send(Server.desk.offer(fresh(owls), owls.server_ids["Dallas"], ""))
+    fay.send(Server.desk.offer(owls.at_desk(), owls.server_ids["Dallas"], ""))
     expect accept_as(owls, owls.ann) fails e and e.message == "It can go ahead once bo has agreed."
     agree(owls, owls.bo)
     accept_as(owls, owls.ann)
-    expect fay.send(Server.moving.mark_failed(fresh(owls), "No.")) fails e
+    expect fay.send(Server.moving.mark_failed(owls.at_desk(), "No.")) fails e
       and e.message == "The move hasn't been started."
-    fay.send(Server.moving.start(fresh(owls)))
+    fay.send(Server.moving.start(owls.at_desk()))
     expect owls.eve.send(eves_done) fails e and e.code == "changed_elsewhere"
     expect owls.eve.send(Server.desk.review(owls.id)).may.end_move
   })
@@ -259,14 +258,14 @@ test "after a failure the group is free again, and only a move that's done clear
     with scenarios {
   play(() => {
     owls = owls_moving()
-    owls.eve.send(Server.moving.mark_failed(fresh(owls), "It timed out."))
+    owls.eve.send(Server.moving.mark_failed(owls.at_desk(), "It timed out."))
     expect correct(owls, owls.ann, "Tokyo") fails e and e.message.starts_with("While a request")
     owls.ann.send(Server.membership.remove(owls.id, id_of(owls.report(), "bo")))
 
     send_offer(owls, "Dallas")
     accept_as(owls, owls.ann)
-    owls.eve.send(Server.moving.start(fresh(owls)))
-    owls.eve.send(Server.moving.mark_failed(fresh(owls), "It timed out again."))
+    owls.eve.send(Server.moving.start(owls.at_desk()))
+    owls.eve.send(Server.moving.mark_failed(owls.at_desk(), "It timed out again."))
     expect named(owls) == ["bo"]
 
     send_offer(owls, "Dallas")
@@ -282,12 +281,108 @@ test "when Done and Failed race, exactly one of them succeeds" with scenarios {
   play(() => {
     (owls, (fay, _)) = (owls_moving(), invited("fay", :engineer))
     racing = [
-      owls.eve.new_call(Server.moving.mark_done(fresh(owls))),
-      fay.new_call(Server.moving.mark_failed(fresh(owls), "It timed out.")),
+      owls.eve.new_call(Server.moving.mark_done(owls.at_desk())),
+      fay.new_call(Server.moving.mark_failed(owls.at_desk(), "It timed out.")),
     ]
     succeeded = simulate(only: [], () => tasks.map_index(2, i => racing[i].send().status() == 200))
     expect succeeded[0] != succeeded[1]
     expect owls.report().home.name == if succeeded[0] { "Dallas" } else { "London" }
+  })
+}
+
+test "a Start counts only for the acceptance that was on the screen" with scenarios {
+  play(() => {
+    owls = owls_to_accept()
+    too_early = Server.moving.start(owls.at_desk())
+    accept_as(owls, owls.ann)
+    first_screen = Server.moving.start(owls.at_desk())
+    expect owls.eve.send(too_early) fails e and e.code == "changed_elsewhere"
+
+    for delay in [151, 150] { owls.enter(owls.ann, [("Tokyo", delay)]) }
+    expect owls.eve.send(first_screen) fails e and e.code == "changed_elsewhere"
+    agree(owls, owls.bo)
+    expect owls.eve.send(Server.moving.start(owls.at_desk())) fails e
+      and e.message == "The group hasn't accepted the move."
+    accept_as(owls, owls.bo)
+    expect owls.eve.send(first_screen) fails e and e.code == "changed_elsewhere"
+
+    second_screen = owls.at_desk()
+    owls.eve.send(Server.moving.start(second_screen))
+    expect owls.eve.send(Server.moving.mark_done(second_screen)) fails e
+      and e.code == "changed_elsewhere"
+  })
+}
+
+test "an answer from before the group accepted is refused, even once the acceptance has gone"
+    with scenarios {
+  play(() => {
+    owls = owls_to_accept()
+    turn_down(owls)
+    while_waiting = owls.at_desk()
+    send_offer(owls, "Dallas")
+    agree(owls, owls.bo)
+    seen = each(while_waiting, owls.at_desk())
+    accept_as(owls, owls.ann)
+    match each(0..3) {
+      0 => {}
+      1 => turn_down(owls)
+      else => {
+        owls.eve.send(Server.moving.start(owls.at_desk()))
+        owls.eve.send(Server.moving.mark_failed(owls.at_desk(), "It timed out."))
+      }
+    }
+
+    answers = [
+      Server.desk.decline(seen, "No."),
+      Server.desk.offer(seen, owls.server_ids["Tokyo"], ""),
+    ]
+    for answer in answers {
+      expect owls.eve.send(answer) fails e and e.code == "changed_elsewhere"
+    }
+  })
+}
+
+fn turn_down(owls: Owls) {
+  owls.ann.send(Server.requests.turn_down(Seen.of(owls.report().terms.step)))
+}
+
+test "if the group accepts while an engineer is writing, their first press only says so"
+    with scenarios, test_tabs {
+  play(() => {
+    owls = owls_to_accept()
+    tab = owls.eve.open_tab("/desk/{owls.id}")
+    tab.click("Decline…")
+    tab.type("Reason", "Nobody has accepted.")
+    accept_as(owls, owls.ann)
+    wait(3s)
+    tab.click("Decline")
+    expect tab.has_text(css("body"), "changed since") and accepted_by(owls) == "ann"
+  })
+}
+
+test "a question that was asked about one start isn't answered for the next"
+    with scenarios, test_tabs {
+  play(() => {
+    owls = owls_moving()
+    tab = owls.eve.open_tab("/desk/{owls.id}")
+    tab.click("Done…")
+    (fay, _) = invited("fay", :engineer)
+    fay.send(Server.moving.mark_failed(owls.at_desk(), "It timed out."))
+    sees_failure = each(false, true)
+    if sees_failure { wait(3s) }
+    send_offer(owls, "Dallas")
+    agree(owls, owls.bo)
+    accept_as(owls, owls.ann)
+    fay.send(Server.moving.start(owls.at_desk()))
+    wait(3s)
+    if sees_failure {
+      expect not tab.is_visible("Mark it done")  // The question went with its button.
+    } else {
+      tab.click("Mark it done")
+      expect tab.has_text(css("body"), "changed since")
+    }
+
+    expect owls.report().handover.is_moving
   })
 }
 
@@ -300,11 +395,11 @@ test "a member can't start or end the move, even as an engineer" with scenarios 
 
     accept_as(owls, owls.ann)
     expect not owls.bo.send(Server.groups.show(owls.id)).may.start_move
-    expect owls.bo.send(Server.moving.start(fresh(owls))) fails e and e.kind is :forbidden
-    owls.eve.send(Server.moving.start(fresh(owls)))
+    expect owls.bo.send(Server.moving.start(owls.at_desk())) fails e and e.kind is :forbidden
+    owls.eve.send(Server.moving.start(owls.at_desk()))
     expect not owls.bo.send(Server.groups.show(owls.id)).may.end_move
-    expect owls.bo.send(Server.moving.mark_done(fresh(owls))) fails e and e.kind is :forbidden
-    expect owls.bo.send(Server.moving.mark_failed(fresh(owls), "No.")) fails e
+    expect owls.bo.send(Server.moving.mark_done(owls.at_desk())) fails e and e.kind is :forbidden
+    expect owls.bo.send(Server.moving.mark_failed(owls.at_desk(), "No.")) fails e
       and e.kind is :forbidden
   })
 }
@@ -315,7 +410,7 @@ test "when starting and taking back race, exactly one of them succeeds" with sce
     owls = owls_to_accept()
     accept_as(owls, owls.ann)
     racing = [
-      owls.eve.new_call(Server.moving.start(fresh(owls))),
+      owls.eve.new_call(Server.moving.start(owls.at_desk())),
       owls.bo.new_call(Server.requests.take_back(owls.id)),
     ]
     succeeded = simulate(only: [], () => tasks.map_index(2, i => racing[i].send().status() == 200))
@@ -336,9 +431,9 @@ test "a move is started once and done once, even if the server crashes or its di
     accept_as(owls, owls.ann)
     for step in ["start", "done"] {
       press = if step == "start" {
-        Server.moving.start(fresh(owls))
+        Server.moving.start(owls.at_desk())
       } else {
-        Server.moving.mark_done(fresh(owls))
+        Server.moving.mark_done(owls.at_desk())
       }
 
       same_call = owls.eve.with_header("idempotency-key", step)

@@ -44,7 +44,7 @@ test "a mail waits out an outage, and isn't sent to someone who has left by then
   play(() => {
     owls = owls_asking()
     set_peer("smtp", :down)
-    owls.eve.send(Server.desk.decline(Seen.of(owls.report().terms), "No."))
+    owls.eve.send(Server.desk.decline(owls.at_desk(), "No."))
     wait(1m)
     owls.bo.send(Server.membership.leave(owls.id, Seen.of(false)))
     since = checkpoint()

@@ -7,12 +7,13 @@
 //   London (home)       15    90   210      210   195
 //   Lisbon              35    50   150      150   115    the best average
 //   Tokyo              240   170     -   unranked
-import calls { Edit }
+import calls { Edit, Seen }
 import server/scenarios { TestClient }
 import ./account { joined, signed_in }
 import ./figures { Sheet }
 import ./groups
 import ./membership { add_friend }
+import ./progress { DeskTerms }
 import ./report { Report }
 import ./servers { add_server }
 
@@ -67,3 +68,9 @@ pub fn with_delays(take sheet: Sheet, delays: [(Str, Int?)]) -> Sheet {
 }
 
 pub fn Owls.report(self) -> Report { @ann.send(Server.groups.show(@id)) }
+
+// What an engineer who opens the group's screen now would see.
+pub fn Owls.at_desk(self) -> Seen<DeskTerms> {
+  Report { terms, handover, .. } = @report()
+  Seen.of(DeskTerms { terms, handover })
+}

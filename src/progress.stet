@@ -186,3 +186,26 @@ pub fn check_terms(seen: Seen<Terms>, of: Group) {
 
   seen.check_unchanged(Terms(seen.value.step.group_id, of))
 }
+
+// An engineer's press also sends back how far the move had got. A member's doesn't, since it isn't
+// made wrong by someone else's accepting first.
+pub data DeskTerms { terms: Terms, handover: Handover }
+pub data Handover { acceptances: Int, is_accepted: Bool, is_moving: Bool }
+
+pub fn Handover.new(of: Group) -> Handover {
+  Handover {
+    acceptances: of.acceptances,
+    is_accepted: of.acceptance() is not none,
+    is_moving: of.is_moving(),
+  }
+}
+
+pub fn check_desk_terms(seen: Seen<DeskTerms>, of: Group) {
+  claim succeeds
+    == (truth.are_terms(of, seen.value.terms) and truth.is_handover(of, seen.value.handover))
+
+  seen.check_unchanged(DeskTerms {
+    terms: Terms(seen.value.terms.step.group_id, of),
+    handover: Handover(of),
+  })
+}

@@ -2,7 +2,7 @@
 import ./access { Permissions }
 import ./account
 import ./group { Delay, Group }
-import ./progress { Progress, Terms }
+import ./progress { Handover, Progress, Terms }
 import ./servers { ListedServer }
 import ./standings { Standing, Unranked }
 import ./state { State }
@@ -34,6 +34,7 @@ pub data Report {
   unranked: List<Unranked>,
   progress: Progress?,
   terms: Terms,
+  handover: Handover,
   may: Permissions,
 }
 
@@ -52,6 +53,7 @@ pub fn Report.new(db: State, viewer_id: Str, id: Str, group: Group) -> Report {
     unranked: standings.unranked(db, group, compared),
     progress: progress.of_group(db, group),
     terms: Terms(id, group),
+    handover: Handover(group),
     may: access.permissions(db, viewer_id, group),
   }
 }

@@ -168,6 +168,17 @@ pub fn Change.accepts_only_for_self(self) -> Bool {
     and @keeps_figures()
 }
 
+// An engineer's press names this count, so one from before an acceptance can never be taken for a
+// fresh one.
+pub fn Change.counts_acceptances(self) -> Bool {
+  (some(before), some(after)) = (@before, @after) else return true
+  if @accepts() {
+    after.acceptances > before.acceptances
+  } else {
+    after.acceptances == before.acceptances
+  }
+}
+
 // An acceptance stays as it was made, for just as long as its offer, the figures and the
 // agreements.
 pub fn Change.keeps_acceptance_while_undisturbed(self) -> Bool {

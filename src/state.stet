@@ -311,6 +311,10 @@ pub State is saved_state.Stored {
       tx.keeps_rule("only an engineer outside the group carries out a move", carried_out)
     proved require kept_carried_out
 
+    counted = all_groups(before, after, tx, change => change.counts_acceptances())
+    kept_counted = tx.keeps_rule("every acceptance is counted", counted)
+    proved require kept_counted
+
     history_is_true = history.all_changes(before.history, (key, old_entry, entry) => {
       if entry is some(added) {
         old_entry is none and added.author_id == tx.user_id

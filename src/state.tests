@@ -378,9 +378,22 @@ test "a new round begins when a figure changes or an agreement ends" {
   expect on_group("ann", stage: offered("dallas", round: 7), owls => owls.set_stage(next)) == rule
 }
 
+fn accept(edit group: Group) {
+  group.set_stage(accepted())
+  group.acceptances += 1
+}
+
+test "every acceptance is counted" {
+  rule = "every acceptance is counted"
+  expect on_group("bo", stage: offered("dallas", ["ann"]), owls => owls.set_stage(accepted()))
+    == rule
+  expect on_group("bo", from: Group { ..owls(), acceptances: 2 }, owls => owls.acceptances = 1)
+    == rule
+}
+
 test "only a member accepts, in their own name" {
   (rule, agreed) = ("only a member accepts, in their own name", offered("dallas", ["ann"]))
-  expect on_group("bo", stage: agreed, owls => owls.set_stage(accepted())) == allowed
+  expect on_group("bo", stage: agreed, owls => accept(edit owls)) == allowed
   expect on_group("ann", :admin, agreed, owls => owls.set_stage(accepted())) == rule
   expect on_group("bo", stage: agreed, owls => owls.set_stage(accepted(at: Moment.epoch() - 1h)))
     == rule
@@ -707,12 +720,7 @@ test "a line of history has the right details, side and time" {
       == rule
   }
 
-  expect on_group(
-    "bo",
-    stage: agreed,
-    event: :accepted("tokyo"),
-    owls => owls.set_stage(accepted()),
-  ) == rule
+  expect on_group("bo", stage: agreed, event: :accepted("tokyo"), owls => accept(edit owls)) == rule
   for wrong in [
     Event.failed_move("tokyo", "It timed out."),
     Event.failed_move("dallas", "No."),

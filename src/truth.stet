@@ -2,7 +2,7 @@
 // go by the saved rows alone: they don't call the code that they judge.
 import ./desk { Ticket }
 import ./group { Group }
-import ./progress { Act, Status, Terms }
+import ./progress { Act, DeskTerms, Handover, Status, Terms }
 import ./report { Player, Report }
 import ./request { Offer }
 import ./servers { ListedServer }
@@ -20,6 +20,7 @@ pub spec fn is_report(db: State, group: Group, report: Report) -> Bool {
     and shows_move(db, group, report.progress?.status)
     and shows_failure(db, group, report.progress?.status)
     and are_terms(group, report.terms)
+    and is_handover(group, report.handover)
 }
 
 pub spec fn are_players(db: State, group: Group, players: [Player]) -> Bool {
@@ -210,6 +211,21 @@ pub spec fn are_terms(group: Group, terms: Terms) -> Bool {
 
 pub spec fn is_up_to_date(db: State, terms: Terms) -> Bool {
   db.groups.row(terms.step.group_id) is some(group) and are_terms(group, terms)
+}
+
+pub spec fn is_handover(group: Group, handover: Handover) -> Bool {
+  handover.acceptances == group.acceptances
+    and handover.is_accepted == (offer_in(group)?.acceptance is not none)
+    and handover.is_moving == (offer_in(group)?.acceptance?.start is not none)
+}
+
+// Whether an engineer is outside the group, and its request is open and just as they saw it.
+pub spec fn may_act_on(db: State, engineer_id: Str, seen: DeskTerms) -> Bool {
+  db.groups.row(seen.terms.step.group_id) is some(group)
+    and not group.members.has(engineer_id)
+    and seen.terms.step.is_open
+    and are_terms(group, seen.terms)
+    and is_handover(group, seen.handover)
 }
 
 // Whether a group is on this server, and this member has confirmed it.

@@ -2,12 +2,12 @@
 import calls { Seen }
 import widgets/dialog
 import ../../src/moving
-import ../../src/progress { Proposal, Terms }
+import ../../src/progress { DeskTerms, Proposal }
 import ../../src/report { Report }
 import ./layout { MessageField }
 import ./quotes { PublicWarning }
 
-pub view MoveButtons(group: Report, offer: Proposal, seen: Seen<Terms>) {
+pub view MoveButtons(group: Report, offer: Proposal, seen: Seen<DeskTerms>) {
   if group.may.start_move {
     <button class="primary" on.click={await start(offer.server.name, seen)}>"Start…"</button>
   }
@@ -17,7 +17,7 @@ pub view MoveButtons(group: Report, offer: Proposal, seen: Seen<Terms>) {
   }
 }
 
-view FailedButton(seen: Seen<Terms>) {
+view FailedButton(seen: Seen<DeskTerms>) {
   var is_open = false
 
   <button on.click={@is_open = true}>"Failed…"</button>
@@ -37,14 +37,14 @@ view FailedButton(seen: Seen<Terms>) {
   }
 }
 
-fn start(server: Str, seen: Seen<Terms>) {
+fn start(server: Str, seen: Seen<DeskTerms>) {
   detail = "The group is then held still, until an engineer marks the move as done or failed."
   if await dialog.confirm("Start the move to {server}?", detail, accept: "Start the move") {
     await Server.moving.start(seen)
   }
 }
 
-fn mark_done(server: Str, seen: Seen<Terms>) {
+fn mark_done(server: Str, seen: Seen<DeskTerms>) {
   detail = "This closes the request, and can't be undone."
   if await dialog.confirm("Is the whole group on {server}?", detail, accept: "Mark it done") {
     await Server.moving.mark_done(seen)

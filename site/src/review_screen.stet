@@ -3,7 +3,7 @@ import calls { Seen }
 import widgets/dialog
 import widgets/relative_time { RelativeTime }
 import ../../src/desk
-import ../../src/progress { Progress, Terms }
+import ../../src/progress { DeskTerms, Progress }
 import ../../src/removals { Removal }
 import ../../src/report { Report }
 import ../../src/servers { ManagedServer }
@@ -26,7 +26,7 @@ view ReviewScreen(id: Text) at "/desk/{id}" in Shell {
   live managed = await Server.servers.managed()
 
   // In a dialog, this would miss a change from before that opened.
-  live decision = calls.deciding_on(@group.terms)
+  live decision = calls.deciding_on(DeskTerms { terms: @group.terms, handover: @group.handover })
 
   <title>"{@group.name} at the desk"</title>
   <header>
@@ -69,7 +69,7 @@ view ReviewScreen(id: Text) at "/desk/{id}" in Shell {
   <HistoryView group_id={id}/>
 }
 
-view ReviewPanel(group: Report, progress: Progress, seen: Seen<Terms>) {
+view ReviewPanel(group: Report, progress: Progress, seen: Seen<DeskTerms>) {
   var is_declining = false
 
   <div class="card stack request-panel">
@@ -115,7 +115,7 @@ fn can_offer(group: Report, standing: Standing) -> Bool {
     and standing.outcomes.all(outcome => outcome.now is not none)
 }
 
-view OfferButton(group: Report, standing: Standing, seen: Seen<Terms>) {
+view OfferButton(group: Report, standing: Standing, seen: Seen<DeskTerms>) {
   var is_offering = false
 
   <button class="primary" on.click={@is_offering = true}>"Offer {standing.name}…"</button>
@@ -124,7 +124,7 @@ view OfferButton(group: Report, standing: Standing, seen: Seen<Terms>) {
   }
 }
 
-view OfferDialog(group: Report, standing: Standing, seen: Seen<Terms>, on.close) {
+view OfferDialog(group: Report, standing: Standing, seen: Seen<DeskTerms>, on.close) {
   <dialog.Dialog class="editor" aria-label="Offer a move" on.close={on.close()}>
     <form on.submit={await Server.desk.offer(seen, standing.server_id, form)}>
       <h2 class="typed">"Offer a move to {standing.name}"</h2>
@@ -141,7 +141,7 @@ view OfferDialog(group: Report, standing: Standing, seen: Seen<Terms>, on.close)
   </dialog.Dialog>
 }
 
-view DeclineDialog(seen: Seen<Terms>, on.close) {
+view DeclineDialog(seen: Seen<DeskTerms>, on.close) {
   <dialog.Dialog class="editor" aria-label="Decline the request" on.close={on.close()}>
     <form
       on.submit={
