@@ -58,7 +58,7 @@ pub fn save(edit db: State, edit tx: Tx, id: Str, take changed: Group, take even
   earlier = db.groups.get(id) else panic("only a saved group is changed")
   if earlier == changed { return }
   lapsed_ids = newly_lapsed(earlier, changed)
-  notices.add(edit tx, id, changed, event, lapsed_ids)
+  notices.add(edit tx, id, earlier, changed, event, lapsed_ids)
   record(edit db, edit tx, id, event, lapsed_ids)
   db.groups.put(id, changed)
 }
