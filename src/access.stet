@@ -122,6 +122,19 @@ pub fn groups_at_desk(db: State, _engineer: Staff) -> List<(Text, Group)> {
   open + db.groups.all_by(it => it.closed).reversed().limit(max_closed_requests).to_list()
 }
 
+// The groups whose move is accepted or under way.
+pub fn accepted_groups(db: State, _engineer: Staff) -> List<(Text, Group)> {
+  claim every id: Text {
+    if truth.is_accepted(db, id) {
+      any it in result { it.0 == id }
+    }
+  }
+
+  claim every it in result { db.groups.row(it.0) == it.1 }
+
+  db.groups.all_by(it => it.accepted).to_list()
+}
+
 pub fn group_to_review(db: State, _engineer: Staff, id: Str) -> Group {
   claim succeeds == (db.groups.row(id) is some(saved) and saved.request is not none)
 

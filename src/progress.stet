@@ -22,7 +22,7 @@ pub type Status =
 // The name of the server that a move failed to reach, and the engineer's reason.
 pub data Setback { server: Text, reply: Reply }
 
-// The names of the servers that a group moved between. It may since have corrected where it is.
+// The names of a move's two servers. After one, the group may have corrected where it is.
 pub data Route { from: Text, to: Text }
 
 pub data Proposal {
@@ -73,18 +73,21 @@ fn status(db: State, of: Group, stage: Stage) -> Status {
       server: servers.named(db, failed.server_id).name,
       reply: Reply(db, failed.engineer_id, failed.reason),
     })
-    :moved(from_id, to_id) =>
-      :moved(Route { from: servers.named(db, from_id).name, to: servers.named(db, to_id).name })
+    :moved(from_id, to_id) => :moved(Route(db, from_id, to_id))
     :declined(refusal) => :declined(Reply(db, refusal.engineer_id, refusal.reason))
     :withdrawn => :withdrawn
   }
+}
+
+pub fn Route.new(db: State, from_id: Str, to_id: Str) -> Route {
+  Route { from: servers.named(db, from_id).name, to: servers.named(db, to_id).name }
 }
 
 fn Reply.new(db: State, engineer_id: Str, text: Str) -> Reply {
   Reply { engineer: account.name_of(db, engineer_id), text }
 }
 
-fn Act.new(db: State, user_id: Str, at: Moment) -> Act {
+pub fn Act.new(db: State, user_id: Str, at: Moment) -> Act {
   Act { by: account.name_of(db, user_id), at }
 }
 

@@ -8,6 +8,7 @@ import ./figures
 import ./groups
 import ./history
 import ./membership
+import ./move_list
 import ./moving
 import ./notices
 import ./people
@@ -32,6 +33,7 @@ pub fn add(edit router: backend.Router) {
   groups.add_routes(edit router)
   history.add_routes(edit router)
   membership.add_routes(edit router)
+  move_list.add_routes(edit router)
   moving.add_routes(edit router)
   people.add_routes(edit router)
   removals.add_routes(edit router)

@@ -39,12 +39,14 @@ pub type Headroom = unknown | plenty | tight | full
 pub type CapacityNote = Text where it.char_count() <= 500, "Keep the note to 500 characters."
 
 // `open` and `closed` have the groups that have asked for a move, by when they last did.
-// `moving_to` has those whose move is under way, by their new server.
+// `accepted` has those whose move is accepted or under way, by when it was accepted, and
+// `moving_to` those whose move is under way, by their new server.
 pub data GroupIndexes {
   member: store.Index<Text>,
   invite_code: store.Index<Text>,
   open: store.Index<Moment>,
   closed: store.Index<Moment>,
+  accepted: store.Index<Moment>,
   moving_to: store.Index<Text>,
 }
 
@@ -64,6 +66,10 @@ pub GroupIndexes is store.Indexes<Text, Group> {
           or (group.request is some(asked) and asked.is_open() and asked.asked_at == at))
     }
 
+    claim every at: Moment {
+      @accepted.has(at) == ((old @accepted).has(at) or group.acceptance()?.at == at)
+    }
+
     claim every id: Text {
       @moving_to.has(id) == ((old @moving_to).has(id) or rules.is_moving_to(group, id))
     }
@@ -72,6 +78,7 @@ pub GroupIndexes is store.Indexes<Text, Group> {
     for member_id, _ in group.members { @member.add(member_id) }
     request = group.request else return
     if request.is_open() { @open.add(request.asked_at) } else { @closed.add(request.asked_at) }
+    if group.acceptance() is some(acceptance) { @accepted.add(acceptance.at) }
     if group.is_moving() and group.offer() is some(offer) { @moving_to.add(offer.server_id) }
   }
 }

@@ -2,6 +2,7 @@
 // go by the saved rows alone: they don't call the code that they judge.
 import ./desk { Ticket }
 import ./group { Group }
+import ./move_list { Move }
 import ./progress { Act, DeskTerms, Handover, Status, Terms }
 import ./report { Player, Report }
 import ./request { Offer }
@@ -194,6 +195,10 @@ pub spec fn offer_in(group: Group) -> Offer? {
 
 pub spec fn offer_to(db: State, group_id: Str) -> Offer? { offer_in(try db.groups.row(group_id)) }
 
+pub spec fn is_accepted(db: State, group_id: Str) -> Bool {
+  offer_to(db, group_id)?.acceptance is not none
+}
+
 pub spec fn is_moving(db: State, group_id: Str) -> Bool {
   offer_to(db, group_id)?.acceptance?.start is not none
 }
@@ -270,6 +275,29 @@ pub spec fn is_fairest(db: State, group: Group, server_id: Str) -> Bool {
       worst_on(group, other) > worst
         or (worst_on(group, other) == worst and best_on(group, other) <= best)
     }
+  }
+}
+
+pub spec fn is_move(db: State, now: Moment, move: Move) -> Bool {
+  db.groups.row(move.id) is some(group)
+    and offer_in(group) is some(offer)
+    and offer.acceptance is some(accepted)
+    and move.group == group.name
+    and move.size == group.members.size
+    and db.servers.row(group.home_id)?.name == move.route.from
+    and db.servers.row(offer.server_id)?.name == move.route.to
+    and db.servers.row(offer.server_id)?.is_retired == move.is_retired
+    and move.accepted_at == accepted.at
+    and is_act(db, accepted.start?.engineer_id, accepted.start?.at, move.started)
+    and move.is_overdue == (accepted.start is some(start) and now - start.at > 1h)
+}
+
+pub spec fn may_precede(first: Move, second: Move) -> Bool {
+  match (first.started, second.started) {
+    (some(one), some(other)) => one.at <= other.at
+    (some(_), none) => true
+    (none, some(_)) => false
+    (none, none) => first.accepted_at <= second.accepted_at
   }
 }
 

@@ -15,7 +15,8 @@ import ./confirming { correct }
 import ./groups
 import ./history
 import ./main { play }
-import ./moving { carry_out }
+import ./move_list { listed }
+import ./moving { accept_as, carry_out }
 import ./owls { Owls }
 import ./progress { Route }
 import ./removals { named }
@@ -91,6 +92,16 @@ test "a group that moved by accepting is still moved, and its history reads as i
 
     larks.ann.send(Server.requests.ask(larks.id, "Please"))
     expect named(larks).is_empty()
+  })
+}
+
+test "no move that was saved earlier is on the list, and an earlier offer joins it once accepted"
+    with scenarios {
+  play(() => {
+    owls = saved_earlier("Owls", each(Release.first, Release.moved_on_accepting))
+    expect listed(owls).is_empty()
+    accept_as(owls, owls.ann)
+    expect listed(owls) == ["Owls"] and owls.report().home.name == "London"
   })
 }
 

@@ -1,10 +1,12 @@
-// The engineers' queue of requests.
+// The engineers' moves to make, and their queue of requests.
 import fields
 import extra/data_table { DataTable }
 import widgets/relative_time { RelativeTime }
 import ../../src/desk { Ticket }
+import ../../src/move_list
 import ../../src/progress { Status }
 import ./layout { Shell }
+import ./move_table { MoveTable }
 import ./words
 
 table Label | text: Str         | tone: Literal {
@@ -86,6 +88,7 @@ fn columns() -> List<data_table.Column> {
 
 view DeskScreen() at "/desk" in Shell {
   live tickets = await Server.desk.queue()
+  live moves = await Server.move_list.all()
   live rows = @tickets.map(ticket => TicketRow(ticket))
   live table = data_table.table(@rows, row => row.id, columns())
   live waiting = @rows.count(row => row.status is :waiting)
@@ -97,6 +100,13 @@ view DeskScreen() at "/desk" in Shell {
       <p>"{@waiting.with_noun("request needs", "requests need")} an answer."</p>
     </hgroup>
   </header>
+  <h2>"Moves to make"</h2>
+  if @moves.is_empty() {
+    <p class="muted">"No group is waiting to be moved."</p>
+  } else {
+    <MoveTable moves={@moves}/>
+  }
+  <h2 class="part">"Requests"</h2>
   <DataTable table={@table} label="Requests" empty="No group has asked for a move yet.">
     view cell(row, field) {
       match field {

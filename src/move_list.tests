@@ -1,0 +1,110 @@
+import test_tabs { BrowserTab, css }
+import server/scenarios { becomes_true, wait }
+import ./agreement { agree }
+import ./groups
+import ./main { play }
+import ./moves { send_offer }
+import ./moving { accept_as, carry_out, owls_to_accept }
+import ./owls { Owls }
+import ./requests
+import ./servers { column, retire }
+
+pub fn listed(owls: Owls) -> List<Text> {
+  owls.eve.send(Server.move_list.all()).map(it => it.group)
+}
+
+// Another group of Ann's, with only her in it, and an offer of Tokyo.
+fn another_group(owls: Owls, name: Str) -> Owls {
+  group = Owls {
+    ..owls,
+    id: owls.ann.send(Server.groups.start(name, owls.server_ids["London"], "Lima")),
+  }
+
+  group.enter(owls.ann, [("London", 200), ("Tokyo", 150)])
+  owls.ann.send(Server.requests.ask(group.id, "Please"))
+  send_offer(group, "Tokyo")
+  group
+}
+
+fn start(group: Owls) { group.eve.send(Server.moving.start(group.at_desk())) }
+
+// A desk that's showing asks for the list every two seconds, which would make a long wait slow.
+fn hide_for(tab: BrowserTab, time: Duration) {
+  tab.hide()
+  wait(time)
+  tab.show()
+  wait(3s)
+}
+
+fn shown(tab: BrowserTab, number: Int) -> List<Text> { column(tab, number, within: ".moves") }
+
+test "the desk lists a move above the requests, from its acceptance until it's done"
+    with scenarios, test_tabs {
+  play(() => {
+    owls = owls_to_accept()
+    tab = owls.eve.open_tab("/desk")
+    expect tab.is_visible("No group is waiting to be moved.")
+    hide_for(tab, 1h)
+    accept_as(owls, owls.ann)
+    hide_for(tab, 3h)
+    expect tab.texts(css("main h2")) == ["Moves to make", "Requests"]
+    expect tab.texts(css(".moves tbody tr > *"))
+      == ["Owls", "2", "London", "Dallas", "3 hours ago", "–", "Ready to start"]
+    expect owls.ann.send(Server.move_list.all()) fails e and e.kind is :forbidden
+
+    tab.click(css(".moves .row-link"))
+    expect tab.is_visible("Start…")
+    carry_out(owls)
+    expect listed(owls).is_empty()
+  })
+}
+
+test "a move under way goes first, and after an hour it's overdue" with scenarios, test_tabs {
+  play(() => {
+    owls = owls_to_accept()
+    accept_as(another_group(owls, "Larks"), owls.ann)
+    wait(5m)
+    accept_as(owls, owls.ann)
+    retire(owls.eve, owls.server_ids["Dallas"])
+    tab = owls.eve.open_tab("/desk")
+    expect shown(tab, 1) == ["Larks", "Owls"]
+      and shown(tab, 7) == ["Ready to start", "Server retired"]
+
+    retire(owls.eve, owls.server_ids["Dallas"], is_retired: false)
+    hide_for(tab, 5m)
+    start(owls)
+    hide_for(tab, 59m)
+    expect shown(tab, 1) == ["Owls", "Larks"] and shown(tab, 7) == ["Under way", "Ready to start"]
+    expect tab.texts(css(".moves .two-lines small")) == ["by Admin"]
+    wait(2m)
+    expect shown(tab, 7) == ["Overdue", "Ready to start"] and owls.report().handover.is_moving
+    expect tab.texts(css(".moves .two-lines time")) == ["1 hour ago"]
+  })
+}
+
+test "moves go by when they started, and then by when they were last accepted" with scenarios {
+  play(() => {
+    owls = owls_to_accept()
+    (larks, wrens) = (another_group(owls, "Larks"), another_group(owls, "Wrens"))
+    for group in [copy wrens, copy owls, copy larks, copy wrens] {
+      wait(1m)
+      accept_as(group, owls.ann)
+    }
+
+    expect listed(owls) == ["Wrens", "Owls", "Larks"]
+    for delay in [151, 150] { owls.enter(owls.ann, [("Tokyo", delay)]) }
+    expect listed(owls) == ["Wrens", "Larks"]
+    agree(owls, owls.bo)
+    accept_as(owls, owls.bo)
+    expect listed(owls) == ["Wrens", "Larks", "Owls"]
+
+    for group in [copy owls, copy larks] {
+      wait(1m)
+      start(group)
+    }
+
+    expect listed(owls) == ["Owls", "Larks", "Wrens"]
+    owls.eve.send(Server.moving.mark_failed(owls.at_desk(), "It timed out."))
+    expect listed(owls) == ["Larks", "Wrens"]
+  })
+}
