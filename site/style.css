@@ -81,6 +81,10 @@ dialog.editor { width: 30rem }
 .two-lines { display: grid; min-width: 0 }
 .two-lines > * { overflow: hidden; text-overflow: ellipsis; white-space: nowrap }
 
+.contacts ul { display: grid; grid-template-columns: repeat(auto-fill, minmax(min(16rem, 100%), 1fr)); gap: 0.75rem; margin: 0; padding: 0; list-style: none }
+.contacts li { margin: 0; align-content: start }
+.contacts li > * { white-space: normal; overflow-wrap: anywhere }
+
 .consents { display: grid; grid-template-columns: repeat(auto-fill, minmax(min(19rem, 100%), 1fr)); gap: 0.625rem; margin: 0; padding: 0; list-style: none }
 .consents li { display: flex; align-items: center; gap: 0.625rem; max-width: 100%; margin: 0; padding: 0.5rem 0.75rem; border: 1px solid var(--border); border-radius: var(--radius); background: var(--card) }
 .consents .badge { flex: none; margin-inline-start: auto }

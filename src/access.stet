@@ -142,6 +142,19 @@ pub fn group_to_review(db: State, _engineer: Staff, id: Str) -> Group {
   fail calls.not_found("There's no such request.")
 }
 
+// The ids of a group's members, while an engineer may need to find them in the game.
+pub fn members_to_move(db: State, engineer: Staff, id: Str) -> List<Text> {
+  claim succeeds == truth.has_asked(db, id)
+  claim if succeeds {
+    every user_id: Text {
+      result.has(user_id) == (truth.is_accepted(db, id) and truth.is_member(db, user_id, id))
+    }
+  }
+
+  found = group_to_review(db, engineer, id)
+  if found.acceptance() is none { [] } else { found.members.keys() }
+}
+
 pub fn group_to_answer(db: State, engineer: Staff, tx: Tx, id: Str) -> Group {
   found = group_to_review(db, engineer, id)
   if found.members.has(tx.user_id) {

@@ -3,6 +3,7 @@ import server/backend
 import server/http
 import ./account
 import ./account_mail
+import ./contacts
 import ./desk
 import ./figures
 import ./groups
@@ -28,6 +29,7 @@ pub fn config() -> http.Config {
 // A file's add_routes serves its queries and mutations.
 pub fn add(edit router: backend.Router) {
   account.add_routes(edit router)
+  contacts.add_routes(edit router)
   desk.add_routes(edit router)
   figures.add_routes(edit router)
   groups.add_routes(edit router)

@@ -2,6 +2,7 @@
 import calls { Seen }
 import widgets/dialog
 import widgets/relative_time { RelativeTime }
+import ../../src/contacts
 import ../../src/desk
 import ../../src/progress { DeskTerms, Progress }
 import ../../src/removals { Removal }
@@ -49,6 +50,7 @@ view ReviewScreen(id: Text) at "/desk/{id}" in Shell {
   if @group.progress is some(progress) {
     <ReviewPanel group={@group} progress={progress} seen={@decision.seen}/>
   }
+  if offer_in(@group)?.accepted is not none { <Contacts group_id={id}/> }
   if not @removed.is_empty() { <Removals removed={@removed}/> }
   <RankingView group={@group} capacities={@managed}>
     view footer(standing) {
@@ -93,6 +95,24 @@ view ReviewPanel(group: Report, progress: Progress, seen: Seen<DeskTerms>) {
   if @is_declining {
     <DeclineDialog seen={seen} on.close={@is_declining = false}/>
   }
+}
+
+view Contacts(group_id: Text) {
+  live contacts = Server.contacts.for_move(group_id)
+
+  <div class="card stack contacts">
+    <hgroup>
+      <h2>"Players to move"</h2>
+      <p>
+        "Names can be shared, so find them in the game by these addresses. Only engineers see them."
+      </p>
+    </hgroup>
+    <ul>
+      for contact in @contacts else [] {
+        <li class="two-lines"><strong>{contact.name}</strong><span>{contact.email}</span></li>
+      }
+    </ul>
+  </div>
 }
 
 view Removals(removed: List<Removal>) {
