@@ -1,12 +1,14 @@
-// Plays generated histories against the real server, and against a plain model of the brief's rule.
+// Plays generated histories against the real server, and against a plain model of a move.
 // The model keeps no list of who has agreed. It notes when each thing last happened, and compares.
 import calls { Seen }
 import server/scenarios
 import ./agreement { agree }
 import ./main { play }
 import ./moves { send_offer }
-import ./moving { carry_out }
+import ./move_list { listed }
+import ./moving
 import ./owls { Owls, owls_without_figures }
+import ./progress { DeskTerms }
 import ./requests
 
 type Player = ann | bo | cy
@@ -21,6 +23,12 @@ type Step =
   | agree(Player)
   | take_back(Player)
   | accept(Player)
+  | all_agree_and_accept  // so that many histories get as far as a move
+  | look                  // Eve opens the offer, and leaves that screen as it is.
+  | press(Button)
+  | press_on_old_screen(Button)
+
+type Button = start | done | failed
 
 const names: List<Text> = ["London", "Dallas", "Lisbon"]
 
@@ -31,6 +39,24 @@ type Model {
   now: Int = 0,
   changed_at: Int = 0,  // when a figure or the offer last changed
   agreed_at: List<Int> = [0, 0, 0],
+  took_back_at: Int = 0,
+  accepted_at: Int = 0,
+  started_at: Int = 0,
+  looked_at: Int = 0,
+}
+
+fn Model.is_accepted(self) -> Bool { @accepted_at > max(@changed_at, @took_back_at) }
+
+fn Model.is_moving(self) -> Bool { @started_at > @changed_at }
+
+fn Model.is_screen_old(self) -> Bool {
+  [@changed_at, @took_back_at, @accepted_at, @started_at].any(at => at > @looked_at)
+}
+
+// The steps that one stands for.
+fn parts(step: Step) -> List<Step> {
+  if step is not :all_agree_and_accept { return [step] }
+  Player.all.map(player => Step.agree(player)) + [Step.accept(:bo)]
 }
 
 fn Model.is_known(self, at: Location) -> Bool { @figures.all(row => row[Int(at)] > 0) }
@@ -45,11 +71,13 @@ fn Model.apply(edit self, step: Step) -> Bool {
   @now += 1
   match step {
     :enter(player, at, figure) => {
-      if @figures[Int(player)][Int(at)] != figure { @changed_at = @now }
+      if @figures[Int(player)][Int(at)] == figure { return true }
+      if @is_moving() { return false }
+      @changed_at = @now
       @figures[Int(player)][Int(at)] = figure
     }
     :offer(at) => {
-      if at == @home or not @is_known(at) or not @is_known(@home) { return false }
+      if @is_moving() or at == @home or not @is_known(at) or not @is_known(@home) { return false }
       (@offered, @changed_at) = (some(at), @now)
     }
     :agree(player) => {
@@ -58,7 +86,8 @@ fn Model.apply(edit self, step: Step) -> Bool {
       @agreed_at[Int(player)] = @now
     }
     :take_back(player) => {
-      if @offered is none { return false }
+      if @offered is none or @is_moving() { return false }
+      if @agreed_at[Int(player)] > @changed_at { @took_back_at = @now }
       @agreed_at[Int(player)] = 0
     }
     :accept(_) => {
@@ -68,14 +97,44 @@ fn Model.apply(edit self, step: Step) -> Bool {
         return false
       }
 
-      (@home, @offered) = (to, none)
+      if not @is_accepted() { @accepted_at = @now }
     }
+    :all_agree_and_accept => panic("that's taken in parts")
+    :look => {
+      if @offered is not none { @looked_at = @now }
+    }
+    :press(button) => return @press(button)
+    :press_on_old_screen(button) => return not @is_screen_old() and @press(button)
   }
 
   true
 }
 
-fn send(owls: Owls, step: Step) {
+fn Model.press(edit self, button: Button) -> Bool {
+  if button is :start {
+    if not @is_accepted() or @is_moving() { return false }
+    @started_at = @now
+    return true
+  }
+
+  if not @is_moving() { return false }
+  if button is :done { @home = @offered else never }
+  (@offered, @changed_at) = (none, @now)
+  true
+}
+
+fn press(owls: Owls, button: Button, seen: Seen<DeskTerms>) {
+  match button {
+    :start => owls.eve.send(Server.moving.start(seen))
+    :failed => owls.eve.send(Server.moving.mark_failed(seen, "It timed out."))
+    :done => {
+      owls.eve.send(Server.moving.mark_done(seen))
+      owls.ann.send(Server.requests.ask(owls.id, "Again, so that the history can go on."))
+    }
+  }
+}
+
+fn send(owls: Owls, old_screen: Seen<DeskTerms>, step: Step) {
   clients = [copy owls.ann, copy owls.bo, copy owls.cy]
   match step {
     :enter(player, at, figure) =>
@@ -83,35 +142,42 @@ fn send(owls: Owls, step: Step) {
     :offer(at) => send_offer(owls, names[Int(at)])
     :agree(player) => agree(owls, clients[Int(player)])
     :take_back(player) => clients[Int(player)].send(Server.requests.take_back(owls.id))
-    :accept(player) => {
+    :accept(player) =>
       clients[Int(player)].send(Server.requests.accept(Seen.of(owls.report().terms)))
-      carry_out(owls)
-      owls.ann.send(Server.requests.ask(owls.id, "Again, so that the history can go on."))
-    }
+    :all_agree_and_accept | :look => {}
+    :press(button) => press(owls, button, owls.at_desk())
+    :press_on_old_screen(button) => press(owls, button, old_screen)
   }
 }
 
-test "the server allows just the steps that the model does" (steps: [Step; 24]) with scenarios {
+test "the server allows just the steps that the model does" (steps: [Step; 48]) with scenarios {
   set_time_limit(5m)
   play(() => {
     owls = owls_without_figures()
     var model = Model {}
     for player in Player.all {
       for at in Location.all {
-        send(owls, :enter(player, at, model.figures[Int(player)][Int(at)]))
+        send(owls, owls.at_desk(), :enter(player, at, model.figures[Int(player)][Int(at)]))
       }
     }
 
     owls.ann.send(Server.requests.ask(owls.id, "Please"))
     send_offer(owls, "Dallas")
-    for step in steps {
+    var old_screen = owls.at_desk()
+    for step in steps.flat_map(it => parts(it)) {
       if model.apply(step) {
-        send(owls, step)
+        send(owls, old_screen, step)
+      } else if step is :press_on_old_screen(_) and model.is_screen_old() {
+        expect send(owls, old_screen, step) fails e and e.code == "changed_elsewhere"
       } else {
-        expect send(owls, step) fails e and e.kind is :invalid
+        expect send(owls, old_screen, step) fails e and e.kind is :invalid
       }
 
-      expect owls.report().home.name == names[Int(model.home)]
+      if model.looked_at == model.now { old_screen = owls.at_desk() }
+      group = owls.report()
+      expect group.home.name == names[Int(model.home)]
+      expect group.handover.is_moving == model.is_moving()
+      expect listed(owls).is_empty() != model.is_accepted()
     }
   })
 }
