@@ -29,19 +29,37 @@ const meant_to_be_shared: List<Exception> = [
   :shared_input("/_calls/groups/update", "home_id"),
 ]
 
-// These two fail if a player can see or change what's another group's, or use what's only for
-// engineers. They find each export by themselves. An answer can't be replayed once the set-up has
-// gone past it, and a member's steps need an answer first, so each leaves some to the other.
+// These fail if a player can see or change what's another group's, or use what's only for
+// engineers. They find each export by themselves. An engineer's step can't be replayed once the
+// set-up has gone past it, and a member's steps need an answer first, so each leaves some to the
+// rest.
 test "each route keeps users apart, at every step of a request" with scenarios {
   set_time_limit(5m)
-  answers: List<Exception> = [:untested("/_calls/desk/offer"), :untested("/_calls/desk/decline")]
+  answers: List<Exception> = [
+    :untested("/_calls/desk/offer"), :untested("/_calls/desk/decline"),
+    :untested("/_calls/moving/start"), :untested("/_calls/moving/mark_failed"),
+  ]
   access_test.run(play_with_servers, set_up_every_step, meant_to_be_shared + answers)
 }
 
 test "each route keeps users apart, while a request waits for its answer" with scenarios {
   set_time_limit(5m)
-  members_steps: List<Exception> = [:untested("/_calls/requests/*"), :untested("/_calls/moving/*")]
-  access_test.run(play_with_servers, set_up_request, meant_to_be_shared + members_steps)
+  later_steps: List<Exception> = [:untested("/_calls/requests/*"), :untested("/_calls/moving/*")]
+  access_test.run(play_with_servers, set_up_request, meant_to_be_shared + later_steps)
+}
+
+test "each route keeps users apart, while a move waits for an engineer" with scenarios {
+  set_time_limit(5m)
+  earlier_steps: List<Exception> = [:untested("/_calls/desk/offer")]
+  access_test.run(play_with_servers, set_up_acceptance, meant_to_be_shared + earlier_steps)
+}
+
+test "each route keeps users apart, while a move is under way" with scenarios {
+  set_time_limit(5m)
+  earlier_steps: List<Exception> = [
+    :untested("/_calls/desk/offer"), :untested("/_calls/requests/*"),
+  ]
+  access_test.run(play_with_servers, set_up_start, meant_to_be_shared + earlier_steps)
 }
 
 // The next two play a scene twice, changing only a secret, and fail if any route then sends an
@@ -123,6 +141,17 @@ fn set_up_request(name: Str) -> Customer {
   set_up_users(name, (group, complaint) => ask(group, complaint))
 }
 
+fn set_up_acceptance(name: Str) -> Customer {
+  set_up_users(name, (group, complaint) => ask_and_accept(group, complaint))
+}
+
+fn set_up_start(name: Str) -> Customer {
+  set_up_users(name, (group, complaint) => {
+    ask_and_accept(group, complaint)
+    group.eve.send(Server.moving.start(group.at_desk()))
+  })
+}
+
 fn set_up_every_step(name: Str) -> Customer {
   set_up_users(name, (group, complaint) => go_through_every_step(group, complaint))
 }
@@ -171,6 +200,13 @@ fn ask(group: Owls, complaint: Str) {
   group.enter(ann, [("London", 10), ("Tokyo", 20)])
   group.enter(bo, [("London", 30), ("Tokyo", 20)])
   ann.send(Server.requests.ask(id, complaint))
+}
+
+fn ask_and_accept(group: Owls, complaint: Str) {
+  ask(group, complaint)
+  send_offer(group, "Tokyo")
+  agree(group, group.ann)
+  accept_as(group, group.ann)
 }
 
 // Sends each call that only works at one step of a request. It leaves the group with one that's

@@ -46,6 +46,7 @@ test "no player can tell what a capacity note says, even by moving to its server
 
     for i, outsider in [copy owls.ann, copy visitor] {
       _ = outsider.post_call(Server.desk.decline(owls.at_desk(), "No."))
+      _ = outsider.post_call(Server.moving.mark_failed(owls.at_desk(), "No."))
       _ = outsider.post_call(Server.requests.take_back(owls.id))
       _ = outsider.post_call(Server.history.page(owls.id, ""))
       reset_a_password(outsider, "spare{i}")
