@@ -60,6 +60,8 @@ pub fn agree(edit group: Group, member_id: Str) {
     fail calls.invalid("Some figures are missing, so there's nothing to agree to yet.")
   }
 
+  if offer.agreed.has(member_id) { return }
+  group.check_is_not_moving()
   offer.agreed.add(member_id)
   offer.lapsed.swap_remove(member_id)
   group.set_stage(:offered(offer))

@@ -9,8 +9,18 @@ import ./moves
 import ./progress { DeskTerms }
 import ./request { FailedMove, Message, Start }
 import ./state { State }
+import ./truth
 
 export mutation start(engineer: Staff, edit db: State, edit tx: Tx, seen: Seen<DeskTerms>) {
+  spec group_id = seen.value.terms.step.group_id
+  claim succeeds
+    == (truth.may_act_on(old db, (old tx).user_id, seen.value)
+      and truth.is_accepted(old db, group_id)
+      and not truth.is_moving(old db, group_id)
+      and (old db).groups.row(group_id) is some(saved)
+      and truth.can_go_ahead(old db, saved))
+  claim if succeeds { truth.is_moving(db, group_id) }
+
   var (id, started) = group_as_seen(db, engineer, tx, seen)
   offer = progress.offer_to_go_ahead(db, started)
   moves.start(edit started, Start { engineer_id: tx.user_id, at: tx.now })
@@ -18,7 +28,20 @@ export mutation start(engineer: Staff, edit db: State, edit tx: Tx, seen: Seen<D
 }
 
 export mutation mark_done(engineer: Staff, edit db: State, edit tx: Tx, seen: Seen<DeskTerms>) {
+  spec group_id = seen.value.terms.step.group_id
+  claim succeeds
+    == (truth.may_act_on(old db, (old tx).user_id, seen.value)
+      and truth.is_moving(old db, group_id)
+      and (old db).groups.row(group_id) is some(saved)
+      and truth.can_go_ahead(old db, saved))
+  claim if succeeds {
+    db.groups.row(group_id)?.home_id == truth.offer_to(old db, group_id)?.server_id
+      and not truth.has_open_request(db, group_id)
+  }
+
   var (id, moved) = group_as_seen(db, engineer, tx, seen)
+
+  // This held at the start, and none of it can have changed. A proof starts from any rows at all.
   offer = progress.offer_to_go_ahead(db, moved)
   moves.finish(edit moved)
   history.save(edit db, edit tx, id, moved, :finished_move(offer.server_id))
@@ -32,6 +55,17 @@ export mutation mark_failed(
   seen: Seen<DeskTerms>,
   reason: Message,
 ) {
+  spec group_id = seen.value.terms.step.group_id
+  claim succeeds
+    == (truth.may_act_on(old db, (old tx).user_id, seen.value)
+      and truth.is_moving(old db, group_id))
+  claim if succeeds {
+    db.groups.row(group_id) is some(saved)
+      and saved.home_id == (old db).groups.row(group_id)?.home_id
+      and saved.request?.stage is some(:failed(failed))
+      and failed.reason == reason
+  }
+
   var (id, staying) = group_as_seen(db, engineer, tx, seen)
   server_id = moves.started_offer(staying).server_id
   staying.set_stage(:failed(FailedMove { engineer_id: tx.user_id, server_id, reason }))

@@ -74,7 +74,8 @@ export mutation agree(user: User, edit db: State, edit tx: Tx, seen: Seen<Terms>
       and (old db).groups.row(group_id) is some(saved)
       and truth.offer_in(saved) is some(open)
       and truth.can_compare(old db, saved, open.server_id)
-      and truth.is_slowed(saved, user.id, open.server_id))
+      and truth.is_slowed(saved, user.id, open.server_id)
+      and (open.agreed.has(user.id) or not truth.is_moving(old db, group_id)))
   claim if succeeds { truth.offer_to(db, group_id)?.agreed.has(user.id) == true }
 
   id = seen.value.step.group_id
