@@ -1,5 +1,7 @@
+import calls { Edit }
 import test_tabs { BrowserTab, css }
-import server/scenarios { becomes_true, wait }
+import server/scenarios { TestClient, wait }
+import ./account
 import ./agreement { agree }
 import ./groups
 import ./main { play }
@@ -7,7 +9,7 @@ import ./moves { send_offer }
 import ./moving { accept_as, carry_out, owls_to_accept }
 import ./owls { Owls }
 import ./requests
-import ./servers { column, retire }
+import ./servers { Details, column, retire }
 
 pub fn listed(owls: Owls) -> List<Text> {
   owls.eve.send(Server.move_list.all()).map(it => it.group)
@@ -106,5 +108,32 @@ test "moves go by when they started, and then by when they were last accepted" w
     expect listed(owls) == ["Owls", "Larks", "Wrens"]
     owls.eve.send(Server.moving.mark_failed(owls.at_desk(), "It timed out."))
     expect listed(owls) == ["Larks", "Wrens"]
+  })
+}
+
+test "the longest names don't push a move's screens wider than a phone" with scenarios, test_tabs {
+  play(() => {
+    (owls, long) = (owls_to_accept(), "W".repeat(40))
+    group = another_group(owls, long)
+    _ = owls.eve.send(
+      Server.servers.update(
+        owls.server_ids["Tokyo"],
+        Edit.of(Details { name: "Tokyo" }, Details { name: long }),
+      )
+    )
+    _ = owls.eve.send(Server.account.rename(Edit.of("Admin", long)))
+    _ = owls.ann.send(Server.account.rename(Edit.of("ann", long)))
+    accept_as(group, owls.ann)
+    start(group)
+    screens: List<(TestClient, Text)> = [
+      (owls.eve, "/desk"),
+      (owls.eve, "/desk/{group.id}"),
+      (owls.ann, "/groups/{group.id}"),
+    ]
+    for (viewer, path) in screens {
+      tab = viewer.open_tab(path)
+      tab.resize(390, 800)
+      expect not tab.overflows_horizontally(css("html"))
+    }
   })
 }
