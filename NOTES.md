@@ -2,7 +2,13 @@
 
 ## Open questions
 
-None.
+- **What should "Save to all my groups" do about another group whose move is under way?** The ticket
+  copies to each group, but rule 17 holds that one's figures still. So it's left as it was, the rest are
+  saved, and the screen names it if a figure there would have changed. Nothing is copied to it later.
+  The other choice is to refuse the whole save.
+- **Should it copy a figure that isn't on the form?** A group keeps my figure for a retired server out
+  of sight, and another of my groups may still be on that server. It isn't copied, since a figure that I
+  can't see or correct would replace one that I can.
 
 ## Rules that must always hold
 
@@ -53,13 +59,22 @@ The rules:
     Undoing that doesn't bring it back, and it never passes to another offer.
 19. An engineer's press counts only for what was on their screen. It's refused if the group has since
     accepted, or if the acceptance or the start that they saw has ended, even when another has followed.
+20. Saving to all my groups changes nobody's figures but mine, and only in groups that I'm in.
+21. Saving to all my groups never blanks a figure in another group.
 
 ## Other rules that a user would notice
 
 - A figure is a whole number of milliseconds from 1 to 9,999. A blank means that it isn't known.
 - Figures belong to one group. A player can fill their blanks from another of their groups.
+- Someone in more than one group also has "Save to all my groups". It saves the form, and copies every
+  figure on it, edited or not, over theirs in each group that they're in when it arrives, if that group's
+  form has the server. Blanks and places aren't copied. It happens once, and links nothing.
+- A copied figure that differs is a change like any other: its group gets a line of history, and its
+  agreements and acceptance end. The screen names the groups in which a figure changed, or says that
+  none did. If the form is refused, or the lines would pass the daily limit, no group is saved.
 - Servers that tie on both measures share a rank, and are listed by name.
 - A move slows someone down if it adds even 1 ms.
+- The card that compares another server is headed "If the group moved to Dallas", even during a move.
 - A group has at most 16 members, and a player is in at most 20 groups.
 - A player adds at most 500 lines to their groups' histories in a day (UTC). Leaving, removing someone,
   withdrawing, turning down and taking back don't count, and still work after that. Engineers have no
@@ -97,8 +112,9 @@ The rules:
 - While a move is under way, changing a figure, joining, leaving, removing, taking back, turning down,
   withdrawing, offering, declining and retiring the new server are refused, with the reason. Members see
   who started it, and when. Messages, names, places and replacing the link still work.
-- Failed needs a reason, which the group's screen shows until the request is answered or withdrawn, and
-  its history after that. The offer and its agreements are gone, and the request needs an answer again.
+- Failed needs a reason. Until the request is answered or withdrawn, the group's heading is "The move to
+  Dallas failed", with the reason below, and its history has it after that. The offer and its agreements
+  are gone, and the request needs an answer again.
 - The desk lists the moves to make above the requests, where they also stay. Those under way come first,
   by when they started, and then the accepted ones, by when they were last accepted, oldest first. One
   that has been under way for over an hour is overdue. An acceptance stands while its server is retired.
