@@ -33,7 +33,8 @@ test "an engineer offers a server, and the group sees whom it slows" with scenar
     tab.click("Send the offer")
 
     expect becomes_true(5s, () => headline(bos_tab) == "Admin offers a move to Virginia")
-    expect bos_tab.is_visible("Dallas isn't possible.") and bos_tab.is_visible("Moving to Virginia")
+    expect bos_tab.is_visible("Dallas isn't possible.")
+      and bos_tab.is_visible("If the group moved to Virginia")
     expect bos_tab.texts(css(".consents .two-lines > *")) == ["ann", "75 ms slower"]
   })
 }

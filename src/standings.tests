@@ -69,7 +69,7 @@ test "choosing a server shows who would gain and who would lose" with scenarios,
   play(() => {
     owls = owls_with_figures()
     tab = owls.bo.open_tab("/groups/{owls.id}")
-    expect tab.is_visible("Moving to Dallas")
+    expect tab.is_visible("If the group moved to Dallas")
       and tab.is_visible("The worst delay falls from 210 ms to 130 ms.")
     expect changes(tab) == ["105 ms slower", "40 ms faster", "80 ms faster"]
     expect tab.texts(css(".outcomes small")) == ["15 → 120 ms", "90 → 50 ms", "210 → 130 ms"]
