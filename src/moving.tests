@@ -234,7 +234,7 @@ test "a move that fails leaves the group where it was, and its request needs an 
 
     bos_tab = owls.bo.open_tab("/groups/{owls.id}")
     expect bos_tab.is_visible("2 players, on London")
-      and headline(bos_tab) == "Your request is with the engineers"
+      and headline(bos_tab) == "The move to Dallas failed"
     expect bos_tab.texts(css(".quote > *"))[..2]
       == ["The transfer timed out", "fay marked the move to Dallas as failed"]
     line = copy owls.bo.send(Server.history.page(owls.id, "")).items[0]
@@ -251,6 +251,32 @@ test "a move that fails leaves the group where it was, and its request needs an 
     fay.send(Server.moving.start(owls.at_desk()))
     expect owls.eve.send(eves_done) fails e and e.code == "changed_elsewhere"
     expect owls.eve.send(Server.desk.review(owls.id)).may.end_move
+  })
+}
+
+test "a failure heads the group's screen, above its reason, until the request is answered"
+    with scenarios, test_tabs {
+  play(() => {
+    owls = two_owls()
+    tab = owls.ann.open_tab("/groups/{owls.id}")
+    tab.click("Compare Dallas")
+    expect tab.texts(css("#comparison h2")) == ["If the group moved to Dallas"]
+
+    owls.ann.send(Server.requests.ask(owls.id, "Please"))
+    send_offer(owls, "Dallas")
+    agree(owls, owls.bo)
+    accept_as(owls, owls.ann)
+    owls.eve.send(Server.moving.start(owls.at_desk()))
+    owls.eve.send(Server.moving.mark_failed(owls.at_desk(), "The transfer timed out"))
+    tab.reload()
+    expect tab.texts(css(".request-panel h2, .request-panel blockquote"))
+      == ["The move to Dallas failed", "The transfer timed out", "Please"]
+
+    send_offer(owls, "Dallas")
+    turn_down(owls)
+    tab.reload()
+    expect tab.texts(css(".request-panel h2, .request-panel blockquote"))
+      == ["Your request is with the engineers", "Please"]
   })
 }
 

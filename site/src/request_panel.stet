@@ -150,8 +150,13 @@ view AskDialog(group_id: Text, on.close) {
 view Waiting(group: Report) {
   <div class="next-step">
     <hgroup>
-      <h2>"Your request is with the engineers"</h2>
-      <p>"Keep your figures up to date meanwhile, since they see the latest ones."</p>
+      if group.progress?.status is some(:failed(setback)) {
+        <h2 class="typed">"The move to {setback.server} failed"</h2>
+        <p>"Your request is back with the engineers."</p>
+      } else {
+        <h2>"Your request is with the engineers"</h2>
+        <p>"Keep your figures up to date meanwhile, since they see the latest ones."</p>
+      }
     </hgroup>
     <WithdrawButton group={group}/>
   </div>
