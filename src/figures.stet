@@ -1,5 +1,5 @@
 // A member's own figures. Nothing here takes a user's id, so there's no way to name someone else.
-import calls { Edit }
+import calls { Edit, LateEdit }
 import server/backend { Tx, User }
 import ./access
 import ./event { FigureChange }
@@ -45,6 +45,52 @@ export mutation save(
   }
 
   sheet_of(db, changed, user.id)
+}
+
+// The names of the groups in which a figure changed, and of those in which one would have if their
+// move weren't under way. The oldest group comes first.
+pub data Receipt { changed: List<Text> = [], held_still: List<Text> = [] }
+
+// Saves the form, and copies its figures to the member's other groups. A mutation that takes an Edit
+// can only reply with the saved value, so this takes a LateEdit, and checks it in the same way.
+export mutation save_to_all(
+  user: User,
+  edit db: State,
+  edit tx: Tx,
+  id: Text,
+  change: LateEdit<Sheet>,
+) -> Receipt {
+  saved = save(user, edit db, edit tx, id, Edit.of(change.was, change.now))
+  delays = Map.of(saved.figures, figure => (figure.server_id, figure.delay))
+  var receipt = Receipt {}
+  for (group_id, own) in access.own_groups(db, user) {
+    if group_id == id {
+      if saved.figures != change.was.figures { receipt.changed.push(own.name) }
+      continue
+    }
+
+    earlier = sheet_of(db, own, user.id)
+    copied = with_copies(earlier, delays)
+    if copied == earlier { continue }
+    if own.is_moving() {
+      receipt.held_still.push(own.name)
+    } else {
+      _ = save(user, edit db, edit tx, group_id, Edit.of(earlier, copied))
+      receipt.changed.push(own.name)
+    }
+  }
+
+  receipt
+}
+
+// The sheet keeps its place, its servers, and any figure that's blank or missing in `delays`.
+fn with_copies(sheet: Sheet, delays: Map<Text, Delay?>) -> Sheet {
+  figures = sheet.figures.map(figure => {
+    some(some(delay)) = delays.get(figure.server_id) else return figure
+    Figure { ..figure, delay }
+  })
+
+  Sheet { place: sheet.place, figures }
 }
 
 // The two sheets list the same servers, in the same order.

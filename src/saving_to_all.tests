@@ -1,0 +1,255 @@
+// "Save to all my groups". Both groups are on London, and Ann is in both.
+//
+//                          London   Dallas   Tokyo
+//   Owls    ann, Austin       200       40     150
+//           bo                 15      120     240
+//   Larks   cy                 30      100     220
+//           ann, Texas        180        -     150
+import calls { LateEdit }
+import server/scenarios { TestClient }
+import ./account { joined, signed_in }
+import ./agreement { agree }
+import ./confirming { lines }
+import ./figures { Receipt, Sheet }
+import ./groups
+import ./history
+import ./main { play }
+import ./membership { add_friend, id_of, join_by_link }
+import ./moves { send_offer }
+import ./moving { accept_as }
+import ./notices { told }
+import ./owls { Owls, with_delays }
+import ./requests
+import ./servers { add_server, retire }
+
+fn owls_and_larks() -> (Owls, Owls) {
+  (eve, ann, cy) = (signed_in("admin"), joined("ann"), joined("cy"))
+  names: List<Text> = ["London", "Dallas", "Tokyo"]
+  server_ids = Map.of(names, name => (name, add_server(eve, name)))
+  id = ann.send(Server.groups.start("Owls", server_ids["London"], "Austin"))
+  owls = Owls { id, eve, ann, bo: add_friend(ann, id, "bo"), cy, server_ids }
+  owls.enter(ann, [("London", 200), ("Dallas", 40), ("Tokyo", 150)])
+  owls.enter(owls.bo, [("London", 15), ("Dallas", 120), ("Tokyo", 240)])
+
+  larks = Owls { ..owls, id: cy.send(Server.groups.start("Larks", server_ids["London"], "Cairo")) }
+  join_by_link(ann, cy.send(Server.membership.invite_code(larks.id)), "Texas")
+  larks.enter(ann, [("London", 180), ("Tokyo", 150)])
+  larks.enter(cy, [("London", 30), ("Dallas", 100), ("Tokyo", 220)])
+  (owls, larks)
+}
+
+// A member's form as it is now, and with these figures typed in.
+pub fn typing(group: Owls, member: TestClient, delays: [(Str, Int?)]) -> LateEdit<Sheet> {
+  was = member.send(Server.figures.mine(group.id))
+  LateEdit { was, now: with_delays(was, delays) }
+}
+
+fn save_to_all(group: Owls, delays: [(Str, Int?)] = []) -> Receipt {
+  group.ann.send(Server.figures.save_to_all(group.id, typing(group, group.ann, delays)))
+}
+
+// What a member's form has for London, Dallas and Tokyo, as in "180 - 150".
+fn figures_of(group: Owls, member: TestClient) -> Text {
+  sheet = member.send(Server.figures.mine(group.id))
+  names: List<Text> = ["London", "Dallas", "Tokyo"]
+  names
+    .map(name => {
+      delay = sheet.figures.first_where(it => it.server_name == name)?.delay else return "-"
+      "{delay}"
+    })
+    .join(" ")
+}
+
+fn anns(group: Owls) -> Text { figures_of(group, group.ann) }
+
+test "a save to all replaces my figures in each group, once, and leaves my place" with scenarios {
+  play(() => {
+    (owls, larks) = owls_and_larks()
+    (owls_lines, larks_lines) = (lines(owls), lines(larks))
+    expect save_to_all(owls, [("London", 190)]) == Receipt { changed: ["Owls", "Larks"] }
+    expect anns(owls) == "190 40 150" and anns(larks) == "190 40 150"
+    expect figures_of(owls, owls.bo) == "15 120 240" and figures_of(larks, larks.cy) == "30 100 220"
+    expect larks.report().players.map(it => it.place) == ["Cairo", "Texas"]
+    expect lines(owls)[0] == "ann changed London from 200 to 190 ms"
+      and lines(owls)[1..] == owls_lines
+    expect lines(larks)[0] == "ann entered 40 ms for Dallas and changed London from 180 to 190 ms"
+      and lines(larks)[1..] == larks_lines
+    expect larks.report().ranking.map(it => "{it.name} {it.worst}")
+      == ["Dallas 100", "London 190", "Tokyo 220"]
+
+    owls.enter(owls.ann, [("London", 195)])
+    expect anns(owls) == "195 40 150" and anns(larks) == "190 40 150"
+  })
+}
+
+test "figures that weren't edited are copied, and a group that has them gets no line"
+    with scenarios {
+  play(() => {
+    (owls, larks) = owls_and_larks()
+    (owls_lines, larks_lines) = (lines(owls), lines(larks))
+    for changed in [Receipt { changed: ["Larks"] }, Receipt {}] {
+      expect save_to_all(owls) == changed and anns(larks) == "200 40 150"
+      expect lines(owls) == owls_lines and lines(larks)[1..] == larks_lines
+    }
+  })
+}
+
+test "a blank is saved in its own group, and isn't copied" with scenarios {
+  play(() => {
+    (owls, larks) = owls_and_larks()
+    expect save_to_all(larks, [("Tokyo", none)]) == Receipt { changed: ["Owls", "Larks"] }
+    expect anns(larks) == "180 - -" and anns(owls) == "180 40 150"
+  })
+}
+
+test "a new place is saved in its own group, which isn't named for that" with scenarios {
+  play(() => {
+    (owls, larks) = owls_and_larks()
+    was = owls.ann.send(Server.figures.mine(owls.id))
+    moved_house = LateEdit { was, now: Sheet { ..was, place: "Waco" } }
+    expect owls.ann.send(Server.figures.save_to_all(owls.id, moved_house)).changed == ["Larks"]
+    expect owls.report().players[0].place == "Waco" and larks.report().players[1].place == "Texas"
+  })
+}
+
+// Ann starts the Wrens on Tokyo, which is then retired.
+fn wrens_on_retired_tokyo(owls: Owls) -> Owls {
+  id = owls.ann.send(Server.groups.start("Wrens", owls.server_ids["Tokyo"], "Austin"))
+  retire(owls.eve, owls.server_ids["Tokyo"])
+  Owls { ..owls, id }
+}
+
+test "a figure is only copied to a group whose form has its server" with scenarios {
+  play(() => {
+    (owls, larks) = owls_and_larks()
+    wrens = wrens_on_retired_tokyo(owls)
+    expect save_to_all(wrens, [("London", 170), ("Tokyo", 160)]).changed
+      == ["Owls", "Larks", "Wrens"]
+    retire(owls.eve, owls.server_ids["Tokyo"], is_retired: false)
+    expect (anns(owls), anns(larks), anns(wrens)) == ("170 40 150", "170 - 150", "170 - 160")
+  })
+}
+
+test "a figure that's kept out of sight for a retired server isn't copied" with scenarios {
+  play(() => {
+    (owls, _) = owls_and_larks()
+    wrens = wrens_on_retired_tokyo(owls)
+    wrens.enter(owls.ann, [("Tokyo", 160)])
+    _ = save_to_all(owls)
+    expect anns(wrens) == "200 40 160"
+  })
+}
+
+test "my groups are those that I'm in when the save arrives" with scenarios {
+  play(() => {
+    (owls, larks) = owls_and_larks()
+    from_owls = Server.figures.save_to_all(owls.id, typing(owls, owls.ann, [("London", 190)]))
+    from_larks = Server.figures.save_to_all(larks.id, typing(larks, owls.ann, [("London", 170)]))
+    larks.cy.send(Server.membership.remove(larks.id, id_of(larks.report(), "ann")))
+    cys_larks = Owls { ..larks, ann: larks.cy }
+    before = (cys_larks.report(), lines(cys_larks))
+
+    expect owls.ann.send(from_larks) fails e and e.kind is :not_found
+    expect owls.ann.send(from_owls) == Receipt { changed: ["Owls"] }
+    expect anns(owls) == "190 40 150" and (cys_larks.report(), lines(cys_larks)) == before
+
+    sent_early = Server.figures.save_to_all(owls.id, typing(owls, owls.ann, []))
+    join_by_link(owls.ann, larks.cy.send(Server.membership.invite_code(larks.id)), "Texas")
+    expect owls.ann.send(sent_early).changed == ["Larks"] and anns(larks) == "190 40 150"
+  })
+}
+
+test "a form that's out of date, or has made-up servers, is saved nowhere" with scenarios {
+  play(() => {
+    (owls, larks) = owls_and_larks()
+    late = typing(owls, owls.ann, [("Tokyo", 160)])
+    owls.enter(owls.ann, [("London", 195)])
+    expect owls.ann.send(Server.figures.save_to_all(owls.id, late)) fails e
+      and e.code == "changed_elsewhere"
+
+    var made_up = typing(owls, owls.ann, [])
+    made_up.now.figures[0].server_id = "x"
+    expect owls.ann.send(Server.figures.save_to_all(owls.id, made_up)) fails e
+      and e.kind is :invalid
+    expect anns(owls) == "195 40 150" and anns(larks) == "180 - 150"
+  })
+}
+
+test "the daily limit counts every group's line, and refuses them all" with scenarios {
+  set_time_limit(5m)
+  play(() => {
+    (owls, larks) = owls_and_larks()
+    fits = each(true, false)
+
+    // She has four already, from starting the Owls, joining the Larks and her figures in each.
+    for _ in 4..(if fits { 498 } else { 499 }) { owls.ann.send(Server.history.say(owls.id, "Hi")) }
+    if fits {
+      expect save_to_all(owls, [("London", 190)]).changed == ["Owls", "Larks"]
+      return
+    }
+
+    before = (lines(owls), lines(larks))
+    expect save_to_all(owls, [("London", 190)]) fails e and e.message.contains("try again tomorrow")
+    expect anns(owls) == "200 40 150" and anns(larks) == "180 - 150"
+    expect (lines(owls), lines(larks)) == before
+    owls.enter(owls.ann, [("London", 190)])
+    expect anns(owls) == "190 40 150" and anns(larks) == "180 - 150"
+  })
+}
+
+// Bo has agreed to Dallas, and has accepted it.
+fn accept_dallas(owls: Owls) {
+  owls.ann.send(Server.requests.ask(owls.id, "Please"))
+  send_offer(owls, "Dallas")
+  agree(owls, owls.bo)
+  accept_as(owls, owls.bo)
+}
+
+test "a copied figure ends that group's agreements and its acceptance, if it differs"
+    with scenarios {
+  play(() => {
+    (owls, larks) = owls_and_larks()
+    accept_dallas(owls)
+    (accepted, since) = (owls.report(), scenarios.checkpoint())
+    expect save_to_all(larks, [("London", 200)]).changed == ["Larks"] and owls.report() == accepted
+
+    expect save_to_all(larks, [("Tokyo", 151)]).changed == ["Owls", "Larks"]
+    some(:offered(offer)) = owls.report().progress?.status else never
+    expect offer.accepted is none and offer.slowed[0].consent is :lapsed
+    expect owls.bo.send(Server.history.page(owls.id, "")).items[0].lapse
+      == "That ended the agreement from bo."
+    expect told(since, "since you agreed") == ["bo"]
+    expect told(since, "The move that you accepted") == ["bo"]
+  })
+}
+
+fn start_moving(owls: Owls) {
+  accept_dallas(owls)
+  owls.eve.send(Server.moving.start(owls.at_desk()))
+}
+
+test "a group whose move is under way is left as it was, and named if it differs" with scenarios {
+  play(() => {
+    (owls, larks) = owls_and_larks()
+    start_moving(owls)
+    before = (owls.report(), lines(owls))
+    expect save_to_all(larks, [("London", 200)]) == Receipt { changed: ["Larks"] }
+    expect save_to_all(larks, [("London", 170)])
+      == Receipt { changed: ["Larks"], held_still: ["Owls"] }
+    expect anns(larks) == "170 - 150" and (owls.report(), lines(owls)) == before
+
+    owls.eve.send(Server.moving.mark_done(owls.at_desk()))
+    expect anns(owls) == "200 40 150"
+    expect save_to_all(larks) == Receipt { changed: ["Owls"] } and anns(owls) == "170 40 150"
+  })
+}
+
+test "a moving group's own form can be copied, but not changed" with scenarios {
+  play(() => {
+    (owls, larks) = owls_and_larks()
+    start_moving(owls)
+    expect save_to_all(owls, [("London", 190)]) fails e and e.message.contains("move is under way")
+    expect anns(larks) == "180 - 150"
+    expect save_to_all(owls) == Receipt { changed: ["Larks"] } and anns(larks) == "200 40 150"
+  })
+}
