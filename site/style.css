@@ -49,6 +49,8 @@ dialog.editor { width: 30rem }
 .figures-screen { display: grid; grid-template-columns: 22rem minmax(0, 1fr); gap: 2rem; align-items: start }
 .figure-fields { display: grid; grid-template-columns: 1fr 1fr; gap: 0.75rem; align-items: end }
 .figure-fields label { overflow-wrap: anywhere }
+.figures-screen form > .link { white-space: normal; overflow-wrap: anywhere; text-align: start }
+.figures-screen .alert { margin: 0 }
 .figure { display: inline-block; padding: 0.1rem 0.4rem; border-radius: 0.375rem }
 .figure.worst { background: var(--warning-soft); color: var(--warning); font-weight: 600 }
 .figures-table th, .figures-table th * { white-space: normal; overflow-wrap: anywhere }

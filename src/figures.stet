@@ -51,8 +51,9 @@ export mutation save(
 // move weren't under way. The oldest group comes first.
 pub data Receipt { changed: List<Text> = [], held_still: List<Text> = [] }
 
-// Saves the form, and copies its figures to the member's other groups. A mutation that takes an Edit
-// can only reply with the saved value, so this takes a LateEdit, and checks it in the same way.
+// Saves the form, and copies its figures to the member's other groups. A mutation that takes an
+// Edit can only reply with the saved value, so this takes a LateEdit, and checks it in the same
+// way.
 export mutation save_to_all(
   user: User,
   edit db: State,

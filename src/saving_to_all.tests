@@ -6,7 +6,8 @@
 //   Larks   cy                 30      100     220
 //           ann, Texas        180        -     150
 import calls { LateEdit }
-import server/scenarios { TestClient }
+import test_tabs { BrowserTab, css }
+import server/scenarios { TestClient, wait }
 import ./account { joined, signed_in }
 import ./agreement { agree }
 import ./confirming { lines }
@@ -20,7 +21,7 @@ import ./moving { accept_as }
 import ./notices { told }
 import ./owls { Owls, with_delays }
 import ./requests
-import ./servers { add_server, retire }
+import ./servers { add_server, column, retire }
 
 fn owls_and_larks() -> (Owls, Owls) {
   (eve, ann, cy) = (signed_in("admin"), joined("ann"), joined("cy"))
@@ -251,5 +252,159 @@ test "a moving group's own form can be copied, but not changed" with scenarios {
     expect save_to_all(owls, [("London", 190)]) fails e and e.message.contains("move is under way")
     expect anns(larks) == "180 - 150"
     expect save_to_all(owls) == Receipt { changed: ["Larks"] } and anns(larks) == "200 40 150"
+  })
+}
+
+// ## The form
+
+fn open_form(group: Owls) -> BrowserTab { group.ann.open_tab("/groups/{group.id}/figures") }
+
+fn notices(tab: BrowserTab) -> List<Text> { tab.texts(css("form .alert, form .form-error")) }
+
+test "the form names the groups that changed, and then goes on from what it saved"
+    with scenarios, test_tabs {
+  play(() => {
+    (owls, larks) = owls_and_larks()
+    tab = open_form(owls)
+    tab.type("London", "190")
+    tab.click("Save to all my groups")
+    expect notices(tab) == ["Your figures changed in Owls and Larks."]
+    expect tab.value("London") == "190" and column(tab, 2) == ["40", "190", "150"]
+    expect anns(larks) == "190 40 150"
+
+    tab.type("London", "195")
+    if each(true, false) { tab.click("Save my figures") } else { tab.press_in("London", "enter") }
+    expect tab.is_visible("Your figures are saved.") and notices(tab).is_empty()
+    expect anns(owls) == "195 40 150" and anns(larks) == "190 40 150"
+
+    tab.click("Save to all my groups")
+    expect notices(tab) == ["Your figures changed in Larks."]
+    tab.click("Save to all my groups")
+    expect notices(tab) == ["No group's figures changed."]
+  })
+}
+
+test "an invalid figure is saved in no group, and what was typed stays" with scenarios, test_tabs {
+  play(() => {
+    (owls, larks) = owls_and_larks()
+    tab = open_form(owls)
+    tab.type("London", "190")
+    tab.type("Tokyo", "0")
+    tab.click("Save to all my groups")
+    expect tab.is_visible("Enter a whole number from 1 to 9,999.") and notices(tab).is_empty()
+    expect anns(owls) == "200 40 150" and anns(larks) == "180 - 150"
+
+    tab.type("Tokyo", "")
+    tab.click("Save to all my groups")
+    expect anns(owls) == "190 40 -" and anns(larks) == "190 40 150" and tab.value("Tokyo") == ""
+
+    // The last save's news mustn't be taken for this one's.
+    tab.type("Tokyo", "0")
+    tab.click("Save to all my groups")
+    expect notices(tab).is_empty()
+  })
+}
+
+test "only someone in more than one group has the button" with scenarios, test_tabs {
+  play(() => {
+    (owls, larks) = owls_and_larks()
+    expect owls.bo.open_tab("/groups/{owls.id}/figures").texts(css("form button"))
+      == ["Save my figures"]
+
+    tab = open_form(owls)
+    tab.type("London", "190")
+    tab.set_network(:late_request(5s))
+    tab.click("Save to all my groups")
+    larks.cy.send(Server.membership.remove(larks.id, id_of(larks.report(), "ann")))
+    tab.set_network(:ok)
+    wait(30s)
+    expect notices(tab) == ["Your figures changed in Owls."]
+    expect tab.texts(css("form button")) == ["Save my figures"]
+  })
+}
+
+test "the form says which group was held still, and why a save is refused"
+    with scenarios, test_tabs {
+  play(() => {
+    (owls, larks) = owls_and_larks()
+    start_moving(owls)
+    tab = open_form(larks)
+    tab.click("Save to all my groups")
+    expect notices(tab) == [
+      "No group's figures changed.",
+      "Nothing was copied to Owls, where a move is under way. Save to all your groups again once that has ended.",
+    ]
+
+    tab.visit("/groups/{owls.id}/figures")
+    tab.type("London", "190")
+    tab.click("Save to all my groups")
+    expect notices(tab) == [
+      "Figures can't be changed while the move is under way.",
+      "The group's move is under way, so that has to wait until it has ended.",
+    ]
+    expect tab.value("London") == "190"
+  })
+}
+
+test "if the reply is lost, the groups are still named, and each has one line"
+    with scenarios, test_tabs {
+  play(() => {
+    (owls, larks) = owls_and_larks()
+    (tab, owls_lines, larks_lines) = (open_form(owls), lines(owls), lines(larks))
+    tab.type("London", "190")
+    tab.set_network(:lost_reply(1))
+    tab.click("Save to all my groups")
+    wait(30s)
+    expect notices(tab) == ["Your figures changed in Owls and Larks."]
+    expect lines(owls)[1..] == owls_lines and lines(larks)[1..] == larks_lines
+  })
+}
+
+test "a figure that was saved on another device isn't undone by a save to all"
+    with scenarios, test_tabs {
+  play(() => {
+    (owls, larks) = owls_and_larks()
+    tab = open_form(owls)
+    tab.type("London", "190")
+    is_in_flight = each(true, false)
+    if is_in_flight {
+      tab.set_network(:late_request(5s))
+      tab.click("Save to all my groups")
+      owls.enter(owls.ann, [("Tokyo", 155)])
+      tab.set_network(:ok)
+      wait(30s)
+      expect notices(tab)[0].contains("changed since you saw it")
+    } else {
+      owls.enter(owls.ann, [("Tokyo", 155)])
+      wait(5s)
+    }
+
+    // The form stops one press to mark the change, even if the server has already refused one.
+    tab.click("Save to all my groups")
+    expect tab.is_visible("This changed while you were editing.")
+    expect anns(owls) == "200 40 155" and anns(larks) == "180 - 150"
+    expect tab.value("London") == "190" and tab.value("Tokyo") == "155"
+    tab.click("Save to all my groups")
+    expect anns(owls) == "190 40 155" and anns(larks) == "190 40 155"
+  })
+}
+
+test "twenty groups with the longest names are all named, and fit a phone"
+    with scenarios, test_tabs {
+  play(() => {
+    (owls, larks) = owls_and_larks()
+    start_moving(owls)
+    names = List.filled_by(18, i => "{i.zero_pad(2)}{"W".repeat(58)}")
+    for name in names {
+      _ = owls.ann.send(Server.groups.start(name, owls.server_ids["London"], "Austin"))
+    }
+
+    tab = open_form(larks)
+    tab.resize(390, 800)
+    tab.type("London", "170")
+    tab.click("Save to all my groups")
+    expect notices(tab)[0]
+      == "Your figures changed in Larks, {names[..17].join(", ")} and {names[17]}."
+    expect not tab.overflows_horizontally(css("html"))
   })
 }

@@ -1,7 +1,10 @@
 // Where a member types their own figures, and sees everyone's.
+import calls { Edit }
 import editing { Draft }
+import form_state
 import widgets/toasts
-import ../../src/figures { Sheet }
+import ../../share/wording
+import ../../src/figures { Receipt, Sheet }
 import ../../src/group { Delay }
 import ../../src/groups
 import ../../src/progress { Proposal }
@@ -22,6 +25,7 @@ view FiguresScreen(id: Text) at "/groups/{id}/figures" in GroupFrame {
       sheet={@sheet}
       offer={offer_in(@group)}
       elsewhere={entered_elsewhere(@my_groups, id)}
+      has_other_groups={@my_groups.size > 1}
     />
     <FiguresTable group={@group}/>
   </div>
@@ -38,8 +42,20 @@ fn entered_elsewhere(my_groups: [Report], except_id: Str) -> List<Entered> {
   })
 }
 
-view FiguresForm(group_id: Text, sheet: Sheet, offer: Proposal?, elsewhere: List<Entered>) {
+view FiguresForm(group_id: Text, sheet: Sheet, offer: Proposal?, elsewhere: List<Entered>, has_other_groups: Bool) {
   var draft = Draft.of(sheet)
+  var receipt: Receipt? = none
+
+  // Returns none if only this group was saved to.
+  fn save(change: Edit<Sheet>, to_all: Bool?) -> Receipt? {
+    if to_all == true {
+      return await Server.figures.save_to_all(group_id, form_state.for_later(change))
+    }
+
+    await Server.figures.save(group_id, change)
+    toasts.show("Your figures are saved.", kind: :success)
+    none
+  }
 
   // This only fills the form, since the player should check that the figures still hold.
   fn fill_blanks(from: Entered) {
@@ -55,8 +71,9 @@ view FiguresForm(group_id: Text, sheet: Sheet, offer: Proposal?, elsewhere: List
     edits={edit @draft}
     key={group_id}
     on.submit={
-      await Server.figures.save(group_id, form)
-      toasts.show("Your figures are saved.", kind: :success)
+      @receipt = none
+      @receipt = await save(form)
+      if @receipt is not none { form.reset() }  // The form isn't told what a LateEdit saved.
     }
   >
     <hgroup>
@@ -83,8 +100,28 @@ view FiguresForm(group_id: Text, sheet: Sheet, offer: Proposal?, elsewhere: List
     </div>
     <Field label="Where you play from" value={edit @draft.place} required/>
     if offer is some(open) { <ChangeWarning offer={open}/> }
-    <button class="primary">"Save my figures"</button>
+    if @receipt is some(receipt) { <SavedToAll receipt={receipt}/> }
+    <div class="row">
+      <button class="primary">"Save my figures"</button>
+      if has_other_groups { <button name="to_all" value="true">"Save to all my groups"</button> }
+    </div>
   </form>
+}
+
+// This stays until the next save, since a toast would go before twenty names had been read.
+view SavedToAll(receipt: Receipt) {
+  <p class="alert success" role="status">
+    if receipt.changed.is_empty() {
+      "No group's figures changed."
+    } else {
+      "Your figures changed in {wording.names(receipt.changed)}."
+    }
+  </p>
+  if not receipt.held_still.is_empty() {
+    <p class="alert warning" role="alert">
+      "Nothing was copied to {wording.names(receipt.held_still)}, where a move is under way. Save to all your groups again once that has ended."
+    </p>
+  }
 }
 
 view ChangeWarning(offer: Proposal) {
