@@ -152,7 +152,7 @@ view Waiting(group: Report) {
     <hgroup>
       if group.progress?.status is some(:failed(setback)) {
         <h2 class="typed">"The move to {setback.server} failed"</h2>
-        <p>"Your request is back with the engineers."</p>
+        <p>"Your request is back with the engineers. Keep your figures up to date meanwhile."</p>
       } else {
         <h2>"Your request is with the engineers"</h2>
         <p>"Keep your figures up to date meanwhile, since they see the latest ones."</p>
