@@ -1,7 +1,7 @@
 // Plays generated histories against the real server, and against a plain model of a move.
 // The model keeps no list of who has agreed. It notes when each thing last happened, and compares.
 import calls { Seen }
-import server/scenarios
+import server/scenarios { TestClient }
 import ./agreement { agree }
 import ./main { play }
 import ./moves { send_offer }
@@ -10,6 +10,10 @@ import ./moving
 import ./owls { Owls, owls_without_figures }
 import ./progress { DeskTerms }
 import ./requests
+import ./saving_to_all { typing }
+import ./groups
+import ./figures
+import ./membership
 
 type Player = ann | bo | cy
 type Location = london | dallas | lisbon
@@ -19,6 +23,8 @@ type Figure = Int where 0 <= it <= 3
 
 type Step =
   | enter(Player, Location, Figure)
+  // from another group's form, whose other figures are blank
+  | save_to_all(Player, Location, Figure)
   | offer(Location)
   | agree(Player)
   | take_back(Player)
@@ -73,6 +79,11 @@ fn Model.apply(edit self, step: Step) -> Bool {
     :enter(player, at, figure) => {
       if @figures[Int(player)][Int(at)] == figure { return true }
       if @is_moving() { return false }
+      @changed_at = @now
+      @figures[Int(player)][Int(at)] = figure
+    }
+    :save_to_all(player, at, figure) => {
+      if figure == 0 or @is_moving() or @figures[Int(player)][Int(at)] == figure { return true }
       @changed_at = @now
       @figures[Int(player)][Int(at)] = figure
     }
@@ -134,11 +145,20 @@ fn press(owls: Owls, button: Button, seen: Seen<DeskTerms>) {
   }
 }
 
+fn save_from_new_group(owls: Owls, member: TestClient, at: Location, figure: Figure) {
+  id = member.send(Server.groups.start("Larks", owls.server_ids["London"], "Leeds"))
+  delay: Int? = if figure > 0 { figure } else { none }
+  change = typing(Owls { ..owls, id }, member, [(names[Int(at)], delay)])
+  _ = member.send(Server.figures.save_to_all(id, change))
+  member.send(Server.membership.leave(id, Seen.of(true)))
+}
+
 fn send(owls: Owls, old_screen: Seen<DeskTerms>, step: Step) {
   clients = [copy owls.ann, copy owls.bo, copy owls.cy]
   match step {
     :enter(player, at, figure) =>
       owls.enter(clients[Int(player)], [(names[Int(at)], if figure > 0 { figure } else { none })])
+    :save_to_all(player, at, figure) => save_from_new_group(owls, clients[Int(player)], at, figure)
     :offer(at) => send_offer(owls, names[Int(at)])
     :agree(player) => agree(owls, clients[Int(player)])
     :take_back(player) => clients[Int(player)].send(Server.requests.take_back(owls.id))
@@ -177,6 +197,9 @@ test "the server allows just the steps that the model does" (steps: [Step; 48]) 
       group = owls.report()
       expect group.home.name == names[Int(model.home)]
       expect group.handover.is_moving == model.is_moving()
+      expect group.players.map(
+        it => names.map(name => Int(it.delays.get(owls.server_ids[name]) else 0))
+      ) == model.figures
       expect listed(owls).is_empty() != model.is_accepted()
     }
   })

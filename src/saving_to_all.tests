@@ -5,7 +5,8 @@
 //           bo                 15      120     240
 //   Larks   cy                 30      100     220
 //           ann, Texas        180        -     150
-import calls { LateEdit }
+import calls { Edit, LateEdit }
+import tasks
 import test_tabs { BrowserTab, css }
 import server/scenarios { TestClient, wait }
 import ./account { joined, signed_in }
@@ -252,6 +253,63 @@ test "a moving group's own form can be copied, but not changed" with scenarios {
     expect save_to_all(owls, [("London", 190)]) fails e and e.message.contains("move is under way")
     expect anns(larks) == "180 - 150"
     expect save_to_all(owls) == Receipt { changed: ["Larks"] } and anns(larks) == "200 40 150"
+  })
+}
+
+// ## Races and crashes
+
+test "a save to all that races a start either ends the acceptance or leaves the group alone"
+    with scenarios {
+  set_time_limit(5m)
+  play(() => {
+    (owls, larks) = owls_and_larks()
+    accept_dallas(owls)
+    change = typing(larks, owls.ann, [("London", 30)])
+    racing = [
+      owls.eve.new_call(Server.moving.start(owls.at_desk())),
+      owls.ann.new_call(Server.figures.save_to_all(larks.id, change)),
+    ]
+    succeeded = simulate(only: [], () => tasks.map_index(2, i => racing[i].send().status() == 200))
+    expect succeeded[1] and anns(larks) == "30 - 150"
+    expect anns(owls) == if succeeded[0] { "200 40 150" } else { "30 40 150" }
+    expect owls.report().handover.is_accepted == succeeded[0]
+  })
+}
+
+test "of two saves to all at once, one wins in both groups, and a friend's save is kept"
+    with scenarios {
+  set_time_limit(5m)
+  play(() => {
+    (owls, larks) = owls_and_larks()
+    cys = typing(larks, larks.cy, [("London", 31)])
+    racing = [
+      owls.ann.new_call(Server.figures.save_to_all(owls.id, typing(owls, owls.ann, [
+        ("London", 190),
+      ]))),
+      owls.ann.new_call(Server.figures.save_to_all(larks.id, typing(larks, owls.ann, [
+        ("London", 170),
+      ]))),
+      larks.cy.new_call(Server.figures.save(larks.id, Edit.of(cys.was, cys.now))),
+    ]
+    succeeded = simulate(only: [], () => tasks.map_index(3, i => racing[i].send().status() == 200))
+    expect succeeded[0] != succeeded[1] and succeeded[2]
+    expect (anns(owls), anns(larks))
+      == if succeeded[0] { ("190 40 150", "190 40 150") } else { ("170 40 150", "170 - 150") }
+    expect figures_of(larks, larks.cy) == "31 100 220"
+  })
+}
+
+test "a crash or a failing disk saves every group or none, and a retry names them" with scenarios {
+  set_time_limit(5m)
+  play(() => {
+    (owls, larks) = owls_and_larks()
+    (owls_lines, larks_lines) = (lines(owls), lines(larks))
+    saving = Server.figures.save_to_all(owls.id, typing(owls, owls.ann, [("London", 190)]))
+    same_call = owls.ann.with_header("idempotency-key", "save")
+    _ = simulate(() => same_call.post_call(saving))
+    expect (anns(owls), anns(larks)) is ("200 40 150", "180 - 150") | ("190 40 150", "190 40 150")
+    expect same_call.send(saving) == Receipt { changed: ["Owls", "Larks"] }
+    expect lines(owls)[1..] == owls_lines and lines(larks)[1..] == larks_lines
   })
 }
 
