@@ -10,7 +10,11 @@ pub view Comparison(group: Report, standing: Standing, children: view()) {
   <aside id="comparison" class="card stack comparison" aria-label="Who gains and who loses">
     <hgroup>
       <h2 class="typed">
-        if @is_home { "Staying on {standing.name}" } else { "If the group moved to {standing.name}" }
+        if @is_home {
+          "Staying on {standing.name}"
+        } else {
+          "If the group moved to {standing.name}"
+        }
       </h2>
       <p>{verdict(group, standing)}</p>
     </hgroup>

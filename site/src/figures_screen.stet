@@ -42,7 +42,13 @@ fn entered_elsewhere(my_groups: [Report], except_id: Str) -> List<Entered> {
   })
 }
 
-view FiguresForm(group_id: Text, sheet: Sheet, offer: Proposal?, elsewhere: List<Entered>, has_other_groups: Bool) {
+view FiguresForm(
+  group_id: Text,
+  sheet: Sheet,
+  offer: Proposal?,
+  elsewhere: List<Entered>,
+  has_other_groups: Bool,
+) {
   var draft = Draft.of(sheet)
   var receipt: Receipt? = none
 
@@ -103,7 +109,9 @@ view FiguresForm(group_id: Text, sheet: Sheet, offer: Proposal?, elsewhere: List
     if @receipt is some(receipt) { <SavedToAll receipt={receipt}/> }
     <div class="row">
       <button class="primary">"Save my figures"</button>
-      if has_other_groups { <button name="to_all" value="true">"Save to all my groups"</button> }
+      if has_other_groups {
+        <button name="to_all" value="true">"Save to all my groups"</button>
+      }
     </div>
   </form>
 }
