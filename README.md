@@ -7,6 +7,8 @@ also sees private capacity notes, offers one or declines. A member can accept on
 slows down has agreed, on the figures as they are now. An engineer then starts the move, makes it in
 the game, and marks it as done or failed. [NOTES.md](NOTES.md) has the rules.
 
+Figures belong to one group, and a player who is in several can save theirs to all of them at once.
+
 The app can't check against the game which server a group is on, so each member confirms it before
 the group can ask, and it takes an engineer's word for how a move went.
 
@@ -106,6 +108,12 @@ src/truth.stet). A new one needs its own claim.
   were at the start. `membership.leave` deletes the group just when the member was told that it would.
   That the other mutations accept a valid call and save what was typed is only tested, and so is the
   reason that a refusal gives.
+- When `figures.save_to_all` goes through, nobody's figures have changed but yours, and nothing in a
+  group that you aren't in. No other group has lost a figure of yours, or your place. The form is saved
+  as it was typed. Each figure on it replaces yours in just those of your other groups whose form has
+  that server and whose move isn't under way, and your other figures there stay. A group gets one line
+  of history if a figure changed, and otherwise none. That a valid save goes through, that a refused
+  one saves nothing, and which groups the reply names are only tested.
 - `groups.show`, `groups.mine`, `figures.mine` and `membership.invite_code` answer only a group's
   members, and `desk.review`, `desk.queue` and `removals.since_move` only about groups that have asked.
   `history.page` gives a group's own lines, only to its members and, once it has asked, to engineers.
@@ -135,7 +143,8 @@ histories that are compared with plain models.
 - src/ is the server. Start with group.stet, ranking.stet and moves.stet, which work on plain values,
   and then state.stet and access.stet. moving.stet has an engineer's steps in a move. rules.stet and
   truth.stet say what's proved, and don't call the
-  code that they judge. routes.stet lists the files whose exports the page calls.
+  code that they judge. routes.stet lists the files whose exports the page calls. src/proofs/ has the
+  steps that carry the rules through a save to many groups.
 - site/src/ is the page, and share/ has what both use.
 - The .tests files are the tests. Most use the group in src/owls.tests.
 - After changing a saved type, run `stet accept`. src/upgrade.stet reads groups in their first form,
@@ -144,7 +153,8 @@ histories that are compared with plain models.
 The page uses Stet's look, data tables, dialogs, menus, toasts, avatars, icons and relative times. It
 leaves out widgets/tabs, since a group's three parts are links with addresses of their own;
 widgets/combobox, since a game has few enough servers for a plain select; and widgets/tooltips, since
-choosing a server lists each dot's figure. Stet has no charts, so those are drawn by hand.
+choosing a server lists each dot's figure. A save to all groups is reported in the form and not in a
+toast, since it may name twenty of them. Stet has no charts, so those are drawn by hand.
 
 ## Putting it online
 Stet's pages are experimental, and `stet doc KNOWN.pages` lists their known bugs.

@@ -1,4 +1,6 @@
 // A member's own figures. Nothing here takes a user's id, so there's no way to name someone else.
+part proofs/figures
+
 import calls { Edit, LateEdit }
 import server/backend { Tx, User }
 import ./access
@@ -27,23 +29,53 @@ export mutation save(
   id: Text,
   change: Edit<Sheet>,
 ) -> Sheet {
+  write(user, edit db, edit tx, id, change.over(mine(user, db, id)))
+}
+
+// Saves a member's form in one group, and returns it as it was saved.
+fn write(user: User, edit db: State, edit tx: Tx, id: Str, typed: Sheet) -> Sheet {
+  claim if succeeds { is_own_edit(old db, db, user.id, stamp_of(old tx), id) }
+  claim if succeeds {
+    every other_id: Text { other_id == id or is_untouched(old db, db, other_id) }
+  }
+
+  claim if succeeds {
+    truth.is_sheet(db, id, user.id, result) and truth.is_sheet(db, id, user.id, typed)
+  }
+
+  claim if succeeds {
+    every server_id: Text {
+      truth.is_on_form(old db, id, server_id)
+        or truth.figure(db, id, user.id, server_id) == truth.figure(old db, id, user.id, server_id)
+    }
+  }
+
   var changed = access.own_group(db, user, id)
   saved = sheet_of(db, changed, user.id)
-  typed = change.over(saved)
   if typed.figures.map(it => it.server_id) != saved.figures.map(it => it.server_id) {
     fail calls.invalid("Those aren't the servers on the list. Reload the page, and try again.")
   }
 
+  proof lists_same_servers(db, changed, user.id, saved, typed)
+  spec earlier = changed
   member = filled_in(changed.members[user.id], typed)
   has_same_figures = member.delays == changed.members[user.id].delays
   if not has_same_figures { changed.check_is_not_moving() }
   changed.update_member(user.id, member)
+  prove keeps_figures(earlier, changed) == has_same_figures
+  prove has_same_figures or has_lapsed(earlier, changed)
+  prove rules.is_agreed_while_accepted(changed) or not rules.is_agreed_while_accepted(earlier)
+  prove replaces_entry(earlier, changed, user.id)
+  prove identical(db.groups.row(id), some(earlier))
+  prove has_same_figures or db.groups.row(id) != changed
+  prove truth.shows_entry(db, changed, user.id, typed)
   if has_same_figures {
     db.groups.put(id, changed)
   } else {
     history.save(edit db, edit tx, id, changed, :changed_figures(differences(saved, typed)))
   }
 
+  prove identical(db.groups.row(id), some(changed))
   sheet_of(db, changed, user.id)
 }
 
@@ -52,8 +84,7 @@ export mutation save(
 pub data Receipt { changed: List<Text> = [], held_still: List<Text> = [] }
 
 // Saves the form, and copies its figures to the member's other groups. A mutation that takes an
-// Edit can only reply with the saved value, so this takes a LateEdit, and checks it in the same
-// way.
+// Edit can only reply with the saved value, so this takes a LateEdit, and checks that as an Edit.
 export mutation save_to_all(
   user: User,
   edit db: State,
@@ -61,31 +92,98 @@ export mutation save_to_all(
   id: Text,
   change: LateEdit<Sheet>,
 ) -> Receipt {
+  // Nobody's figures change but mine, and nothing changes in a group that I'm not in.
+  claim if succeeds {
+    every group_id: Text { truth.spares_others(old db, db, user.id, group_id) }
+  }
+
+  // No other group loses a figure of mine, or my place.
+  claim if succeeds {
+    every group_id: Text {
+      group_id == id or truth.loses_nothing(old db, db, user.id, group_id)
+    }
+  }
+
+  // The form is saved as it was typed, and copied.
+  claim if succeeds { truth.is_sheet(db, id, user.id, change.now) }
+  claim if succeeds {
+    every group_id: Text {
+      group_id == id or truth.has_copies(old db, db, user.id, id, group_id)
+    }
+  }
+
+  // A group gets one line if a figure has changed, and otherwise none.
+  claim if succeeds {
+    every group_id: Text { is_own_edit(old db, db, user.id, stamp_of(old tx), group_id) }
+  }
+
   saved = save(user, edit db, edit tx, id, Edit.of(change.was, change.now))
   delays = Map.of(saved.figures, figure => (figure.server_id, figure.delay))
+  own_groups = access.own_groups(db, user)
+  spec first = db
+  prove are_on_form(first, user.id, id, delays)
   var receipt = Receipt {}
-  for (group_id, own) in access.own_groups(db, user) {
+  for at, (group_id, own) in own_groups {
+    invariant stamp_of(tx) == stamp_of(old tx)
+    invariant every other_id: Text {
+      if other_id != id and any it in own_groups[..at] { it.0 == other_id } {
+        is_copied(old db, db, user.id, stamp_of(old tx), other_id, delays)
+      } else {
+        is_untouched(first, db, other_id)
+      }
+    }
+
     if group_id == id {
       if saved.figures != change.was.figures { receipt.changed.push(own.name) }
       continue
     }
 
-    earlier = sheet_of(db, own, user.id)
-    copied = with_copies(earlier, delays)
-    if copied == earlier { continue }
-    if own.is_moving() {
-      receipt.held_still.push(own.name)
-    } else {
-      _ = save(user, edit db, edit tx, group_id, Edit.of(earlier, copied))
-      receipt.changed.push(own.name)
+    spec so_far = db
+    match copy_to(user, edit db, edit tx, group_id, delays) {
+      :changed => receipt.changed.push(own.name)
+      :held_still => receipt.held_still.push(own.name)
+      :same => {}
     }
+
+    proof one_more_copy(old db, first, so_far, db, user.id, stamp_of(old tx), group_id, delays)
+  }
+
+  prove is_own_edit(old db, db, user.id, stamp_of(old tx), id)
+  prove are_on_form(db, user.id, id, delays)
+  prove every other_id: Text {
+    other_id == id or is_copied(old db, db, user.id, stamp_of(old tx), other_id, delays)
   }
 
   receipt
 }
 
+type Copying = same | changed | held_still
+
+// A group is held still while it moves. That's no reason to refuse the member's other groups.
+fn copy_to(user: User, edit db: State, edit tx: Tx, id: Str, delays: Map<Text, Delay?>) -> Copying {
+  claim if succeeds { is_copied(old db, db, user.id, stamp_of(old tx), id, delays) }
+  claim if succeeds {
+    every other_id: Text { other_id == id or is_untouched(old db, db, other_id) }
+  }
+
+  own = access.own_group(db, user, id)
+  earlier = sheet_of(db, own, user.id)
+  copied = with_copies(earlier, delays)
+  if copied == earlier { return :same }
+  if own.is_moving() { return :held_still }
+  _ = write(user, edit db, edit tx, id, copied)
+  :changed
+}
+
 // The sheet keeps its place, its servers, and any figure that's blank or missing in `delays`.
 fn with_copies(sheet: Sheet, delays: Map<Text, Delay?>) -> Sheet {
+  claim result.place == sheet.place and result.figures.size == sheet.figures.size
+  claim every i, was in sheet.figures {
+    result.figures[i].server_id == was.server_id
+      and result.figures[i].delay
+        == if delays.get(was.server_id) is some(some(delay)) { some(delay) } else { was.delay }
+  }
+
   figures = sheet.figures.map(figure => {
     some(some(delay)) = delays.get(figure.server_id) else return figure
     Figure { ..figure, delay }
@@ -108,6 +206,8 @@ fn differences(saved: Sheet, typed: Sheet) -> List<FigureChange> {
 }
 
 fn sheet_of(db: State, of: Group, member_id: Str) -> Sheet {
+  claim truth.shows_entry(db, of, member_id, result)
+
   member = of.members[member_id]
   figures = servers.compared_by(db, of).map(server => {
     Figure { server_id: server.id, server_name: server.name, delay: member.delays.get(server.id) }
@@ -118,8 +218,25 @@ fn sheet_of(db: State, of: Group, member_id: Str) -> Sheet {
 
 // A figure for a retired server isn't on the sheet, and is kept in case the server comes back.
 fn filled_in(member: Member, sheet: Sheet) -> Member {
+  claim result.place == sheet.place
+  claim if sheet.figures.all_distinct(it => it.server_id) {
+    every it in sheet.figures { result.delays.get(it.server_id) == it.delay }
+  }
+
+  claim every id: Text {
+    result.delays.get(id) == member.delays.get(id) or any it in sheet.figures { it.server_id == id }
+  }
+
   var delays = copy member.delays
-  for figure in sheet.figures {
+  for at, figure in sheet.figures {
+    invariant if sheet.figures.all_distinct(it => it.server_id) {
+      every it in sheet.figures[..at] { delays.get(it.server_id) == it.delay }
+    }
+
+    invariant every id: Text {
+      delays.get(id) == member.delays.get(id) or any it in sheet.figures { it.server_id == id }
+    }
+
     match figure.delay {
       some(delay) => delays[figure.server_id] = delay
       none => _ = delays.swap_remove(figure.server_id)

@@ -54,6 +54,16 @@ pub fn record(
 // Saves a group, along with the event that changed it. If nothing has changed, there's no event.
 pub fn save(edit db: State, edit tx: Tx, id: Str, take changed: Group, take event: Event) {
   claim db.groups.row(id) is some(saved) and saved == old changed
+  claim if (old db).groups.row(id) != old changed {
+    identical(db.groups.row(id), some(old changed))
+      and db.groups.differs_only_at(old db.groups, id)
+      and any line_id: Text {
+        db.history.differs_only_at(old db.history, (id, line_id))
+          and (old db).history.row((id, line_id)) is none
+          and db.history.row((id, line_id)) is some(line)
+          and (line.at, line.author_id, line.event) == ((old tx).now, (old tx).user_id, old event)
+      }
+  }
 
   earlier = db.groups.get(id) else panic("only a saved group is changed")
   if earlier == changed { return }

@@ -1,7 +1,8 @@
 // What it takes for the page to be told the truth about a group. The queries claim these, and they
 // go by the saved rows alone: they don't call the code that they judge.
 import ./desk { Ticket }
-import ./group { Group }
+import ./figures { Sheet }
+import ./group { Delay, Group, Member }
 import ./move_list { Move }
 import ./progress { Act, DeskTerms, Handover, Status, Terms }
 import ./report { Player, Report }
@@ -201,6 +202,78 @@ pub spec fn is_accepted(db: State, group_id: Str) -> Bool {
 
 pub spec fn is_moving(db: State, group_id: Str) -> Bool {
   offer_to(db, group_id)?.acceptance?.start is not none
+}
+
+// ## A member's figures
+
+pub spec fn member_in(db: State, group_id: Str, user_id: Str) -> Member? {
+  db.groups.row(group_id)?.members.get(user_id)
+}
+
+pub spec fn figure(db: State, group_id: Str, user_id: Str, server_id: Str) -> Delay? {
+  member_in(db, group_id, user_id)?.delays.get(server_id)
+}
+
+pub spec fn is_on_form(db: State, group_id: Str, server_id: Str) -> Bool {
+  db.groups.row(group_id) is some(group) and is_compared(db, group, server_id)
+}
+
+// Whether a sheet has a member's place, and their figure or blank for each server that's compared.
+pub spec fn shows_entry(db: State, group: Group, user_id: Str, sheet: Sheet) -> Bool {
+  group.members.get(user_id) is some(member)
+    and sheet.place == member.place
+    and (every it in sheet.figures {
+      is_compared(db, group, it.server_id) and it.delay == member.delays.get(it.server_id)
+    })
+    and (every id: Text {
+      if is_compared(db, group, id) {
+        any it in sheet.figures { it.server_id == id }
+      }
+    })
+    and sheet.figures.all_distinct(it => it.server_id)
+}
+
+pub spec fn is_sheet(db: State, group_id: Str, user_id: Str, sheet: Sheet) -> Bool {
+  db.groups.row(group_id) is some(group) and shows_entry(db, group, user_id, sheet)
+}
+
+// Whether everyone else's entry is as it was, and so is the whole group if the user isn't in it.
+pub spec fn spares_others(before: State, after: State, user_id: Str, group_id: Str) -> Bool {
+  (is_member(before, user_id, group_id)
+      or after.groups.row(group_id) == before.groups.row(group_id))
+    and every id: Text {
+      id == user_id or member_in(after, group_id, id) == member_in(before, group_id, id)
+    }
+}
+
+// Whether a member has the place that they had, and a figure wherever they had one.
+pub spec fn loses_nothing(before: State, after: State, user_id: Str, group_id: Str) -> Bool {
+  member_in(after, group_id, user_id)?.place == member_in(before, group_id, user_id)?.place
+    and every id: Text {
+      figure(before, group_id, user_id, id) is none
+        or figure(after, group_id, user_id, id) is not none
+    }
+}
+
+// Whether a member's figures in one group have been copied to another, for just the servers that
+// are on both forms, unless its move is under way.
+pub spec fn has_copies(
+  before: State,
+  after: State,
+  user_id: Str,
+  from_id: Str,
+  to_id: Str,
+) -> Bool {
+  every id: Text {
+    original = figure(after, from_id, user_id, id)
+    is_copied = original is not none
+      and is_member(before, user_id, to_id)
+      and not is_moving(before, to_id)
+      and is_on_form(before, from_id, id)
+      and is_on_form(before, to_id, id)
+    figure(after, to_id, user_id, id)
+      == if is_copied { original } else { figure(before, to_id, user_id, id) }
+  }
 }
 
 // ## What a screen showed
