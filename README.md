@@ -26,117 +26,140 @@ demote or disable another.
 
 ## What's proved, and what's only tested
 
-The proofs trust Stet's store and sign-in, and say nothing about a call that panics. They stop at the
-server's reply, so the whole page is only tested, with its wording and the sums that it does itself,
-such as a server's gap and the desk's saving. Nothing can check that a figure is the one that the game
-showed, that a group is on the server that its members confirmed, or that a move was really made.
+These limits apply to every proof below.
 
-**Proved for every change that the server can save,** including those of a route that's added later
-(`State.rules` in src/state.stet, and src/rules.stet). Rows that were saved earlier aren't checked,
-except that the server won't start if a group's captain isn't a member, if someone hasn't confirmed
-the server of a group whose request is open, or if an accepted move lacks a figure or an agreement.
+- **The whole page is only tested.** That includes what it sends for a form or a press, its wording,
+  and the sums that it does itself, such as a server's gap and the desk's saving.
+- **The proofs trust Stet's store and sign-in,** and say nothing about a call that panics. Who can make
+  someone an engineer is only tested.
+- **Nothing is checked against the game:** that a figure is the one it showed, that a group is on the
+  server that its members confirmed, or that a move was really made.
+- **They go by account and by server, and not by name.** Two people can share a name. A person or a
+  server that's renamed keeps its figures and agreements, and old lines of history show the new name.
+- **They go by who is in the group at the time.** A captain can remove someone between offers, and a
+  move then doesn't need their agreement. An engineer who has left a group counts as outside it.
 
-- Nobody outside a group changes it, apart from joining it, and an engineer's answering its request
-  or starting or ending its move. Those change only the request's stage, and the server when a move is
-  done. Only its members add to its history, and engineers once it has asked for a move.
-- Only you can enter your figures, put yourself in a group, or agree to a move for yourself. Nobody
-  else can take back your agreement while the offer, the members and the figures stay the same.
-- When a figure changes, or someone joins or leaves, no agreement is left standing. Nobody's agreement
-  is carried over to another offer. Each such change, and each agreement that's taken back, starts a
-  new round of the offer, and an old round never returns.
-- A request is made in its asker's name and isn't rewritten. Only they or the captain withdraw it.
-  Once it's closed it stays as it is, until a member asks again.
-- Only an engineer outside the group offers a move or declines, in their own name, and only while the
-  request is open. An offer is of another server, and everyone has a figure for both. Its server,
-  engineer and remark never change. Only the captain, or someone whom it slows, turns it down.
-- Only you can confirm a server for yourself. Starting a group, joining it or correcting its server
-  confirms it. Only the captain corrects it, and only while no request is open. That ends everyone
-  else's confirmation, and nothing else ends one. While a request is open, every member has confirmed.
-- Only a member accepts an offer, in their own name, and only once every member has a figure for both
-  servers and everyone whose delay would rise has agreed. While the offer is open, the acceptance ends
+### Proved for every change that the server can save
+
+These also hold for a route that's added later (`State.rules` in src/state.stet, and src/rules.stet).
+
+- **Outsiders.** Nobody outside a group changes it, except by joining it, or as an engineer who answers
+  its request or starts or ends its move. An engineer changes only how far the request has got, and the
+  server when a move is done.
+- **Figures.** Only you can enter your figures, or put yourself in a group.
+- **Confirming.** Only you can confirm a server for yourself, which you also do by starting a group,
+  joining it or correcting its server. Only the captain corrects it, and only while no request is open.
+  That ends everyone else's confirmation. Nothing else does, so it carries over when a move is done.
+  While a request is open, every member has confirmed.
+- **Requests.** A request is in its asker's name, and isn't rewritten. Only they or the captain withdraw
+  it. Once it's closed it stays as it is, until a member asks again.
+- **Offers.** Only an engineer outside the group offers a move or declines, in their own name, and only
+  while the request is open. An offer is of another server, and is made only when everyone has a figure
+  for both. It's never rewritten. Only the captain, or someone whom it slows, turns it down.
+- **Agreeing.** Only you can agree to a move for yourself, or take that back. Every agreement ends when a
+  figure changes, or someone joins or leaves, and none passes to another offer.
+- **Accepting.** Only a member accepts an offer, in their own name, and only once everyone has a figure
+  for both servers and everyone whom it slows has agreed. While the offer is open, the acceptance ends
   just when a figure changes, someone joins or leaves, or an agreement is taken back. It never passes to
-  another offer. Each one adds to a count that never falls.
-- A move starts only on an acceptance that stands, with those figures and agreements. From then until
-  it's done or failed, the members, the figures and the request stay as they are, the group isn't
-  deleted, and the new server isn't retired. Only an engineer outside the group starts or ends one. A
-  start or a failure is in their own name, and only a move that has started can fail.
-- While a request is open, the group's server changes only when such an engineer marks a started move as
-  done, and only to the one on offer. The request is marked as moved just then, with both servers, and
-  nobody is slowed who hasn't agreed. A retired server isn't offered, agreed to, accepted or moved to,
-  and no move to it starts.
-- The captain is always a member. Only they remove someone else, and not while an offer is open. Only
+  another offer.
+- **Starting a move.** Only an engineer outside the group starts one, in their own name, and only while
+  its acceptance stands. Until it ends, the members, the figures and the request stay as they are, the
+  group isn't deleted, and the new server isn't retired.
+- **Ending a move.** Only an engineer outside the group marks a move as done or failed, and only one that
+  has started. A failure is in their name. While a request is open, the group's server changes only when
+  its move is done, and only to the one on offer. The request is marked as moved just then, with both
+  servers. No member is slowed who hasn't agreed.
+- **Retired servers.** One isn't offered, agreed to, accepted or moved to, and no move to it starts.
+- **The captain** is always a member. Only they remove someone else, and not while an offer is open. Only
   they change the group's name or link. Who takes over when they leave is only tested.
-- Only engineers change the servers, their capacity notes, or someone else's name.
-- A line of history has its author's account and its real time, is never edited, and goes just when
-  its group does. The name that's shown for an account is whatever it's called today. It can't tell of
-  a step that the saved group doesn't bear out. Any change to a group's members, figures, server,
-  confirmations or request adds a line. That the line is about that change, and which figures and lapsed
-  agreements it lists, are only tested.
+- **Engineers** alone change the servers, their capacity notes, or someone else's name.
+- **History.** Only a group's members add to it, and engineers once it has asked for a move. A line is
+  saved with its author and its real time, is never edited, and is deleted only with its group. It can't
+  contradict the group as it was then saved. Any change to the members, figures, server, confirmations
+  or request adds a line. That it's about that change, and lists the right figures and lapsed
+  agreements, is only tested.
 
-**Proved for each of today's queries and mutations that's named here** (their claims, and
-src/truth.stet). A new one needs its own claim.
+Data that was saved earlier isn't held to these. But the server won't start if a captain isn't a member,
+if someone hasn't confirmed the server while a request is open, or if an accepted move lacks a figure
+or an agreement.
 
-- In `groups.show`, `groups.mine` and `desk.review`, the ranking has just the servers that are in
-  service or are the group's own, and that have everyone's figure. Each comes once, with its true
-  worst and best, its place, and what each member would gain or lose. They're in order of worst delay
-  and then gap, and the other servers that the group compares are listed as unranked. An offer lists
-  just those whom it slows, by how much, and whether they've agreed. Each member is shown as having
-  confirmed just when they have, and a move with the servers that it was between. An acceptance and a
-  start are shown just when there is one, with who and when, and a failure with its reason. The order
-  of servers that tie, whom an unranked server waits for, the sentence about what an offer needs, who is
-  said to have corrected the server and from what, and which buttons someone gets are only tested.
-- `desk.queue` has every open request. Its worst delay now is right, no ranked server is fairer than
-  its fairest, and a move has the right servers. That the oldest comes first is only tested.
-- `move_list.all` has every group whose move is accepted or under way, and no other. Each has its name,
-  its size, both servers, when it was accepted, and who started it and when. It's overdue just when it
-  started over an hour ago. Those under way come first, by their start, and the rest by their acceptance.
-- `access.members_to_move` gives just a group's members, and only while its move is accepted or under
-  way. That `contacts.for_move` gives their email addresses and nobody else's is only tested.
-- `removals.since_move` names at most five people, each once, and none who is a member. That they're
-  the latest to have been removed since the last move, and when, are only tested.
-- `groups.confirm` goes through just when a member names the server that the group is on, and they've
-  then confirmed it. A newcomer gets through `membership.join` only by naming that server, which is
-  the one that `membership.invitation` shows. The daily limits come on top of that.
-- `requests.agree`, `requests.accept`, `desk.offer`, `desk.decline`, `moving.start`, `moving.mark_done`
-  and `moving.mark_failed` go through exactly when they should, and never if the request, the offer, its
-  round, the members or a figure differs from what was on the screen. An engineer's press also needs the
-  same count of acceptances, and the move to have got just as far. The daily limits in NOTES.md come on
-  top of that, and aren't in these claims. `requests.take_back` goes through for any member while an
-  offer is open and its move hasn't started. An agreement, its taking back, an offer, an acceptance, a
-  start, a move and a failure are then saved, and a second acceptance changes nothing in the group or
-  its history. Done looks again at the agreements and the new server, which the rules above keep as they
-  were at the start. `membership.leave` deletes the group just when the member was told that it would.
-  That the other mutations accept a valid call and save what was typed is only tested, and so is the
-  reason that a refusal gives.
-- When `figures.save_to_all` goes through, nobody's figures have changed but yours, and nothing in a
-  group that you aren't in. No other group has lost a figure of yours, or your place. The form is saved
-  as it was typed. Each figure on it replaces yours in just those of your other groups whose form has
-  that server and whose move isn't under way, and your other figures there stay. A group gets one line
-  of history if a figure changed, and otherwise none. That a valid save goes through, that a refused
-  one saves nothing, and which groups the reply names are only tested.
-- `groups.show`, `groups.mine`, `figures.mine` and `membership.invite_code` answer only a group's
-  members, and `desk.review`, `desk.queue` and `removals.since_move` only about groups that have asked.
-  `history.page` gives a group's own lines, only to its members and, once it has asked, to engineers.
-  `membership.invitation` and `membership.join` take a group's current link. That nothing else in a
-  reply gives away another group, or an email address, is only tested.
+### Proved of what the server answers
 
-**Capacity notes.** Their table is private to src/state.stet and src/capacity_notes.stet. The compiler
-checks that only `servers.managed` and `servers.update`, which take an engineer, can look inside a
-note, and that only an export in src/servers.stet can call those. None does today, and one that did
-would need an engineer too. It's proved that `servers.save`, which writes a note, puts none of it
-where players can see, and that no note changes the reply or the refusal of any query listed in
-src/privacy.stet. Today that's every query in src/ that a player can call. Mutations have no such
-proof, but scenes that differ only in their notes test every route. Nothing stops an engineer from
-typing a note into a message.
+These cover just the calls that are named (their claims, and src/truth.stet). A new one needs its own.
 
-**Checked at run time:** that a new offer's id differs from that of the one it replaces, which the
-proofs about offers rest on, that a name, a figure or a message is within its limits, and that a
-player is within their daily limit.
+- **The ranking** (`groups.show`, `groups.mine`, `desk.review`). A group compares its own server and
+  those in service. Each is ranked, once, if it has everyone's figure, and is otherwise listed as
+  unranked. They're in order of worst delay and then gap, with the right worst, best and place, and what
+  each member would gain or lose. The order of ties, and whom a server waits for, are only tested.
+- **A group's progress** (the same three). An offer lists just those whom it slows, by how much, and
+  whether they've agreed. Who has confirmed is right. An acceptance and a start are shown just when there
+  is one, with who and when. So is a finished move, with both servers, and a failed one, with its reason.
+  The rest is only tested, such as what an offer is said to need, and which buttons someone gets.
+- **The desk's requests** (`desk.queue`). Every open request is listed, with the right worst delay and
+  fairest server, and a finished move has the right servers. The order, and whether a request is shown
+  as needing an answer, are only tested.
+- **The moves to make** (`move_list.all`). It has just the groups whose move is accepted or under way,
+  each with its name, size and servers, when it was accepted, and who started it and when. A move is
+  overdue just when it started over an hour ago. Those under way come first, by when they started, and
+  then the rest, by when they were accepted.
+- **The players to move** (`access.members_to_move`) are just the group's members, and only while its
+  move is accepted or under way. That the engineer gets the right email addresses is only tested.
+- **The list of removed players** (`removals.since_move`) has at most five, each once, and none who is a
+  member. That it names the right people, or anyone at all, is only tested.
+- **Who may look.** Only members get a group, their form or its link (`groups.show`, `groups.mine`,
+  `figures.mine`, `membership.invite_code`). The desk only gets groups that have asked for a move. An
+  invitation takes the group's current link. That no reply gives away anything else, such as another
+  group or an email address, is only tested.
+- **Reading the history** (`history.page`). It gives only that group's lines, and only to its members
+  or, once it has asked, to engineers. That all the lines are there, in order, with the right author and
+  words, is only tested.
 
-**Everything else is only tested,** such as the limits on a group's size and a player's groups, the
-figures that a group needs before it asks, that removing someone replaces the link, the upgrade of
-earlier data, the mail and the accounts. The tests include races, lost replies, crashes, and generated
-histories that are compared with plain models.
+### Proved of what a press does
+
+These too cover just the calls that are named. The daily limits in NOTES.md can still refuse one.
+
+- **Confirming** (`groups.confirm`) goes through just when a member names the server that the group is
+  on, and is then saved.
+- **Joining** (`membership.join`) takes the group's current link. A newcomer also has to name the server
+  that the group is on, which is the one that the invitation shows.
+- **Agree, Accept, Offer, Decline, Start, Done and Failed** (in src/requests.stet, src/desk.stet and
+  src/moving.stet) go through just when the rules allow that step and the screen was up to date. A press
+  is refused if the request, the offer, the members or a figure isn't what was shown. It's also refused
+  if, during that offer, a figure or a member changed or an agreement was taken back, even if that was
+  then undone. An engineer's is refused too if a move has since been accepted, started or ended. Each
+  step is then saved, though for Decline that's only tested. A second acceptance changes nothing.
+- **Taking back an agreement** (`requests.take_back`) works at any time while the offer is open and its
+  move hasn't started.
+- **Leaving** (`membership.leave`) deletes the group just when the member was told that it would.
+- **"Save to all my groups"** (`figures.save_to_all`) changes nobody's figures but yours, and nothing in a
+  group that you aren't in. It saves the form that was sent, and copies each figure on it to your other
+  groups, wherever their form has that server and no move is under way. Your place and your other
+  figures there stay as they were, so nothing is blanked. A group gets one line of history if a figure
+  changed, and otherwise none. That a valid save goes through, that a refused one saves nothing, and
+  which groups are named afterward are only tested.
+
+For any other press, that it goes through when it should and saves what was sent is only tested. So is
+the reason that a refusal gives.
+
+### Capacity notes
+
+The compiler checks that only the engineers' list of servers and their form for one can read a note
+(`servers.managed` and `servers.update`), and both need an engineer. It's proved that saving a note puts
+none of it where players can see, and that no note changes the answer to any query that a player can
+call today (src/privacy.stet). That no note shows in the reply to a player's save is only tested.
+Nothing stops an engineer from typing a note into a message.
+
+### Checked on every call
+
+A name, a figure or a message is within its limits, and a player is within their daily limit. A new
+offer's id differs from that of the one it replaces, which the proofs about offers rest on.
+
+### Only tested
+
+Everything else is only tested, such as the limits on a group's size and a player's groups, the figures
+that a group needs before it asks, that removing someone replaces the link, the upgrade of earlier data,
+the mail and the accounts. The tests include races, lost replies, crashes, and generated histories that
+are compared with plain models.
 
 ## The code
 
