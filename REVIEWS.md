@@ -69,3 +69,60 @@ NOTES.md or README.md allows each of these. I tried them, and they could hurt a 
 - **Size:** 20 groups of 16 with 100 servers, many ties and the longest names, on a phone's width. Every
   ranking matched one worked out separately, and a save to all took under 0.1 s. Twelve callers saving at
   once left each player's groups alike, and that survived a kill.
+
+## 2027-01-09, a second review, at cc90ee8
+
+The code is the same as above, so those two bugs still stand. I left "Save to all my groups" alone, and
+looked at accounts, mail, the engineers' screens and the saved data. I ran the built server with a mail
+relay that I could make fail, and drove its page in Chromium. The Owls are Ann, Bo and Cy, on London.
+
+### Bugs
+
+I found no new one.
+
+### For the owner to decide
+
+Nothing in SPEC.md, NOTES.md or README.md rules these out. I saw each, and the worst come first.
+
+1. **Disabling a player locks in their agreement.** Eve is an engineer who plays in the Owls, and would
+   gain from Dallas. Once Bo had agreed to 105 ms slower, she disabled him and accepted. He couldn't take
+   it back, and got no mail. The engineer who made the move saw "Agreed", and no sign that he was disabled.
+2. **A group isn't told that its own server has been retired.** With Oslo retired, a group on it still
+   read "No ranked server is fairer than Oslo", and the desk gave Oslo as its fairest, saving 0 ms.
+   Neither its overview nor the engineer's screen for it says "retired". Once someone joins, it can't
+   ask until they give a figure for Oslo, which the game may no longer show.
+3. **A newcomer can stall a request while everyone is told to wait.** Dee joined after the Owls had asked,
+   and entered nothing. No server was ranked, so the engineer could only decline or write. Yet the desk
+   said "Needs an answer", and Dee's own screens said "With the engineers", with no "Enter my figures".
+   The only sign on her overview is "waiting for Dee", under the ranking.
+4. **Anyone with the link can cost a group its offer.** A stranger joined after the Owls had accepted,
+   which ended the acceptance and both agreements. The move then waited for his figures, and Ann
+   couldn't remove him without turning the offer down.
+5. **A captain can flood the members' mail.** Correcting the server back and forth sent Bo 499 copies of
+   "Please confirm your group's server" in a second. Each member gets their own, from the desk's address.
+6. **Two servers can look the same.** "US East" was accepted again with two spaces, and with a no-break
+   space, and so was "Dallas" with a zero-width space in it. A pasted name could split a group's figures.
+7. **An engineer's half-written offer closes when another server becomes the fairest.** Eve was writing
+   about Dallas, which the screen had chosen for her, when new figures put Tokyo first. Her text was
+   quoted in a notice, so she could copy it.
+8. **Searching People for "Disabled" or "Invited" gives "No results",** though the Role column shows both.
+
+### What else I tried, and found right
+
+- **Accounts:** joining from a group's link with a reload before the code, an address that's taken,
+  inviting twice, withdrawing, changing a password, and two admins demoting each other at once. A
+  demoted engineer's and a removed player's open screens emptied. Nobody's typing reached the next
+  person to sign in, or another group's form.
+- **Open dialogs:** Offer, Decline, Done, Failed, Accept, Turn down, Withdraw, Remove, Leave and Ask,
+  while someone else changed the group. Also two engineers editing one server, and a double click on Agree.
+- **Mail:** one address that was refused and one that was deferred held up nobody else's. Deferred mail
+  survived a kill, and came five minutes later.
+- **Races:** 60 rounds of two Starts, a take-back, a decline and a withdrawal at once never started a
+  move twice, or after one of the others. Twenty joins at once stopped at 16 members.
+- **Saved data:** a store that the build at db1e547 wrote opened with the same histories, and its
+  open offer went on to a move. A second server on one folder and a log that was cut short were refused.
+  A linked folder worked, and the order of captains survived a restart.
+- **Size:** with 10,000 open requests and 30 servers, the desk's query took 0.25 s, and its search worked.
+  A group with 39,000 long messages was deleted in 0.5 s.
+- **Text and layout:** markup and Arabic in names, the history's pages, unsaved figures through a reload
+  while servers were added, and the engineers' screens at 320 pixels wide.
