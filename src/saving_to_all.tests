@@ -342,6 +342,30 @@ test "the form names the groups that changed, and then goes on from what it save
   })
 }
 
+fn type_keys(tab: BrowserTab, keys: Str) {
+  for key in keys.chars { tab.press("{key}") }
+}
+
+test "a figure that's typed over a selection replaces it, before the reply or after"
+    with scenarios, test_tabs {
+  types_before_reply = each(true, false)
+  play(() => {
+    (owls, larks) = owls_and_larks()
+    tab = open_form(owls)
+    tab.type("London", "190")
+    tab.set_network(:late_reply(1s))
+    tab.click("Save to all my groups")
+    tab.press_in("Dallas", "ctrl+a")
+    if not types_before_reply { wait(2s) }
+    type_keys(tab, "45")
+    wait(2s)
+    expect tab.value("Dallas") == "45"
+
+    tab.click("Save to all my groups")
+    expect anns(owls) == "190 45 150" and anns(larks) == "190 45 150"
+  })
+}
+
 test "an invalid figure is saved in no group, and what was typed stays" with scenarios, test_tabs {
   play(() => {
     (owls, larks) = owls_and_larks()
