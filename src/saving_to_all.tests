@@ -24,7 +24,7 @@ import ./owls { Owls, with_delays }
 import ./requests
 import ./servers { add_server, column, retire }
 
-fn owls_and_larks() -> (Owls, Owls) {
+pub fn owls_and_larks() -> (Owls, Owls) {
   (eve, ann, cy) = (signed_in("admin"), joined("ann"), joined("cy"))
   names: List<Text> = ["London", "Dallas", "Tokyo"]
   server_ids = Map.of(names, name => (name, add_server(eve, name)))
