@@ -72,6 +72,7 @@ These also hold for a route that's added later (`State.rules` in src/state.stet,
 - **Retired servers.** One isn't offered, agreed to, accepted or moved to, and no move to it starts.
 - **The captain** is always a member. Only they remove someone else, and not while an offer is open. Only
   they change the group's name or link. Who takes over when they leave is only tested.
+- **Receipts.** Nobody else changes what's kept of your saves to all groups.
 - **Engineers** alone change the servers, their capacity notes, or someone else's name.
 - **History.** Only a group's members add to it, and engineers once it has asked for a move. A line is
   saved with its author and its real time, is never edited, and is deleted only with its group. It can't
@@ -110,6 +111,8 @@ These cover just the calls that are named (their claims, and src/truth.stet). A 
   `figures.mine`, `membership.invite_code`). The desk only gets groups that have asked for a move. An
   invitation takes the group's current link. That no reply gives away anything else, such as another
   group or an email address, is only tested.
+- **The receipt for a save to all** (`receipts.of_press`) is the caller's own, and is for the press that
+  they name.
 - **Reading the history** (`history.page`). It gives only that group's lines, and only to its members
   or, once it has asked, to engineers. That all the lines are there, in order, with the right author and
   words, is only tested.
@@ -186,6 +189,6 @@ For a hosting service, run `stet release --verify --target x86_64-linux-gnu` and
 - HOST=0.0.0.0 serves other machines, and PORT is 8080 by default. HOSTS lists the names that people call it by, separated by commas, such as notes.example.com or a router's nas.lan or nas.fritz.box. The server refuses any other, apart from an address or a local name such as localhost.
 - STET_BEHIND_PROXY=https says that a proxy in front of it handles TLS. With no proxy, as on a local network, set it to `none`. Passwords and cookies then travel unencrypted.
 - DATA is the folder that it saves in, which has to be on a disk that lasts. After the first start, set DATA_THERE=1, so that it won't start empty if that disk is missing. Back it up with `out/backup --from FOLDER --to NEW_FOLDER`, and never with cp.
-- Take a backup before you deploy over a release that had no confirmations, or in which accepting an offer moved the group. Its data opens, but going back takes that backup.
+- Take a backup before you deploy over a release that had no confirmations, or in which accepting an offer moved the group. Its data opens, but going back takes that backup. The same goes for a release that kept no receipts for "Save to all my groups".
 - ADMIN_EMAIL and ADMIN_PASSWORD add an admin. Use an address that's yours, since its mail can reset the password. If no admin can sign in, a new address adds another.
 - SMTP is the mail relay's HOST:PORT, and SMTP_LOGIN is user:password@HOST if it needs a login. MAIL_FROM is the sender's address, and SITE_URL is where a mail's links lead.

@@ -17,6 +17,7 @@ import ./owls { Owls, owls_with_figures, with_delays }
 import ./people { invited }
 import ./requests
 import ./reset { reset_a_password }
+import ./saving_to_all { save_to_all }
 import ./servers { add_server }
 
 const meant_to_be_shared: List<Exception> = [
@@ -199,6 +200,7 @@ fn ask(group: Owls, complaint: Str) {
   confirm(group, bo, "London")
   group.enter(ann, [("London", 10), ("Tokyo", 20)])
   group.enter(bo, [("London", 30), ("Tokyo", 20)])
+  _ = save_to_all(group, [("London", 11)])
   ann.send(Server.requests.ask(id, complaint))
 }
 

@@ -1,12 +1,13 @@
 // A member's own figures. Nothing here takes a user's id, so there's no way to name someone else.
 part proofs/figures
 
-import calls { Edit, LateEdit }
+import calls { Edit }
 import server/backend { Tx, User }
 import ./access
 import ./event { FigureChange }
 import ./group { Delay, Group, Member, Place }
 import ./history
+import ./receipts { Receipt }
 import ./servers
 import ./state { State }
 import ./truth
@@ -79,19 +80,16 @@ fn write(user: User, edit db: State, edit tx: Tx, id: Str, typed: Sheet) -> Shee
   sheet_of(db, changed, user.id)
 }
 
-// The names of the groups in which a figure changed, and of those in which one would have if their
-// move weren't under way. The oldest group comes first.
-pub data Receipt { changed: List<Text> = [], held_still: List<Text> = [] }
-
-// Saves the form, and copies its figures to the member's other groups. A mutation that takes an
-// Edit can only reply with the saved value, so this takes a LateEdit, and checks that as an Edit.
+// Saves the form, and copies its figures to the member's other groups. The reply has to be the form
+// as it was saved, so the page asks `receipts.of_press` which groups changed.
 export mutation save_to_all(
   user: User,
   edit db: State,
   edit tx: Tx,
   id: Text,
-  change: LateEdit<Sheet>,
-) -> Receipt {
+  press_id: Int,
+  change: Edit<Sheet>,
+) -> Sheet {
   // Nobody's figures change but mine, and nothing changes in a group that I'm not in.
   claim if succeeds {
     every group_id: Text { truth.spares_others(old db, db, user.id, group_id) }
@@ -105,7 +103,7 @@ export mutation save_to_all(
   }
 
   // The form is saved as it was typed, and copied.
-  claim if succeeds { truth.is_sheet(db, id, user.id, change.now) }
+  claim if succeeds { truth.is_sheet(db, id, user.id, change.over(mine(user, old db, id))) }
   claim if succeeds {
     every group_id: Text {
       group_id == id or truth.has_copies(old db, db, user.id, id, group_id)
@@ -117,7 +115,10 @@ export mutation save_to_all(
     every group_id: Text { is_own_edit(old db, db, user.id, stamp_of(old tx), group_id) }
   }
 
-  saved = save(user, edit db, edit tx, id, Edit.of(change.was, change.now))
+  claim if succeeds { db.receipts.differs_only_at(old db.receipts, (old tx).user_id) }
+
+  earlier = mine(user, db, id)
+  saved = write(user, edit db, edit tx, id, change.over(earlier))
   delays = Map.of(saved.figures, figure => (figure.server_id, figure.delay))
   own_groups = access.own_groups(db, user)
   spec first = db
@@ -134,7 +135,7 @@ export mutation save_to_all(
     }
 
     if group_id == id {
-      if saved.figures != change.was.figures { receipt.changed.push(own.name) }
+      if saved.figures != earlier.figures { receipt.changed.push(own.name) }
       continue
     }
 
@@ -154,7 +155,8 @@ export mutation save_to_all(
     other_id == id or is_copied(old db, db, user.id, stamp_of(old tx), other_id, delays)
   }
 
-  receipt
+  receipts.keep(edit db, tx.user_id, press_id, receipt)
+  saved
 }
 
 type Copying = same | changed | held_still

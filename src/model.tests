@@ -149,7 +149,7 @@ fn save_from_new_group(owls: Owls, member: TestClient, at: Location, figure: Fig
   id = member.send(Server.groups.start("Larks", owls.server_ids["London"], "Leeds"))
   delay: Int? = if figure > 0 { figure } else { none }
   change = typing(Owls { ..owls, id }, member, [(names[Int(at)], delay)])
-  _ = member.send(Server.figures.save_to_all(id, change))
+  _ = member.send(Server.figures.save_to_all(id, 1, change))
   member.send(Server.membership.leave(id, Seen.of(true)))
 }
 

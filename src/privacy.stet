@@ -5,6 +5,7 @@ import ./figures
 import ./groups
 import ./history
 import ./membership
+import ./receipts
 import ./servers
 import ./state { Capacity, State }
 
@@ -15,6 +16,7 @@ pub type Query =
   | groups
   | group(id: Text)
   | figures(id: Text)
+  | receipt(press_id: Int)
   | history(id: Text, before: Text)
   | invite_code(id: Text)
   | invitation(code: Text)
@@ -39,6 +41,7 @@ pub fn queries_ignore_notes(
     :groups => is_alike(db, noted, it => groups.mine(user, it))
     :group(id) => is_alike(db, noted, it => groups.show(user, it, id))
     :figures(id) => is_alike(db, noted, it => figures.mine(user, it, id))
+    :receipt(press_id) => is_alike(db, noted, it => receipts.of_press(user, it, press_id))
     :history(id, before) => is_alike(db, noted, it => history.page(user, it, id, before))
     :invite_code(id) => is_alike(db, noted, it => membership.invite_code(user, it, id))
     :invitation(code) => is_alike(db, noted, it => membership.invitation(user, it, code))

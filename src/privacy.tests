@@ -12,6 +12,7 @@ import ./main { play }
 import ./moves { owls_with_offer }
 import ./moving { carry_out }
 import ./reset { reset_a_password }
+import ./saving_to_all { save_to_all }
 import ./servers { Details, Headroom }
 import ./requests
 
@@ -52,6 +53,7 @@ test "no player can tell what a capacity note says, even by moving to its server
       reset_a_password(outsider, "spare{i}")
     }
 
+    _ = save_to_all(owls)
     agree(owls, owls.ann)
     owls.ann.send(Server.requests.accept(Seen.of(owls.report().terms)))
     carry_out(owls)

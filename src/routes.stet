@@ -13,6 +13,7 @@ import ./move_list
 import ./moving
 import ./notices
 import ./people
+import ./receipts
 import ./removals
 import ./requests
 import ./reset
@@ -38,6 +39,7 @@ pub fn add(edit router: backend.Router) {
   move_list.add_routes(edit router)
   moving.add_routes(edit router)
   people.add_routes(edit router)
+  receipts.add_routes(edit router)
   removals.add_routes(edit router)
   requests.add_routes(edit router)
   reset.add_routes(edit router)

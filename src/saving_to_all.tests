@@ -5,14 +5,14 @@
 //           bo                 15      120     240
 //   Larks   cy                 30      100     220
 //           ann, Texas        180        -     150
-import calls { Edit, LateEdit }
+import calls { Edit, ExportCall }
 import tasks
 import test_tabs { BrowserTab, css }
 import server/scenarios { TestClient, wait }
 import ./account { joined, signed_in }
 import ./agreement { agree }
 import ./confirming { lines }
-import ./figures { Receipt, Sheet }
+import ./figures { Sheet }
 import ./groups
 import ./history
 import ./main { play }
@@ -21,6 +21,7 @@ import ./moves { send_offer }
 import ./moving { accept_as }
 import ./notices { told }
 import ./owls { Owls, with_delays }
+import ./receipts { Receipt }
 import ./requests
 import ./servers { add_server, column, retire }
 
@@ -41,13 +42,27 @@ pub fn owls_and_larks() -> (Owls, Owls) {
 }
 
 // A member's form as it is now, and with these figures typed in.
-pub fn typing(group: Owls, member: TestClient, delays: [(Str, Int?)]) -> LateEdit<Sheet> {
+pub fn typing(group: Owls, member: TestClient, delays: [(Str, Int?)]) -> Edit<Sheet> {
   was = member.send(Server.figures.mine(group.id))
-  LateEdit { was, now: with_delays(was, delays) }
+  Edit.of(was, with_delays(was, delays))
 }
 
-fn save_to_all(group: Owls, delays: [(Str, Int?)] = []) -> Receipt {
-  group.ann.send(Server.figures.save_to_all(group.id, typing(group, group.ann, delays)))
+// Ann's press on her form as it is now, to send later.
+fn pressing(group: Owls, delays: [(Str, Int?)] = [], press_id: Int = 1) -> ExportCall<Sheet> {
+  Server.figures.save_to_all(group.id, press_id, typing(group, group.ann, delays))
+}
+
+fn receipt_of(member: TestClient, press_id: Int = 1) -> Receipt {
+  member.send(Server.receipts.of_press(press_id)) else panic("that press has no receipt")
+}
+
+fn send_to_all(member: TestClient, press: ExportCall<Sheet>) -> Receipt {
+  _ = member.send(press)
+  receipt_of(member)
+}
+
+pub fn save_to_all(group: Owls, delays: [(Str, Int?)] = []) -> Receipt {
+  send_to_all(group.ann, pressing(group, delays))
 }
 
 // What a member's form has for London, Dallas and Tokyo, as in "180 - 150".
@@ -108,8 +123,9 @@ test "a new place is saved in its own group, which isn't named for that" with sc
   play(() => {
     (owls, larks) = owls_and_larks()
     was = owls.ann.send(Server.figures.mine(owls.id))
-    moved_house = LateEdit { was, now: Sheet { ..was, place: "Waco" } }
-    expect owls.ann.send(Server.figures.save_to_all(owls.id, moved_house)).changed == ["Larks"]
+    moved_house =
+      Server.figures.save_to_all(owls.id, 1, Edit.of(was, Sheet { ..was, place: "Waco" }))
+    expect send_to_all(owls.ann, moved_house).changed == ["Larks"]
     expect owls.report().players[0].place == "Waco" and larks.report().players[1].place == "Texas"
   })
 }
@@ -145,35 +161,49 @@ test "a figure that's kept out of sight for a retired server isn't copied" with 
 test "my groups are those that I'm in when the save arrives" with scenarios {
   play(() => {
     (owls, larks) = owls_and_larks()
-    from_owls = Server.figures.save_to_all(owls.id, typing(owls, owls.ann, [("London", 190)]))
-    from_larks = Server.figures.save_to_all(larks.id, typing(larks, owls.ann, [("London", 170)]))
+    from_owls = pressing(owls, [("London", 190)])
+    from_larks = pressing(larks, [("London", 170)])
     larks.cy.send(Server.membership.remove(larks.id, id_of(larks.report(), "ann")))
     cys_larks = Owls { ..larks, ann: larks.cy }
     before = (cys_larks.report(), lines(cys_larks))
 
     expect owls.ann.send(from_larks) fails e and e.kind is :not_found
-    expect owls.ann.send(from_owls) == Receipt { changed: ["Owls"] }
+    expect send_to_all(owls.ann, from_owls) == Receipt { changed: ["Owls"] }
     expect anns(owls) == "190 40 150" and (cys_larks.report(), lines(cys_larks)) == before
 
-    sent_early = Server.figures.save_to_all(owls.id, typing(owls, owls.ann, []))
+    sent_early = pressing(owls)
     join_by_link(owls.ann, larks.cy.send(Server.membership.invite_code(larks.id)), "Texas")
-    expect owls.ann.send(sent_early).changed == ["Larks"] and anns(larks) == "190 40 150"
+    expect send_to_all(owls.ann, sent_early).changed == ["Larks"] and anns(larks) == "190 40 150"
   })
 }
 
 test "a form that's out of date, or has made-up servers, is saved nowhere" with scenarios {
   play(() => {
     (owls, larks) = owls_and_larks()
-    late = typing(owls, owls.ann, [("Tokyo", 160)])
+    late = pressing(owls, [("Tokyo", 160)])
     owls.enter(owls.ann, [("London", 195)])
-    expect owls.ann.send(Server.figures.save_to_all(owls.id, late)) fails e
-      and e.code == "changed_elsewhere"
+    expect owls.ann.send(late) fails e and e.code == "changed_elsewhere"
 
-    var made_up = typing(owls, owls.ann, [])
-    made_up.now.figures[0].server_id = "x"
-    expect owls.ann.send(Server.figures.save_to_all(owls.id, made_up)) fails e
+    was = owls.ann.send(Server.figures.mine(owls.id))
+    var made_up = copy was
+    made_up.figures[0].server_id = "x"
+    expect owls.ann.send(Server.figures.save_to_all(owls.id, 1, Edit.of(was, made_up))) fails e
       and e.kind is :invalid
+    expect owls.ann.send(Server.receipts.of_press(1)) is none
     expect anns(owls) == "195 40 150" and anns(larks) == "180 - 150"
+  })
+}
+
+test "each of my last ten presses has its own receipt, which nobody else gets" with scenarios {
+  play(() => {
+    (owls, larks) = owls_and_larks()
+    for press_id in 1..=10 { _ = owls.ann.send(pressing(owls, press_id: press_id)) }
+    expect larks.cy.send(Server.receipts.of_press(1)) is none
+    expect receipt_of(owls.ann, 1) == Receipt { changed: ["Larks"] }
+    expect receipt_of(owls.ann, 10) == Receipt {}
+
+    _ = owls.ann.send(pressing(owls, press_id: 11))
+    expect owls.ann.send(Server.receipts.of_press(1)) is none
   })
 }
 
@@ -264,10 +294,9 @@ test "a save to all that races a start either ends the acceptance or leaves the 
   play(() => {
     (owls, larks) = owls_and_larks()
     accept_dallas(owls)
-    change = typing(larks, owls.ann, [("London", 30)])
     racing = [
       owls.eve.new_call(Server.moving.start(owls.at_desk())),
-      owls.ann.new_call(Server.figures.save_to_all(larks.id, change)),
+      owls.ann.new_call(pressing(larks, [("London", 30)])),
     ]
     succeeded = simulate(only: [], () => tasks.map_index(2, i => racing[i].send().status() == 200))
     expect succeeded[1] and anns(larks) == "30 - 150"
@@ -283,13 +312,9 @@ test "of two saves to all at once, one wins in both groups, and a friend's save 
     (owls, larks) = owls_and_larks()
     cys = typing(larks, larks.cy, [("London", 31)])
     racing = [
-      owls.ann.new_call(Server.figures.save_to_all(owls.id, typing(owls, owls.ann, [
-        ("London", 190),
-      ]))),
-      owls.ann.new_call(Server.figures.save_to_all(larks.id, typing(larks, owls.ann, [
-        ("London", 170),
-      ]))),
-      larks.cy.new_call(Server.figures.save(larks.id, Edit.of(cys.was, cys.now))),
+      owls.ann.new_call(pressing(owls, [("London", 190)])),
+      owls.ann.new_call(pressing(larks, [("London", 170)])),
+      larks.cy.new_call(Server.figures.save(larks.id, cys)),
     ]
     succeeded = simulate(only: [], () => tasks.map_index(3, i => racing[i].send().status() == 200))
     expect succeeded[0] != succeeded[1] and succeeded[2]
@@ -304,11 +329,12 @@ test "a crash or a failing disk saves every group or none, and a retry names the
   play(() => {
     (owls, larks) = owls_and_larks()
     (owls_lines, larks_lines) = (lines(owls), lines(larks))
-    saving = Server.figures.save_to_all(owls.id, typing(owls, owls.ann, [("London", 190)]))
+    saving = pressing(owls, [("London", 190)])
     same_call = owls.ann.with_header("idempotency-key", "save")
     _ = simulate(() => same_call.post_call(saving))
     expect (anns(owls), anns(larks)) is ("200 40 150", "180 - 150") | ("190 40 150", "190 40 150")
-    expect same_call.send(saving) == Receipt { changed: ["Owls", "Larks"] }
+    _ = same_call.send(saving)
+    expect receipt_of(owls.ann) == Receipt { changed: ["Owls", "Larks"] }
     expect lines(owls)[1..] == owls_lines and lines(larks)[1..] == larks_lines
   })
 }
@@ -456,14 +482,14 @@ test "a figure that was saved on another device isn't undone by a save to all"
       tab.set_network(:ok)
       wait(30s)
       expect notices(tab)[0].contains("changed since you saw it")
+      expect tab.is_visible("This changed to “155” while you were editing.")
     } else {
       owls.enter(owls.ann, [("Tokyo", 155)])
       wait(5s)
+      tab.click("Save to all my groups")
+      expect tab.is_visible("This changed while you were editing.")
     }
 
-    // The form stops one press to mark the change, even if the server has already refused one.
-    tab.click("Save to all my groups")
-    expect tab.is_visible("This changed while you were editing.")
     expect anns(owls) == "200 40 155" and anns(larks) == "180 - 150"
     expect tab.value("London") == "190" and tab.value("Tokyo") == "155"
     tab.click("Save to all my groups")

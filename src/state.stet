@@ -11,6 +11,7 @@ import server/saved_state
 import server/store
 import ./event { Entry }
 import ./group { Group }
+import ./receipts { KeptReceipt }
 import ./roles { Role }
 import ./rules { Change }
 
@@ -110,6 +111,7 @@ pub type State {
 
   // By group, and then in order.
   pub history: store.Table<(Text, Text), Entry, store.InMemory, HistoryIndexes> = store.Table(),
+  pub receipts: store.Table<Text, List<KeptReceipt>> = store.Table(),  // by user id, oldest first
 }
 
 pub State is store.Tables
@@ -136,13 +138,17 @@ pub State is saved_state.Stored {
   // This runs after every change, whichever mutation, job or sign-up made it. If a rule is broken,
   // nothing is saved. `stet prove` shows that no change can break one that says `proved require`.
   fn rules(before: State, after: State, edit tx: saved_state.Tx) {
-    State { names, servers, capacities, groups, history } = after
+    State { names, servers, capacities, groups, history, receipts } = after
     is_engineer = tx.role >= Role.engineer.rank()
 
     only_own_name = names.all_changes(before.names, (member_id, _, _) => member_id == tx.user_id)
     kept_names =
       tx.keeps_rule("only an engineer can set someone else's name", only_own_name or is_engineer)
     proved require kept_names
+
+    own_receipts = receipts.all_changes(before.receipts, (user_id, _, _) => user_id == tx.user_id)
+    kept_own_receipts = tx.keeps_rule("only my own saves change my receipts", own_receipts)
+    proved require kept_own_receipts
 
     servers_kept =
       servers.all_changes(before.servers, (_, _, server) => { is_engineer and server is not none })

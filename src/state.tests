@@ -142,6 +142,12 @@ test "only an engineer can set someone else's name" {
   expect verdict("eve", :engineer, db => db.names.put("ann", "Ann")) == allowed
 }
 
+test "only my own saves change my receipts" {
+  rule = "only my own saves change my receipts"
+  expect verdict("ann", db => db.receipts.put("ann", [])) == allowed
+  expect verdict("eve", :engineer, db => db.receipts.put("ann", [])) == rule
+}
+
 test "only engineers change servers, and none is removed" {
   rule = "only engineers change servers, and none is removed"
   (id, renamed) = (each("london", "new"), GameServer { name: "Slough" })

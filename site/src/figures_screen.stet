@@ -1,13 +1,13 @@
 // Where a member types their own figures, and sees everyone's.
 import calls { Edit }
 import editing { Draft }
-import form_state
 import widgets/toasts
 import ../../share/wording
-import ../../src/figures { Receipt, Sheet }
+import ../../src/figures { Sheet }
 import ../../src/group { Delay }
 import ../../src/groups
 import ../../src/progress { Proposal }
+import ../../src/receipts
 import ../../src/report { Report }
 import ./figures_table { FiguresTable }
 import ./group_screen { GroupFrame }
@@ -50,17 +50,17 @@ view FiguresForm(
   has_other_groups: Bool,
 ) {
   var draft = Draft.of(sheet)
-  var receipt: Receipt? = none
+  var press_id: Int? = none
 
-  // Returns none if only this group was saved to.
-  fn save(change: Edit<Sheet>, to_all: Bool?) -> Receipt? {
+  fn save(change: Edit<Sheet>, to_all: Bool?) {
     if to_all == true {
-      return await Server.figures.save_to_all(group_id, form_state.for_later(change))
+      id = Random.below(1 << 50)
+      @press_id = id
+      await Server.figures.save_to_all(group_id, id, change)
+    } else {
+      await Server.figures.save(group_id, change)
+      toasts.show("Your figures are saved.", kind: :success)
     }
-
-    await Server.figures.save(group_id, change)
-    toasts.show("Your figures are saved.", kind: :success)
-    none
   }
 
   // This only fills the form, since the player should check that the figures still hold.
@@ -77,9 +77,8 @@ view FiguresForm(
     edits={edit @draft}
     key={group_id}
     on.submit={
-      @receipt = none
-      @receipt = await save(form)
-      if @receipt is not none { form.reset() }  // The form isn't told what a LateEdit saved.
+      @press_id = none
+      await save(form)
     }
   >
     <hgroup>
@@ -106,7 +105,7 @@ view FiguresForm(
     </div>
     <Field label="Where you play from" value={edit @draft.place} required/>
     if offer is some(open) { <ChangeWarning offer={open}/> }
-    if @receipt is some(receipt) { <SavedToAll receipt={receipt}/> }
+    if @press_id is some(id) { <SavedToAll press_id={id}/> }
     <div class="row">
       <button class="primary">"Save my figures"</button>
       if has_other_groups {
@@ -117,7 +116,10 @@ view FiguresForm(
 }
 
 // This stays until the next save, since a toast would go before twenty names had been read.
-view SavedToAll(receipt: Receipt) {
+view SavedToAll(press_id: Int) {
+  live fetched = Server.receipts.of_press(press_id)
+
+  some(some(receipt)) = @fetched else return
   <p class="alert success" role="status">
     if receipt.changed.is_empty() {
       "No group's figures changed."
