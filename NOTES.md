@@ -2,13 +2,7 @@
 
 ## Open questions
 
-- **What should "Save to all my groups" do about another group whose move is under way?** The ticket
-  copies to each group, but rule 17 holds that one's figures still. So it's left as it was, the rest are
-  saved, and the screen names it if a figure there would have changed. Nothing is copied to it later.
-  The other choice is to refuse the whole save.
-- **Should it copy a figure that isn't on the form?** A group keeps my figure for a retired server out
-  of sight, and another of my groups may still be on that server. It isn't copied, since a figure that I
-  can't see or correct would replace one that I can.
+None.
 
 ## Rules that must always hold
 
@@ -61,6 +55,7 @@ The rules:
     accepted, or if the acceptance or the start that they saw has ended, even when another has followed.
 20. Saving to all my groups changes nobody's figures but mine, and only in groups that I'm in.
 21. Saving to all my groups never blanks a figure in another group.
+22. A save's reply never alters what I've typed or selected since the press.
 
 ## Other rules that a user would notice
 
@@ -68,7 +63,12 @@ The rules:
 - Figures belong to one group. A player can fill their blanks from another of their groups.
 - Someone in more than one group also has "Save to all my groups". It saves the form, and copies every
   figure on it, edited or not, over theirs in each group that they're in when it arrives, if that group's
-  form has the server. Blanks and places aren't copied. It happens once, and links nothing.
+  form has the server. Blanks, places and figures that aren't on the form aren't copied. It happens once,
+  and links nothing. Another group whose move is under way is left out, and is named if a figure there
+  would have changed.
+- The figures, the group's settings and my name can still be edited while they're being saved, but can't
+  be sent again until the reply has come. The forms that send a message, an invitation or a new password
+  empty once that has gone. Keys pressed meanwhile are entered afterward, or else quoted in a notice.
 - A copied figure that differs is a change like any other: its group gets a line of history, and its
   agreements and acceptance end. The screen names the groups in which a figure changed, or says that
   none did. If the form is refused, or the lines would pass the daily limit, no group is saved.

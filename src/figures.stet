@@ -103,7 +103,10 @@ export mutation save_to_all(
   }
 
   // The form is saved as it was typed, and copied.
-  claim if succeeds { truth.is_sheet(db, id, user.id, change.over(mine(user, old db, id))) }
+  claim if succeeds {
+    truth.is_sheet(db, id, user.id, change.over(mine(user, old db, id)))
+  }
+
   claim if succeeds {
     every group_id: Text {
       group_id == id or truth.has_copies(old db, db, user.id, id, group_id)
@@ -115,7 +118,9 @@ export mutation save_to_all(
     every group_id: Text { is_own_edit(old db, db, user.id, stamp_of(old tx), group_id) }
   }
 
-  claim if succeeds { db.receipts.differs_only_at(old db.receipts, (old tx).user_id) }
+  claim if succeeds {
+    db.receipts.differs_only_at(old db.receipts, (old tx).user_id)
+  }
 
   earlier = mine(user, db, id)
   saved = write(user, edit db, edit tx, id, change.over(earlier))

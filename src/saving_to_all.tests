@@ -343,7 +343,9 @@ test "a crash or a failing disk saves every group or none, and a retry names the
 
 fn open_form(group: Owls) -> BrowserTab { group.ann.open_tab("/groups/{group.id}/figures") }
 
-fn notices(tab: BrowserTab) -> List<Text> { tab.texts(css("form .alert, form .form-error")) }
+fn notices(tab: BrowserTab) -> List<Text> {
+  tab.texts(css("form .alert, form .form-error, #notices [role=alert]"))
+}
 
 test "the form names the groups that changed, and then goes on from what it saved"
     with scenarios, test_tabs {
@@ -389,6 +391,43 @@ test "a figure that's typed over a selection replaces it, before the reply or af
 
     tab.click("Save to all my groups")
     expect anns(owls) == "190 45 150" and anns(larks) == "190 45 150"
+  })
+}
+
+test "a selection outlasts the reply, even in a figure that's saved with another spelling"
+    with scenarios, test_tabs {
+  (button, spelling) = (each("Save my figures", "Save to all my groups"), each("0190", "190 "))
+  play(() => {
+    (owls, _) = owls_and_larks()
+    tab = open_form(owls)
+    tab.type("London", spelling)
+    tab.set_network(:late_reply(1s))
+    tab.click(button)
+    tab.press_in("London", "ctrl+a")
+    wait(2s)
+    type_keys(tab, "45")
+    expect tab.value("London") == "45" and anns(owls) == "190 40 150"
+  })
+}
+
+test "a press during a save is refused with the reason, but a double click is one press"
+    with scenarios, test_tabs {
+  play(() => {
+    (owls, larks) = owls_and_larks()
+    tab = open_form(owls)
+    tab.type("London", "190")
+    tab.set_network(:late_reply(1500ms))
+    tab.click("Save my figures")
+    wait(600ms)
+    tab.click("Save to all my groups")
+    wait(2s)
+    expect notices(tab) == ["That wasn't saved, since your last save was still on its way."]
+    expect anns(owls) == "190 40 150" and anns(larks) == "180 - 150"
+
+    if each(false, true) { tab.set_network(:late_reply(1s)) }
+    tab.double_click("Save to all my groups")
+    wait(2s)
+    expect notices(tab) == ["Your figures changed in Larks."]
   })
 }
 
@@ -448,7 +487,7 @@ test "the form says which group was held still, and why a save is refused"
     tab.click("Save to all my groups")
     expect notices(tab) == [
       "Figures can't be changed while the move is under way.",
-      "The group's move is under way, so that has to wait until it has ended.",
+      "The group's move is under way, so that has to wait until it has ended. Dismiss",
     ]
     expect tab.value("London") == "190"
   })
@@ -482,14 +521,14 @@ test "a figure that was saved on another device isn't undone by a save to all"
       tab.set_network(:ok)
       wait(30s)
       expect notices(tab)[0].contains("changed since you saw it")
-      expect tab.is_visible("This changed to “155” while you were editing.")
     } else {
       owls.enter(owls.ann, [("Tokyo", 155)])
       wait(5s)
-      tab.click("Save to all my groups")
-      expect tab.is_visible("This changed while you were editing.")
     }
 
+    // The form stops one press to mark the change, even if the server has already refused one.
+    tab.click("Save to all my groups")
+    expect tab.is_visible("This changed while you were editing.")
     expect anns(owls) == "200 40 155" and anns(larks) == "180 - 150"
     expect tab.value("London") == "190" and tab.value("Tokyo") == "155"
     tab.click("Save to all my groups")

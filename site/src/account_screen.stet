@@ -1,7 +1,8 @@
 // A user's own account.
+import calls { Edit }
 import editing { Draft }
 import widgets/toasts
-import ../../src/account
+import ../../src/account { UserName }
 import ./layout { Field, Shell }
 
 view AccountScreen() at "/account" in Shell {
@@ -9,19 +10,21 @@ view AccountScreen() at "/account" in Shell {
   var name = Draft.of(@me.name)
   var is_changed = false
 
+  // A form that waited for this would hold back what's typed meanwhile (AGENTS.md).
+  fn send_name(change: Edit<UserName>) { rename(change) }
+
+  action rename(change: Edit<UserName>) {
+    skip if running
+
+    await Server.account.rename(change)
+    toasts.show("Your name has been changed.", kind: :success)
+  }
+
   <title>"Your account"</title>
   <h1>"Your account"</h1>
-  <form
-    class="card short-form"
-    edits={edit @name}
-    key={1}
-    on.submit={
-      await Server.account.rename(form)
-      toasts.show("Your name has been changed.", kind: :success)
-    }
-  >
+  <form class="card short-form" edits={edit @name} key={1} on.submit={send_name(form)}>
     <Field label="Name that others see" value={edit @name} required autocomplete="nickname"/>
-    <button>"Change name"</button>
+    <button aria-busy={rename.running}>"Change name"</button>
   </form>
   <form
     class="card short-form"

@@ -52,8 +52,13 @@ view FiguresForm(
   var draft = Draft.of(sheet)
   var press_id: Int? = none
 
-  fn save(change: Edit<Sheet>, to_all: Bool?) {
-    if to_all == true {
+  // A form that waited for this would hold back what's typed meanwhile (AGENTS.md).
+  fn send(change: Edit<Sheet>, to_all: Bool?) { save(change, to_all == true) }
+
+  action save(change: Edit<Sheet>, to_all: Bool) {
+    skip if running
+
+    if to_all {
       id = Random.below(1 << 50)
       @press_id = id
       await Server.figures.save_to_all(group_id, id, change)
@@ -77,8 +82,9 @@ view FiguresForm(
     edits={edit @draft}
     key={group_id}
     on.submit={
+      if save.running { fail calls.invalid("That wasn't saved, since your last save was still on its way.") }
       @press_id = none
-      await save(form)
+      send(form)
     }
   >
     <hgroup>
@@ -107,9 +113,9 @@ view FiguresForm(
     if offer is some(open) { <ChangeWarning offer={open}/> }
     if @press_id is some(id) { <SavedToAll press_id={id}/> }
     <div class="row">
-      <button class="primary">"Save my figures"</button>
+      <button class="primary" aria-busy={save.running}>"Save my figures"</button>
       if has_other_groups {
-        <button name="to_all" value="true">"Save to all my groups"</button>
+        <button name="to_all" value="true" aria-busy={save.running}>"Save to all my groups"</button>
       }
     </div>
   </form>

@@ -1,4 +1,5 @@
 // The captain's form, for the group's name and the server that it's on.
+import calls { Edit }
 import editing { Draft }
 import widgets/toasts
 import ../../src/groups { Settings }
@@ -17,15 +18,17 @@ pub view SettingsForm(group: Report) {
     if @is_home_fixed { @draft.home_id.set(group.home.id) }
   }
 
-  <form
-    class="card"
-    edits={edit @draft}
-    key={group.id}
-    on.submit={
-      await Server.groups.update(group.id, form)
-      toasts.show("The settings are saved.", kind: :success)
-    }
-  >
+  // A form that waited for this would hold back what's typed meanwhile (AGENTS.md).
+  fn send(change: Edit<Settings>) { save(change) }
+
+  action save(change: Edit<Settings>) {
+    skip if running
+
+    await Server.groups.update(group.id, change)
+    toasts.show("The settings are saved.", kind: :success)
+  }
+
+  <form class="card" edits={edit @draft} key={group.id} on.submit={send(form)}>
     <h2>"Settings"</h2>
     <Field label="Group name" value={edit @draft.name} required/>
     if not @is_home_fixed {
@@ -41,6 +44,6 @@ pub view SettingsForm(group: Report) {
         </small>
       </div>
     }
-    <button>"Save"</button>
+    <button aria-busy={save.running}>"Save"</button>
   </form>
 }
