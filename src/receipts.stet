@@ -9,16 +9,17 @@ pub data Receipt { changed: List<Text> = [], held_still: List<Text> = [] }
 // The page makes up `press_id`, so that it never shows the receipt for a save from another tab.
 pub data KeptReceipt { press_id: Int, receipt: Receipt }
 
-// A tab asks for its own straight away, so this only has to outlast the other tabs' saves meanwhile.
+// A tab asks for its own straight away, so this only has to outlast the other tabs' saves
+// meanwhile.
 const kept_per_player = 10
 
 // Returns none if that press hasn't been saved.
 export query of_press(user: User, db: State, press_id: Int) -> Receipt? {
-  claim succeeds and if result is some(found) {
-    db.receipts.row(user.id) is some(own) and any it in own {
-      it.press_id == press_id and it.receipt == found
+  claim succeeds
+    and if result is some(found) {
+      db.receipts.row(user.id) is some(own)
+        and any it in own { it.press_id == press_id and it.receipt == found }
     }
-  }
 
   own = try db.receipts.get(user.id)
   own.last_where(it => it.press_id == press_id)?.receipt

@@ -202,6 +202,16 @@ pub fn Change.starts_only_accepted_move(self) -> Bool {
     and is_agreed(after)
 }
 
+// A disabled player can't take their agreement back, so it isn't enough to start on.
+pub fn Change.starts_slowing_only(self, is_enabled: fn(Str) -> Bool) -> Bool {
+  (some(after), some(offer)) = (@after, offer_in(@after)) else return true
+  not @starts() or after.members.all((id, member) => {
+    member.delays.get(after.home_id) is some(now)
+      and member.delays.get(offer.server_id) is some(then)
+      and (then <= now or is_enabled(id))
+  })
+}
+
 // Once a move has started, the members, the figures and the request stay as they are until it ends.
 pub fn Change.holds_moving_group_still(self) -> Bool {
   if start_in(@before) is none { return true }

@@ -2,8 +2,6 @@
 // each form that stays open after its save, and compares it with plain text fields.
 import test_tabs { BrowserTab, css }
 import server/scenarios { wait }
-import ./account
-import ./figures
 import ./main { play }
 import ./owls { Owls }
 import ./saving_to_all { owls_and_larks }

@@ -308,6 +308,14 @@ pub State is saved_state.Stored {
       tx.keeps_rule("a move starts only once it's accepted and agreed", accepted_start)
     proved require kept_accepted_start
 
+    enabled_start = all_groups(before, after, tx, change => {
+      change.starts_slowing_only(id => tx.members.get(id)?.disabled != true)
+    })
+
+    kept_enabled_start =
+      tx.keeps_rule("no move starts while someone whom it slows is disabled", enabled_start)
+    proved require kept_enabled_start
+
     held_still = all_groups(before, after, tx, change => change.holds_moving_group_still())
     kept_held_still = tx.keeps_rule("a group is held still while it moves", held_still)
     proved require kept_held_still

@@ -472,6 +472,32 @@ test "a move starts only once it's accepted and agreed" {
     == rule
 }
 
+test "no move starts while someone whom it slows is disabled" {
+  rule = "no move starts while someone whom it slows is disabled"
+  (on_dallas, is_disabled, expected) =
+    each((51, true, rule), (51, false, allowed), (50, true, allowed), (49, true, allowed))
+  var tx = saved_state.fake_tx("eve", Moment.epoch(), Role.engineer.rank())
+  cy = members.add_account(edit tx, "cy@example.com", members.no_password(), database).id
+  if is_disabled {
+    members.disable(edit tx, cy, members.allowed_by_app(), database)
+  }
+
+  agreed = offered("dallas", ["ann", cy])
+  var group = owls(accepted(agreed))
+  group.members[cy] = Member {
+    place: "Lima",
+    delays: Map.of_pairs([("london", 50), ("dallas", on_dallas)]),
+  }
+
+  before = sample_state(group)
+  var after = copy before
+  _ = after.groups.update("owls", owls => owls.set_stage(started(agreed)))
+  after.history.insert(("owls", "2"), entry_by("eve", :started_move("dallas")))
+  saved_state.run_rules(before, after, edit tx)
+  broken: Text = tx.broken_rule?.text() else allowed
+  expect broken == expected
+}
+
 test "a group is held still while it moves" {
   (rule, next_round) = ("a group is held still while it moves", offered("dallas", round: 1))
   expect on_new_figures(started(), next_round) == rule

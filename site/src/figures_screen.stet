@@ -82,7 +82,9 @@ view FiguresForm(
     edits={edit @draft}
     key={group_id}
     on.submit={
-      if save.running { fail calls.invalid("That wasn't saved, since your last save was still on its way.") }
+      if save.running {
+        fail calls.invalid("That wasn't saved, since your last save was still on its way.")
+      }
       @press_id = none
       send(form)
     }
@@ -126,6 +128,7 @@ view SavedToAll(press_id: Int) {
   live fetched = Server.receipts.of_press(press_id)
 
   some(some(receipt)) = @fetched else return
+
   <p class="alert success" role="status">
     if receipt.changed.is_empty() {
       "No group's figures changed."
