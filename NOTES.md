@@ -56,6 +56,7 @@ The rules:
 20. Saving to all my groups changes nobody's figures but mine, and only in groups that I'm in.
 21. Saving to all my groups never blanks a figure in another group.
 22. A save's reply never alters what I've typed or selected since the press.
+23. No move starts while someone whom it slows is disabled. Only engineers are told who is disabled.
 
 ## Other rules that a user would notice
 
@@ -140,6 +141,9 @@ The rules:
 - A disabled player stays in their groups, and holds up a move like anyone else, until the captain
   removes them. Nobody can remove or replace a captain who is disabled or has stopped playing, so if a
   move needs them, the others have to start a new group.
+- A Start is refused, with their names, while anyone whom the move slows is disabled, whoever disabled
+  them. Their agreement and the acceptance stand, so it can start once they're enabled again. A move
+  that's under way can still be ended.
 - Two people may have the same name, and a name is shown as it is today, even on old lines. Figures,
   confirmations and agreements go by account.
 - A group's history is kept for as long as the group is.

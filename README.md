@@ -63,8 +63,8 @@ These also hold for a route that's added later (`State.rules` in src/state.stet,
   just when a figure changes, someone joins or leaves, or an agreement is taken back. It never passes to
   another offer.
 - **Starting a move.** Only an engineer outside the group starts one, in their own name, and only while
-  its acceptance stands. Until it ends, the members, the figures and the request stay as they are, the
-  group isn't deleted, and the new server isn't retired.
+  its acceptance stands and nobody whom it slows is disabled. Until it ends, the members, the
+  figures and the request stay as they are, the group isn't deleted, and the new server isn't retired.
 - **Ending a move.** Only an engineer outside the group marks a move as done or failed, and only one that
   has started. A failure is in their name. While a request is open, the group's server changes only when
   its move is done, and only to the one on offer. The request is marked as moved just then, with both

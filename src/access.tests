@@ -176,9 +176,9 @@ fn set_up_users(name: Str, take_steps: fn(Owls, Str) fails CallError) -> Custome
     people: [user],
     staff: [copy admin, copy clerk],  // They may see every user's data.
     staff_only: [
-      "/_calls/contacts/*", "/_calls/desk/*", "/_calls/move_list/*", "/_calls/moving/*",
-      "/_calls/people/*", "/_calls/removals/*", "/_calls/servers/add", "/_calls/servers/managed",
-      "/_calls/servers/update",
+      "/_calls/contacts/*", "/_calls/desk/*", "/_calls/disabled/*", "/_calls/move_list/*",
+      "/_calls/moving/*", "/_calls/people/*", "/_calls/removals/*", "/_calls/servers/add",
+      "/_calls/servers/managed", "/_calls/servers/update",
     ],
     refused: [
       (signed_out, "/_calls/account/me"),

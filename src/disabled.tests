@@ -1,12 +1,23 @@
-// No move starts while someone whom it slows is disabled. Dallas slows Bo, and not Ann.
+// Most of these use the two Owls of confirming.tests, where Dallas slows Bo and not Ann.
+import calls { Seen }
+import tasks
 import server/scenarios { checkpoint, wait }
+import server/two_worlds
+import ./agreement { agree }
 import ./confirming { lines }
 import ./main { play }
 import ./membership { id_of }
+import ./moves { send_offer }
 import ./moving { accept_as, owls_to_accept }
 import ./notices { told }
 import ./owls { Owls }
 import ./people { invited }
+import ./desk
+import ./progress { DeskTerms }
+import ./history
+import ./requests { owls_asking }
+import ./reset { reset_a_password }
+import ./saving_to_all { save_to_all }
 
 fn set_disabled(owls: Owls, id: Str, is_disabled: Bool = true) {
   owls.eve.send(Server.people.set_disabled(id, is_disabled))
@@ -31,4 +42,86 @@ test "a start is refused while a slowed player is disabled, and goes through onc
     fay.send(start)
     expect owls.report().handover.is_moving and told(since, "making its move") == ["ann", "bo"]
   })
+}
+
+test "someone who isn't slowed holds up no start, and nobody holds up a move that's under way"
+    with scenarios {
+  play(() => {
+    (owls, (fay, _)) = (owls_to_accept(), invited("fay", :engineer))
+    accept_as(owls, owls.ann)
+    (group, seen) = (owls.report(), owls.at_desk())
+    set_disabled(owls, id_of(group, "ann"))
+    expect fay.send(Server.disabled.holdups()).is_empty()
+    fay.send(Server.moving.start(seen))
+
+    set_disabled(owls, id_of(group, "bo"))
+    expect fay.send(Server.disabled.holdups()).is_empty()
+    moving = fay.send(Server.desk.review(owls.id))
+    under_way = Seen.of(DeskTerms { terms: moving.terms, handover: moving.handover })
+    (ending, home) = each(
+      (Server.moving.mark_done(under_way), "Dallas"),
+      (Server.moving.mark_failed(under_way, "It timed out."), "London"),
+    )
+    fay.send(ending)
+    expect fay.send(Server.desk.review(owls.id)).home.name == home
+  })
+}
+
+test "the refusal names each slowed player who is disabled, even one who was before the acceptance"
+    with scenarios {
+  play(() => {
+    owls = owls_asking()
+    owls.enter(owls.cy, [("Tokyo", 200)])  // Tokyo slows Ann and Bo, and not Cy.
+    send_offer(owls, "Tokyo")
+    for member in [copy owls.ann, copy owls.bo] { agree(owls, member) }
+    group = owls.report()
+    set_disabled(owls, id_of(group, "bo"))
+    accept_as(owls, owls.cy)
+    seen = owls.at_desk()
+    for name in ["ann", "cy"] { set_disabled(owls, id_of(group, name)) }
+    expect owls.eve.send(Server.moving.start(seen)) fails e
+      and e.message == "The move can't start while ann and bo are disabled."
+  })
+}
+
+test "a start that races a disabling either goes through or is refused for that" with scenarios {
+  set_time_limit(5m)
+  play(() => {
+    (owls, (fay, _)) = (owls_to_accept(), invited("fay", :engineer))
+    accept_as(owls, owls.ann)
+    racing = [
+      fay.new_call(Server.moving.start(owls.at_desk())),
+      owls.eve.new_call(Server.people.set_disabled(id_of(owls.report(), "bo"), true)),
+    ]
+    statuses = simulate(only: [], () => tasks.map_index(2, i => racing[i].send().status()))
+    is_moving = owls.report().handover.is_moving
+    expect statuses == [if is_moving { 200 } else { 400 }, 200]
+    expect fay.send(Server.disabled.holdups()).is_empty() == is_moving
+  })
+}
+
+// Everyone here has the same password, and signing in with Bo's is meant to tell him.
+test "a player can't tell that a friend is disabled" with scenarios {
+  set_time_limit(5m)
+  two_worlds.run(
+    play,
+    worlds => {
+      owls = owls_to_accept()
+      accept_as(owls, owls.ann)
+      (bo_id, seen) = (id_of(owls.report(), "bo"), owls.at_desk())
+      _ = worlds.secretly(owner: owls.eve, outsiders: [copy owls.ann], () => {
+        owls.eve.post_call(Server.people.set_disabled(bo_id, true))
+      })
+
+      engineers_presses = [
+        Server.moving.start(seen), Server.moving.mark_done(seen),
+        Server.moving.mark_failed(seen, "No."), Server.desk.decline(seen, "No."),
+      ]
+      for press in engineers_presses { _ = owls.ann.post_call(press) }
+      _ = owls.ann.post_call(Server.history.page(owls.id, ""))
+      _ = save_to_all(owls)
+      reset_a_password(owls.ann, "spare")
+    },
+    except: ["POST /_calls/account/sign_in"],
+  )
 }

@@ -2,6 +2,7 @@
 // The model keeps no list of who has agreed. It notes when each thing last happened, and compares.
 import calls { Seen }
 import server/scenarios { TestClient }
+import ./account { signed_in }
 import ./agreement { agree }
 import ./main { play }
 import ./moves { send_offer }
@@ -13,7 +14,9 @@ import ./requests
 import ./saving_to_all { typing }
 import ./groups
 import ./figures
-import ./membership
+import ./membership { id_of }
+import ./desk
+import ./people
 
 type Player = ann | bo | cy
 type Location = london | dallas | lisbon
@@ -33,6 +36,7 @@ type Step =
   | look                  // Eve opens the offer, and leaves that screen as it is.
   | press(Button)
   | press_on_old_screen(Button)
+  | start_while_disabled(Player)  // They're enabled again afterward.
 
 type Button = start | done | failed
 
@@ -116,6 +120,8 @@ fn Model.apply(edit self, step: Step) -> Bool {
     }
     :press(button) => return @press(button)
     :press_on_old_screen(button) => return not @is_screen_old() and @press(button)
+    :start_while_disabled(player) =>
+      return @offered is some(to) and not @is_slowed(player, to) and @press(:start)
   }
 
   true
@@ -167,13 +173,29 @@ fn send(owls: Owls, old_screen: Seen<DeskTerms>, step: Step) {
     :all_agree_and_accept | :look => {}
     :press(button) => press(owls, button, owls.at_desk())
     :press_on_old_screen(button) => press(owls, button, old_screen)
+    :start_while_disabled(player) => {
+      (seen, id) = (owls.at_desk(), id_of(owls.report(), player.name))
+      owls.eve.send(Server.people.set_disabled(id, true))
+      press(owls, :start, seen)
+    }
+  }
+}
+
+// Being disabled signed them out.
+fn enable(edit owls: Owls, player: Player) {
+  id = id_of(owls.eve.send(Server.desk.review(owls.id)), player.name)
+  owls.eve.send(Server.people.set_disabled(id, false))
+  match player {
+    :ann => owls.ann = signed_in("ann")
+    :bo => owls.bo = signed_in("bo")
+    :cy => owls.cy = signed_in("cy")
   }
 }
 
 test "the server allows just the steps that the model does" (steps: [Step; 48]) with scenarios {
   set_time_limit(5m)
   play(() => {
-    owls = owls_without_figures()
+    var owls = owls_without_figures()
     var model = Model {}
     for player in Player.all {
       for at in Location.all {
@@ -193,6 +215,7 @@ test "the server allows just the steps that the model does" (steps: [Step; 48]) 
         expect send(owls, old_screen, step) fails e and e.kind is :invalid
       }
 
+      if step is :start_while_disabled(player) { enable(edit owls, player) }
       if model.looked_at == model.now { old_screen = owls.at_desk() }
       group = owls.report()
       expect group.home.name == names[Int(model.home)]

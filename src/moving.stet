@@ -3,6 +3,7 @@
 import calls { Seen }
 import server/backend { Staff, Tx }
 import ./access
+import ./disabled
 import ./group { Group }
 import ./history
 import ./moves
@@ -18,12 +19,14 @@ export mutation start(engineer: Staff, edit db: State, edit tx: Tx, seen: Seen<D
       and truth.is_accepted(old db, group_id)
       and not truth.is_moving(old db, group_id)
       and (old db).groups.row(group_id) is some(saved)
-      and truth.can_go_ahead(old db, saved))
+      and truth.can_go_ahead(old db, saved)
+      and not truth.slows_disabled((old tx).members, saved))
   claim if succeeds { truth.is_moving(db, group_id) }
 
   var (id, started) = group_as_seen(db, engineer, tx, seen)
   offer = progress.offer_to_go_ahead(db, started)
   moves.start(edit started, Start { engineer_id: tx.user_id, at: tx.now })
+  disabled.check_none_is_slowed(db, tx.members, started)
   history.save(edit db, edit tx, id, started, :started_move(offer.server_id))
 }
 

@@ -5,6 +5,7 @@ import ./account
 import ./account_mail
 import ./contacts
 import ./desk
+import ./disabled
 import ./figures
 import ./groups
 import ./history
@@ -32,6 +33,7 @@ pub fn add(edit router: backend.Router) {
   account.add_routes(edit router)
   contacts.add_routes(edit router)
   desk.add_routes(edit router)
+  disabled.add_routes(edit router)
   figures.add_routes(edit router)
   groups.add_routes(edit router)
   history.add_routes(edit router)

@@ -1,5 +1,6 @@
 // What it takes for the page to be told the truth about a group. The queries claim these, and they
 // go by the saved rows alone: they don't call the code that they judge.
+import server/members { Members }
 import ./desk { Ticket }
 import ./figures { Sheet }
 import ./group { Delay, Group, Member }
@@ -188,6 +189,12 @@ pub spec fn can_go_ahead(db: State, group: Group) -> Bool {
     and every id, _ in group.members {
       offer.agreed.has(id) or not is_slowed(group, id, offer.server_id)
     }
+}
+
+pub spec fn slows_disabled(accounts: Members, group: Group) -> Bool {
+  offer_in(group) is some(offer) and any id, _ in group.members {
+    is_slowed(group, id, offer.server_id) and accounts.get(id)?.disabled == true
+  }
 }
 
 pub spec fn offer_in(group: Group) -> Offer? {
