@@ -143,7 +143,8 @@ The rules:
   move needs them, the others have to start a new group.
 - A Start is refused, with their names, while anyone whom the move slows is disabled, whoever disabled
   them. Their agreement and the acceptance stand, so it can start once they're enabled again. A move
-  that's under way can still be ended.
+  that's under way can still be ended. While an accepted move is held up in this way, the engineer's
+  screen says so above its Start, and the desk lists it as "Player disabled".
 - Two people may have the same name, and a name is shown as it is today, even on old lines. Figures,
   confirmations and agreements go by account.
 - A group's history is kept for as long as the group is.

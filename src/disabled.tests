@@ -1,12 +1,14 @@
 // Most of these use the two Owls of confirming.tests, where Dallas slows Bo and not Ann.
 import calls { Seen }
 import tasks
-import server/scenarios { checkpoint, wait }
+import test_tabs { css }
+import server/scenarios { becomes_true, checkpoint, wait }
 import server/two_worlds
 import ./agreement { agree }
 import ./confirming { lines }
 import ./main { play }
 import ./membership { id_of }
+import ./move_list { another_group }
 import ./moves { send_offer }
 import ./moving { accept_as, owls_to_accept }
 import ./notices { told }
@@ -18,6 +20,7 @@ import ./history
 import ./requests { owls_asking }
 import ./reset { reset_a_password }
 import ./saving_to_all { save_to_all }
+import ./servers { column }
 
 fn set_disabled(owls: Owls, id: Str, is_disabled: Bool = true) {
   owls.eve.send(Server.people.set_disabled(id, is_disabled))
@@ -41,6 +44,42 @@ test "a start is refused while a slowed player is disabled, and goes through onc
     set_disabled(owls, bo_id, false)
     fay.send(start)
     expect owls.report().handover.is_moving and told(since, "making its move") == ["ann", "bo"]
+  })
+}
+
+test "the engineer's screens say so before the press, and only for that group"
+    with scenarios, test_tabs {
+  set_time_limit(5m)
+  play(() => {
+    (owls, (fay, _)) = (owls_to_accept(), invited("fay", :engineer))
+    accept_as(owls, owls.ann)
+    larks = another_group(owls, "Larks")
+    accept_as(larks, owls.ann)
+    (tab, desk) = (fay.open_tab("/desk/{owls.id}"), fay.open_tab("/desk"))
+    bo_id = id_of(owls.report(), "bo")
+    expect tab.count(css(".holdup")) == 0
+    tab.click("Start…")
+
+    set_disabled(owls, bo_id)
+    if each(false, true) {
+      expect becomes_true(5s, () => tab.texts(css(".holdup")) == [refusal])
+    }
+
+    tab.click("Start the move")
+    expect tab.has_text(css("#notices"), refusal) and not owls.report().handover.is_moving
+    expect fay.open_tab("/desk/{owls.id}").texts(css(".holdup")) == [refusal]
+    expect fay.open_tab("/desk/{larks.id}").count(css(".holdup")) == 0
+    expect becomes_true(
+      5s,
+      () => column(desk, 7, within: ".moves") == ["Player disabled", "Ready to start"],
+    )
+
+    set_disabled(owls, bo_id, false)
+    expect becomes_true(5s, () => tab.count(css(".holdup")) == 0)
+    wait(1s)
+    tab.click("Start…")
+    tab.click("Start the move")
+    expect owls.report().handover.is_moving
   })
 }
 

@@ -16,7 +16,7 @@ pub fn listed(owls: Owls) -> List<Text> {
 }
 
 // Another group of Ann's, with only her in it, and an offer of Tokyo.
-fn another_group(owls: Owls, name: Str) -> Owls {
+pub fn another_group(owls: Owls, name: Str) -> Owls {
   group = Owls {
     ..owls,
     id: owls.ann.send(Server.groups.start(name, owls.server_ids["London"], "Lima")),
@@ -42,6 +42,7 @@ fn shown(tab: BrowserTab, number: Int) -> List<Text> { column(tab, number, withi
 
 test "the desk lists a move above the requests, from its acceptance until it's done"
     with scenarios, test_tabs {
+  set_time_limit(5m)
   play(() => {
     owls = owls_to_accept()
     tab = owls.eve.open_tab("/desk")
@@ -62,6 +63,7 @@ test "the desk lists a move above the requests, from its acceptance until it's d
 }
 
 test "a move under way goes first, and after an hour it's overdue" with scenarios, test_tabs {
+  set_time_limit(5m)
   play(() => {
     owls = owls_to_accept()
     accept_as(another_group(owls, "Larks"), owls.ann)

@@ -3,6 +3,7 @@ import fields
 import extra/data_table { DataTable }
 import widgets/relative_time { RelativeTime }
 import ../../src/desk { Ticket }
+import ../../src/disabled
 import ../../src/move_list
 import ../../src/progress { Status }
 import ./layout { Shell }
@@ -89,6 +90,7 @@ fn columns() -> List<data_table.Column> {
 view DeskScreen() at "/desk" in Shell {
   live tickets = await Server.desk.queue()
   live moves = await Server.move_list.all()
+  live holdups = await Server.disabled.holdups()
   live rows = @tickets.map(ticket => TicketRow(ticket))
   live table = data_table.table(@rows, row => row.id, columns())
   live waiting = @rows.count(row => row.status is :waiting)
@@ -104,7 +106,7 @@ view DeskScreen() at "/desk" in Shell {
   if @moves.is_empty() {
     <p class="muted">"No group is waiting to be moved."</p>
   } else {
-    <MoveTable moves={@moves}/>
+    <MoveTable moves={@moves} held_up={Set.of(@holdups.map(it => it.group_id))}/>
   }
   <h2 class="part">"Requests"</h2>
   <DataTable table={@table} label="Requests" empty="No group has asked for a move yet.">

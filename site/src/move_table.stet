@@ -25,7 +25,8 @@ fn columns() -> List<data_table.Column> {
   ]
 }
 
-pub view MoveTable(moves: List<Move>) {
+// `held_up` has the groups whose move would slow a disabled player.
+pub view MoveTable(moves: List<Move>, held_up: Set<Text>) {
   live rows = moves.map(move => MoveRow(move))
   live table = data_table.table(@rows, row => row.move.id, columns(), is_paged: false)
 
@@ -42,20 +43,22 @@ pub view MoveTable(moves: List<Move>) {
         } else {
           "–"
         }
-        "state" => <MoveBadge move={row.move}/>
+        "state" => <MoveBadge move={row.move} is_held_up={held_up.has(row.move.id)}/>
         else => "{@table.cell_text(row, field)}"
       }
     }
   </data_table.Table>
 }
 
-view MoveBadge(move: Move) {
+view MoveBadge(move: Move, is_held_up: Bool) {
   if move.is_overdue {
     <span class="badge danger">"Overdue"</span>
   } else if move.started is not none {
     <span class="badge primary">"Under way"</span>
   } else if move.is_retired {
     <span class="badge">"Server retired"</span>
+  } else if is_held_up {
+    <span class="badge">"Player disabled"</span>
   } else {
     <span class="badge warning">"Ready to start"</span>
   }

@@ -4,6 +4,7 @@ import widgets/dialog
 import widgets/relative_time { RelativeTime }
 import ../../src/contacts
 import ../../src/desk
+import ../../src/disabled
 import ../../src/progress { DeskTerms, Progress }
 import ../../src/removals { Removal }
 import ../../src/report { Report }
@@ -25,6 +26,7 @@ view ReviewScreen(id: Text) at "/desk/{id}" in Shell {
   live group = await Server.desk.review(id)
   live removed = await Server.removals.since_move(id)
   live managed = await Server.servers.managed()
+  live holdups = await Server.disabled.holdups()
 
   // In a dialog, this would miss a change from before that opened.
   live decision = calls.deciding_on(DeskTerms { terms: @group.terms, handover: @group.handover })
@@ -47,6 +49,9 @@ view ReviewScreen(id: Text) at "/desk/{id}" in Shell {
       </div>
     }
   </header>
+  if @holdups.first_where(it => it.group_id == id) is some(holdup) {
+    <p class="alert warning holdup" role="status">{holdup.reason}</p>
+  }
   if @group.progress is some(progress) {
     <ReviewPanel group={@group} progress={progress} seen={@decision.seen}/>
   }
