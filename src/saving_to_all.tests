@@ -493,6 +493,28 @@ test "the form says which group was held still, and why a save is refused"
   })
 }
 
+const left_out = "Nothing was copied to Owls, where a move is under way. Save to all your groups again once that has ended."
+
+test "someone who leaves the form before the reply reads the report there, for as long as they like"
+    with scenarios, test_tabs {
+  (link, title) = each(("Overview", "Larks"), ("Groups", "Your groups"))
+  play(() => {
+    (owls, larks) = owls_and_larks()
+    start_moving(owls)
+    tab = open_form(larks)
+    tab.type("London", "170")
+    tab.set_network(:late_reply(1s))
+    tab.click("Save to all my groups")
+    tab.click(link)
+    for pause in [2s, 1m] {
+      wait(pause)
+      expect tab.title() == title and not tab.is_visible("Save my figures")
+      expect tab.has_text(css("body"), "Your figures changed in Larks.")
+      expect tab.has_text(css("body"), left_out)
+    }
+  })
+}
+
 test "if the reply is lost, the groups are still named, and each has one line"
     with scenarios, test_tabs {
   play(() => {
