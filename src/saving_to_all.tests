@@ -255,7 +255,7 @@ test "a copied figure ends that group's agreements and its acceptance, if it dif
   })
 }
 
-fn start_moving(owls: Owls) {
+pub fn start_moving(owls: Owls) {
   accept_dallas(owls)
   owls.eve.send(Server.moving.start(owls.at_desk()))
 }
@@ -493,7 +493,7 @@ test "the form says which group was held still, and why a save is refused"
   })
 }
 
-const left_out = "Nothing was copied to Owls, where a move is under way. Save to all your groups again once that has ended."
+pub const left_out = "Nothing was copied to Owls, where a move is under way. Save to all your groups again once that has ended."
 
 test "someone who leaves the form before the reply reads the report there, for as long as they like"
     with scenarios, test_tabs {

@@ -1,10 +1,12 @@
-// A save's reply never alters what's been typed or selected since the press. This goes on editing
-// each form that stays open after its save, and compares it with plain text fields.
-import test_tabs { BrowserTab, css }
+// People don't wait for a save's reply before they go on.
+import test_tabs { BrowserTab, css, role }
 import server/scenarios { wait }
 import ./main { play }
 import ./owls { Owls }
-import ./saving_to_all { owls_and_larks }
+import ./saving_to_all { left_out, owls_and_larks, start_moving }
+
+// ## Editing
+// This goes on editing each form that stays open after its save, and compares it with plain fields.
 
 table Form | button: Str             | labels: Str {
   figures  | "Save my figures"       | "London,Dallas,Where you play from"
@@ -86,5 +88,51 @@ test "a save's reply alters nothing that was typed or selected, and the next pre
     tab.click(form.button)
     expect form.saved(owls) == "45"
     expect tab.texts(css("#notices, .form-error, .field-error")).join("").is_empty()
+  })
+}
+
+// ## Leaving
+
+// Takes the link that `choice` picks from those on the screen, or else goes back.
+fn wander(tab: BrowserTab, choice: u8) {
+  links = ["Overview", "Figures", "Members", "Groups", "Your account", "Owls", "Larks"]
+  shown = links.filter(name => tab.count(role(:link, name)) == 1)
+  at = choice % (shown.size + 1)
+  if at < shown.size { tab.click(role(:link, shown[at])) } else { tab.back() }
+}
+
+type Trouble = late_reply | late_request | lost_reply
+
+test "what became of a save to all is told wherever its saver has gone" (
+  trouble: Trouble,
+  is_refused: Bool,
+  first: u8,
+  then: u8,
+) with scenarios, test_tabs {
+  set_time_limit(5m)
+  play(() => {
+    (owls, _) = owls_and_larks()
+    start_moving(owls)
+    tab = owls.ann.open_tab("/")
+    for link in [if is_refused { "Owls" } else { "Larks" }, "Figures"] { tab.click(link) }
+    tab.type("London", "170")
+    tab.set_network(match trouble {
+      :late_reply => :late_reply(1s)
+      :late_request => :late_request(1s)
+      :lost_reply => :lost_reply(1)
+    })
+
+    tab.click("Save to all my groups")
+    wander(tab, first)
+    wait(1m)
+    if is_refused {
+      expect tab.has_text(css("body"), "The group's move is under way, so that has to wait")
+      expect not tab.has_text(css("body"), "Your figures changed")
+      return
+    }
+
+    wander(tab, then)
+    expect tab.has_text(css("body"), "Your figures changed in Larks.")
+    expect tab.has_text(css("body"), left_out)
   })
 }
