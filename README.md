@@ -179,8 +179,7 @@ are compared with plain models.
 The page uses Stet's look, data tables, dialogs, menus, toasts, avatars, icons and relative times. It
 leaves out widgets/tabs, since a group's three parts are links with addresses of their own;
 widgets/combobox, since a game has few enough servers for a plain select; and widgets/tooltips, since
-choosing a server lists each dot's figure. A save to all groups is reported in the form and not in a
-toast, since it may name twenty of them. Stet has no charts, so those are drawn by hand.
+choosing a server lists each dot's figure. Stet has no charts, so those are drawn by hand.
 
 ## Putting it online
 Stet's pages are experimental, and `stet doc KNOWN.pages` lists their known bugs.

@@ -22,8 +22,12 @@ fieldset[name=code] { display: contents }
 
 /* Text that people typed keeps its line breaks, and can't push the page wider. */
 .typed { white-space: pre-line }
-.typed, hgroup, .alert, .quote, .comparison { overflow-wrap: anywhere }
+.typed, hgroup, .alert, .quote, .comparison, .toast { overflow-wrap: anywhere }
 dialog.editor { width: 30rem }
+
+/* The report of a save to all may be long, and stays, so it keeps clear of a phone's links. */
+.toast { max-height: 60dvh; overflow-y: auto; align-items: safe center }
+@media (width < 48rem) { .toasts { --toasts-inset: auto 1rem 4.5rem auto } }
 
 .faces { display: flex; flex-wrap: wrap; gap: 0.25rem }
 
@@ -51,6 +55,7 @@ dialog.editor { width: 30rem }
 .figure-fields label { overflow-wrap: anywhere }
 .figures-screen form > .link { white-space: normal; overflow-wrap: anywhere; text-align: start }
 .figures-screen .alert { margin: 0 }
+.figures-screen .row[aria-busy=true] { opacity: 0.6 }
 .figure { display: inline-block; padding: 0.1rem 0.4rem; border-radius: 0.375rem }
 .figure.worst { background: var(--warning-soft); color: var(--warning); font-weight: 600 }
 .figures-table th, .figures-table th * { white-space: normal; overflow-wrap: anywhere }

@@ -344,7 +344,7 @@ test "a crash or a failing disk saves every group or none, and a retry names the
 fn open_form(group: Owls) -> BrowserTab { group.ann.open_tab("/groups/{group.id}/figures") }
 
 fn notices(tab: BrowserTab) -> List<Text> {
-  tab.texts(css("form .alert, form .form-error, #notices [role=alert]"))
+  tab.texts(css("form .alert, form .form-error, #notices [role=alert], .toast > :first-child"))
 }
 
 test "the form names the groups that changed, and then goes on from what it saved"
@@ -360,13 +360,18 @@ test "the form names the groups that changed, and then goes on from what it save
 
     tab.type("London", "195")
     if each(true, false) { tab.click("Save my figures") } else { tab.press_in("London", "enter") }
-    expect tab.is_visible("Your figures are saved.") and notices(tab).is_empty()
+    expect notices(tab) == ["Your figures are saved."]
     expect anns(owls) == "195 40 150" and anns(larks) == "190 40 150"
+    wait(10s)
 
     tab.click("Save to all my groups")
     expect notices(tab) == ["Your figures changed in Larks."]
     tab.click("Save to all my groups")
     expect notices(tab) == ["No group's figures changed."]
+    tab.click("OK")
+    expect notices(tab).is_empty()
+    tab.click("Overview")
+    expect notices(tab).is_empty()
   })
 }
 
@@ -421,8 +426,12 @@ test "a press during a save is refused with the reason, but a double click is on
     wait(600ms)
     tab.click("Save to all my groups")
     wait(2s)
-    expect notices(tab) == ["That wasn't saved, since your last save was still on its way."]
+    expect notices(tab) == [
+      "That wasn't saved, since your last save was still on its way.",
+      "Your figures are saved.",
+    ]
     expect anns(owls) == "190 40 150" and anns(larks) == "180 - 150"
+    wait(10s)
 
     if each(false, true) { tab.set_network(:late_reply(1s)) }
     tab.double_click("Save to all my groups")
@@ -477,10 +486,7 @@ test "the form says which group was held still, and why a save is refused"
     start_moving(owls)
     tab = open_form(larks)
     tab.click("Save to all my groups")
-    expect notices(tab) == [
-      "No group's figures changed.",
-      "Nothing was copied to Owls, where a move is under way. Save to all your groups again once that has ended.",
-    ]
+    expect notices(tab) == ["No group's figures changed. {left_out}"]
 
     tab.visit("/groups/{owls.id}/figures")
     tab.type("London", "190")
@@ -512,6 +518,20 @@ test "someone who leaves the form before the reply reads the report there, for a
       expect tab.has_text(css("body"), "Your figures changed in Larks.")
       expect tab.has_text(css("body"), left_out)
     }
+  })
+}
+
+test "the report is shown even on the screen that says she's no longer in the group"
+    with scenarios, test_tabs {
+  play(() => {
+    (_, larks) = owls_and_larks()
+    tab = open_form(larks)
+    tab.set_network(:late_reply(1s))
+    tab.click("Save to all my groups")
+    larks.cy.send(Server.membership.remove(larks.id, id_of(larks.report(), "ann")))
+    wait(5s)
+    expect tab.is_visible("You aren't in that group.")
+    expect notices(tab) == ["Your figures changed in Owls."]
   })
 }
 
@@ -573,7 +593,11 @@ test "twenty groups with the longest names are all named, and fit a phone"
     tab.type("London", "170")
     tab.click("Save to all my groups")
     expect notices(tab)[0]
-      == "Your figures changed in Larks, {names[..17].join(", ")} and {names[17]}."
+      == "Your figures changed in Larks, {names[..17].join(", ")} and {names[17]}. {left_out}"
     expect not tab.overflows_horizontally(css("html"))
+      and not tab.overflows_horizontally(css(".toast"))
+    toast = tab.bounding_box(css(".toast"))
+    expect toast.x >= 0 and toast.x + toast.width <= 390 and toast.y >= 0
+    expect toast.y + toast.height <= tab.bounding_box(css(".shell > header nav")).y
   })
 }

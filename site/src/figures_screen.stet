@@ -2,16 +2,15 @@
 import calls { Edit }
 import editing { Draft }
 import widgets/toasts
-import ../../share/wording
 import ../../src/figures { Sheet }
 import ../../src/group { Delay }
 import ../../src/groups
 import ../../src/progress { Proposal }
-import ../../src/receipts
 import ../../src/report { Report }
 import ./figures_table { FiguresTable }
 import ./group_screen { GroupFrame }
 import ./layout { Field }
+import ./save_report
 import ./situation { offer_in }
 
 view FiguresScreen(id: Text) at "/groups/{id}/figures" in GroupFrame {
@@ -50,7 +49,6 @@ view FiguresForm(
   has_other_groups: Bool,
 ) {
   var draft = Draft.of(sheet)
-  var press_id: Int? = none
 
   // A form that waited for this would hold back what's typed meanwhile (AGENTS.md).
   fn send(change: Edit<Sheet>, to_all: Bool?) { save(change, to_all == true) }
@@ -59,9 +57,7 @@ view FiguresForm(
     skip if running
 
     if to_all {
-      id = Random.below(1 << 50)
-      @press_id = id
-      await Server.figures.save_to_all(group_id, id, change)
+      await Server.figures.save_to_all(group_id, save_report.new_press(), change)
     } else {
       await Server.figures.save(group_id, change)
       toasts.show("Your figures are saved.", kind: :success)
@@ -85,7 +81,7 @@ view FiguresForm(
       if save.running {
         fail calls.invalid("That wasn't saved, since your last save was still on its way.")
       }
-      @press_id = none
+      save_report.clear()
       send(form)
     }
   >
@@ -113,34 +109,13 @@ view FiguresForm(
     </div>
     <Field label="Where you play from" value={edit @draft.place} required/>
     if offer is some(open) { <ChangeWarning offer={open}/> }
-    if @press_id is some(id) { <SavedToAll press_id={id}/> }
-    <div class="row">
-      <button class="primary" aria-busy={save.running}>"Save my figures"</button>
+    <div class="row" aria-busy={save.running}>
+      <button class="primary">"Save my figures"</button>
       if has_other_groups {
-        <button name="to_all" value="true" aria-busy={save.running}>"Save to all my groups"</button>
+        <button name="to_all" value="true">"Save to all my groups"</button>
       }
     </div>
   </form>
-}
-
-// This stays until the next save, since a toast would go before twenty names had been read.
-view SavedToAll(press_id: Int) {
-  live fetched = Server.receipts.of_press(press_id)
-
-  some(some(receipt)) = @fetched else return
-
-  <p class="alert success" role="status">
-    if receipt.changed.is_empty() {
-      "No group's figures changed."
-    } else {
-      "Your figures changed in {wording.names(receipt.changed)}."
-    }
-  </p>
-  if not receipt.held_still.is_empty() {
-    <p class="alert warning" role="alert">
-      "Nothing was copied to {wording.names(receipt.held_still)}, where a move is under way. Save to all your groups again once that has ended."
-    </p>
-  }
 }
 
 view ChangeWarning(offer: Proposal) {
