@@ -124,7 +124,7 @@ test "what became of a save to all is told wherever its saver has gone" (
 
     tab.click("Save to all my groups")
     wander(tab, first)
-    wait(1m)
+    wait(5s)
     if is_refused {
       expect tab.has_text(css("body"), "The group's move is under way, so that has to wait")
       expect not tab.has_text(css("body"), "Your figures changed")
