@@ -5,10 +5,12 @@ import server/scenarios { TestClient }
 import ./confirming { two_owls }
 import ./desk
 import ./main { play }
+import ./figures
 import ./membership { add_friend }
+import ./moving { accept_as, owls_moving, owls_to_accept }
 import ./owls { Owls }
 import ./requests { headline }
-import ./servers { column }
+import ./servers { column, retire }
 
 // Returns the Owls, and Dee.
 fn joined_after_asking() -> (Owls, TestClient) {
@@ -17,12 +19,12 @@ fn joined_after_asking() -> (Owls, TestClient) {
   (owls, add_friend(owls.ann, owls.id, "dee"))
 }
 
-// A member's card, the heading of their overview, and its links and buttons.
+// A member's card, the headings of their overview, and its links and buttons.
 fn seen_by(member: TestClient) -> List<Text> {
   tab = member.open_tab("/")
   card = tab.texts(css(".group-card .badge"))
   tab.click("Owls")
-  card + tab.texts(css(".request-panel :is(h2, a, button)"))
+  card + tab.texts(css(".request-panel :is(h2, h3, a, button)"))
 }
 
 // The desk's count, the request's status there, and its status on the engineer's screen.
@@ -54,5 +56,80 @@ test "a newcomer is asked for the figures that a request waits for, and the rest
     expect seen_at_desk(owls)
       == ["1 request needs an answer.", "Needs an answer", "Needs an answer"]
     owls.eve.send(Server.desk.offer(owls.at_desk(), owls.server_ids["Dallas"], ""))
+  })
+}
+
+// The ways in which a request comes to need an answer.
+type Cause = asked | move_failed | offer_retired | accepted_offer_retired
+
+fn needing_answer(cause: Cause) -> Owls {
+  if cause is :move_failed {
+    owls = owls_moving()
+    owls.eve.send(Server.moving.mark_failed(owls.at_desk(), "It timed out."))
+    return owls
+  }
+
+  if cause is :asked {
+    owls = two_owls()
+    owls.ann.send(Server.requests.ask(owls.id, "Please"))
+    return owls
+  }
+
+  owls = owls_to_accept()
+  if cause is :accepted_offer_retired { accept_as(owls, owls.ann) }
+  retire(owls.eve, owls.server_ids["Dallas"])
+  owls
+}
+
+table Location | title: Str {
+  london       | "London"
+  dallas       | "Dallas"
+  tokyo        | "Tokyo"
+}
+
+// This goes by whether the server then takes an offer, and not by a rule about figures.
+test "the screens wait for figures just when those are why no offer goes through" (
+  cause: Cause,
+  anns_blank: Location?,
+  bos_blank: Location?,
+  retired: Location?,
+) with scenarios, test_tabs {
+  set_time_limit(5m)
+  play(() => {
+    owls = needing_answer(cause)
+    members = [copy owls.ann, copy owls.bo]
+    for i, blank in [anns_blank, bos_blank] {
+      if blank is some(at) { owls.enter(members[i], [(at.title, none)]) }
+    }
+
+    in_service = owls.eve.send(Server.servers.list())
+    if in_service.first_where(it => it.name == retired?.title) is some(server) {
+      retire(owls.eve, server.id)
+    }
+
+    (at_desk, screens) = (seen_at_desk(owls), members.map(member => seen_by(member)))
+    others = owls.eve.send(Server.servers.list()).filter(it => it.name != "London")
+    is_stalled = not others.is_empty() and others.all(server => {
+      owls.eve.post_call(Server.desk.offer(owls.at_desk(), server.id, "")).status() == 400
+    })
+
+    expect at_desk
+      == if is_stalled {
+        ["0 requests need an answer.", "Waiting for figures", "Waiting for figures"]
+      } else {
+        ["1 request needs an answer.", "Needs an answer", "Needs an answer"]
+      }
+
+    for i, screen in screens {
+      has_blank = members[i].send(Server.figures.mine(owls.id)).figures.any(it => it.delay is none)
+      label = match (is_stalled, has_blank) {
+        (false, _) => "With the engineers"
+        (true, false) => "Waiting for figures"
+        (true, true) => "Your figures are needed"
+      }
+
+      expect screen[0] == label and screen[1..].has(label) == is_stalled
+      expect screen.has("Enter my figures") == (is_stalled and has_blank)
+    }
   })
 }
