@@ -105,6 +105,11 @@ The rules:
   link. The desk lists every open request, and the 100 closed ones that were made most recently.
 - An engineer may offer any ranked server, even a less fair or a full one, while the group's own is
   ranked too. A new offer replaces the last, and they can still decline while one is open.
+- A request needs an answer until it has an offer of a server that's in service. If missing figures
+  leave nothing to offer, a member with a blank on their form reads "Your figures are needed", and the
+  others, the desk and the engineer's screen "Waiting for figures". The desk doesn't count it as needing
+  an answer. It stays open, can be declined or withdrawn, and still shows a failed move or a retired offer.
+  If no other server is in service, figures wouldn't help, so it goes on needing an answer.
 - An offer doesn't expire. Someone whom it would slow down can turn it down, which sends the request
   back to the engineers, and can take back their agreement until the move starts.
 - Nobody can agree or accept while a figure for either server is missing.

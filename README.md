@@ -95,10 +95,12 @@ These cover just the calls that are named (their claims, and src/truth.stet). A 
 - **A group's progress** (the same three). An offer lists just those whom it slows, by how much, and
   whether they've agreed. Who has confirmed is right. An acceptance and a start are shown just when there
   is one, with who and when. So is a finished move, with both servers, and a failed one, with its reason.
+  A request is marked as waiting for figures just when it needs an answer, another server is in service,
+  and none has the figures for an offer. Whose figures are asked for is only tested.
   The rest is only tested, such as what an offer is said to need, and which buttons someone gets.
 - **The desk's requests** (`desk.queue`). Every open request is listed, with the right worst delay and
-  fairest server, and a finished move has the right servers. The order, and whether a request is shown
-  as needing an answer, are only tested.
+  fairest server, and a finished move has the right servers. It's marked as waiting for figures just as
+  above. The order, and which other requests are shown as needing an answer, are only tested.
 - **The moves to make** (`move_list.all`). It has just the groups whose move is accepted or under way,
   each with its name, size and servers, when it was accepted, and who started it and when. A move is
   overdue just when it started over an hour ago. Those under way come first, by when they started, and

@@ -26,6 +26,7 @@ pub data Ticket {
   fairest: Worst?,
   asked_at: Moment,
   status: Status,
+  is_stalled: Bool,
 }
 
 // Every open request, oldest first, and then the latest of those that are closed.
@@ -48,8 +49,9 @@ fn ticket(db: State, id: Str, of: Group) -> Ticket? {
   claim (result is none) == (of.request is none)
   claim if result is some(found) { found.id == id and truth.is_ticket(db, of, found) }
 
-  latest = try progress.of_group(db, of)
-  scores = ranking.rank(of, servers.compared_by(db, of).map(server => server.id))
+  compared = servers.compared_by(db, of)
+  latest = try progress.of_group(db, of, compared)
+  scores = ranking.rank(of, compared.map(server => server.id))
   fairest = scores.first()
 
   prove every other: Text {
@@ -71,6 +73,7 @@ fn ticket(db: State, id: Str, of: Group) -> Ticket? {
     }),
     asked_at: latest.asked_at,
     status: latest.status,
+    is_stalled: latest.is_stalled,
   }
 }
 

@@ -9,6 +9,10 @@ fn has_both_figures(group: Group, member: Member, server_id: Str) -> Bool {
   member.delays.has(group.home_id) and member.delays.has(server_id)
 }
 
+pub fn can_compare(group: Group, server_id: Str) -> Bool {
+  group.members.all((_, member) => has_both_figures(group, member, server_id))
+}
+
 // How many milliseconds a move would add for a member, if it's known to slow them down.
 pub fn slowdown(group: Group, member: Member, server_id: Str) -> Int? {
   (now, then) = (try member.delays.get(group.home_id), try member.delays.get(server_id))
@@ -40,7 +44,7 @@ pub fn make_offer(edit group: Group, take offer: Offer) {
 
   group.check_has_open_request()
   if offer.server_id == group.home_id { fail calls.invalid("The group is on that server already.") }
-  if not group.members.all((_, member) => has_both_figures(group, member, offer.server_id)) {
+  if not can_compare(group, offer.server_id) {
     fail calls.invalid(
       "Everyone has to give a figure for that server, and for their own, before it can be offered."
     )

@@ -9,7 +9,14 @@ import ./servers { ListedServer }
 import ./state { State }
 import ./truth
 
-pub data Progress { asker: Text, complaint: Text, asked_at: Moment, status: Status }
+// A request is stalled while it needs an answer, and missing figures leave nothing to offer.
+pub data Progress {
+  asker: Text,
+  complaint: Text,
+  asked_at: Moment,
+  status: Status,
+  is_stalled: Bool,
+}
 
 pub type Status =
   | waiting
@@ -50,11 +57,13 @@ pub type Consent = not_given | agreed | lapsed
 pub data Reply { engineer: Text, text: Text }
 
 // Returns none if the group has never asked.
-pub fn of_group(db: State, of: Group) -> Progress? {
+pub fn of_group(db: State, of: Group, compared: [ListedServer]) -> Progress? {
+  proved require truth.are_compared(db, of, compared)
   claim (result is none) == (of.request is none)
   claim truth.shows_offer(db, of, result?.status)
   claim truth.shows_move(db, of, result?.status)
   claim truth.shows_failure(db, of, result?.status)
+  claim (result?.is_stalled == true) == truth.is_stalled(db, of)
 
   latest = try of.request
   Progress {
@@ -62,7 +71,22 @@ pub fn of_group(db: State, of: Group) -> Progress? {
     complaint: latest.complaint,
     asked_at: latest.asked_at,
     status: status(db, of, latest.stage),
+    is_stalled: needs_answer(db, latest.stage) and lacks_figures_for_offer(of, compared),
   }
+}
+
+fn needs_answer(db: State, stage: Stage) -> Bool {
+  match stage {
+    :waiting | :failed(_) => true
+    :offered(offer) => not servers.is_in_service(db, offer.server_id)
+    :moved(_, _) | :declined(_) | :withdrawn => false
+  }
+}
+
+// If no other server is in service, more figures wouldn't help.
+fn lacks_figures_for_offer(of: Group, compared: [ListedServer]) -> Bool {
+  compared.any(server => server.id != of.home_id)
+    and compared.all(server => server.id == of.home_id or not moves.can_compare(of, server.id))
 }
 
 fn status(db: State, of: Group, stage: Stage) -> Status {

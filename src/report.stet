@@ -51,7 +51,7 @@ pub fn Report.new(db: State, viewer_id: Str, id: Str, group: Group) -> Report {
     players: players(db, viewer_id, group),
     ranking: standings.ranked(db, group, compared),
     unranked: standings.unranked(db, group, compared),
-    progress: progress.of_group(db, group),
+    progress: progress.of_group(db, group, compared),
     terms: Terms(id, group),
     handover: Handover(group),
     may: access.permissions(db, viewer_id, group),

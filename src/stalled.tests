@@ -24,15 +24,19 @@ fn seen_by(member: TestClient) -> List<Text> {
   tab = member.open_tab("/")
   card = tab.texts(css(".group-card .badge"))
   tab.click("Owls")
-  card + tab.texts(css(".request-panel :is(h2, h3, a, button)"))
+  panel = tab.texts(css(".request-panel :is(h2, a, button)"))
+  tab.close()
+  card + panel
 }
 
 // The desk's count, the request's status there, and its status on the engineer's screen.
 fn seen_at_desk(owls: Owls) -> List<Text> {
   tab = owls.eve.open_tab("/desk")
   listed = tab.texts(css("main > header p")) + column(tab, 7, within: "main > :last-child")
-  tab.visit("/desk/{owls.id}")
-  listed + tab.texts(css("main > header .badge"))
+  tab.click(css("main > :last-child .row-link"))
+  reviewed = tab.texts(css("main > header .badge"))
+  tab.close()
+  listed + reviewed
 }
 
 test "a newcomer is asked for the figures that a request waits for, and the rest are told"
@@ -56,6 +60,59 @@ test "a newcomer is asked for the figures that a request waits for, and the rest
     expect seen_at_desk(owls)
       == ["1 request needs an answer.", "Needs an answer", "Needs an answer"]
     owls.eve.send(Server.desk.offer(owls.at_desk(), owls.server_ids["Dallas"], ""))
+  })
+}
+
+test "a request that waits for figures can still be declined or withdrawn"
+    with scenarios, test_tabs {
+  set_time_limit(5m)
+  play(() => {
+    (owls, _) = joined_after_asking()
+    if each(false, true) {
+      tab = owls.ann.open_tab("/groups/{owls.id}")
+      expect tab.texts(css(".steps [aria-current]")) == ["Offer"]
+      tab.click("Withdraw the request")
+      tab.click("Withdraw")
+      expect seen_at_desk(owls)[1] == "Withdrawn"
+    } else {
+      tab = owls.eve.open_tab("/desk/{owls.id}")
+      tab.click("Decline…")
+      tab.type("Reason", "Ask again once Dee has figures.")
+      tab.click("Decline")
+      expect seen_at_desk(owls)[1] == "Declined"
+    }
+  })
+}
+
+test "a failed move and its reason are still shown while figures are missing"
+    with scenarios, test_tabs {
+  play(() => {
+    owls = needing_answer(:move_failed)
+    tab = add_friend(owls.ann, owls.id, "dee").open_tab("/groups/{owls.id}")
+    expect tab.texts(css(".request-panel :is(h2, blockquote, a)")) == [
+      "The move to Dallas failed",
+      "It timed out.",
+      "Your figures are needed",
+      "Enter my figures",
+      "Please",
+    ]
+    expect not tab.has_text(css("body"), "with the engineers")
+    tab.click("Enter my figures")
+    expect tab.is_visible("Save my figures")
+
+    review = owls.eve.open_tab("/desk/{owls.id}")
+    expect review.is_visible("Waiting for figures") and review.is_visible("It timed out.")
+  })
+}
+
+test "a request needs an answer if no other server is in service, since figures wouldn't help"
+    with scenarios {
+  play(() => {
+    (owls, _) = joined_after_asking()
+    for (name, is_stalled) in [("Dallas", true), ("Tokyo", false)] {
+      retire(owls.eve, owls.server_ids[name])
+      expect owls.eve.send(Server.desk.queue())[0].is_stalled == is_stalled
+    }
   })
 }
 

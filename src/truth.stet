@@ -22,6 +22,7 @@ pub spec fn is_report(db: State, group: Group, report: Report) -> Bool {
     and shows_offer(db, group, report.progress?.status)
     and shows_move(db, group, report.progress?.status)
     and shows_failure(db, group, report.progress?.status)
+    and (report.progress?.is_stalled == true) == is_stalled(db, group)
     and are_terms(group, report.terms)
     and is_handover(group, report.handover)
 }
@@ -180,6 +181,17 @@ pub spec fn can_compare(db: State, group: Group, server_id: Str) -> Bool {
   db.servers.row(server_id)?.is_retired == false and every _, member in group.members {
     member.delays.has(server_id) and member.delays.has(group.home_id)
   }
+}
+
+// Whether a request is open with no offer of a server that's in service, and there's another such
+// server, but none that has the figures for an offer.
+pub spec fn is_stalled(db: State, group: Group) -> Bool {
+  (group.request?.stage is some(:waiting | :failed(_))
+      or (offer_in(group) is some(offer) and db.servers.row(offer.server_id)?.is_retired != false))
+    and (any id: Text {
+      id != group.home_id and db.servers.row(id)?.is_retired == false
+    })
+    and every id: Text { id == group.home_id or not can_compare(db, group, id) }
 }
 
 // Whether the group has an offer that can be compared, and everyone whom it slows has agreed.
@@ -344,7 +356,10 @@ pub spec fn is_ticket(db: State, group: Group, ticket: Ticket) -> Bool {
     every id: Text { not is_ranked(db, group, id) }
   }
 
-  has_worst_now and has_fairest and shows_move(db, group, ticket.status)
+  has_worst_now
+    and has_fairest
+    and shows_move(db, group, ticket.status)
+    and ticket.is_stalled == is_stalled(db, group)
 }
 
 // No ranked server has a lower worst delay, or the same one and a narrower gap.

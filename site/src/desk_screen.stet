@@ -5,22 +5,24 @@ import widgets/relative_time { RelativeTime }
 import ../../src/desk { Ticket }
 import ../../src/disabled
 import ../../src/move_list
-import ../../src/progress { Status }
+import ../../src/progress { Progress, Status }
 import ./layout { Shell }
 import ./move_table { MoveTable }
 import ./words
 
-table Label | text: Str         | tone: Literal {
-  waiting   | "Needs an answer" | "warning"
-  offered   | "Offer made"      | "primary"
-  accepted  | "Accepted"        | "warning"
-  under_way | "Under way"       | "primary"
-  moved     | "Moved"           | "success"
-  declined  | "Declined"        | ""
-  withdrawn | "Withdrawn"       | ""
+table Label | text: Str             | tone: Literal {
+  waiting   | "Needs an answer"     | "warning"
+  stalled   | "Waiting for figures" | ""
+  offered   | "Offer made"          | "primary"
+  accepted  | "Accepted"            | "warning"
+  under_way | "Under way"           | "primary"
+  moved     | "Moved"               | "success"
+  declined  | "Declined"            | ""
+  withdrawn | "Withdrawn"           | ""
 }
 
-fn Label.new(status: Status) -> Label {
+fn Label.new(status: Status, is_stalled: Bool) -> Label {
+  if is_stalled { return :stalled }
   match status {
     :waiting | :failed(_) => :waiting
     :offered(offer) if offer.outlook.awaits is :another_offer => :waiting
@@ -33,8 +35,10 @@ fn Label.new(status: Status) -> Label {
   }
 }
 
-pub view StatusBadge(status: Status) {
-  <span class="badge {Label(status).tone}">{Label(status).text}</span>
+pub view StatusBadge(progress: Progress) {
+  live label = Label(progress.status, progress.is_stalled)
+
+  <span class="badge {@label.tone}">{@label.text}</span>
 }
 
 data TicketRow {
@@ -53,7 +57,7 @@ data TicketRow {
 TicketRow is fields.Fields
 
 fn TicketRow.new(ticket: Ticket) -> TicketRow {
-  Ticket { id, group, places, home, worst_now, fairest, asked_at, status } = ticket
+  Ticket { id, group, places, home, worst_now, fairest, asked_at, status, is_stalled } = ticket
   TicketRow {
     id,
     group,
@@ -63,7 +67,7 @@ fn TicketRow.new(ticket: Ticket) -> TicketRow {
     fairest: fairest?.server else "",
     saving: saving(ticket),
     asked_at,
-    status: Label(status),
+    status: Label(status, is_stalled),
     route: words.route(status),
   }
 }

@@ -23,7 +23,7 @@ pub view OfferPanel(group: Report, offer: Proposal, children: view()) {
     </hgroup>
     children()
     if group.may.turn_down { <TurnDownButton group={group}/> }
-    if Situation(group) is :needs_my_figures {
+    if offer.outlook.awaits is :figures and Situation(group) is :needs_my_figures {
       <a class="button primary" href="/groups/{group.id}/figures">"Enter my figures"</a>
     }
     if offer.started is none and my_slowdown(group, offer) is some(mine) {

@@ -9,7 +9,7 @@ import ../../src/requests
 import ./layout { MessageField }
 import ./offer_panel { OfferPanel }
 import ./quotes { Complaint, Declined, Failed }
-import ./situation { Situation, offer_in }
+import ./situation { Situation, is_stalled, offer_in }
 import ./words
 
 pub view RequestPanel(group: Report) {
@@ -19,7 +19,8 @@ pub view RequestPanel(group: Report) {
     <Steps done={steps_done(group)}/>
     if offer_in(group) is some(offer) {
       <OfferPanel group={group} offer={offer}><WithdrawButton group={group}/></OfferPanel>
-    } else if @now is :with_engineers {
+      if is_stalled(group) { <Stalled group={group}/> }
+    } else if group.terms.step.is_open {
       <Waiting group={group}/>
     } else if @now is :ready_to_ask | :moved {
       <ReadyToAsk group={group}/>
@@ -34,9 +35,9 @@ pub view RequestPanel(group: Report) {
 
 fn steps_done(group: Report) -> Int {
   if offer_in(group) is not none { return 3 }
+  if group.terms.step.is_open { return 2 }
   match Situation(group) {
     :ready_to_ask => 1
-    :with_engineers => 2
     :moved => 4
     else => 0
   }
@@ -148,20 +149,48 @@ view AskDialog(group_id: Text, on.close) {
 }
 
 view Waiting(group: Report) {
-  <div class="next-step">
-    <hgroup>
-      if group.progress?.status is some(:failed(setback)) {
+  if group.progress?.status is some(:failed(setback)) {
+    <div class="next-step">
+      <hgroup>
         <h2 class="typed">"The move to {setback.server} failed"</h2>
-        <p>"Your request is back with the engineers. Keep your figures up to date meanwhile."</p>
-      } else {
+        if not is_stalled(group) {
+          <p>"Your request is back with the engineers. Keep your figures up to date meanwhile."</p>
+        }
+      </hgroup>
+      <WithdrawButton group={group}/>
+    </div>
+    <Failed setback={setback}/>
+    if is_stalled(group) { <Stalled group={group}/> }
+  } else if is_stalled(group) {
+    <Stalled group={group}><WithdrawButton group={group}/></Stalled>
+  } else {
+    <div class="next-step">
+      <hgroup>
         <h2>"Your request is with the engineers"</h2>
         <p>"Keep your figures up to date meanwhile, since they see the latest ones."</p>
-      }
-    </hgroup>
-    <WithdrawButton group={group}/>
-  </div>
-  if group.progress?.status is some(:failed(setback)) { <Failed setback={setback}/> }
+      </hgroup>
+      <WithdrawButton group={group}/>
+    </div>
+  }
   if group.progress is some(progress) { <Complaint progress={progress}/> }
+}
+
+// `children` has any other buttons.
+view Stalled(group: Report, children: view()) {
+  live now = Situation(group)
+
+  <div class="next-step">
+    <hgroup>
+      <h2>{@now.label}</h2>
+      <p>
+        "Your request is still open, but no move can be offered until everyone has given a figure for {group.home.name}, and for at least one other server."
+      </p>
+    </hgroup>
+    children()
+    if @now is :needs_my_figures {
+      <a class="button primary" href="/groups/{group.id}/figures">"Enter my figures"</a>
+    }
+  </div>
 }
 
 view WithdrawButton(group: Report) {

@@ -20,6 +20,7 @@ pub table Situation     | label: Str                    | tone: Literal {
 }
 
 pub fn Situation.new(group: Report) -> Situation {
+  if is_stalled(group) { return missing_figures(group, group.servers) }
   match group.progress?.status {
     some(:waiting | :failed(_)) => :with_engineers
     some(:offered(offer)) => during_offer(group, offer)
@@ -72,3 +73,5 @@ pub fn offer_in(group: Report) -> Proposal? {
 }
 
 pub fn is_moving(group: Report) -> Bool { offer_in(group)?.started is not none }
+
+pub fn is_stalled(group: Report) -> Bool { group.progress?.is_stalled == true }
