@@ -8,7 +8,7 @@
 import calls { Edit, ExportCall }
 import tasks
 import test_tabs { BrowserTab, css }
-import server/scenarios { TestClient, wait }
+import server/scenarios { TestClient, becomes_true, wait }
 import ./account { joined, signed_in }
 import ./agreement { agree }
 import ./confirming { lines }
@@ -532,6 +532,42 @@ test "the report is shown even on the screen that says she's no longer in the gr
     wait(5s)
     expect tab.is_visible("You aren't in that group.")
     expect notices(tab) == ["Your figures changed in Owls."]
+  })
+}
+
+fn warning_about(groups: Str) -> Text {
+  "An agreement or an acceptance stands in {groups}. If saving to all your groups changes a figure there, that group's agreements and acceptance end."
+}
+
+test "the form warns that a save to all would end another group's agreements, and still saves"
+    with scenarios, test_tabs {
+  play(() => {
+    (owls, larks) = owls_and_larks()
+    accept_dallas(owls)
+    tab = open_form(larks)
+    expect notices(tab) == [warning_about("Owls")]
+    tab.click("Save to all my groups")
+    some(:offered(offer)) = owls.report().progress?.status else never
+    expect anns(owls) == "180 40 150"
+      and offer.accepted is none
+      and offer.slowed[0].consent is :lapsed
+    expect notices(tab) == ["Your figures changed in Owls."]
+  })
+}
+
+test "the warning comes with an agreement, and goes when the move starts"
+    with scenarios, test_tabs {
+  play(() => {
+    (owls, larks) = owls_and_larks()
+    owls.ann.send(Server.requests.ask(owls.id, "Please"))
+    send_offer(owls, "Dallas")
+    tab = open_form(larks)
+    expect notices(tab).is_empty()
+    agree(owls, owls.bo)
+    expect becomes_true(5s, () => notices(tab) == [warning_about("Owls")])
+    accept_as(owls, owls.ann)
+    owls.eve.send(Server.moving.start(owls.at_desk()))
+    expect becomes_true(5s, () => notices(tab).is_empty())
   })
 }
 
