@@ -571,6 +571,64 @@ test "the warning comes with an agreement, and goes when the move starts"
   })
 }
 
+type Stage = no_request | offered | agreed | taken_back | lapsed | accepted | moving
+
+// Takes a group as far as `stage` with an offer of Dallas, which slows `slowed` if it slows anyone.
+fn advance(group: Owls, slowed: TestClient?, stage: Stage) {
+  if stage is :no_request { return }
+  group.ann.send(Server.requests.ask(group.id, "Please"))
+  send_offer(group, "Dallas")
+  if stage is :offered { return }
+  if slowed is some(member) { agree(group, member) }
+  match stage {
+    :taken_back => (slowed else group.ann).send(Server.requests.take_back(group.id))
+    :lapsed => group.enter(group.ann, [("Tokyo", 151)])
+    :accepted | :moving => accept_as(group, group.ann)
+    else => {}
+  }
+
+  if stage is :moving { group.eve.send(Server.moving.start(group.at_desk())) }
+}
+
+// This goes by what the save then ends, and not by a rule about offers.
+test "the form names just the other groups that a save to all would set back" (
+  owls_stage: Stage,
+  wrens_stage: Stage,
+  larks_stage: Stage,
+  is_offer_retired: Bool,
+) with scenarios, test_tabs {
+  set_time_limit(5m)
+  play(() => {
+    (owls, larks) = owls_and_larks()
+    id = owls.ann.send(Server.groups.start("Wrens", owls.server_ids["London"], "Austin"))
+    wrens = Owls { ..owls, id }
+    for group in [copy wrens, copy larks] {
+      group.enter(owls.ann, [("London", 180), ("Dallas", 40)])
+    }
+
+    advance(owls, owls.bo, owls_stage)
+    advance(wrens, none, wrens_stage)
+    advance(larks, larks.cy, if larks_stage is :moving { :accepted } else { larks_stage })
+    if is_offer_retired and owls_stage is not :moving and wrens_stage is not :moving {
+      retire(owls.eve, owls.server_ids["Dallas"])
+    }
+
+    warnings = notices(open_form(larks)).filter(it => it.contains("all your groups"))
+    others = [copy owls, copy wrens]
+    before = others.map(group => consents(group))
+    _ = save_to_all(larks, [("London", 170)])
+    set_back = [0, 1].filter(i => consents(others[i]) < before[i]).map(i => others[i].report().name)
+    expect warnings.join("")
+      == if set_back.is_empty() { "" } else { warning_about(set_back.join(" and ")) }
+  })
+}
+
+// How many agreements and acceptances stand.
+fn consents(group: Owls) -> Int {
+  some(:offered(offer)) = group.report().progress?.status else return 0
+  offer.slowed.count(it => it.consent is :agreed) + if offer.accepted is none { 0 } else { 1 }
+}
+
 test "if the reply is lost, the groups are still named, and each has one line"
     with scenarios, test_tabs {
   play(() => {
