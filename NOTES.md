@@ -73,7 +73,9 @@ The rules:
 - A copied figure that differs is a change like any other: its group gets a line of history, and its
   agreements and acceptance end. The screen names the groups in which a figure changed, or says that
   none did. If the form is refused, or the lines would pass the daily limit, no group is saved.
-- That report is shown on whichever screen I've reached. It stays until I dismiss it, save my figures
+- Before the press, the form names each of my other groups in which an agreement or an acceptance stands,
+  unless its move is under way, and warns that changing a figure there ends it. That doesn't stop the save.
+- The report of a save to all is shown on whichever screen I've reached. It stays until I dismiss it, save my figures
   again or reload the page.
 - Servers that tie on both measures share a rank, and are listed by name.
 - A move slows someone down if it adds even 1 ms.

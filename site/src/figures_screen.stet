@@ -2,6 +2,7 @@
 import calls { Edit }
 import editing { Draft }
 import widgets/toasts
+import ../../share/wording
 import ../../src/figures { Sheet }
 import ../../src/group { Delay }
 import ../../src/groups
@@ -24,6 +25,7 @@ view FiguresScreen(id: Text) at "/groups/{id}/figures" in GroupFrame {
       sheet={@sheet}
       offer={offer_in(@group)}
       elsewhere={entered_elsewhere(@my_groups, id)}
+      agreed_in={agreed_elsewhere(@my_groups, id)}
       has_other_groups={@my_groups.size > 1}
     />
     <FiguresTable group={@group}/>
@@ -41,11 +43,24 @@ fn entered_elsewhere(my_groups: [Report], except_id: Str) -> List<Entered> {
   })
 }
 
+// The names of this player's other groups in which a copied figure would end an agreement or an
+// acceptance. Nothing is copied to one whose move is under way.
+fn agreed_elsewhere(my_groups: [Report], except_id: Str) -> List<Text> {
+  my_groups.filter_map(group => {
+    offer = try offer_in(group)
+    if group.id == except_id or offer.started is not none { return none }
+    if has_agreement(offer) or offer.accepted is not none { group.name } else { none }
+  })
+}
+
+fn has_agreement(offer: Proposal) -> Bool { offer.slowed.any(slowed => slowed.consent is :agreed) }
+
 view FiguresForm(
   group_id: Text,
   sheet: Sheet,
   offer: Proposal?,
   elsewhere: List<Entered>,
+  agreed_in: List<Text>,
   has_other_groups: Bool,
 ) {
   var draft = Draft.of(sheet)
@@ -109,6 +124,11 @@ view FiguresForm(
     </div>
     <Field label="Where you play from" value={edit @draft.place} required/>
     if offer is some(open) { <ChangeWarning offer={open}/> }
+    if not agreed_in.is_empty() {
+      <p class="alert warning">
+        "An agreement or an acceptance stands in {wording.names(agreed_in)}. If saving to all your groups changes a figure there, that group's agreements and acceptance end."
+      </p>
+    }
     <div class="row" aria-busy={save.running}>
       <button class="primary">"Save my figures"</button>
       if has_other_groups {
@@ -123,7 +143,7 @@ view ChangeWarning(offer: Proposal) {
     <p class="alert warning">"Figures can't be changed while the move is under way."</p>
     return
   }
-  if offer.slowed.any(slowed => slowed.consent is :agreed) {
+  if has_agreement(offer) {
     <p class="alert warning">
       "If you change a figure, everyone who has agreed to {offer.server.name} will be asked again."
     </p>
