@@ -107,6 +107,8 @@ These cover just the calls that are named (their claims, and src/truth.stet). A 
   then the rest, by when they were accepted.
 - **The players to move** (`access.members_to_move`) are just the group's members, and only while its
   move is accepted or under way. That the engineer gets the right email addresses is only tested.
+- **The moves that a disabled player holds up** (`disabled.holdups`) use the same proved test as Start.
+  That each is listed, with the right names, and that no player can tell who is disabled, are only tested.
 - **The list of removed players** (`removals.since_move`) has at most five, each once, and none who is a
   member. That it names the right people, or anyone at all, is only tested.
 - **Who may look.** Only members get a group, their form or its link (`groups.show`, `groups.mine`,
@@ -170,8 +172,9 @@ are compared with plain models.
 
 - src/ is the server. Start with group.stet, ranking.stet and moves.stet, which work on plain values,
   and then state.stet and access.stet. moving.stet has an engineer's steps in a move. rules.stet and
-  truth.stet say what's proved, and don't call the
-  code that they judge. routes.stet lists the files whose exports the page calls. src/proofs/ has the
+  truth.stet say what's proved, and don't call the code that they judge. receipts.stet keeps the reports
+  of each player's last ten saves to all groups, since such a save can only reply with its form.
+  routes.stet lists the files whose exports the page calls. src/proofs/ has the
   steps that carry the rules through a save to many groups.
 - site/src/ is the page, and share/ has what both use.
 - The .tests files are the tests. Most use the group in src/owls.tests.
