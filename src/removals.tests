@@ -53,7 +53,8 @@ test "the engineer is told who was removed, until they're back or the group has 
     ask(owls)
     expect becomes_true(5s, () => shown(tab) == ["bo, removed 3 hours ago"])
 
-    if each(true, false) {
+    is_back = each(true, false)
+    if is_back {
       rejoin(owls, owls.bo)
     } else {
       move_to(owls, "Dallas")
@@ -61,7 +62,8 @@ test "the engineer is told who was removed, until they're back or the group has 
     }
 
     tab.reload()
-    expect tab.is_visible("Needs an answer") and not tab.is_visible(css(".removals"))
+    status = if is_back { "Waiting for figures" } else { "Needs an answer" }
+    expect tab.is_visible(status) and not tab.is_visible(css(".removals"))
   })
 }
 
