@@ -2,7 +2,10 @@
 
 ## Open questions
 
-None.
+- **Does rule 22 also cover the forms that empty once they're sent?** Those are a message, an invitation
+  and a new password. I took it to be about the forms that keep what they saved: the figures, the group's
+  settings and my name. The others still hold back the keys until the reply, and then enter them, or quote
+  them in a notice. A selection or a deletion that's made meanwhile may be lost.
 
 ## Rules that must always hold
 
@@ -67,16 +70,15 @@ The rules:
   form has the server. Blanks, places and figures that aren't on the form aren't copied. It happens once,
   and links nothing. Another group whose move is under way is left out, and is named if a figure there
   would have changed.
-- The figures, the group's settings and my name can still be edited while they're being saved, but can't
-  be sent again until the reply has come. The forms that send a message, an invitation or a new password
-  empty once that has gone. Keys pressed meanwhile are entered afterward, or else quoted in a notice.
 - A copied figure that differs is a change like any other: its group gets a line of history, and its
   agreements and acceptance end. The screen names the groups in which a figure changed, or says that
   none did. If the form is refused, or the lines would pass the daily limit, no group is saved.
 - Before the press, the form names each of my other groups in which an agreement or an acceptance stands,
   unless its move is under way, and warns that changing a figure there ends it. That doesn't stop the save.
-- The report of a save to all is shown on whichever screen I've reached. It stays until I dismiss it, save my figures
-  again or reload the page.
+- The report of a save to all is shown on whichever screen I've reached. It stays until I dismiss it,
+  save my figures again or reload the page.
+- The figures, the group's settings and my name can still be edited while they're being saved, but can't
+  be sent again until the reply has come.
 - Servers that tie on both measures share a rank, and are listed by name.
 - A move slows someone down if it adds even 1 ms.
 - The card that compares another server is headed "If the group moved to Dallas", even during a move.
