@@ -1,9 +1,11 @@
 // People don't wait for a save's reply before they go on.
 import test_tabs { BrowserTab, css, role }
 import server/scenarios { wait }
+import ./confirming { lines, two_owls }
 import ./main { play }
 import ./owls { Owls }
 import ./saving_to_all { left_out, owls_and_larks, start_moving }
+import ./groups
 
 // ## Editing
 // This goes on editing each form that stays open after its save, and compares it with plain fields.
@@ -88,6 +90,124 @@ test "a save's reply alters nothing that was typed or selected, and the next pre
     tab.click(form.button)
     expect form.saved(owls) == "45"
     expect tab.texts(css("#notices, .form-error, .field-error")).join("").is_empty()
+  })
+}
+
+// ## Pressing again
+// The page resends a save after 2 s, and that try isn't held, so no reply here takes much longer.
+
+const refusal = "That wasn't saved, since your last save was still on its way."
+const server_label = "Server you play on now"
+
+fn form_errors(tab: BrowserTab) -> List<Text> { tab.texts(css("form .form-error")) }
+
+fn toasts(tab: BrowserTab) -> List<Text> { tab.texts(css(".toast > :first-child")) }
+
+fn corrections(owls: Owls) -> Int { lines(owls).count(line => line.contains("corrected")) }
+
+type Press = click | double_click | enter
+
+fn Form.send(self, tab: BrowserTab, press: Press, label: Str, text: Str) {
+  tab.type(label, text)
+  match press {
+    :click => tab.click(@button)
+    :double_click => tab.double_click(@button)
+    :enter => tab.press("enter")
+  }
+}
+
+test "a second correction is refused until the first has been answered" with scenarios, test_tabs {
+  play(() => {
+    (owls, form) = (two_owls(), Form.settings)
+    tab = owls.ann.open_tab(form.address(owls))
+    tab.set_network(:late_reply(3s))
+    form.send(tab, :click, server_label, "Tokyo")
+    wait(1s)
+    form.send(tab, :click, server_label, "Dallas")
+    expect form_errors(tab) == [refusal]
+    wait(3s)
+    expect form_errors(tab) == [refusal] and toasts(tab) == ["The settings are saved."]
+    wait(1m)
+    expect form_errors(tab) == [refusal] and owls.report().home.name == "Tokyo"
+    expect tab.value(server_label) == owls.server_ids["Dallas"]
+
+    tab.click("Save")
+    expect form_errors(tab).is_empty() and owls.report().home.name == "Dallas"
+    expect owls.bo.open_tab("/groups/{owls.id}").is_visible("Confirm that we play on Dallas")
+    expect corrections(owls) == 2
+  })
+}
+
+test "a second name for the group is refused, whether the first's reply is late or lost"
+    with scenarios, test_tabs {
+  (press, is_lost) = each((Press.enter, false), (Press.click, true))
+  play(() => {
+    (owls, form) = (two_owls(), Form.settings)
+    tab = owls.ann.open_tab(form.address(owls))
+    tab.set_network(if is_lost { :lost_reply(1) } else { :late_reply(3s) })
+    form.send(tab, press, "Group name", "Olws")
+    wait(1s)
+    form.send(tab, press, "Group name", "Night Owls")
+    wait(5s)
+    expect form_errors(tab) == [refusal] and tab.value("Group name") == "Night Owls"
+    expect owls.report().name == "Olws"
+
+    tab.press_in("Group name", "enter")
+    expect form_errors(tab).is_empty() and owls.report().name == "Night Owls"
+  })
+}
+
+fn anns_name_for_bo(owls: Owls) -> Text {
+  owls.bo.send(Server.groups.show(owls.id)).players[0].name
+}
+
+test "a second name for myself is refused until the first has been answered"
+    with scenarios, test_tabs {
+  play(() => {
+    (owls, form) = (two_owls(), Form.account)
+    tab = owls.ann.open_tab(form.address(owls))
+    tab.set_network(:late_reply(3s))
+    form.send(tab, :click, form.labels, "Anne")
+    wait(1s)
+    form.send(tab, :click, form.labels, "Annie")
+    wait(3s)
+    expect form_errors(tab) == [refusal] and tab.value(form.labels) == "Annie"
+    expect toasts(tab) == ["Your name has been changed."] and anns_name_for_bo(owls) == "Anne"
+
+    tab.click("Change name")
+    expect form_errors(tab).is_empty() and anns_name_for_bo(owls) == "Annie"
+  })
+}
+
+test "a double click on the settings or my name is one press" with scenarios, test_tabs {
+  play(() => {
+    owls = two_owls()
+    tab = owls.ann.open_tab(Form.settings.address(owls))
+    tab.set_network(:late_reply(3s))
+    Form.settings.send(tab, :double_click, server_label, "Tokyo")
+    wait(4s)
+    expect form_errors(tab).is_empty() and toasts(tab) == ["The settings are saved."]
+    expect corrections(owls) == 1
+
+    tab.visit(Form.account.address(owls))
+    tab.set_network(:late_reply(3s))
+    Form.account.send(tab, :double_click, Form.account.labels, "Anne")
+    wait(4s)
+    expect form_errors(tab).is_empty() and toasts(tab) == ["Your name has been changed."]
+  })
+}
+
+test "typing during a save, with no press, is kept and isn't refused" with scenarios, test_tabs {
+  play(() => {
+    (owls, form) = (two_owls(), Form.settings)
+    tab = owls.ann.open_tab(form.address(owls))
+    tab.set_network(:late_reply(3s))
+    form.send(tab, :click, "Group name", "Olws")
+    wait(1s)
+    tab.type("Group name", "Night Owls")
+    wait(3s)
+    expect form_errors(tab).is_empty() and tab.value("Group name") == "Night Owls"
+    expect owls.report().name == "Olws"
   })
 }
 
