@@ -7,9 +7,18 @@ import ./owls { Owls }
 import ./saving_to_all { left_out, owls_and_larks, start_moving }
 import ./groups
 
-// ## Editing
-// This goes on editing each form that stays open after its save, and compares it with plain fields.
+type Trouble = late_reply | late_request | lost_reply
 
+// A lost reply comes with the retry, after 2 s.
+fn Trouble.delay_next_save(self, tab: BrowserTab, delay: Duration) {
+  tab.set_network(match self {
+    :late_reply => :late_reply(delay)
+    :late_request => :late_request(delay)
+    :lost_reply => :lost_reply(1)
+  })
+}
+
+// The forms that stay open after their save.
 table Form | button: Str             | labels: Str {
   figures  | "Save my figures"       | "London,Dallas,Where you play from"
   to_all   | "Save to all my groups" | "London,Dallas,Where you play from"
@@ -34,6 +43,9 @@ fn Form.saved(self, owls: Owls) -> Text {
     :account => group.players[0].name
   }
 }
+
+// ## Editing
+// This goes on editing each form during its save, and compares it with plain fields.
 
 type FieldNumber = Int where 0 <= it <= 2
 type Digit = Int where 1 <= it <= 9
@@ -114,6 +126,40 @@ fn Form.send(self, tab: BrowserTab, press: Press, label: Str, text: Str) {
     :double_click => tab.double_click(@button)
     :enter => tab.press("enter")
   }
+}
+
+// `original` is what the form began with, which could be mistaken for no edit at all.
+type Entry = original | first | second
+
+type Attempt { entry: Entry, press: Press, trouble: Trouble, waits_for_reply: Bool }
+
+test "each fresh press is saved, or else the form says that it wasn't until the next" (
+  form: Form,
+  attempts: [Attempt; 3],
+) with scenarios, test_tabs {
+  set_time_limit(5m)
+  play(() => {
+    (owls, _) = owls_and_larks()
+    tab = owls.ann.open_tab(form.address(owls))
+    (label, original) = (form.labels.cut(',').0, form.saved(owls))
+    var is_on_its_way = false, last_sent = ""
+    for i, attempt in attempts {
+      text: Text = if attempt.entry is :original { original } else { "4{Int(attempt.entry)}" }
+      told: List<Text> = if is_on_its_way { [refusal] } else { [] }
+      if not is_on_its_way {
+        attempt.trouble.delay_next_save(tab, 3s)
+        last_sent = text
+      }
+
+      form.send(tab, attempt.press, label, text)
+      is_on_its_way = not attempt.waits_for_reply and i < attempts.size - 1
+
+      // A press within half a second of the last may be taken for the rest of a double click.
+      wait(if is_on_its_way { 600ms } else { 5s })
+      expect form_errors(tab) == told and tab.value(label) == text
+      if not is_on_its_way { expect form.saved(owls) == last_sent }
+    }
+  })
 }
 
 test "a second correction is refused until the first has been answered" with scenarios, test_tabs {
@@ -221,8 +267,6 @@ fn wander(tab: BrowserTab, choice: u8) {
   if at < shown.size { tab.click(role(:link, shown[at])) } else { tab.back() }
 }
 
-type Trouble = late_reply | late_request | lost_reply
-
 test "what became of a save to all is told wherever its saver has gone" (
   trouble: Trouble,
   is_refused: Bool,
@@ -236,12 +280,7 @@ test "what became of a save to all is told wherever its saver has gone" (
     tab = owls.ann.open_tab("/")
     for link in [if is_refused { "Owls" } else { "Larks" }, "Figures"] { tab.click(link) }
     tab.type("London", "170")
-    tab.set_network(match trouble {
-      :late_reply => :late_reply(1s)
-      :late_request => :late_request(1s)
-      :lost_reply => :lost_reply(1)
-    })
-
+    trouble.delay_next_save(tab, 1s)
     tab.click("Save to all my groups")
     wander(tab, first)
     wait(5s)
