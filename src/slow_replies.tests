@@ -5,16 +5,18 @@ import ./confirming { lines, two_owls }
 import ./main { play }
 import ./owls { Owls }
 import ./saving_to_all { left_out, owls_and_larks, start_moving }
+import ./servers { retire }
 import ./groups
 
 type Trouble = late_reply | late_request | lost_reply
 
-// A lost reply comes with the retry, after 2 s.
-fn Trouble.delay_next_save(self, tab: BrowserTab, delay: Duration) {
+// A lost reply comes with a retry. The first is after about half a second, and the third after
+// four.
+fn Trouble.delay_next_save(self, tab: BrowserTab, delay: Duration, lost_replies: Int) {
   tab.set_network(match self {
     :late_reply => :late_reply(delay)
     :late_request => :late_request(delay)
-    :lost_reply => :lost_reply(1)
+    :lost_reply => :lost_reply(lost_replies)
   })
 }
 
@@ -106,7 +108,7 @@ test "a save's reply alters nothing that was typed or selected, and the next pre
 }
 
 // ## Pressing again
-// The page resends a save after 2 s, and that try isn't held, so no reply here takes much longer.
+// The page resends a save after 2 s, and that try isn't held, so a reply that's 3 s late takes 2.
 
 const refusal = "That wasn't saved, since your last save was still on its way."
 const server_label = "Server you play on now"
@@ -147,7 +149,7 @@ test "each fresh press is saved, or else the form says that it wasn't until the 
       text: Text = if attempt.entry is :original { original } else { "4{Int(attempt.entry)}" }
       told: List<Text> = if is_on_its_way { [refusal] } else { [] }
       if not is_on_its_way {
-        attempt.trouble.delay_next_save(tab, 3s)
+        attempt.trouble.delay_next_save(tab, 3s, 3)
         last_sent = text
       }
 
@@ -155,7 +157,7 @@ test "each fresh press is saved, or else the form says that it wasn't until the 
       is_on_its_way = not attempt.waits_for_reply and i < attempts.size - 1
 
       // A press within half a second of the last may be taken for the rest of a double click.
-      wait(if is_on_its_way { 600ms } else { 5s })
+      wait(if is_on_its_way { 600ms } else { 7s })
       expect form_errors(tab) == told and tab.value(label) == text
       if not is_on_its_way { expect form.saved(owls) == last_sent }
     }
@@ -192,7 +194,7 @@ test "a second name for the group is refused, whether the first's reply is late 
     tab = owls.ann.open_tab(form.address(owls))
     tab.set_network(if is_lost { :lost_reply(1) } else { :late_reply(3s) })
     form.send(tab, press, "Group name", "Olws")
-    wait(1s)
+    wait(if is_lost { 200ms } else { 1s })
     form.send(tab, press, "Group name", "Night Owls")
     wait(5s)
     expect form_errors(tab) == [refusal] and tab.value("Group name") == "Night Owls"
@@ -200,6 +202,27 @@ test "a second name for the group is refused, whether the first's reply is late 
 
     tab.press_in("Group name", "enter")
     expect form_errors(tab).is_empty() and owls.report().name == "Night Owls"
+  })
+}
+
+test "a refused choice of the old server stays, whether the first save goes through or not"
+    with scenarios, test_tabs {
+  is_retired = each(false, true)
+  play(() => {
+    (owls, form) = (two_owls(), Form.settings)
+    tab = owls.ann.open_tab(form.address(owls))
+    tab.set_network(:late_request(1500ms))
+    form.send(tab, :click, server_label, "Tokyo")
+    if is_retired { retire(owls.eve, owls.server_ids["Tokyo"]) }
+    wait(1s)
+    form.send(tab, :click, server_label, "London")
+    wait(3s)
+    expect form_errors(tab) == [refusal] and tab.value(server_label) == owls.server_ids["London"]
+    expect owls.report().home.name == if is_retired { "London" } else { "Tokyo" }
+    expect tab.is_visible(css("#notices [role=alert]")) == is_retired
+
+    tab.click("Save")
+    expect form_errors(tab).is_empty() and owls.report().home.name == "London"
   })
 }
 
@@ -280,7 +303,7 @@ test "what became of a save to all is told wherever its saver has gone" (
     tab = owls.ann.open_tab("/")
     for link in [if is_refused { "Owls" } else { "Larks" }, "Figures"] { tab.click(link) }
     tab.type("London", "170")
-    trouble.delay_next_save(tab, 1s)
+    trouble.delay_next_save(tab, 1s, 1)
     tab.click("Save to all my groups")
     wander(tab, first)
     wait(5s)

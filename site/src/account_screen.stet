@@ -4,6 +4,7 @@ import editing { Draft }
 import widgets/toasts
 import ../../src/account { UserName }
 import ./layout { Field, Shell }
+import ./saving
 
 view AccountScreen() at "/account" in Shell {
   live me = await Server.account.me()
@@ -22,7 +23,15 @@ view AccountScreen() at "/account" in Shell {
 
   <title>"Your account"</title>
   <h1>"Your account"</h1>
-  <form class="card short-form" edits={edit @name} key={1} on.submit={send_name(form)}>
+  <form
+    class="card short-form"
+    edits={edit @name}
+    key={1}
+    on.submit={
+      saving.refuse_if_running(rename.running)
+      send_name(form)
+    }
+  >
     <Field label="Name that others see" value={edit @name} required autocomplete="nickname"/>
     <button aria-busy={rename.running}>"Change name"</button>
   </form>

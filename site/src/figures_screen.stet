@@ -12,6 +12,7 @@ import ./figures_table { FiguresTable }
 import ./group_screen { GroupFrame }
 import ./layout { Field }
 import ./save_report
+import ./saving
 import ./situation { offer_in }
 
 view FiguresScreen(id: Text) at "/groups/{id}/figures" in GroupFrame {
@@ -93,9 +94,7 @@ view FiguresForm(
     edits={edit @draft}
     key={group_id}
     on.submit={
-      if save.running {
-        fail calls.invalid("That wasn't saved, since your last save was still on its way.")
-      }
+      saving.refuse_if_running(save.running)
       save_report.clear()
       send(form)
     }

@@ -5,6 +5,7 @@ import widgets/toasts
 import ../../src/groups { Settings }
 import ../../src/report { Report }
 import ./layout { Field }
+import ./saving
 
 pub view SettingsForm(group: Report) {
   live saved = Settings { name: group.name, home_id: group.home.id }
@@ -28,7 +29,15 @@ pub view SettingsForm(group: Report) {
     toasts.show("The settings are saved.", kind: :success)
   }
 
-  <form class="card" edits={edit @draft} key={group.id} on.submit={send(form)}>
+  <form
+    class="card"
+    edits={edit @draft}
+    key={group.id}
+    on.submit={
+      saving.refuse_if_running(save.running)
+      send(form)
+    }
+  >
     <h2>"Settings"</h2>
     <Field label="Group name" value={edit @draft.name} required/>
     if not @is_home_fixed {
