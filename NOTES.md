@@ -2,10 +2,7 @@
 
 ## Open questions
 
-- **Does rule 22 also cover the forms that empty once they're sent?** Those are a message, an invitation
-  and a new password. I took it to be about the forms that keep what they saved: the figures, the group's
-  settings and my name. The others still hold back the keys until the reply, and then enter them, or quote
-  them in a notice. A selection or a deletion that's made meanwhile may be lost.
+None.
 
 ## Rules that must always hold
 
@@ -58,8 +55,10 @@ The rules:
     accepted, or if the acceptance or the start that they saw has ended, even when another has followed.
 20. Saving to all my groups changes nobody's figures but mine, and only in groups that I'm in.
 21. Saving to all my groups never blanks a figure in another group.
-22. A save's reply never alters what I've typed or selected since the press.
+22. On the forms for my figures, the group's settings and my name, a save's reply never alters what I've
+    typed or selected since the press. That doesn't cover the forms that empty once they're sent.
 23. No move starts while someone whom it slows is disabled. Only engineers are told who is disabled.
+24. On the three forms of rule 22, a fresh press is either saved, or I'm told that it wasn't.
 
 ## Other rules that a user would notice
 
@@ -77,8 +76,12 @@ The rules:
   unless its move is under way, and warns that changing a figure there ends it. That doesn't stop the save.
 - The report of a save to all is shown on whichever screen I've reached. It stays until I dismiss it,
   save my figures again or reload the page.
-- The figures, the group's settings and my name can still be edited while they're being saved, but can't
-  be sent again until the reply has come.
+- The figures, the group's settings and my name can still be edited while they're being saved. A press
+  before the reply is refused, with "That wasn't saved, since your last save was still on its way." That
+  stays in the form until its next press, and the first save is reported as usual. A double click is one
+  press.
+- A form that empties once it's sent (a message, an invitation or a new password) holds back the keys until
+  the reply, and then enters them or quotes them in a notice. A selection or a deletion may be lost.
 - Servers that tie on both measures share a rank, and are listed by name.
 - A move slows someone down if it adds even 1 ms.
 - The card that compares another server is headed "If the group moved to Dallas", even during a move.

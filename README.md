@@ -28,8 +28,10 @@ demote or disable another.
 
 These limits apply to every proof below.
 
-- **The whole page is only tested.** That includes what it sends for a form or a press, that a reply
-  leaves your typing alone, its wording and warnings, and the sums that it does itself, such as a server's gap and the desk's saving.
+- **The whole page is only tested.** That includes what it sends for a form or a press, its wording and
+  warnings, and the sums that it does itself, such as a server's gap and the desk's saving. It also
+  includes that, on the forms for your figures, the group's settings and your name, a reply leaves your
+  typing alone, and you're told if a press wasn't saved.
 - **The proofs trust Stet's store and sign-in,** and say nothing about a call that panics. Who can make
   someone an engineer is only tested.
 - **Nothing is checked against the game:** that a figure is the one it showed, that a group is on the
