@@ -1,4 +1,4 @@
-// For the forms that hand their save to an action, so that they can be edited while it's on its way.
+// For the forms that hand their save to an action, so that they can be edited meanwhile.
 import calls
 
 // Call this in `on.submit`, before the action, which would drop a second press without a word.
