@@ -9,18 +9,18 @@ import ./main { play }
 import ./membership { add_friend }
 import ./moving { carry_out }
 import ./moves { owls_with_offer, send_offer }
-import ./owls { Owls }
+import ./owls { TestGroup }
 import ./requests { headline, owls_asking }
 import ./servers { column, retire }
 import ./desk
 
 // Cy accepts the offer as it stands now.
-pub fn accept(owls: Owls) {
+pub fn accept(owls: TestGroup) {
   owls.cy.send(Server.requests.accept(Seen.of(owls.report().terms)))
 }
 
 // The name of the member whose acceptance stands.
-pub fn accepted_by(owls: Owls) -> Text? {
+pub fn accepted_by(owls: TestGroup) -> Text? {
   some(:offered(offer)) = owls.report().progress?.status else return none
   offer.accepted?.by
 }
@@ -44,7 +44,7 @@ test "once everyone slowed has agreed, any member accepts, and an engineer moves
     carry_out(owls)
     expect becomes_true(5s, () => headline(tab) == "You moved from London to Dallas")
       and tab.is_visible("3 players, on Dallas")
-    expect owls.eve.open_tab("/desk").texts(css("tbody td:nth-child(7) .two-lines > *"))
+    expect owls.admin.open_tab("/desk").texts(css("tbody td:nth-child(7) .two-lines > *"))
       == ["Moved", "from London to Dallas"]
 
     // Gains and losses are now measured from Dallas.
@@ -104,7 +104,7 @@ test "a newcomer's figures are needed, and then their agreement" with scenarios,
 test "nobody moves to a server that was retired after it was offered" with scenarios {
   play(() => {
     owls = owls_agreed()
-    retire(owls.eve, owls.server_ids["Dallas"])
+    retire(owls.admin, owls.server_ids["Dallas"])
     expect accept(owls) fails e and e.message.starts_with("Dallas has been retired")
     expect agree(owls, owls.ann) fails e and e.message == "Dallas has been retired."
   })
@@ -114,7 +114,7 @@ test "an old screen can't accept after an agreement is taken back" with scenario
   play(() => {
     owls = owls_agreed()
     accepting = Server.requests.accept(Seen.of(owls.report().terms))
-    expect owls.eve.send(accepting) fails e and e.kind is :not_found
+    expect owls.admin.send(accepting) fails e and e.kind is :not_found
     owls.ann.send(Server.requests.take_back(owls.id))
     expect owls.cy.send(accepting) fails e and e.code == "changed_elsewhere"
     expect accept(owls) fails e and e.message == "It can go ahead once ann has agreed."
@@ -225,7 +225,7 @@ test "an accepted offer can still be replaced, declined, turned down or withdraw
     accept(owls)
     match each(0..4) {
       0 => send_offer(owls, "Dallas")
-      1 => owls.eve.send(Server.desk.decline(owls.at_desk(), "No."))
+      1 => owls.admin.send(Server.desk.decline(owls.at_desk(), "No."))
       2 => owls.ann.send(Server.requests.turn_down(step))
       else => owls.ann.send(Server.requests.withdraw(step))
     }

@@ -13,7 +13,7 @@ import ./main { play }
 import ./membership { add_friend, id_of }
 import ./moves { send_offer }
 import ./moving { accept_as, carry_out }
-import ./owls { Owls, owls_with_figures, with_delays }
+import ./owls { TestGroup, owls_with_figures, with_delays }
 import ./people { invited }
 import ./requests
 import ./reset { reset_a_password }
@@ -88,13 +88,13 @@ test "until a group asks, neither a stranger nor an engineer can tell its figure
     worlds => {
       (owls, mal) = (owls_with_figures(), joined("mal"))
       sheet = owls.cy.send(Server.figures.mine(owls.id))
-      _ = worlds.secretly(owner: owls.cy, outsiders: [mal, copy owls.eve], () => {
+      _ = worlds.secretly(owner: owls.cy, outsiders: [mal, copy owls.admin], () => {
         owls.cy.post_call(Server.figures.save(owls.id, Edit.of(sheet, with_delays(sheet, [
           ("Tokyo", 321),
         ]))))
       })
 
-      for i, outsider in [copy mal, copy owls.eve] {
+      for i, outsider in [copy mal, copy owls.admin] {
         _ = outsider.post_call(Server.history.page(owls.id, ""))
         reset_a_password(outsider, "spare{i}")
       }
@@ -113,7 +113,7 @@ pub fn add_two_servers(engineer: TestClient) -> Map<Text, Text> {
 pub fn make_every_write(player: TestClient, engineer: TestClient, server_ids: Map<Text, Text>) {
   id = player.send(Server.groups.start("Owls", server_ids["London"], "Leeds"))
   friend = add_friend(player, id, "friend")
-  group = Owls { id, eve: engineer, ann: player, bo: friend, cy: player, server_ids }
+  group = TestGroup { id, admin: engineer, ann: player, bo: friend, cy: player, server_ids }
   go_through_every_step(group, "We lag.")
   player.send(Server.membership.remove(id, id_of(group.report(), "friend")))
   reset_a_password(player, "spare")
@@ -149,7 +149,7 @@ fn set_up_acceptance(name: Str) -> Customer {
 fn set_up_start(name: Str) -> Customer {
   set_up_users(name, (group, complaint) => {
     ask_and_accept(group, complaint)
-    group.eve.send(Server.moving.start(group.at_desk()))
+    group.admin.send(Server.moving.start(group.at_desk()))
   })
 }
 
@@ -159,7 +159,7 @@ fn set_up_every_step(name: Str) -> Customer {
 
 // This is called for each of two users, on one server. If the test can't make an export work, it
 // prints a line to add here, and a release waits for that.
-fn set_up_users(name: Str, take_steps: fn(Owls, Str) fails CallError) -> Customer {
+fn set_up_users(name: Str, take_steps: fn(TestGroup, Str) fails CallError) -> Customer {
   (user, signed_out, admin) = (joined(name), joined("old-{name}"), signed_in("admin"))
   expect signed_out.post("/_calls/sign_out", "").status() == 204
   ((clerk, _), (leaver, leaver_id)) =
@@ -169,7 +169,7 @@ fn set_up_users(name: Str, take_steps: fn(Owls, Str) fails CallError) -> Custome
   id = user.send(Server.groups.start("Team {name}", servers["London"], "Town {name}"))
   friend = add_friend(user, id, "friend-{name}")
   removed = add_friend(user, id, "removed-{name}")
-  group = Owls { id, eve: admin, ann: user, bo: friend, cy: user, server_ids: servers }
+  group = TestGroup { id, admin, ann: user, bo: friend, cy: user, server_ids: servers }
   user.send(Server.membership.remove(id, id_of(group.report(), "removed-{name}")))
   take_steps(group, "Lag for {name}")
   Customer {
@@ -189,8 +189,8 @@ fn set_up_users(name: Str, take_steps: fn(Owls, Str) fails CallError) -> Custome
   }
 }
 
-fn ask(group: Owls, complaint: Str) {
-  Owls { id, ann, bo, .. } = group
+fn ask(group: TestGroup, complaint: Str) {
+  TestGroup { id, ann, bo, .. } = group
   settings = Settings { name: group.report().name, home_id: group.server_ids["London"] }
   _ = ann.send(Server.groups.update(id, Edit.of(settings, Settings {
     ..settings,
@@ -204,7 +204,7 @@ fn ask(group: Owls, complaint: Str) {
   ann.send(Server.requests.ask(id, complaint))
 }
 
-fn ask_and_accept(group: Owls, complaint: Str) {
+fn ask_and_accept(group: TestGroup, complaint: Str) {
   ask(group, complaint)
   send_offer(group, "Tokyo")
   agree(group, group.ann)
@@ -213,12 +213,12 @@ fn ask_and_accept(group: Owls, complaint: Str) {
 
 // Sends each call that only works at one step of a request. It leaves the group with one that's
 // open.
-fn go_through_every_step(group: Owls, complaint: Str) {
-  Owls { id, eve, ann, .. } = group
+fn go_through_every_step(group: TestGroup, complaint: Str) {
+  TestGroup { id, admin, ann, .. } = group
   ask(group, complaint)
   ann.send(Server.requests.withdraw(Seen.of(group.report().terms.step)))
   ann.send(Server.requests.ask(id, complaint))
-  eve.send(Server.desk.decline(group.at_desk(), "No."))
+  admin.send(Server.desk.decline(group.at_desk(), "No."))
   ann.send(Server.requests.ask(id, complaint))
   send_offer(group, "Tokyo")
   ann.send(Server.requests.turn_down(Seen.of(group.report().terms.step)))
@@ -227,8 +227,8 @@ fn go_through_every_step(group: Owls, complaint: Str) {
   ann.send(Server.requests.take_back(id))
   agree(group, ann)
   accept_as(group, ann)
-  eve.send(Server.moving.start(group.at_desk()))
-  eve.send(Server.moving.mark_failed(group.at_desk(), "It timed out."))
+  admin.send(Server.moving.start(group.at_desk()))
+  admin.send(Server.moving.mark_failed(group.at_desk(), "It timed out."))
   send_offer(group, "Tokyo")
   agree(group, ann)
   accept_as(group, ann)

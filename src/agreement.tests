@@ -7,22 +7,22 @@ import ./groups
 import ./main { play }
 import ./membership { add_friend }
 import ./moves { owls_with_offer, send_offer }
-import ./owls { Owls }
+import ./owls { TestGroup }
 import ./progress { Consent }
 import ./requests { owls_asking }
 
-pub fn agree(owls: Owls, member: TestClient) {
+pub fn agree(owls: TestGroup, member: TestClient) {
   member.send(Server.requests.agree(Seen.of(member.send(Server.groups.show(owls.id)).terms)))
 }
 
 // The Owls, once Ann has agreed to Dallas.
-pub fn owls_agreed() -> Owls {
+pub fn owls_agreed() -> TestGroup {
   owls = owls_with_offer()
   agree(owls, owls.ann)
   owls
 }
 
-fn consents(owls: Owls) -> List<(Text, Consent)> {
+fn consents(owls: TestGroup) -> List<(Text, Consent)> {
   some(:offered(offer)) = owls.report().progress?.status else panic("there's no offer")
   offer.slowed.map(it => (it.name, it.consent))
 }
@@ -153,7 +153,7 @@ test "only someone who would be slowed can agree, by even 1 ms" with scenarios {
     owls.enter(owls.cy, [("Dallas", 210)])
     send_offer(owls, "Dallas")
     expect agree(owls, owls.cy) fails e and e.message.contains("wouldn't slow you down")
-    expect owls.eve.send(Server.requests.agree(Seen.of(owls.report().terms))) fails e
+    expect owls.admin.send(Server.requests.agree(Seen.of(owls.report().terms))) fails e
       and e.kind is :not_found
     agree(owls, owls.bo)
     owls.cy.send(Server.requests.take_back(owls.id))

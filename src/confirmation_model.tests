@@ -8,7 +8,7 @@ import ./main { play }
 import ./membership { id_of }
 import ./moves { send_offer }
 import ./moving { carry_out }
-import ./owls { Owls, owls_without_figures }
+import ./owls { TestGroup, owls_without_figures }
 import ./removals
 import ./requests
 
@@ -100,7 +100,7 @@ fn Model.apply(edit self, step: Step) -> Bool {
   true
 }
 
-fn client(owls: Owls, player: Player) -> TestClient {
+fn client(owls: TestGroup, player: Player) -> TestClient {
   match player {
     :ann => owls.ann
     :bo => owls.bo
@@ -108,16 +108,16 @@ fn client(owls: Owls, player: Player) -> TestClient {
   }
 }
 
-fn enter_figures(owls: Owls, player: Player) {
+fn enter_figures(owls: TestGroup, player: Player) {
   owls.enter(client(owls, player), [("London", 50), ("Dallas", 50)])
 }
 
 // The shared helpers take `ann` for the captain.
-fn captained(owls: Owls, model: Model) -> Owls {
-  Owls { ..owls, ann: client(owls, model.members[0]) }
+fn captained(owls: TestGroup, model: Model) -> TestGroup {
+  TestGroup { ..owls, ann: client(owls, model.members[0]) }
 }
 
-fn send(owls: Owls, before: Model, player_ids: [Text], step: Step) {
+fn send(owls: TestGroup, before: Model, player_ids: [Text], step: Step) {
   group = captained(owls, before)
   (id, captain) = (owls.id, group.ann)
   match step {

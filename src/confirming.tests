@@ -12,55 +12,55 @@ import ./main { play }
 import ./membership { add_friend, join_by_link }
 import ./moves { send_offer }
 import ./moving { accept_as, carry_out }
-import ./owls { Owls, owls_with_figures }
+import ./owls { TestGroup, owls_with_figures }
 import ./requests { headline }
 import ./servers { Details, add_server, column }
 
 // Just Ann and Bo, on London, and `cy` isn't a member. Dallas slows Bo down by 105 ms, but from
 // Tokyo it would slow nobody.
-pub fn two_owls() -> Owls {
-  (eve, ann) = (signed_in("admin"), joined("ann"))
+pub fn two_owls() -> TestGroup {
+  (admin, ann) = (signed_in("admin"), joined("ann"))
   names: List<Text> = ["London", "Dallas", "Tokyo"]
-  server_ids = Map.of(names, name => (name, add_server(eve, name)))
+  server_ids = Map.of(names, name => (name, add_server(admin, name)))
   id = ann.send(Server.groups.start("Owls", server_ids["London"], "Lima"))
-  owls = Owls { id, eve, ann, bo: add_friend(ann, id, "bo"), cy: joined("cy"), server_ids }
+  owls = TestGroup { id, admin, ann, bo: add_friend(ann, id, "bo"), cy: joined("cy"), server_ids }
   owls.enter(owls.ann, [("London", 200), ("Dallas", 40), ("Tokyo", 150)])
   owls.enter(owls.bo, [("London", 15), ("Dallas", 120), ("Tokyo", 240)])
   owls
 }
 
-pub fn correct(owls: Owls, captain: TestClient, server: Str) {
+pub fn correct(owls: TestGroup, captain: TestClient, server: Str) {
   group = captain.send(Server.groups.show(owls.id))
   saved = Settings { name: group.name, home_id: group.home.id }
   corrected = Settings { ..saved, home_id: owls.server_ids[server] }
   _ = captain.send(Server.groups.update(owls.id, Edit.of(saved, corrected)))
 }
 
-pub fn confirm(owls: Owls, member: TestClient, server: Str) {
+pub fn confirm(owls: TestGroup, member: TestClient, server: Str) {
   member.send(Server.groups.confirm(owls.id, Seen.of(owls.server_ids[server])))
 }
 
-fn ask(owls: Owls, member: TestClient) { member.send(Server.requests.ask(owls.id, "Please")) }
+fn ask(owls: TestGroup, member: TestClient) { member.send(Server.requests.ask(owls.id, "Please")) }
 
-fn take_offer(owls: Owls) {
+fn take_offer(owls: TestGroup) {
   accept_as(owls, owls.ann)
   carry_out(owls)
 }
 
-fn move_alone(owls: Owls) {
+fn move_alone(owls: TestGroup) {
   ask(owls, owls.ann)
   send_offer(owls, "Dallas")
   take_offer(owls)
 }
 
-fn move_to_dallas(owls: Owls) {
+fn move_to_dallas(owls: TestGroup) {
   ask(owls, owls.ann)
   send_offer(owls, "Dallas")
   agree(owls, owls.bo)
   take_offer(owls)
 }
 
-fn expect_waiting_for(owls: Owls, names: Str, server: Str) {
+fn expect_waiting_for(owls: TestGroup, names: Str, server: Str) {
   expect not owls.report().may.ask
   for member in [copy owls.ann, copy owls.bo] {
     expect ask(owls, member) fails e
@@ -68,7 +68,7 @@ fn expect_waiting_for(owls: Owls, names: Str, server: Str) {
   }
 }
 
-pub fn lines(owls: Owls) -> List<Text> {
+pub fn lines(owls: TestGroup) -> List<Text> {
   owls.ann.send(Server.history.page(owls.id, "")).items.map(it => "{it.author} {it.action}")
 }
 
@@ -110,7 +110,7 @@ test "a confirmation is for the server that was shown, and a second changes noth
     correct(owls, owls.ann, "Dallas")
     expect confirm(owls, owls.bo, "Tokyo") fails e and e.code == "changed_elsewhere"
     confirm(owls, owls.ann, "Dallas")
-    expect confirm(owls, each(copy owls.cy, copy owls.eve), "Dallas") fails e
+    expect confirm(owls, each(copy owls.cy, copy owls.admin), "Dallas") fails e
       and e.kind is :not_found
     expect_waiting_for(owls, "bo", "Dallas")
 
@@ -138,7 +138,7 @@ test "new figures or names neither end a confirmation nor give one" with scenari
         ),
       )
     )
-    _ = owls.eve.send(
+    _ = owls.admin.send(
       Server.servers.update(tokyo, Edit.of(Details { name: "Tokyo" }, Details { name: "Osaka" }))
     )
     if has_confirmed { ask(owls, owls.ann) } else { expect_waiting_for(owls, "Beau", "Osaka") }
@@ -245,7 +245,7 @@ test "the longest names don't push a correction wider than a phone" with scenari
   play(() => {
     var owls = two_owls()
     long = "W".repeat(40)
-    owls.server_ids[long] = add_server(owls.eve, long)
+    owls.server_ids[long] = add_server(owls.admin, long)
     _ = owls.ann.send(Server.account.rename(Edit.of("ann", long)))
     correct(owls, owls.ann, long)
     tab = owls.bo.open_tab("/groups/{owls.id}")
@@ -255,7 +255,7 @@ test "the longest names don't push a correction wider than a phone" with scenari
   })
 }
 
-fn invite_code(owls: Owls) -> Text { owls.ann.send(Server.membership.invite_code(owls.id)) }
+fn invite_code(owls: TestGroup) -> Text { owls.ann.send(Server.membership.invite_code(owls.id)) }
 
 test "joining confirms the server that the invitation showed, and no other"
     with scenarios, test_tabs {
@@ -334,7 +334,7 @@ test "a move needs no confirming, and is still told as it was after a correction
     correct(owls, owls.ann, "Tokyo")
     expect_waiting_for(owls, "bo", "Tokyo")
 
-    desk_tab = owls.eve.open_tab("/desk")
+    desk_tab = owls.admin.open_tab("/desk")
     expect desk_tab.is_visible("from London to Dallas") and column(desk_tab, 2) == ["Tokyo"]
     desk_tab.click("Owls")
     expect desk_tab.texts(css("main > header .row > *")) == ["Moved", "from London to Dallas"]

@@ -37,7 +37,7 @@ test "a player is never sent another's address" with scenarios, test_tabs {
   play(() => {
     owls = owls_to_accept()
     accept_as(owls, owls.ann)
-    if each(false, true) { owls.eve.send(Server.moving.start(owls.at_desk())) }
+    if each(false, true) { owls.admin.send(Server.moving.start(owls.at_desk())) }
     expect owls.ann.send(Server.contacts.for_move(owls.id)) fails e and e.kind is :forbidden
 
     tab = owls.ann.open_tab("/")
@@ -51,6 +51,6 @@ test "a player is never sent another's address" with scenarios, test_tabs {
 test "an engineer can't tell from it that a group exists, until that has asked" with scenarios {
   play(() => {
     owls = two_owls()
-    expect owls.eve.send(Server.contacts.for_move(owls.id)) fails e and e.kind is :not_found
+    expect owls.admin.send(Server.contacts.for_move(owls.id)) fails e and e.kind is :not_found
   })
 }

@@ -5,7 +5,7 @@ import ./groups
 import ./main { play }
 import ./membership { join_by_link }
 import ./moves { owls_with_offer }
-import ./owls { Owls, owls_with_figures }
+import ./owls { TestGroup, owls_with_figures }
 import ./people { invited }
 import ./requests { owls_asking }
 import ./servers { Details, column, retire }
@@ -14,7 +14,7 @@ test "the desk lists a request, with what the fairest server would save" with sc
   play(() => {
     owls = owls_asking()
     wait(3h)
-    tab = owls.eve.open_tab("/desk")
+    tab = owls.admin.open_tab("/desk")
     expect tab.is_visible("1 request needs an answer.")
     expect tab.texts(css("tbody tr > :first-child .two-lines > *"))
       == ["Owls", "Leeds · Boston · Lima"]
@@ -29,12 +29,12 @@ test "open requests come first, and the one that has waited longest leads" with 
     for name in ["Second", "Third"] {
       wait(1m)
       id = owls.bo.send(Server.groups.start(name, owls.server_ids["London"], "Boston"))
-      Owls { ..owls, id }.enter(owls.bo, [("London", 90), ("Dallas", 50)])
+      TestGroup { ..owls, id }.enter(owls.bo, [("London", 90), ("Dallas", 50)])
       owls.bo.send(Server.requests.ask(id, "Please"))
     }
 
-    owls.eve.send(Server.desk.decline(owls.at_desk(), "No."))
-    expect owls.eve.send(Server.desk.queue()).map(it => it.group) == ["Second", "Third", "Owls"]
+    owls.admin.send(Server.desk.decline(owls.at_desk(), "No."))
+    expect owls.admin.send(Server.desk.queue()).map(it => it.group) == ["Second", "Third", "Owls"]
   })
 }
 
@@ -43,10 +43,10 @@ test "an engineer sees the capacity notes beside the ranking, and a player never
   play(() => {
     owls = owls_asking()
     noted = Details { name: "Dallas", headroom: :full, note: "Two racks are down" }
-    _ = owls.eve.send(
+    _ = owls.admin.send(
       Server.servers.update(owls.server_ids["Dallas"], Edit.of(Details { name: "Dallas" }, noted))
     )
-    tab = owls.eve.open_tab("/desk")
+    tab = owls.admin.open_tab("/desk")
     tab.click("Owls")
     expect column(tab, 5, within: ".ranking") == ["Full", "Not known", "Not known", "Not known"]
     expect tab.has_text(css(".comparison"), "Two racks are down")
@@ -61,7 +61,7 @@ test "an engineer sees the capacity notes beside the ranking, and a player never
 test "an engineer declines, and the group reads why and can ask again" with scenarios, test_tabs {
   play(() => {
     owls = owls_asking()
-    tab = owls.eve.open_tab("/desk/{owls.id}")
+    tab = owls.admin.open_tab("/desk/{owls.id}")
     tab.click("Decline…")
     tab.type("Reason", "Ask again in April.")
     tab.click("Decline")
@@ -76,15 +76,15 @@ test "an engineer declines, and the group reads why and can ask again" with scen
 test "engineers can't see a group until it asks, and players can't use the desk" with scenarios {
   play(() => {
     owls = owls_with_figures()
-    expect owls.eve.send(Server.desk.queue()).is_empty()
-    expect owls.eve.send(Server.desk.review(owls.id)) fails e and e.kind is :not_found
+    expect owls.admin.send(Server.desk.queue()).is_empty()
+    expect owls.admin.send(Server.desk.review(owls.id)) fails e and e.kind is :not_found
 
     owls.cy.send(Server.requests.ask(owls.id, "Please"))
     declining = Server.desk.decline(owls.at_desk(), "No.")
     expect owls.ann.send(Server.desk.queue()) fails e and e.kind is :forbidden
     expect owls.ann.send(Server.desk.review(owls.id)) fails e and e.kind is :forbidden
     expect owls.ann.send(declining) fails e and e.kind is :forbidden
-    expect owls.eve.send(Server.membership.invite_code(owls.id)) fails e and e.kind is :not_found
+    expect owls.admin.send(Server.membership.invite_code(owls.id)) fails e and e.kind is :not_found
   })
 }
 
@@ -103,9 +103,9 @@ test "a request isn't declined on old figures, or after it was withdrawn" with s
     owls = owls_asking()
     declining = Server.desk.decline(owls.at_desk(), "That's fast enough.")
     owls.enter(owls.cy, [("London", 400)])
-    expect owls.eve.send(declining) fails e and e.code == "changed_elsewhere"
+    expect owls.admin.send(declining) fails e and e.code == "changed_elsewhere"
     owls.cy.send(Server.requests.withdraw(Seen.of(owls.report().terms.step)))
-    expect owls.eve.send(declining) fails e and e.message == "That request has been closed."
+    expect owls.admin.send(declining) fails e and e.message == "That request has been closed."
   })
 }
 
@@ -117,7 +117,7 @@ test "if the figures change while an engineer is reading, their first answer onl
   )
   play(() => {
     owls = owls_asking()
-    tab = owls.eve.open_tab("/desk/{owls.id}")
+    tab = owls.admin.open_tab("/desk/{owls.id}")
     owls.enter(owls.cy, [("London", 400)])
     wait(3s)
     tab.click(opener)
@@ -134,9 +134,9 @@ test "if the figures change while an engineer is reading, their first answer onl
 test "a request needs an answer again if the server on offer is retired" with scenarios, test_tabs {
   play(() => {
     owls = owls_with_offer()
-    tab = owls.eve.open_tab("/desk")
+    tab = owls.admin.open_tab("/desk")
     expect column(tab, 7) == ["Offer made"] and tab.is_visible("0 requests need an answer.")
-    retire(owls.eve, owls.server_ids["Dallas"])
+    retire(owls.admin, owls.server_ids["Dallas"])
     expect becomes_true(5s, () => column(tab, 7) == ["Needs an answer"])
   })
 }

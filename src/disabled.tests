@@ -12,7 +12,7 @@ import ./move_list { another_group }
 import ./moves { send_offer }
 import ./moving { accept_as, owls_to_accept }
 import ./notices { told }
-import ./owls { Owls }
+import ./owls { TestGroup }
 import ./people { invited }
 import ./desk
 import ./progress { DeskTerms }
@@ -22,8 +22,8 @@ import ./reset { reset_a_password }
 import ./saving_to_all { save_to_all }
 import ./servers { column }
 
-fn set_disabled(owls: Owls, id: Str, is_disabled: Bool = true) {
-  owls.eve.send(Server.people.set_disabled(id, is_disabled))
+fn set_disabled(owls: TestGroup, id: Str, is_disabled: Bool = true) {
+  owls.admin.send(Server.people.set_disabled(id, is_disabled))
 }
 
 const refusal = "The move can't start while bo is disabled."
@@ -118,7 +118,7 @@ test "the refusal names each slowed player who is disabled, even one who was bef
     accept_as(owls, owls.cy)
     seen = owls.at_desk()
     for name in ["ann", "cy"] { set_disabled(owls, id_of(group, name)) }
-    expect owls.eve.send(Server.moving.start(seen)) fails e
+    expect owls.admin.send(Server.moving.start(seen)) fails e
       and e.message == "The move can't start while ann and bo are disabled."
   })
 }
@@ -130,7 +130,7 @@ test "a start that races a disabling either goes through or is refused for that"
     accept_as(owls, owls.ann)
     racing = [
       fay.new_call(Server.moving.start(owls.at_desk())),
-      owls.eve.new_call(Server.people.set_disabled(id_of(owls.report(), "bo"), true)),
+      owls.admin.new_call(Server.people.set_disabled(id_of(owls.report(), "bo"), true)),
     ]
     statuses = simulate(only: [], () => tasks.map_index(2, i => racing[i].send().status()))
     is_moving = owls.report().handover.is_moving
@@ -148,8 +148,8 @@ test "a player can't tell that a friend is disabled" with scenarios {
       owls = owls_to_accept()
       accept_as(owls, owls.ann)
       (bo_id, seen) = (id_of(owls.report(), "bo"), owls.at_desk())
-      _ = worlds.secretly(owner: owls.eve, outsiders: [copy owls.ann], () => {
-        owls.eve.post_call(Server.people.set_disabled(bo_id, true))
+      _ = worlds.secretly(owner: owls.admin, outsiders: [copy owls.ann], () => {
+        owls.admin.post_call(Server.people.set_disabled(bo_id, true))
       })
 
       engineers_presses = [

@@ -76,7 +76,7 @@ test "an outsider can't enter figures, and a member can't make up a server" with
     owls = owls_with_figures()
     sheet = owls.ann.send(Server.figures.mine(owls.id))
     saving = Server.figures.save(owls.id, Edit.of(sheet, with_delays(sheet, [("London", 1)])))
-    for outsider in [joined("mal"), copy owls.eve] {
+    for outsider in [joined("mal"), copy owls.admin] {
       expect outsider.send(saving) fails e and e.kind is :not_found
     }
 
@@ -89,8 +89,8 @@ test "an outsider can't enter figures, and a member can't make up a server" with
 test "the form lists a new server, and a retired one only if the group is on it" with scenarios {
   play(() => {
     owls = owls_with_figures()
-    _ = add_server(owls.eve, "Paris")
-    for name in ["London", "Tokyo"] { retire(owls.eve, owls.server_ids[name]) }
+    _ = add_server(owls.admin, "Paris")
+    for name in ["London", "Tokyo"] { retire(owls.admin, owls.server_ids[name]) }
     expect owls.ann.send(Server.figures.mine(owls.id)).figures.map(it => it.server_name)
       == ["Dallas", "Lisbon", "London", "Paris", "Virginia"]
   })
@@ -113,7 +113,7 @@ test "a player fills the blanks from another group, and nothing is saved until t
 test "a figure for a retired server outlasts a save" with scenarios {
   play(() => {
     owls = owls_with_figures()
-    retire(owls.eve, owls.server_ids["Tokyo"])
+    retire(owls.admin, owls.server_ids["Tokyo"])
     owls.enter(owls.ann, [("London", 16)])
     expect owls.report().players[0].delays.get(owls.server_ids["Tokyo"]) == 240
   })

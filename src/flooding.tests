@@ -8,15 +8,15 @@ import ./history
 import ./main { play }
 import ./membership { id_of, join_by_link }
 import ./moves { owls_with_offer }
-import ./owls { Owls }
+import ./owls { TestGroup }
 import ./requests
 import ./groups
 
 type Flood = messages | figures | requests | agreements | memberships | corrections
 
 // Has Ann do something, and then undo it. That's two lines of history.
-fn there_and_back(owls: Owls, flood: Flood) {
-  Owls { id, ann, bo, .. } = owls
+fn there_and_back(owls: TestGroup, flood: Flood) {
+  TestGroup { id, ann, bo, .. } = owls
   match flood {
     :messages => for text in ["Spam", "More spam"] { ann.send(Server.history.say(id, text)) }
     :figures => for delay in [16, 15] { owls.enter(ann, [("London", delay)]) }
@@ -40,7 +40,7 @@ fn there_and_back(owls: Owls, flood: Flood) {
   }
 }
 
-fn repeat(owls: Owls, flood: Flood, times: Int) {
+fn repeat(owls: TestGroup, flood: Flood, times: Int) {
   for _ in 0..times { there_and_back(owls, flood) }
 }
 
@@ -75,7 +75,7 @@ test "a busy engineer isn't stopped" with scenarios {
   play(() => {
     owls = owls_with_offer()
     for _ in 0..600 {
-      owls.eve.send(Server.history.say(owls.id, "We're looking into it."))
+      owls.admin.send(Server.history.say(owls.id, "We're looking into it."))
     }
   })
 }

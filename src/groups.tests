@@ -2,7 +2,7 @@ import test_tabs { css }
 import server/scenarios { anonymous, kill, start, wait }
 import ./account { joined, signed_in }
 import ./main { play }
-import ./owls { Owls, owls_with_figures }
+import ./owls { TestGroup, owls_with_figures }
 import ./requests { owls_asking }
 import ./servers { add_server, retire }
 import ./membership { join_by_link }
@@ -130,10 +130,10 @@ test "the longest names don't push any of a group's screens wider than a phone"
     with scenarios, test_tabs {
   play(() => {
     (owls, long) = (owls_with_figures(), "W".repeat(40))
-    home_id = add_server(owls.eve, long)
+    home_id = add_server(owls.admin, long)
     _ = owls.ann.send(Server.account.rename(Edit.of("ann", long)))
     id = owls.ann.send(Server.groups.start(long, home_id, long))
-    Owls { ..owls, id }.enter(owls.ann, [(long, 9_999), ("Tokyo", 1)])
+    TestGroup { ..owls, id }.enter(owls.ann, [(long, 9_999), ("Tokyo", 1)])
     owls.ann.send(Server.requests.ask(id, long.repeat(25)))
     tab = owls.ann.open_tab("/")
     tab.resize(390, 800)

@@ -6,13 +6,13 @@ import ./account { joined }
 import ./agreement { agree, owls_agreed }
 import ./main { play }
 import ./moves { owls_with_offer }
-import ./owls { Owls, owls_with_figures }
+import ./owls { TestGroup, owls_with_figures }
 import ./requests
 import ./membership
 
 fn lines(tab: BrowserTab) -> List<Text> { tab.texts(css(".lines .what")) }
 
-fn latest(owls: Owls) -> Line { copy owls.bo.send(Server.history.page(owls.id, "")).items[0] }
+fn latest(owls: TestGroup) -> Line { copy owls.bo.send(Server.history.page(owls.id, "")).items[0] }
 
 test "the history tells the whole story, newest first" with scenarios, test_tabs {
   play(() => {
@@ -62,7 +62,7 @@ test "an engineer sees who turned an offer down, and who was then removed"
     owls = owls_with_offer()
     owls.ann.send(Server.requests.turn_down(Seen.of(owls.report().terms.step)))
     owls.ann.send(Server.membership.remove(owls.id, owls.report().players[1].id))
-    expect lines(owls.eve.open_tab("/desk/{owls.id}"))[..2]
+    expect lines(owls.admin.open_tab("/desk/{owls.id}"))[..2]
       == ["ann removed bo", "ann turned down the offer"]
   })
 }
@@ -72,9 +72,9 @@ test "a stranger never reads the history, and an engineer only once the group ha
   play(() => {
     (owls, mal) = (owls_with_figures(), joined("mal"))
     reading = Server.history.page(owls.id, "")
-    expect owls.eve.send(reading) fails e and e.kind is :not_found
+    expect owls.admin.send(reading) fails e and e.kind is :not_found
     owls.cy.send(Server.requests.ask(owls.id, "Please"))
-    expect owls.eve.send(reading).items[0].quote == "Please"
+    expect owls.admin.send(reading).items[0].quote == "Please"
     expect mal.send(reading) fails e and e.kind is :not_found
   })
 }
@@ -82,7 +82,8 @@ test "a stranger never reads the history, and an engineer only once the group ha
 test "a group and an engineer write to each other" with scenarios, test_tabs {
   play(() => {
     owls = owls_with_offer()
-    (tab, desk_tab) = (owls.ann.open_tab("/groups/{owls.id}"), owls.eve.open_tab("/desk/{owls.id}"))
+    (tab, desk_tab) =
+      (owls.ann.open_tab("/groups/{owls.id}"), owls.admin.open_tab("/desk/{owls.id}"))
     tab.type("Message", "Could we have Lisbon?")
     tab.set_network(each(:ok, :lost_reply(1)))
     tab.click("Send")
@@ -102,7 +103,7 @@ test "a group and an engineer write to each other" with scenarios, test_tabs {
 test "nobody writes to a group that they can't see" with scenarios {
   play(() => {
     owls = owls_with_figures()
-    for outsider in [joined("mal"), copy owls.eve] {
+    for outsider in [joined("mal"), copy owls.admin] {
       expect outsider.send(Server.history.say(owls.id, "Hello")) fails e and e.kind is :not_found
     }
   })

@@ -8,7 +8,7 @@ import ./main { play }
 import ./moves { send_offer }
 import ./move_list { listed }
 import ./moving
-import ./owls { Owls, owls_without_figures }
+import ./owls { TestGroup, owls_without_figures }
 import ./progress { DeskTerms }
 import ./requests
 import ./saving_to_all { typing }
@@ -33,7 +33,7 @@ type Step =
   | take_back(Player)
   | accept(Player)
   | all_agree_and_accept  // so that many histories get as far as a move
-  | look                  // Eve opens the offer, and leaves that screen as it is.
+  | look                  // The admin opens the offer, and leaves that screen as it is.
   | press(Button)
   | press_on_old_screen(Button)
   | start_while_disabled(Player)  // They're enabled again afterward.
@@ -140,26 +140,26 @@ fn Model.press(edit self, button: Button) -> Bool {
   true
 }
 
-fn press(owls: Owls, button: Button, seen: Seen<DeskTerms>) {
+fn press(owls: TestGroup, button: Button, seen: Seen<DeskTerms>) {
   match button {
-    :start => owls.eve.send(Server.moving.start(seen))
-    :failed => owls.eve.send(Server.moving.mark_failed(seen, "It timed out."))
+    :start => owls.admin.send(Server.moving.start(seen))
+    :failed => owls.admin.send(Server.moving.mark_failed(seen, "It timed out."))
     :done => {
-      owls.eve.send(Server.moving.mark_done(seen))
+      owls.admin.send(Server.moving.mark_done(seen))
       owls.ann.send(Server.requests.ask(owls.id, "Again, so that the history can go on."))
     }
   }
 }
 
-fn save_from_new_group(owls: Owls, member: TestClient, at: Location, figure: Figure) {
+fn save_from_new_group(owls: TestGroup, member: TestClient, at: Location, figure: Figure) {
   id = member.send(Server.groups.start("Larks", owls.server_ids["London"], "Leeds"))
   delay: Int? = if figure > 0 { figure } else { none }
-  change = typing(Owls { ..owls, id }, member, [(names[Int(at)], delay)])
+  change = typing(TestGroup { ..owls, id }, member, [(names[Int(at)], delay)])
   _ = member.send(Server.figures.save_to_all(id, 1, change))
   member.send(Server.membership.leave(id, Seen.of(true)))
 }
 
-fn send(owls: Owls, old_screen: Seen<DeskTerms>, step: Step) {
+fn send(owls: TestGroup, old_screen: Seen<DeskTerms>, step: Step) {
   clients = [copy owls.ann, copy owls.bo, copy owls.cy]
   match step {
     :enter(player, at, figure) =>
@@ -175,16 +175,16 @@ fn send(owls: Owls, old_screen: Seen<DeskTerms>, step: Step) {
     :press_on_old_screen(button) => press(owls, button, old_screen)
     :start_while_disabled(player) => {
       (seen, id) = (owls.at_desk(), id_of(owls.report(), player.name))
-      owls.eve.send(Server.people.set_disabled(id, true))
+      owls.admin.send(Server.people.set_disabled(id, true))
       press(owls, :start, seen)
     }
   }
 }
 
 // Being disabled signed them out.
-fn enable(edit owls: Owls, player: Player) {
-  id = id_of(owls.eve.send(Server.desk.review(owls.id)), player.name)
-  owls.eve.send(Server.people.set_disabled(id, false))
+fn enable(edit owls: TestGroup, player: Player) {
+  id = id_of(owls.admin.send(Server.desk.review(owls.id)), player.name)
+  owls.admin.send(Server.people.set_disabled(id, false))
   match player {
     :ann => owls.ann = signed_in("ann")
     :bo => owls.bo = signed_in("bo")

@@ -7,17 +7,17 @@ import ./groups
 import ./main { play }
 import ./moves { send_offer }
 import ./moving { accept_as, carry_out, owls_to_accept }
-import ./owls { Owls }
+import ./owls { TestGroup }
 import ./requests
 import ./servers { Details, column, retire }
 
-pub fn listed(owls: Owls) -> List<Text> {
-  owls.eve.send(Server.move_list.all()).map(it => it.group)
+pub fn listed(owls: TestGroup) -> List<Text> {
+  owls.admin.send(Server.move_list.all()).map(it => it.group)
 }
 
 // Another group of Ann's, with only her in it, and an offer of Tokyo.
-pub fn another_group(owls: Owls, name: Str) -> Owls {
-  group = Owls {
+pub fn another_group(owls: TestGroup, name: Str) -> TestGroup {
+  group = TestGroup {
     ..owls,
     id: owls.ann.send(Server.groups.start(name, owls.server_ids["London"], "Lima")),
   }
@@ -28,7 +28,7 @@ pub fn another_group(owls: Owls, name: Str) -> Owls {
   group
 }
 
-fn start(group: Owls) { group.eve.send(Server.moving.start(group.at_desk())) }
+fn start(group: TestGroup) { group.admin.send(Server.moving.start(group.at_desk())) }
 
 // A desk that's showing asks for the list every two seconds, which would make a long wait slow.
 fn hide_for(tab: BrowserTab, time: Duration) {
@@ -45,7 +45,7 @@ test "the desk lists a move above the requests, from its acceptance until it's d
   set_time_limit(5m)
   play(() => {
     owls = owls_to_accept()
-    tab = owls.eve.open_tab("/desk")
+    tab = owls.admin.open_tab("/desk")
     expect tab.is_visible("No group is waiting to be moved.")
     hide_for(tab, 1h)
     accept_as(owls, owls.ann)
@@ -69,12 +69,12 @@ test "a move under way goes first, and after an hour it's overdue" with scenario
     accept_as(another_group(owls, "Larks"), owls.ann)
     wait(5m)
     accept_as(owls, owls.ann)
-    retire(owls.eve, owls.server_ids["Dallas"])
-    tab = owls.eve.open_tab("/desk")
+    retire(owls.admin, owls.server_ids["Dallas"])
+    tab = owls.admin.open_tab("/desk")
     expect shown(tab, 1) == ["Larks", "Owls"]
       and shown(tab, 7) == ["Ready to start", "Server retired"]
 
-    retire(owls.eve, owls.server_ids["Dallas"], is_retired: false)
+    retire(owls.admin, owls.server_ids["Dallas"], is_retired: false)
     hide_for(tab, 5m)
     start(owls)
     hide_for(tab, 59m)
@@ -108,7 +108,7 @@ test "moves go by when they started, and then by when they were last accepted" w
     }
 
     expect listed(owls) == ["Owls", "Larks", "Wrens"]
-    owls.eve.send(Server.moving.mark_failed(owls.at_desk(), "It timed out."))
+    owls.admin.send(Server.moving.mark_failed(owls.at_desk(), "It timed out."))
     expect listed(owls) == ["Larks", "Wrens"]
   })
 }
@@ -117,19 +117,19 @@ test "the longest names don't push a move's screens wider than a phone" with sce
   play(() => {
     (owls, long) = (owls_to_accept(), "W".repeat(40))
     group = another_group(owls, long)
-    _ = owls.eve.send(
+    _ = owls.admin.send(
       Server.servers.update(
         owls.server_ids["Tokyo"],
         Edit.of(Details { name: "Tokyo" }, Details { name: long }),
       )
     )
-    _ = owls.eve.send(Server.account.rename(Edit.of("Admin", long)))
+    _ = owls.admin.send(Server.account.rename(Edit.of("Admin", long)))
     _ = owls.ann.send(Server.account.rename(Edit.of("ann", long)))
     accept_as(group, owls.ann)
     start(group)
     screens: List<(TestClient, Text)> = [
-      (owls.eve, "/desk"),
-      (owls.eve, "/desk/{group.id}"),
+      (owls.admin, "/desk"),
+      (owls.admin, "/desk/{group.id}"),
       (owls.ann, "/groups/{group.id}"),
     ]
     for (viewer, path) in screens {

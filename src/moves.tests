@@ -6,16 +6,16 @@ import ./desk
 import ./groups
 import ./main { play }
 import ./membership { id_of }
-import ./owls { Owls }
+import ./owls { TestGroup }
 import ./requests { headline, owls_asking }
 import ./servers { retire }
 
-pub fn send_offer(owls: Owls, server: Str) {
-  owls.eve.send(Server.desk.offer(owls.at_desk(), owls.server_ids[server], ""))
+pub fn send_offer(owls: TestGroup, server: Str) {
+  owls.admin.send(Server.desk.offer(owls.at_desk(), owls.server_ids[server], ""))
 }
 
 // The Owls, with an offer of Dallas, which slows only Ann.
-pub fn owls_with_offer() -> Owls {
+pub fn owls_with_offer() -> TestGroup {
   owls = owls_asking()
   send_offer(owls, "Dallas")
   owls
@@ -24,7 +24,7 @@ pub fn owls_with_offer() -> Owls {
 test "an engineer offers a server, and the group sees whom it slows" with scenarios, test_tabs {
   play(() => {
     owls = owls_asking()
-    (tab, bos_tab) = (owls.eve.open_tab("/desk/{owls.id}"), owls.bo.open_tab("/groups/{owls.id}"))
+    (tab, bos_tab) = (owls.admin.open_tab("/desk/{owls.id}"), owls.bo.open_tab("/groups/{owls.id}"))
     tab.click("Compare London")
     expect not tab.is_visible("Offer London…")
     tab.click("Compare Virginia")
@@ -42,7 +42,7 @@ test "an engineer offers a server, and the group sees whom it slows" with scenar
 test "only a ranked server that the group isn't on can be offered" with scenarios {
   play(() => {
     owls = owls_asking()
-    retire(owls.eve, owls.server_ids["Lisbon"])
+    retire(owls.admin, owls.server_ids["Lisbon"])
     expect send_offer(owls, "Tokyo") fails e
       and e.message.starts_with("Everyone has to give a figure")
     expect send_offer(owls, "London") fails e
@@ -65,7 +65,7 @@ test "an offer isn't made by a player, on old figures, or over another unseen" w
       send_offer(owls, "Dallas")
     }
 
-    expect owls.eve.send(offering) fails e and e.code == "changed_elsewhere"
+    expect owls.admin.send(offering) fails e and e.code == "changed_elsewhere"
   })
 }
 
@@ -79,7 +79,7 @@ test "someone who would be slowed turns an offer down, and it's back at the desk
     tab.click("Turn down…")
     tab.click("Turn it down")
     expect headline(tab) == "Your request is with the engineers"
-    expect owls.eve.send(Server.desk.queue())[0].status is :waiting
+    expect owls.admin.send(Server.desk.queue())[0].status is :waiting
   })
 }
 

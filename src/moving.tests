@@ -12,7 +12,7 @@ import ./groups { Settings }
 import ./main { play }
 import ./membership { id_of, join_by_link }
 import ./moves { send_offer }
-import ./owls { Owls }
+import ./owls { TestGroup }
 import ./people { invited }
 import ./progress { Route }
 import ./removals { named }
@@ -21,8 +21,8 @@ import ./servers { Details, retire }
 import ./account
 import ./desk
 
-// Ann has asked, Eve has offered Dallas, and Bo has agreed.
-pub fn owls_to_accept() -> Owls {
+// Ann has asked, the admin has offered Dallas, and Bo has agreed.
+pub fn owls_to_accept() -> TestGroup {
   owls = two_owls()
   owls.ann.send(Server.requests.ask(owls.id, "Please"))
   send_offer(owls, "Dallas")
@@ -30,21 +30,21 @@ pub fn owls_to_accept() -> Owls {
   owls
 }
 
-pub fn accept_as(owls: Owls, member: TestClient) {
+pub fn accept_as(owls: TestGroup, member: TestClient) {
   member.send(Server.requests.accept(Seen.of(owls.report().terms)))
 }
 
-// Eve sees the accepted move through.
-pub fn carry_out(owls: Owls) {
-  owls.eve.send(Server.moving.start(owls.at_desk()))
-  owls.eve.send(Server.moving.mark_done(owls.at_desk()))
+// The admin sees the accepted move through.
+pub fn carry_out(owls: TestGroup) {
+  owls.admin.send(Server.moving.start(owls.at_desk()))
+  owls.admin.send(Server.moving.mark_done(owls.at_desk()))
 }
 
-// Ann has accepted, and Eve has started the move.
-pub fn owls_moving() -> Owls {
+// Ann has accepted, and the admin has started the move.
+pub fn owls_moving() -> TestGroup {
   owls = owls_to_accept()
   accept_as(owls, owls.ann)
-  owls.eve.send(Server.moving.start(owls.at_desk()))
+  owls.admin.send(Server.moving.start(owls.at_desk()))
   owls
 }
 
@@ -89,7 +89,7 @@ test "a group is held still while it moves, through a restart and for as long as
   play(() => {
     (owls, (fay, fay_id), (gus, _)) =
       (owls_to_accept(), invited("fay", :engineer), invited("gus", :engineer))
-    Owls { id, eve, ann, bo, cy, .. } = owls
+    TestGroup { id, admin, ann, bo, cy, .. } = owls
     accept_as(owls, ann)
     fay.send(Server.moving.start(owls.at_desk()))
     if each(false, true) {
@@ -120,7 +120,7 @@ test "a group is held still while it moves, through a restart and for as long as
     agree(owls, bo)
     expect owls.report() == before
 
-    eve.send(Server.people.set_disabled(fay_id, true))
+    admin.send(Server.people.set_disabled(fay_id, true))
     gus.send(Server.moving.mark_done(owls.at_desk()))
     expect owls.report().home.name == "Dallas"
   })
@@ -132,7 +132,7 @@ test "members see who started the move and when, and have nothing to press"
     owls = owls_to_accept()
     accept_as(owls, owls.ann)
     wait(2h)
-    owls.eve.send(Server.moving.start(owls.at_desk()))
+    owls.admin.send(Server.moving.start(owls.at_desk()))
     wait(5m)
     for member in [copy owls.ann, copy owls.bo] {
       tab = member.open_tab("/")
@@ -148,7 +148,7 @@ test "members see who started the move and when, and have nothing to press"
       expect tab.is_disabled("Leave the group")
     }
 
-    expect owls.eve.open_tab("/desk/{owls.id}").texts(css("main > header .row > *"))
+    expect owls.admin.open_tab("/desk/{owls.id}").texts(css("main > header .row > *"))
       == ["Under way"]
   })
 }
@@ -156,9 +156,9 @@ test "members see who started the move and when, and have nothing to press"
 test "messages, names and places still work during a move" with scenarios {
   play(() => {
     owls = owls_moving()
-    Owls { id, eve, ann, bo, .. } = owls
+    TestGroup { id, admin, ann, bo, .. } = owls
     seen = owls.at_desk()
-    for writer in [copy bo, copy eve] { writer.send(Server.history.say(id, "Nearly there")) }
+    for writer in [copy bo, copy admin] { writer.send(Server.history.say(id, "Nearly there")) }
     _ = bo.send(Server.account.rename(Edit.of("bo", "Bob")))
     sheet = bo.send(Server.figures.mine(id))
     _ = bo.send(Server.figures.save(id, Edit.of(sheet, Sheet { ..sheet, place: "Salem" })))
@@ -168,7 +168,7 @@ test "messages, names and places still work during a move" with scenarios {
       name: "Wrens",
     })))
 
-    eve.send(Server.moving.mark_done(seen))
+    admin.send(Server.moving.mark_done(seen))
     group = owls.report()
     expect (group.name, group.players[1].name, group.players[1].place) == ("Wrens", "Bob", "Salem")
   })
@@ -178,25 +178,25 @@ test "a move can't start while its server is retired, and then needs no new acce
     with scenarios {
   play(() => {
     owls = owls_to_accept()
-    (eve, dallas) = (copy owls.eve, owls.server_ids["Dallas"])
+    (admin, dallas) = (copy owls.admin, owls.server_ids["Dallas"])
     accept_as(owls, owls.ann)
-    retire(eve, dallas)
-    expect not eve.send(Server.desk.review(owls.id)).may.start_move
-    expect eve.send(Server.moving.start(owls.at_desk())) fails e
+    retire(admin, dallas)
+    expect not admin.send(Server.desk.review(owls.id)).may.start_move
+    expect admin.send(Server.moving.start(owls.at_desk())) fails e
       and e.message.starts_with("Dallas has been retired")
-    retire(eve, dallas, is_retired: false)
-    eve.send(Server.moving.start(owls.at_desk()))
+    retire(admin, dallas, is_retired: false)
+    admin.send(Server.moving.start(owls.at_desk()))
 
     // Only retiring it has to wait, and only the new server.
-    _ = eve.send(
+    _ = admin.send(
       Server.servers.update(
         dallas,
         Edit.of(Details { name: "Dallas" }, Details { name: "Texas", note: "Busy" }),
       )
     )
-    retire(eve, owls.server_ids["London"])
-    eve.send(Server.moving.mark_done(owls.at_desk()))
-    retire(eve, dallas)
+    retire(admin, owls.server_ids["London"])
+    admin.send(Server.moving.mark_done(owls.at_desk()))
+    retire(admin, dallas)
     expect owls.report().home.name == "Texas"
   })
 }
@@ -209,8 +209,8 @@ test "when starting a move and retiring its server race, exactly one of them suc
     accept_as(owls, owls.ann)
     retiring = Edit.of(Details { name: "Dallas" }, Details { name: "Dallas", is_retired: true })
     racing = [
-      owls.eve.new_call(Server.moving.start(owls.at_desk())),
-      owls.eve.new_call(Server.servers.update(owls.server_ids["Dallas"], retiring)),
+      owls.admin.new_call(Server.moving.start(owls.at_desk())),
+      owls.admin.new_call(Server.servers.update(owls.server_ids["Dallas"], retiring)),
     ]
     succeeded = simulate(only: [], () => tasks.map_index(2, i => racing[i].send().status() == 200))
     expect succeeded[0] != succeeded[1]
@@ -221,12 +221,12 @@ test "a move that fails leaves the group where it was, and its request needs an 
     with scenarios, test_tabs {
   play(() => {
     (owls, (fay, _)) = (owls_moving(), invited("fay", :engineer))
-    eves_done = Server.moving.mark_done(owls.at_desk())
+    admins_done = Server.moving.mark_done(owls.at_desk())
     tab = fay.open_tab("/desk/{owls.id}")
     tab.click("Failed…")
     tab.type("What went wrong?", " ")
     tab.click("Mark it failed")
-    expect owls.eve.send(Server.desk.review(owls.id)).may.end_move
+    expect owls.admin.send(Server.desk.review(owls.id)).may.end_move
     tab.type("What went wrong?", "The transfer timed out")
     tab.click("Mark it failed")
     expect tab.is_visible("Needs an answer") and not tab.is_visible("Mark it failed")
@@ -240,7 +240,7 @@ test "a move that fails leaves the group where it was, and its request needs an 
     line = copy owls.bo.send(Server.history.page(owls.id, "")).items[0]
     expect (line.author, line.action, line.quote)
       == ("fay", "marked the move to Dallas as failed", "The transfer timed out")
-    expect owls.eve.send(eves_done) fails e and e.code == "changed_elsewhere"
+    expect owls.admin.send(admins_done) fails e and e.code == "changed_elsewhere"
 
     fay.send(Server.desk.offer(owls.at_desk(), owls.server_ids["Dallas"], ""))
     expect accept_as(owls, owls.ann) fails e and e.message == "It can go ahead once bo has agreed."
@@ -249,8 +249,8 @@ test "a move that fails leaves the group where it was, and its request needs an 
     expect fay.send(Server.moving.mark_failed(owls.at_desk(), "No.")) fails e
       and e.message == "The move hasn't been started."
     fay.send(Server.moving.start(owls.at_desk()))
-    expect owls.eve.send(eves_done) fails e and e.code == "changed_elsewhere"
-    expect owls.eve.send(Server.desk.review(owls.id)).may.end_move
+    expect owls.admin.send(admins_done) fails e and e.code == "changed_elsewhere"
+    expect owls.admin.send(Server.desk.review(owls.id)).may.end_move
   })
 }
 
@@ -266,8 +266,8 @@ test "a failure heads the group's screen, above its reason, until the request is
     send_offer(owls, "Dallas")
     agree(owls, owls.bo)
     accept_as(owls, owls.ann)
-    owls.eve.send(Server.moving.start(owls.at_desk()))
-    owls.eve.send(Server.moving.mark_failed(owls.at_desk(), "The transfer timed out"))
+    owls.admin.send(Server.moving.start(owls.at_desk()))
+    owls.admin.send(Server.moving.mark_failed(owls.at_desk(), "The transfer timed out"))
     tab.reload()
     expect tab.texts(css(".request-panel h2, .request-panel blockquote"))
       == ["The move to Dallas failed", "The transfer timed out", "Please"]
@@ -284,14 +284,14 @@ test "after a failure the group is free again, and only a move that's done clear
     with scenarios {
   play(() => {
     owls = owls_moving()
-    owls.eve.send(Server.moving.mark_failed(owls.at_desk(), "It timed out."))
+    owls.admin.send(Server.moving.mark_failed(owls.at_desk(), "It timed out."))
     expect correct(owls, owls.ann, "Tokyo") fails e and e.message.starts_with("While a request")
     owls.ann.send(Server.membership.remove(owls.id, id_of(owls.report(), "bo")))
 
     send_offer(owls, "Dallas")
     accept_as(owls, owls.ann)
-    owls.eve.send(Server.moving.start(owls.at_desk()))
-    owls.eve.send(Server.moving.mark_failed(owls.at_desk(), "It timed out again."))
+    owls.admin.send(Server.moving.start(owls.at_desk()))
+    owls.admin.send(Server.moving.mark_failed(owls.at_desk(), "It timed out again."))
     expect named(owls) == ["bo"]
 
     send_offer(owls, "Dallas")
@@ -307,7 +307,7 @@ test "when Done and Failed race, exactly one of them succeeds" with scenarios {
   play(() => {
     (owls, (fay, _)) = (owls_moving(), invited("fay", :engineer))
     racing = [
-      owls.eve.new_call(Server.moving.mark_done(owls.at_desk())),
+      owls.admin.new_call(Server.moving.mark_done(owls.at_desk())),
       fay.new_call(Server.moving.mark_failed(owls.at_desk(), "It timed out.")),
     ]
     succeeded = simulate(only: [], () => tasks.map_index(2, i => racing[i].send().status() == 200))
@@ -322,19 +322,19 @@ test "a Start counts only for the acceptance that was on the screen" with scenar
     too_early = Server.moving.start(owls.at_desk())
     accept_as(owls, owls.ann)
     first_screen = Server.moving.start(owls.at_desk())
-    expect owls.eve.send(too_early) fails e and e.code == "changed_elsewhere"
+    expect owls.admin.send(too_early) fails e and e.code == "changed_elsewhere"
 
     for delay in [151, 150] { owls.enter(owls.ann, [("Tokyo", delay)]) }
-    expect owls.eve.send(first_screen) fails e and e.code == "changed_elsewhere"
+    expect owls.admin.send(first_screen) fails e and e.code == "changed_elsewhere"
     agree(owls, owls.bo)
-    expect owls.eve.send(Server.moving.start(owls.at_desk())) fails e
+    expect owls.admin.send(Server.moving.start(owls.at_desk())) fails e
       and e.message == "The group hasn't accepted the move."
     accept_as(owls, owls.bo)
-    expect owls.eve.send(first_screen) fails e and e.code == "changed_elsewhere"
+    expect owls.admin.send(first_screen) fails e and e.code == "changed_elsewhere"
 
     second_screen = owls.at_desk()
-    owls.eve.send(Server.moving.start(second_screen))
-    expect owls.eve.send(Server.moving.mark_done(second_screen)) fails e
+    owls.admin.send(Server.moving.start(second_screen))
+    expect owls.admin.send(Server.moving.mark_done(second_screen)) fails e
       and e.code == "changed_elsewhere"
   })
 }
@@ -353,8 +353,8 @@ test "an answer from before the group accepted is refused, even once the accepta
       0 => {}
       1 => turn_down(owls)
       else => {
-        owls.eve.send(Server.moving.start(owls.at_desk()))
-        owls.eve.send(Server.moving.mark_failed(owls.at_desk(), "It timed out."))
+        owls.admin.send(Server.moving.start(owls.at_desk()))
+        owls.admin.send(Server.moving.mark_failed(owls.at_desk(), "It timed out."))
       }
     }
 
@@ -363,12 +363,12 @@ test "an answer from before the group accepted is refused, even once the accepta
       Server.desk.offer(seen, owls.server_ids["Tokyo"], ""),
     ]
     for answer in answers {
-      expect owls.eve.send(answer) fails e and e.code == "changed_elsewhere"
+      expect owls.admin.send(answer) fails e and e.code == "changed_elsewhere"
     }
   })
 }
 
-fn turn_down(owls: Owls) {
+fn turn_down(owls: TestGroup) {
   owls.ann.send(Server.requests.turn_down(Seen.of(owls.report().terms.step)))
 }
 
@@ -376,7 +376,7 @@ test "if the group accepts while an engineer is writing, their first press only 
     with scenarios, test_tabs {
   play(() => {
     owls = owls_to_accept()
-    tab = owls.eve.open_tab("/desk/{owls.id}")
+    tab = owls.admin.open_tab("/desk/{owls.id}")
     tab.click("Decline…")
     tab.type("Reason", "Nobody has accepted.")
     accept_as(owls, owls.ann)
@@ -390,7 +390,7 @@ test "a question that was asked about one start isn't answered for the next"
     with scenarios, test_tabs {
   play(() => {
     owls = owls_moving()
-    tab = owls.eve.open_tab("/desk/{owls.id}")
+    tab = owls.admin.open_tab("/desk/{owls.id}")
     tab.click("Done…")
     (fay, _) = invited("fay", :engineer)
     fay.send(Server.moving.mark_failed(owls.at_desk(), "It timed out."))
@@ -416,13 +416,13 @@ test "a member can't start or end the move, even as an engineer" with scenarios 
   play(() => {
     owls = owls_to_accept()
     if each(false, true) {
-      owls.eve.send(Server.people.set_role(id_of(owls.report(), "bo"), :engineer))
+      owls.admin.send(Server.people.set_role(id_of(owls.report(), "bo"), :engineer))
     }
 
     accept_as(owls, owls.ann)
     expect not owls.bo.send(Server.groups.show(owls.id)).may.start_move
     expect owls.bo.send(Server.moving.start(owls.at_desk())) fails e and e.kind is :forbidden
-    owls.eve.send(Server.moving.start(owls.at_desk()))
+    owls.admin.send(Server.moving.start(owls.at_desk()))
     expect not owls.bo.send(Server.groups.show(owls.id)).may.end_move
     expect owls.bo.send(Server.moving.mark_done(owls.at_desk())) fails e and e.kind is :forbidden
     expect owls.bo.send(Server.moving.mark_failed(owls.at_desk(), "No.")) fails e
@@ -436,13 +436,13 @@ test "when starting and taking back race, exactly one of them succeeds" with sce
     owls = owls_to_accept()
     accept_as(owls, owls.ann)
     racing = [
-      owls.eve.new_call(Server.moving.start(owls.at_desk())),
+      owls.admin.new_call(Server.moving.start(owls.at_desk())),
       owls.bo.new_call(Server.requests.take_back(owls.id)),
     ]
     succeeded = simulate(only: [], () => tasks.map_index(2, i => racing[i].send().status() == 200))
     expect succeeded[0] != succeeded[1]
 
-    group = owls.eve.send(Server.desk.review(owls.id))
+    group = owls.admin.send(Server.desk.review(owls.id))
     some(:offered(offer)) = group.progress?.status else never
     expect (group.may.end_move, offer.accepted is not none, offer.slowed[0].consent is :agreed)
       == (succeeded[0], succeeded[0], succeeded[0])
@@ -462,7 +462,7 @@ test "a move is started once and done once, even if the server crashes or its di
         Server.moving.mark_done(owls.at_desk())
       }
 
-      same_call = owls.eve.with_header("idempotency-key", step)
+      same_call = owls.admin.with_header("idempotency-key", step)
       _ = simulate(() => same_call.post_call(press))
       same_call.send(press)
     }

@@ -44,7 +44,7 @@ test "a mail waits out an outage, and isn't sent to someone who has left by then
   play(() => {
     owls = owls_asking()
     set_peer("smtp", :down)
-    owls.eve.send(Server.desk.decline(owls.at_desk(), "No."))
+    owls.admin.send(Server.desk.decline(owls.at_desk(), "No."))
     wait(1m)
     owls.bo.send(Server.membership.leave(owls.id, Seen.of(false)))
     since = checkpoint()
@@ -57,7 +57,7 @@ test "a mail waits out an outage, and isn't sent to someone who has left by then
 test "someone whose account is disabled gets no mail" with scenarios {
   play(() => {
     (owls, since) = (owls_asking(), checkpoint())
-    owls.eve.send(Server.people.set_disabled(membership.id_of(owls.report(), "cy"), true))
+    owls.admin.send(Server.people.set_disabled(membership.id_of(owls.report(), "cy"), true))
     send_offer(owls, "Dallas")
     expect told(since, "news for Owls") == ["ann", "bo"]
   })
@@ -84,8 +84,8 @@ test "whoever made the offer isn't mailed as an engineer once they're demoted, d
     fay.send(Server.desk.offer(owls.at_desk(), owls.server_ids["Dallas"], ""))
     became = each("player", "disabled", "member")
     match became {
-      "player" => owls.eve.send(Server.people.set_role(fay_id, :player))
-      "disabled" => owls.eve.send(Server.people.set_disabled(fay_id, true))
+      "player" => owls.admin.send(Server.people.set_role(fay_id, :player))
+      "disabled" => owls.admin.send(Server.people.set_disabled(fay_id, true))
       else => {
         join_by_link(fay, owls.ann.send(Server.membership.invite_code(owls.id)), "Oslo")
         owls.enter(fay, [("London", 50), ("Dallas", 50)])
@@ -144,14 +144,14 @@ test "every member gets one mail when a move starts, and one when it ends" with 
     accept_as(owls, owls.ann)
     wait(1m)
     since = checkpoint()
-    owls.eve.send(Server.moving.start(owls.at_desk()))
+    owls.admin.send(Server.moving.start(owls.at_desk()))
     expect told(since, "is making its move") == ["ann", "bo"]
 
     (ending, words) = each(
       (Server.moving.mark_done(owls.at_desk()), "Its move is done"),
       (Server.moving.mark_failed(owls.at_desk(), "The transfer timed out"), "Its move failed"),
     )
-    owls.eve.send(ending)
+    owls.admin.send(ending)
     expect told(since, words) == ["ann", "bo"]
     expect told(since, "news for Owls") == ["ann", "ann", "bo", "bo"]
   })

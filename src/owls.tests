@@ -17,29 +17,30 @@ import ./progress { DeskTerms }
 import ./report { Report }
 import ./servers { add_server }
 
-// `eve` is an engineer, and Ann is the captain.
-pub data Owls {
+// One of a scene's groups, and the scene's people. The admin is its engineer, and is "Admin" on the
+// screen.
+pub data TestGroup {
   id: Text,
-  eve: TestClient,
+  admin: TestClient,
   ann: TestClient,
   bo: TestClient,
   cy: TestClient,
   server_ids: Map<Text, Text>,
 }
 
-pub fn owls_without_figures() -> Owls {
-  (eve, ann) = (signed_in("admin"), joined("ann"))
+pub fn owls_without_figures() -> TestGroup {
+  (admin, ann) = (signed_in("admin"), joined("ann"))
   var server_ids = Map<Text, Text>()
   for name in ["London", "Virginia", "Dallas", "Lisbon", "Tokyo"] {
-    server_ids[name] = add_server(eve, name)
+    server_ids[name] = add_server(admin, name)
   }
 
   id = ann.send(Server.groups.start("Owls", server_ids["London"], "Leeds"))
   (bo, cy) = (add_friend(ann, id, "bo", "Boston"), add_friend(ann, id, "cy", "Lima"))
-  Owls { id, eve, ann, bo, cy, server_ids }
+  TestGroup { id, admin, ann, bo, cy, server_ids }
 }
 
-pub fn owls_with_figures() -> Owls {
+pub fn owls_with_figures() -> TestGroup {
   owls = owls_without_figures()
   owls.enter(owls.ann, [
     ("Virginia", 90), ("Dallas", 120), ("London", 15), ("Lisbon", 35), ("Tokyo", 240),
@@ -52,7 +53,7 @@ pub fn owls_with_figures() -> Owls {
 }
 
 // Saves some of a member's figures, by their servers' names.
-pub fn Owls.enter(self, member: TestClient, delays: [(Str, Int?)]) {
+pub fn TestGroup.enter(self, member: TestClient, delays: [(Str, Int?)]) {
   saved = member.send(Server.figures.mine(@id))
   _ = member.send(Server.figures.save(@id, Edit.of(saved, with_delays(saved, delays))))
 }
@@ -67,10 +68,10 @@ pub fn with_delays(take sheet: Sheet, delays: [(Str, Int?)]) -> Sheet {
   sheet
 }
 
-pub fn Owls.report(self) -> Report { @ann.send(Server.groups.show(@id)) }
+pub fn TestGroup.report(self) -> Report { @ann.send(Server.groups.show(@id)) }
 
 // What an engineer who opens the group's screen now would see.
-pub fn Owls.at_desk(self) -> Seen<DeskTerms> {
+pub fn TestGroup.at_desk(self) -> Seen<DeskTerms> {
   Report { terms, handover, .. } = @report()
   Seen.of(DeskTerms { terms, handover })
 }

@@ -26,14 +26,14 @@ test "no player can tell what a note says, at any step from starting a group to 
   set_time_limit(5m)
   (at_home, on_offer) = each((Headroom.tight, Headroom.full), (Headroom.full, Headroom.plenty))
   two_worlds.run(play, worlds => {
-    (eve, ann) = (signed_in("admin"), joined("ann"))
-    server_ids = add_two_servers(eve)
-    _ = worlds.secretly(owner: eve, outsiders: [copy ann], () => {
-      _ = write_note(eve, server_ids["London"], "London", at_home, "x".repeat(500))
-      write_note(eve, server_ids["Tokyo"], "Tokyo", on_offer, "Two racks are down")
+    (admin, ann) = (signed_in("admin"), joined("ann"))
+    server_ids = add_two_servers(admin)
+    _ = worlds.secretly(owner: admin, outsiders: [copy ann], () => {
+      _ = write_note(admin, server_ids["London"], "London", at_home, "x".repeat(500))
+      write_note(admin, server_ids["Tokyo"], "Tokyo", on_offer, "Two racks are down")
     })
 
-    make_every_write(ann, eve, server_ids)
+    make_every_write(ann, admin, server_ids)
   })
 }
 
@@ -41,8 +41,8 @@ test "no player can tell what a capacity note says, even by moving to its server
   set_time_limit(5m)
   two_worlds.run(play, worlds => {
     (owls, visitor) = (owls_with_offer(), anonymous())
-    _ = worlds.secretly(owner: owls.eve, outsiders: [copy owls.ann, copy visitor], () => {
-      write_note(owls.eve, owls.server_ids["Dallas"], "Dallas", :full, "Two racks are down")
+    _ = worlds.secretly(owner: owls.admin, outsiders: [copy owls.ann, copy visitor], () => {
+      write_note(owls.admin, owls.server_ids["Dallas"], "Dallas", :full, "Two racks are down")
     })
 
     for i, outsider in [copy owls.ann, copy visitor] {

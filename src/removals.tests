@@ -6,32 +6,32 @@ import ./main { play }
 import ./membership { add_friend, id_of, join_by_link }
 import ./moves { send_offer }
 import ./moving { carry_out }
-import ./owls { Owls }
+import ./owls { TestGroup }
 import ./requests
 import ./groups
 
-fn remove(owls: Owls, name: Str) {
+fn remove(owls: TestGroup, name: Str) {
   owls.ann.send(Server.membership.remove(owls.id, id_of(owls.report(), name)))
 }
 
-fn rejoin(owls: Owls, player: TestClient) {
+fn rejoin(owls: TestGroup, player: TestClient) {
   join_by_link(player, owls.ann.send(Server.membership.invite_code(owls.id)), "Leeds")
 }
 
-fn ask(owls: Owls) { owls.ann.send(Server.requests.ask(owls.id, "Please")) }
+fn ask(owls: TestGroup) { owls.ann.send(Server.requests.ask(owls.id, "Please")) }
 
-fn withdraw(owls: Owls) {
+fn withdraw(owls: TestGroup) {
   owls.ann.send(Server.requests.withdraw(Seen.of(owls.report().terms.step)))
 }
 
-fn move_to(owls: Owls, server: Str) {
+fn move_to(owls: TestGroup, server: Str) {
   send_offer(owls, server)
   owls.ann.send(Server.requests.accept(Seen.of(owls.report().terms)))
   carry_out(owls)
 }
 
-pub fn named(owls: Owls) -> List<Text> {
-  owls.eve.send(Server.removals.since_move(owls.id)).map(it => it.name)
+pub fn named(owls: TestGroup) -> List<Text> {
+  owls.admin.send(Server.removals.since_move(owls.id)).map(it => it.name)
 }
 
 fn shown(tab: BrowserTab) -> List<Text> { tab.texts(css(".removals li")) }
@@ -46,7 +46,7 @@ test "the engineer is told who was removed, until they're back or the group has 
     wait(1h)
     remove(owls, "bo")
     wait(3h)
-    tab = owls.eve.open_tab("/desk/{owls.id}")
+    tab = owls.admin.open_tab("/desk/{owls.id}")
     expect shown(tab) == ["bo, removed 3 hours ago"]
     withdraw(owls)
     expect becomes_true(5s, () => not tab.is_visible(css(".removals")))
@@ -89,7 +89,7 @@ test "the latest five are named, each once, and not someone who is back or only 
     }
 
     expect named(owls) == ["gus", "ivy", "hal", "flo", "ed"]
-    expect owls.eve.send(Server.removals.since_move(owls.id)).map(it => it.at >= again_at)
+    expect owls.admin.send(Server.removals.since_move(owls.id)).map(it => it.at >= again_at)
       == [true, false, false, false, false]
   })
 }
@@ -98,7 +98,7 @@ test "a removal from before the first request counts, even after a correction, a
     with scenarios {
   play(() => {
     owls = two_owls()
-    larks = Owls {
+    larks = TestGroup {
       ..owls,
       id: owls.ann.send(Server.groups.start("Larks", owls.server_ids["London"], "Lima")),
     }

@@ -3,11 +3,11 @@ import test_tabs { BrowserTab, css }
 import server/scenarios
 import ./account { joined }
 import ./main { play }
-import ./owls { Owls, owls_with_figures, owls_without_figures }
+import ./owls { TestGroup, owls_with_figures, owls_without_figures }
 import ./groups
 
 // The Owls, once Cy has asked for a move.
-pub fn owls_asking() -> Owls {
+pub fn owls_asking() -> TestGroup {
   owls = owls_with_figures()
   owls.cy.send(Server.requests.ask(owls.id, "I lag in every fight."))
   owls

@@ -20,21 +20,25 @@ import ./membership { add_friend, id_of, join_by_link }
 import ./moves { send_offer }
 import ./moving { accept_as }
 import ./notices { told }
-import ./owls { Owls, with_delays }
+import ./owls { TestGroup, with_delays }
 import ./receipts { Receipt }
 import ./requests
 import ./servers { add_server, column, retire }
 
-pub fn owls_and_larks() -> (Owls, Owls) {
-  (eve, ann, cy) = (signed_in("admin"), joined("ann"), joined("cy"))
+pub fn owls_and_larks() -> (TestGroup, TestGroup) {
+  (admin, ann, cy) = (signed_in("admin"), joined("ann"), joined("cy"))
   names: List<Text> = ["London", "Dallas", "Tokyo"]
-  server_ids = Map.of(names, name => (name, add_server(eve, name)))
+  server_ids = Map.of(names, name => (name, add_server(admin, name)))
   id = ann.send(Server.groups.start("Owls", server_ids["London"], "Austin"))
-  owls = Owls { id, eve, ann, bo: add_friend(ann, id, "bo"), cy, server_ids }
+  owls = TestGroup { id, admin, ann, bo: add_friend(ann, id, "bo"), cy, server_ids }
   owls.enter(ann, [("London", 200), ("Dallas", 40), ("Tokyo", 150)])
   owls.enter(owls.bo, [("London", 15), ("Dallas", 120), ("Tokyo", 240)])
 
-  larks = Owls { ..owls, id: cy.send(Server.groups.start("Larks", server_ids["London"], "Cairo")) }
+  larks = TestGroup {
+    ..owls,
+    id: cy.send(Server.groups.start("Larks", server_ids["London"], "Cairo")),
+  }
+
   join_by_link(ann, cy.send(Server.membership.invite_code(larks.id)), "Texas")
   larks.enter(ann, [("London", 180), ("Tokyo", 150)])
   larks.enter(cy, [("London", 30), ("Dallas", 100), ("Tokyo", 220)])
@@ -42,13 +46,13 @@ pub fn owls_and_larks() -> (Owls, Owls) {
 }
 
 // A member's form as it is now, and with these figures typed in.
-pub fn typing(group: Owls, member: TestClient, delays: [(Str, Int?)]) -> Edit<Sheet> {
+pub fn typing(group: TestGroup, member: TestClient, delays: [(Str, Int?)]) -> Edit<Sheet> {
   was = member.send(Server.figures.mine(group.id))
   Edit.of(was, with_delays(was, delays))
 }
 
 // Ann's press on her form as it is now, to send later.
-fn pressing(group: Owls, delays: [(Str, Int?)] = [], press_id: Int = 1) -> ExportCall<Sheet> {
+fn pressing(group: TestGroup, delays: [(Str, Int?)] = [], press_id: Int = 1) -> ExportCall<Sheet> {
   Server.figures.save_to_all(group.id, press_id, typing(group, group.ann, delays))
 }
 
@@ -61,12 +65,12 @@ fn send_to_all(member: TestClient, press: ExportCall<Sheet>) -> Receipt {
   receipt_of(member)
 }
 
-pub fn save_to_all(group: Owls, delays: [(Str, Int?)] = []) -> Receipt {
+pub fn save_to_all(group: TestGroup, delays: [(Str, Int?)] = []) -> Receipt {
   send_to_all(group.ann, pressing(group, delays))
 }
 
 // What a member's form has for London, Dallas and Tokyo, as in "180 - 150".
-fn figures_of(group: Owls, member: TestClient) -> Text {
+fn figures_of(group: TestGroup, member: TestClient) -> Text {
   sheet = member.send(Server.figures.mine(group.id))
   names: List<Text> = ["London", "Dallas", "Tokyo"]
   names
@@ -77,7 +81,7 @@ fn figures_of(group: Owls, member: TestClient) -> Text {
     .join(" ")
 }
 
-fn anns(group: Owls) -> Text { figures_of(group, group.ann) }
+fn anns(group: TestGroup) -> Text { figures_of(group, group.ann) }
 
 test "a save to all replaces my figures in each group, once, and leaves my place" with scenarios {
   play(() => {
@@ -131,10 +135,10 @@ test "a new place is saved in its own group, which isn't named for that" with sc
 }
 
 // Ann starts the Wrens on Tokyo, which is then retired.
-fn wrens_on_retired_tokyo(owls: Owls) -> Owls {
+fn wrens_on_retired_tokyo(owls: TestGroup) -> TestGroup {
   id = owls.ann.send(Server.groups.start("Wrens", owls.server_ids["Tokyo"], "Austin"))
-  retire(owls.eve, owls.server_ids["Tokyo"])
-  Owls { ..owls, id }
+  retire(owls.admin, owls.server_ids["Tokyo"])
+  TestGroup { ..owls, id }
 }
 
 test "a figure is only copied to a group whose form has its server" with scenarios {
@@ -143,7 +147,7 @@ test "a figure is only copied to a group whose form has its server" with scenari
     wrens = wrens_on_retired_tokyo(owls)
     expect save_to_all(wrens, [("London", 170), ("Tokyo", 160)]).changed
       == ["Owls", "Larks", "Wrens"]
-    retire(owls.eve, owls.server_ids["Tokyo"], is_retired: false)
+    retire(owls.admin, owls.server_ids["Tokyo"], is_retired: false)
     expect (anns(owls), anns(larks), anns(wrens)) == ("170 40 150", "170 - 150", "170 - 160")
   })
 }
@@ -164,7 +168,7 @@ test "my groups are those that I'm in when the save arrives" with scenarios {
     from_owls = pressing(owls, [("London", 190)])
     from_larks = pressing(larks, [("London", 170)])
     larks.cy.send(Server.membership.remove(larks.id, id_of(larks.report(), "ann")))
-    cys_larks = Owls { ..larks, ann: larks.cy }
+    cys_larks = TestGroup { ..larks, ann: larks.cy }
     before = (cys_larks.report(), lines(cys_larks))
 
     expect owls.ann.send(from_larks) fails e and e.kind is :not_found
@@ -230,7 +234,7 @@ test "the daily limit counts every group's line, and refuses them all" with scen
 }
 
 // Bo has agreed to Dallas, and has accepted it.
-fn accept_dallas(owls: Owls) {
+fn accept_dallas(owls: TestGroup) {
   owls.ann.send(Server.requests.ask(owls.id, "Please"))
   send_offer(owls, "Dallas")
   agree(owls, owls.bo)
@@ -255,9 +259,9 @@ test "a copied figure ends that group's agreements and its acceptance, if it dif
   })
 }
 
-pub fn start_moving(owls: Owls) {
+pub fn start_moving(owls: TestGroup) {
   accept_dallas(owls)
-  owls.eve.send(Server.moving.start(owls.at_desk()))
+  owls.admin.send(Server.moving.start(owls.at_desk()))
 }
 
 test "a group whose move is under way is left as it was, and named if it differs" with scenarios {
@@ -270,7 +274,7 @@ test "a group whose move is under way is left as it was, and named if it differs
       == Receipt { changed: ["Larks"], held_still: ["Owls"] }
     expect anns(larks) == "170 - 150" and (owls.report(), lines(owls)) == before
 
-    owls.eve.send(Server.moving.mark_done(owls.at_desk()))
+    owls.admin.send(Server.moving.mark_done(owls.at_desk()))
     expect anns(owls) == "200 40 150"
     expect save_to_all(larks) == Receipt { changed: ["Owls"] } and anns(owls) == "170 40 150"
   })
@@ -295,7 +299,7 @@ test "a save to all that races a start either ends the acceptance or leaves the 
     (owls, larks) = owls_and_larks()
     accept_dallas(owls)
     racing = [
-      owls.eve.new_call(Server.moving.start(owls.at_desk())),
+      owls.admin.new_call(Server.moving.start(owls.at_desk())),
       owls.ann.new_call(pressing(larks, [("London", 30)])),
     ]
     succeeded = simulate(only: [], () => tasks.map_index(2, i => racing[i].send().status() == 200))
@@ -341,7 +345,7 @@ test "a crash or a failing disk saves every group or none, and a retry names the
 
 // ## The form
 
-fn open_form(group: Owls) -> BrowserTab { group.ann.open_tab("/groups/{group.id}/figures") }
+fn open_form(group: TestGroup) -> BrowserTab { group.ann.open_tab("/groups/{group.id}/figures") }
 
 fn notices(tab: BrowserTab) -> List<Text> {
   tab.texts(css("form .alert, form .form-error, #notices [role=alert], .toast > :first-child"))
@@ -566,7 +570,7 @@ test "the warning comes with an agreement, and goes when the move starts"
     agree(owls, owls.bo)
     expect becomes_true(5s, () => notices(tab) == [warning_about("Owls")])
     accept_as(owls, owls.ann)
-    owls.eve.send(Server.moving.start(owls.at_desk()))
+    owls.admin.send(Server.moving.start(owls.at_desk()))
     expect becomes_true(5s, () => notices(tab).is_empty())
   })
 }
@@ -574,7 +578,7 @@ test "the warning comes with an agreement, and goes when the move starts"
 type Stage = no_request | offered | agreed | taken_back | lapsed | accepted | moving
 
 // Takes a group as far as `stage` with an offer of Dallas, which slows `slowed` if it slows anyone.
-fn advance(group: Owls, slowed: TestClient?, stage: Stage) {
+fn advance(group: TestGroup, slowed: TestClient?, stage: Stage) {
   if stage is :no_request { return }
   group.ann.send(Server.requests.ask(group.id, "Please"))
   send_offer(group, "Dallas")
@@ -587,7 +591,7 @@ fn advance(group: Owls, slowed: TestClient?, stage: Stage) {
     else => {}
   }
 
-  if stage is :moving { group.eve.send(Server.moving.start(group.at_desk())) }
+  if stage is :moving { group.admin.send(Server.moving.start(group.at_desk())) }
 }
 
 // This goes by what the save then ends, and not by a rule about offers.
@@ -601,7 +605,7 @@ test "the form names just the other groups that a save to all would set back" (
   play(() => {
     (owls, larks) = owls_and_larks()
     id = owls.ann.send(Server.groups.start("Wrens", owls.server_ids["London"], "Austin"))
-    wrens = Owls { ..owls, id }
+    wrens = TestGroup { ..owls, id }
     for group in [copy wrens, copy larks] {
       group.enter(owls.ann, [("London", 180), ("Dallas", 40)])
     }
@@ -610,7 +614,7 @@ test "the form names just the other groups that a save to all would set back" (
     advance(wrens, none, wrens_stage)
     advance(larks, larks.cy, if larks_stage is :moving { :accepted } else { larks_stage })
     if is_offer_retired and owls_stage is not :moving and wrens_stage is not :moving {
-      retire(owls.eve, owls.server_ids["Dallas"])
+      retire(owls.admin, owls.server_ids["Dallas"])
     }
 
     warnings = notices(open_form(larks)).filter(it => it.contains("all your groups"))
@@ -624,7 +628,7 @@ test "the form names just the other groups that a save to all would set back" (
 }
 
 // How many agreements and acceptances stand.
-fn consents(group: Owls) -> Int {
+fn consents(group: TestGroup) -> Int {
   some(:offered(offer)) = group.report().progress?.status else return 0
   offer.slowed.count(it => it.consent is :agreed) + if offer.accepted is none { 0 } else { 1 }
 }

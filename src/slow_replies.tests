@@ -3,7 +3,7 @@ import test_tabs { BrowserTab, css, role }
 import server/scenarios { wait }
 import ./confirming { lines, two_owls }
 import ./main { play }
-import ./owls { Owls }
+import ./owls { TestGroup }
 import ./saving_to_all { left_out, owls_and_larks, start_moving }
 import ./servers { retire }
 import ./groups
@@ -28,7 +28,7 @@ table Form | button: Str             | labels: Str {
   account  | "Change name"           | "Name that others see"
 }
 
-fn Form.address(self, owls: Owls) -> Text {
+fn Form.address(self, owls: TestGroup) -> Text {
   match self {
     :figures | :to_all => "/groups/{owls.id}/figures"
     :settings => "/groups/{owls.id}/members"
@@ -37,7 +37,7 @@ fn Form.address(self, owls: Owls) -> Text {
 }
 
 // What the server has for the form's first field.
-fn Form.saved(self, owls: Owls) -> Text {
+fn Form.saved(self, owls: TestGroup) -> Text {
   group = owls.report()
   match self {
     :figures | :to_all => "{group.players[0].delays[owls.server_ids["London"]]}"
@@ -117,7 +117,7 @@ fn form_errors(tab: BrowserTab) -> List<Text> { tab.texts(css("form .form-error"
 
 fn toasts(tab: BrowserTab) -> List<Text> { tab.texts(css(".toast > :first-child")) }
 
-fn corrections(owls: Owls) -> Int { lines(owls).count(line => line.contains("corrected")) }
+fn corrections(owls: TestGroup) -> Int { lines(owls).count(line => line.contains("corrected")) }
 
 type Press = click | double_click | enter
 
@@ -213,7 +213,7 @@ test "a refused choice of the old server stays, whether the first save goes thro
     tab = owls.ann.open_tab(form.address(owls))
     tab.set_network(:late_request(1500ms))
     form.send(tab, :click, server_label, "Tokyo")
-    if is_retired { retire(owls.eve, owls.server_ids["Tokyo"]) }
+    if is_retired { retire(owls.admin, owls.server_ids["Tokyo"]) }
     wait(1s)
     form.send(tab, :click, server_label, "London")
     wait(3s)
@@ -226,7 +226,7 @@ test "a refused choice of the old server stays, whether the first save goes thro
   })
 }
 
-fn anns_name_for_bo(owls: Owls) -> Text {
+fn anns_name_for_bo(owls: TestGroup) -> Text {
   owls.bo.send(Server.groups.show(owls.id)).players[0].name
 }
 

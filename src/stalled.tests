@@ -8,12 +8,12 @@ import ./main { play }
 import ./figures
 import ./membership { add_friend }
 import ./moving { accept_as, owls_moving, owls_to_accept }
-import ./owls { Owls }
+import ./owls { TestGroup }
 import ./requests { headline }
 import ./servers { column, retire }
 
 // Returns the Owls, and Dee.
-fn joined_after_asking() -> (Owls, TestClient) {
+fn joined_after_asking() -> (TestGroup, TestClient) {
   owls = two_owls()
   owls.ann.send(Server.requests.ask(owls.id, "Please"))
   (owls, add_friend(owls.ann, owls.id, "dee"))
@@ -30,8 +30,8 @@ fn seen_by(member: TestClient) -> List<Text> {
 }
 
 // The desk's count, the request's status there, and its status on the engineer's screen.
-fn seen_at_desk(owls: Owls) -> List<Text> {
-  tab = owls.eve.open_tab("/desk")
+fn seen_at_desk(owls: TestGroup) -> List<Text> {
+  tab = owls.admin.open_tab("/desk")
   listed = tab.texts(css("main > header p")) + column(tab, 7, within: "main > :last-child")
   tab.click(css("main > :last-child .row-link"))
   reviewed = tab.texts(css("main > header .badge"))
@@ -59,7 +59,7 @@ test "a newcomer is asked for the figures that a request waits for, and the rest
 
     expect seen_at_desk(owls)
       == ["1 request needs an answer.", "Needs an answer", "Needs an answer"]
-    owls.eve.send(Server.desk.offer(owls.at_desk(), owls.server_ids["Dallas"], ""))
+    owls.admin.send(Server.desk.offer(owls.at_desk(), owls.server_ids["Dallas"], ""))
   })
 }
 
@@ -75,7 +75,7 @@ test "a request that waits for figures can still be declined or withdrawn"
       tab.click("Withdraw")
       expect seen_at_desk(owls)[1] == "Withdrawn"
     } else {
-      tab = owls.eve.open_tab("/desk/{owls.id}")
+      tab = owls.admin.open_tab("/desk/{owls.id}")
       tab.click("Decline…")
       tab.type("Reason", "Ask again once Dee has figures.")
       tab.click("Decline")
@@ -100,7 +100,7 @@ test "a failed move and its reason are still shown while figures are missing"
     tab.click("Enter my figures")
     expect tab.is_visible("Save my figures")
 
-    review = owls.eve.open_tab("/desk/{owls.id}")
+    review = owls.admin.open_tab("/desk/{owls.id}")
     expect review.is_visible("Waiting for figures") and review.is_visible("It timed out.")
   })
 }
@@ -110,8 +110,8 @@ test "a request needs an answer if no other server is in service, since figures 
   play(() => {
     (owls, _) = joined_after_asking()
     for (name, is_stalled) in [("Dallas", true), ("Tokyo", false)] {
-      retire(owls.eve, owls.server_ids[name])
-      expect owls.eve.send(Server.desk.queue())[0].is_stalled == is_stalled
+      retire(owls.admin, owls.server_ids[name])
+      expect owls.admin.send(Server.desk.queue())[0].is_stalled == is_stalled
     }
   })
 }
@@ -119,10 +119,10 @@ test "a request needs an answer if no other server is in service, since figures 
 // The ways in which a request comes to need an answer.
 type Cause = asked | move_failed | offer_retired | accepted_offer_retired
 
-fn needing_answer(cause: Cause) -> Owls {
+fn needing_answer(cause: Cause) -> TestGroup {
   if cause is :move_failed {
     owls = owls_moving()
-    owls.eve.send(Server.moving.mark_failed(owls.at_desk(), "It timed out."))
+    owls.admin.send(Server.moving.mark_failed(owls.at_desk(), "It timed out."))
     return owls
   }
 
@@ -134,7 +134,7 @@ fn needing_answer(cause: Cause) -> Owls {
 
   owls = owls_to_accept()
   if cause is :accepted_offer_retired { accept_as(owls, owls.ann) }
-  retire(owls.eve, owls.server_ids["Dallas"])
+  retire(owls.admin, owls.server_ids["Dallas"])
   owls
 }
 
@@ -159,15 +159,15 @@ test "the screens wait for figures just when those are why no offer goes through
       if blank is some(at) { owls.enter(members[i], [(at.title, none)]) }
     }
 
-    in_service = owls.eve.send(Server.servers.list())
+    in_service = owls.admin.send(Server.servers.list())
     if in_service.first_where(it => it.name == retired?.title) is some(server) {
-      retire(owls.eve, server.id)
+      retire(owls.admin, server.id)
     }
 
     (at_desk, screens) = (seen_at_desk(owls), members.map(member => seen_by(member)))
-    others = owls.eve.send(Server.servers.list()).filter(it => it.name != "London")
+    others = owls.admin.send(Server.servers.list()).filter(it => it.name != "London")
     is_stalled = not others.is_empty() and others.all(server => {
-      owls.eve.post_call(Server.desk.offer(owls.at_desk(), server.id, "")).status() == 400
+      owls.admin.post_call(Server.desk.offer(owls.at_desk(), server.id, "")).status() == 400
     })
 
     expect at_desk

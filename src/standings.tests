@@ -123,7 +123,7 @@ test "a newcomer unranks every server, and a retired server drops out" with scen
     di = add_friend(owls.ann, owls.id, "di")
     expect owls.report().ranking.is_empty()
     owls.enter(di, [("Dallas", 60), ("Virginia", 60)])
-    retire(owls.eve, owls.server_ids["Dallas"])
+    retire(owls.admin, owls.server_ids["Dallas"])
     expect owls.report().ranking.map(it => it.name) == ["Virginia"]
   })
 }

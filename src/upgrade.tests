@@ -17,7 +17,7 @@ import ./history
 import ./main { play }
 import ./move_list { listed }
 import ./moving { accept_as, carry_out }
-import ./owls { Owls }
+import ./owls { TestGroup }
 import ./progress { Route }
 import ./removals { named }
 import ./requests
@@ -31,16 +31,16 @@ const v2_log: [u8] = embed "golden/v2/state.0"
 const v2_spare_log: [u8] = embed "golden/v2/state.1"
 
 // Starts the server again on that data, and finds one of Ann's groups.
-fn saved_earlier(name: Str, by: Release = :first) -> Owls {
+fn saved_earlier(name: Str, by: Release = :first) -> TestGroup {
   kill()
   move_clock(48h)  // Every scene uses the same idempotency keys, which the server keeps for a day.
   write_file("earlier/state.0", if by is :first { log } else { v2_log })
   write_file("earlier/state.1", if by is :first { spare_log } else { v2_spare_log })
   start(["DATA=earlier"])
-  (eve, ann, bo, cy) = (signed_in("admin"), signed_in("ann"), signed_in("bo"), signed_in("cy"))
+  (admin, ann, bo, cy) = (signed_in("admin"), signed_in("ann"), signed_in("bo"), signed_in("cy"))
   id = ann.send(Server.groups.mine()).first_where(it => it.name == name)?.id else never
   server_ids = Map.of(ann.send(Server.servers.list()), it => (it.name, it.id))
-  Owls { id, eve, ann, bo, cy, server_ids }
+  TestGroup { id, admin, ann, bo, cy, server_ids }
 }
 
 test "nobody in a group that was saved earlier has to confirm, and its offer can be accepted"
