@@ -5,14 +5,15 @@ import test_tabs { css }
 import server/scenarios { becomes_true, kill, start, wait }
 import ./agreement { agree, owls_agreed }
 import ./confirming { lines }
+import ./desk
 import ./main { play }
 import ./membership { add_friend }
-import ./moving { carry_out }
 import ./moves { owls_with_offer, send_offer }
+import ./moving { carry_out }
 import ./owls { TestGroup }
-import ./requests { headline, owls_asking }
-import ./servers { column, retire }
-import ./desk
+import ./requests { owls_asking }
+import ./scenes/screens { headline }
+import ./servers { retire }
 
 // Cy accepts the offer as it stands now.
 pub fn accept(owls: TestGroup) {

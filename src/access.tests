@@ -2,7 +2,6 @@ import calls { CallError, Edit, Seen }
 import server/access_test { Customer, Exception }
 import server/scenarios { TestClient, anonymous }
 import server/two_worlds
-import ./account { joined, signed_in }
 import ./agreement { agree }
 import ./confirming { confirm }
 import ./desk
@@ -14,10 +13,10 @@ import ./membership { add_friend, id_of }
 import ./moves { send_offer }
 import ./moving { accept_as, carry_out }
 import ./owls { TestGroup, owls_with_figures, with_delays }
-import ./people { invited }
+import ./people
 import ./requests
-import ./reset { reset_a_password }
 import ./saving_to_all { save_to_all }
+import ./scenes/accounts { invited, joined, reset_a_password, signed_in }
 import ./servers { add_server }
 
 const meant_to_be_shared: List<Exception> = [

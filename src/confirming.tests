@@ -3,18 +3,20 @@ import calls { Edit, Seen }
 import tasks
 import test_tabs { css }
 import server/scenarios { TestClient, becomes_true, checkpoint, kill, start, wait }
+import ./account
 import ./agreement { agree }
-import ./history
-import ./notices { told }
-import ./account { joined, signed_in }
 import ./groups { Settings }
+import ./history
 import ./main { play }
 import ./membership { add_friend, join_by_link }
 import ./moves { send_offer }
 import ./moving { accept_as, carry_out }
 import ./owls { TestGroup, owls_with_figures }
-import ./requests { headline }
-import ./servers { Details, add_server, column }
+import ./requests
+import ./scenes/accounts { joined, signed_in }
+import ./scenes/inbox { told }
+import ./scenes/screens { column, headline }
+import ./servers { Details, add_server }
 
 // Just Ann and Bo, on London, and `cy` isn't a member. Dallas slows Bo down by 105 ms, but from
 // Tokyo it would slow nobody.

@@ -4,7 +4,7 @@ import server/scenarios { becomes_true }
 import ./confirming { two_owls }
 import ./main { play }
 import ./moving { accept_as, owls_to_accept }
-import ./people { invited }
+import ./scenes/accounts { invited }
 
 fn shown(tab: BrowserTab) -> List<Text> { tab.texts(css(".contacts .two-lines > *")) }
 

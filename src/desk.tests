@@ -6,9 +6,10 @@ import ./main { play }
 import ./membership { join_by_link }
 import ./moves { owls_with_offer }
 import ./owls { TestGroup, owls_with_figures }
-import ./people { invited }
 import ./requests { owls_asking }
-import ./servers { Details, column, retire }
+import ./scenes/accounts { invited }
+import ./scenes/screens { column }
+import ./servers { Details, retire }
 
 test "the desk lists a request, with what the fairest server would save" with scenarios, test_tabs {
   play(() => {

@@ -6,21 +6,21 @@ import server/scenarios { becomes_true, checkpoint, wait }
 import server/two_worlds
 import ./agreement { agree }
 import ./confirming { lines }
+import ./desk
+import ./history
 import ./main { play }
 import ./membership { id_of }
 import ./move_list { another_group }
 import ./moves { send_offer }
 import ./moving { accept_as, owls_to_accept }
-import ./notices { told }
 import ./owls { TestGroup }
-import ./people { invited }
-import ./desk
+import ./people
 import ./progress { DeskTerms }
-import ./history
 import ./requests { owls_asking }
-import ./reset { reset_a_password }
 import ./saving_to_all { save_to_all }
-import ./servers { column }
+import ./scenes/accounts { invited, reset_a_password }
+import ./scenes/inbox { told }
+import ./scenes/screens { column }
 
 fn set_disabled(owls: TestGroup, id: Str, is_disabled: Bool = true) {
   owls.admin.send(Server.people.set_disabled(id, is_disabled))

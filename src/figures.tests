@@ -1,11 +1,12 @@
 import tasks
 import test_tabs { css }
 import server/scenarios { becomes_true }
-import ./account { joined }
+import ./groups
 import ./main { play }
 import ./owls { owls_with_figures, owls_without_figures, with_delays }
-import ./servers { add_server, column, retire }
-import ./groups
+import ./scenes/accounts { joined }
+import ./scenes/screens { column }
+import ./servers { add_server, retire }
 
 test "a member enters their figures, and a friend's screen shows them" with scenarios, test_tabs {
   play(() => {

@@ -4,13 +4,13 @@ import server/scenarios { wait }
 import ./agreement { agree, owls_agreed }
 import ./confirming { correct }
 import ./figures
+import ./groups
 import ./history
 import ./main { play }
 import ./membership { id_of, join_by_link }
 import ./moves { owls_with_offer }
 import ./owls { TestGroup }
 import ./requests
-import ./groups
 
 type Flood = messages | figures | requests | agreements | memberships | corrections
 

@@ -1,11 +1,12 @@
 import test_tabs { css }
 import server/scenarios { anonymous, kill, start, wait }
-import ./account { joined, signed_in }
+import ./account
 import ./main { play }
+import ./membership { join_by_link }
 import ./owls { TestGroup, owls_with_figures }
 import ./requests { owls_asking }
+import ./scenes/accounts { joined, signed_in }
 import ./servers { add_server, retire }
-import ./membership { join_by_link }
 
 test "a player starts a group, and finds it on their first screen" with scenarios, test_tabs {
   play(() => {

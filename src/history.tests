@@ -1,16 +1,15 @@
 import calls { Seen }
-import test_tabs { BrowserTab, css }
+import test_tabs { css }
 import server/scenarios { becomes_true, wait }
 import ./accepting { accept }
-import ./account { joined }
 import ./agreement { agree, owls_agreed }
 import ./main { play }
+import ./membership
 import ./moves { owls_with_offer }
 import ./owls { TestGroup, owls_with_figures }
 import ./requests
-import ./membership
-
-fn lines(tab: BrowserTab) -> List<Text> { tab.texts(css(".lines .what")) }
+import ./scenes/accounts { joined }
+import ./scenes/screens { history_shown }
 
 fn latest(owls: TestGroup) -> Line { copy owls.bo.send(Server.history.page(owls.id, "")).items[0] }
 
@@ -24,7 +23,7 @@ test "the history tells the whole story, newest first" with scenarios, test_tabs
     accept(owls)
 
     tab = owls.bo.open_tab("/groups/{owls.id}")
-    expect lines(tab) == [
+    expect history_shown(tab) == [
       "cy accepted the move to Dallas",
       "ann agreed to be slowed down",
       "ann took back their agreement",
@@ -41,7 +40,8 @@ test "the history tells the whole story, newest first" with scenarios, test_tabs
     expect tab.texts(css(".lapse")) == ["That ended the agreement from ann."]
     expect tab.texts(css(".said")) == ["I lag in every fight."]
     tab.click("Older")
-    expect lines(tab) == ["bo joined", "ann started the group"] and not tab.is_visible("Older")
+    expect history_shown(tab) == ["bo joined", "ann started the group"]
+      and not tab.is_visible("Older")
   })
 }
 
@@ -62,7 +62,7 @@ test "an engineer sees who turned an offer down, and who was then removed"
     owls = owls_with_offer()
     owls.ann.send(Server.requests.turn_down(Seen.of(owls.report().terms.step)))
     owls.ann.send(Server.membership.remove(owls.id, owls.report().players[1].id))
-    expect lines(owls.admin.open_tab("/desk/{owls.id}"))[..2]
+    expect history_shown(owls.admin.open_tab("/desk/{owls.id}"))[..2]
       == ["ann removed bo", "ann turned down the offer"]
   })
 }
@@ -92,7 +92,7 @@ test "a group and an engineer write to each other" with scenarios, test_tabs {
     desk_tab.click("Send")
     expect becomes_true(
       5s,
-      () => lines(tab)[..3]
+      () => history_shown(tab)[..3]
         == ["Admin wrote from the desk", "ann wrote", "Admin offered a move to Dallas"],
     )
     expect tab.texts(css(".said"))[..2] == ["Not this month.", "Could we have Lisbon?"]

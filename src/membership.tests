@@ -1,9 +1,9 @@
 import tasks
 import test_tabs { css, open_tab }
 import server/scenarios { TestClient, becomes_true, kill, start, wait }
-import ./account { join_by_form, joined, signed_in }
 import ./main { play }
 import ./report { Report }
+import ./scenes/accounts { join_by_form, joined, signed_in }
 import ./servers { add_server }
 
 // Adds a player to the group, by the link that `member` has.

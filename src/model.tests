@@ -2,21 +2,21 @@
 // The model keeps no list of who has agreed. It notes when each thing last happened, and compares.
 import calls { Seen }
 import server/scenarios { TestClient }
-import ./account { signed_in }
 import ./agreement { agree }
+import ./desk
+import ./figures
+import ./groups
 import ./main { play }
-import ./moves { send_offer }
+import ./membership { id_of }
 import ./move_list { listed }
+import ./moves { send_offer }
 import ./moving
 import ./owls { TestGroup, owls_without_figures }
+import ./people
 import ./progress { DeskTerms }
 import ./requests
 import ./saving_to_all { typing }
-import ./groups
-import ./figures
-import ./membership { id_of }
-import ./desk
-import ./people
+import ./scenes/accounts { signed_in }
 
 type Player = ann | bo | cy
 type Location = london | dallas | lisbon

@@ -9,7 +9,8 @@ import ./moves { send_offer }
 import ./moving { accept_as, carry_out, owls_to_accept }
 import ./owls { TestGroup }
 import ./requests
-import ./servers { Details, column, retire }
+import ./scenes/screens { column }
+import ./servers { Details, retire }
 
 pub fn listed(owls: TestGroup) -> List<Text> {
   owls.admin.send(Server.move_list.all()).map(it => it.group)

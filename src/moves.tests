@@ -7,7 +7,8 @@ import ./groups
 import ./main { play }
 import ./membership { id_of }
 import ./owls { TestGroup }
-import ./requests { headline, owls_asking }
+import ./requests { owls_asking }
+import ./scenes/screens { headline }
 import ./servers { retire }
 
 pub fn send_offer(owls: TestGroup, server: Str) {

@@ -4,22 +4,24 @@ import tasks
 import test_tabs { css }
 import server/scenarios { TestClient, kill, wait }
 import ./accepting { accepted_by }
+import ./account
 import ./agreement { agree }
 import ./confirming { correct, lines, two_owls }
-import ./history
+import ./desk
 import ./figures { Sheet }
 import ./groups { Settings }
+import ./history
 import ./main { play }
 import ./membership { id_of, join_by_link }
 import ./moves { send_offer }
 import ./owls { TestGroup }
-import ./people { invited }
+import ./people
 import ./progress { Route }
 import ./removals { named }
-import ./requests { headline }
+import ./requests
+import ./scenes/accounts { invited }
+import ./scenes/screens { headline }
 import ./servers { Details, retire }
-import ./account
-import ./desk
 
 // Ann has asked, the admin has offered Dallas, and Bo has agreed.
 pub fn owls_to_accept() -> TestGroup {

@@ -1,5 +1,5 @@
 import calls { Seen }
-import server/scenarios { Checkpoint, checkpoint, set_peer, wait }
+import server/scenarios { checkpoint, set_peer, wait }
 import ./accepting { accept, accepted_by }
 import ./agreement { agree }
 import ./desk
@@ -7,19 +7,10 @@ import ./main { play }
 import ./membership { join_by_link }
 import ./moves { send_offer }
 import ./moving { accept_as, carry_out, owls_to_accept }
+import ./people
 import ./requests { owls_asking }
-import ./people { invited }
-
-// Who has been sent a mail that says `words`, once for each mail.
-pub fn told(since: Checkpoint, words: Str) -> List<Text> {
-  wait(1m)
-  names: List<Text> = ["ann", "bo", "cy", "admin", "fay"]
-  names.flat_map(name => {
-    since.outgoing_calls("MAIL {name}@example.com")
-      .filter(it => it.body.contains(words))
-      .map(_ => copy name)
-  })
-}
+import ./scenes/accounts { invited }
+import ./scenes/inbox { told }
 
 test "members are mailed about an offer, their own lapsed agreement, and the move" with scenarios {
   play(() => {

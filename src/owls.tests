@@ -9,12 +9,12 @@
 //   Tokyo              240   170     -   unranked
 import calls { Edit, Seen }
 import server/scenarios { TestClient }
-import ./account { joined, signed_in }
 import ./figures { Sheet }
 import ./groups
 import ./membership { add_friend }
 import ./progress { DeskTerms }
 import ./report { Report }
+import ./scenes/accounts { joined, signed_in }
 import ./servers { add_server }
 
 // One of a scene's groups, and the scene's people. The admin is its engineer, and is "Admin" on the

@@ -4,17 +4,16 @@ import calls { Edit, Seen }
 import server/scenarios { Reply, TestClient, anonymous }
 import server/two_worlds
 import ./access { add_two_servers, make_every_write }
-import ./account { joined, signed_in }
 import ./agreement { agree }
 import ./desk
 import ./history
 import ./main { play }
 import ./moves { owls_with_offer }
 import ./moving { carry_out }
-import ./reset { reset_a_password }
-import ./saving_to_all { save_to_all }
-import ./servers { Details, Headroom }
 import ./requests
+import ./saving_to_all { save_to_all }
+import ./scenes/accounts { joined, reset_a_password, signed_in }
+import ./servers { Details, Headroom }
 
 fn write_note(engineer: TestClient, id: Str, name: Str, headroom: Headroom, note: Str) -> Reply {
   noted = Details { name, headroom, note }

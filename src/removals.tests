@@ -2,13 +2,13 @@ import calls { Seen }
 import test_tabs { BrowserTab, css }
 import server/scenarios { TestClient, becomes_true, wait }
 import ./confirming { correct, two_owls }
+import ./groups
 import ./main { play }
 import ./membership { add_friend, id_of, join_by_link }
 import ./moves { send_offer }
 import ./moving { carry_out }
 import ./owls { TestGroup }
 import ./requests
-import ./groups
 
 fn remove(owls: TestGroup, name: Str) {
   owls.ann.send(Server.membership.remove(owls.id, id_of(owls.report(), name)))

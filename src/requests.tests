@@ -1,10 +1,11 @@
 import tasks
-import test_tabs { BrowserTab, css }
+import test_tabs { css }
 import server/scenarios
-import ./account { joined }
+import ./groups
 import ./main { play }
 import ./owls { TestGroup, owls_with_figures, owls_without_figures }
-import ./groups
+import ./scenes/accounts { joined }
+import ./scenes/screens { headline }
 
 // The Owls, once Cy has asked for a move.
 pub fn owls_asking() -> TestGroup {
@@ -12,8 +13,6 @@ pub fn owls_asking() -> TestGroup {
   owls.cy.send(Server.requests.ask(owls.id, "I lag in every fight."))
   owls
 }
-
-pub fn headline(tab: BrowserTab) -> Text { tab.texts(css(".request-panel h2")).join(" | ") }
 
 test "a member asks for a move, and later withdraws the request" with scenarios, test_tabs {
   play(() => {

@@ -1,15 +1,9 @@
 import test_tabs { open_tab }
-import server/scenarios { TestClient, anonymous, checkpoint }
-import ./account { joined, mailed_code, sign_in_by_form }
+import server/scenarios { anonymous, checkpoint }
+import ./account
 import ./main { play }
-
-// Makes an account, and has `client` set its password by a mailed link.
-pub fn reset_a_password(client: TestClient, name: Str) {
-  _ = joined(name)
-  since = checkpoint()
-  client.send(Server.reset.send_link("{name}@example.com"))
-  client.send(Server.reset.set_password(mailed_code(name, since), "another-password"))
-}
+import ./scenes/accounts { joined, sign_in_by_form }
+import ./scenes/inbox { mailed_code }
 
 test "a mailed link replaces a forgotten password, and works once" with scenarios, test_tabs {
   play(() => {

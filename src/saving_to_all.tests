@@ -9,7 +9,6 @@ import calls { Edit, ExportCall }
 import tasks
 import test_tabs { BrowserTab, css }
 import server/scenarios { TestClient, becomes_true, wait }
-import ./account { joined, signed_in }
 import ./agreement { agree }
 import ./confirming { lines }
 import ./figures { Sheet }
@@ -19,11 +18,13 @@ import ./main { play }
 import ./membership { add_friend, id_of, join_by_link }
 import ./moves { send_offer }
 import ./moving { accept_as }
-import ./notices { told }
 import ./owls { TestGroup, with_delays }
 import ./receipts { Receipt }
 import ./requests
-import ./servers { add_server, column, retire }
+import ./scenes/accounts { joined, signed_in }
+import ./scenes/inbox { told }
+import ./scenes/screens { alerts, column, left_out }
+import ./servers { add_server, retire }
 
 pub fn owls_and_larks() -> (TestGroup, TestGroup) {
   (admin, ann, cy) = (signed_in("admin"), joined("ann"), joined("cy"))
@@ -347,10 +348,6 @@ test "a crash or a failing disk saves every group or none, and a retry names the
 
 fn open_form(group: TestGroup) -> BrowserTab { group.ann.open_tab("/groups/{group.id}/figures") }
 
-fn notices(tab: BrowserTab) -> List<Text> {
-  tab.texts(css("form .alert, form .form-error, #notices [role=alert], .toast > :first-child"))
-}
-
 test "the form names the groups that changed, and then goes on from what it saved"
     with scenarios, test_tabs {
   play(() => {
@@ -358,24 +355,24 @@ test "the form names the groups that changed, and then goes on from what it save
     tab = open_form(owls)
     tab.type("London", "190")
     tab.click("Save to all my groups")
-    expect notices(tab) == ["Your figures changed in Owls and Larks."]
+    expect alerts(tab) == ["Your figures changed in Owls and Larks."]
     expect tab.value("London") == "190" and column(tab, 2) == ["40", "190", "150"]
     expect anns(larks) == "190 40 150"
 
     tab.type("London", "195")
     if each(true, false) { tab.click("Save my figures") } else { tab.press_in("London", "enter") }
-    expect notices(tab) == ["Your figures are saved."]
+    expect alerts(tab) == ["Your figures are saved."]
     expect anns(owls) == "195 40 150" and anns(larks) == "190 40 150"
     wait(10s)
 
     tab.click("Save to all my groups")
-    expect notices(tab) == ["Your figures changed in Larks."]
+    expect alerts(tab) == ["Your figures changed in Larks."]
     tab.click("Save to all my groups")
-    expect notices(tab) == ["No group's figures changed."]
+    expect alerts(tab) == ["No group's figures changed."]
     tab.click("OK")
-    expect notices(tab).is_empty()
+    expect alerts(tab).is_empty()
     tab.click("Overview")
-    expect notices(tab).is_empty()
+    expect alerts(tab).is_empty()
   })
 }
 
@@ -430,7 +427,7 @@ test "a press during a save is refused with the reason, but a double click is on
     wait(600ms)
     tab.click("Save to all my groups")
     wait(2s)
-    expect notices(tab) == [
+    expect alerts(tab) == [
       "That wasn't saved, since your last save was still on its way.",
       "Your figures are saved.",
     ]
@@ -440,7 +437,7 @@ test "a press during a save is refused with the reason, but a double click is on
     if each(false, true) { tab.set_network(:late_reply(1s)) }
     tab.double_click("Save to all my groups")
     wait(2s)
-    expect notices(tab) == ["Your figures changed in Larks."]
+    expect alerts(tab) == ["Your figures changed in Larks."]
   })
 }
 
@@ -451,7 +448,7 @@ test "an invalid figure is saved in no group, and what was typed stays" with sce
     tab.type("London", "190")
     tab.type("Tokyo", "0")
     tab.click("Save to all my groups")
-    expect tab.is_visible("Enter a whole number from 1 to 9,999.") and notices(tab).is_empty()
+    expect tab.is_visible("Enter a whole number from 1 to 9,999.") and alerts(tab).is_empty()
     expect anns(owls) == "200 40 150" and anns(larks) == "180 - 150"
 
     tab.type("Tokyo", "")
@@ -461,7 +458,7 @@ test "an invalid figure is saved in no group, and what was typed stays" with sce
     // The last save's news mustn't be taken for this one's.
     tab.type("Tokyo", "0")
     tab.click("Save to all my groups")
-    expect notices(tab).is_empty()
+    expect alerts(tab).is_empty()
   })
 }
 
@@ -478,7 +475,7 @@ test "only someone in more than one group has the button" with scenarios, test_t
     larks.cy.send(Server.membership.remove(larks.id, id_of(larks.report(), "ann")))
     tab.set_network(:ok)
     wait(30s)
-    expect notices(tab) == ["Your figures changed in Owls."]
+    expect alerts(tab) == ["Your figures changed in Owls."]
     expect tab.texts(css("form button")) == ["Save my figures"]
   })
 }
@@ -490,20 +487,18 @@ test "the form says which group was held still, and why a save is refused"
     start_moving(owls)
     tab = open_form(larks)
     tab.click("Save to all my groups")
-    expect notices(tab) == ["No group's figures changed. {left_out}"]
+    expect alerts(tab) == ["No group's figures changed. {left_out}"]
 
     tab.visit("/groups/{owls.id}/figures")
     tab.type("London", "190")
     tab.click("Save to all my groups")
-    expect notices(tab) == [
+    expect alerts(tab) == [
       "Figures can't be changed while the move is under way.",
       "The group's move is under way, so that has to wait until it has ended. Dismiss",
     ]
     expect tab.value("London") == "190"
   })
 }
-
-pub const left_out = "Nothing was copied to Owls, where a move is under way. Save to all your groups again once that has ended."
 
 test "someone who leaves the form before the reply reads the report there, for as long as they like"
     with scenarios, test_tabs {
@@ -535,7 +530,7 @@ test "the report is shown even on the screen that says she's no longer in the gr
     larks.cy.send(Server.membership.remove(larks.id, id_of(larks.report(), "ann")))
     wait(5s)
     expect tab.is_visible("You aren't in that group.")
-    expect notices(tab) == ["Your figures changed in Owls."]
+    expect alerts(tab) == ["Your figures changed in Owls."]
   })
 }
 
@@ -549,13 +544,13 @@ test "the form warns that a save to all would end another group's agreements, an
     (owls, larks) = owls_and_larks()
     accept_dallas(owls)
     tab = open_form(larks)
-    expect notices(tab) == [warning_about("Owls")]
+    expect alerts(tab) == [warning_about("Owls")]
     tab.click("Save to all my groups")
     some(:offered(offer)) = owls.report().progress?.status else never
     expect anns(owls) == "180 40 150"
       and offer.accepted is none
       and offer.slowed[0].consent is :lapsed
-    expect notices(tab) == ["Your figures changed in Owls."]
+    expect alerts(tab) == ["Your figures changed in Owls."]
   })
 }
 
@@ -566,12 +561,12 @@ test "the warning comes with an agreement, and goes when the move starts"
     owls.ann.send(Server.requests.ask(owls.id, "Please"))
     send_offer(owls, "Dallas")
     tab = open_form(larks)
-    expect notices(tab).is_empty()
+    expect alerts(tab).is_empty()
     agree(owls, owls.bo)
-    expect becomes_true(5s, () => notices(tab) == [warning_about("Owls")])
+    expect becomes_true(5s, () => alerts(tab) == [warning_about("Owls")])
     accept_as(owls, owls.ann)
     owls.admin.send(Server.moving.start(owls.at_desk()))
-    expect becomes_true(5s, () => notices(tab).is_empty())
+    expect becomes_true(5s, () => alerts(tab).is_empty())
   })
 }
 
@@ -617,7 +612,7 @@ test "the form names just the other groups that a save to all would set back" (
       retire(owls.admin, owls.server_ids["Dallas"])
     }
 
-    warnings = notices(open_form(larks)).filter(it => it.contains("all your groups"))
+    warnings = alerts(open_form(larks)).filter(it => it.contains("all your groups"))
     others = [copy owls, copy wrens]
     before = others.map(group => consents(group))
     _ = save_to_all(larks, [("London", 170)])
@@ -642,7 +637,7 @@ test "if the reply is lost, the groups are still named, and each has one line"
     tab.set_network(:lost_reply(1))
     tab.click("Save to all my groups")
     wait(30s)
-    expect notices(tab) == ["Your figures changed in Owls and Larks."]
+    expect alerts(tab) == ["Your figures changed in Owls and Larks."]
     expect lines(owls)[1..] == owls_lines and lines(larks)[1..] == larks_lines
   })
 }
@@ -660,7 +655,7 @@ test "a figure that was saved on another device isn't undone by a save to all"
       owls.enter(owls.ann, [("Tokyo", 155)])
       tab.set_network(:ok)
       wait(30s)
-      expect notices(tab)[0].contains("changed since you saw it")
+      expect alerts(tab)[0].contains("changed since you saw it")
     } else {
       owls.enter(owls.ann, [("Tokyo", 155)])
       wait(5s)
@@ -690,7 +685,7 @@ test "twenty groups with the longest names are all named, and fit a phone"
     tab.resize(390, 800)
     tab.type("London", "170")
     tab.click("Save to all my groups")
-    expect notices(tab)[0]
+    expect alerts(tab)[0]
       == "Your figures changed in Larks, {names[..17].join(", ")} and {names[17]}. {left_out}"
     expect not tab.overflows_horizontally(css("html"))
       and not tab.overflows_horizontally(css(".toast"))

@@ -1,7 +1,8 @@
-import test_tabs { BrowserTab, css }
+import test_tabs
 import server/scenarios { TestClient }
-import ./account { joined, signed_in }
 import ./main { play }
+import ./scenes/accounts { joined, signed_in }
+import ./scenes/screens { column }
 
 pub fn add_server(engineer: TestClient, name: Str) -> Text {
   engineer.send(Server.servers.add(Details { name }))
@@ -10,11 +11,6 @@ pub fn add_server(engineer: TestClient, name: Str) -> Text {
 pub fn retire(engineer: TestClient, id: Str, is_retired: Bool = true) {
   saved = engineer.send(Server.servers.managed()).first_where(it => it.id == id)?.details else never
   _ = engineer.send(Server.servers.update(id, Edit.of(saved, Details { ..saved, is_retired })))
-}
-
-// The text of one column of a table, counting from 1.
-pub fn column(tab: BrowserTab, number: Int, within: Str = "main") -> List<Text> {
-  tab.texts(css("{within} tbody tr > :nth-child({number})"))
 }
 
 test "an engineer adds servers, which are listed by name" with scenarios, test_tabs {

@@ -2,11 +2,12 @@
 import test_tabs { BrowserTab, css, role }
 import server/scenarios { wait }
 import ./confirming { lines, two_owls }
+import ./groups
 import ./main { play }
 import ./owls { TestGroup }
-import ./saving_to_all { left_out, owls_and_larks, start_moving }
+import ./saving_to_all { owls_and_larks, start_moving }
+import ./scenes/screens { left_out }
 import ./servers { retire }
-import ./groups
 
 type Trouble = late_reply | late_request | lost_reply
 

@@ -4,13 +4,14 @@ import test_tabs { css }
 import server/scenarios { TestClient }
 import ./confirming { two_owls }
 import ./desk
-import ./main { play }
 import ./figures
+import ./main { play }
 import ./membership { add_friend }
 import ./moving { accept_as, owls_moving, owls_to_accept }
 import ./owls { TestGroup }
-import ./requests { headline }
-import ./servers { column, retire }
+import ./requests
+import ./scenes/screens { column }
+import ./servers { retire }
 
 // Returns the Owls, and Dee.
 fn joined_after_asking() -> (TestGroup, TestClient) {

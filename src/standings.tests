@@ -4,7 +4,8 @@ import server/scenarios { becomes_true }
 import ./main { play }
 import ./membership { add_friend }
 import ./owls { owls_with_figures, owls_without_figures }
-import ./servers { column, retire }
+import ./scenes/screens { column }
+import ./servers { retire }
 
 fn ranked_names(tab: BrowserTab) -> List<Text> { tab.texts(css(".ranking .row-link")) }
 fn changes(tab: BrowserTab) -> List<Text> { tab.texts(css(".outcomes .change")) }

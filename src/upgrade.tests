@@ -10,7 +10,6 @@
 // - Ann removed Cy from the Larks, who then moved from London to Tokyo.
 import calls { Seen }
 import server/scenarios { kill, move_clock, start, write_file }
-import ./account { signed_in }
 import ./confirming { correct }
 import ./groups
 import ./history
@@ -21,6 +20,7 @@ import ./owls { TestGroup }
 import ./progress { Route }
 import ./removals { named }
 import ./requests
+import ./scenes/accounts { signed_in }
 import ./servers
 
 type Release = first | moved_on_accepting
