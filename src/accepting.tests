@@ -3,28 +3,12 @@ import calls { Seen }
 import tasks
 import test_tabs { css }
 import server/scenarios { becomes_true, kill, start, wait }
-import ./agreement { agree, owls_agreed }
-import ./confirming { lines }
-import ./desk
+import ./agreement { owls_agreed }
 import ./main { play }
-import ./membership { add_friend }
-import ./moves { owls_with_offer, send_offer }
-import ./moving { carry_out }
-import ./owls { TestGroup }
+import ./moves { owls_with_offer }
 import ./requests { owls_asking }
 import ./scenes/screens { headline }
-import ./servers { retire }
-
-// Cy accepts the offer as it stands now.
-pub fn accept(owls: TestGroup) {
-  owls.cy.send(Server.requests.accept(Seen.of(owls.report().terms)))
-}
-
-// The name of the member whose acceptance stands.
-pub fn accepted_by(owls: TestGroup) -> Text? {
-  some(:offered(offer)) = owls.report().progress?.status else return none
-  offer.accepted?.by
-}
+import ./scenes/steps { add_friend }
 
 test "once everyone slowed has agreed, any member accepts, and an engineer moves the group"
     with scenarios, test_tabs {
@@ -33,7 +17,7 @@ test "once everyone slowed has agreed, any member accepts, and an engineer moves
     tab = owls.cy.open_tab("/groups/{owls.id}")
     expect tab.is_visible("It can go ahead once ann has agreed.")
       and not tab.is_visible("Accept the move")
-    agree(owls, owls.ann)
+    owls.agree(owls.ann)
     expect becomes_true(5s, () => tab.is_visible("Everyone whom it slows down has agreed."))
     wait(1s)
     tab.click("Accept the move")
@@ -42,7 +26,7 @@ test "once everyone slowed has agreed, any member accepts, and an engineer moves
       and tab.is_visible("It's waiting for an engineer to make the move in the game.")
       and tab.is_visible("3 players, on London")
       and not tab.is_visible("Accept the move")
-    carry_out(owls)
+    owls.carry_out()
     expect becomes_true(5s, () => headline(tab) == "You moved from London to Dallas")
       and tab.is_visible("3 players, on Dallas")
     expect owls.admin.open_tab("/desk").texts(css("tbody td:nth-child(7) .two-lines > *"))
@@ -58,10 +42,10 @@ test "a move that slows nobody needs no agreement" with scenarios, test_tabs {
   play(() => {
     owls = owls_asking()
     owls.enter(owls.ann, [("Lisbon", 15)])
-    send_offer(owls, "Lisbon")
+    owls.offer("Lisbon")
     expect owls.ann.open_tab("/groups/{owls.id}").is_visible("It slows nobody down.")
-    accept(owls)
-    carry_out(owls)
+    owls.accept(owls.cy)
+    owls.carry_out()
     expect owls.report().home.name == "Lisbon"
   })
 }
@@ -70,13 +54,14 @@ test "a move waits for everyone whom it slows, and the refusal names them" with 
   play(() => {
     owls = owls_agreed()
     owls.enter(owls.bo, [("Dallas", 91)])
-    expect accept(owls) fails e and e.message == "It can go ahead once ann and bo have agreed."
-    agree(owls, owls.bo)
-    expect accept(owls) fails e and e.message == "It can go ahead once ann has agreed."
-    agree(owls, owls.ann)
-    accept(owls)
-    carry_out(owls)
-    expect accept(owls) fails e and e.message == "That offer is no longer open."
+    expect owls.accept(owls.cy) fails e
+      and e.message == "It can go ahead once ann and bo have agreed."
+    owls.agree(owls.bo)
+    expect owls.accept(owls.cy) fails e and e.message == "It can go ahead once ann has agreed."
+    owls.agree(owls.ann)
+    owls.accept(owls.cy)
+    owls.carry_out()
+    expect owls.accept(owls.cy) fails e and e.message == "That offer is no longer open."
   })
 }
 
@@ -85,8 +70,8 @@ test "a missing figure holds the move up, even from someone who had nothing to a
   play(() => {
     owls = owls_with_offer()
     owls.enter(owls.bo, [(each("London", "Dallas"), none)])
-    expect agree(owls, owls.ann) fails e and e.message.starts_with("Some figures are missing")
-    expect accept(owls) fails e
+    expect owls.agree(owls.ann) fails e and e.message.starts_with("Some figures are missing")
+    expect owls.accept(owls.cy) fails e
       and e.message == "It needs figures for both London and Dallas from bo."
   })
 }
@@ -96,18 +81,19 @@ test "a newcomer's figures are needed, and then their agreement" with scenarios,
     owls = owls_agreed()
     di = add_friend(owls.ann, owls.id, "di")
     expect di.open_tab("/").texts(css(".group-card .badge")) == ["Your figures are needed"]
-    expect accept(owls) fails e and e.message.ends_with("from di.")
+    expect owls.accept(owls.cy) fails e and e.message.ends_with("from di.")
     owls.enter(di, [("London", 20), ("Dallas", 140)])
-    expect accept(owls) fails e and e.message == "It can go ahead once ann and di have agreed."
+    expect owls.accept(owls.cy) fails e
+      and e.message == "It can go ahead once ann and di have agreed."
   })
 }
 
 test "nobody moves to a server that was retired after it was offered" with scenarios {
   play(() => {
     owls = owls_agreed()
-    retire(owls.admin, owls.server_ids["Dallas"])
-    expect accept(owls) fails e and e.message.starts_with("Dallas has been retired")
-    expect agree(owls, owls.ann) fails e and e.message == "Dallas has been retired."
+    owls.retire("Dallas")
+    expect owls.accept(owls.cy) fails e and e.message.starts_with("Dallas has been retired")
+    expect owls.agree(owls.ann) fails e and e.message == "Dallas has been retired."
   })
 }
 
@@ -116,9 +102,9 @@ test "an old screen can't accept after an agreement is taken back" with scenario
     owls = owls_agreed()
     accepting = Server.requests.accept(Seen.of(owls.report().terms))
     expect owls.admin.send(accepting) fails e and e.kind is :not_found
-    owls.ann.send(Server.requests.take_back(owls.id))
+    owls.take_back(owls.ann)
     expect owls.cy.send(accepting) fails e and e.code == "changed_elsewhere"
-    expect accept(owls) fails e and e.message == "It can go ahead once ann has agreed."
+    expect owls.accept(owls.cy) fails e and e.message == "It can go ahead once ann has agreed."
   })
 }
 
@@ -132,8 +118,8 @@ test "when taking back and accepting race, no acceptance is left standing" with 
         owls.ann.new_call(Server.requests.take_back(owls.id)),
       ]
       succeeded = tasks.map_index(2, i => racing[i].send().status() == 200)
-      expect succeeded[1] and accepted_by(owls) is none
-      expect accept(owls) fails e and e.message == "It can go ahead once ann has agreed."
+      expect succeeded[1] and owls.accepted_by() is none
+      expect owls.accept(owls.cy) fails e and e.message == "It can go ahead once ann has agreed."
     })
   })
 }
@@ -144,7 +130,7 @@ test "an agreement lasts through a restart, and so does its lapse" with scenario
     if has_lapsed { owls.enter(owls.cy, [("Lisbon", 151)]) }
     kill()
     start([])
-    expect (accept(owls) fails _) == has_lapsed
+    expect (owls.accept(owls.cy) fails _) == has_lapsed
   })
 }
 
@@ -156,7 +142,7 @@ test "a move is accepted once, even if the server crashes or its disk fails" wit
     same_call = owls.cy.with_header("idempotency-key", "the-move")
     _ = simulate(() => same_call.post_call(accepting))
     same_call.send(accepting)
-    expect accepted_by(owls) == "cy" and lines(owls).count(it => it.contains("accepted")) == 1
+    expect owls.accepted_by() == "cy" and owls.lines().count(it => it.contains("accepted")) == 1
   })
 }
 
@@ -164,8 +150,8 @@ test "a button for one offer doesn't accept or turn down the next" with scenario
   play(() => {
     owls = owls_agreed()
     seen = owls.report().terms
-    send_offer(owls, "Virginia")
-    agree(owls, owls.ann)
+    owls.offer("Virginia")
+    owls.agree(owls.ann)
     expect owls.cy.send(Server.requests.accept(Seen.of(seen))) fails e
       and e.code == "changed_elsewhere"
     expect owls.ann.send(Server.requests.turn_down(Seen.of(seen.step))) fails e
@@ -178,11 +164,11 @@ test "a member's first screen follows the move from offer to end" with scenarios
     owls = owls_with_offer()
     tab = owls.bo.open_tab("/")
     expect tab.is_visible("Waiting for agreement")
-    agree(owls, owls.ann)
+    owls.agree(owls.ann)
     expect becomes_true(5s, () => tab.is_visible("Ready to move"))
-    accept(owls)
+    owls.accept(owls.cy)
     expect becomes_true(5s, () => tab.is_visible("Waiting for an engineer"))
-    carry_out(owls)
+    owls.carry_out()
     expect becomes_true(5s, () => tab.is_visible("Moved"))
     expect tab.is_visible("No ranked server is fairer than Dallas")
   })
@@ -194,10 +180,10 @@ test "accepting twice changes nothing, even from a screen that hasn't had the fi
     owls = owls_agreed()
     accepting = Server.requests.accept(Seen.of(owls.report().terms))
     owls.cy.send(accepting)
-    (group, history) = (owls.report(), lines(owls))
+    (group, history) = (owls.report(), owls.lines())
     wait(5m)
     for member in [copy owls.cy, copy owls.bo] { member.send(accepting) }
-    expect owls.report() == group and lines(owls) == history
+    expect owls.report() == group and owls.lines() == history
   })
 }
 
@@ -205,17 +191,16 @@ test "a new figure, a newcomer, a leaver or taking back ends an acceptance, even
     with scenarios {
   play(() => {
     owls = owls_agreed()
-    accept(owls)
+    owls.accept(owls.cy)
     match each(0..4) {
       0 => for delay in [241, 240] { owls.enter(owls.ann, [("Tokyo", delay)]) }
-      1 => add_friend(owls.ann, owls.id, "di")
-        .send(Server.membership.leave(owls.id, Seen.of(false)))
-      2 => owls.bo.send(Server.membership.leave(owls.id, Seen.of(false)))
-      else => owls.ann.send(Server.requests.take_back(owls.id))
+      1 => owls.leave(add_friend(owls.ann, owls.id, "di"))
+      2 => owls.leave(owls.bo)
+      else => owls.take_back(owls.ann)
     }
 
-    agree(owls, owls.ann)
-    expect accepted_by(owls) is none and carry_out(owls) fails e and e.kind is :invalid
+    owls.agree(owls.ann)
+    expect owls.accepted_by() is none and owls.carry_out() fails e and e.kind is :invalid
   })
 }
 
@@ -223,22 +208,22 @@ test "an accepted offer can still be replaced, declined, turned down or withdraw
   play(() => {
     owls = owls_agreed()
     step = Seen.of(owls.report().terms.step)
-    accept(owls)
+    owls.accept(owls.cy)
     match each(0..4) {
-      0 => send_offer(owls, "Dallas")
-      1 => owls.admin.send(Server.desk.decline(owls.at_desk(), "No."))
+      0 => owls.offer("Dallas")
+      1 => owls.decline("No.")
       2 => owls.ann.send(Server.requests.turn_down(step))
       else => owls.ann.send(Server.requests.withdraw(step))
     }
 
-    expect accepted_by(owls) is none and carry_out(owls) fails e and e.kind is :invalid
+    expect owls.accepted_by() is none and owls.carry_out() fails e and e.kind is :invalid
   })
 }
 
 test "the form for figures warns that a change would end the acceptance" with scenarios, test_tabs {
   play(() => {
     owls = owls_agreed()
-    accept(owls)
+    owls.accept(owls.cy)
     tab = owls.bo.open_tab("/groups/{owls.id}/figures")
     expect tab.is_visible("If you change a figure, the move will have to be accepted again.")
   })

@@ -1,23 +1,16 @@
-import calls { CallError, Edit, Seen }
+import calls { CallError, Edit }
 import server/access_test { Customer, Exception }
 import server/scenarios { TestClient, anonymous }
 import server/two_worlds
-import ./agreement { agree }
-import ./confirming { confirm }
-import ./desk
 import ./figures
 import ./groups { Settings }
 import ./history
 import ./main { play }
-import ./membership { add_friend, id_of }
-import ./moves { send_offer }
-import ./moving { accept_as, carry_out }
-import ./owls { TestGroup, owls_with_figures, with_delays }
+import ./owls { owls_with_figures }
 import ./people
-import ./requests
-import ./saving_to_all { save_to_all }
 import ./scenes/accounts { invited, joined, reset_a_password, signed_in }
-import ./servers { add_server }
+import ./scenes/steps { TestGroup, add_friend, add_server, with_delays }
+import ./servers
 
 const meant_to_be_shared: List<Exception> = [
   :shared("/_calls/account/join"),
@@ -112,9 +105,18 @@ pub fn add_two_servers(engineer: TestClient) -> Map<Text, Text> {
 pub fn make_every_write(player: TestClient, engineer: TestClient, server_ids: Map<Text, Text>) {
   id = player.send(Server.groups.start("Owls", server_ids["London"], "Leeds"))
   friend = add_friend(player, id, "friend")
-  group = TestGroup { id, admin: engineer, ann: player, bo: friend, cy: player, server_ids }
+  group = TestGroup {
+    id,
+    captain: player,
+    admin: engineer,
+    ann: player,
+    bo: friend,
+    cy: player,
+    server_ids,
+  }
+
   go_through_every_step(group, "We lag.")
-  player.send(Server.membership.remove(id, id_of(group.report(), "friend")))
+  group.remove("friend")
   reset_a_password(player, "spare")
 }
 
@@ -138,7 +140,7 @@ const only_for_members = """
   """
 
 fn set_up_request(name: Str) -> Customer {
-  set_up_users(name, (group, complaint) => ask(group, complaint))
+  set_up_users(name, (group, complaint) => prepare_and_ask(group, complaint))
 }
 
 fn set_up_acceptance(name: Str) -> Customer {
@@ -148,7 +150,7 @@ fn set_up_acceptance(name: Str) -> Customer {
 fn set_up_start(name: Str) -> Customer {
   set_up_users(name, (group, complaint) => {
     ask_and_accept(group, complaint)
-    group.admin.send(Server.moving.start(group.at_desk()))
+    group.start_move()
   })
 }
 
@@ -168,8 +170,17 @@ fn set_up_users(name: Str, take_steps: fn(TestGroup, Str) fails CallError) -> Cu
   id = user.send(Server.groups.start("Team {name}", servers["London"], "Town {name}"))
   friend = add_friend(user, id, "friend-{name}")
   removed = add_friend(user, id, "removed-{name}")
-  group = TestGroup { id, admin, ann: user, bo: friend, cy: user, server_ids: servers }
-  user.send(Server.membership.remove(id, id_of(group.report(), "removed-{name}")))
+  group = TestGroup {
+    id,
+    captain: user,
+    admin,
+    ann: user,
+    bo: friend,
+    cy: user,
+    server_ids: servers,
+  }
+
+  group.remove("removed-{name}")
   take_steps(group, "Lag for {name}")
   Customer {
     people: [user],
@@ -188,7 +199,8 @@ fn set_up_users(name: Str, take_steps: fn(TestGroup, Str) fails CallError) -> Cu
   }
 }
 
-fn ask(group: TestGroup, complaint: Str) {
+// Sends the writes that come before a request, and then asks.
+fn prepare_and_ask(group: TestGroup, complaint: Str) {
   TestGroup { id, ann, bo, .. } = group
   settings = Settings { name: group.report().name, home_id: group.server_ids["London"] }
   _ = ann.send(Server.groups.update(id, Edit.of(settings, Settings {
@@ -196,41 +208,41 @@ fn ask(group: TestGroup, complaint: Str) {
     name: "{settings.name} FC",
   })))
 
-  confirm(group, bo, "London")
+  group.confirm(bo, "London")
   group.enter(ann, [("London", 10), ("Tokyo", 20)])
   group.enter(bo, [("London", 30), ("Tokyo", 20)])
-  _ = save_to_all(group, [("London", 11)])
-  ann.send(Server.requests.ask(id, complaint))
+  _ = group.save_to_all([("London", 11)])
+  group.ask(ann, complaint)
 }
 
 fn ask_and_accept(group: TestGroup, complaint: Str) {
-  ask(group, complaint)
-  send_offer(group, "Tokyo")
-  agree(group, group.ann)
-  accept_as(group, group.ann)
+  prepare_and_ask(group, complaint)
+  group.offer("Tokyo")
+  group.agree(group.ann)
+  group.accept(group.ann)
 }
 
 // Sends each call that only works at one step of a request. It leaves the group with one that's
 // open.
 fn go_through_every_step(group: TestGroup, complaint: Str) {
-  TestGroup { id, admin, ann, .. } = group
-  ask(group, complaint)
-  ann.send(Server.requests.withdraw(Seen.of(group.report().terms.step)))
-  ann.send(Server.requests.ask(id, complaint))
-  admin.send(Server.desk.decline(group.at_desk(), "No."))
-  ann.send(Server.requests.ask(id, complaint))
-  send_offer(group, "Tokyo")
-  ann.send(Server.requests.turn_down(Seen.of(group.report().terms.step)))
-  send_offer(group, "Tokyo")
-  agree(group, ann)
-  ann.send(Server.requests.take_back(id))
-  agree(group, ann)
-  accept_as(group, ann)
-  admin.send(Server.moving.start(group.at_desk()))
-  admin.send(Server.moving.mark_failed(group.at_desk(), "It timed out."))
-  send_offer(group, "Tokyo")
-  agree(group, ann)
-  accept_as(group, ann)
-  carry_out(group)
-  ann.send(Server.requests.ask(id, complaint))
+  ann = group.ann
+  prepare_and_ask(group, complaint)
+  group.withdraw(ann)
+  group.ask(ann, complaint)
+  group.decline("No.")
+  group.ask(ann, complaint)
+  group.offer("Tokyo")
+  group.turn_down(ann)
+  group.offer("Tokyo")
+  group.agree(ann)
+  group.take_back(ann)
+  group.agree(ann)
+  group.accept(ann)
+  group.start_move()
+  group.mark_failed("It timed out.")
+  group.offer("Tokyo")
+  group.agree(ann)
+  group.accept(ann)
+  group.carry_out()
+  group.ask(ann, complaint)
 }

@@ -1,24 +1,18 @@
 // Agreeing to a move, and what makes an agreement lapse. The figures are in owls.tests.
 import calls { Edit, Seen }
 import test_tabs { BrowserTab, css }
-import server/scenarios { TestClient, becomes_true, wait }
+import server/scenarios { becomes_true, wait }
 import ./figures { Sheet }
-import ./groups
 import ./main { play }
-import ./membership { add_friend }
-import ./moves { owls_with_offer, send_offer }
-import ./owls { TestGroup }
+import ./moves { owls_with_offer }
 import ./progress { Consent }
 import ./requests { owls_asking }
-
-pub fn agree(owls: TestGroup, member: TestClient) {
-  member.send(Server.requests.agree(Seen.of(member.send(Server.groups.show(owls.id)).terms)))
-}
+import ./scenes/steps { TestGroup, add_friend }
 
 // The Owls, once Ann has agreed to Dallas.
 pub fn owls_agreed() -> TestGroup {
   owls = owls_with_offer()
-  agree(owls, owls.ann)
+  owls.agree(owls.ann)
   owls
 }
 
@@ -80,7 +74,7 @@ test "so does a first figure, a removed one, a newcomer or a leaver" with scenar
       0 => owls.enter(owls.cy, [("Tokyo", 300)])
       1 => owls.enter(owls.cy, [("Lisbon", none)])
       2 => _ = add_friend(owls.ann, owls.id, "di")
-      else => owls.cy.send(Server.membership.leave(owls.id, Seen.of(false)))
+      else => owls.leave(owls.cy)
     }
 
     expect consents(owls) == [("ann", :lapsed)]
@@ -105,7 +99,7 @@ test "an agreement doesn't pass to the next offer, even of the same server" with
   play(() => {
     owls = owls_agreed()
     agreeing = Server.requests.agree(Seen.of(owls.report().terms))
-    send_offer(owls, each("Virginia", "Dallas"))
+    owls.offer(each("Virginia", "Dallas"))
     expect owls.ann.send(agreeing) fails e and e.code == "changed_elsewhere"
     expect consents(owls) == [("ann", :not_given)]
   })
@@ -129,8 +123,8 @@ test "an agreement that arrives late doesn't undo taking it back" with scenarios
     stuck_tab = owls.ann.open_tab("/groups/{owls.id}")
     stuck_tab.set_network(:late_request(20s))
     stuck_tab.click("Agree to 105 ms slower")
-    agree(owls, owls.ann)
-    owls.ann.send(Server.requests.take_back(owls.id))
+    owls.agree(owls.ann)
+    owls.take_back(owls.ann)
     wait(30s)
     expect consents(owls) == [("ann", :not_given)]
   })
@@ -151,12 +145,12 @@ test "only someone who would be slowed can agree, by even 1 ms" with scenarios {
     owls = owls_asking()
     owls.enter(owls.bo, [("Dallas", 91)])
     owls.enter(owls.cy, [("Dallas", 210)])
-    send_offer(owls, "Dallas")
-    expect agree(owls, owls.cy) fails e and e.message.contains("wouldn't slow you down")
+    owls.offer("Dallas")
+    expect owls.agree(owls.cy) fails e and e.message.contains("wouldn't slow you down")
     expect owls.admin.send(Server.requests.agree(Seen.of(owls.report().terms))) fails e
       and e.kind is :not_found
-    agree(owls, owls.bo)
-    owls.cy.send(Server.requests.take_back(owls.id))
+    owls.agree(owls.bo)
+    owls.take_back(owls.cy)
     expect consents(owls) == [("ann", :not_given), ("bo", :agreed)]
   })
 }

@@ -3,14 +3,10 @@
 // Every figure is the same, so no move needs an agreement. model.tests covers those.
 import calls { Seen }
 import server/scenarios { TestClient }
-import ./confirming { confirm, correct }
 import ./main { play }
-import ./membership { id_of }
-import ./moves { send_offer }
-import ./moving { carry_out }
-import ./owls { TestGroup, owls_without_figures }
-import ./removals
-import ./requests
+import ./membership
+import ./owls { owls_without_figures }
+import ./scenes/steps { TestGroup, id_of }
 
 type Player = ann | bo | cy
 
@@ -112,31 +108,30 @@ fn enter_figures(owls: TestGroup, player: Player) {
   owls.enter(client(owls, player), [("London", 50), ("Dallas", 50)])
 }
 
-// The shared helpers take `ann` for the captain.
 fn captained(owls: TestGroup, model: Model) -> TestGroup {
-  TestGroup { ..owls, ann: client(owls, model.members[0]) }
+  TestGroup { ..owls, captain: client(owls, model.members[0]) }
 }
 
 fn send(owls: TestGroup, before: Model, player_ids: [Text], step: Step) {
   group = captained(owls, before)
-  (id, captain) = (owls.id, group.ann)
+  (id, captain) = (owls.id, group.captain)
   match step {
-    :correct => correct(group, captain, before.elsewhere().title)
-    :confirm(player, shown) => confirm(group, client(owls, player), shown.title)
+    :correct => group.correct(captain, before.elsewhere().title)
+    :confirm(player, shown) => group.confirm(client(owls, player), shown.title)
     :join(player, shown) => {
-      code = captain.send(Server.membership.invite_code(id))
+      code = group.invite_code()
       _ = client(owls, player)
         .send(Server.membership.join(code, Seen.of(owls.server_ids[shown.title]), "Oslo"))
       enter_figures(owls, player)
     }
-    :leave(player) => client(owls, player).send(Server.membership.leave(id, Seen.of(false)))
+    :leave(player) => group.leave(client(owls, player))
     :remove(player) => captain.send(Server.membership.remove(id, player_ids[Int(player)]))
-    :ask => captain.send(Server.requests.ask(id, "Please"))
-    :withdraw => captain.send(Server.requests.withdraw(Seen.of(group.report().terms.step)))
+    :ask => group.ask(captain)
+    :withdraw => group.withdraw(captain)
     :move => {
-      send_offer(group, before.elsewhere().title)
-      captain.send(Server.requests.accept(Seen.of(group.report().terms)))
-      carry_out(group)
+      group.offer(before.elsewhere().title)
+      group.accept(captain)
+      group.carry_out()
     }
   }
 }
@@ -167,7 +162,7 @@ test "the server waits for, and names, just those whom the model does" (steps: [
       expect group.players.filter(it => not it.has_confirmed).map(it => it.name)
         == names(model.unconfirmed())
       expect (group.correction is none) == model.unconfirmed().is_empty()
-      if model.is_asking { expect removals.named(owls) == names(model.removed()) }
+      if model.is_asking { expect owls.removed_names() == names(model.removed()) }
     }
   })
 }

@@ -2,21 +2,18 @@
 import calls { Edit, Seen }
 import tasks
 import test_tabs { css }
-import server/scenarios { TestClient, becomes_true, checkpoint, kill, start, wait }
+import server/scenarios { becomes_true, checkpoint, kill, start, wait }
 import ./account
-import ./agreement { agree }
 import ./groups { Settings }
-import ./history
 import ./main { play }
-import ./membership { add_friend, join_by_link }
-import ./moves { send_offer }
-import ./moving { accept_as, carry_out }
-import ./owls { TestGroup, owls_with_figures }
+import ./membership
+import ./owls { owls_with_figures }
 import ./requests
 import ./scenes/accounts { joined, signed_in }
 import ./scenes/inbox { told }
 import ./scenes/screens { column, headline }
-import ./servers { Details, add_server }
+import ./scenes/steps { TestGroup, add_friend, add_server }
+import ./servers { Details }
 
 // Just Ann and Bo, on London, and `cy` isn't a member. Dallas slows Bo down by 105 ms, but from
 // Tokyo it would slow nobody.
@@ -25,59 +22,51 @@ pub fn two_owls() -> TestGroup {
   names: List<Text> = ["London", "Dallas", "Tokyo"]
   server_ids = Map.of(names, name => (name, add_server(admin, name)))
   id = ann.send(Server.groups.start("Owls", server_ids["London"], "Lima"))
-  owls = TestGroup { id, admin, ann, bo: add_friend(ann, id, "bo"), cy: joined("cy"), server_ids }
+  owls = TestGroup {
+    id,
+    captain: ann,
+    admin,
+    ann,
+    bo: add_friend(ann, id, "bo"),
+    cy: joined("cy"),
+    server_ids,
+  }
+
   owls.enter(owls.ann, [("London", 200), ("Dallas", 40), ("Tokyo", 150)])
   owls.enter(owls.bo, [("London", 15), ("Dallas", 120), ("Tokyo", 240)])
   owls
 }
 
-pub fn correct(owls: TestGroup, captain: TestClient, server: Str) {
-  group = captain.send(Server.groups.show(owls.id))
-  saved = Settings { name: group.name, home_id: group.home.id }
-  corrected = Settings { ..saved, home_id: owls.server_ids[server] }
-  _ = captain.send(Server.groups.update(owls.id, Edit.of(saved, corrected)))
-}
-
-pub fn confirm(owls: TestGroup, member: TestClient, server: Str) {
-  member.send(Server.groups.confirm(owls.id, Seen.of(owls.server_ids[server])))
-}
-
-fn ask(owls: TestGroup, member: TestClient) { member.send(Server.requests.ask(owls.id, "Please")) }
-
 fn take_offer(owls: TestGroup) {
-  accept_as(owls, owls.ann)
-  carry_out(owls)
+  owls.accept(owls.ann)
+  owls.carry_out()
 }
 
 fn move_alone(owls: TestGroup) {
-  ask(owls, owls.ann)
-  send_offer(owls, "Dallas")
+  owls.ask(owls.ann)
+  owls.offer("Dallas")
   take_offer(owls)
 }
 
 fn move_to_dallas(owls: TestGroup) {
-  ask(owls, owls.ann)
-  send_offer(owls, "Dallas")
-  agree(owls, owls.bo)
+  owls.ask(owls.ann)
+  owls.offer("Dallas")
+  owls.agree(owls.bo)
   take_offer(owls)
 }
 
 fn expect_waiting_for(owls: TestGroup, names: Str, server: Str) {
   expect not owls.report().may.ask
   for member in [copy owls.ann, copy owls.bo] {
-    expect ask(owls, member) fails e
+    expect owls.ask(member) fails e
       and e.message == "First {names} must confirm that the group is on {server}."
   }
-}
-
-pub fn lines(owls: TestGroup) -> List<Text> {
-  owls.ann.send(Server.history.page(owls.id, "")).items.map(it => "{it.author} {it.action}")
 }
 
 test "a captain can't get round someone's agreement by correcting the server" with scenarios {
   play(() => {
     owls = two_owls()
-    correct(owls, owls.ann, "Tokyo")
+    owls.correct(owls.ann, "Tokyo")
     expect move_alone(owls) fails e and e.kind is :invalid
     expect owls.report().home.name == "Tokyo"
   })
@@ -86,19 +75,19 @@ test "a captain can't get round someone's agreement by correcting the server" wi
 test "a correction is mailed, and has to be confirmed even if it's put back" with scenarios {
   play(() => {
     (owls, since) = (two_owls(), checkpoint())
-    correct(owls, owls.ann, "Tokyo")
+    owls.correct(owls.ann, "Tokyo")
     expect told(since, "has changed which server") == ["bo"]
     expect_waiting_for(owls, "bo", "Tokyo")
-    correct(owls, owls.ann, "London")
+    owls.correct(owls.ann, "London")
     kill()
     start([])
     expect_waiting_for(owls, "bo", "London")
 
-    confirm(owls, owls.bo, "London")
+    owls.confirm(owls.bo, "London")
     expect move_alone(owls) fails e and e.message == "It can go ahead once bo has agreed."
     some(:offered(offer)) = owls.report().progress?.status else never
     expect offer.slowed.map(it => (it.name, it.added)) == [("bo", 105)]
-    agree(owls, owls.bo)
+    owls.agree(owls.bo)
     take_offer(owls)
     expect owls.report().home.name == "Dallas"
   })
@@ -108,26 +97,26 @@ test "a confirmation is for the server that was shown, and a second changes noth
     with scenarios {
   play(() => {
     owls = two_owls()
-    correct(owls, owls.ann, "Tokyo")
-    correct(owls, owls.ann, "Dallas")
-    expect confirm(owls, owls.bo, "Tokyo") fails e and e.code == "changed_elsewhere"
-    confirm(owls, owls.ann, "Dallas")
-    expect confirm(owls, each(copy owls.cy, copy owls.admin), "Dallas") fails e
+    owls.correct(owls.ann, "Tokyo")
+    owls.correct(owls.ann, "Dallas")
+    expect owls.confirm(owls.bo, "Tokyo") fails e and e.code == "changed_elsewhere"
+    owls.confirm(owls.ann, "Dallas")
+    expect owls.confirm(each(copy owls.cy, copy owls.admin), "Dallas") fails e
       and e.kind is :not_found
     expect_waiting_for(owls, "bo", "Dallas")
 
-    for _ in 0..2 { confirm(owls, owls.bo, "Dallas") }
-    expect lines(owls)[..2]
+    for _ in 0..2 { owls.confirm(owls.bo, "Dallas") }
+    expect owls.lines()[..2]
       == ["bo confirmed that the group is on Dallas", "ann corrected the group's server to Dallas"]
-    ask(owls, owls.ann)
+    owls.ask(owls.ann)
   })
 }
 
 test "new figures or names neither end a confirmation nor give one" with scenarios {
   play(() => {
     (owls, has_confirmed) = (two_owls(), each(false, true))
-    correct(owls, owls.ann, "Tokyo")
-    if has_confirmed { confirm(owls, owls.bo, "Tokyo") }
+    owls.correct(owls.ann, "Tokyo")
+    if has_confirmed { owls.confirm(owls.bo, "Tokyo") }
     owls.enter(owls.bo, [("Tokyo", 250)])
     _ = owls.bo.send(Server.account.rename(Edit.of("bo", "Beau")))
     tokyo = owls.server_ids["Tokyo"]
@@ -143,26 +132,26 @@ test "new figures or names neither end a confirmation nor give one" with scenari
     _ = owls.admin.send(
       Server.servers.update(tokyo, Edit.of(Details { name: "Tokyo" }, Details { name: "Osaka" }))
     )
-    if has_confirmed { ask(owls, owls.ann) } else { expect_waiting_for(owls, "Beau", "Osaka") }
+    if has_confirmed { owls.ask(owls.ann) } else { expect_waiting_for(owls, "Beau", "Osaka") }
   })
 }
 
 test "a group doesn't wait for someone who has gone, but does for a new captain" with scenarios {
   play(() => {
     owls = owls_with_figures()
-    correct(owls, owls.ann, "Lisbon")
+    owls.correct(owls.ann, "Lisbon")
     expect_waiting_for(owls, "bo and cy", "Lisbon")
-    owls.cy.send(Server.membership.leave(owls.id, Seen.of(false)))
+    owls.leave(owls.cy)
     expect_waiting_for(owls, "bo", "Lisbon")
-    owls.ann.send(Server.membership.leave(owls.id, Seen.of(false)))
-    expect ask(owls, owls.bo) fails e and e.message.starts_with("First bo must confirm")
+    owls.leave(owls.ann)
+    expect owls.ask(owls.bo) fails e and e.message.starts_with("First bo must confirm")
     if each(true, false) {
-      confirm(owls, owls.bo, "Lisbon")
+      owls.confirm(owls.bo, "Lisbon")
     } else {
-      correct(owls, owls.bo, "Dallas")
+      owls.correct(owls.bo, "Dallas")
     }
 
-    ask(owls, owls.bo)
+    owls.ask(owls.bo)
   })
 }
 
@@ -193,7 +182,7 @@ test "when a correction, a confirmation and a request race, no request rests on 
 test "a member is told who changed the server, and confirms it" with scenarios, test_tabs {
   play(() => {
     owls = owls_with_figures()
-    correct(owls, owls.ann, "Lisbon")
+    owls.correct(owls.ann, "Lisbon")
     (anns_tab, tab) = (owls.ann.open_tab("/groups/{owls.id}"), owls.bo.open_tab("/"))
     expect tab.texts(css(".group-card .badge")) == ["Your confirmation is needed"]
     tab.click("Owls")
@@ -209,7 +198,7 @@ test "a member is told who changed the server, and confirms it" with scenarios, 
     tab.click("Confirm that we play on Lisbon")
     expect headline(tab) == "Waiting for confirmation"
     expect tab.is_visible("Before you can ask for a move, cy must confirm it.")
-    confirm(owls, owls.cy, "Lisbon")
+    owls.confirm(owls.cy, "Lisbon")
     expect becomes_true(5s, () => anns_tab.is_visible("Ask for a move"))
   })
 }
@@ -217,9 +206,9 @@ test "a member is told who changed the server, and confirms it" with scenarios, 
 test "a press meant for one server doesn't confirm the next" with scenarios, test_tabs {
   play(() => {
     owls = two_owls()
-    correct(owls, owls.ann, "Tokyo")
+    owls.correct(owls.ann, "Tokyo")
     tab = owls.bo.open_tab("/groups/{owls.id}")
-    correct(owls, owls.ann, "Dallas")
+    owls.correct(owls.ann, "Dallas")
     wait(3s)
     tab.click("Confirm that we play on Dallas")
     expect tab.has_text(css("body"), "changed since")
@@ -235,7 +224,7 @@ test "someone who has confirmed is still told that their figures are missing"
     with scenarios, test_tabs {
   play(() => {
     owls = owls_with_figures()
-    correct(owls, owls.ann, "Tokyo")
+    owls.correct(owls.ann, "Tokyo")
     tab = owls.cy.open_tab("/groups/{owls.id}")
     tab.click("Confirm that we play on Tokyo")
     expect headline(tab) == "Your figures are needed" and tab.is_visible("Enter my figures")
@@ -249,7 +238,7 @@ test "the longest names don't push a correction wider than a phone" with scenari
     long = "W".repeat(40)
     owls.server_ids[long] = add_server(owls.admin, long)
     _ = owls.ann.send(Server.account.rename(Edit.of("ann", long)))
-    correct(owls, owls.ann, long)
+    owls.correct(owls.ann, long)
     tab = owls.bo.open_tab("/groups/{owls.id}")
     tab.resize(390, 800)
     expect tab.is_visible("Confirm that we play on {long}")
@@ -257,24 +246,22 @@ test "the longest names don't push a correction wider than a phone" with scenari
   })
 }
 
-fn invite_code(owls: TestGroup) -> Text { owls.ann.send(Server.membership.invite_code(owls.id)) }
-
 test "joining confirms the server that the invitation showed, and no other"
     with scenarios, test_tabs {
   is_following = each(true, false)
   play(() => {
     owls = two_owls()
-    tab = owls.cy.open_tab("/join/{invite_code(owls)}")
+    tab = owls.cy.open_tab("/join/{owls.invite_code()}")
     expect tab.is_visible("By joining, you confirm that the group plays on London.")
     tab.type("Where you play from", "Cairo")
     if is_following {
-      correct(owls, owls.ann, "Tokyo")
+      owls.correct(owls.ann, "Tokyo")
       wait(3s)
       tab.click("Join the group")
     } else {
       tab.set_network(:late_request(5s))
       tab.click("Join the group")
-      correct(owls, owls.ann, "Tokyo")
+      owls.correct(owls.ann, "Tokyo")
       tab.set_network(:ok)
     }
 
@@ -290,7 +277,7 @@ test "joining confirms the server that the invitation showed, and no other"
 test "an invitation from before a move is refused too" with scenarios {
   play(() => {
     owls = two_owls()
-    joining = Server.membership.join(invite_code(owls), Seen.of(owls.report().home.id), "Cairo")
+    joining = Server.membership.join(owls.invite_code(), Seen.of(owls.report().home.id), "Cairo")
     move_to_dallas(owls)
     expect owls.cy.send(joining) fails e and e.code == "changed_elsewhere"
   })
@@ -299,11 +286,11 @@ test "an invitation from before a move is refused too" with scenarios {
 test "a member confirms nothing by following the link, unless they had left" with scenarios {
   play(() => {
     owls = two_owls()
-    correct(owls, owls.ann, "Tokyo")
-    join_by_link(owls.bo, invite_code(owls), "Leeds")
+    owls.correct(owls.ann, "Tokyo")
+    owls.join(owls.bo, "Leeds")
     expect_waiting_for(owls, "bo", "Tokyo")
-    owls.bo.send(Server.membership.leave(owls.id, Seen.of(false)))
-    join_by_link(owls.bo, invite_code(owls), "Leeds")
+    owls.leave(owls.bo)
+    owls.join(owls.bo, "Leeds")
     expect owls.report().correction is none
   })
 }
@@ -312,13 +299,13 @@ test "only the captain corrects the server, and only while no request is open"
     with scenarios, test_tabs {
   play(() => {
     owls = two_owls()
-    expect correct(owls, owls.bo, "Tokyo") fails e and e.kind is :forbidden
-    ask(owls, owls.ann)
-    if each(false, true) { send_offer(owls, "Dallas") }
-    expect correct(owls, owls.ann, "Tokyo") fails e
+    expect owls.correct(owls.bo, "Tokyo") fails e and e.kind is :forbidden
+    owls.ask(owls.ann)
+    if each(false, true) { owls.offer("Dallas") }
+    expect owls.correct(owls.ann, "Tokyo") fails e
       and e.message.starts_with("While a request is open")
-    owls.ann.send(Server.requests.withdraw(Seen.of(owls.report().terms.step)))
-    expect correct(owls, owls.bo, "Tokyo") fails e and e.kind is :forbidden
+    owls.withdraw(owls.ann)
+    expect owls.correct(owls.bo, "Tokyo") fails e and e.kind is :forbidden
 
     tab = owls.ann.open_tab("/groups/{owls.id}/members")
     tab.type("Server you play on now", "Tokyo")
@@ -333,7 +320,7 @@ test "a move needs no confirming, and is still told as it was after a correction
     owls = two_owls()
     move_to_dallas(owls)
     expect owls.report().may.ask and owls.report().correction is none
-    correct(owls, owls.ann, "Tokyo")
+    owls.correct(owls.ann, "Tokyo")
     expect_waiting_for(owls, "bo", "Tokyo")
 
     desk_tab = owls.admin.open_tab("/desk")
@@ -356,17 +343,17 @@ test "a form that was open during a move doesn't put the old server back"
   (opens_first, types_first) = (each(false, true), each(false, true))
   play(() => {
     owls = two_owls()
-    if not opens_first { ask(owls, owls.ann) }
+    if not opens_first { owls.ask(owls.ann) }
     tab = owls.ann.open_tab("/groups/{owls.id}/members")
     if types_first { tab.type("Group name", "Larks") }
     if opens_first {
       tab.type("Server you play on now", "Tokyo")
-      ask(owls, owls.ann)
+      owls.ask(owls.ann)
     }
 
     wait(3s)
-    send_offer(owls, "Dallas")
-    agree(owls, owls.bo)
+    owls.offer("Dallas")
+    owls.agree(owls.bo)
     take_offer(owls)
     wait(3s)
     expect tab.value("Server you play on now") == owls.server_ids["Dallas"]

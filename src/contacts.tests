@@ -3,7 +3,7 @@ import test_tabs { BrowserTab, css }
 import server/scenarios { becomes_true }
 import ./confirming { two_owls }
 import ./main { play }
-import ./moving { accept_as, owls_to_accept }
+import ./moving { owls_to_accept }
 import ./scenes/accounts { invited }
 
 fn shown(tab: BrowserTab) -> List<Text> { tab.texts(css(".contacts .two-lines > *")) }
@@ -16,7 +16,7 @@ test "the engineer has each member's address just while a move is accepted or un
     (tab, asking) = (fay.open_tab("/desk/{owls.id}"), Server.contacts.for_move(owls.id))
     expect shown(tab).is_empty() and fay.send(asking).is_empty()
 
-    accept_as(owls, owls.ann)
+    owls.accept(owls.ann)
     both: List<Text> = ["ann", "ann@example.com", "ann", "bo@example.com"]
     expect becomes_true(5s, () => shown(tab) == both)
     fay.send(Server.moving.start(owls.at_desk()))
@@ -36,8 +36,8 @@ test "the engineer has each member's address just while a move is accepted or un
 test "a player is never sent another's address" with scenarios, test_tabs {
   play(() => {
     owls = owls_to_accept()
-    accept_as(owls, owls.ann)
-    if each(false, true) { owls.admin.send(Server.moving.start(owls.at_desk())) }
+    owls.accept(owls.ann)
+    if each(false, true) { owls.start_move() }
     expect owls.ann.send(Server.contacts.for_move(owls.id)) fails e and e.kind is :forbidden
 
     tab = owls.ann.open_tab("/")

@@ -1,15 +1,14 @@
 import calls { Edit }
 import test_tabs { css }
 import server/scenarios { becomes_true, wait }
-import ./groups
 import ./main { play }
-import ./membership { join_by_link }
+import ./membership
 import ./moves { owls_with_offer }
-import ./owls { TestGroup, owls_with_figures }
+import ./owls { owls_with_figures }
 import ./requests { owls_asking }
 import ./scenes/accounts { invited }
 import ./scenes/screens { column }
-import ./servers { Details, retire }
+import ./servers { Details }
 
 test "the desk lists a request, with what the fairest server would save" with scenarios, test_tabs {
   play(() => {
@@ -29,12 +28,12 @@ test "open requests come first, and the one that has waited longest leads" with 
     owls = owls_asking()
     for name in ["Second", "Third"] {
       wait(1m)
-      id = owls.bo.send(Server.groups.start(name, owls.server_ids["London"], "Boston"))
-      TestGroup { ..owls, id }.enter(owls.bo, [("London", 90), ("Dallas", 50)])
-      owls.bo.send(Server.requests.ask(id, "Please"))
+      another = owls.start_another(owls.bo, name)
+      another.enter(owls.bo, [("London", 90), ("Dallas", 50)])
+      another.ask(owls.bo)
     }
 
-    owls.admin.send(Server.desk.decline(owls.at_desk(), "No."))
+    owls.decline("No.")
     expect owls.admin.send(Server.desk.queue()).map(it => it.group) == ["Second", "Third", "Owls"]
   })
 }
@@ -80,7 +79,7 @@ test "engineers can't see a group until it asks, and players can't use the desk"
     expect owls.admin.send(Server.desk.queue()).is_empty()
     expect owls.admin.send(Server.desk.review(owls.id)) fails e and e.kind is :not_found
 
-    owls.cy.send(Server.requests.ask(owls.id, "Please"))
+    owls.ask(owls.cy)
     declining = Server.desk.decline(owls.at_desk(), "No.")
     expect owls.ann.send(Server.desk.queue()) fails e and e.kind is :forbidden
     expect owls.ann.send(Server.desk.review(owls.id)) fails e and e.kind is :forbidden
@@ -92,7 +91,7 @@ test "engineers can't see a group until it asks, and players can't use the desk"
 test "an engineer can't answer their own group" with scenarios {
   play(() => {
     (owls, (gus, _)) = (owls_asking(), invited("gus", :engineer))
-    join_by_link(gus, owls.ann.send(Server.membership.invite_code(owls.id)), "Oslo")
+    owls.join(gus, "Oslo")
     review = gus.send(Server.desk.review(owls.id))
     expect not review.may.answer
     expect gus.send(Server.desk.decline(owls.at_desk(), "No.")) fails e and e.kind is :forbidden
@@ -105,7 +104,7 @@ test "a request isn't declined on old figures, or after it was withdrawn" with s
     declining = Server.desk.decline(owls.at_desk(), "That's fast enough.")
     owls.enter(owls.cy, [("London", 400)])
     expect owls.admin.send(declining) fails e and e.code == "changed_elsewhere"
-    owls.cy.send(Server.requests.withdraw(Seen.of(owls.report().terms.step)))
+    owls.withdraw(owls.cy)
     expect owls.admin.send(declining) fails e and e.message == "That request has been closed."
   })
 }
@@ -137,7 +136,7 @@ test "a request needs an answer again if the server on offer is retired" with sc
     owls = owls_with_offer()
     tab = owls.admin.open_tab("/desk")
     expect column(tab, 7) == ["Offer made"] and tab.is_visible("0 requests need an answer.")
-    retire(owls.admin, owls.server_ids["Dallas"])
+    owls.retire("Dallas")
     expect becomes_true(5s, () => column(tab, 7) == ["Needs an answer"])
   })
 }

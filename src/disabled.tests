@@ -4,23 +4,18 @@ import tasks
 import test_tabs { css }
 import server/scenarios { becomes_true, checkpoint, wait }
 import server/two_worlds
-import ./agreement { agree }
-import ./confirming { lines }
 import ./desk
 import ./history
 import ./main { play }
-import ./membership { id_of }
 import ./move_list { another_group }
-import ./moves { send_offer }
-import ./moving { accept_as, owls_to_accept }
-import ./owls { TestGroup }
+import ./moving { owls_to_accept }
 import ./people
 import ./progress { DeskTerms }
 import ./requests { owls_asking }
-import ./saving_to_all { save_to_all }
 import ./scenes/accounts { invited, reset_a_password }
 import ./scenes/inbox { told }
 import ./scenes/screens { column }
+import ./scenes/steps { TestGroup, id_of }
 
 fn set_disabled(owls: TestGroup, id: Str, is_disabled: Bool = true) {
   owls.admin.send(Server.people.set_disabled(id, is_disabled))
@@ -32,14 +27,14 @@ test "a start is refused while a slowed player is disabled, and goes through onc
     with scenarios {
   play(() => {
     (owls, (fay, _)) = (owls_to_accept(), invited("fay", :engineer))
-    accept_as(owls, owls.ann)
+    owls.accept(owls.ann)
     (bo_id, start) = (id_of(owls.report(), "bo"), Server.moving.start(owls.at_desk()))
-    before = (owls.report(), lines(owls))
+    before = (owls.report(), owls.lines())
     since = checkpoint()
     set_disabled(owls, bo_id)
     expect fay.send(start) fails e and e.message == refusal
     wait(1m)
-    expect (owls.report(), lines(owls)) == before and told(since, "making its move").is_empty()
+    expect (owls.report(), owls.lines()) == before and told(since, "making its move").is_empty()
 
     set_disabled(owls, bo_id, false)
     fay.send(start)
@@ -52,9 +47,9 @@ test "the engineer's screens say so before the press, and only for that group"
   set_time_limit(5m)
   play(() => {
     (owls, (fay, _)) = (owls_to_accept(), invited("fay", :engineer))
-    accept_as(owls, owls.ann)
+    owls.accept(owls.ann)
     larks = another_group(owls, "Larks")
-    accept_as(larks, owls.ann)
+    larks.accept(owls.ann)
     (tab, desk) = (fay.open_tab("/desk/{owls.id}"), fay.open_tab("/desk"))
     bo_id = id_of(owls.report(), "bo")
     expect tab.count(css(".holdup")) == 0
@@ -87,7 +82,7 @@ test "someone who isn't slowed holds up no start, and nobody holds up a move tha
     with scenarios {
   play(() => {
     (owls, (fay, _)) = (owls_to_accept(), invited("fay", :engineer))
-    accept_as(owls, owls.ann)
+    owls.accept(owls.ann)
     (group, seen) = (owls.report(), owls.at_desk())
     set_disabled(owls, id_of(group, "ann"))
     expect fay.send(Server.disabled.holdups()).is_empty()
@@ -111,11 +106,11 @@ test "the refusal names each slowed player who is disabled, even one who was bef
   play(() => {
     owls = owls_asking()
     owls.enter(owls.cy, [("Tokyo", 200)])  // Tokyo slows Ann and Bo, and not Cy.
-    send_offer(owls, "Tokyo")
-    for member in [copy owls.ann, copy owls.bo] { agree(owls, member) }
+    owls.offer("Tokyo")
+    for member in [copy owls.ann, copy owls.bo] { owls.agree(member) }
     group = owls.report()
     set_disabled(owls, id_of(group, "bo"))
-    accept_as(owls, owls.cy)
+    owls.accept(owls.cy)
     seen = owls.at_desk()
     for name in ["ann", "cy"] { set_disabled(owls, id_of(group, name)) }
     expect owls.admin.send(Server.moving.start(seen)) fails e
@@ -127,7 +122,7 @@ test "a start that races a disabling either goes through or is refused for that"
   set_time_limit(5m)
   play(() => {
     (owls, (fay, _)) = (owls_to_accept(), invited("fay", :engineer))
-    accept_as(owls, owls.ann)
+    owls.accept(owls.ann)
     racing = [
       fay.new_call(Server.moving.start(owls.at_desk())),
       owls.admin.new_call(Server.people.set_disabled(id_of(owls.report(), "bo"), true)),
@@ -146,7 +141,7 @@ test "a player can't tell that a friend is disabled" with scenarios {
     play,
     worlds => {
       owls = owls_to_accept()
-      accept_as(owls, owls.ann)
+      owls.accept(owls.ann)
       (bo_id, seen) = (id_of(owls.report(), "bo"), owls.at_desk())
       _ = worlds.secretly(owner: owls.admin, outsiders: [copy owls.ann], () => {
         owls.admin.post_call(Server.people.set_disabled(bo_id, true))
@@ -158,7 +153,7 @@ test "a player can't tell that a friend is disabled" with scenarios {
       ]
       for press in engineers_presses { _ = owls.ann.post_call(press) }
       _ = owls.ann.post_call(Server.history.page(owls.id, ""))
-      _ = save_to_all(owls)
+      _ = owls.save_to_all()
       reset_a_password(owls.ann, "spare")
     },
     except: ["POST /_calls/account/sign_in"],

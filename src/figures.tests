@@ -3,10 +3,10 @@ import test_tabs { css }
 import server/scenarios { becomes_true }
 import ./groups
 import ./main { play }
-import ./owls { owls_with_figures, owls_without_figures, with_delays }
+import ./owls { owls_with_figures, owls_without_figures }
 import ./scenes/accounts { joined }
 import ./scenes/screens { column }
-import ./servers { add_server, retire }
+import ./scenes/steps { add_server, with_delays }
 
 test "a member enters their figures, and a friend's screen shows them" with scenarios, test_tabs {
   play(() => {
@@ -91,7 +91,7 @@ test "the form lists a new server, and a retired one only if the group is on it"
   play(() => {
     owls = owls_with_figures()
     _ = add_server(owls.admin, "Paris")
-    for name in ["London", "Tokyo"] { retire(owls.admin, owls.server_ids[name]) }
+    for name in ["London", "Tokyo"] { owls.retire(name) }
     expect owls.ann.send(Server.figures.mine(owls.id)).figures.map(it => it.server_name)
       == ["Dallas", "Lisbon", "London", "Paris", "Virginia"]
   })
@@ -114,7 +114,7 @@ test "a player fills the blanks from another group, and nothing is saved until t
 test "a figure for a retired server outlasts a save" with scenarios {
   play(() => {
     owls = owls_with_figures()
-    retire(owls.admin, owls.server_ids["Tokyo"])
+    owls.retire("Tokyo")
     owls.enter(owls.ann, [("London", 16)])
     expect owls.report().players[0].delays.get(owls.server_ids["Tokyo"]) == 240
   })

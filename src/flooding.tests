@@ -1,16 +1,15 @@
 // Anyone can make an account, so whatever a player can repeat has to run out.
 import calls { Edit, Seen }
 import server/scenarios { wait }
-import ./agreement { agree, owls_agreed }
-import ./confirming { correct }
+import ./agreement { owls_agreed }
 import ./figures
 import ./groups
 import ./history
 import ./main { play }
-import ./membership { id_of, join_by_link }
+import ./membership
 import ./moves { owls_with_offer }
-import ./owls { TestGroup }
 import ./requests
+import ./scenes/steps { TestGroup, join_by_link }
 
 type Flood = messages | figures | requests | agreements | memberships | corrections
 
@@ -21,21 +20,21 @@ fn there_and_back(owls: TestGroup, flood: Flood) {
     :messages => for text in ["Spam", "More spam"] { ann.send(Server.history.say(id, text)) }
     :figures => for delay in [16, 15] { owls.enter(ann, [("London", delay)]) }
     :requests => {
-      ann.send(Server.requests.withdraw(Seen.of(owls.report().terms.step)))
-      ann.send(Server.requests.ask(id, "Again"))
+      owls.withdraw(ann)
+      owls.ask(ann, "Again")
     }
     :agreements => {
-      agree(owls, ann)
-      ann.send(Server.requests.take_back(id))
+      owls.agree(ann)
+      owls.take_back(ann)
     }
     :memberships => {
-      ann.send(Server.membership.leave(id, Seen.of(false)))
+      owls.leave(ann)
       join_by_link(ann, bo.send(Server.membership.invite_code(id)), "Leeds")
     }
     :corrections => {
       step = owls.report().terms.step
       if step.is_open { ann.send(Server.requests.withdraw(Seen.of(step))) }
-      for server in ["Lisbon", "London"] { correct(owls, ann, server) }
+      for server in ["Lisbon", "London"] { owls.correct(ann, server) }
     }
   }
 }
@@ -62,11 +61,11 @@ test "a player who has written too much can still stop a move, and leave" with s
   play(() => {
     owls = owls_agreed()
     expect repeat(owls, :messages, 251) fails e and e.message.contains("try again tomorrow")
-    owls.ann.send(Server.requests.take_back(owls.id))
-    owls.ann.send(Server.requests.turn_down(Seen.of(owls.report().terms.step)))
-    owls.ann.send(Server.requests.withdraw(Seen.of(owls.report().terms.step)))
-    owls.ann.send(Server.membership.remove(owls.id, id_of(owls.report(), "bo")))
-    owls.ann.send(Server.membership.leave(owls.id, Seen.of(false)))
+    owls.take_back(owls.ann)
+    owls.turn_down(owls.ann)
+    owls.withdraw(owls.ann)
+    owls.remove("bo")
+    owls.leave(owls.ann)
   })
 }
 

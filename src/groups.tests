@@ -2,11 +2,11 @@ import test_tabs { css }
 import server/scenarios { anonymous, kill, start, wait }
 import ./account
 import ./main { play }
-import ./membership { join_by_link }
-import ./owls { TestGroup, owls_with_figures }
+import ./membership
+import ./owls { owls_with_figures }
 import ./requests { owls_asking }
 import ./scenes/accounts { joined, signed_in }
-import ./servers { add_server, retire }
+import ./scenes/steps { TestGroup, add_server, join_by_link, retire }
 
 test "a player starts a group, and finds it on their first screen" with scenarios, test_tabs {
   play(() => {
@@ -120,7 +120,7 @@ test "the captain can still rename the group if it asks while they're correcting
     tab = owls.ann.open_tab("/groups/{owls.id}/members")
     tab.type("Group name", "Larks")
     tab.type("Server you play on now", "Lisbon")
-    owls.cy.send(Server.requests.ask(owls.id, "Please"))
+    owls.ask(owls.cy)
     wait(3s)
     tab.click("Save")
     expect tab.texts(css("h1")) == ["Larks"] and tab.is_visible("3 players, on London")

@@ -1,15 +1,13 @@
-import calls { Seen }
 import test_tabs { css }
 import server/scenarios { becomes_true, wait }
-import ./accepting { accept }
-import ./agreement { agree, owls_agreed }
+import ./agreement { owls_agreed }
 import ./main { play }
 import ./membership
 import ./moves { owls_with_offer }
-import ./owls { TestGroup, owls_with_figures }
-import ./requests
+import ./owls { owls_with_figures }
 import ./scenes/accounts { joined }
 import ./scenes/screens { history_shown }
+import ./scenes/steps { TestGroup }
 
 fn latest(owls: TestGroup) -> Line { copy owls.bo.send(Server.history.page(owls.id, "")).items[0] }
 
@@ -17,10 +15,10 @@ test "the history tells the whole story, newest first" with scenarios, test_tabs
   play(() => {
     owls = owls_agreed()
     owls.enter(owls.cy, [("Dallas", 131), ("Lisbon", none), ("Tokyo", 300)])
-    agree(owls, owls.ann)
-    owls.ann.send(Server.requests.take_back(owls.id))
-    agree(owls, owls.ann)
-    accept(owls)
+    owls.agree(owls.ann)
+    owls.take_back(owls.ann)
+    owls.agree(owls.ann)
+    owls.accept(owls.cy)
 
     tab = owls.bo.open_tab("/groups/{owls.id}")
     expect history_shown(tab) == [
@@ -49,9 +47,9 @@ test "a call that changes nothing adds no line" with scenarios {
   play(() => {
     owls = owls_agreed()
     line = latest(owls)
-    agree(owls, owls.ann)
+    owls.agree(owls.ann)
     owls.enter(owls.bo, [("Dallas", 50)])
-    owls.bo.send(Server.requests.take_back(owls.id))
+    owls.take_back(owls.bo)
     expect latest(owls) == line
   })
 }
@@ -60,7 +58,7 @@ test "an engineer sees who turned an offer down, and who was then removed"
     with scenarios, test_tabs {
   play(() => {
     owls = owls_with_offer()
-    owls.ann.send(Server.requests.turn_down(Seen.of(owls.report().terms.step)))
+    owls.turn_down(owls.ann)
     owls.ann.send(Server.membership.remove(owls.id, owls.report().players[1].id))
     expect history_shown(owls.admin.open_tab("/desk/{owls.id}"))[..2]
       == ["ann removed bo", "ann turned down the offer"]
@@ -73,7 +71,7 @@ test "a stranger never reads the history, and an engineer only once the group ha
     (owls, mal) = (owls_with_figures(), joined("mal"))
     reading = Server.history.page(owls.id, "")
     expect owls.admin.send(reading) fails e and e.kind is :not_found
-    owls.cy.send(Server.requests.ask(owls.id, "Please"))
+    owls.ask(owls.cy)
     expect owls.admin.send(reading).items[0].quote == "Please"
     expect mal.send(reading) fails e and e.kind is :not_found
   })

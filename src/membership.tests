@@ -2,29 +2,11 @@ import tasks
 import test_tabs { css, open_tab }
 import server/scenarios { TestClient, becomes_true, kill, start, wait }
 import ./main { play }
-import ./report { Report }
 import ./scenes/accounts { join_by_form, joined, signed_in }
-import ./servers { add_server }
-
-// Adds a player to the group, by the link that `member` has.
-pub fn add_friend(member: TestClient, id: Str, name: Str, place: Str = "Somewhere") -> TestClient {
-  friend = joined(name)
-  join_by_link(friend, member.send(Server.membership.invite_code(id)), place)
-  friend
-}
-
-// Opens an invitation, and joins.
-pub fn join_by_link(player: TestClient, code: Str, place: Str) {
-  shown = player.send(Server.membership.invitation(code))
-  _ = player.send(Server.membership.join(code, Seen.of(shown.home.id), place))
-}
+import ./scenes/steps { add_friend, add_server, id_of, join_by_link }
 
 fn seen_home(member: TestClient, id: Str) -> Seen<Text> {
   Seen.of(member.send(Server.groups.show(id)).home.id)
-}
-
-pub fn id_of(group: Report, name: Str) -> Text {
-  group.players.first_where(player => player.name == name)?.id else panic("not in the group")
 }
 
 // Ann, and the id of a group that she has just started.

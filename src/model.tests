@@ -2,21 +2,16 @@
 // The model keeps no list of who has agreed. It notes when each thing last happened, and compares.
 import calls { Seen }
 import server/scenarios { TestClient }
-import ./agreement { agree }
 import ./desk
 import ./figures
-import ./groups
 import ./main { play }
-import ./membership { id_of }
-import ./move_list { listed }
-import ./moves { send_offer }
+import ./membership
 import ./moving
-import ./owls { TestGroup, owls_without_figures }
+import ./owls { owls_without_figures }
 import ./people
 import ./progress { DeskTerms }
-import ./requests
-import ./saving_to_all { typing }
 import ./scenes/accounts { signed_in }
+import ./scenes/steps { TestGroup, id_of }
 
 type Player = ann | bo | cy
 type Location = london | dallas | lisbon
@@ -146,17 +141,17 @@ fn press(owls: TestGroup, button: Button, seen: Seen<DeskTerms>) {
     :failed => owls.admin.send(Server.moving.mark_failed(seen, "It timed out."))
     :done => {
       owls.admin.send(Server.moving.mark_done(seen))
-      owls.ann.send(Server.requests.ask(owls.id, "Again, so that the history can go on."))
+      owls.ask(owls.ann, "Again, so that the history can go on.")
     }
   }
 }
 
 fn save_from_new_group(owls: TestGroup, member: TestClient, at: Location, figure: Figure) {
-  id = member.send(Server.groups.start("Larks", owls.server_ids["London"], "Leeds"))
+  larks = owls.start_another(member, "Larks")
   delay: Int? = if figure > 0 { figure } else { none }
-  change = typing(TestGroup { ..owls, id }, member, [(names[Int(at)], delay)])
-  _ = member.send(Server.figures.save_to_all(id, 1, change))
-  member.send(Server.membership.leave(id, Seen.of(true)))
+  change = larks.typing(member, [(names[Int(at)], delay)])
+  _ = member.send(Server.figures.save_to_all(larks.id, 1, change))
+  member.send(Server.membership.leave(larks.id, Seen.of(true)))
 }
 
 fn send(owls: TestGroup, old_screen: Seen<DeskTerms>, step: Step) {
@@ -165,11 +160,10 @@ fn send(owls: TestGroup, old_screen: Seen<DeskTerms>, step: Step) {
     :enter(player, at, figure) =>
       owls.enter(clients[Int(player)], [(names[Int(at)], if figure > 0 { figure } else { none })])
     :save_to_all(player, at, figure) => save_from_new_group(owls, clients[Int(player)], at, figure)
-    :offer(at) => send_offer(owls, names[Int(at)])
-    :agree(player) => agree(owls, clients[Int(player)])
-    :take_back(player) => clients[Int(player)].send(Server.requests.take_back(owls.id))
-    :accept(player) =>
-      clients[Int(player)].send(Server.requests.accept(Seen.of(owls.report().terms)))
+    :offer(at) => owls.offer(names[Int(at)])
+    :agree(player) => owls.agree(clients[Int(player)])
+    :take_back(player) => owls.take_back(clients[Int(player)])
+    :accept(player) => owls.accept(clients[Int(player)])
     :all_agree_and_accept | :look => {}
     :press(button) => press(owls, button, owls.at_desk())
     :press_on_old_screen(button) => press(owls, button, old_screen)
@@ -190,6 +184,8 @@ fn enable(edit owls: TestGroup, player: Player) {
     :bo => owls.bo = signed_in("bo")
     :cy => owls.cy = signed_in("cy")
   }
+
+  owls.captain = owls.ann
 }
 
 test "the server allows just the steps that the model does" (steps: [Step; 48]) with scenarios {
@@ -203,8 +199,8 @@ test "the server allows just the steps that the model does" (steps: [Step; 48]) 
       }
     }
 
-    owls.ann.send(Server.requests.ask(owls.id, "Please"))
-    send_offer(owls, "Dallas")
+    owls.ask(owls.ann)
+    owls.offer("Dallas")
     var old_screen = owls.at_desk()
     for step in steps.flat_map(it => parts(it)) {
       if model.apply(step) {
@@ -223,7 +219,7 @@ test "the server allows just the steps that the model does" (steps: [Step; 48]) 
       expect group.players.map(
         it => names.map(name => Int(it.delays.get(owls.server_ids[name]) else 0))
       ) == model.figures
-      expect listed(owls).is_empty() != model.is_accepted()
+      expect owls.moves_to_make().is_empty() != model.is_accepted()
     }
   })
 }

@@ -2,34 +2,20 @@ import calls { Edit }
 import test_tabs { BrowserTab, css }
 import server/scenarios { TestClient, wait }
 import ./account
-import ./agreement { agree }
-import ./groups
 import ./main { play }
-import ./moves { send_offer }
-import ./moving { accept_as, carry_out, owls_to_accept }
-import ./owls { TestGroup }
-import ./requests
+import ./moving { owls_to_accept }
 import ./scenes/screens { column }
-import ./servers { Details, retire }
-
-pub fn listed(owls: TestGroup) -> List<Text> {
-  owls.admin.send(Server.move_list.all()).map(it => it.group)
-}
+import ./scenes/steps { TestGroup }
+import ./servers { Details }
 
 // Another group of Ann's, with only her in it, and an offer of Tokyo.
 pub fn another_group(owls: TestGroup, name: Str) -> TestGroup {
-  group = TestGroup {
-    ..owls,
-    id: owls.ann.send(Server.groups.start(name, owls.server_ids["London"], "Lima")),
-  }
-
+  group = owls.start_another(owls.ann, name)
   group.enter(owls.ann, [("London", 200), ("Tokyo", 150)])
-  owls.ann.send(Server.requests.ask(group.id, "Please"))
-  send_offer(group, "Tokyo")
+  group.ask(owls.ann)
+  group.offer("Tokyo")
   group
 }
-
-fn start(group: TestGroup) { group.admin.send(Server.moving.start(group.at_desk())) }
 
 // A desk that's showing asks for the list every two seconds, which would make a long wait slow.
 fn hide_for(tab: BrowserTab, time: Duration) {
@@ -49,7 +35,7 @@ test "the desk lists a move above the requests, from its acceptance until it's d
     tab = owls.admin.open_tab("/desk")
     expect tab.is_visible("No group is waiting to be moved.")
     hide_for(tab, 1h)
-    accept_as(owls, owls.ann)
+    owls.accept(owls.ann)
     hide_for(tab, 3h)
     expect tab.texts(css("main h2")) == ["Moves to make", "Requests"]
     expect tab.texts(css(".moves tbody tr > *"))
@@ -58,8 +44,8 @@ test "the desk lists a move above the requests, from its acceptance until it's d
 
     tab.click(css(".moves .row-link"))
     expect tab.is_visible("Start…")
-    carry_out(owls)
-    expect listed(owls).is_empty()
+    owls.carry_out()
+    expect owls.moves_to_make().is_empty()
   })
 }
 
@@ -67,17 +53,17 @@ test "a move under way goes first, and after an hour it's overdue" with scenario
   set_time_limit(5m)
   play(() => {
     owls = owls_to_accept()
-    accept_as(another_group(owls, "Larks"), owls.ann)
+    another_group(owls, "Larks").accept(owls.ann)
     wait(5m)
-    accept_as(owls, owls.ann)
-    retire(owls.admin, owls.server_ids["Dallas"])
+    owls.accept(owls.ann)
+    owls.retire("Dallas")
     tab = owls.admin.open_tab("/desk")
     expect shown(tab, 1) == ["Larks", "Owls"]
       and shown(tab, 7) == ["Ready to start", "Server retired"]
 
-    retire(owls.admin, owls.server_ids["Dallas"], is_retired: false)
+    owls.retire("Dallas", is_retired: false)
     hide_for(tab, 5m)
-    start(owls)
+    owls.start_move()
     hide_for(tab, 59m)
     expect shown(tab, 1) == ["Owls", "Larks"] and shown(tab, 7) == ["Under way", "Ready to start"]
     expect tab.texts(css(".moves .two-lines small")) == ["by Admin"]
@@ -93,24 +79,24 @@ test "moves go by when they started, and then by when they were last accepted" w
     (larks, wrens) = (another_group(owls, "Larks"), another_group(owls, "Wrens"))
     for group in [copy wrens, copy owls, copy larks, copy wrens] {
       wait(1m)
-      accept_as(group, owls.ann)
+      group.accept(owls.ann)
     }
 
-    expect listed(owls) == ["Wrens", "Owls", "Larks"]
+    expect owls.moves_to_make() == ["Wrens", "Owls", "Larks"]
     for delay in [151, 150] { owls.enter(owls.ann, [("Tokyo", delay)]) }
-    expect listed(owls) == ["Wrens", "Larks"]
-    agree(owls, owls.bo)
-    accept_as(owls, owls.bo)
-    expect listed(owls) == ["Wrens", "Larks", "Owls"]
+    expect owls.moves_to_make() == ["Wrens", "Larks"]
+    owls.agree(owls.bo)
+    owls.accept(owls.bo)
+    expect owls.moves_to_make() == ["Wrens", "Larks", "Owls"]
 
     for group in [copy owls, copy larks] {
       wait(1m)
-      start(group)
+      group.start_move()
     }
 
-    expect listed(owls) == ["Owls", "Larks", "Wrens"]
-    owls.admin.send(Server.moving.mark_failed(owls.at_desk(), "It timed out."))
-    expect listed(owls) == ["Larks", "Wrens"]
+    expect owls.moves_to_make() == ["Owls", "Larks", "Wrens"]
+    owls.mark_failed("It timed out.")
+    expect owls.moves_to_make() == ["Larks", "Wrens"]
   })
 }
 
@@ -126,8 +112,8 @@ test "the longest names don't push a move's screens wider than a phone" with sce
     )
     _ = owls.admin.send(Server.account.rename(Edit.of("Admin", long)))
     _ = owls.ann.send(Server.account.rename(Edit.of("ann", long)))
-    accept_as(group, owls.ann)
-    start(group)
+    group.accept(owls.ann)
+    group.start_move()
     screens: List<(TestClient, Text)> = [
       (owls.admin, "/desk"),
       (owls.admin, "/desk/{group.id}"),

@@ -1,24 +1,18 @@
 // Making an offer and turning one down. The figures are in owls.tests.
-import calls { Seen }
 import test_tabs { css }
 import server/scenarios { becomes_true }
 import ./desk
 import ./groups
 import ./main { play }
-import ./membership { id_of }
-import ./owls { TestGroup }
+import ./membership
 import ./requests { owls_asking }
 import ./scenes/screens { headline }
-import ./servers { retire }
-
-pub fn send_offer(owls: TestGroup, server: Str) {
-  owls.admin.send(Server.desk.offer(owls.at_desk(), owls.server_ids[server], ""))
-}
+import ./scenes/steps { TestGroup, id_of }
 
 // The Owls, with an offer of Dallas, which slows only Ann.
 pub fn owls_with_offer() -> TestGroup {
   owls = owls_asking()
-  send_offer(owls, "Dallas")
+  owls.offer("Dallas")
   owls
 }
 
@@ -43,15 +37,12 @@ test "an engineer offers a server, and the group sees whom it slows" with scenar
 test "only a ranked server that the group isn't on can be offered" with scenarios {
   play(() => {
     owls = owls_asking()
-    retire(owls.admin, owls.server_ids["Lisbon"])
-    expect send_offer(owls, "Tokyo") fails e
-      and e.message.starts_with("Everyone has to give a figure")
-    expect send_offer(owls, "London") fails e
-      and e.message == "The group is on that server already."
-    expect send_offer(owls, "Lisbon") fails e and e.message == "Lisbon has been retired."
+    owls.retire("Lisbon")
+    expect owls.offer("Tokyo") fails e and e.message.starts_with("Everyone has to give a figure")
+    expect owls.offer("London") fails e and e.message == "The group is on that server already."
+    expect owls.offer("Lisbon") fails e and e.message == "Lisbon has been retired."
     owls.enter(owls.ann, [("London", none)])
-    expect send_offer(owls, "Dallas") fails e
-      and e.message.starts_with("Everyone has to give a figure")
+    expect owls.offer("Dallas") fails e and e.message.starts_with("Everyone has to give a figure")
   })
 }
 
@@ -60,11 +51,7 @@ test "an offer isn't made by a player, on old figures, or over another unseen" w
     owls = owls_asking()
     offering = Server.desk.offer(owls.at_desk(), owls.server_ids["Lisbon"], "")
     expect owls.ann.send(offering) fails e and e.kind is :forbidden
-    if each(true, false) {
-      owls.enter(owls.cy, [("Lisbon", 300)])
-    } else {
-      send_offer(owls, "Dallas")
-    }
+    if each(true, false) { owls.enter(owls.cy, [("Lisbon", 300)]) } else { owls.offer("Dallas") }
 
     expect owls.admin.send(offering) fails e and e.code == "changed_elsewhere"
   })
@@ -75,7 +62,7 @@ test "someone who would be slowed turns an offer down, and it's back at the desk
   play(() => {
     owls = owls_asking()
     owls.enter(owls.bo, [("Lisbon", 91)])
-    send_offer(owls, "Lisbon")
+    owls.offer("Lisbon")
     tab = owls.bo.open_tab("/groups/{owls.id}")
     tab.click("Turn down…")
     tab.click("Turn it down")
@@ -88,8 +75,7 @@ test "someone who would only gain can't turn an offer down" with scenarios {
   play(() => {
     owls = owls_with_offer()
     expect not owls.bo.send(Server.groups.show(owls.id)).may.turn_down
-    expect owls.bo.send(Server.requests.turn_down(Seen.of(owls.report().terms.step))) fails e
-      and e.kind is :forbidden
+    expect owls.turn_down(owls.bo) fails e and e.kind is :forbidden
   })
 }
 
@@ -99,7 +85,7 @@ test "the captain can't remove anyone while an offer is open" with scenarios {
     removing = Server.membership.remove(owls.id, id_of(owls.report(), "bo"))
     expect not owls.report().may.remove_members
     expect owls.ann.send(removing) fails e and e.message.contains("while an offer is open")
-    owls.ann.send(Server.requests.turn_down(Seen.of(owls.report().terms.step)))
+    owls.turn_down(owls.ann)
     owls.ann.send(removing)
   })
 }

@@ -2,51 +2,36 @@
 import calls { Edit }
 import tasks
 import test_tabs { css }
-import server/scenarios { TestClient, kill, wait }
-import ./accepting { accepted_by }
+import server/scenarios { kill, wait }
 import ./account
-import ./agreement { agree }
-import ./confirming { correct, lines, two_owls }
+import ./confirming { two_owls }
 import ./desk
 import ./figures { Sheet }
 import ./groups { Settings }
 import ./history
 import ./main { play }
-import ./membership { id_of, join_by_link }
-import ./moves { send_offer }
-import ./owls { TestGroup }
 import ./people
 import ./progress { Route }
-import ./removals { named }
 import ./requests
 import ./scenes/accounts { invited }
 import ./scenes/screens { headline }
-import ./servers { Details, retire }
+import ./scenes/steps { TestGroup, id_of, retire }
+import ./servers { Details }
 
 // Ann has asked, the admin has offered Dallas, and Bo has agreed.
 pub fn owls_to_accept() -> TestGroup {
   owls = two_owls()
-  owls.ann.send(Server.requests.ask(owls.id, "Please"))
-  send_offer(owls, "Dallas")
-  agree(owls, owls.bo)
+  owls.ask(owls.ann)
+  owls.offer("Dallas")
+  owls.agree(owls.bo)
   owls
-}
-
-pub fn accept_as(owls: TestGroup, member: TestClient) {
-  member.send(Server.requests.accept(Seen.of(owls.report().terms)))
-}
-
-// The admin sees the accepted move through.
-pub fn carry_out(owls: TestGroup) {
-  owls.admin.send(Server.moving.start(owls.at_desk()))
-  owls.admin.send(Server.moving.mark_done(owls.at_desk()))
 }
 
 // Ann has accepted, and the admin has started the move.
 pub fn owls_moving() -> TestGroup {
   owls = owls_to_accept()
-  accept_as(owls, owls.ann)
-  owls.admin.send(Server.moving.start(owls.at_desk()))
+  owls.accept(owls.ann)
+  owls.start_move()
   owls
 }
 
@@ -55,13 +40,12 @@ test "an accepted move waits for an engineer, who sees it through" with scenario
     (owls, (fay, _)) = (owls_to_accept(), invited("fay", :engineer))
     expect fay.send(Server.moving.start(owls.at_desk())) fails e
       and e.message == "The group hasn't accepted the move."
-    accept_as(owls, owls.ann)
+    owls.accept(owls.ann)
     expect owls.report().home.name == "London"
     expect fay.send(Server.moving.mark_done(owls.at_desk())) fails e
       and e.message == "The move hasn't been started."
-    expect correct(owls, owls.ann, "Tokyo") fails e and e.message.starts_with("While a request")
-    expect owls.ann.send(Server.membership.remove(owls.id, id_of(owls.report(), "bo"))) fails e
-      and e.message.contains("while an offer is open")
+    expect owls.correct(owls.ann, "Tokyo") fails e and e.message.starts_with("While a request")
+    expect owls.remove("bo") fails e and e.message.contains("while an offer is open")
 
     tab = fay.open_tab("/desk/{owls.id}")
     expect tab.texts(css("main > header .row > *")) == ["Accepted"]
@@ -77,12 +61,12 @@ test "an accepted move waits for an engineer, who sees it through" with scenario
     group = owls.report()
     expect group.home.name == "Dallas" and group.players.all(it => it.has_confirmed)
     expect group.progress?.status == some(:moved(Route { from: "London", to: "Dallas" }))
-    expect lines(owls)[..3] == [
+    expect owls.lines()[..3] == [
       "fay marked the move to Dallas as done",
       "fay started the move to Dallas",
       "ann accepted the move to Dallas",
     ]
-    owls.bo.send(Server.requests.ask(owls.id, "Again"))
+    owls.ask(owls.bo, "Again")
   })
 }
 
@@ -91,8 +75,8 @@ test "a group is held still while it moves, through a restart and for as long as
   play(() => {
     (owls, (fay, fay_id), (gus, _)) =
       (owls_to_accept(), invited("fay", :engineer), invited("gus", :engineer))
-    TestGroup { id, admin, ann, bo, cy, .. } = owls
-    accept_as(owls, ann)
+    TestGroup { admin, ann, bo, cy, .. } = owls
+    owls.accept(ann)
     fay.send(Server.moving.start(owls.at_desk()))
     if each(false, true) {
       kill()
@@ -106,20 +90,18 @@ test "a group is held still while it moves, through a restart and for as long as
     expect gus.send(Server.moving.start(owls.at_desk())) fails e
       and e.message == "The move is already under way."
     expect owls.enter(bo, [("Tokyo", 241)]) fails e and e.message == reason
-    expect bo.send(Server.requests.take_back(id)) fails e and e.message == reason
-    expect bo.send(Server.membership.leave(id, Seen.of(false))) fails e and e.message == reason
+    expect owls.take_back(bo) fails e and e.message == reason
+    expect owls.leave(bo) fails e and e.message == reason
     expect ann.send(Server.requests.withdraw(step)) fails e and e.message == reason
     expect ann.send(Server.requests.turn_down(step)) fails e and e.message == reason
-    expect ann.send(Server.membership.remove(id, id_of(before, "bo"))) fails e
-      and e.message == reason
-    expect join_by_link(cy, ann.send(Server.membership.invite_code(id)), "Cairo") fails e
-      and e.message == reason
+    expect owls.remove("bo") fails e and e.message == reason
+    expect owls.join(cy, "Cairo") fails e and e.message == reason
     expect gus.send(Server.desk.decline(owls.at_desk(), "No.")) fails e and e.message == reason
-    expect send_offer(owls, "Tokyo") fails e and e.message == reason
+    expect owls.offer("Tokyo") fails e and e.message == reason
     expect retire(gus, owls.server_ids["Dallas"]) fails e
       and e.message.starts_with("A move to this server is under way")
-    accept_as(owls, bo)
-    agree(owls, bo)
+    owls.accept(bo)
+    owls.agree(bo)
     expect owls.report() == before
 
     admin.send(Server.people.set_disabled(fay_id, true))
@@ -132,9 +114,9 @@ test "members see who started the move and when, and have nothing to press"
     with scenarios, test_tabs {
   play(() => {
     owls = owls_to_accept()
-    accept_as(owls, owls.ann)
+    owls.accept(owls.ann)
     wait(2h)
-    owls.admin.send(Server.moving.start(owls.at_desk()))
+    owls.start_move()
     wait(5m)
     for member in [copy owls.ann, copy owls.bo] {
       tab = member.open_tab("/")
@@ -181,7 +163,7 @@ test "a move can't start while its server is retired, and then needs no new acce
   play(() => {
     owls = owls_to_accept()
     (admin, dallas) = (copy owls.admin, owls.server_ids["Dallas"])
-    accept_as(owls, owls.ann)
+    owls.accept(owls.ann)
     retire(admin, dallas)
     expect not admin.send(Server.desk.review(owls.id)).may.start_move
     expect admin.send(Server.moving.start(owls.at_desk())) fails e
@@ -208,7 +190,7 @@ test "when starting a move and retiring its server race, exactly one of them suc
   set_time_limit(5m)
   play(() => {
     owls = owls_to_accept()
-    accept_as(owls, owls.ann)
+    owls.accept(owls.ann)
     retiring = Edit.of(Details { name: "Dallas" }, Details { name: "Dallas", is_retired: true })
     racing = [
       owls.admin.new_call(Server.moving.start(owls.at_desk())),
@@ -245,9 +227,9 @@ test "a move that fails leaves the group where it was, and its request needs an 
     expect owls.admin.send(admins_done) fails e and e.code == "changed_elsewhere"
 
     fay.send(Server.desk.offer(owls.at_desk(), owls.server_ids["Dallas"], ""))
-    expect accept_as(owls, owls.ann) fails e and e.message == "It can go ahead once bo has agreed."
-    agree(owls, owls.bo)
-    accept_as(owls, owls.ann)
+    expect owls.accept(owls.ann) fails e and e.message == "It can go ahead once bo has agreed."
+    owls.agree(owls.bo)
+    owls.accept(owls.ann)
     expect fay.send(Server.moving.mark_failed(owls.at_desk(), "No.")) fails e
       and e.message == "The move hasn't been started."
     fay.send(Server.moving.start(owls.at_desk()))
@@ -264,18 +246,18 @@ test "a failure heads the group's screen, above its reason, until the request is
     tab.click("Compare Dallas")
     expect tab.texts(css("#comparison h2")) == ["If the group moved to Dallas"]
 
-    owls.ann.send(Server.requests.ask(owls.id, "Please"))
-    send_offer(owls, "Dallas")
-    agree(owls, owls.bo)
-    accept_as(owls, owls.ann)
-    owls.admin.send(Server.moving.start(owls.at_desk()))
-    owls.admin.send(Server.moving.mark_failed(owls.at_desk(), "The transfer timed out"))
+    owls.ask(owls.ann)
+    owls.offer("Dallas")
+    owls.agree(owls.bo)
+    owls.accept(owls.ann)
+    owls.start_move()
+    owls.mark_failed("The transfer timed out")
     tab.reload()
     expect tab.texts(css(".request-panel h2, .request-panel blockquote"))
       == ["The move to Dallas failed", "The transfer timed out", "Please"]
 
-    send_offer(owls, "Dallas")
-    turn_down(owls)
+    owls.offer("Dallas")
+    owls.turn_down(owls.ann)
     tab.reload()
     expect tab.texts(css(".request-panel h2, .request-panel blockquote"))
       == ["Your request is with the engineers", "Please"]
@@ -286,21 +268,21 @@ test "after a failure the group is free again, and only a move that's done clear
     with scenarios {
   play(() => {
     owls = owls_moving()
-    owls.admin.send(Server.moving.mark_failed(owls.at_desk(), "It timed out."))
-    expect correct(owls, owls.ann, "Tokyo") fails e and e.message.starts_with("While a request")
-    owls.ann.send(Server.membership.remove(owls.id, id_of(owls.report(), "bo")))
+    owls.mark_failed("It timed out.")
+    expect owls.correct(owls.ann, "Tokyo") fails e and e.message.starts_with("While a request")
+    owls.remove("bo")
 
-    send_offer(owls, "Dallas")
-    accept_as(owls, owls.ann)
-    owls.admin.send(Server.moving.start(owls.at_desk()))
-    owls.admin.send(Server.moving.mark_failed(owls.at_desk(), "It timed out again."))
-    expect named(owls) == ["bo"]
+    owls.offer("Dallas")
+    owls.accept(owls.ann)
+    owls.start_move()
+    owls.mark_failed("It timed out again.")
+    expect owls.removed_names() == ["bo"]
 
-    send_offer(owls, "Dallas")
-    accept_as(owls, owls.ann)
-    carry_out(owls)
-    owls.ann.send(Server.requests.ask(owls.id, "Again"))
-    expect named(owls).is_empty()
+    owls.offer("Dallas")
+    owls.accept(owls.ann)
+    owls.carry_out()
+    owls.ask(owls.ann, "Again")
+    expect owls.removed_names().is_empty()
   })
 }
 
@@ -322,16 +304,15 @@ test "a Start counts only for the acceptance that was on the screen" with scenar
   play(() => {
     owls = owls_to_accept()
     too_early = Server.moving.start(owls.at_desk())
-    accept_as(owls, owls.ann)
+    owls.accept(owls.ann)
     first_screen = Server.moving.start(owls.at_desk())
     expect owls.admin.send(too_early) fails e and e.code == "changed_elsewhere"
 
     for delay in [151, 150] { owls.enter(owls.ann, [("Tokyo", delay)]) }
     expect owls.admin.send(first_screen) fails e and e.code == "changed_elsewhere"
-    agree(owls, owls.bo)
-    expect owls.admin.send(Server.moving.start(owls.at_desk())) fails e
-      and e.message == "The group hasn't accepted the move."
-    accept_as(owls, owls.bo)
+    owls.agree(owls.bo)
+    expect owls.start_move() fails e and e.message == "The group hasn't accepted the move."
+    owls.accept(owls.bo)
     expect owls.admin.send(first_screen) fails e and e.code == "changed_elsewhere"
 
     second_screen = owls.at_desk()
@@ -345,18 +326,18 @@ test "an answer from before the group accepted is refused, even once the accepta
     with scenarios {
   play(() => {
     owls = owls_to_accept()
-    turn_down(owls)
+    owls.turn_down(owls.ann)
     while_waiting = owls.at_desk()
-    send_offer(owls, "Dallas")
-    agree(owls, owls.bo)
+    owls.offer("Dallas")
+    owls.agree(owls.bo)
     seen = each(while_waiting, owls.at_desk())
-    accept_as(owls, owls.ann)
+    owls.accept(owls.ann)
     match each(0..3) {
       0 => {}
-      1 => turn_down(owls)
+      1 => owls.turn_down(owls.ann)
       else => {
-        owls.admin.send(Server.moving.start(owls.at_desk()))
-        owls.admin.send(Server.moving.mark_failed(owls.at_desk(), "It timed out."))
+        owls.start_move()
+        owls.mark_failed("It timed out.")
       }
     }
 
@@ -370,10 +351,6 @@ test "an answer from before the group accepted is refused, even once the accepta
   })
 }
 
-fn turn_down(owls: TestGroup) {
-  owls.ann.send(Server.requests.turn_down(Seen.of(owls.report().terms.step)))
-}
-
 test "if the group accepts while an engineer is writing, their first press only says so"
     with scenarios, test_tabs {
   play(() => {
@@ -381,10 +358,10 @@ test "if the group accepts while an engineer is writing, their first press only 
     tab = owls.admin.open_tab("/desk/{owls.id}")
     tab.click("Decline…")
     tab.type("Reason", "Nobody has accepted.")
-    accept_as(owls, owls.ann)
+    owls.accept(owls.ann)
     wait(3s)
     tab.click("Decline")
-    expect tab.has_text(css("body"), "changed since") and accepted_by(owls) == "ann"
+    expect tab.has_text(css("body"), "changed since") and owls.accepted_by() == "ann"
   })
 }
 
@@ -398,9 +375,9 @@ test "a question that was asked about one start isn't answered for the next"
     fay.send(Server.moving.mark_failed(owls.at_desk(), "It timed out."))
     sees_failure = each(false, true)
     if sees_failure { wait(3s) }
-    send_offer(owls, "Dallas")
-    agree(owls, owls.bo)
-    accept_as(owls, owls.ann)
+    owls.offer("Dallas")
+    owls.agree(owls.bo)
+    owls.accept(owls.ann)
     fay.send(Server.moving.start(owls.at_desk()))
     wait(3s)
     if sees_failure {
@@ -421,10 +398,10 @@ test "a member can't start or end the move, even as an engineer" with scenarios 
       owls.admin.send(Server.people.set_role(id_of(owls.report(), "bo"), :engineer))
     }
 
-    accept_as(owls, owls.ann)
+    owls.accept(owls.ann)
     expect not owls.bo.send(Server.groups.show(owls.id)).may.start_move
     expect owls.bo.send(Server.moving.start(owls.at_desk())) fails e and e.kind is :forbidden
-    owls.admin.send(Server.moving.start(owls.at_desk()))
+    owls.start_move()
     expect not owls.bo.send(Server.groups.show(owls.id)).may.end_move
     expect owls.bo.send(Server.moving.mark_done(owls.at_desk())) fails e and e.kind is :forbidden
     expect owls.bo.send(Server.moving.mark_failed(owls.at_desk(), "No.")) fails e
@@ -436,7 +413,7 @@ test "when starting and taking back race, exactly one of them succeeds" with sce
   set_time_limit(5m)
   play(() => {
     owls = owls_to_accept()
-    accept_as(owls, owls.ann)
+    owls.accept(owls.ann)
     racing = [
       owls.admin.new_call(Server.moving.start(owls.at_desk())),
       owls.bo.new_call(Server.requests.take_back(owls.id)),
@@ -456,7 +433,7 @@ test "a move is started once and done once, even if the server crashes or its di
   set_time_limit(5m)
   play(() => {
     owls = owls_to_accept()
-    accept_as(owls, owls.ann)
+    owls.accept(owls.ann)
     for step in ["start", "done"] {
       press = if step == "start" {
         Server.moving.start(owls.at_desk())
@@ -470,6 +447,6 @@ test "a move is started once and done once, even if the server crashes or its di
     }
 
     expect owls.report().home.name == "Dallas"
-    expect lines(owls).count(it => it.contains("the move to Dallas")) == 3
+    expect owls.lines().count(it => it.contains("the move to Dallas")) == 3
   })
 }

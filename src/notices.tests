@@ -1,32 +1,28 @@
-import calls { Seen }
 import server/scenarios { checkpoint, set_peer, wait }
-import ./accepting { accept, accepted_by }
-import ./agreement { agree }
 import ./desk
 import ./main { play }
-import ./membership { join_by_link }
-import ./moves { send_offer }
-import ./moving { accept_as, carry_out, owls_to_accept }
+import ./moving { owls_to_accept }
 import ./people
 import ./requests { owls_asking }
 import ./scenes/accounts { invited }
 import ./scenes/inbox { told }
+import ./scenes/steps { id_of }
 
 test "members are mailed about an offer, their own lapsed agreement, and the move" with scenarios {
   play(() => {
     (owls, since) = (owls_asking(), checkpoint())
-    send_offer(owls, "Dallas")
+    owls.offer("Dallas")
     expect told(since, "https://app.example/groups/{owls.id}") == ["ann", "bo", "cy"]
 
-    agree(owls, owls.ann)
+    owls.agree(owls.ann)
     for delay in [131, 132] { owls.enter(owls.cy, [("Dallas", delay)]) }
     expect told(since, "since you agreed") == ["ann"]
 
-    agree(owls, owls.ann)
-    accept(owls)
+    owls.agree(owls.ann)
+    owls.accept(owls.cy)
     expect told(since, "It has accepted the offer") == ["ann", "bo"]
     expect told(since, "moved").is_empty() and told(since, "is done").is_empty()
-    carry_out(owls)
+    owls.carry_out()
     expect told(since, "Its move is done") == ["ann", "bo", "cy"]
   })
 }
@@ -35,9 +31,9 @@ test "a mail waits out an outage, and isn't sent to someone who has left by then
   play(() => {
     owls = owls_asking()
     set_peer("smtp", :down)
-    owls.admin.send(Server.desk.decline(owls.at_desk(), "No."))
+    owls.decline("No.")
     wait(1m)
-    owls.bo.send(Server.membership.leave(owls.id, Seen.of(false)))
+    owls.leave(owls.bo)
     since = checkpoint()
     set_peer("smtp", :ok)
     wait(15m)
@@ -48,8 +44,8 @@ test "a mail waits out an outage, and isn't sent to someone who has left by then
 test "someone whose account is disabled gets no mail" with scenarios {
   play(() => {
     (owls, since) = (owls_asking(), checkpoint())
-    owls.admin.send(Server.people.set_disabled(membership.id_of(owls.report(), "cy"), true))
-    send_offer(owls, "Dallas")
+    owls.admin.send(Server.people.set_disabled(id_of(owls.report(), "cy"), true))
+    owls.offer("Dallas")
     expect told(since, "news for Owls") == ["ann", "bo"]
   })
 }
@@ -60,7 +56,7 @@ test "an acceptance is mailed once, to the other members and to whoever made the
     (owls, _) = (owls_to_accept(), invited("fay", :engineer))
     wait(1m)
     since = checkpoint()
-    for member in [copy owls.ann, copy owls.ann, copy owls.bo] { accept_as(owls, member) }
+    for member in [copy owls.ann, copy owls.ann, copy owls.bo] { owls.accept(member) }
     expect told(since, "news for Owls") == ["bo", "admin"]
     expect told(since, "https://app.example/groups/{owls.id}") == ["bo"]
     expect told(since, "https://app.example/desk/{owls.id}") == ["admin"]
@@ -78,15 +74,15 @@ test "whoever made the offer isn't mailed as an engineer once they're demoted, d
       "player" => owls.admin.send(Server.people.set_role(fay_id, :player))
       "disabled" => owls.admin.send(Server.people.set_disabled(fay_id, true))
       else => {
-        join_by_link(fay, owls.ann.send(Server.membership.invite_code(owls.id)), "Oslo")
+        owls.join(fay, "Oslo")
         owls.enter(fay, [("London", 50), ("Dallas", 50)])
       }
     }
 
-    agree(owls, owls.bo)
+    owls.agree(owls.bo)
     wait(1m)
     since = checkpoint()
-    accept_as(owls, owls.ann)
+    owls.accept(owls.ann)
     expect told(since, "/desk/").is_empty()
     expect told(since, "news for Owls").join(" ")
       == if became == "member" { "bo fay" } else { "bo" }
@@ -98,31 +94,31 @@ test "an acceptance of a move that slows nobody ends when someone joins, and its
   play(() => {
     owls = owls_to_accept()
     owls.enter(owls.bo, [("Dallas", 10)])
-    accept_as(owls, owls.ann)
+    owls.accept(owls.ann)
     owls.enter(owls.bo, [("Dallas", 10)])
-    expect accepted_by(owls) == "ann"
+    expect owls.accepted_by() == "ann"
 
     wait(1m)
     since = checkpoint()
-    join_by_link(owls.cy, owls.ann.send(Server.membership.invite_code(owls.id)), "Cairo")
-    owls.cy.send(Server.membership.leave(owls.id, Seen.of(false)))
+    owls.join(owls.cy, "Cairo")
+    owls.leave(owls.cy)
     expect told(since, "news for Owls") == ["ann"] and told(since, "that you accepted") == ["ann"]
-    expect carry_out(owls) fails e and e.message == "The group hasn't accepted the move."
-    accept_as(owls, each(copy owls.ann, copy owls.bo))
-    carry_out(owls)
+    expect owls.carry_out() fails e and e.message == "The group hasn't accepted the move."
+    owls.accept(each(copy owls.ann, copy owls.bo))
+    owls.carry_out()
   })
 }
 
 test "the member who accepted is told when another ends that, and not when they do" with scenarios {
   play(() => {
     (owls, is_own) = (owls_to_accept(), each(false, true))
-    accept_as(owls, if is_own { copy owls.bo } else { copy owls.ann })
+    owls.accept(if is_own { copy owls.bo } else { copy owls.ann })
     since = checkpoint()
     match each(0..4) {
       0 => owls.enter(owls.bo, [("Tokyo", 241)])
-      1 => owls.bo.send(Server.requests.take_back(owls.id))
-      2 => owls.bo.send(Server.requests.turn_down(Seen.of(owls.report().terms.step)))
-      else => owls.bo.send(Server.membership.leave(owls.id, Seen.of(false)))
+      1 => owls.take_back(owls.bo)
+      2 => owls.turn_down(owls.bo)
+      else => owls.leave(owls.bo)
     }
 
     expect told(since, "that you accepted").join(" ") == if is_own { "" } else { "ann" }
@@ -132,10 +128,10 @@ test "the member who accepted is told when another ends that, and not when they 
 test "every member gets one mail when a move starts, and one when it ends" with scenarios {
   play(() => {
     owls = owls_to_accept()
-    accept_as(owls, owls.ann)
+    owls.accept(owls.ann)
     wait(1m)
     since = checkpoint()
-    owls.admin.send(Server.moving.start(owls.at_desk()))
+    owls.start_move()
     expect told(since, "is making its move") == ["ann", "bo"]
 
     (ending, words) = each(

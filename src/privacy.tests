@@ -1,17 +1,15 @@
 // These play a scene twice, changing only the capacity notes, and fail if any route then sends a
 // player something different. Unlike the proof, they find each export by themselves.
-import calls { Edit, Seen }
+import calls { Edit }
 import server/scenarios { Reply, TestClient, anonymous }
 import server/two_worlds
 import ./access { add_two_servers, make_every_write }
-import ./agreement { agree }
 import ./desk
 import ./history
 import ./main { play }
 import ./moves { owls_with_offer }
-import ./moving { carry_out }
+import ./moving
 import ./requests
-import ./saving_to_all { save_to_all }
 import ./scenes/accounts { joined, reset_a_password, signed_in }
 import ./servers { Details, Headroom }
 
@@ -52,9 +50,9 @@ test "no player can tell what a capacity note says, even by moving to its server
       reset_a_password(outsider, "spare{i}")
     }
 
-    _ = save_to_all(owls)
-    agree(owls, owls.ann)
-    owls.ann.send(Server.requests.accept(Seen.of(owls.report().terms)))
-    carry_out(owls)
+    _ = owls.save_to_all()
+    owls.agree(owls.ann)
+    owls.accept(owls.ann)
+    owls.carry_out()
   })
 }

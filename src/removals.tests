@@ -1,37 +1,13 @@
-import calls { Seen }
 import test_tabs { BrowserTab, css }
-import server/scenarios { TestClient, becomes_true, wait }
-import ./confirming { correct, two_owls }
-import ./groups
+import server/scenarios { becomes_true, wait }
+import ./confirming { two_owls }
 import ./main { play }
-import ./membership { add_friend, id_of, join_by_link }
-import ./moves { send_offer }
-import ./moving { carry_out }
-import ./owls { TestGroup }
-import ./requests
-
-fn remove(owls: TestGroup, name: Str) {
-  owls.ann.send(Server.membership.remove(owls.id, id_of(owls.report(), name)))
-}
-
-fn rejoin(owls: TestGroup, player: TestClient) {
-  join_by_link(player, owls.ann.send(Server.membership.invite_code(owls.id)), "Leeds")
-}
-
-fn ask(owls: TestGroup) { owls.ann.send(Server.requests.ask(owls.id, "Please")) }
-
-fn withdraw(owls: TestGroup) {
-  owls.ann.send(Server.requests.withdraw(Seen.of(owls.report().terms.step)))
-}
+import ./scenes/steps { TestGroup, add_friend }
 
 fn move_to(owls: TestGroup, server: Str) {
-  send_offer(owls, server)
-  owls.ann.send(Server.requests.accept(Seen.of(owls.report().terms)))
-  carry_out(owls)
-}
-
-pub fn named(owls: TestGroup) -> List<Text> {
-  owls.admin.send(Server.removals.since_move(owls.id)).map(it => it.name)
+  owls.offer(server)
+  owls.accept(owls.ann)
+  owls.carry_out()
 }
 
 fn shown(tab: BrowserTab) -> List<Text> { tab.texts(css(".removals li")) }
@@ -40,25 +16,25 @@ test "the engineer is told who was removed, until they're back or the group has 
     with scenarios, test_tabs {
   play(() => {
     owls = two_owls()
-    ask(owls)
-    send_offer(owls, "Dallas")
-    owls.ann.send(Server.requests.turn_down(Seen.of(owls.report().terms.step)))
+    owls.ask(owls.ann)
+    owls.offer("Dallas")
+    owls.turn_down(owls.ann)
     wait(1h)
-    remove(owls, "bo")
+    owls.remove("bo")
     wait(3h)
     tab = owls.admin.open_tab("/desk/{owls.id}")
     expect shown(tab) == ["bo, removed 3 hours ago"]
-    withdraw(owls)
+    owls.withdraw(owls.ann)
     expect becomes_true(5s, () => not tab.is_visible(css(".removals")))
-    ask(owls)
+    owls.ask(owls.ann)
     expect becomes_true(5s, () => shown(tab) == ["bo, removed 3 hours ago"])
 
     is_back = each(true, false)
     if is_back {
-      rejoin(owls, owls.bo)
+      owls.join(owls.bo, "Leeds")
     } else {
       move_to(owls, "Dallas")
-      ask(owls)
+      owls.ask(owls.ann)
     }
 
     tab.reload()
@@ -71,24 +47,22 @@ test "the latest five are named, each once, and not someone who is back or only 
     with scenarios {
   play(() => {
     owls = two_owls()
-    ask(owls)
+    owls.ask(owls.ann)
     friends = Map.of(["di", "ed", "flo", "gus", "hal", "ivy", "jo"], name => {
       wait(10m)  // The server limits how fast accounts are made.
       (Text(name), add_friend(owls.ann, owls.id, name))
     })
 
-    for name, _ in friends { remove(owls, name) }
-    expect named(owls) == ["jo", "ivy", "hal", "gus", "flo"]
+    for name, _ in friends { owls.remove(name) }
+    expect owls.removed_names() == ["jo", "ivy", "hal", "gus", "flo"]
 
-    for name in ["gus", "hal", "jo"] { rejoin(owls, friends[name]) }
+    for name in ["gus", "hal", "jo"] { owls.join(friends[name], "Leeds") }
     wait(1h)
     again_at = Clock.now()
-    remove(owls, "gus")
-    for leaver in [copy owls.bo, copy friends["hal"]] {
-      leaver.send(Server.membership.leave(owls.id, Seen.of(false)))
-    }
+    owls.remove("gus")
+    for leaver in [copy owls.bo, copy friends["hal"]] { owls.leave(leaver) }
 
-    expect named(owls) == ["gus", "ivy", "hal", "flo", "ed"]
+    expect owls.removed_names() == ["gus", "ivy", "hal", "flo", "ed"]
     expect owls.admin.send(Server.removals.since_move(owls.id)).map(it => it.at >= again_at)
       == [true, false, false, false, false]
   })
@@ -98,18 +72,14 @@ test "a removal from before the first request counts, even after a correction, a
     with scenarios {
   play(() => {
     owls = two_owls()
-    larks = TestGroup {
-      ..owls,
-      id: owls.ann.send(Server.groups.start("Larks", owls.server_ids["London"], "Lima")),
-    }
-
-    rejoin(larks, owls.cy)
-    remove(larks, "cy")
-    remove(owls, "bo")
-    correct(owls, owls.ann, "Tokyo")
-    expect named(owls) fails e and e.kind is :not_found
-    ask(owls)
-    expect named(owls) == ["bo"]
+    larks = owls.start_another(owls.ann, "Larks")
+    larks.join(owls.cy, "Leeds")
+    larks.remove("cy")
+    owls.remove("bo")
+    owls.correct(owls.ann, "Tokyo")
+    expect owls.removed_names() fails e and e.kind is :not_found
+    owls.ask(owls.ann)
+    expect owls.removed_names() == ["bo"]
     expect owls.ann.send(Server.removals.since_move(owls.id)) fails e and e.kind is :forbidden
   })
 }

@@ -3,14 +3,15 @@ import test_tabs { css }
 import server/scenarios
 import ./groups
 import ./main { play }
-import ./owls { TestGroup, owls_with_figures, owls_without_figures }
+import ./owls { owls_with_figures, owls_without_figures }
 import ./scenes/accounts { joined }
 import ./scenes/screens { headline }
+import ./scenes/steps { TestGroup }
 
 // The Owls, once Cy has asked for a move.
 pub fn owls_asking() -> TestGroup {
   owls = owls_with_figures()
-  owls.cy.send(Server.requests.ask(owls.id, "I lag in every fight."))
+  owls.ask(owls.cy, "I lag in every fight.")
   owls
 }
 
@@ -51,7 +52,7 @@ test "each member is told whether it's their figures that are missing" with scen
     owls.enter(owls.bo, [("London", none)])
     expect owls.bo.open_tab("/").texts(css(".group-card .badge")) == ["Your figures are needed"]
     expect owls.ann.open_tab("/").texts(css(".group-card .badge")) == ["Waiting for figures"]
-    expect owls.ann.send(Server.requests.ask(owls.id, "Please")) fails e and e.kind is :invalid
+    expect owls.ask(owls.ann) fails e and e.kind is :invalid
   })
 }
 
@@ -63,7 +64,7 @@ test "a group can't ask until a second server is ranked" with scenarios {
     }
 
     expect not owls.report().may.ask
-    expect owls.ann.send(Server.requests.ask(owls.id, "Please")) fails e
+    expect owls.ask(owls.ann) fails e
       and e.message.starts_with("First everyone has to give a figure")
   })
 }
@@ -85,8 +86,7 @@ test "only the captain or whoever asked can withdraw, and only once" with scenar
     expect owls.bo.send(withdrawing) fails e and e.kind is :forbidden
     expect joined("mal").send(withdrawing) fails e and e.kind is :not_found
     owls.ann.send(withdrawing)
-    expect owls.ann.send(Server.requests.withdraw(Seen.of(owls.report().terms.step))) fails e
-      and e.message == "That request has been closed."
+    expect owls.withdraw(owls.ann) fails e and e.message == "That request has been closed."
   })
 }
 
@@ -95,7 +95,7 @@ test "a button for an old request doesn't withdraw the next one" with scenarios 
     owls = owls_asking()
     withdrawing = Server.requests.withdraw(Seen.of(owls.report().terms.step))
     owls.cy.send(withdrawing)
-    owls.bo.send(Server.requests.ask(owls.id, "Me too."))
+    owls.ask(owls.bo, "Me too.")
     expect owls.ann.send(withdrawing) fails e and e.code == "changed_elsewhere"
   })
 }

@@ -5,69 +5,35 @@
 //           bo                 15      120     240
 //   Larks   cy                 30      100     220
 //           ann, Texas        180        -     150
-import calls { Edit, ExportCall }
+import calls { Edit }
 import tasks
 import test_tabs { BrowserTab, css }
 import server/scenarios { TestClient, becomes_true, wait }
-import ./agreement { agree }
-import ./confirming { lines }
 import ./figures { Sheet }
 import ./groups
 import ./history
 import ./main { play }
-import ./membership { add_friend, id_of, join_by_link }
-import ./moves { send_offer }
-import ./moving { accept_as }
-import ./owls { TestGroup, with_delays }
+import ./moving
 import ./receipts { Receipt }
-import ./requests
 import ./scenes/accounts { joined, signed_in }
 import ./scenes/inbox { told }
 import ./scenes/screens { alerts, column, left_out }
-import ./servers { add_server, retire }
+import ./scenes/steps { TestGroup, add_friend, add_server, receipt_of, send_to_all }
 
 pub fn owls_and_larks() -> (TestGroup, TestGroup) {
   (admin, ann, cy) = (signed_in("admin"), joined("ann"), joined("cy"))
   names: List<Text> = ["London", "Dallas", "Tokyo"]
   server_ids = Map.of(names, name => (name, add_server(admin, name)))
   id = ann.send(Server.groups.start("Owls", server_ids["London"], "Austin"))
-  owls = TestGroup { id, admin, ann, bo: add_friend(ann, id, "bo"), cy, server_ids }
+  owls = TestGroup { id, captain: ann, admin, ann, bo: add_friend(ann, id, "bo"), cy, server_ids }
   owls.enter(ann, [("London", 200), ("Dallas", 40), ("Tokyo", 150)])
   owls.enter(owls.bo, [("London", 15), ("Dallas", 120), ("Tokyo", 240)])
 
-  larks = TestGroup {
-    ..owls,
-    id: cy.send(Server.groups.start("Larks", server_ids["London"], "Cairo")),
-  }
-
-  join_by_link(ann, cy.send(Server.membership.invite_code(larks.id)), "Texas")
+  larks = owls.start_another(cy, "Larks", place: "Cairo")
+  larks.join(ann, "Texas")
   larks.enter(ann, [("London", 180), ("Tokyo", 150)])
   larks.enter(cy, [("London", 30), ("Dallas", 100), ("Tokyo", 220)])
   (owls, larks)
-}
-
-// A member's form as it is now, and with these figures typed in.
-pub fn typing(group: TestGroup, member: TestClient, delays: [(Str, Int?)]) -> Edit<Sheet> {
-  was = member.send(Server.figures.mine(group.id))
-  Edit.of(was, with_delays(was, delays))
-}
-
-// Ann's press on her form as it is now, to send later.
-fn pressing(group: TestGroup, delays: [(Str, Int?)] = [], press_id: Int = 1) -> ExportCall<Sheet> {
-  Server.figures.save_to_all(group.id, press_id, typing(group, group.ann, delays))
-}
-
-fn receipt_of(member: TestClient, press_id: Int = 1) -> Receipt {
-  member.send(Server.receipts.of_press(press_id)) else panic("that press has no receipt")
-}
-
-fn send_to_all(member: TestClient, press: ExportCall<Sheet>) -> Receipt {
-  _ = member.send(press)
-  receipt_of(member)
-}
-
-pub fn save_to_all(group: TestGroup, delays: [(Str, Int?)] = []) -> Receipt {
-  send_to_all(group.ann, pressing(group, delays))
 }
 
 // What a member's form has for London, Dallas and Tokyo, as in "180 - 150".
@@ -87,15 +53,15 @@ fn anns(group: TestGroup) -> Text { figures_of(group, group.ann) }
 test "a save to all replaces my figures in each group, once, and leaves my place" with scenarios {
   play(() => {
     (owls, larks) = owls_and_larks()
-    (owls_lines, larks_lines) = (lines(owls), lines(larks))
-    expect save_to_all(owls, [("London", 190)]) == Receipt { changed: ["Owls", "Larks"] }
+    (owls_lines, larks_lines) = (owls.lines(), larks.lines())
+    expect owls.save_to_all([("London", 190)]) == Receipt { changed: ["Owls", "Larks"] }
     expect anns(owls) == "190 40 150" and anns(larks) == "190 40 150"
     expect figures_of(owls, owls.bo) == "15 120 240" and figures_of(larks, larks.cy) == "30 100 220"
     expect larks.report().players.map(it => it.place) == ["Cairo", "Texas"]
-    expect lines(owls)[0] == "ann changed London from 200 to 190 ms"
-      and lines(owls)[1..] == owls_lines
-    expect lines(larks)[0] == "ann entered 40 ms for Dallas and changed London from 180 to 190 ms"
-      and lines(larks)[1..] == larks_lines
+    expect owls.lines()[0] == "ann changed London from 200 to 190 ms"
+      and owls.lines()[1..] == owls_lines
+    expect larks.lines()[0] == "ann entered 40 ms for Dallas and changed London from 180 to 190 ms"
+      and larks.lines()[1..] == larks_lines
     expect larks.report().ranking.map(it => "{it.name} {it.worst}")
       == ["Dallas 100", "London 190", "Tokyo 220"]
 
@@ -108,10 +74,10 @@ test "figures that weren't edited are copied, and a group that has them gets no 
     with scenarios {
   play(() => {
     (owls, larks) = owls_and_larks()
-    (owls_lines, larks_lines) = (lines(owls), lines(larks))
+    (owls_lines, larks_lines) = (owls.lines(), larks.lines())
     for changed in [Receipt { changed: ["Larks"] }, Receipt {}] {
-      expect save_to_all(owls) == changed and anns(larks) == "200 40 150"
-      expect lines(owls) == owls_lines and lines(larks)[1..] == larks_lines
+      expect owls.save_to_all() == changed and anns(larks) == "200 40 150"
+      expect owls.lines() == owls_lines and larks.lines()[1..] == larks_lines
     }
   })
 }
@@ -119,7 +85,7 @@ test "figures that weren't edited are copied, and a group that has them gets no 
 test "a blank is saved in its own group, and isn't copied" with scenarios {
   play(() => {
     (owls, larks) = owls_and_larks()
-    expect save_to_all(larks, [("Tokyo", none)]) == Receipt { changed: ["Owls", "Larks"] }
+    expect larks.save_to_all([("Tokyo", none)]) == Receipt { changed: ["Owls", "Larks"] }
     expect anns(larks) == "180 - -" and anns(owls) == "180 40 150"
   })
 }
@@ -137,18 +103,18 @@ test "a new place is saved in its own group, which isn't named for that" with sc
 
 // Ann starts the Wrens on Tokyo, which is then retired.
 fn wrens_on_retired_tokyo(owls: TestGroup) -> TestGroup {
-  id = owls.ann.send(Server.groups.start("Wrens", owls.server_ids["Tokyo"], "Austin"))
-  retire(owls.admin, owls.server_ids["Tokyo"])
-  TestGroup { ..owls, id }
+  wrens = owls.start_another(owls.ann, "Wrens", on: "Tokyo")
+  owls.retire("Tokyo")
+  wrens
 }
 
 test "a figure is only copied to a group whose form has its server" with scenarios {
   play(() => {
     (owls, larks) = owls_and_larks()
     wrens = wrens_on_retired_tokyo(owls)
-    expect save_to_all(wrens, [("London", 170), ("Tokyo", 160)]).changed
+    expect wrens.save_to_all([("London", 170), ("Tokyo", 160)]).changed
       == ["Owls", "Larks", "Wrens"]
-    retire(owls.admin, owls.server_ids["Tokyo"], is_retired: false)
+    owls.retire("Tokyo", is_retired: false)
     expect (anns(owls), anns(larks), anns(wrens)) == ("170 40 150", "170 - 150", "170 - 160")
   })
 }
@@ -158,7 +124,7 @@ test "a figure that's kept out of sight for a retired server isn't copied" with 
     (owls, _) = owls_and_larks()
     wrens = wrens_on_retired_tokyo(owls)
     wrens.enter(owls.ann, [("Tokyo", 160)])
-    _ = save_to_all(owls)
+    _ = owls.save_to_all()
     expect anns(wrens) == "200 40 160"
   })
 }
@@ -166,18 +132,17 @@ test "a figure that's kept out of sight for a retired server isn't copied" with 
 test "my groups are those that I'm in when the save arrives" with scenarios {
   play(() => {
     (owls, larks) = owls_and_larks()
-    from_owls = pressing(owls, [("London", 190)])
-    from_larks = pressing(larks, [("London", 170)])
-    larks.cy.send(Server.membership.remove(larks.id, id_of(larks.report(), "ann")))
-    cys_larks = TestGroup { ..larks, ann: larks.cy }
-    before = (cys_larks.report(), lines(cys_larks))
+    from_owls = owls.pressing([("London", 190)])
+    from_larks = larks.pressing([("London", 170)])
+    larks.remove("ann")
+    before = (larks.report(), larks.lines())
 
     expect owls.ann.send(from_larks) fails e and e.kind is :not_found
     expect send_to_all(owls.ann, from_owls) == Receipt { changed: ["Owls"] }
-    expect anns(owls) == "190 40 150" and (cys_larks.report(), lines(cys_larks)) == before
+    expect anns(owls) == "190 40 150" and (larks.report(), larks.lines()) == before
 
-    sent_early = pressing(owls)
-    join_by_link(owls.ann, larks.cy.send(Server.membership.invite_code(larks.id)), "Texas")
+    sent_early = owls.pressing()
+    larks.join(owls.ann, "Texas")
     expect send_to_all(owls.ann, sent_early).changed == ["Larks"] and anns(larks) == "190 40 150"
   })
 }
@@ -185,7 +150,7 @@ test "my groups are those that I'm in when the save arrives" with scenarios {
 test "a form that's out of date, or has made-up servers, is saved nowhere" with scenarios {
   play(() => {
     (owls, larks) = owls_and_larks()
-    late = pressing(owls, [("Tokyo", 160)])
+    late = owls.pressing([("Tokyo", 160)])
     owls.enter(owls.ann, [("London", 195)])
     expect owls.ann.send(late) fails e and e.code == "changed_elsewhere"
 
@@ -202,12 +167,12 @@ test "a form that's out of date, or has made-up servers, is saved nowhere" with 
 test "each of my last ten presses has its own receipt, which nobody else gets" with scenarios {
   play(() => {
     (owls, larks) = owls_and_larks()
-    for press_id in 1..=10 { _ = owls.ann.send(pressing(owls, press_id: press_id)) }
+    for press_id in 1..=10 { _ = owls.ann.send(owls.pressing(press_id: press_id)) }
     expect larks.cy.send(Server.receipts.of_press(1)) is none
     expect receipt_of(owls.ann, 1) == Receipt { changed: ["Larks"] }
     expect receipt_of(owls.ann, 10) == Receipt {}
 
-    _ = owls.ann.send(pressing(owls, press_id: 11))
+    _ = owls.ann.send(owls.pressing(press_id: 11))
     expect owls.ann.send(Server.receipts.of_press(1)) is none
   })
 }
@@ -221,14 +186,14 @@ test "the daily limit counts every group's line, and refuses them all" with scen
     // She has four already, from starting the Owls, joining the Larks and her figures in each.
     for _ in 4..(if fits { 498 } else { 499 }) { owls.ann.send(Server.history.say(owls.id, "Hi")) }
     if fits {
-      expect save_to_all(owls, [("London", 190)]).changed == ["Owls", "Larks"]
+      expect owls.save_to_all([("London", 190)]).changed == ["Owls", "Larks"]
       return
     }
 
-    before = (lines(owls), lines(larks))
-    expect save_to_all(owls, [("London", 190)]) fails e and e.message.contains("try again tomorrow")
+    before = (owls.lines(), larks.lines())
+    expect owls.save_to_all([("London", 190)]) fails e and e.message.contains("try again tomorrow")
     expect anns(owls) == "200 40 150" and anns(larks) == "180 - 150"
-    expect (lines(owls), lines(larks)) == before
+    expect (owls.lines(), larks.lines()) == before
     owls.enter(owls.ann, [("London", 190)])
     expect anns(owls) == "190 40 150" and anns(larks) == "180 - 150"
   })
@@ -236,10 +201,10 @@ test "the daily limit counts every group's line, and refuses them all" with scen
 
 // Bo has agreed to Dallas, and has accepted it.
 fn accept_dallas(owls: TestGroup) {
-  owls.ann.send(Server.requests.ask(owls.id, "Please"))
-  send_offer(owls, "Dallas")
-  agree(owls, owls.bo)
-  accept_as(owls, owls.bo)
+  owls.ask(owls.ann)
+  owls.offer("Dallas")
+  owls.agree(owls.bo)
+  owls.accept(owls.bo)
 }
 
 test "a copied figure ends that group's agreements and its acceptance, if it differs"
@@ -248,9 +213,9 @@ test "a copied figure ends that group's agreements and its acceptance, if it dif
     (owls, larks) = owls_and_larks()
     accept_dallas(owls)
     (accepted, since) = (owls.report(), scenarios.checkpoint())
-    expect save_to_all(larks, [("London", 200)]).changed == ["Larks"] and owls.report() == accepted
+    expect larks.save_to_all([("London", 200)]).changed == ["Larks"] and owls.report() == accepted
 
-    expect save_to_all(larks, [("Tokyo", 151)]).changed == ["Owls", "Larks"]
+    expect larks.save_to_all([("Tokyo", 151)]).changed == ["Owls", "Larks"]
     some(:offered(offer)) = owls.report().progress?.status else never
     expect offer.accepted is none and offer.slowed[0].consent is :lapsed
     expect owls.bo.send(Server.history.page(owls.id, "")).items[0].lapse
@@ -262,22 +227,22 @@ test "a copied figure ends that group's agreements and its acceptance, if it dif
 
 pub fn start_moving(owls: TestGroup) {
   accept_dallas(owls)
-  owls.admin.send(Server.moving.start(owls.at_desk()))
+  owls.start_move()
 }
 
 test "a group whose move is under way is left as it was, and named if it differs" with scenarios {
   play(() => {
     (owls, larks) = owls_and_larks()
     start_moving(owls)
-    before = (owls.report(), lines(owls))
-    expect save_to_all(larks, [("London", 200)]) == Receipt { changed: ["Larks"] }
-    expect save_to_all(larks, [("London", 170)])
+    before = (owls.report(), owls.lines())
+    expect larks.save_to_all([("London", 200)]) == Receipt { changed: ["Larks"] }
+    expect larks.save_to_all([("London", 170)])
       == Receipt { changed: ["Larks"], held_still: ["Owls"] }
-    expect anns(larks) == "170 - 150" and (owls.report(), lines(owls)) == before
+    expect anns(larks) == "170 - 150" and (owls.report(), owls.lines()) == before
 
-    owls.admin.send(Server.moving.mark_done(owls.at_desk()))
+    owls.mark_done()
     expect anns(owls) == "200 40 150"
-    expect save_to_all(larks) == Receipt { changed: ["Owls"] } and anns(owls) == "170 40 150"
+    expect larks.save_to_all() == Receipt { changed: ["Owls"] } and anns(owls) == "170 40 150"
   })
 }
 
@@ -285,9 +250,9 @@ test "a moving group's own form can be copied, but not changed" with scenarios {
   play(() => {
     (owls, larks) = owls_and_larks()
     start_moving(owls)
-    expect save_to_all(owls, [("London", 190)]) fails e and e.message.contains("move is under way")
+    expect owls.save_to_all([("London", 190)]) fails e and e.message.contains("move is under way")
     expect anns(larks) == "180 - 150"
-    expect save_to_all(owls) == Receipt { changed: ["Larks"] } and anns(larks) == "200 40 150"
+    expect owls.save_to_all() == Receipt { changed: ["Larks"] } and anns(larks) == "200 40 150"
   })
 }
 
@@ -301,7 +266,7 @@ test "a save to all that races a start either ends the acceptance or leaves the 
     accept_dallas(owls)
     racing = [
       owls.admin.new_call(Server.moving.start(owls.at_desk())),
-      owls.ann.new_call(pressing(larks, [("London", 30)])),
+      owls.ann.new_call(larks.pressing([("London", 30)])),
     ]
     succeeded = simulate(only: [], () => tasks.map_index(2, i => racing[i].send().status() == 200))
     expect succeeded[1] and anns(larks) == "30 - 150"
@@ -315,10 +280,10 @@ test "of two saves to all at once, one wins in both groups, and a friend's save 
   set_time_limit(5m)
   play(() => {
     (owls, larks) = owls_and_larks()
-    cys = typing(larks, larks.cy, [("London", 31)])
+    cys = larks.typing(larks.cy, [("London", 31)])
     racing = [
-      owls.ann.new_call(pressing(owls, [("London", 190)])),
-      owls.ann.new_call(pressing(larks, [("London", 170)])),
+      owls.ann.new_call(owls.pressing([("London", 190)])),
+      owls.ann.new_call(larks.pressing([("London", 170)])),
       larks.cy.new_call(Server.figures.save(larks.id, cys)),
     ]
     succeeded = simulate(only: [], () => tasks.map_index(3, i => racing[i].send().status() == 200))
@@ -333,14 +298,14 @@ test "a crash or a failing disk saves every group or none, and a retry names the
   set_time_limit(5m)
   play(() => {
     (owls, larks) = owls_and_larks()
-    (owls_lines, larks_lines) = (lines(owls), lines(larks))
-    saving = pressing(owls, [("London", 190)])
+    (owls_lines, larks_lines) = (owls.lines(), larks.lines())
+    saving = owls.pressing([("London", 190)])
     same_call = owls.ann.with_header("idempotency-key", "save")
     _ = simulate(() => same_call.post_call(saving))
     expect (anns(owls), anns(larks)) is ("200 40 150", "180 - 150") | ("190 40 150", "190 40 150")
     _ = same_call.send(saving)
     expect receipt_of(owls.ann) == Receipt { changed: ["Owls", "Larks"] }
-    expect lines(owls)[1..] == owls_lines and lines(larks)[1..] == larks_lines
+    expect owls.lines()[1..] == owls_lines and larks.lines()[1..] == larks_lines
   })
 }
 
@@ -472,7 +437,7 @@ test "only someone in more than one group has the button" with scenarios, test_t
     tab.type("London", "190")
     tab.set_network(:late_request(5s))
     tab.click("Save to all my groups")
-    larks.cy.send(Server.membership.remove(larks.id, id_of(larks.report(), "ann")))
+    larks.remove("ann")
     tab.set_network(:ok)
     wait(30s)
     expect alerts(tab) == ["Your figures changed in Owls."]
@@ -527,7 +492,7 @@ test "the report is shown even on the screen that says she's no longer in the gr
     tab = open_form(larks)
     tab.set_network(:late_reply(1s))
     tab.click("Save to all my groups")
-    larks.cy.send(Server.membership.remove(larks.id, id_of(larks.report(), "ann")))
+    larks.remove("ann")
     wait(5s)
     expect tab.is_visible("You aren't in that group.")
     expect alerts(tab) == ["Your figures changed in Owls."]
@@ -558,14 +523,14 @@ test "the warning comes with an agreement, and goes when the move starts"
     with scenarios, test_tabs {
   play(() => {
     (owls, larks) = owls_and_larks()
-    owls.ann.send(Server.requests.ask(owls.id, "Please"))
-    send_offer(owls, "Dallas")
+    owls.ask(owls.ann)
+    owls.offer("Dallas")
     tab = open_form(larks)
     expect alerts(tab).is_empty()
-    agree(owls, owls.bo)
+    owls.agree(owls.bo)
     expect becomes_true(5s, () => alerts(tab) == [warning_about("Owls")])
-    accept_as(owls, owls.ann)
-    owls.admin.send(Server.moving.start(owls.at_desk()))
+    owls.accept(owls.ann)
+    owls.start_move()
     expect becomes_true(5s, () => alerts(tab).is_empty())
   })
 }
@@ -575,18 +540,18 @@ type Stage = no_request | offered | agreed | taken_back | lapsed | accepted | mo
 // Takes a group as far as `stage` with an offer of Dallas, which slows `slowed` if it slows anyone.
 fn advance(group: TestGroup, slowed: TestClient?, stage: Stage) {
   if stage is :no_request { return }
-  group.ann.send(Server.requests.ask(group.id, "Please"))
-  send_offer(group, "Dallas")
+  group.ask(group.ann)
+  group.offer("Dallas")
   if stage is :offered { return }
-  if slowed is some(member) { agree(group, member) }
+  if slowed is some(member) { group.agree(member) }
   match stage {
-    :taken_back => (slowed else group.ann).send(Server.requests.take_back(group.id))
+    :taken_back => group.take_back(slowed else group.ann)
     :lapsed => group.enter(group.ann, [("Tokyo", 151)])
-    :accepted | :moving => accept_as(group, group.ann)
+    :accepted | :moving => group.accept(group.ann)
     else => {}
   }
 
-  if stage is :moving { group.admin.send(Server.moving.start(group.at_desk())) }
+  if stage is :moving { group.start_move() }
 }
 
 // This goes by what the save then ends, and not by a rule about offers.
@@ -599,8 +564,7 @@ test "the form names just the other groups that a save to all would set back" (
   set_time_limit(5m)
   play(() => {
     (owls, larks) = owls_and_larks()
-    id = owls.ann.send(Server.groups.start("Wrens", owls.server_ids["London"], "Austin"))
-    wrens = TestGroup { ..owls, id }
+    wrens = owls.start_another(owls.ann, "Wrens")
     for group in [copy wrens, copy larks] {
       group.enter(owls.ann, [("London", 180), ("Dallas", 40)])
     }
@@ -609,13 +573,13 @@ test "the form names just the other groups that a save to all would set back" (
     advance(wrens, none, wrens_stage)
     advance(larks, larks.cy, if larks_stage is :moving { :accepted } else { larks_stage })
     if is_offer_retired and owls_stage is not :moving and wrens_stage is not :moving {
-      retire(owls.admin, owls.server_ids["Dallas"])
+      owls.retire("Dallas")
     }
 
     warnings = alerts(open_form(larks)).filter(it => it.contains("all your groups"))
     others = [copy owls, copy wrens]
     before = others.map(group => consents(group))
-    _ = save_to_all(larks, [("London", 170)])
+    _ = larks.save_to_all([("London", 170)])
     set_back = [0, 1].filter(i => consents(others[i]) < before[i]).map(i => others[i].report().name)
     expect warnings.join("")
       == if set_back.is_empty() { "" } else { warning_about(set_back.join(" and ")) }
@@ -632,13 +596,13 @@ test "if the reply is lost, the groups are still named, and each has one line"
     with scenarios, test_tabs {
   play(() => {
     (owls, larks) = owls_and_larks()
-    (tab, owls_lines, larks_lines) = (open_form(owls), lines(owls), lines(larks))
+    (tab, owls_lines, larks_lines) = (open_form(owls), owls.lines(), larks.lines())
     tab.type("London", "190")
     tab.set_network(:lost_reply(1))
     tab.click("Save to all my groups")
     wait(30s)
     expect alerts(tab) == ["Your figures changed in Owls and Larks."]
-    expect lines(owls)[1..] == owls_lines and lines(larks)[1..] == larks_lines
+    expect owls.lines()[1..] == owls_lines and larks.lines()[1..] == larks_lines
   })
 }
 

@@ -1,17 +1,9 @@
 import test_tabs
-import server/scenarios { TestClient }
+import server/scenarios
 import ./main { play }
 import ./scenes/accounts { joined, signed_in }
 import ./scenes/screens { column }
-
-pub fn add_server(engineer: TestClient, name: Str) -> Text {
-  engineer.send(Server.servers.add(Details { name }))
-}
-
-pub fn retire(engineer: TestClient, id: Str, is_retired: Bool = true) {
-  saved = engineer.send(Server.servers.managed()).first_where(it => it.id == id)?.details else never
-  _ = engineer.send(Server.servers.update(id, Edit.of(saved, Details { ..saved, is_retired })))
-}
+import ./scenes/steps { add_server }
 
 test "an engineer adds servers, which are listed by name" with scenarios, test_tabs {
   play(() => {

@@ -1,13 +1,12 @@
 // People don't wait for a save's reply before they go on.
 import test_tabs { BrowserTab, css, role }
 import server/scenarios { wait }
-import ./confirming { lines, two_owls }
+import ./confirming { two_owls }
 import ./groups
 import ./main { play }
-import ./owls { TestGroup }
 import ./saving_to_all { owls_and_larks, start_moving }
 import ./scenes/screens { left_out }
-import ./servers { retire }
+import ./scenes/steps { TestGroup }
 
 type Trouble = late_reply | late_request | lost_reply
 
@@ -118,7 +117,7 @@ fn form_errors(tab: BrowserTab) -> List<Text> { tab.texts(css("form .form-error"
 
 fn toasts(tab: BrowserTab) -> List<Text> { tab.texts(css(".toast > :first-child")) }
 
-fn corrections(owls: TestGroup) -> Int { lines(owls).count(line => line.contains("corrected")) }
+fn corrections(owls: TestGroup) -> Int { owls.lines().count(line => line.contains("corrected")) }
 
 type Press = click | double_click | enter
 
@@ -214,7 +213,7 @@ test "a refused choice of the old server stays, whether the first save goes thro
     tab = owls.ann.open_tab(form.address(owls))
     tab.set_network(:late_request(1500ms))
     form.send(tab, :click, server_label, "Tokyo")
-    if is_retired { retire(owls.admin, owls.server_ids["Tokyo"]) }
+    if is_retired { owls.retire("Tokyo") }
     wait(1s)
     form.send(tab, :click, server_label, "London")
     wait(3s)

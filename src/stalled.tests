@@ -6,17 +6,15 @@ import ./confirming { two_owls }
 import ./desk
 import ./figures
 import ./main { play }
-import ./membership { add_friend }
-import ./moving { accept_as, owls_moving, owls_to_accept }
-import ./owls { TestGroup }
-import ./requests
+import ./moving { owls_moving, owls_to_accept }
 import ./scenes/screens { column }
-import ./servers { retire }
+import ./scenes/steps { TestGroup, add_friend, retire }
+import ./servers
 
 // Returns the Owls, and Dee.
 fn joined_after_asking() -> (TestGroup, TestClient) {
   owls = two_owls()
-  owls.ann.send(Server.requests.ask(owls.id, "Please"))
+  owls.ask(owls.ann)
   (owls, add_friend(owls.ann, owls.id, "dee"))
 }
 
@@ -60,7 +58,7 @@ test "a newcomer is asked for the figures that a request waits for, and the rest
 
     expect seen_at_desk(owls)
       == ["1 request needs an answer.", "Needs an answer", "Needs an answer"]
-    owls.admin.send(Server.desk.offer(owls.at_desk(), owls.server_ids["Dallas"], ""))
+    owls.offer("Dallas")
   })
 }
 
@@ -111,7 +109,7 @@ test "a request needs an answer if no other server is in service, since figures 
   play(() => {
     (owls, _) = joined_after_asking()
     for (name, is_stalled) in [("Dallas", true), ("Tokyo", false)] {
-      retire(owls.admin, owls.server_ids[name])
+      owls.retire(name)
       expect owls.admin.send(Server.desk.queue())[0].is_stalled == is_stalled
     }
   })
@@ -123,19 +121,19 @@ type Cause = asked | move_failed | offer_retired | accepted_offer_retired
 fn needing_answer(cause: Cause) -> TestGroup {
   if cause is :move_failed {
     owls = owls_moving()
-    owls.admin.send(Server.moving.mark_failed(owls.at_desk(), "It timed out."))
+    owls.mark_failed("It timed out.")
     return owls
   }
 
   if cause is :asked {
     owls = two_owls()
-    owls.ann.send(Server.requests.ask(owls.id, "Please"))
+    owls.ask(owls.ann)
     return owls
   }
 
   owls = owls_to_accept()
-  if cause is :accepted_offer_retired { accept_as(owls, owls.ann) }
-  retire(owls.admin, owls.server_ids["Dallas"])
+  if cause is :accepted_offer_retired { owls.accept(owls.ann) }
+  owls.retire("Dallas")
   owls
 }
 

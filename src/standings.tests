@@ -2,10 +2,9 @@
 import test_tabs { BrowserTab, css }
 import server/scenarios { becomes_true }
 import ./main { play }
-import ./membership { add_friend }
 import ./owls { owls_with_figures, owls_without_figures }
 import ./scenes/screens { column }
-import ./servers { retire }
+import ./scenes/steps { add_friend }
 
 fn ranked_names(tab: BrowserTab) -> List<Text> { tab.texts(css(".ranking .row-link")) }
 fn changes(tab: BrowserTab) -> List<Text> { tab.texts(css(".outcomes .change")) }
@@ -124,7 +123,7 @@ test "a newcomer unranks every server, and a retired server drops out" with scen
     di = add_friend(owls.ann, owls.id, "di")
     expect owls.report().ranking.is_empty()
     owls.enter(di, [("Dallas", 60), ("Virginia", 60)])
-    retire(owls.admin, owls.server_ids["Dallas"])
+    owls.retire("Dallas")
     expect owls.report().ranking.map(it => it.name) == ["Virginia"]
   })
 }

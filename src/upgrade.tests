@@ -10,17 +10,13 @@
 // - Ann removed Cy from the Larks, who then moved from London to Tokyo.
 import calls { Seen }
 import server/scenarios { kill, move_clock, start, write_file }
-import ./confirming { correct }
 import ./groups
 import ./history
 import ./main { play }
-import ./move_list { listed }
-import ./moving { accept_as, carry_out }
-import ./owls { TestGroup }
 import ./progress { Route }
-import ./removals { named }
 import ./requests
 import ./scenes/accounts { signed_in }
+import ./scenes/steps { TestGroup }
 import ./servers
 
 type Release = first | moved_on_accepting
@@ -40,7 +36,7 @@ fn saved_earlier(name: Str, by: Release = :first) -> TestGroup {
   (admin, ann, bo, cy) = (signed_in("admin"), signed_in("ann"), signed_in("bo"), signed_in("cy"))
   id = ann.send(Server.groups.mine()).first_where(it => it.name == name)?.id else never
   server_ids = Map.of(ann.send(Server.servers.list()), it => (it.name, it.id))
-  TestGroup { id, admin, ann, bo, cy, server_ids }
+  TestGroup { id, captain: ann, admin, ann, bo, cy, server_ids }
 }
 
 test "nobody in a group that was saved earlier has to confirm, and its offer can be accepted"
@@ -50,7 +46,7 @@ test "nobody in a group that was saved earlier has to confirm, and its offer can
     group = owls.report()
     expect group.correction is none and group.players.map(it => it.has_confirmed) == [true, true]
     owls.ann.send(Server.requests.accept(Seen.of(group.terms)))
-    carry_out(owls)
+    owls.carry_out()
     expect owls.report().home.name == "Dallas"
   })
 }
@@ -59,7 +55,7 @@ test "a move that was saved earlier says where it went, even after a correction"
   play(() => {
     larks = saved_earlier("Larks")
     expect larks.report().may.ask
-    correct(larks, larks.ann, "Tokyo")
+    larks.correct(larks.ann, "Tokyo")
     expect larks.report().progress?.status == some(:moved(Route { from: "London", to: "Dallas" }))
   })
 }
@@ -68,8 +64,8 @@ test "the engineer is told of a removal that was saved earlier, if it came after
     with scenarios {
   play(() => {
     larks = saved_earlier("Larks")
-    larks.ann.send(Server.requests.ask(larks.id, "Please"))
-    expect named(larks) == ["bo"]
+    larks.ask(larks.ann)
+    expect larks.removed_names() == ["bo"]
   })
 }
 
@@ -90,8 +86,8 @@ test "a group that moved by accepting is still moved, and its history reads as i
       "ann started the group",
     ]
 
-    larks.ann.send(Server.requests.ask(larks.id, "Please"))
-    expect named(larks).is_empty()
+    larks.ask(larks.ann)
+    expect larks.removed_names().is_empty()
   })
 }
 
@@ -99,9 +95,9 @@ test "no move that was saved earlier is on the list, and an earlier offer joins 
     with scenarios {
   play(() => {
     owls = saved_earlier("Owls", each(Release.first, Release.moved_on_accepting))
-    expect listed(owls).is_empty()
-    accept_as(owls, owls.ann)
-    expect listed(owls) == ["Owls"] and owls.report().home.name == "London"
+    expect owls.moves_to_make().is_empty()
+    owls.accept(owls.ann)
+    expect owls.moves_to_make() == ["Owls"] and owls.report().home.name == "London"
   })
 }
 
