@@ -1,19 +1,18 @@
-// Accepting an offer, which hands the move to the engineers. The figures are in owls.tests.
+// Accepting an offer, which hands the move to the engineers. The figures are in scenes/owls.tests.
 import calls { Seen }
 import tasks
 import test_tabs { css }
 import server/scenarios { becomes_true, kill, start, wait }
-import ./agreement { owls_agreed }
 import ./main { play }
-import ./moves { owls_with_offer }
-import ./requests { owls_asking }
+import ./requests
+import ./scenes/owls { three_owls }
 import ./scenes/screens { headline }
 import ./scenes/steps { add_friend }
 
 test "once everyone slowed has agreed, any member accepts, and an engineer moves the group"
     with scenarios, test_tabs {
   play(() => {
-    owls = owls_with_offer()
+    owls = three_owls(:offered)
     tab = owls.cy.open_tab("/groups/{owls.id}")
     expect tab.is_visible("It can go ahead once ann has agreed.")
       and not tab.is_visible("Accept the move")
@@ -40,7 +39,7 @@ test "once everyone slowed has agreed, any member accepts, and an engineer moves
 
 test "a move that slows nobody needs no agreement" with scenarios, test_tabs {
   play(() => {
-    owls = owls_asking()
+    owls = three_owls(:asked)
     owls.enter(owls.ann, [("Lisbon", 15)])
     owls.offer("Lisbon")
     expect owls.ann.open_tab("/groups/{owls.id}").is_visible("It slows nobody down.")
@@ -52,7 +51,7 @@ test "a move that slows nobody needs no agreement" with scenarios, test_tabs {
 
 test "a move waits for everyone whom it slows, and the refusal names them" with scenarios {
   play(() => {
-    owls = owls_agreed()
+    owls = three_owls(:agreed)
     owls.enter(owls.bo, [("Dallas", 91)])
     expect owls.accept(owls.cy) fails e
       and e.message == "It can go ahead once ann and bo have agreed."
@@ -68,7 +67,7 @@ test "a move waits for everyone whom it slows, and the refusal names them" with 
 test "a missing figure holds the move up, even from someone who had nothing to agree to"
     with scenarios {
   play(() => {
-    owls = owls_with_offer()
+    owls = three_owls(:offered)
     owls.enter(owls.bo, [(each("London", "Dallas"), none)])
     expect owls.agree(owls.ann) fails e and e.message.starts_with("Some figures are missing")
     expect owls.accept(owls.cy) fails e
@@ -78,7 +77,7 @@ test "a missing figure holds the move up, even from someone who had nothing to a
 
 test "a newcomer's figures are needed, and then their agreement" with scenarios, test_tabs {
   play(() => {
-    owls = owls_agreed()
+    owls = three_owls(:agreed)
     di = add_friend(owls.ann, owls.id, "di")
     expect di.open_tab("/").texts(css(".group-card .badge")) == ["Your figures are needed"]
     expect owls.accept(owls.cy) fails e and e.message.ends_with("from di.")
@@ -90,7 +89,7 @@ test "a newcomer's figures are needed, and then their agreement" with scenarios,
 
 test "nobody moves to a server that was retired after it was offered" with scenarios {
   play(() => {
-    owls = owls_agreed()
+    owls = three_owls(:agreed)
     owls.retire("Dallas")
     expect owls.accept(owls.cy) fails e and e.message.starts_with("Dallas has been retired")
     expect owls.agree(owls.ann) fails e and e.message == "Dallas has been retired."
@@ -99,7 +98,7 @@ test "nobody moves to a server that was retired after it was offered" with scena
 
 test "an old screen can't accept after an agreement is taken back" with scenarios {
   play(() => {
-    owls = owls_agreed()
+    owls = three_owls(:agreed)
     accepting = Server.requests.accept(Seen.of(owls.report().terms))
     expect owls.admin.send(accepting) fails e and e.kind is :not_found
     owls.take_back(owls.ann)
@@ -112,7 +111,7 @@ test "when taking back and accepting race, no acceptance is left standing" with 
   set_time_limit(5m)
   play(() => {
     simulate(only: [], () => {
-      owls = owls_agreed()
+      owls = three_owls(:agreed)
       racing = [
         owls.cy.new_call(Server.requests.accept(Seen.of(owls.report().terms))),
         owls.ann.new_call(Server.requests.take_back(owls.id)),
@@ -126,7 +125,7 @@ test "when taking back and accepting race, no acceptance is left standing" with 
 
 test "an agreement lasts through a restart, and so does its lapse" with scenarios {
   play(() => {
-    (owls, has_lapsed) = (owls_agreed(), each(false, true))
+    (owls, has_lapsed) = (three_owls(:agreed), each(false, true))
     if has_lapsed { owls.enter(owls.cy, [("Lisbon", 151)]) }
     kill()
     start([])
@@ -137,7 +136,7 @@ test "an agreement lasts through a restart, and so does its lapse" with scenario
 test "a move is accepted once, even if the server crashes or its disk fails" with scenarios {
   set_time_limit(5m)
   play(() => {
-    owls = owls_agreed()
+    owls = three_owls(:agreed)
     accepting = Server.requests.accept(Seen.of(owls.report().terms))
     same_call = owls.cy.with_header("idempotency-key", "the-move")
     _ = simulate(() => same_call.post_call(accepting))
@@ -148,7 +147,7 @@ test "a move is accepted once, even if the server crashes or its disk fails" wit
 
 test "a button for one offer doesn't accept or turn down the next" with scenarios {
   play(() => {
-    owls = owls_agreed()
+    owls = three_owls(:agreed)
     seen = owls.report().terms
     owls.offer("Virginia")
     owls.agree(owls.ann)
@@ -161,7 +160,7 @@ test "a button for one offer doesn't accept or turn down the next" with scenario
 
 test "a member's first screen follows the move from offer to end" with scenarios, test_tabs {
   play(() => {
-    owls = owls_with_offer()
+    owls = three_owls(:offered)
     tab = owls.bo.open_tab("/")
     expect tab.is_visible("Waiting for agreement")
     owls.agree(owls.ann)
@@ -177,7 +176,7 @@ test "a member's first screen follows the move from offer to end" with scenarios
 test "accepting twice changes nothing, even from a screen that hasn't had the first"
     with scenarios {
   play(() => {
-    owls = owls_agreed()
+    owls = three_owls(:agreed)
     accepting = Server.requests.accept(Seen.of(owls.report().terms))
     owls.cy.send(accepting)
     (group, history) = (owls.report(), owls.lines())
@@ -190,7 +189,7 @@ test "accepting twice changes nothing, even from a screen that hasn't had the fi
 test "a new figure, a newcomer, a leaver or taking back ends an acceptance, even once it's undone"
     with scenarios {
   play(() => {
-    owls = owls_agreed()
+    owls = three_owls(:agreed)
     owls.accept(owls.cy)
     match each(0..4) {
       0 => for delay in [241, 240] { owls.enter(owls.ann, [("Tokyo", delay)]) }
@@ -206,7 +205,7 @@ test "a new figure, a newcomer, a leaver or taking back ends an acceptance, even
 
 test "an accepted offer can still be replaced, declined, turned down or withdrawn" with scenarios {
   play(() => {
-    owls = owls_agreed()
+    owls = three_owls(:agreed)
     step = Seen.of(owls.report().terms.step)
     owls.accept(owls.cy)
     match each(0..4) {
@@ -222,7 +221,7 @@ test "an accepted offer can still be replaced, declined, turned down or withdraw
 
 test "the form for figures warns that a change would end the acceptance" with scenarios, test_tabs {
   play(() => {
-    owls = owls_agreed()
+    owls = three_owls(:agreed)
     owls.accept(owls.cy)
     tab = owls.bo.open_tab("/groups/{owls.id}/figures")
     expect tab.is_visible("If you change a figure, the move will have to be accepted again.")

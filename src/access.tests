@@ -1,15 +1,16 @@
 import calls { CallError, Edit }
 import server/access_test { Customer, Exception }
-import server/scenarios { TestClient, anonymous }
+import server/scenarios { anonymous }
 import server/two_worlds
 import ./figures
-import ./groups { Settings }
+import ./groups
 import ./history
 import ./main { play }
-import ./owls { owls_with_figures }
 import ./people
 import ./scenes/accounts { invited, joined, reset_a_password, signed_in }
-import ./scenes/steps { TestGroup, add_friend, add_server, with_delays }
+import ./scenes/every_write { go_through_every_step, make_every_write, prepare_and_ask }
+import ./scenes/owls { three_owls }
+import ./scenes/steps { Milestone, TestGroup, add_friend, add_servers, with_delays }
 import ./servers
 
 const meant_to_be_shared: List<Exception> = [
@@ -68,7 +69,7 @@ test "only engineers can tell what a player's email address is" with scenarios {
       () => admin.post_call(Server.people.invite("Ann", "amy@example.com", :player)),
     )
 
-    make_every_write(bo, admin, add_two_servers(admin))
+    make_every_write(bo, admin, add_servers(admin, ["London", "Tokyo"]))
   })
 }
 
@@ -78,7 +79,7 @@ test "until a group asks, neither a stranger nor an engineer can tell its figure
   two_worlds.run(
     play,
     worlds => {
-      (owls, mal) = (owls_with_figures(), joined("mal"))
+      (owls, mal) = (three_owls(), joined("mal"))
       sheet = owls.cy.send(Server.figures.mine(owls.id))
       _ = worlds.secretly(owner: owls.cy, outsiders: [mal, copy owls.admin], () => {
         owls.cy.post_call(Server.figures.save(owls.id, Edit.of(sheet, with_delays(sheet, [
@@ -95,35 +96,10 @@ test "until a group asks, neither a stranger nor an engineer can tell its figure
   )
 }
 
-// Returns their ids, by name.
-pub fn add_two_servers(engineer: TestClient) -> Map<Text, Text> {
-  names: List<Text> = ["London", "Tokyo"]
-  Map.of(names, name => (name, add_server(engineer, name)))
-}
-
-// Has a player send the writes that two_worlds can't find arguments for.
-pub fn make_every_write(player: TestClient, engineer: TestClient, server_ids: Map<Text, Text>) {
-  id = player.send(Server.groups.start("Owls", server_ids["London"], "Leeds"))
-  friend = add_friend(player, id, "friend")
-  group = TestGroup {
-    id,
-    captain: player,
-    admin: engineer,
-    ann: player,
-    bo: friend,
-    cy: player,
-    server_ids,
-  }
-
-  go_through_every_step(group, "We lag.")
-  group.remove("friend")
-  reset_a_password(player, "spare")
-}
-
 // Every player sees the same servers, so they belong to neither user's set-up.
 fn play_with_servers(scene: fn()) {
   play(() => {
-    _ = add_two_servers(signed_in("admin"))
+    _ = add_servers(signed_in("admin"), ["London", "Tokyo"])
     scene()
   })
 }
@@ -139,18 +115,16 @@ const only_for_members = """
   /_calls/requests/* /_calls/membership/* except /_calls/membership/invitation /_calls/membership/join
   """
 
-fn set_up_request(name: Str) -> Customer {
-  set_up_users(name, (group, complaint) => prepare_and_ask(group, complaint))
-}
+fn set_up_request(name: Str) -> Customer { set_up_until(name, :asked) }
 
-fn set_up_acceptance(name: Str) -> Customer {
-  set_up_users(name, (group, complaint) => ask_and_accept(group, complaint))
-}
+fn set_up_acceptance(name: Str) -> Customer { set_up_until(name, :accepted) }
 
-fn set_up_start(name: Str) -> Customer {
+fn set_up_start(name: Str) -> Customer { set_up_until(name, :moving) }
+
+fn set_up_until(name: Str, milestone: Milestone) -> Customer {
   set_up_users(name, (group, complaint) => {
-    ask_and_accept(group, complaint)
-    group.start_move()
+    prepare_and_ask(group, complaint)
+    group.advance(from: :asked, to: milestone, server: "Tokyo", agreeing: [copy group.ann])
   })
 }
 
@@ -170,16 +144,7 @@ fn set_up_users(name: Str, take_steps: fn(TestGroup, Str) fails CallError) -> Cu
   id = user.send(Server.groups.start("Team {name}", servers["London"], "Town {name}"))
   friend = add_friend(user, id, "friend-{name}")
   removed = add_friend(user, id, "removed-{name}")
-  group = TestGroup {
-    id,
-    captain: user,
-    admin,
-    ann: user,
-    bo: friend,
-    cy: user,
-    server_ids: servers,
-  }
-
+  group = TestGroup(id, admin, user, friend, user, servers)
   group.remove("removed-{name}")
   take_steps(group, "Lag for {name}")
   Customer {
@@ -197,52 +162,4 @@ fn set_up_users(name: Str, take_steps: fn(TestGroup, Str) fails CallError) -> Cu
     ],
     leavers: [(leaver, admin.new_call(Server.people.set_disabled(leaver_id, true)))],
   }
-}
-
-// Sends the writes that come before a request, and then asks.
-fn prepare_and_ask(group: TestGroup, complaint: Str) {
-  TestGroup { id, ann, bo, .. } = group
-  settings = Settings { name: group.report().name, home_id: group.server_ids["London"] }
-  _ = ann.send(Server.groups.update(id, Edit.of(settings, Settings {
-    ..settings,
-    name: "{settings.name} FC",
-  })))
-
-  group.confirm(bo, "London")
-  group.enter(ann, [("London", 10), ("Tokyo", 20)])
-  group.enter(bo, [("London", 30), ("Tokyo", 20)])
-  _ = group.save_to_all([("London", 11)])
-  group.ask(ann, complaint)
-}
-
-fn ask_and_accept(group: TestGroup, complaint: Str) {
-  prepare_and_ask(group, complaint)
-  group.offer("Tokyo")
-  group.agree(group.ann)
-  group.accept(group.ann)
-}
-
-// Sends each call that only works at one step of a request. It leaves the group with one that's
-// open.
-fn go_through_every_step(group: TestGroup, complaint: Str) {
-  ann = group.ann
-  prepare_and_ask(group, complaint)
-  group.withdraw(ann)
-  group.ask(ann, complaint)
-  group.decline("No.")
-  group.ask(ann, complaint)
-  group.offer("Tokyo")
-  group.turn_down(ann)
-  group.offer("Tokyo")
-  group.agree(ann)
-  group.take_back(ann)
-  group.agree(ann)
-  group.accept(ann)
-  group.start_move()
-  group.mark_failed("It timed out.")
-  group.offer("Tokyo")
-  group.agree(ann)
-  group.accept(ann)
-  group.carry_out()
-  group.ask(ann, complaint)
 }

@@ -1,20 +1,13 @@
-// Agreeing to a move, and what makes an agreement lapse. The figures are in owls.tests.
+// Agreeing to a move, and what makes an agreement lapse. The figures are in scenes/owls.tests.
 import calls { Edit, Seen }
 import test_tabs { BrowserTab, css }
 import server/scenarios { becomes_true, wait }
 import ./figures { Sheet }
 import ./main { play }
-import ./moves { owls_with_offer }
 import ./progress { Consent }
-import ./requests { owls_asking }
+import ./requests
+import ./scenes/owls { three_owls }
 import ./scenes/steps { TestGroup, add_friend }
-
-// The Owls, once Ann has agreed to Dallas.
-pub fn owls_agreed() -> TestGroup {
-  owls = owls_with_offer()
-  owls.agree(owls.ann)
-  owls
-}
 
 fn consents(owls: TestGroup) -> List<(Text, Consent)> {
   some(:offered(offer)) = owls.report().progress?.status else panic("there's no offer")
@@ -25,7 +18,7 @@ fn badges(tab: BrowserTab) -> List<Text> { tab.texts(css(".consents .badge")) }
 
 test "someone who would be slowed agrees, and can take it back" with scenarios, test_tabs {
   play(() => {
-    owls = owls_with_offer()
+    owls = three_owls(:offered)
     tab = owls.ann.open_tab("/")
     expect tab.texts(css(".group-card .badge")) == ["Your agreement is needed"]
     tab.click("Owls")
@@ -41,7 +34,7 @@ test "someone who would be slowed agrees, and can take it back" with scenarios, 
 test "a changed figure asks for agreement again, on a screen that's open"
     with scenarios, test_tabs {
   play(() => {
-    owls = owls_agreed()
+    owls = three_owls(:agreed)
     (tab, cys_tab) =
       (owls.ann.open_tab("/groups/{owls.id}"), owls.cy.open_tab("/groups/{owls.id}/figures"))
     expect cys_tab.has_text(css("form"), "everyone who has agreed to Dallas will be asked again")
@@ -57,7 +50,7 @@ test "a changed figure asks for agreement again, on a screen that's open"
 test "any member's figure for any server makes an agreement lapse, even if it's put back"
     with scenarios {
   play(() => {
-    owls = owls_agreed()
+    owls = three_owls(:agreed)
     (member, server, was) =
       each((0, "Dallas", 120), (0, "London", 15), (1, "Dallas", 50), (1, "Tokyo", 170))
     editor = if member == 0 { copy owls.ann } else { copy owls.bo }
@@ -69,7 +62,7 @@ test "any member's figure for any server makes an agreement lapse, even if it's 
 
 test "so does a first figure, a removed one, a newcomer or a leaver" with scenarios {
   play(() => {
-    owls = owls_agreed()
+    owls = three_owls(:agreed)
     match each(0..4) {
       0 => owls.enter(owls.cy, [("Tokyo", 300)])
       1 => owls.enter(owls.cy, [("Lisbon", none)])
@@ -83,7 +76,7 @@ test "so does a first figure, a removed one, a newcomer or a leaver" with scenar
 
 test "saving the same figures, or only a new place, leaves an agreement standing" with scenarios {
   play(() => {
-    owls = owls_agreed()
+    owls = three_owls(:agreed)
     owls.enter(owls.bo, [("Dallas", 50)])
     sheet = owls.bo.send(Server.figures.mine(owls.id))
     _ = owls.bo.send(Server.figures.save(owls.id, Edit.of(sheet, Sheet {
@@ -97,7 +90,7 @@ test "saving the same figures, or only a new place, leaves an agreement standing
 
 test "an agreement doesn't pass to the next offer, even of the same server" with scenarios {
   play(() => {
-    owls = owls_agreed()
+    owls = three_owls(:agreed)
     agreeing = Server.requests.agree(Seen.of(owls.report().terms))
     owls.offer(each("Virginia", "Dallas"))
     expect owls.ann.send(agreeing) fails e and e.code == "changed_elsewhere"
@@ -107,7 +100,7 @@ test "an agreement doesn't pass to the next offer, even of the same server" with
 
 test "an agreement that's overtaken by a new figure isn't saved" with scenarios, test_tabs {
   play(() => {
-    owls = owls_with_offer()
+    owls = three_owls(:offered)
     tab = owls.ann.open_tab("/groups/{owls.id}")
     tab.set_network(:late_request(2s))
     tab.click("Agree to 105 ms slower")
@@ -119,7 +112,7 @@ test "an agreement that's overtaken by a new figure isn't saved" with scenarios,
 
 test "an agreement that arrives late doesn't undo taking it back" with scenarios, test_tabs {
   play(() => {
-    owls = owls_with_offer()
+    owls = three_owls(:offered)
     stuck_tab = owls.ann.open_tab("/groups/{owls.id}")
     stuck_tab.set_network(:late_request(20s))
     stuck_tab.click("Agree to 105 ms slower")
@@ -133,7 +126,7 @@ test "an agreement that arrives late doesn't undo taking it back" with scenarios
 test "an agreement from before a figure changed isn't fresh, even if that's put back"
     with scenarios {
   play(() => {
-    owls = owls_with_offer()
+    owls = three_owls(:offered)
     agreeing = Server.requests.agree(Seen.of(owls.report().terms))
     for delay in [131, 130] { owls.enter(owls.cy, [("Dallas", delay)]) }
     expect owls.ann.send(agreeing) fails e and e.code == "changed_elsewhere"
@@ -142,7 +135,7 @@ test "an agreement from before a figure changed isn't fresh, even if that's put 
 
 test "only someone who would be slowed can agree, by even 1 ms" with scenarios {
   play(() => {
-    owls = owls_asking()
+    owls = three_owls(:asked)
     owls.enter(owls.bo, [("Dallas", 91)])
     owls.enter(owls.cy, [("Dallas", 210)])
     owls.offer("Dallas")
@@ -158,7 +151,7 @@ test "only someone who would be slowed can agree, by even 1 ms" with scenarios {
 test "if the figures change under the button, the first press only says so"
     with scenarios, test_tabs {
   play(() => {
-    owls = owls_with_offer()
+    owls = three_owls(:offered)
     tab = owls.ann.open_tab("/groups/{owls.id}")
     owls.enter(owls.cy, [("London", 131)])
     wait(2s)

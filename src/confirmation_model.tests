@@ -5,7 +5,7 @@ import calls { Seen }
 import server/scenarios { TestClient }
 import ./main { play }
 import ./membership
-import ./owls { owls_without_figures }
+import ./scenes/owls { three_owls_without_figures }
 import ./scenes/steps { TestGroup, id_of }
 
 type Player = ann | bo | cy
@@ -128,11 +128,7 @@ fn send(owls: TestGroup, before: Model, player_ids: [Text], step: Step) {
     :remove(player) => captain.send(Server.membership.remove(id, player_ids[Int(player)]))
     :ask => group.ask(captain)
     :withdraw => group.withdraw(captain)
-    :move => {
-      group.offer(before.elsewhere().title)
-      group.accept(captain)
-      group.carry_out()
-    }
+    :move => group.advance(from: :asked, to: :moved, server: before.elsewhere().title)
   }
 }
 
@@ -142,7 +138,7 @@ test "the server waits for, and names, just those whom the model does" (steps: [
     with scenarios {
   set_time_limit(5m)
   play(() => {
-    owls = owls_without_figures()
+    owls = three_owls_without_figures()
     player_ids = Player.all.map(it => id_of(owls.report(), it.name))
     for player in Player.all { enter_figures(owls, player) }
     var model = Model {}

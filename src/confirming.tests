@@ -7,53 +7,12 @@ import ./account
 import ./groups { Settings }
 import ./main { play }
 import ./membership
-import ./owls { owls_with_figures }
 import ./requests
-import ./scenes/accounts { joined, signed_in }
 import ./scenes/inbox { told }
+import ./scenes/owls { three_owls, two_owls }
 import ./scenes/screens { column, headline }
-import ./scenes/steps { TestGroup, add_friend, add_server }
+import ./scenes/steps { TestGroup, add_server }
 import ./servers { Details }
-
-// Just Ann and Bo, on London, and `cy` isn't a member. Dallas slows Bo down by 105 ms, but from
-// Tokyo it would slow nobody.
-pub fn two_owls() -> TestGroup {
-  (admin, ann) = (signed_in("admin"), joined("ann"))
-  names: List<Text> = ["London", "Dallas", "Tokyo"]
-  server_ids = Map.of(names, name => (name, add_server(admin, name)))
-  id = ann.send(Server.groups.start("Owls", server_ids["London"], "Lima"))
-  owls = TestGroup {
-    id,
-    captain: ann,
-    admin,
-    ann,
-    bo: add_friend(ann, id, "bo"),
-    cy: joined("cy"),
-    server_ids,
-  }
-
-  owls.enter(owls.ann, [("London", 200), ("Dallas", 40), ("Tokyo", 150)])
-  owls.enter(owls.bo, [("London", 15), ("Dallas", 120), ("Tokyo", 240)])
-  owls
-}
-
-fn take_offer(owls: TestGroup) {
-  owls.accept(owls.ann)
-  owls.carry_out()
-}
-
-fn move_alone(owls: TestGroup) {
-  owls.ask(owls.ann)
-  owls.offer("Dallas")
-  take_offer(owls)
-}
-
-fn move_to_dallas(owls: TestGroup) {
-  owls.ask(owls.ann)
-  owls.offer("Dallas")
-  owls.agree(owls.bo)
-  take_offer(owls)
-}
 
 fn expect_waiting_for(owls: TestGroup, names: Str, server: Str) {
   expect not owls.report().may.ask
@@ -67,7 +26,7 @@ test "a captain can't get round someone's agreement by correcting the server" wi
   play(() => {
     owls = two_owls()
     owls.correct(owls.ann, "Tokyo")
-    expect move_alone(owls) fails e and e.kind is :invalid
+    expect owls.advance(to: :moved) fails e and e.kind is :invalid
     expect owls.report().home.name == "Tokyo"
   })
 }
@@ -84,11 +43,10 @@ test "a correction is mailed, and has to be confirmed even if it's put back" wit
     expect_waiting_for(owls, "bo", "London")
 
     owls.confirm(owls.bo, "London")
-    expect move_alone(owls) fails e and e.message == "It can go ahead once bo has agreed."
+    expect owls.advance(to: :moved) fails e and e.message == "It can go ahead once bo has agreed."
     some(:offered(offer)) = owls.report().progress?.status else never
     expect offer.slowed.map(it => (it.name, it.added)) == [("bo", 105)]
-    owls.agree(owls.bo)
-    take_offer(owls)
+    owls.advance(from: :offered, to: :moved, agreeing: [copy owls.bo])
     expect owls.report().home.name == "Dallas"
   })
 }
@@ -138,7 +96,7 @@ test "new figures or names neither end a confirmation nor give one" with scenari
 
 test "a group doesn't wait for someone who has gone, but does for a new captain" with scenarios {
   play(() => {
-    owls = owls_with_figures()
+    owls = three_owls()
     owls.correct(owls.ann, "Lisbon")
     expect_waiting_for(owls, "bo and cy", "Lisbon")
     owls.leave(owls.cy)
@@ -181,7 +139,7 @@ test "when a correction, a confirmation and a request race, no request rests on 
 
 test "a member is told who changed the server, and confirms it" with scenarios, test_tabs {
   play(() => {
-    owls = owls_with_figures()
+    owls = three_owls()
     owls.correct(owls.ann, "Lisbon")
     (anns_tab, tab) = (owls.ann.open_tab("/groups/{owls.id}"), owls.bo.open_tab("/"))
     expect tab.texts(css(".group-card .badge")) == ["Your confirmation is needed"]
@@ -223,7 +181,7 @@ test "a press meant for one server doesn't confirm the next" with scenarios, tes
 test "someone who has confirmed is still told that their figures are missing"
     with scenarios, test_tabs {
   play(() => {
-    owls = owls_with_figures()
+    owls = three_owls()
     owls.correct(owls.ann, "Tokyo")
     tab = owls.cy.open_tab("/groups/{owls.id}")
     tab.click("Confirm that we play on Tokyo")
@@ -278,7 +236,7 @@ test "an invitation from before a move is refused too" with scenarios {
   play(() => {
     owls = two_owls()
     joining = Server.membership.join(owls.invite_code(), Seen.of(owls.report().home.id), "Cairo")
-    move_to_dallas(owls)
+    owls.advance(to: :moved, agreeing: [copy owls.bo])
     expect owls.cy.send(joining) fails e and e.code == "changed_elsewhere"
   })
 }
@@ -317,8 +275,7 @@ test "only the captain corrects the server, and only while no request is open"
 test "a move needs no confirming, and is still told as it was after a correction"
     with scenarios, test_tabs {
   play(() => {
-    owls = two_owls()
-    move_to_dallas(owls)
+    owls = two_owls(:moved)
     expect owls.report().may.ask and owls.report().correction is none
     owls.correct(owls.ann, "Tokyo")
     expect_waiting_for(owls, "bo", "Tokyo")
@@ -352,9 +309,7 @@ test "a form that was open during a move doesn't put the old server back"
     }
 
     wait(3s)
-    owls.offer("Dallas")
-    owls.agree(owls.bo)
-    take_offer(owls)
+    owls.advance(from: :asked, to: :moved, agreeing: [copy owls.bo])
     wait(3s)
     expect tab.value("Server you play on now") == owls.server_ids["Dallas"]
     tab.type("Group name", "Larks")

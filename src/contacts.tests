@@ -1,17 +1,17 @@
 import calls { Edit }
 import test_tabs { BrowserTab, css }
 import server/scenarios { becomes_true }
-import ./confirming { two_owls }
 import ./main { play }
-import ./moving { owls_to_accept }
+import ./moving
 import ./scenes/accounts { invited }
+import ./scenes/owls { two_owls }
 
 fn shown(tab: BrowserTab) -> List<Text> { tab.texts(css(".contacts .two-lines > *")) }
 
 test "the engineer has each member's address just while a move is accepted or under way"
     with scenarios, test_tabs {
   play(() => {
-    (owls, (fay, _)) = (owls_to_accept(), invited("fay", :engineer))
+    (owls, (fay, _)) = (two_owls(:agreed), invited("fay", :engineer))
     _ = owls.bo.send(Server.account.rename(Edit.of("bo", "ann")))
     (tab, asking) = (fay.open_tab("/desk/{owls.id}"), Server.contacts.for_move(owls.id))
     expect shown(tab).is_empty() and fay.send(asking).is_empty()
@@ -35,8 +35,7 @@ test "the engineer has each member's address just while a move is accepted or un
 
 test "a player is never sent another's address" with scenarios, test_tabs {
   play(() => {
-    owls = owls_to_accept()
-    owls.accept(owls.ann)
+    owls = two_owls(:accepted)
     if each(false, true) { owls.start_move() }
     expect owls.ann.send(Server.contacts.for_move(owls.id)) fails e and e.kind is :forbidden
 

@@ -3,16 +3,14 @@ import test_tabs { css }
 import server/scenarios { becomes_true, wait }
 import ./main { play }
 import ./membership
-import ./moves { owls_with_offer }
-import ./owls { owls_with_figures }
-import ./requests { owls_asking }
 import ./scenes/accounts { invited }
+import ./scenes/owls { three_owls }
 import ./scenes/screens { column }
 import ./servers { Details }
 
 test "the desk lists a request, with what the fairest server would save" with scenarios, test_tabs {
   play(() => {
-    owls = owls_asking()
+    owls = three_owls(:asked)
     wait(3h)
     tab = owls.admin.open_tab("/desk")
     expect tab.is_visible("1 request needs an answer.")
@@ -25,7 +23,7 @@ test "the desk lists a request, with what the fairest server would save" with sc
 
 test "open requests come first, and the one that has waited longest leads" with scenarios {
   play(() => {
-    owls = owls_asking()
+    owls = three_owls(:asked)
     for name in ["Second", "Third"] {
       wait(1m)
       another = owls.start_another(owls.bo, name)
@@ -41,7 +39,7 @@ test "open requests come first, and the one that has waited longest leads" with 
 test "an engineer sees the capacity notes beside the ranking, and a player never gets them"
     with scenarios, test_tabs {
   play(() => {
-    owls = owls_asking()
+    owls = three_owls(:asked)
     noted = Details { name: "Dallas", headroom: :full, note: "Two racks are down" }
     _ = owls.admin.send(
       Server.servers.update(owls.server_ids["Dallas"], Edit.of(Details { name: "Dallas" }, noted))
@@ -60,7 +58,7 @@ test "an engineer sees the capacity notes beside the ranking, and a player never
 
 test "an engineer declines, and the group reads why and can ask again" with scenarios, test_tabs {
   play(() => {
-    owls = owls_asking()
+    owls = three_owls(:asked)
     tab = owls.admin.open_tab("/desk/{owls.id}")
     tab.click("Decline…")
     tab.type("Reason", "Ask again in April.")
@@ -75,7 +73,7 @@ test "an engineer declines, and the group reads why and can ask again" with scen
 
 test "engineers can't see a group until it asks, and players can't use the desk" with scenarios {
   play(() => {
-    owls = owls_with_figures()
+    owls = three_owls()
     expect owls.admin.send(Server.desk.queue()).is_empty()
     expect owls.admin.send(Server.desk.review(owls.id)) fails e and e.kind is :not_found
 
@@ -90,7 +88,7 @@ test "engineers can't see a group until it asks, and players can't use the desk"
 
 test "an engineer can't answer their own group" with scenarios {
   play(() => {
-    (owls, (gus, _)) = (owls_asking(), invited("gus", :engineer))
+    (owls, (gus, _)) = (three_owls(:asked), invited("gus", :engineer))
     owls.join(gus, "Oslo")
     review = gus.send(Server.desk.review(owls.id))
     expect not review.may.answer
@@ -100,7 +98,7 @@ test "an engineer can't answer their own group" with scenarios {
 
 test "a request isn't declined on old figures, or after it was withdrawn" with scenarios {
   play(() => {
-    owls = owls_asking()
+    owls = three_owls(:asked)
     declining = Server.desk.decline(owls.at_desk(), "That's fast enough.")
     owls.enter(owls.cy, [("London", 400)])
     expect owls.admin.send(declining) fails e and e.code == "changed_elsewhere"
@@ -116,7 +114,7 @@ test "if the figures change while an engineer is reading, their first answer onl
     ("Offer Dallas…", "Message (optional)", "Send the offer", "Offer made"),
   )
   play(() => {
-    owls = owls_asking()
+    owls = three_owls(:asked)
     tab = owls.admin.open_tab("/desk/{owls.id}")
     owls.enter(owls.cy, [("London", 400)])
     wait(3s)
@@ -133,7 +131,7 @@ test "if the figures change while an engineer is reading, their first answer onl
 
 test "a request needs an answer again if the server on offer is retired" with scenarios, test_tabs {
   play(() => {
-    owls = owls_with_offer()
+    owls = three_owls(:offered)
     tab = owls.admin.open_tab("/desk")
     expect column(tab, 7) == ["Offer made"] and tab.is_visible("0 requests need an answer.")
     owls.retire("Dallas")

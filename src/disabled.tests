@@ -1,4 +1,4 @@
-// Most of these use the two Owls of confirming.tests, where Dallas slows Bo and not Ann.
+// Most of these use the two Owls of scenes/owls.tests, where Dallas slows Bo and not Ann.
 import calls { Seen }
 import tasks
 import test_tabs { css }
@@ -7,13 +7,12 @@ import server/two_worlds
 import ./desk
 import ./history
 import ./main { play }
-import ./move_list { another_group }
-import ./moving { owls_to_accept }
+import ./moving
 import ./people
 import ./progress { DeskTerms }
-import ./requests { owls_asking }
 import ./scenes/accounts { invited, reset_a_password }
 import ./scenes/inbox { told }
+import ./scenes/owls { alone_with_offer, three_owls, two_owls }
 import ./scenes/screens { column }
 import ./scenes/steps { TestGroup, id_of }
 
@@ -26,8 +25,7 @@ const refusal = "The move can't start while bo is disabled."
 test "a start is refused while a slowed player is disabled, and goes through once they're enabled"
     with scenarios {
   play(() => {
-    (owls, (fay, _)) = (owls_to_accept(), invited("fay", :engineer))
-    owls.accept(owls.ann)
+    (owls, (fay, _)) = (two_owls(:accepted), invited("fay", :engineer))
     (bo_id, start) = (id_of(owls.report(), "bo"), Server.moving.start(owls.at_desk()))
     before = (owls.report(), owls.lines())
     since = checkpoint()
@@ -46,9 +44,8 @@ test "the engineer's screens say so before the press, and only for that group"
     with scenarios, test_tabs {
   set_time_limit(5m)
   play(() => {
-    (owls, (fay, _)) = (owls_to_accept(), invited("fay", :engineer))
-    owls.accept(owls.ann)
-    larks = another_group(owls, "Larks")
+    (owls, (fay, _)) = (two_owls(:accepted), invited("fay", :engineer))
+    larks = alone_with_offer(owls, "Larks")
     larks.accept(owls.ann)
     (tab, desk) = (fay.open_tab("/desk/{owls.id}"), fay.open_tab("/desk"))
     bo_id = id_of(owls.report(), "bo")
@@ -81,8 +78,7 @@ test "the engineer's screens say so before the press, and only for that group"
 test "someone who isn't slowed holds up no start, and nobody holds up a move that's under way"
     with scenarios {
   play(() => {
-    (owls, (fay, _)) = (owls_to_accept(), invited("fay", :engineer))
-    owls.accept(owls.ann)
+    (owls, (fay, _)) = (two_owls(:accepted), invited("fay", :engineer))
     (group, seen) = (owls.report(), owls.at_desk())
     set_disabled(owls, id_of(group, "ann"))
     expect fay.send(Server.disabled.holdups()).is_empty()
@@ -104,7 +100,7 @@ test "someone who isn't slowed holds up no start, and nobody holds up a move tha
 test "the refusal names each slowed player who is disabled, even one who was before the acceptance"
     with scenarios {
   play(() => {
-    owls = owls_asking()
+    owls = three_owls(:asked)
     owls.enter(owls.cy, [("Tokyo", 200)])  // Tokyo slows Ann and Bo, and not Cy.
     owls.offer("Tokyo")
     for member in [copy owls.ann, copy owls.bo] { owls.agree(member) }
@@ -121,8 +117,7 @@ test "the refusal names each slowed player who is disabled, even one who was bef
 test "a start that races a disabling either goes through or is refused for that" with scenarios {
   set_time_limit(5m)
   play(() => {
-    (owls, (fay, _)) = (owls_to_accept(), invited("fay", :engineer))
-    owls.accept(owls.ann)
+    (owls, (fay, _)) = (two_owls(:accepted), invited("fay", :engineer))
     racing = [
       fay.new_call(Server.moving.start(owls.at_desk())),
       owls.admin.new_call(Server.people.set_disabled(id_of(owls.report(), "bo"), true)),
@@ -140,8 +135,7 @@ test "a player can't tell that a friend is disabled" with scenarios {
   two_worlds.run(
     play,
     worlds => {
-      owls = owls_to_accept()
-      owls.accept(owls.ann)
+      owls = two_owls(:accepted)
       (bo_id, seen) = (id_of(owls.report(), "bo"), owls.at_desk())
       _ = worlds.secretly(owner: owls.admin, outsiders: [copy owls.ann], () => {
         owls.admin.post_call(Server.people.set_disabled(bo_id, true))

@@ -3,14 +3,14 @@ import test_tabs { css }
 import server/scenarios { becomes_true }
 import ./groups
 import ./main { play }
-import ./owls { owls_with_figures, owls_without_figures }
 import ./scenes/accounts { joined }
+import ./scenes/owls { three_owls, three_owls_without_figures }
 import ./scenes/screens { column }
 import ./scenes/steps { add_server, with_delays }
 
 test "a member enters their figures, and a friend's screen shows them" with scenarios, test_tabs {
   play(() => {
-    owls = owls_without_figures()
+    owls = three_owls_without_figures()
     (tab, bos_tab) = (
       owls.ann.open_tab("/groups/{owls.id}/figures"),
       owls.bo.open_tab("/groups/{owls.id}/figures"),
@@ -26,7 +26,7 @@ test "a member enters their figures, and a friend's screen shows them" with scen
 
 test "the table has everyone's figures, and marks each server's worst" with scenarios, test_tabs {
   play(() => {
-    owls = owls_with_figures()
+    owls = three_owls()
     tab = owls.bo.open_tab("/groups/{owls.id}/figures")
     expect tab.texts(css("thead th")) == ["Server", "ann", "bo", "cy"]
     expect column(tab, 2) == ["120", "35", "15", "240", "90"]
@@ -41,7 +41,7 @@ test "the table has everyone's figures, and marks each server's worst" with scen
 test "a figure that makes no sense is explained, and a blank removes one"
     with scenarios, test_tabs {
   play(() => {
-    owls = owls_with_figures()
+    owls = three_owls()
     tab = owls.ann.open_tab("/groups/{owls.id}/figures")
     tab.type("London", each("0", "10000"))
     tab.click("Save my figures")
@@ -54,7 +54,7 @@ test "a figure that makes no sense is explained, and a blank removes one"
 
 test "friends who save at once each keep their own figures" with scenarios {
   play(() => {
-    owls = owls_without_figures()
+    owls = three_owls_without_figures()
     friends = [copy owls.ann, copy owls.bo, copy owls.cy]
     _ = tasks.map_index(3, i => owls.enter(friends[i], [("Tokyo", 100 + i)]))
     expect owls.report().players.map(it => it.delays.values()) == [[100], [101], [102]]
@@ -63,7 +63,7 @@ test "friends who save at once each keep their own figures" with scenarios {
 
 test "a save from an old screen doesn't undo a newer one" with scenarios {
   play(() => {
-    owls = owls_with_figures()
+    owls = three_owls()
     old_sheet = owls.ann.send(Server.figures.mine(owls.id))
     owls.enter(owls.ann, [("London", 20)])
     late = Edit.of(old_sheet, with_delays(old_sheet, [("Tokyo", 250)]))
@@ -74,7 +74,7 @@ test "a save from an old screen doesn't undo a newer one" with scenarios {
 
 test "an outsider can't enter figures, and a member can't make up a server" with scenarios {
   play(() => {
-    owls = owls_with_figures()
+    owls = three_owls()
     sheet = owls.ann.send(Server.figures.mine(owls.id))
     saving = Server.figures.save(owls.id, Edit.of(sheet, with_delays(sheet, [("London", 1)])))
     for outsider in [joined("mal"), copy owls.admin] {
@@ -89,7 +89,7 @@ test "an outsider can't enter figures, and a member can't make up a server" with
 
 test "the form lists a new server, and a retired one only if the group is on it" with scenarios {
   play(() => {
-    owls = owls_with_figures()
+    owls = three_owls()
     _ = add_server(owls.admin, "Paris")
     for name in ["London", "Tokyo"] { owls.retire(name) }
     expect owls.ann.send(Server.figures.mine(owls.id)).figures.map(it => it.server_name)
@@ -100,7 +100,7 @@ test "the form lists a new server, and a retired one only if the group is on it"
 test "a player fills the blanks from another group, and nothing is saved until they say"
     with scenarios, test_tabs {
   play(() => {
-    owls = owls_with_figures()
+    owls = three_owls()
     id = owls.cy.send(Server.groups.start("Larks", owls.server_ids["Dallas"], "Lima"))
     tab = owls.cy.open_tab("/groups/{id}/figures")
     tab.type("Lisbon", "149")
@@ -113,7 +113,7 @@ test "a player fills the blanks from another group, and nothing is saved until t
 
 test "a figure for a retired server outlasts a save" with scenarios {
   play(() => {
-    owls = owls_with_figures()
+    owls = three_owls()
     owls.retire("Tokyo")
     owls.enter(owls.ann, [("London", 16)])
     expect owls.report().players[0].delays.get(owls.server_ids["Tokyo"]) == 240

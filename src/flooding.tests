@@ -1,14 +1,13 @@
 // Anyone can make an account, so whatever a player can repeat has to run out.
 import calls { Edit, Seen }
 import server/scenarios { wait }
-import ./agreement { owls_agreed }
 import ./figures
 import ./groups
 import ./history
 import ./main { play }
 import ./membership
-import ./moves { owls_with_offer }
 import ./requests
+import ./scenes/owls { three_owls }
 import ./scenes/steps { TestGroup, join_by_link }
 
 type Flood = messages | figures | requests | agreements | memberships | corrections
@@ -47,7 +46,7 @@ test "a player can write a lot in a day, but not without end" with scenarios {
   set_time_limit(5m)
   flood = each(Flood.all)
   play(() => {
-    owls = owls_with_offer()
+    owls = three_owls(:offered)
     repeat(owls, flood, 240)
     expect repeat(owls, flood, 261) fails e and e.message.contains("try again tomorrow")
     owls.bo.send(Server.history.say(owls.id, "I can still write."))
@@ -59,7 +58,7 @@ test "a player can write a lot in a day, but not without end" with scenarios {
 test "a player who has written too much can still stop a move, and leave" with scenarios {
   set_time_limit(5m)
   play(() => {
-    owls = owls_agreed()
+    owls = three_owls(:agreed)
     expect repeat(owls, :messages, 251) fails e and e.message.contains("try again tomorrow")
     owls.take_back(owls.ann)
     owls.turn_down(owls.ann)
@@ -72,7 +71,7 @@ test "a player who has written too much can still stop a move, and leave" with s
 test "a busy engineer isn't stopped" with scenarios {
   set_time_limit(5m)
   play(() => {
-    owls = owls_with_offer()
+    owls = three_owls(:offered)
     for _ in 0..600 {
       owls.admin.send(Server.history.say(owls.id, "We're looking into it."))
     }
@@ -83,7 +82,7 @@ test "a busy engineer isn't stopped" with scenarios {
 test "saves that change nothing run out too" with scenarios {
   set_time_limit(5m)
   play(() => {
-    owls = owls_with_offer()
+    owls = three_owls(:offered)
     sheet = owls.ann.send(Server.figures.mine(owls.id))
     saving = Server.figures.save(owls.id, Edit.of(sheet, sheet))
     statuses = List.filled_by(5_000, _ => owls.ann.post_call(saving).status())

@@ -3,9 +3,9 @@ import server/scenarios { anonymous, kill, start, wait }
 import ./account
 import ./main { play }
 import ./membership
-import ./owls { owls_with_figures }
-import ./requests { owls_asking }
+import ./requests
 import ./scenes/accounts { joined, signed_in }
+import ./scenes/owls { three_owls }
 import ./scenes/steps { TestGroup, add_server, join_by_link, retire }
 
 test "a player starts a group, and finds it on their first screen" with scenarios, test_tabs {
@@ -86,7 +86,7 @@ test "a player is in at most 20 groups" with scenarios {
 
 test "the captain renames the group, and corrects its server" with scenarios, test_tabs {
   play(() => {
-    owls = owls_with_figures()
+    owls = three_owls()
     tab = owls.ann.open_tab("/groups/{owls.id}/members")
     tab.type("Group name", "Larks")
     tab.type("Server you play on now", "Lisbon")
@@ -97,7 +97,7 @@ test "the captain renames the group, and corrects its server" with scenarios, te
 
 test "nobody else can, and the server is fixed while a request is open" with scenarios, test_tabs {
   play(() => {
-    owls = owls_asking()
+    owls = three_owls(:asked)
     saved = Settings { name: "Owls", home_id: owls.server_ids["London"] }
     renaming = Server.groups.update(owls.id, Edit.of(saved, Settings { ..saved, name: "Larks" }))
     moving = Server.groups.update(owls.id, Edit.of(saved, Settings {
@@ -116,7 +116,7 @@ test "nobody else can, and the server is fixed while a request is open" with sce
 test "the captain can still rename the group if it asks while they're correcting its server"
     with scenarios, test_tabs {
   play(() => {
-    owls = owls_with_figures()
+    owls = three_owls()
     tab = owls.ann.open_tab("/groups/{owls.id}/members")
     tab.type("Group name", "Larks")
     tab.type("Server you play on now", "Lisbon")
@@ -130,7 +130,7 @@ test "the captain can still rename the group if it asks while they're correcting
 test "the longest names don't push any of a group's screens wider than a phone"
     with scenarios, test_tabs {
   play(() => {
-    (owls, long) = (owls_with_figures(), "W".repeat(40))
+    (owls, long) = (three_owls(), "W".repeat(40))
     home_id = add_server(owls.admin, long)
     _ = owls.ann.send(Server.account.rename(Edit.of("ann", long)))
     id = owls.ann.send(Server.groups.start(long, home_id, long))

@@ -1,11 +1,9 @@
 import test_tabs { css }
 import server/scenarios { becomes_true, wait }
-import ./agreement { owls_agreed }
 import ./main { play }
 import ./membership
-import ./moves { owls_with_offer }
-import ./owls { owls_with_figures }
 import ./scenes/accounts { joined }
+import ./scenes/owls { three_owls }
 import ./scenes/screens { history_shown }
 import ./scenes/steps { TestGroup }
 
@@ -13,7 +11,7 @@ fn latest(owls: TestGroup) -> Line { copy owls.bo.send(Server.history.page(owls.
 
 test "the history tells the whole story, newest first" with scenarios, test_tabs {
   play(() => {
-    owls = owls_agreed()
+    owls = three_owls(:agreed)
     owls.enter(owls.cy, [("Dallas", 131), ("Lisbon", none), ("Tokyo", 300)])
     owls.agree(owls.ann)
     owls.take_back(owls.ann)
@@ -45,7 +43,7 @@ test "the history tells the whole story, newest first" with scenarios, test_tabs
 
 test "a call that changes nothing adds no line" with scenarios {
   play(() => {
-    owls = owls_agreed()
+    owls = three_owls(:agreed)
     line = latest(owls)
     owls.agree(owls.ann)
     owls.enter(owls.bo, [("Dallas", 50)])
@@ -57,7 +55,7 @@ test "a call that changes nothing adds no line" with scenarios {
 test "an engineer sees who turned an offer down, and who was then removed"
     with scenarios, test_tabs {
   play(() => {
-    owls = owls_with_offer()
+    owls = three_owls(:offered)
     owls.turn_down(owls.ann)
     owls.ann.send(Server.membership.remove(owls.id, owls.report().players[1].id))
     expect history_shown(owls.admin.open_tab("/desk/{owls.id}"))[..2]
@@ -68,7 +66,7 @@ test "an engineer sees who turned an offer down, and who was then removed"
 test "a stranger never reads the history, and an engineer only once the group has asked"
     with scenarios {
   play(() => {
-    (owls, mal) = (owls_with_figures(), joined("mal"))
+    (owls, mal) = (three_owls(), joined("mal"))
     reading = Server.history.page(owls.id, "")
     expect owls.admin.send(reading) fails e and e.kind is :not_found
     owls.ask(owls.cy)
@@ -79,7 +77,7 @@ test "a stranger never reads the history, and an engineer only once the group ha
 
 test "a group and an engineer write to each other" with scenarios, test_tabs {
   play(() => {
-    owls = owls_with_offer()
+    owls = three_owls(:offered)
     (tab, desk_tab) =
       (owls.ann.open_tab("/groups/{owls.id}"), owls.admin.open_tab("/desk/{owls.id}"))
     tab.type("Message", "Could we have Lisbon?")
@@ -100,7 +98,7 @@ test "a group and an engineer write to each other" with scenarios, test_tabs {
 
 test "nobody writes to a group that they can't see" with scenarios {
   play(() => {
-    owls = owls_with_figures()
+    owls = three_owls()
     for outsider in [joined("mal"), copy owls.admin] {
       expect outsider.send(Server.history.say(owls.id, "Hello")) fails e and e.kind is :not_found
     }

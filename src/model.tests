@@ -7,10 +7,10 @@ import ./figures
 import ./main { play }
 import ./membership
 import ./moving
-import ./owls { owls_without_figures }
 import ./people
 import ./progress { DeskTerms }
 import ./scenes/accounts { signed_in }
+import ./scenes/owls { three_owls_without_figures }
 import ./scenes/steps { TestGroup, id_of }
 
 type Player = ann | bo | cy
@@ -191,7 +191,7 @@ fn enable(edit owls: TestGroup, player: Player) {
 test "the server allows just the steps that the model does" (steps: [Step; 48]) with scenarios {
   set_time_limit(5m)
   play(() => {
-    var owls = owls_without_figures()
+    var owls = three_owls_without_figures()
     var model = Model {}
     for player in Player.all {
       for at in Location.all {
@@ -199,8 +199,7 @@ test "the server allows just the steps that the model does" (steps: [Step; 48]) 
       }
     }
 
-    owls.ask(owls.ann)
-    owls.offer("Dallas")
+    owls.advance(to: :offered)
     var old_screen = owls.at_desk()
     for step in steps.flat_map(it => parts(it)) {
       if model.apply(step) {

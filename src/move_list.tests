@@ -3,19 +3,9 @@ import test_tabs { BrowserTab, css }
 import server/scenarios { TestClient, wait }
 import ./account
 import ./main { play }
-import ./moving { owls_to_accept }
+import ./scenes/owls { alone_with_offer, two_owls }
 import ./scenes/screens { column }
-import ./scenes/steps { TestGroup }
 import ./servers { Details }
-
-// Another group of Ann's, with only her in it, and an offer of Tokyo.
-pub fn another_group(owls: TestGroup, name: Str) -> TestGroup {
-  group = owls.start_another(owls.ann, name)
-  group.enter(owls.ann, [("London", 200), ("Tokyo", 150)])
-  group.ask(owls.ann)
-  group.offer("Tokyo")
-  group
-}
 
 // A desk that's showing asks for the list every two seconds, which would make a long wait slow.
 fn hide_for(tab: BrowserTab, time: Duration) {
@@ -31,7 +21,7 @@ test "the desk lists a move above the requests, from its acceptance until it's d
     with scenarios, test_tabs {
   set_time_limit(5m)
   play(() => {
-    owls = owls_to_accept()
+    owls = two_owls(:agreed)
     tab = owls.admin.open_tab("/desk")
     expect tab.is_visible("No group is waiting to be moved.")
     hide_for(tab, 1h)
@@ -52,8 +42,8 @@ test "the desk lists a move above the requests, from its acceptance until it's d
 test "a move under way goes first, and after an hour it's overdue" with scenarios, test_tabs {
   set_time_limit(5m)
   play(() => {
-    owls = owls_to_accept()
-    another_group(owls, "Larks").accept(owls.ann)
+    owls = two_owls(:agreed)
+    alone_with_offer(owls, "Larks").accept(owls.ann)
     wait(5m)
     owls.accept(owls.ann)
     owls.retire("Dallas")
@@ -75,8 +65,8 @@ test "a move under way goes first, and after an hour it's overdue" with scenario
 
 test "moves go by when they started, and then by when they were last accepted" with scenarios {
   play(() => {
-    owls = owls_to_accept()
-    (larks, wrens) = (another_group(owls, "Larks"), another_group(owls, "Wrens"))
+    owls = two_owls(:agreed)
+    (larks, wrens) = (alone_with_offer(owls, "Larks"), alone_with_offer(owls, "Wrens"))
     for group in [copy wrens, copy owls, copy larks, copy wrens] {
       wait(1m)
       group.accept(owls.ann)
@@ -102,8 +92,8 @@ test "moves go by when they started, and then by when they were last accepted" w
 
 test "the longest names don't push a move's screens wider than a phone" with scenarios, test_tabs {
   play(() => {
-    (owls, long) = (owls_to_accept(), "W".repeat(40))
-    group = another_group(owls, long)
+    (owls, long) = (two_owls(:agreed), "W".repeat(40))
+    group = alone_with_offer(owls, long)
     _ = owls.admin.send(
       Server.servers.update(
         owls.server_ids["Tokyo"],

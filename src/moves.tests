@@ -1,24 +1,17 @@
-// Making an offer and turning one down. The figures are in owls.tests.
+// Making an offer and turning one down. The figures are in scenes/owls.tests.
 import test_tabs { css }
 import server/scenarios { becomes_true }
 import ./desk
 import ./groups
 import ./main { play }
 import ./membership
-import ./requests { owls_asking }
+import ./scenes/owls { three_owls }
 import ./scenes/screens { headline }
-import ./scenes/steps { TestGroup, id_of }
-
-// The Owls, with an offer of Dallas, which slows only Ann.
-pub fn owls_with_offer() -> TestGroup {
-  owls = owls_asking()
-  owls.offer("Dallas")
-  owls
-}
+import ./scenes/steps { id_of }
 
 test "an engineer offers a server, and the group sees whom it slows" with scenarios, test_tabs {
   play(() => {
-    owls = owls_asking()
+    owls = three_owls(:asked)
     (tab, bos_tab) = (owls.admin.open_tab("/desk/{owls.id}"), owls.bo.open_tab("/groups/{owls.id}"))
     tab.click("Compare London")
     expect not tab.is_visible("Offer London…")
@@ -36,7 +29,7 @@ test "an engineer offers a server, and the group sees whom it slows" with scenar
 
 test "only a ranked server that the group isn't on can be offered" with scenarios {
   play(() => {
-    owls = owls_asking()
+    owls = three_owls(:asked)
     owls.retire("Lisbon")
     expect owls.offer("Tokyo") fails e and e.message.starts_with("Everyone has to give a figure")
     expect owls.offer("London") fails e and e.message == "The group is on that server already."
@@ -48,7 +41,7 @@ test "only a ranked server that the group isn't on can be offered" with scenario
 
 test "an offer isn't made by a player, on old figures, or over another unseen" with scenarios {
   play(() => {
-    owls = owls_asking()
+    owls = three_owls(:asked)
     offering = Server.desk.offer(owls.at_desk(), owls.server_ids["Lisbon"], "")
     expect owls.ann.send(offering) fails e and e.kind is :forbidden
     if each(true, false) { owls.enter(owls.cy, [("Lisbon", 300)]) } else { owls.offer("Dallas") }
@@ -60,7 +53,7 @@ test "an offer isn't made by a player, on old figures, or over another unseen" w
 test "someone who would be slowed turns an offer down, and it's back at the desk"
     with scenarios, test_tabs {
   play(() => {
-    owls = owls_asking()
+    owls = three_owls(:asked)
     owls.enter(owls.bo, [("Lisbon", 91)])
     owls.offer("Lisbon")
     tab = owls.bo.open_tab("/groups/{owls.id}")
@@ -73,7 +66,7 @@ test "someone who would be slowed turns an offer down, and it's back at the desk
 
 test "someone who would only gain can't turn an offer down" with scenarios {
   play(() => {
-    owls = owls_with_offer()
+    owls = three_owls(:offered)
     expect not owls.bo.send(Server.groups.show(owls.id)).may.turn_down
     expect owls.turn_down(owls.bo) fails e and e.kind is :forbidden
   })
@@ -81,7 +74,7 @@ test "someone who would only gain can't turn an offer down" with scenarios {
 
 test "the captain can't remove anyone while an offer is open" with scenarios {
   play(() => {
-    owls = owls_with_offer()
+    owls = three_owls(:offered)
     removing = Server.membership.remove(owls.id, id_of(owls.report(), "bo"))
     expect not owls.report().may.remove_members
     expect owls.ann.send(removing) fails e and e.message.contains("while an offer is open")

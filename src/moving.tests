@@ -1,10 +1,9 @@
-// An engineer sees an accepted move through. These use the two Owls of confirming.tests.
+// An engineer sees an accepted move through. These use the two Owls of scenes/owls.tests.
 import calls { Edit }
 import tasks
 import test_tabs { css }
 import server/scenarios { kill, wait }
 import ./account
-import ./confirming { two_owls }
 import ./desk
 import ./figures { Sheet }
 import ./groups { Settings }
@@ -14,30 +13,14 @@ import ./people
 import ./progress { Route }
 import ./requests
 import ./scenes/accounts { invited }
+import ./scenes/owls { two_owls }
 import ./scenes/screens { headline }
 import ./scenes/steps { TestGroup, id_of, retire }
 import ./servers { Details }
 
-// Ann has asked, the admin has offered Dallas, and Bo has agreed.
-pub fn owls_to_accept() -> TestGroup {
-  owls = two_owls()
-  owls.ask(owls.ann)
-  owls.offer("Dallas")
-  owls.agree(owls.bo)
-  owls
-}
-
-// Ann has accepted, and the admin has started the move.
-pub fn owls_moving() -> TestGroup {
-  owls = owls_to_accept()
-  owls.accept(owls.ann)
-  owls.start_move()
-  owls
-}
-
 test "an accepted move waits for an engineer, who sees it through" with scenarios, test_tabs {
   play(() => {
-    (owls, (fay, _)) = (owls_to_accept(), invited("fay", :engineer))
+    (owls, (fay, _)) = (two_owls(:agreed), invited("fay", :engineer))
     expect fay.send(Server.moving.start(owls.at_desk())) fails e
       and e.message == "The group hasn't accepted the move."
     owls.accept(owls.ann)
@@ -74,7 +57,7 @@ test "a group is held still while it moves, through a restart and for as long as
     with scenarios {
   play(() => {
     (owls, (fay, fay_id), (gus, _)) =
-      (owls_to_accept(), invited("fay", :engineer), invited("gus", :engineer))
+      (two_owls(:agreed), invited("fay", :engineer), invited("gus", :engineer))
     TestGroup { admin, ann, bo, cy, .. } = owls
     owls.accept(ann)
     fay.send(Server.moving.start(owls.at_desk()))
@@ -113,8 +96,7 @@ test "a group is held still while it moves, through a restart and for as long as
 test "members see who started the move and when, and have nothing to press"
     with scenarios, test_tabs {
   play(() => {
-    owls = owls_to_accept()
-    owls.accept(owls.ann)
+    owls = two_owls(:accepted)
     wait(2h)
     owls.start_move()
     wait(5m)
@@ -139,7 +121,7 @@ test "members see who started the move and when, and have nothing to press"
 
 test "messages, names and places still work during a move" with scenarios {
   play(() => {
-    owls = owls_moving()
+    owls = two_owls(:moving)
     TestGroup { id, admin, ann, bo, .. } = owls
     seen = owls.at_desk()
     for writer in [copy bo, copy admin] { writer.send(Server.history.say(id, "Nearly there")) }
@@ -161,7 +143,7 @@ test "messages, names and places still work during a move" with scenarios {
 test "a move can't start while its server is retired, and then needs no new acceptance"
     with scenarios {
   play(() => {
-    owls = owls_to_accept()
+    owls = two_owls(:agreed)
     (admin, dallas) = (copy owls.admin, owls.server_ids["Dallas"])
     owls.accept(owls.ann)
     retire(admin, dallas)
@@ -189,8 +171,7 @@ test "when starting a move and retiring its server race, exactly one of them suc
     with scenarios {
   set_time_limit(5m)
   play(() => {
-    owls = owls_to_accept()
-    owls.accept(owls.ann)
+    owls = two_owls(:accepted)
     retiring = Edit.of(Details { name: "Dallas" }, Details { name: "Dallas", is_retired: true })
     racing = [
       owls.admin.new_call(Server.moving.start(owls.at_desk())),
@@ -204,7 +185,7 @@ test "when starting a move and retiring its server race, exactly one of them suc
 test "a move that fails leaves the group where it was, and its request needs an answer again"
     with scenarios, test_tabs {
   play(() => {
-    (owls, (fay, _)) = (owls_moving(), invited("fay", :engineer))
+    (owls, (fay, _)) = (two_owls(:moving), invited("fay", :engineer))
     admins_done = Server.moving.mark_done(owls.at_desk())
     tab = fay.open_tab("/desk/{owls.id}")
     tab.click("Failed…")
@@ -246,11 +227,7 @@ test "a failure heads the group's screen, above its reason, until the request is
     tab.click("Compare Dallas")
     expect tab.texts(css("#comparison h2")) == ["If the group moved to Dallas"]
 
-    owls.ask(owls.ann)
-    owls.offer("Dallas")
-    owls.agree(owls.bo)
-    owls.accept(owls.ann)
-    owls.start_move()
+    owls.advance(to: :moving, agreeing: [copy owls.bo])
     owls.mark_failed("The transfer timed out")
     tab.reload()
     expect tab.texts(css(".request-panel h2, .request-panel blockquote"))
@@ -267,20 +244,16 @@ test "a failure heads the group's screen, above its reason, until the request is
 test "after a failure the group is free again, and only a move that's done clears its removals"
     with scenarios {
   play(() => {
-    owls = owls_moving()
+    owls = two_owls(:moving)
     owls.mark_failed("It timed out.")
     expect owls.correct(owls.ann, "Tokyo") fails e and e.message.starts_with("While a request")
     owls.remove("bo")
 
-    owls.offer("Dallas")
-    owls.accept(owls.ann)
-    owls.start_move()
+    owls.advance(from: :asked, to: :moving)
     owls.mark_failed("It timed out again.")
     expect owls.removed_names() == ["bo"]
 
-    owls.offer("Dallas")
-    owls.accept(owls.ann)
-    owls.carry_out()
+    owls.advance(from: :asked, to: :moved)
     owls.ask(owls.ann, "Again")
     expect owls.removed_names().is_empty()
   })
@@ -289,7 +262,7 @@ test "after a failure the group is free again, and only a move that's done clear
 test "when Done and Failed race, exactly one of them succeeds" with scenarios {
   set_time_limit(5m)
   play(() => {
-    (owls, (fay, _)) = (owls_moving(), invited("fay", :engineer))
+    (owls, (fay, _)) = (two_owls(:moving), invited("fay", :engineer))
     racing = [
       owls.admin.new_call(Server.moving.mark_done(owls.at_desk())),
       fay.new_call(Server.moving.mark_failed(owls.at_desk(), "It timed out.")),
@@ -302,7 +275,7 @@ test "when Done and Failed race, exactly one of them succeeds" with scenarios {
 
 test "a Start counts only for the acceptance that was on the screen" with scenarios {
   play(() => {
-    owls = owls_to_accept()
+    owls = two_owls(:agreed)
     too_early = Server.moving.start(owls.at_desk())
     owls.accept(owls.ann)
     first_screen = Server.moving.start(owls.at_desk())
@@ -325,7 +298,7 @@ test "a Start counts only for the acceptance that was on the screen" with scenar
 test "an answer from before the group accepted is refused, even once the acceptance has gone"
     with scenarios {
   play(() => {
-    owls = owls_to_accept()
+    owls = two_owls(:agreed)
     owls.turn_down(owls.ann)
     while_waiting = owls.at_desk()
     owls.offer("Dallas")
@@ -354,7 +327,7 @@ test "an answer from before the group accepted is refused, even once the accepta
 test "if the group accepts while an engineer is writing, their first press only says so"
     with scenarios, test_tabs {
   play(() => {
-    owls = owls_to_accept()
+    owls = two_owls(:agreed)
     tab = owls.admin.open_tab("/desk/{owls.id}")
     tab.click("Decline…")
     tab.type("Reason", "Nobody has accepted.")
@@ -368,16 +341,14 @@ test "if the group accepts while an engineer is writing, their first press only 
 test "a question that was asked about one start isn't answered for the next"
     with scenarios, test_tabs {
   play(() => {
-    owls = owls_moving()
+    owls = two_owls(:moving)
     tab = owls.admin.open_tab("/desk/{owls.id}")
     tab.click("Done…")
     (fay, _) = invited("fay", :engineer)
     fay.send(Server.moving.mark_failed(owls.at_desk(), "It timed out."))
     sees_failure = each(false, true)
     if sees_failure { wait(3s) }
-    owls.offer("Dallas")
-    owls.agree(owls.bo)
-    owls.accept(owls.ann)
+    owls.advance(from: :asked, to: :accepted, agreeing: [copy owls.bo])
     fay.send(Server.moving.start(owls.at_desk()))
     wait(3s)
     if sees_failure {
@@ -393,7 +364,7 @@ test "a question that was asked about one start isn't answered for the next"
 
 test "a member can't start or end the move, even as an engineer" with scenarios {
   play(() => {
-    owls = owls_to_accept()
+    owls = two_owls(:agreed)
     if each(false, true) {
       owls.admin.send(Server.people.set_role(id_of(owls.report(), "bo"), :engineer))
     }
@@ -412,8 +383,7 @@ test "a member can't start or end the move, even as an engineer" with scenarios 
 test "when starting and taking back race, exactly one of them succeeds" with scenarios {
   set_time_limit(5m)
   play(() => {
-    owls = owls_to_accept()
-    owls.accept(owls.ann)
+    owls = two_owls(:accepted)
     racing = [
       owls.admin.new_call(Server.moving.start(owls.at_desk())),
       owls.bo.new_call(Server.requests.take_back(owls.id)),
@@ -432,8 +402,7 @@ test "a move is started once and done once, even if the server crashes or its di
     with scenarios {
   set_time_limit(5m)
   play(() => {
-    owls = owls_to_accept()
-    owls.accept(owls.ann)
+    owls = two_owls(:accepted)
     for step in ["start", "done"] {
       press = if step == "start" {
         Server.moving.start(owls.at_desk())

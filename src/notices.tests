@@ -1,16 +1,16 @@
 import server/scenarios { checkpoint, set_peer, wait }
 import ./desk
 import ./main { play }
-import ./moving { owls_to_accept }
+import ./moving
 import ./people
-import ./requests { owls_asking }
 import ./scenes/accounts { invited }
 import ./scenes/inbox { told }
+import ./scenes/owls { three_owls, two_owls }
 import ./scenes/steps { id_of }
 
 test "members are mailed about an offer, their own lapsed agreement, and the move" with scenarios {
   play(() => {
-    (owls, since) = (owls_asking(), checkpoint())
+    (owls, since) = (three_owls(:asked), checkpoint())
     owls.offer("Dallas")
     expect told(since, "https://app.example/groups/{owls.id}") == ["ann", "bo", "cy"]
 
@@ -29,7 +29,7 @@ test "members are mailed about an offer, their own lapsed agreement, and the mov
 
 test "a mail waits out an outage, and isn't sent to someone who has left by then" with scenarios {
   play(() => {
-    owls = owls_asking()
+    owls = three_owls(:asked)
     set_peer("smtp", :down)
     owls.decline("No.")
     wait(1m)
@@ -43,7 +43,7 @@ test "a mail waits out an outage, and isn't sent to someone who has left by then
 
 test "someone whose account is disabled gets no mail" with scenarios {
   play(() => {
-    (owls, since) = (owls_asking(), checkpoint())
+    (owls, since) = (three_owls(:asked), checkpoint())
     owls.admin.send(Server.people.set_disabled(id_of(owls.report(), "cy"), true))
     owls.offer("Dallas")
     expect told(since, "news for Owls") == ["ann", "bo"]
@@ -53,7 +53,7 @@ test "someone whose account is disabled gets no mail" with scenarios {
 test "an acceptance is mailed once, to the other members and to whoever made the offer"
     with scenarios {
   play(() => {
-    (owls, _) = (owls_to_accept(), invited("fay", :engineer))
+    (owls, _) = (two_owls(:agreed), invited("fay", :engineer))
     wait(1m)
     since = checkpoint()
     for member in [copy owls.ann, copy owls.ann, copy owls.bo] { owls.accept(member) }
@@ -67,7 +67,7 @@ test "an acceptance is mailed once, to the other members and to whoever made the
 test "whoever made the offer isn't mailed as an engineer once they're demoted, disabled or a member"
     with scenarios {
   play(() => {
-    (owls, (fay, fay_id)) = (owls_to_accept(), invited("fay", :engineer))
+    (owls, (fay, fay_id)) = (two_owls(:agreed), invited("fay", :engineer))
     fay.send(Server.desk.offer(owls.at_desk(), owls.server_ids["Dallas"], ""))
     became = each("player", "disabled", "member")
     match became {
@@ -92,7 +92,7 @@ test "whoever made the offer isn't mailed as an engineer once they're demoted, d
 test "an acceptance of a move that slows nobody ends when someone joins, and its member is mailed"
     with scenarios {
   play(() => {
-    owls = owls_to_accept()
+    owls = two_owls(:agreed)
     owls.enter(owls.bo, [("Dallas", 10)])
     owls.accept(owls.ann)
     owls.enter(owls.bo, [("Dallas", 10)])
@@ -111,7 +111,7 @@ test "an acceptance of a move that slows nobody ends when someone joins, and its
 
 test "the member who accepted is told when another ends that, and not when they do" with scenarios {
   play(() => {
-    (owls, is_own) = (owls_to_accept(), each(false, true))
+    (owls, is_own) = (two_owls(:agreed), each(false, true))
     owls.accept(if is_own { copy owls.bo } else { copy owls.ann })
     since = checkpoint()
     match each(0..4) {
@@ -127,8 +127,7 @@ test "the member who accepted is told when another ends that, and not when they 
 
 test "every member gets one mail when a move starts, and one when it ends" with scenarios {
   play(() => {
-    owls = owls_to_accept()
-    owls.accept(owls.ann)
+    owls = two_owls(:accepted)
     wait(1m)
     since = checkpoint()
     owls.start_move()

@@ -3,14 +3,15 @@
 import calls { Edit }
 import server/scenarios { Reply, TestClient, anonymous }
 import server/two_worlds
-import ./access { add_two_servers, make_every_write }
 import ./desk
 import ./history
 import ./main { play }
-import ./moves { owls_with_offer }
 import ./moving
 import ./requests
 import ./scenes/accounts { joined, reset_a_password, signed_in }
+import ./scenes/every_write { make_every_write }
+import ./scenes/owls { three_owls }
+import ./scenes/steps { add_servers }
 import ./servers { Details, Headroom }
 
 fn write_note(engineer: TestClient, id: Str, name: Str, headroom: Headroom, note: Str) -> Reply {
@@ -24,7 +25,7 @@ test "no player can tell what a note says, at any step from starting a group to 
   (at_home, on_offer) = each((Headroom.tight, Headroom.full), (Headroom.full, Headroom.plenty))
   two_worlds.run(play, worlds => {
     (admin, ann) = (signed_in("admin"), joined("ann"))
-    server_ids = add_two_servers(admin)
+    server_ids = add_servers(admin, ["London", "Tokyo"])
     _ = worlds.secretly(owner: admin, outsiders: [copy ann], () => {
       _ = write_note(admin, server_ids["London"], "London", at_home, "x".repeat(500))
       write_note(admin, server_ids["Tokyo"], "Tokyo", on_offer, "Two racks are down")
@@ -37,7 +38,7 @@ test "no player can tell what a note says, at any step from starting a group to 
 test "no player can tell what a capacity note says, even by moving to its server" with scenarios {
   set_time_limit(5m)
   two_worlds.run(play, worlds => {
-    (owls, visitor) = (owls_with_offer(), anonymous())
+    (owls, visitor) = (three_owls(:offered), anonymous())
     _ = worlds.secretly(owner: owls.admin, outsiders: [copy owls.ann, copy visitor], () => {
       write_note(owls.admin, owls.server_ids["Dallas"], "Dallas", :full, "Two racks are down")
     })

@@ -1,23 +1,15 @@
 import test_tabs { BrowserTab, css }
 import server/scenarios { becomes_true, wait }
-import ./confirming { two_owls }
 import ./main { play }
-import ./scenes/steps { TestGroup, add_friend }
-
-fn move_to(owls: TestGroup, server: Str) {
-  owls.offer(server)
-  owls.accept(owls.ann)
-  owls.carry_out()
-}
+import ./scenes/owls { two_owls }
+import ./scenes/steps { add_friend }
 
 fn shown(tab: BrowserTab) -> List<Text> { tab.texts(css(".removals li")) }
 
 test "the engineer is told who was removed, until they're back or the group has moved"
     with scenarios, test_tabs {
   play(() => {
-    owls = two_owls()
-    owls.ask(owls.ann)
-    owls.offer("Dallas")
+    owls = two_owls(:offered)
     owls.turn_down(owls.ann)
     wait(1h)
     owls.remove("bo")
@@ -33,7 +25,7 @@ test "the engineer is told who was removed, until they're back or the group has 
     if is_back {
       owls.join(owls.bo, "Leeds")
     } else {
-      move_to(owls, "Dallas")
+      owls.advance(from: :asked, to: :moved)
       owls.ask(owls.ann)
     }
 
@@ -46,8 +38,7 @@ test "the engineer is told who was removed, until they're back or the group has 
 test "the latest five are named, each once, and not someone who is back or only left"
     with scenarios {
   play(() => {
-    owls = two_owls()
-    owls.ask(owls.ann)
+    owls = two_owls(:asked)
     friends = Map.of(["di", "ed", "flo", "gus", "hal", "ivy", "jo"], name => {
       wait(10m)  // The server limits how fast accounts are made.
       (Text(name), add_friend(owls.ann, owls.id, name))

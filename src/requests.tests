@@ -3,21 +3,13 @@ import test_tabs { css }
 import server/scenarios
 import ./groups
 import ./main { play }
-import ./owls { owls_with_figures, owls_without_figures }
 import ./scenes/accounts { joined }
+import ./scenes/owls { three_owls, three_owls_without_figures }
 import ./scenes/screens { headline }
-import ./scenes/steps { TestGroup }
-
-// The Owls, once Cy has asked for a move.
-pub fn owls_asking() -> TestGroup {
-  owls = owls_with_figures()
-  owls.ask(owls.cy, "I lag in every fight.")
-  owls
-}
 
 test "a member asks for a move, and later withdraws the request" with scenarios, test_tabs {
   play(() => {
-    owls = owls_with_figures()
+    owls = three_owls()
     tab = owls.cy.open_tab("/groups/{owls.id}")
     expect headline(tab) == "Dallas would cut the worst delay by 80 ms"
     tab.click("Ask for a move")
@@ -36,7 +28,7 @@ test "a member asks for a move, and later withdraws the request" with scenarios,
 test "the advice says when only the gap would narrow, or nothing is fairer"
     with scenarios, test_tabs {
   play(() => {
-    owls = owls_with_figures()
+    owls = three_owls()
     owls.enter(owls.cy, [("London", 130)])
     tab = owls.cy.open_tab("/groups/{owls.id}")
     expect headline(tab) == "Dallas would narrow the gap by 35 ms"
@@ -48,7 +40,7 @@ test "the advice says when only the gap would narrow, or nothing is fairer"
 
 test "each member is told whether it's their figures that are missing" with scenarios, test_tabs {
   play(() => {
-    owls = owls_with_figures()
+    owls = three_owls()
     owls.enter(owls.bo, [("London", none)])
     expect owls.bo.open_tab("/").texts(css(".group-card .badge")) == ["Your figures are needed"]
     expect owls.ann.open_tab("/").texts(css(".group-card .badge")) == ["Waiting for figures"]
@@ -58,7 +50,7 @@ test "each member is told whether it's their figures that are missing" with scen
 
 test "a group can't ask until a second server is ranked" with scenarios {
   play(() => {
-    owls = owls_without_figures()
+    owls = three_owls_without_figures()
     for member in [copy owls.ann, copy owls.bo, copy owls.cy] {
       owls.enter(member, [("London", 50)])
     }
@@ -71,7 +63,7 @@ test "a group can't ask until a second server is ranked" with scenarios {
 
 test "of three members who ask at once, two are told that a request is open" with scenarios {
   play(() => {
-    owls = owls_with_figures()
+    owls = three_owls()
     members = [copy owls.ann, copy owls.bo, copy owls.cy]
     replies = tasks.map_index(3, i => members[i].post_call(Server.requests.ask(owls.id, "Please")))
     expect replies.count(reply => reply.contains("has a request open already")) == 2
@@ -80,7 +72,7 @@ test "of three members who ask at once, two are told that a request is open" wit
 
 test "only the captain or whoever asked can withdraw, and only once" with scenarios {
   play(() => {
-    owls = owls_asking()
+    owls = three_owls(:asked)
     withdrawing = Server.requests.withdraw(Seen.of(owls.report().terms.step))
     expect not owls.bo.send(Server.groups.show(owls.id)).may.withdraw
     expect owls.bo.send(withdrawing) fails e and e.kind is :forbidden
@@ -92,7 +84,7 @@ test "only the captain or whoever asked can withdraw, and only once" with scenar
 
 test "a button for an old request doesn't withdraw the next one" with scenarios {
   play(() => {
-    owls = owls_asking()
+    owls = three_owls(:asked)
     withdrawing = Server.requests.withdraw(Seen.of(owls.report().terms.step))
     owls.cy.send(withdrawing)
     owls.ask(owls.bo, "Me too.")

@@ -1,10 +1,4 @@
-// "Save to all my groups". Both groups are on London, and Ann is in both.
-//
-//                          London   Dallas   Tokyo
-//   Owls    ann, Austin       200       40     150
-//           bo                 15      120     240
-//   Larks   cy                 30      100     220
-//           ann, Texas        180        -     150
+// "Save to all my groups". The figures are in scenes/owls.tests.
 import calls { Edit }
 import tasks
 import test_tabs { BrowserTab, css }
@@ -15,26 +9,10 @@ import ./history
 import ./main { play }
 import ./moving
 import ./receipts { Receipt }
-import ./scenes/accounts { joined, signed_in }
 import ./scenes/inbox { told }
+import ./scenes/owls { owls_and_larks }
 import ./scenes/screens { alerts, column, left_out }
-import ./scenes/steps { TestGroup, add_friend, add_server, receipt_of, send_to_all }
-
-pub fn owls_and_larks() -> (TestGroup, TestGroup) {
-  (admin, ann, cy) = (signed_in("admin"), joined("ann"), joined("cy"))
-  names: List<Text> = ["London", "Dallas", "Tokyo"]
-  server_ids = Map.of(names, name => (name, add_server(admin, name)))
-  id = ann.send(Server.groups.start("Owls", server_ids["London"], "Austin"))
-  owls = TestGroup { id, captain: ann, admin, ann, bo: add_friend(ann, id, "bo"), cy, server_ids }
-  owls.enter(ann, [("London", 200), ("Dallas", 40), ("Tokyo", 150)])
-  owls.enter(owls.bo, [("London", 15), ("Dallas", 120), ("Tokyo", 240)])
-
-  larks = owls.start_another(cy, "Larks", place: "Cairo")
-  larks.join(ann, "Texas")
-  larks.enter(ann, [("London", 180), ("Tokyo", 150)])
-  larks.enter(cy, [("London", 30), ("Dallas", 100), ("Tokyo", 220)])
-  (owls, larks)
-}
+import ./scenes/steps { Milestone, TestGroup, receipt_of, send_to_all }
 
 // What a member's form has for London, Dallas and Tokyo, as in "180 - 150".
 fn figures_of(group: TestGroup, member: TestClient) -> Text {
@@ -199,19 +177,11 @@ test "the daily limit counts every group's line, and refuses them all" with scen
   })
 }
 
-// Bo has agreed to Dallas, and has accepted it.
-fn accept_dallas(owls: TestGroup) {
-  owls.ask(owls.ann)
-  owls.offer("Dallas")
-  owls.agree(owls.bo)
-  owls.accept(owls.bo)
-}
-
 test "a copied figure ends that group's agreements and its acceptance, if it differs"
     with scenarios {
   play(() => {
-    (owls, larks) = owls_and_larks()
-    accept_dallas(owls)
+    (owls, larks) = owls_and_larks(:agreed)
+    owls.accept(owls.bo)
     (accepted, since) = (owls.report(), scenarios.checkpoint())
     expect larks.save_to_all([("London", 200)]).changed == ["Larks"] and owls.report() == accepted
 
@@ -225,15 +195,9 @@ test "a copied figure ends that group's agreements and its acceptance, if it dif
   })
 }
 
-pub fn start_moving(owls: TestGroup) {
-  accept_dallas(owls)
-  owls.start_move()
-}
-
 test "a group whose move is under way is left as it was, and named if it differs" with scenarios {
   play(() => {
-    (owls, larks) = owls_and_larks()
-    start_moving(owls)
+    (owls, larks) = owls_and_larks(:moving)
     before = (owls.report(), owls.lines())
     expect larks.save_to_all([("London", 200)]) == Receipt { changed: ["Larks"] }
     expect larks.save_to_all([("London", 170)])
@@ -248,8 +212,7 @@ test "a group whose move is under way is left as it was, and named if it differs
 
 test "a moving group's own form can be copied, but not changed" with scenarios {
   play(() => {
-    (owls, larks) = owls_and_larks()
-    start_moving(owls)
+    (owls, larks) = owls_and_larks(:moving)
     expect owls.save_to_all([("London", 190)]) fails e and e.message.contains("move is under way")
     expect anns(larks) == "180 - 150"
     expect owls.save_to_all() == Receipt { changed: ["Larks"] } and anns(larks) == "200 40 150"
@@ -262,8 +225,8 @@ test "a save to all that races a start either ends the acceptance or leaves the 
     with scenarios {
   set_time_limit(5m)
   play(() => {
-    (owls, larks) = owls_and_larks()
-    accept_dallas(owls)
+    (owls, larks) = owls_and_larks(:agreed)
+    owls.accept(owls.bo)
     racing = [
       owls.admin.new_call(Server.moving.start(owls.at_desk())),
       owls.ann.new_call(larks.pressing([("London", 30)])),
@@ -448,8 +411,7 @@ test "only someone in more than one group has the button" with scenarios, test_t
 test "the form says which group was held still, and why a save is refused"
     with scenarios, test_tabs {
   play(() => {
-    (owls, larks) = owls_and_larks()
-    start_moving(owls)
+    (owls, larks) = owls_and_larks(:moving)
     tab = open_form(larks)
     tab.click("Save to all my groups")
     expect alerts(tab) == ["No group's figures changed. {left_out}"]
@@ -469,8 +431,7 @@ test "someone who leaves the form before the reply reads the report there, for a
     with scenarios, test_tabs {
   (link, title) = each(("Overview", "Larks"), ("Groups", "Your groups"))
   play(() => {
-    (owls, larks) = owls_and_larks()
-    start_moving(owls)
+    (owls, larks) = owls_and_larks(:moving)
     tab = open_form(larks)
     tab.type("London", "170")
     tab.set_network(:late_reply(1s))
@@ -506,8 +467,8 @@ fn warning_about(groups: Str) -> Text {
 test "the form warns that a save to all would end another group's agreements, and still saves"
     with scenarios, test_tabs {
   play(() => {
-    (owls, larks) = owls_and_larks()
-    accept_dallas(owls)
+    (owls, larks) = owls_and_larks(:agreed)
+    owls.accept(owls.bo)
     tab = open_form(larks)
     expect alerts(tab) == [warning_about("Owls")]
     tab.click("Save to all my groups")
@@ -522,9 +483,7 @@ test "the form warns that a save to all would end another group's agreements, an
 test "the warning comes with an agreement, and goes when the move starts"
     with scenarios, test_tabs {
   play(() => {
-    (owls, larks) = owls_and_larks()
-    owls.ask(owls.ann)
-    owls.offer("Dallas")
+    (owls, larks) = owls_and_larks(:offered)
     tab = open_form(larks)
     expect alerts(tab).is_empty()
     owls.agree(owls.bo)
@@ -535,23 +494,21 @@ test "the warning comes with an agreement, and goes when the move starts"
   })
 }
 
-type Stage = no_request | offered | agreed | taken_back | lapsed | accepted | moving
+table Stage  | after: Milestone {
+  no_request | :no_request
+  offered    | :offered
+  agreed     | :agreed
+  taken_back | :agreed
+  lapsed     | :agreed
+  accepted   | :accepted
+  moving     | :moving
+}
 
-// Takes a group as far as `stage` with an offer of Dallas, which slows `slowed` if it slows anyone.
-fn advance(group: TestGroup, slowed: TestClient?, stage: Stage) {
-  if stage is :no_request { return }
-  group.ask(group.ann)
-  group.offer("Dallas")
-  if stage is :offered { return }
-  if slowed is some(member) { group.agree(member) }
-  match stage {
-    :taken_back => group.take_back(slowed else group.ann)
-    :lapsed => group.enter(group.ann, [("Tokyo", 151)])
-    :accepted | :moving => group.accept(group.ann)
-    else => {}
-  }
-
-  if stage is :moving { group.start_move() }
+// `slowed` has the member whom Dallas slows, if there is one.
+fn Stage.reach(self, group: TestGroup, slowed: [TestClient]) {
+  group.advance(to: @after, agreeing: slowed)
+  if self is :taken_back { group.take_back(slowed.first() else group.ann) }
+  if self is :lapsed { group.enter(group.ann, [("Tokyo", 151)]) }
 }
 
 // This goes by what the save then ends, and not by a rule about offers.
@@ -569,9 +526,10 @@ test "the form names just the other groups that a save to all would set back" (
       group.enter(owls.ann, [("London", 180), ("Dallas", 40)])
     }
 
-    advance(owls, owls.bo, owls_stage)
-    advance(wrens, none, wrens_stage)
-    advance(larks, larks.cy, if larks_stage is :moving { :accepted } else { larks_stage })
+    owls_stage.reach(owls, [copy owls.bo])
+    wrens_stage.reach(wrens, [])
+    own_stage: Stage = if larks_stage is :moving { :accepted } else { larks_stage }
+    own_stage.reach(larks, [copy larks.cy])
     if is_offer_retired and owls_stage is not :moving and wrens_stage is not :moving {
       owls.retire("Dallas")
     }
@@ -638,8 +596,7 @@ test "a figure that was saved on another device isn't undone by a save to all"
 test "twenty groups with the longest names are all named, and fit a phone"
     with scenarios, test_tabs {
   play(() => {
-    (owls, larks) = owls_and_larks()
-    start_moving(owls)
+    (owls, larks) = owls_and_larks(:moving)
     names = List.filled_by(18, i => "{i.zero_pad(2)}{"W".repeat(58)}")
     for name in names {
       _ = owls.ann.send(Server.groups.start(name, owls.server_ids["London"], "Austin"))

@@ -1,10 +1,9 @@
 // People don't wait for a save's reply before they go on.
 import test_tabs { BrowserTab, css, role }
 import server/scenarios { wait }
-import ./confirming { two_owls }
 import ./groups
 import ./main { play }
-import ./saving_to_all { owls_and_larks, start_moving }
+import ./scenes/owls { owls_and_larks, two_owls }
 import ./scenes/screens { left_out }
 import ./scenes/steps { TestGroup }
 
@@ -298,8 +297,7 @@ test "what became of a save to all is told wherever its saver has gone" (
 ) with scenarios, test_tabs {
   set_time_limit(5m)
   play(() => {
-    (owls, _) = owls_and_larks()
-    start_moving(owls)
+    (owls, _) = owls_and_larks(:moving)
     tab = owls.ann.open_tab("/")
     for link in [if is_refused { "Owls" } else { "Larks" }, "Figures"] { tab.click(link) }
     tab.type("London", "170")

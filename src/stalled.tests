@@ -1,20 +1,18 @@
 // A request that needs an answer, while missing figures leave nothing that can be offered. These
-// use the two Owls of confirming.tests.
+// use the two Owls of scenes/owls.tests.
 import test_tabs { css }
 import server/scenarios { TestClient }
-import ./confirming { two_owls }
 import ./desk
 import ./figures
 import ./main { play }
-import ./moving { owls_moving, owls_to_accept }
+import ./scenes/owls { two_owls }
 import ./scenes/screens { column }
-import ./scenes/steps { TestGroup, add_friend, retire }
+import ./scenes/steps { Milestone, TestGroup, add_friend, retire }
 import ./servers
 
 // Returns the Owls, and Dee.
 fn joined_after_asking() -> (TestGroup, TestClient) {
-  owls = two_owls()
-  owls.ask(owls.ann)
+  owls = two_owls(:asked)
   (owls, add_friend(owls.ann, owls.id, "dee"))
 }
 
@@ -116,24 +114,21 @@ test "a request needs an answer if no other server is in service, since figures 
 }
 
 // The ways in which a request comes to need an answer.
-type Cause = asked | move_failed | offer_retired | accepted_offer_retired
+table Cause              | after: Milestone {
+  asked                  | :asked
+  move_failed            | :moving
+  offer_retired          | :agreed
+  accepted_offer_retired | :accepted
+}
 
 fn needing_answer(cause: Cause) -> TestGroup {
-  if cause is :move_failed {
-    owls = owls_moving()
-    owls.mark_failed("It timed out.")
-    return owls
+  owls = two_owls(cause.after)
+  match cause {
+    :asked => {}
+    :move_failed => owls.mark_failed("It timed out.")
+    :offer_retired | :accepted_offer_retired => owls.retire("Dallas")
   }
 
-  if cause is :asked {
-    owls = two_owls()
-    owls.ask(owls.ann)
-    return owls
-  }
-
-  owls = owls_to_accept()
-  if cause is :accepted_offer_retired { owls.accept(owls.ann) }
-  owls.retire("Dallas")
   owls
 }
 

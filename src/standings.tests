@@ -1,8 +1,8 @@
-// The expected figures are worked out in owls.tests.
+// The expected figures are worked out in scenes/owls.tests.
 import test_tabs { BrowserTab, css }
 import server/scenarios { becomes_true }
 import ./main { play }
-import ./owls { owls_with_figures, owls_without_figures }
+import ./scenes/owls { three_owls, three_owls_without_figures }
 import ./scenes/screens { column }
 import ./scenes/steps { add_friend }
 
@@ -11,7 +11,7 @@ fn changes(tab: BrowserTab) -> List<Text> { tab.texts(css(".outcomes .change")) 
 
 test "the ranking has each server's place, worst delay and gap" with scenarios, test_tabs {
   play(() => {
-    owls = owls_with_figures()
+    owls = three_owls()
     tab = owls.bo.open_tab("/groups/{owls.id}")
     expect ranked_names(tab) == ["Dallas", "Virginia", "Lisbon", "London"]
     expect tab.texts(css(".place")) == ["1", "2", "3", "4"]
@@ -25,7 +25,7 @@ test "the ranking has each server's place, worst delay and gap" with scenarios, 
 test "each member is drawn at their delay, on a scale that the servers share"
     with scenarios, test_tabs {
   play(() => {
-    owls = owls_with_figures()
+    owls = three_owls()
     tab = owls.bo.open_tab("/groups/{owls.id}")
     dallas = "[aria-label='ann 120 ms, bo 50 ms, cy 130 ms']"
     line = tab.bounding_box(css(dallas))
@@ -49,7 +49,7 @@ test "each member is drawn at their delay, on a scale that the servers share"
 test "the worst member's initial hides no dot, such as 120 ms beside 130 ms"
     with scenarios, test_tabs {
   play(() => {
-    owls = owls_with_figures()
+    owls = three_owls()
     tab = owls.bo.open_tab("/groups/{owls.id}")
     dallas = "[aria-label='ann 120 ms, bo 50 ms, cy 130 ms']"
     for width in [1280, 390] {
@@ -67,7 +67,7 @@ test "the worst member's initial hides no dot, such as 120 ms beside 130 ms"
 
 test "choosing a server shows who would gain and who would lose" with scenarios, test_tabs {
   play(() => {
-    owls = owls_with_figures()
+    owls = three_owls()
     tab = owls.bo.open_tab("/groups/{owls.id}")
     expect tab.is_visible("If the group moved to Dallas")
       and tab.is_visible("The worst delay falls from 210 ms to 130 ms.")
@@ -86,7 +86,7 @@ test "choosing a server shows who would gain and who would lose" with scenarios,
 
 test "the last figure for a server ranks it, on everyone's screen" with scenarios, test_tabs {
   play(() => {
-    owls = owls_with_figures()
+    owls = three_owls()
     tab = owls.bo.open_tab("/groups/{owls.id}")
     owls.enter(owls.cy, [("Tokyo", 210)])
     expect becomes_true(5s, () => ranked_names(tab).last() == "Tokyo")
@@ -99,7 +99,7 @@ test "the last figure for a server ranks it, on everyone's screen" with scenario
 test "without a figure for the group's own server, no gain or loss is made up"
     with scenarios, test_tabs {
   play(() => {
-    owls = owls_with_figures()
+    owls = three_owls()
     owls.enter(owls.bo, [("London", none)])
     tab = owls.bo.open_tab("/groups/{owls.id}")
     expect changes(tab) == ["105 ms slower", "Not known", "80 ms faster"]
@@ -109,7 +109,7 @@ test "without a figure for the group's own server, no gain or loss is made up"
 
 test "a new group has nothing ranked, and is told why" with scenarios, test_tabs {
   play(() => {
-    owls = owls_without_figures()
+    owls = three_owls_without_figures()
     tab = owls.bo.open_tab("/groups/{owls.id}")
     expect tab.is_visible("A server is ranked once every member has given a figure for it.")
     expect tab.texts(css(".unranked li"))
@@ -119,7 +119,7 @@ test "a new group has nothing ranked, and is told why" with scenarios, test_tabs
 
 test "a newcomer unranks every server, and a retired server drops out" with scenarios {
   play(() => {
-    owls = owls_with_figures()
+    owls = three_owls()
     di = add_friend(owls.ann, owls.id, "di")
     expect owls.report().ranking.is_empty()
     owls.enter(di, [("Dallas", 60), ("Virginia", 60)])

@@ -36,7 +36,7 @@ fn saved_earlier(name: Str, by: Release = :first) -> TestGroup {
   (admin, ann, bo, cy) = (signed_in("admin"), signed_in("ann"), signed_in("bo"), signed_in("cy"))
   id = ann.send(Server.groups.mine()).first_where(it => it.name == name)?.id else never
   server_ids = Map.of(ann.send(Server.servers.list()), it => (it.name, it.id))
-  TestGroup { id, captain: ann, admin, ann, bo, cy, server_ids }
+  TestGroup(id, admin, ann, bo, cy, server_ids)
 }
 
 test "nobody in a group that was saved earlier has to confirm, and its offer can be accepted"

@@ -30,6 +30,18 @@ pub data TestGroup {
   server_ids: Map<Text, Text>,  // by name
 }
 
+// This is for a group whose captain is Ann.
+pub fn TestGroup.new(
+  id: Str,
+  admin: TestClient,
+  ann: TestClient,
+  bo: TestClient,
+  cy: TestClient,
+  server_ids: Map<Text, Text>,
+) -> TestGroup {
+  TestGroup { id, captain: ann, admin, ann, bo, cy, server_ids }
+}
+
 // ## Reading
 
 pub fn TestGroup.report(self) -> Report { @captain.send(Server.groups.show(@id)) }
@@ -71,6 +83,11 @@ pub fn id_of(group: Report, name: Str) -> Text {
 
 pub fn add_server(engineer: TestClient, name: Str) -> Text {
   engineer.send(Server.servers.add(Details { name }))
+}
+
+// Returns their ids, by name.
+pub fn add_servers(engineer: TestClient, names: [Text]) -> Map<Text, Text> {
+  Map.of(names, name => (name, add_server(engineer, name)))
 }
 
 pub fn retire(engineer: TestClient, id: Str, is_retired: Bool = true) {
@@ -224,4 +241,31 @@ pub fn TestGroup.mark_failed(self, reason: Str) {
 pub fn TestGroup.carry_out(self) {
   @start_move()
   @mark_done()
+}
+
+// ## Several steps at once
+
+// How far a request has got, in order.
+pub type Milestone = no_request | asked | offered | agreed | accepted | moving | moved
+
+// Takes each step after `from`, as far as `to`. The captain asks and accepts, and only those in
+// `agreeing` agree.
+pub fn TestGroup.advance(
+  self,
+  from: Milestone = :no_request,
+  to: Milestone = :moved,
+  server: Str = "Dallas",
+  agreeing: [TestClient] = [],
+) {
+  for next in Milestone.all.filter(it => Int(from) < Int(it) <= Int(to)) {
+    match next {
+      :no_request => {}
+      :asked => @ask(@captain)
+      :offered => @offer(server)
+      :agreed => for member in agreeing { @agree(member) }
+      :accepted => @accept(@captain)
+      :moving => @start_move()
+      :moved => @mark_done()
+    }
+  }
 }
