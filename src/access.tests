@@ -124,7 +124,7 @@ fn set_up_start(name: Str) -> Customer { set_up_until(name, :moving) }
 fn set_up_until(name: Str, milestone: Milestone) -> Customer {
   set_up_users(name, (group, complaint) => {
     prepare_and_ask(group, complaint)
-    group.advance(from: :asked, to: milestone, server: "Tokyo", agreeing: [copy group.ann])
+    group.advance(from: :asked, to: milestone, server: "Tokyo", agreeing: [group.ann])
   })
 }
 

@@ -46,7 +46,7 @@ test "a correction is mailed, and has to be confirmed even if it's put back" wit
     expect owls.advance(to: :moved) fails e and e.message == "It can go ahead once bo has agreed."
     some(:offered(offer)) = owls.report().progress?.status else never
     expect offer.slowed.map(it => (it.name, it.added)) == [("bo", 105)]
-    owls.advance(from: :offered, to: :moved, agreeing: [copy owls.bo])
+    owls.advance(from: :offered, to: :moved, agreeing: [owls.bo])
     expect owls.report().home.name == "Dallas"
   })
 }
@@ -236,7 +236,7 @@ test "an invitation from before a move is refused too" with scenarios {
   play(() => {
     owls = two_owls()
     joining = Server.membership.join(owls.invite_code(), Seen.of(owls.report().home.id), "Cairo")
-    owls.advance(to: :moved, agreeing: [copy owls.bo])
+    owls.advance(to: :moved, agreeing: [owls.bo])
     expect owls.cy.send(joining) fails e and e.code == "changed_elsewhere"
   })
 }
@@ -309,7 +309,7 @@ test "a form that was open during a move doesn't put the old server back"
     }
 
     wait(3s)
-    owls.advance(from: :asked, to: :moved, agreeing: [copy owls.bo])
+    owls.advance(from: :asked, to: :moved, agreeing: [owls.bo])
     wait(3s)
     expect tab.value("Server you play on now") == owls.server_ids["Dallas"]
     tab.type("Group name", "Larks")

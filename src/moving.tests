@@ -227,7 +227,7 @@ test "a failure heads the group's screen, above its reason, until the request is
     tab.click("Compare Dallas")
     expect tab.texts(css("#comparison h2")) == ["If the group moved to Dallas"]
 
-    owls.advance(to: :moving, agreeing: [copy owls.bo])
+    owls.advance(to: :moving, agreeing: [owls.bo])
     owls.mark_failed("The transfer timed out")
     tab.reload()
     expect tab.texts(css(".request-panel h2, .request-panel blockquote"))
@@ -348,7 +348,7 @@ test "a question that was asked about one start isn't answered for the next"
     fay.send(Server.moving.mark_failed(owls.at_desk(), "It timed out."))
     sees_failure = each(false, true)
     if sees_failure { wait(3s) }
-    owls.advance(from: :asked, to: :accepted, agreeing: [copy owls.bo])
+    owls.advance(from: :asked, to: :accepted, agreeing: [owls.bo])
     fay.send(Server.moving.start(owls.at_desk()))
     wait(3s)
     if sees_failure {

@@ -1,7 +1,8 @@
-// "Save to all my groups". The figures are in scenes/owls.tests.
+// "Save to all my groups". The figures are in scenes/owls.tests, and slow_replies.tests has what
+// happens while its reply is on the way.
 import calls { Edit }
 import tasks
-import test_tabs { BrowserTab, css }
+import test_tabs { css }
 import server/scenarios { TestClient, becomes_true, wait }
 import ./figures { Sheet }
 import ./groups
@@ -11,30 +12,16 @@ import ./moving
 import ./receipts { Receipt }
 import ./scenes/inbox { told }
 import ./scenes/owls { owls_and_larks }
-import ./scenes/screens { alerts, column, left_out }
+import ./scenes/screens { alerts, column, left_out, open_anns_form }
 import ./scenes/steps { Milestone, TestGroup, receipt_of, send_to_all }
-
-// What a member's form has for London, Dallas and Tokyo, as in "180 - 150".
-fn figures_of(group: TestGroup, member: TestClient) -> Text {
-  sheet = member.send(Server.figures.mine(group.id))
-  names: List<Text> = ["London", "Dallas", "Tokyo"]
-  names
-    .map(name => {
-      delay = sheet.figures.first_where(it => it.server_name == name)?.delay else return "-"
-      "{delay}"
-    })
-    .join(" ")
-}
-
-fn anns(group: TestGroup) -> Text { figures_of(group, group.ann) }
 
 test "a save to all replaces my figures in each group, once, and leaves my place" with scenarios {
   play(() => {
     (owls, larks) = owls_and_larks()
     (owls_lines, larks_lines) = (owls.lines(), larks.lines())
     expect owls.save_to_all([("London", 190)]) == Receipt { changed: ["Owls", "Larks"] }
-    expect anns(owls) == "190 40 150" and anns(larks) == "190 40 150"
-    expect figures_of(owls, owls.bo) == "15 120 240" and figures_of(larks, larks.cy) == "30 100 220"
+    expect owls.anns_figures() == "190 40 150" and larks.anns_figures() == "190 40 150"
+    expect owls.figures_of(owls.bo) == "15 120 240" and larks.figures_of(larks.cy) == "30 100 220"
     expect larks.report().players.map(it => it.place) == ["Cairo", "Texas"]
     expect owls.lines()[0] == "ann changed London from 200 to 190 ms"
       and owls.lines()[1..] == owls_lines
@@ -44,7 +31,7 @@ test "a save to all replaces my figures in each group, once, and leaves my place
       == ["Dallas 100", "London 190", "Tokyo 220"]
 
     owls.enter(owls.ann, [("London", 195)])
-    expect anns(owls) == "195 40 150" and anns(larks) == "190 40 150"
+    expect owls.anns_figures() == "195 40 150" and larks.anns_figures() == "190 40 150"
   })
 }
 
@@ -54,7 +41,7 @@ test "figures that weren't edited are copied, and a group that has them gets no 
     (owls, larks) = owls_and_larks()
     (owls_lines, larks_lines) = (owls.lines(), larks.lines())
     for changed in [Receipt { changed: ["Larks"] }, Receipt {}] {
-      expect owls.save_to_all() == changed and anns(larks) == "200 40 150"
+      expect owls.save_to_all() == changed and larks.anns_figures() == "200 40 150"
       expect owls.lines() == owls_lines and larks.lines()[1..] == larks_lines
     }
   })
@@ -64,7 +51,7 @@ test "a blank is saved in its own group, and isn't copied" with scenarios {
   play(() => {
     (owls, larks) = owls_and_larks()
     expect larks.save_to_all([("Tokyo", none)]) == Receipt { changed: ["Owls", "Larks"] }
-    expect anns(larks) == "180 - -" and anns(owls) == "180 40 150"
+    expect larks.anns_figures() == "180 - -" and owls.anns_figures() == "180 40 150"
   })
 }
 
@@ -93,7 +80,8 @@ test "a figure is only copied to a group whose form has its server" with scenari
     expect wrens.save_to_all([("London", 170), ("Tokyo", 160)]).changed
       == ["Owls", "Larks", "Wrens"]
     owls.retire("Tokyo", is_retired: false)
-    expect (anns(owls), anns(larks), anns(wrens)) == ("170 40 150", "170 - 150", "170 - 160")
+    expect (owls.anns_figures(), larks.anns_figures(), wrens.anns_figures())
+      == ("170 40 150", "170 - 150", "170 - 160")
   })
 }
 
@@ -103,7 +91,7 @@ test "a figure that's kept out of sight for a retired server isn't copied" with 
     wrens = wrens_on_retired_tokyo(owls)
     wrens.enter(owls.ann, [("Tokyo", 160)])
     _ = owls.save_to_all()
-    expect anns(wrens) == "200 40 160"
+    expect wrens.anns_figures() == "200 40 160"
   })
 }
 
@@ -117,11 +105,12 @@ test "my groups are those that I'm in when the save arrives" with scenarios {
 
     expect owls.ann.send(from_larks) fails e and e.kind is :not_found
     expect send_to_all(owls.ann, from_owls) == Receipt { changed: ["Owls"] }
-    expect anns(owls) == "190 40 150" and (larks.report(), larks.lines()) == before
+    expect owls.anns_figures() == "190 40 150" and (larks.report(), larks.lines()) == before
 
     sent_early = owls.pressing()
     larks.join(owls.ann, "Texas")
-    expect send_to_all(owls.ann, sent_early).changed == ["Larks"] and anns(larks) == "190 40 150"
+    expect send_to_all(owls.ann, sent_early).changed == ["Larks"]
+      and larks.anns_figures() == "190 40 150"
   })
 }
 
@@ -138,7 +127,7 @@ test "a form that's out of date, or has made-up servers, is saved nowhere" with 
     expect owls.ann.send(Server.figures.save_to_all(owls.id, 1, Edit.of(was, made_up))) fails e
       and e.kind is :invalid
     expect owls.ann.send(Server.receipts.of_press(1)) is none
-    expect anns(owls) == "195 40 150" and anns(larks) == "180 - 150"
+    expect owls.anns_figures() == "195 40 150" and larks.anns_figures() == "180 - 150"
   })
 }
 
@@ -170,10 +159,10 @@ test "the daily limit counts every group's line, and refuses them all" with scen
 
     before = (owls.lines(), larks.lines())
     expect owls.save_to_all([("London", 190)]) fails e and e.message.contains("try again tomorrow")
-    expect anns(owls) == "200 40 150" and anns(larks) == "180 - 150"
+    expect owls.anns_figures() == "200 40 150" and larks.anns_figures() == "180 - 150"
     expect (owls.lines(), larks.lines()) == before
     owls.enter(owls.ann, [("London", 190)])
-    expect anns(owls) == "190 40 150" and anns(larks) == "180 - 150"
+    expect owls.anns_figures() == "190 40 150" and larks.anns_figures() == "180 - 150"
   })
 }
 
@@ -202,11 +191,12 @@ test "a group whose move is under way is left as it was, and named if it differs
     expect larks.save_to_all([("London", 200)]) == Receipt { changed: ["Larks"] }
     expect larks.save_to_all([("London", 170)])
       == Receipt { changed: ["Larks"], held_still: ["Owls"] }
-    expect anns(larks) == "170 - 150" and (owls.report(), owls.lines()) == before
+    expect larks.anns_figures() == "170 - 150" and (owls.report(), owls.lines()) == before
 
     owls.mark_done()
-    expect anns(owls) == "200 40 150"
-    expect larks.save_to_all() == Receipt { changed: ["Owls"] } and anns(owls) == "170 40 150"
+    expect owls.anns_figures() == "200 40 150"
+    expect larks.save_to_all() == Receipt { changed: ["Owls"] }
+      and owls.anns_figures() == "170 40 150"
   })
 }
 
@@ -214,8 +204,9 @@ test "a moving group's own form can be copied, but not changed" with scenarios {
   play(() => {
     (owls, larks) = owls_and_larks(:moving)
     expect owls.save_to_all([("London", 190)]) fails e and e.message.contains("move is under way")
-    expect anns(larks) == "180 - 150"
-    expect owls.save_to_all() == Receipt { changed: ["Larks"] } and anns(larks) == "200 40 150"
+    expect larks.anns_figures() == "180 - 150"
+    expect owls.save_to_all() == Receipt { changed: ["Larks"] }
+      and larks.anns_figures() == "200 40 150"
   })
 }
 
@@ -232,8 +223,8 @@ test "a save to all that races a start either ends the acceptance or leaves the 
       owls.ann.new_call(larks.pressing([("London", 30)])),
     ]
     succeeded = simulate(only: [], () => tasks.map_index(2, i => racing[i].send().status() == 200))
-    expect succeeded[1] and anns(larks) == "30 - 150"
-    expect anns(owls) == if succeeded[0] { "200 40 150" } else { "30 40 150" }
+    expect succeeded[1] and larks.anns_figures() == "30 - 150"
+    expect owls.anns_figures() == if succeeded[0] { "200 40 150" } else { "30 40 150" }
     expect owls.report().handover.is_accepted == succeeded[0]
   })
 }
@@ -251,9 +242,9 @@ test "of two saves to all at once, one wins in both groups, and a friend's save 
     ]
     succeeded = simulate(only: [], () => tasks.map_index(3, i => racing[i].send().status() == 200))
     expect succeeded[0] != succeeded[1] and succeeded[2]
-    expect (anns(owls), anns(larks))
+    expect (owls.anns_figures(), larks.anns_figures())
       == if succeeded[0] { ("190 40 150", "190 40 150") } else { ("170 40 150", "170 - 150") }
-    expect figures_of(larks, larks.cy) == "31 100 220"
+    expect larks.figures_of(larks.cy) == "31 100 220"
   })
 }
 
@@ -265,7 +256,8 @@ test "a crash or a failing disk saves every group or none, and a retry names the
     saving = owls.pressing([("London", 190)])
     same_call = owls.ann.with_header("idempotency-key", "save")
     _ = simulate(() => same_call.post_call(saving))
-    expect (anns(owls), anns(larks)) is ("200 40 150", "180 - 150") | ("190 40 150", "190 40 150")
+    expect (owls.anns_figures(), larks.anns_figures()) is ("200 40 150", "180 - 150")
+      | ("190 40 150", "190 40 150")
     _ = same_call.send(saving)
     expect receipt_of(owls.ann) == Receipt { changed: ["Owls", "Larks"] }
     expect owls.lines()[1..] == owls_lines and larks.lines()[1..] == larks_lines
@@ -274,23 +266,21 @@ test "a crash or a failing disk saves every group or none, and a retry names the
 
 // ## The form
 
-fn open_form(group: TestGroup) -> BrowserTab { group.ann.open_tab("/groups/{group.id}/figures") }
-
 test "the form names the groups that changed, and then goes on from what it saved"
     with scenarios, test_tabs {
   play(() => {
     (owls, larks) = owls_and_larks()
-    tab = open_form(owls)
+    tab = open_anns_form(owls)
     tab.type("London", "190")
     tab.click("Save to all my groups")
     expect alerts(tab) == ["Your figures changed in Owls and Larks."]
     expect tab.value("London") == "190" and column(tab, 2) == ["40", "190", "150"]
-    expect anns(larks) == "190 40 150"
+    expect larks.anns_figures() == "190 40 150"
 
     tab.type("London", "195")
     if each(true, false) { tab.click("Save my figures") } else { tab.press_in("London", "enter") }
     expect alerts(tab) == ["Your figures are saved."]
-    expect anns(owls) == "195 40 150" and anns(larks) == "190 40 150"
+    expect owls.anns_figures() == "195 40 150" and larks.anns_figures() == "190 40 150"
     wait(10s)
 
     tab.click("Save to all my groups")
@@ -304,84 +294,21 @@ test "the form names the groups that changed, and then goes on from what it save
   })
 }
 
-fn type_keys(tab: BrowserTab, keys: Str) {
-  for key in keys.chars { tab.press("{key}") }
-}
-
-test "a figure that's typed over a selection replaces it, before the reply or after"
-    with scenarios, test_tabs {
-  types_before_reply = each(true, false)
-  play(() => {
-    (owls, larks) = owls_and_larks()
-    tab = open_form(owls)
-    tab.type("London", "190")
-    tab.set_network(:late_reply(1s))
-    tab.click("Save to all my groups")
-    tab.press_in("Dallas", "ctrl+a")
-    if not types_before_reply { wait(2s) }
-    type_keys(tab, "45")
-    wait(2s)
-    expect tab.value("Dallas") == "45"
-
-    tab.click("Save to all my groups")
-    expect anns(owls) == "190 45 150" and anns(larks) == "190 45 150"
-  })
-}
-
-test "a selection outlasts the reply, even in a figure that's saved with another spelling"
-    with scenarios, test_tabs {
-  (button, spelling) = (each("Save my figures", "Save to all my groups"), each("0190", "190 "))
-  play(() => {
-    (owls, _) = owls_and_larks()
-    tab = open_form(owls)
-    tab.type("London", spelling)
-    tab.set_network(:late_reply(1s))
-    tab.click(button)
-    tab.press_in("London", "ctrl+a")
-    wait(2s)
-    type_keys(tab, "45")
-    expect tab.value("London") == "45" and anns(owls) == "190 40 150"
-  })
-}
-
-test "a press during a save is refused with the reason, but a double click is one press"
-    with scenarios, test_tabs {
-  play(() => {
-    (owls, larks) = owls_and_larks()
-    tab = open_form(owls)
-    tab.type("London", "190")
-    tab.set_network(:late_reply(1500ms))
-    tab.click("Save my figures")
-    wait(600ms)
-    tab.click("Save to all my groups")
-    wait(2s)
-    expect alerts(tab) == [
-      "That wasn't saved, since your last save was still on its way.",
-      "Your figures are saved.",
-    ]
-    expect anns(owls) == "190 40 150" and anns(larks) == "180 - 150"
-    wait(10s)
-
-    if each(false, true) { tab.set_network(:late_reply(1s)) }
-    tab.double_click("Save to all my groups")
-    wait(2s)
-    expect alerts(tab) == ["Your figures changed in Larks."]
-  })
-}
-
 test "an invalid figure is saved in no group, and what was typed stays" with scenarios, test_tabs {
   play(() => {
     (owls, larks) = owls_and_larks()
-    tab = open_form(owls)
+    tab = open_anns_form(owls)
     tab.type("London", "190")
     tab.type("Tokyo", "0")
     tab.click("Save to all my groups")
     expect tab.is_visible("Enter a whole number from 1 to 9,999.") and alerts(tab).is_empty()
-    expect anns(owls) == "200 40 150" and anns(larks) == "180 - 150"
+    expect owls.anns_figures() == "200 40 150" and larks.anns_figures() == "180 - 150"
 
     tab.type("Tokyo", "")
     tab.click("Save to all my groups")
-    expect anns(owls) == "190 40 -" and anns(larks) == "190 40 150" and tab.value("Tokyo") == ""
+    expect owls.anns_figures() == "190 40 -"
+      and larks.anns_figures() == "190 40 150"
+      and tab.value("Tokyo") == ""
 
     // The last save's news mustn't be taken for this one's.
     tab.type("Tokyo", "0")
@@ -396,7 +323,7 @@ test "only someone in more than one group has the button" with scenarios, test_t
     expect owls.bo.open_tab("/groups/{owls.id}/figures").texts(css("form button"))
       == ["Save my figures"]
 
-    tab = open_form(owls)
+    tab = open_anns_form(owls)
     tab.type("London", "190")
     tab.set_network(:late_request(5s))
     tab.click("Save to all my groups")
@@ -412,7 +339,7 @@ test "the form says which group was held still, and why a save is refused"
     with scenarios, test_tabs {
   play(() => {
     (owls, larks) = owls_and_larks(:moving)
-    tab = open_form(larks)
+    tab = open_anns_form(larks)
     tab.click("Save to all my groups")
     expect alerts(tab) == ["No group's figures changed. {left_out}"]
 
@@ -427,39 +354,6 @@ test "the form says which group was held still, and why a save is refused"
   })
 }
 
-test "someone who leaves the form before the reply reads the report there, for as long as they like"
-    with scenarios, test_tabs {
-  (link, title) = each(("Overview", "Larks"), ("Groups", "Your groups"))
-  play(() => {
-    (owls, larks) = owls_and_larks(:moving)
-    tab = open_form(larks)
-    tab.type("London", "170")
-    tab.set_network(:late_reply(1s))
-    tab.click("Save to all my groups")
-    tab.click(link)
-    for pause in [2s, 1m] {
-      wait(pause)
-      expect tab.title() == title and not tab.is_visible("Save my figures")
-      expect tab.has_text(css("body"), "Your figures changed in Larks.")
-      expect tab.has_text(css("body"), left_out)
-    }
-  })
-}
-
-test "the report is shown even on the screen that says she's no longer in the group"
-    with scenarios, test_tabs {
-  play(() => {
-    (_, larks) = owls_and_larks()
-    tab = open_form(larks)
-    tab.set_network(:late_reply(1s))
-    tab.click("Save to all my groups")
-    larks.remove("ann")
-    wait(5s)
-    expect tab.is_visible("You aren't in that group.")
-    expect alerts(tab) == ["Your figures changed in Owls."]
-  })
-}
-
 fn warning_about(groups: Str) -> Text {
   "An agreement or an acceptance stands in {groups}. If saving to all your groups changes a figure there, that group's agreements and acceptance end."
 }
@@ -469,11 +363,11 @@ test "the form warns that a save to all would end another group's agreements, an
   play(() => {
     (owls, larks) = owls_and_larks(:agreed)
     owls.accept(owls.bo)
-    tab = open_form(larks)
+    tab = open_anns_form(larks)
     expect alerts(tab) == [warning_about("Owls")]
     tab.click("Save to all my groups")
     some(:offered(offer)) = owls.report().progress?.status else never
-    expect anns(owls) == "180 40 150"
+    expect owls.anns_figures() == "180 40 150"
       and offer.accepted is none
       and offer.slowed[0].consent is :lapsed
     expect alerts(tab) == ["Your figures changed in Owls."]
@@ -484,7 +378,7 @@ test "the warning comes with an agreement, and goes when the move starts"
     with scenarios, test_tabs {
   play(() => {
     (owls, larks) = owls_and_larks(:offered)
-    tab = open_form(larks)
+    tab = open_anns_form(larks)
     expect alerts(tab).is_empty()
     owls.agree(owls.bo)
     expect becomes_true(5s, () => alerts(tab) == [warning_about("Owls")])
@@ -526,15 +420,15 @@ test "the form names just the other groups that a save to all would set back" (
       group.enter(owls.ann, [("London", 180), ("Dallas", 40)])
     }
 
-    owls_stage.reach(owls, [copy owls.bo])
+    owls_stage.reach(owls, [owls.bo])
     wrens_stage.reach(wrens, [])
     own_stage: Stage = if larks_stage is :moving { :accepted } else { larks_stage }
-    own_stage.reach(larks, [copy larks.cy])
+    own_stage.reach(larks, [larks.cy])
     if is_offer_retired and owls_stage is not :moving and wrens_stage is not :moving {
       owls.retire("Dallas")
     }
 
-    warnings = alerts(open_form(larks)).filter(it => it.contains("all your groups"))
+    warnings = alerts(open_anns_form(larks)).filter(it => it.contains("all your groups"))
     others = [copy owls, copy wrens]
     before = others.map(group => consents(group))
     _ = larks.save_to_all([("London", 170)])
@@ -550,25 +444,11 @@ fn consents(group: TestGroup) -> Int {
   offer.slowed.count(it => it.consent is :agreed) + if offer.accepted is none { 0 } else { 1 }
 }
 
-test "if the reply is lost, the groups are still named, and each has one line"
-    with scenarios, test_tabs {
-  play(() => {
-    (owls, larks) = owls_and_larks()
-    (tab, owls_lines, larks_lines) = (open_form(owls), owls.lines(), larks.lines())
-    tab.type("London", "190")
-    tab.set_network(:lost_reply(1))
-    tab.click("Save to all my groups")
-    wait(30s)
-    expect alerts(tab) == ["Your figures changed in Owls and Larks."]
-    expect owls.lines()[1..] == owls_lines and larks.lines()[1..] == larks_lines
-  })
-}
-
 test "a figure that was saved on another device isn't undone by a save to all"
     with scenarios, test_tabs {
   play(() => {
     (owls, larks) = owls_and_larks()
-    tab = open_form(owls)
+    tab = open_anns_form(owls)
     tab.type("London", "190")
     is_in_flight = each(true, false)
     if is_in_flight {
@@ -586,10 +466,10 @@ test "a figure that was saved on another device isn't undone by a save to all"
     // The form stops one press to mark the change, even if the server has already refused one.
     tab.click("Save to all my groups")
     expect tab.is_visible("This changed while you were editing.")
-    expect anns(owls) == "200 40 155" and anns(larks) == "180 - 150"
+    expect owls.anns_figures() == "200 40 155" and larks.anns_figures() == "180 - 150"
     expect tab.value("London") == "190" and tab.value("Tokyo") == "155"
     tab.click("Save to all my groups")
-    expect anns(owls) == "190 40 155" and anns(larks) == "190 40 155"
+    expect owls.anns_figures() == "190 40 155" and larks.anns_figures() == "190 40 155"
   })
 }
 
@@ -602,7 +482,7 @@ test "twenty groups with the longest names are all named, and fit a phone"
       _ = owls.ann.send(Server.groups.start(name, owls.server_ids["London"], "Austin"))
     }
 
-    tab = open_form(larks)
+    tab = open_anns_form(larks)
     tab.resize(390, 800)
     tab.type("London", "170")
     tab.click("Save to all my groups")

@@ -4,7 +4,7 @@ import server/scenarios { wait }
 import ./groups
 import ./main { play }
 import ./scenes/owls { owls_and_larks, two_owls }
-import ./scenes/screens { left_out }
+import ./scenes/screens { alerts, left_out, open_anns_form }
 import ./scenes/steps { TestGroup }
 
 type Trouble = late_reply | late_request | lost_reply
@@ -106,6 +106,46 @@ test "a save's reply alters nothing that was typed or selected, and the next pre
   })
 }
 
+fn type_keys(tab: BrowserTab, keys: Str) {
+  for key in keys.chars { tab.press("{key}") }
+}
+
+test "a figure that's typed over a selection replaces it, before the reply or after"
+    with scenarios, test_tabs {
+  types_before_reply = each(true, false)
+  play(() => {
+    (owls, larks) = owls_and_larks()
+    tab = open_anns_form(owls)
+    tab.type("London", "190")
+    tab.set_network(:late_reply(1s))
+    tab.click("Save to all my groups")
+    tab.press_in("Dallas", "ctrl+a")
+    if not types_before_reply { wait(2s) }
+    type_keys(tab, "45")
+    wait(2s)
+    expect tab.value("Dallas") == "45"
+
+    tab.click("Save to all my groups")
+    expect owls.anns_figures() == "190 45 150" and larks.anns_figures() == "190 45 150"
+  })
+}
+
+test "a selection outlasts the reply, even in a figure that's saved with another spelling"
+    with scenarios, test_tabs {
+  (button, spelling) = (each("Save my figures", "Save to all my groups"), each("0190", "190 "))
+  play(() => {
+    (owls, _) = owls_and_larks()
+    tab = open_anns_form(owls)
+    tab.type("London", spelling)
+    tab.set_network(:late_reply(1s))
+    tab.click(button)
+    tab.press_in("London", "ctrl+a")
+    wait(2s)
+    type_keys(tab, "45")
+    expect tab.value("London") == "45" and owls.anns_figures() == "190 40 150"
+  })
+}
+
 // ## Pressing again
 // The page resends a save after 2 s, and that try isn't held, so a reply that's 3 s late takes 2.
 
@@ -160,6 +200,31 @@ test "each fresh press is saved, or else the form says that it wasn't until the 
       expect form_errors(tab) == told and tab.value(label) == text
       if not is_on_its_way { expect form.saved(owls) == last_sent }
     }
+  })
+}
+
+test "a press during a save is refused with the reason, but a double click is one press"
+    with scenarios, test_tabs {
+  play(() => {
+    (owls, larks) = owls_and_larks()
+    tab = open_anns_form(owls)
+    tab.type("London", "190")
+    tab.set_network(:late_reply(1500ms))
+    tab.click("Save my figures")
+    wait(600ms)
+    tab.click("Save to all my groups")
+    wait(2s)
+    expect alerts(tab) == [
+      "That wasn't saved, since your last save was still on its way.",
+      "Your figures are saved.",
+    ]
+    expect owls.anns_figures() == "190 40 150" and larks.anns_figures() == "180 - 150"
+    wait(10s)
+
+    if each(false, true) { tab.set_network(:late_reply(1s)) }
+    tab.double_click("Save to all my groups")
+    wait(2s)
+    expect alerts(tab) == ["Your figures changed in Larks."]
   })
 }
 
@@ -314,5 +379,54 @@ test "what became of a save to all is told wherever its saver has gone" (
     wander(tab, then)
     expect tab.has_text(css("body"), "Your figures changed in Larks.")
     expect tab.has_text(css("body"), left_out)
+  })
+}
+
+test "someone who leaves the form before the reply reads the report there, for as long as they like"
+    with scenarios, test_tabs {
+  (link, title) = each(("Overview", "Larks"), ("Groups", "Your groups"))
+  play(() => {
+    (owls, larks) = owls_and_larks(:moving)
+    tab = open_anns_form(larks)
+    tab.type("London", "170")
+    tab.set_network(:late_reply(1s))
+    tab.click("Save to all my groups")
+    tab.click(link)
+    for pause in [2s, 1m] {
+      wait(pause)
+      expect tab.title() == title and not tab.is_visible("Save my figures")
+      expect tab.has_text(css("body"), "Your figures changed in Larks.")
+      expect tab.has_text(css("body"), left_out)
+    }
+  })
+}
+
+test "the report is shown even on the screen that says she's no longer in the group"
+    with scenarios, test_tabs {
+  play(() => {
+    (_, larks) = owls_and_larks()
+    tab = open_anns_form(larks)
+    tab.set_network(:late_reply(1s))
+    tab.click("Save to all my groups")
+    larks.remove("ann")
+    wait(5s)
+    expect tab.is_visible("You aren't in that group.")
+    expect alerts(tab) == ["Your figures changed in Owls."]
+  })
+}
+
+// ## A lost reply
+
+test "if the reply is lost, the groups are still named, and each has one line"
+    with scenarios, test_tabs {
+  play(() => {
+    (owls, larks) = owls_and_larks()
+    (tab, owls_lines, larks_lines) = (open_anns_form(owls), owls.lines(), larks.lines())
+    tab.type("London", "190")
+    tab.set_network(:lost_reply(1))
+    tab.click("Save to all my groups")
+    wait(30s)
+    expect alerts(tab) == ["Your figures changed in Owls and Larks."]
+    expect owls.lines()[1..] == owls_lines and larks.lines()[1..] == larks_lines
   })
 }

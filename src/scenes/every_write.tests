@@ -34,7 +34,7 @@ pub fn go_through_every_step(group: TestGroup, complaint: Str) {
   group.accept(ann)
   group.start_move()
   group.mark_failed("It timed out.")
-  group.advance(from: :asked, to: :moved, server: "Tokyo", agreeing: [copy ann])
+  group.advance(from: :asked, to: :moved, server: "Tokyo", agreeing: [ann])
   group.ask(ann, complaint)
 }
 

@@ -34,7 +34,7 @@ pub fn three_owls(milestone: Milestone = :no_request) -> TestGroup {
   owls.enter(owls.cy, [("Virginia", 130), ("Dallas", 130), ("London", 210), ("Lisbon", 150)])
   if milestone is :no_request { return owls }
   owls.ask(owls.cy, "I lag in every fight.")
-  owls.advance(from: :asked, to: milestone, agreeing: [copy owls.ann])
+  owls.advance(from: :asked, to: milestone, agreeing: [owls.ann])
   owls
 }
 
@@ -52,7 +52,7 @@ pub fn two_owls(milestone: Milestone = :no_request) -> TestGroup {
   owls.join(owls.bo, "Boston")
   owls.enter(owls.ann, [("London", 200), ("Dallas", 40), ("Tokyo", 150)])
   owls.enter(owls.bo, [("London", 15), ("Dallas", 120), ("Tokyo", 240)])
-  owls.advance(to: milestone, agreeing: [copy owls.bo])
+  owls.advance(to: milestone, agreeing: [owls.bo])
   owls
 }
 

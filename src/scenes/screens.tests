@@ -1,5 +1,10 @@
-// Reading a screen. A reader that only one file needs stays in that file.
+// Opening and reading screens. A helper that only one file needs stays in that file.
 import test_tabs { BrowserTab, css }
+import ./steps { TestGroup }
+
+pub fn open_anns_form(group: TestGroup) -> BrowserTab {
+  group.ann.open_tab("/groups/{group.id}/figures")
+}
 
 // The headings of the panel at the top of a group's overview.
 pub fn headline(tab: BrowserTab) -> Text { tab.texts(css(".request-panel h2")).join(" | ") }

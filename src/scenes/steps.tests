@@ -65,6 +65,20 @@ pub fn TestGroup.accepted_by(self) -> Text? {
   offer.accepted?.by
 }
 
+// What a member's form has for London, Dallas and Tokyo, as in "180 - 150".
+pub fn TestGroup.figures_of(self, member: TestClient) -> Text {
+  sheet = member.send(Server.figures.mine(@id))
+  names: List<Text> = ["London", "Dallas", "Tokyo"]
+  names
+    .map(name => {
+      delay = sheet.figures.first_where(it => it.server_name == name)?.delay else return "-"
+      "{delay}"
+    })
+    .join(" ")
+}
+
+pub fn TestGroup.anns_figures(self) -> Text { @figures_of(@ann) }
+
 // The removed players whom the engineer's screen names.
 pub fn TestGroup.removed_names(self) -> List<Text> {
   @admin.send(Server.removals.since_move(@id)).map(it => it.name)
