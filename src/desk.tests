@@ -3,8 +3,8 @@ import test_tabs { css }
 import server/scenarios { becomes_true, wait }
 import ./main { play }
 import ./membership
-import ./scenes/accounts { invited }
-import ./scenes/owls { three_owls }
+import ./scenes/accounts { invited, joined }
+import ./scenes/owls { three_owls, two_owls }
 import ./scenes/screens { column }
 import ./servers { Details }
 
@@ -33,6 +33,28 @@ test "open requests come first, and the one that has waited longest leads" with 
 
     owls.decline("No.")
     expect owls.admin.send(Server.desk.queue()).map(it => it.group) == ["Second", "Third", "Owls"]
+  })
+}
+
+test "the desk lists the latest hundred closed requests, and an earlier one can still be opened"
+    with scenarios, test_tabs {
+  set_time_limit(5m)
+  play(() => {
+    owls = two_owls(:asked)
+    captains = List.filled_by(6, i => joined("captain{i}"))  // Each can be in 20 groups.
+    others = List.filled_by(101, i => {
+      wait(1s)
+      group = owls.start_another(captains[i % 6], "Group {i + 1}")
+      group.enter(group.captain, [("London", 90), ("Dallas", 50)])
+      group.ask(group.captain)
+      group.withdraw(group.captain)
+      group
+    })
+
+    listed = owls.admin.send(Server.desk.queue()).map(it => it.group)
+    expect listed[0] == "Owls" and listed[1..] == List.filled_by(100, i => "Group {101 - i}")
+    tab = owls.admin.open_tab("/desk/{others[0].id}")
+    expect tab.texts(css("main > header :is(h1, .badge)")) == ["Group 1", "Withdrawn"]
   })
 }
 

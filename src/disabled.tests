@@ -75,6 +75,19 @@ test "the engineer's screens say so before the press, and only for that group"
   })
 }
 
+test "the desk tells of a retired server ahead of a disabled player" with scenarios, test_tabs {
+  play(() => {
+    owls = two_owls(:agreed)
+    owls.accept(owls.bo)
+    set_disabled(owls, id_of(owls.report(), "bo"))
+    tab = owls.admin.open_tab("/desk")
+    expect column(tab, 1, within: ".moves") == ["Owls"]
+      and column(tab, 7, within: ".moves") == ["Player disabled"]
+    owls.retire("Dallas")
+    expect becomes_true(5s, () => column(tab, 7, within: ".moves") == ["Server retired"])
+  })
+}
+
 test "someone who isn't slowed holds up no start, and nobody holds up a move that's under way"
     with scenarios {
   play(() => {

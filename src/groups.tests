@@ -5,7 +5,7 @@ import ./main { play }
 import ./membership
 import ./requests
 import ./scenes/accounts { joined, signed_in }
-import ./scenes/owls { three_owls }
+import ./scenes/owls { three_owls, two_owls }
 import ./scenes/steps { TestGroup, add_server, join_by_link, retire }
 
 test "a player starts a group, and finds it on their first screen" with scenarios, test_tabs {
@@ -110,6 +110,20 @@ test "nobody else can, and the server is fixed while a request is open" with sce
     expect not owls.ann.open_tab("/groups/{owls.id}/members").is_visible("Server you play on now")
     expect owls.ann.send(moving) fails e and e.message.starts_with("While a request is open")
     expect owls.ann.send(renaming).name == "Larks"
+  })
+}
+
+test "settings that name a retired server are refused whole" with scenarios {
+  play(() => {
+    owls = two_owls()
+    owls.retire("Tokyo")
+    lines = owls.lines()
+    saved = Settings { name: "Owls", home_id: owls.server_ids["London"] }
+    typed = Settings { name: "Night Owls", home_id: owls.server_ids["Tokyo"] }
+    expect owls.ann.send(Server.groups.update(owls.id, Edit.of(saved, typed))) fails e
+      and e.message == "Tokyo has been retired."
+    group = owls.report()
+    expect (group.name, group.home.name) == ("Owls", "London") and owls.lines() == lines
   })
 }
 

@@ -3,7 +3,7 @@ import server/scenarios { becomes_true, wait }
 import ./main { play }
 import ./membership
 import ./scenes/accounts { joined }
-import ./scenes/owls { three_owls }
+import ./scenes/owls { three_owls, two_owls }
 import ./scenes/screens { history_shown }
 import ./scenes/steps { TestGroup }
 
@@ -38,6 +38,28 @@ test "the history tells the whole story, newest first" with scenarios, test_tabs
     tab.click("Older")
     expect history_shown(tab) == ["bo joined", "ann started the group"]
       and not tab.is_visible("Older")
+  })
+}
+
+test "Newest goes back to the latest lines, and so does sending a message"
+    with scenarios, test_tabs {
+  play(() => {
+    owls = two_owls()
+    messages = List.filled_by(12, i => "Message {i + 1}")
+    for text in messages { owls.bo.send(Server.history.say(owls.id, text)) }
+    tab = owls.ann.open_tab("/groups/{owls.id}")
+    expect tab.texts(css(".said")) == messages.reversed() and not tab.is_visible("Newest")
+
+    tab.click("Older")
+    expect tab.texts(css(".said")).is_empty()
+      and history_shown(tab).last() == "ann started the group"
+    tab.click("Newest")
+    expect tab.texts(css(".said")) == messages.reversed()
+
+    tab.click("Older")
+    tab.type("Message", "Hello")
+    tab.click("Send")
+    expect tab.texts(css(".said"))[..2] == ["Hello", "Message 12"] and not tab.is_visible("Newest")
   })
 }
 

@@ -1,8 +1,9 @@
 import tasks
-import test_tabs { css, open_tab }
+import test_tabs { BrowserTab, css, open_tab }
 import server/scenarios { TestClient, becomes_true, kill, start, wait }
 import ./main { play }
 import ./scenes/accounts { join_by_form, joined, signed_in }
+import ./scenes/owls { two_owls }
 import ./scenes/steps { add_friend, add_server, id_of, join_by_link }
 
 fn seen_home(member: TestClient, id: Str) -> Seen<Text> {
@@ -18,6 +19,12 @@ fn new_group() -> (TestClient, Text) {
 
 fn names(member: TestClient, id: Str) -> List<Text> {
   member.send(Server.groups.show(id)).players.map(player => player.name)
+}
+
+// Each of a scene's browsers reaches the app by its own host, so only a link's code can be
+// compared.
+fn code_shown(tab: BrowserTab) -> Text {
+  tab.value("The group's link").cut_text("/join/").1 else panic("that isn't an invitation")
 }
 
 test "a friend with no account joins by the link that a member copied" with scenarios, test_tabs {
@@ -60,6 +67,28 @@ test "a group's id, or a link that was replaced, lets nobody in" with scenarios 
   })
 }
 
+test "the captain replaces the link once they've said so, and every screen has the new one"
+    with scenarios, test_tabs {
+  play(() => {
+    owls = two_owls()
+    (tab, bos_tab) = (
+      owls.ann.open_tab("/groups/{owls.id}/members"),
+      owls.bo.open_tab("/groups/{owls.id}/members"),
+    )
+    old_code = code_shown(tab)
+    tab.click("Replace the link")
+    tab.click("Cancel")
+    expect code_shown(tab) == old_code and owls.invite_code() == old_code
+
+    tab.click("Replace the link")
+    tab.click("Replace")
+    expect code_shown(tab) != old_code and code_shown(tab) == owls.invite_code()
+    expect becomes_true(5s, () => code_shown(bos_tab) == code_shown(tab))
+    expect owls.cy.open_tab("/join/{old_code}")
+      .is_visible("That link no longer works. Ask the group for a new one.")
+  })
+}
+
 test "someone whom the captain removes can't see the group or come back" with scenarios, test_tabs {
   play(() => {
     (ann, id) = new_group()
@@ -84,6 +113,15 @@ test "only the captain removes someone or replaces the link" with scenarios, tes
     ann_id = id_of(bo.send(Server.groups.show(id)), "ann")
     expect bo.send(Server.membership.remove(id, ann_id)) fails e and e.kind is :forbidden
     expect bo.send(Server.membership.replace_link(id)) fails e and e.kind is :forbidden
+  })
+}
+
+test "the captain can't remove themselves" with scenarios {
+  play(() => {
+    owls = two_owls()
+    lines = owls.lines()
+    expect owls.remove("ann") fails e and e.message == "To take yourself out, leave the group."
+    expect names(owls.ann, owls.id) == ["ann", "bo"] and owls.lines() == lines
   })
 }
 

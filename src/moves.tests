@@ -5,7 +5,7 @@ import ./desk
 import ./groups
 import ./main { play }
 import ./membership
-import ./scenes/owls { three_owls }
+import ./scenes/owls { three_owls, two_owls }
 import ./scenes/screens { headline }
 import ./scenes/steps { id_of }
 
@@ -24,6 +24,21 @@ test "an engineer offers a server, and the group sees whom it slows" with scenar
     expect bos_tab.is_visible("Dallas isn't possible.")
       and bos_tab.is_visible("If the group moved to Virginia")
     expect bos_tab.texts(css(".consents .two-lines > *")) == ["ann", "75 ms slower"]
+  })
+}
+
+test "the engineer is told when an offer would replace another" with scenarios, test_tabs {
+  play(() => {
+    owls = two_owls(:asked)
+    tab = owls.admin.open_tab("/desk/{owls.id}")
+    tab.click("Offer Dallas…")
+    expect tab.has_text(css("dialog"), "Offer a move to Dallas")
+      and not tab.has_text(css("dialog"), "replace")
+    tab.click("Send the offer")
+
+    tab.click("Compare Tokyo")
+    tab.click("Offer Tokyo…")
+    expect tab.has_text(css("dialog"), "This replaces the offer of Dallas.")
   })
 }
 

@@ -294,6 +294,17 @@ test "the form names the groups that changed, and then goes on from what it save
   })
 }
 
+test "signing out takes the receipt off the screen" with scenarios, test_tabs {
+  play(() => {
+    (owls, _) = owls_and_larks()
+    tab = open_anns_form(owls)
+    tab.click("Save to all my groups")
+    expect alerts(tab) == ["Your figures changed in Larks."]
+    tab.click("Sign out")
+    expect tab.is_visible("Sign in") and not tab.has_text(css("body"), "Your figures changed")
+  })
+}
+
 test "an invalid figure is saved in no group, and what was typed stays" with scenarios, test_tabs {
   play(() => {
     (owls, larks) = owls_and_larks()
