@@ -107,7 +107,7 @@ export mutation offer(
       and made.remark == remark
   }
 
-  var (id, answered) = group_as_seen(db, engineer, tx, seen)
+  var (id, answered) = group_as_seen(db, engineer, tx, seen, :answer)
   servers.check_in_service(db, server_id)
   moves.make_offer(edit answered, Offer {
     id: tx.new_id(),
@@ -130,17 +130,30 @@ export mutation decline(
     == (truth.may_act_on(old db, (old tx).user_id, seen.value)
       and not truth.is_moving(old db, seen.value.terms.step.group_id))
 
-  var (id, answered) = group_as_seen(db, engineer, tx, seen)
+  var (id, answered) = group_as_seen(db, engineer, tx, seen, :answer)
   answered.set_stage(:declined(Refusal { engineer_id: tx.user_id, reason }))
   history.save(edit db, edit tx, id, answered, :declined(reason))
 }
 
-// Returns a group and its id, if its request can be answered and is still as the engineer saw it.
-fn group_as_seen(db: State, engineer: Staff, tx: Tx, seen: Seen<DeskTerms>) -> (Text, Group) {
+// An answer is an offer or a refusal. The steps of a move are in moving.stet.
+pub type Press = answer | move_step
+
+// Returns a group and its id, if the engineer may act on it and it's still as they saw it. If it's
+// too late for an answer, they're told why, and not just that something has changed.
+pub fn group_as_seen(
+  db: State,
+  engineer: Staff,
+  tx: Tx,
+  seen: Seen<DeskTerms>,
+  press: Press,
+) -> (Text, Group) {
   id = seen.value.terms.step.group_id
   found = access.group_to_answer(db, engineer, tx, id)
-  found.check_has_open_request()
-  found.check_is_not_moving()
+  if press is :answer {
+    found.check_has_open_request()
+    found.check_is_not_moving()
+  }
+
   progress.check_desk_terms(seen, found)
   (id, found)
 }

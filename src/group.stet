@@ -107,6 +107,11 @@ pub fn Group.offer(self) -> Offer? {
   if @request?.stage is some(:offered(offer)) { offer } else { none }
 }
 
+// Refuses a step that needs an offer, if there's none.
+pub fn Group.open_offer(self) -> Offer {
+  @offer() else fail calls.invalid("That offer is no longer open.")
+}
+
 // The open offer's acceptance, if one stands.
 pub fn Group.acceptance(self) -> Acceptance? { @offer()?.acceptance }
 

@@ -54,7 +54,7 @@ pub fn make_offer(edit group: Group, take offer: Offer) {
 }
 
 pub fn agree(edit group: Group, member_id: Str) {
-  var offer = group.offer() else fail calls.invalid("That offer is no longer open.")
+  var offer = group.open_offer()
   if not is_slowed_by_offer(group, member_id) {
     fail calls.invalid("This move wouldn't slow you down, so it doesn't need your agreement.")
   }
@@ -72,7 +72,7 @@ pub fn agree(edit group: Group, member_id: Str) {
 }
 
 pub fn take_back(edit group: Group, member_id: Str) {
-  var offer = group.offer() else fail calls.invalid("That offer is no longer open.")
+  var offer = group.open_offer()
   if not offer.agreed.has(member_id) { return }
   offer.agreed.swap_remove(member_id)
   offer.round += 1
@@ -82,7 +82,7 @@ pub fn take_back(edit group: Group, member_id: Str) {
 
 // A second acceptance changes nothing, so the first keeps its place at the desk.
 pub fn accept(edit group: Group, take acceptance: Acceptance) {
-  var offer = group.offer() else fail calls.invalid("That offer is no longer open.")
+  var offer = group.open_offer()
   if offer.acceptance is not none { return }
   offer.acceptance = acceptance
   group.acceptances += 1
@@ -90,7 +90,7 @@ pub fn accept(edit group: Group, take acceptance: Acceptance) {
 }
 
 pub fn start(edit group: Group, take start: Start) {
-  var offer = group.offer() else fail calls.invalid("That offer is no longer open.")
+  var offer = group.open_offer()
   accepted = offer.acceptance else fail calls.invalid("The group hasn't accepted the move.")
   if accepted.start is not none { fail calls.invalid("The move is already under way.") }
   offer.acceptance = Acceptance { ..accepted, start }

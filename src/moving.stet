@@ -3,8 +3,8 @@
 import calls { Seen }
 import server/backend { Staff, Tx }
 import ./access
+import ./desk
 import ./disabled
-import ./group { Group }
 import ./history
 import ./moves
 import ./progress { DeskTerms }
@@ -23,7 +23,7 @@ export mutation start(engineer: Staff, edit db: State, edit tx: Tx, seen: Seen<D
       and not truth.slows_disabled((old tx).members, saved))
   claim if succeeds { truth.is_moving(db, group_id) }
 
-  var (id, started) = group_as_seen(db, engineer, tx, seen)
+  var (id, started) = desk.group_as_seen(db, engineer, tx, seen, :move_step)
   offer = progress.offer_to_go_ahead(db, started)
   moves.start(edit started, Start { engineer_id: tx.user_id, at: tx.now })
   disabled.check_none_is_slowed(db, tx.members, started)
@@ -42,7 +42,7 @@ export mutation mark_done(engineer: Staff, edit db: State, edit tx: Tx, seen: Se
       and not truth.has_open_request(db, group_id)
   }
 
-  var (id, moved) = group_as_seen(db, engineer, tx, seen)
+  var (id, moved) = desk.group_as_seen(db, engineer, tx, seen, :move_step)
 
   // This held at the start, and none of it can have changed. A proof starts from any rows at all.
   offer = progress.offer_to_go_ahead(db, moved)
@@ -69,16 +69,8 @@ export mutation mark_failed(
       and failed.reason == reason
   }
 
-  var (id, staying) = group_as_seen(db, engineer, tx, seen)
+  var (id, staying) = desk.group_as_seen(db, engineer, tx, seen, :move_step)
   server_id = moves.started_offer(staying).server_id
   staying.set_stage(:failed(FailedMove { engineer_id: tx.user_id, server_id, reason }))
   history.save(edit db, edit tx, id, staying, :failed_move(server_id, reason))
-}
-
-// Returns a group and its id, if it's still as the engineer saw it.
-fn group_as_seen(db: State, engineer: Staff, tx: Tx, seen: Seen<DeskTerms>) -> (Text, Group) {
-  id = seen.value.terms.step.group_id
-  found = access.group_to_answer(db, engineer, tx, id)
-  progress.check_desk_terms(seen, found)
-  (id, found)
 }

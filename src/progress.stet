@@ -169,7 +169,7 @@ fn outlook(db: State, of: Group, offer: Offer) -> Outlook {
 pub fn offer_to_go_ahead(db: State, of: Group) -> Offer {
   claim succeeds == truth.can_go_ahead(db, of)
 
-  offer = of.offer() else fail calls.invalid("That offer is no longer open.")
+  offer = of.open_offer()
   if not servers.is_in_service(db, offer.server_id) or moves.obstacle(of, offer) is not none {
     fail calls.invalid(outlook(db, of, offer).text)
   }

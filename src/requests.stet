@@ -116,7 +116,7 @@ export mutation accept(user: User, edit db: State, edit tx: Tx, seen: Seen<Terms
 
   id = seen.value.step.group_id
   var changed = access.own_group(db, user, id)
-  if changed.offer() is none { fail calls.invalid("That offer is no longer open.") }
+  _ = changed.open_offer()  // If it has gone, say so, and not just that something has changed.
   progress.check_terms(seen, changed)
   offer = progress.offer_to_go_ahead(db, changed)
   moves.accept(edit changed, Acceptance { member_id: user.id, at: tx.now })
