@@ -11,9 +11,6 @@ view AccountScreen() at "/account" in Shell {
   var name = Draft.of(@me.name)
   var is_changed = false
 
-  // A form that waited for this would hold back what's typed meanwhile (AGENTS.md).
-  fn send_name(change: Edit<UserName>) { rename(change) }
-
   action rename(change: Edit<UserName>) {
     skip if running
 
@@ -29,7 +26,7 @@ view AccountScreen() at "/account" in Shell {
     key={1}
     on.submit={
       saving.refuse_if_running(rename.running)
-      send_name(form)
+      rename(saving.read_name(form))
     }
   >
     <Field label="Name that others see" value={edit @name} required autocomplete="nickname"/>

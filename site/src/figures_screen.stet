@@ -66,9 +66,6 @@ view FiguresForm(
 ) {
   var draft = Draft.of(sheet)
 
-  // A form that waited for this would hold back what's typed meanwhile (AGENTS.md).
-  fn send(change: Edit<Sheet>, to_all: Bool?) { save(change, to_all == true) }
-
   action save(change: Edit<Sheet>, to_all: Bool) {
     skip if running
 
@@ -96,7 +93,8 @@ view FiguresForm(
     on.submit={
       saving.refuse_if_running(save.running)
       save_report.clear()
-      send(form)
+      (change, to_all) = saving.read_figures(form)
+      save(change, to_all)
     }
   >
     <hgroup>

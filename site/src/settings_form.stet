@@ -19,9 +19,6 @@ pub view SettingsForm(group: Report) {
     if @is_home_fixed { @draft.home_id.set(group.home.id) }
   }
 
-  // A form that waited for this would hold back what's typed meanwhile (AGENTS.md).
-  fn send(change: Edit<Settings>) { save(change) }
-
   action save(change: Edit<Settings>) {
     skip if running
 
@@ -35,7 +32,7 @@ pub view SettingsForm(group: Report) {
     key={group.id}
     on.submit={
       saving.refuse_if_running(save.running)
-      send(form)
+      save(saving.read_settings(form))
     }
   >
     <h2>"Settings"</h2>
