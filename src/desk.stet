@@ -5,7 +5,7 @@ import ./access
 import ./group { Group }
 import ./history
 import ./moves
-import ./progress { DeskTerms, Status }
+import ./progress { DeskTerms, Phase, Status }
 import ./ranking
 import ./report { Report }
 import ./request { Message, Offer, Refusal, Remark }
@@ -25,8 +25,8 @@ pub data Ticket {
   worst_now: Int?,
   fairest: Worst?,
   asked_at: Moment,
+  phase: Phase,
   status: Status,
-  is_stalled: Bool,
 }
 
 // Every open request, oldest first, and then the latest of those that are closed.
@@ -72,8 +72,8 @@ fn ticket(db: State, id: Str, of: Group) -> Ticket? {
       delay: it.worst,
     }),
     asked_at: latest.asked_at,
+    phase: latest.phase,
     status: latest.status,
-    is_stalled: latest.is_stalled,
   }
 }
 

@@ -9,15 +9,22 @@ import ./servers { ListedServer }
 import ./state { State }
 import ./truth
 
-// A request is stalled while it needs an answer, and missing figures leave nothing to offer.
-pub data Progress {
-  asker: Text,
-  complaint: Text,
-  asked_at: Moment,
-  status: Status,
-  is_stalled: Bool,
-}
+pub data Progress { asker: Text, complaint: Text, asked_at: Moment, phase: Phase, status: Status }
 
+// Where a request stands. It's worked out here alone, and every screen goes by it.
+pub type Phase =
+  | needs_answer  // It's open, with no offer of a server that's in service.
+  | stalled       // It would need an answer, but missing figures leave nothing to offer.
+  | offer_needs_figures
+  | offer_needs_agreement
+  | offer_needs_acceptance
+  | accepted
+  | moving
+  | moved
+  | declined
+  | withdrawn
+
+// What there is to show of the request, such as its offer or why it was declined.
 pub type Status =
   | waiting
   | offered(Proposal)
@@ -36,17 +43,13 @@ pub data Proposal {
   server: ListedServer,
   reply: Reply,
   slowed: List<Slowed>,
-  outlook: Outlook,
+  outlook: Text,  // a sentence that says what it's waiting for
   accepted: Act?,
   started: Act?,
 }
 
 // The name of whoever took a step, and when they did.
 pub data Act { by: Text, at: Moment }
-
-// What an offer is waiting for, with a sentence that says so.
-pub data Outlook { awaits: Awaited, text: Text }
-pub type Awaited = another_offer | figures | agreement | acceptance | start | end
 
 // Someone whose delay an offer would raise, and by how many milliseconds.
 pub data Slowed { key player_id: Text, name: Text, added: Int, consent: Consent }
@@ -63,23 +66,41 @@ pub fn of_group(db: State, of: Group, compared: [ListedServer]) -> Progress? {
   claim truth.shows_offer(db, of, result?.status)
   claim truth.shows_move(db, of, result?.status)
   claim truth.shows_failure(db, of, result?.status)
-  claim (result?.is_stalled == true) == truth.is_stalled(db, of)
+  claim truth.shows_need(db, of, result?.phase)
 
   latest = try of.request
   Progress {
     asker: account.name_of(db, latest.asker_id),
     complaint: latest.complaint,
     asked_at: latest.asked_at,
+    phase: phase(db, of, latest.stage, compared),
     status: status(db, of, latest.stage),
-    is_stalled: needs_answer(db, latest.stage) and lacks_figures_for_offer(of, compared),
   }
 }
 
-fn needs_answer(db: State, stage: Stage) -> Bool {
+fn phase(db: State, of: Group, stage: Stage, compared: [ListedServer]) -> Phase {
   match stage {
-    :waiting | :failed(_) => true
-    :offered(offer) => not servers.is_in_service(db, offer.server_id)
-    :moved(_, _) | :declined(_) | :withdrawn => false
+    :offered(offer) if servers.is_in_service(db, offer.server_id) => offer_phase(of, offer)
+    :waiting | :offered(_) | :failed(_) => if lacks_figures_for_offer(of, compared) {
+      :stalled
+    } else {
+      :needs_answer
+    }
+    :moved(_, _) => :moved
+    :declined(_) => :declined
+    :withdrawn => :withdrawn
+  }
+}
+
+fn offer_phase(of: Group, offer: Offer) -> Phase {
+  if offer.acceptance is some(accepted) {
+    return if accepted.start is none { :accepted } else { :moving }
+  }
+
+  match moves.obstacle(of, offer) {
+    some(:figures(_)) => :offer_needs_figures
+    some(:agreement(_)) => :offer_needs_agreement
+    none => :offer_needs_acceptance
   }
 }
 
@@ -131,37 +152,24 @@ fn proposal(db: State, of: Group, offer: Offer) -> Proposal {
   }
 }
 
-fn outlook(db: State, of: Group, offer: Offer) -> Outlook {
+fn outlook(db: State, of: Group, offer: Offer) -> Text {
   (from, to) = (servers.named(db, of.home_id).name, servers.named(db, offer.server_id).name)
   if not servers.is_in_service(db, offer.server_id) {
-    return Outlook {
-      awaits: :another_offer,
-      text: "{to} has been retired, so it takes another offer.",
-    }
+    return "{to} has been retired, so it takes another offer."
   }
 
   match moves.obstacle(of, offer) {
-    some(:figures(ids)) => Outlook {
-      awaits: :figures,
-      text: "It needs figures for both {from} and {to} from {names(db, ids)}.",
-    }
+    some(:figures(ids)) => "It needs figures for both {from} and {to} from {names(db, ids)}."
     some(:agreement(ids)) => {
       verb = if ids.size == 1 { "has" } else { "have" }
-      Outlook { awaits: :agreement, text: "It can go ahead once {names(db, ids)} {verb} agreed." }
+      "It can go ahead once {names(db, ids)} {verb} agreed."
     }
-    none if of.is_moving() => Outlook {
-      awaits: :end,
-      text: "It can't be stopped halfway, so the figures and members are held still until it ends.",
-    }
-    none if offer.acceptance is not none => Outlook {
-      awaits: :start,
-      text: "It's waiting for an engineer to make the move in the game.",
-    }
-    none if offer.agreed.is_empty() => Outlook {
-      awaits: :acceptance,
-      text: "It slows nobody down.",
-    }
-    none => Outlook { awaits: :acceptance, text: "Everyone whom it slows down has agreed." }
+    none if of.is_moving() =>
+      "It can't be stopped halfway, so the figures and members are held still until it ends."
+    none if offer.acceptance is not none =>
+      "It's waiting for an engineer to make the move in the game."
+    none if offer.agreed.is_empty() => "It slows nobody down."
+    none => "Everyone whom it slows down has agreed."
   }
 }
 
@@ -171,7 +179,7 @@ pub fn offer_to_go_ahead(db: State, of: Group) -> Offer {
 
   offer = of.open_offer()
   if not servers.is_in_service(db, offer.server_id) or moves.obstacle(of, offer) is not none {
-    fail calls.invalid(outlook(db, of, offer).text)
+    fail calls.invalid(outlook(db, of, offer))
   }
 
   offer

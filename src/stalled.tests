@@ -5,6 +5,7 @@ import server/scenarios { TestClient }
 import ./desk
 import ./figures
 import ./main { play }
+import ./progress { Phase }
 import ./scenes/owls { two_owls }
 import ./scenes/screens { column }
 import ./scenes/steps { Milestone, TestGroup, add_friend, retire }
@@ -106,9 +107,9 @@ test "a request needs an answer if no other server is in service, since figures 
     with scenarios {
   play(() => {
     (owls, _) = joined_after_asking()
-    for (name, is_stalled) in [("Dallas", true), ("Tokyo", false)] {
+    for (name, phase) in [("Dallas", Phase.stalled), ("Tokyo", Phase.needs_answer)] {
       owls.retire(name)
-      expect owls.admin.send(Server.desk.queue())[0].is_stalled == is_stalled
+      expect owls.admin.send(Server.desk.queue())[0].phase == phase
     }
   })
 }

@@ -5,7 +5,7 @@ import ./desk { Ticket }
 import ./figures { Sheet }
 import ./group { Delay, Group, Member }
 import ./move_list { Move }
-import ./progress { Act, DeskTerms, Handover, Status, Terms }
+import ./progress { Act, DeskTerms, Handover, Phase, Status, Terms }
 import ./report { Player, Report }
 import ./request { Offer }
 import ./servers { ListedServer }
@@ -22,7 +22,7 @@ pub spec fn is_report(db: State, group: Group, report: Report) -> Bool {
     and shows_offer(db, group, report.progress?.status)
     and shows_move(db, group, report.progress?.status)
     and shows_failure(db, group, report.progress?.status)
-    and (report.progress?.is_stalled == true) == is_stalled(db, group)
+    and shows_need(db, group, report.progress?.phase)
     and are_terms(group, report.terms)
     and is_handover(group, report.handover)
 }
@@ -183,11 +183,21 @@ pub spec fn can_compare(db: State, group: Group, server_id: Str) -> Bool {
   }
 }
 
-// Whether a request is open with no offer of a server that's in service, and there's another such
-// server, but none that has the figures for an offer.
-pub spec fn is_stalled(db: State, group: Group) -> Bool {
-  (group.request?.stage is some(:waiting | :failed(_))
-      or (offer_in(group) is some(offer) and db.servers.row(offer.server_id)?.is_retired != false))
+// Whether a request is shown as needing an answer, or as stalled, just when it is.
+pub spec fn shows_need(db: State, group: Group, phase: Phase?) -> Bool {
+  (phase is some(:needs_answer | :stalled)) == is_unanswered(db, group)
+    and (phase is some(:stalled)) == is_stalled(db, group)
+}
+
+// Whether a request is open with no offer of a server that's in service.
+spec fn is_unanswered(db: State, group: Group) -> Bool {
+  group.request?.stage is some(:waiting | :failed(_))
+    or (offer_in(group) is some(offer) and db.servers.row(offer.server_id)?.is_retired != false)
+}
+
+// Whether it's unanswered, and another server is in service, but none has the figures for an offer.
+spec fn is_stalled(db: State, group: Group) -> Bool {
+  is_unanswered(db, group)
     and (any id: Text {
       id != group.home_id and db.servers.row(id)?.is_retired == false
     })
@@ -359,7 +369,7 @@ pub spec fn is_ticket(db: State, group: Group, ticket: Ticket) -> Bool {
   has_worst_now
     and has_fairest
     and shows_move(db, group, ticket.status)
-    and ticket.is_stalled == is_stalled(db, group)
+    and shows_need(db, group, ticket.phase)
 }
 
 // No ranked server has a lower worst delay, or the same one and a narrower gap.

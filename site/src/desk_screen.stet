@@ -5,7 +5,7 @@ import widgets/relative_time { RelativeTime }
 import ../../src/desk { Ticket }
 import ../../src/disabled
 import ../../src/move_list
-import ../../src/progress { Progress, Status }
+import ../../src/progress { Phase }
 import ./layout { Shell }
 import ./move_table { MoveTable }
 import ./words
@@ -21,22 +21,21 @@ table Label | text: Str             | tone: Literal {
   withdrawn | "Withdrawn"           | ""
 }
 
-fn Label.new(status: Status, is_stalled: Bool) -> Label {
-  if is_stalled { return :stalled }
-  match status {
-    :waiting | :failed(_) => :waiting
-    :offered(offer) if offer.outlook.awaits is :another_offer => :waiting
-    :offered(offer) if offer.started is not none => :under_way
-    :offered(offer) if offer.accepted is not none => :accepted
-    :offered(_) => :offered
-    :moved(_) => :moved
-    :declined(_) => :declined
+fn Label.new(phase: Phase) -> Label {
+  match phase {
+    :needs_answer => :waiting
+    :stalled => :stalled
+    :offer_needs_figures | :offer_needs_agreement | :offer_needs_acceptance => :offered
+    :accepted => :accepted
+    :moving => :under_way
+    :moved => :moved
+    :declined => :declined
     :withdrawn => :withdrawn
   }
 }
 
-pub view StatusBadge(progress: Progress) {
-  live label = Label(progress.status, progress.is_stalled)
+pub view StatusBadge(phase: Phase) {
+  live label = Label(phase)
 
   <span class="badge {@label.tone}">{@label.text}</span>
 }
@@ -57,7 +56,7 @@ data TicketRow {
 TicketRow is fields.Fields
 
 fn TicketRow.new(ticket: Ticket) -> TicketRow {
-  Ticket { id, group, places, home, worst_now, fairest, asked_at, status, is_stalled } = ticket
+  Ticket { id, group, places, home, worst_now, fairest, asked_at, phase, status } = ticket
   TicketRow {
     id,
     group,
@@ -67,7 +66,7 @@ fn TicketRow.new(ticket: Ticket) -> TicketRow {
     fairest: fairest?.server else "",
     saving: saving(ticket),
     asked_at,
-    status: Label(status, is_stalled),
+    status: Label(phase),
     route: words.route(status),
   }
 }

@@ -11,7 +11,6 @@ import ../../src/membership
 import ../../src/report { Player, Report }
 import ./group_screen { GroupFrame }
 import ./settings_form { SettingsForm }
-import ./situation { is_moving }
 
 view MembersScreen(id: Text) at "/groups/{id}/members" in GroupFrame {
   live group = await Server.groups.show(id)
@@ -23,12 +22,12 @@ view MembersScreen(id: Text) at "/groups/{id}/members" in GroupFrame {
       <ul class="list members">
         for player in @group.players { <MemberRow group={@group} player={player}/> }
       </ul>
-      if is_moving(@group) {
+      if @group.handover.is_moving {
         <p class="muted">"Nobody can join, leave or be removed while the move is under way."</p>
       } else if @group.may.manage and not @group.may.remove_members {
         <p class="muted">"Nobody can be removed while an offer is open."</p>
       }
-      <button disabled={is_moving(@group)} on.click={await leave(@group)}>
+      <button disabled={@group.handover.is_moving} on.click={await leave(@group)}>
         <Icon name={icons.log_out}/>"Leave the group"
       </button>
     </div>

@@ -7,10 +7,12 @@ import ../../src/progress { Consent, Proposal, Slowed }
 import ../../src/report { Report }
 import ../../src/requests
 import ./quotes { Quote }
-import ./situation { Situation, my_slowdown }
+import ./situation { FiguresLink, my_slowdown }
 
 // `children` has any other buttons.
 pub view OfferPanel(group: Report, offer: Proposal, children: view()) {
+  live phase = group.progress?.phase
+
   <div class="next-step">
     <hgroup>
       <h2 class="typed">{headline(offer)}</h2>
@@ -19,17 +21,15 @@ pub view OfferPanel(group: Report, offer: Proposal, children: view()) {
           "{started.by} started it " <RelativeTime at={started.at} is_past={true}/>"."
         </p>
       }
-      <p class="typed">{offer.outlook.text}</p>
+      <p class="typed">{offer.outlook}</p>
     </hgroup>
     children()
     if group.may.turn_down { <TurnDownButton group={group}/> }
-    if offer.outlook.awaits is :figures and Situation(group) is :needs_my_figures {
-      <a class="button primary" href="/groups/{group.id}/figures">"Enter my figures"</a>
-    }
+    if @phase is some(:offer_needs_figures) { <FiguresLink group={group}/> }
     if offer.started is none and my_slowdown(group, offer) is some(mine) {
-      <AgreeButton group={group} offer={offer} mine={mine}/>
+      <AgreeButton group={group} mine={mine}/>
     }
-    if offer.outlook.awaits is :acceptance and group.players.any(player => player.is_me) {
+    if @phase is some(:offer_needs_acceptance) and group.players.any(player => player.is_me) {
       <AcceptButton group={group} offer={offer}/>
     }
   </div>
@@ -66,12 +66,12 @@ view ConsentBadge(consent: Consent) {
   }
 }
 
-view AgreeButton(group: Report, offer: Proposal, mine: Slowed) {
+view AgreeButton(group: Report, mine: Slowed) {
   live decision = calls.deciding_on(group.terms)
 
   if mine.consent is :agreed {
     <button on.click={await Server.requests.take_back(group.id)}>"Take back my agreement"</button>
-  } else if offer.outlook.awaits is :agreement {
+  } else if group.progress?.phase is some(:offer_needs_agreement) {
     <button class="primary" on.click={await Server.requests.agree(@decision.seen)}>
       "Agree to {mine.added} ms slower"
     </button>

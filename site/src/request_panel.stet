@@ -4,12 +4,13 @@ import icons { Icon }
 import widgets/dialog
 import ../../share/wording
 import ../../src/groups
+import ../../src/progress { Progress }
 import ../../src/report { PendingCorrection, Report }
 import ../../src/requests
 import ./layout { MessageField }
 import ./offer_panel { OfferPanel }
 import ./quotes { Complaint, Declined, Failed }
-import ./situation { Situation, is_stalled, offer_in }
+import ./situation { FiguresLink, Situation, offer_in }
 import ./words
 
 pub view RequestPanel(group: Report) {
@@ -17,11 +18,8 @@ pub view RequestPanel(group: Report) {
 
   <div class="card stack request-panel">
     <Steps done={steps_done(group)}/>
-    if offer_in(group) is some(offer) {
-      <OfferPanel group={group} offer={offer}><WithdrawButton group={group}/></OfferPanel>
-      if is_stalled(group) { <Stalled group={group}/> }
-    } else if group.terms.step.is_open {
-      <Waiting group={group}/>
+    if group.terms.step.is_open and group.progress is some(progress) {
+      <OpenRequest group={group} progress={progress}/>
     } else if @now is :ready_to_ask | :moved {
       <ReadyToAsk group={group}/>
     } else if group.correction is some(correction) {
@@ -72,9 +70,8 @@ view Confirming(group: Report, correction: PendingCorrection, situation: Situati
       >
         "Confirm that we play on {group.home.name}"
       </button>
-    } else if situation is :needs_my_figures {
-      <a class="button primary" href="/groups/{group.id}/figures">"Enter my figures"</a>
     }
+    <FiguresLink group={group}/>
   </div>
   if situation is :needs_my_confirmation {
     <p class="muted">
@@ -92,9 +89,7 @@ view Gathering(group: Report, situation: Situation) {
       </p>
     </hgroup>
     <InviteIfAlone group={group}/>
-    if situation is :needs_my_figures {
-      <a class="button primary" href="/groups/{group.id}/figures">"Enter my figures"</a>
-    }
+    <FiguresLink group={group}/>
   </div>
 }
 
@@ -148,48 +143,54 @@ view AskDialog(group_id: Text, on.close) {
   </dialog.Dialog>
 }
 
-view Waiting(group: Report) {
-  if group.progress?.status is some(:failed(setback)) {
-    <div class="next-step">
-      <hgroup>
-        <h2 class="typed">"The move to {setback.server} failed"</h2>
-        if not is_stalled(group) {
-          <p>"Your request is back with the engineers. Keep your figures up to date meanwhile."</p>
-        }
-      </hgroup>
+view OpenRequest(group: Report, progress: Progress) {
+  match progress.status {
+    :offered(offer) => <OfferPanel group={group} offer={offer}>
       <WithdrawButton group={group}/>
-    </div>
-    <Failed setback={setback}/>
-    if is_stalled(group) { <Stalled group={group}/> }
-  } else if is_stalled(group) {
-    <Stalled group={group}><WithdrawButton group={group}/></Stalled>
-  } else {
-    <div class="next-step">
-      <hgroup>
-        <h2>"Your request is with the engineers"</h2>
-        <p>"Keep your figures up to date meanwhile, since they see the latest ones."</p>
-      </hgroup>
-      <WithdrawButton group={group}/>
-    </div>
+    </OfferPanel>
+    :failed(setback) => {
+      <div class="next-step">
+        <hgroup>
+          <h2 class="typed">"The move to {setback.server} failed"</h2>
+          if progress.phase is :needs_answer {
+            <p>
+              "Your request is back with the engineers. Keep your figures up to date meanwhile."
+            </p>
+          }
+        </hgroup>
+        <WithdrawButton group={group}/>
+      </div>
+      <Failed setback={setback}/>
+    }
+    else => if progress.phase is :needs_answer { <WithEngineers group={group}/> }
   }
-  if group.progress is some(progress) { <Complaint progress={progress}/> }
+  if progress.phase is :stalled {
+    // An offer or a failure has the button already.
+    <Stalled group={group} has_withdraw_button={progress.status is :waiting}/>
+  }
+  if progress.status is not :offered(_) { <Complaint progress={progress}/> }
 }
 
-// `children` has any other buttons.
-view Stalled(group: Report, children: view()) {
-  live now = Situation(group)
-
+view WithEngineers(group: Report) {
   <div class="next-step">
     <hgroup>
-      <h2>{@now.label}</h2>
+      <h2>"Your request is with the engineers"</h2>
+      <p>"Keep your figures up to date meanwhile, since they see the latest ones."</p>
+    </hgroup>
+    <WithdrawButton group={group}/>
+  </div>
+}
+
+view Stalled(group: Report, has_withdraw_button: Bool) {
+  <div class="next-step">
+    <hgroup>
+      <h2>{Situation(group).label}</h2>
       <p>
         "Your request is still open, but no move can be offered until everyone has given a figure for {group.home.name}, and for at least one other server."
       </p>
     </hgroup>
-    children()
-    if @now is :needs_my_figures {
-      <a class="button primary" href="/groups/{group.id}/figures">"Enter my figures"</a>
-    }
+    if has_withdraw_button { <WithdrawButton group={group}/> }
+    <FiguresLink group={group}/>
   </div>
 }
 

@@ -42,7 +42,7 @@ view ReviewScreen(id: Text) at "/desk/{id}" in Shell {
     </hgroup>
     if @group.progress is some(progress) {
       <div class="row">
-        <StatusBadge progress={progress}/>
+        <StatusBadge phase={progress.phase}/>
         if words.route(progress.status) is some(route) {
           <small class="muted typed">{route}</small>
         }

@@ -20,15 +20,27 @@ pub table Situation     | label: Str                    | tone: Literal {
 }
 
 pub fn Situation.new(group: Report) -> Situation {
-  if is_stalled(group) { return missing_figures(group, group.servers) }
-  match group.progress?.status {
-    some(:waiting | :failed(_)) => :with_engineers
-    some(:offered(offer)) => during_offer(group, offer)
-    some(:moved(_)) if group.may.ask => :moved
-    _ if group.may.ask => :ready_to_ask
-    _ if group.correction is not none => during_correction(group)
-    else => missing_figures(group, group.servers)
+  match group.progress?.phase {
+    some(:needs_answer) => :with_engineers
+    some(:stalled) => missing_figures(group, group.servers)
+    some(:offer_needs_figures) => {
+      offer = offer_in(group) else never
+      missing_figures(group, [copy group.home, copy offer.server])
+    }
+    some(:offer_needs_agreement) if awaits_my_agreement(group) => :needs_my_agreement
+    some(:offer_needs_agreement) => :needs_agreement
+    some(:offer_needs_acceptance) => :ready_to_move
+    some(:accepted) => :accepted
+    some(:moving) => :moving
+    some(:moved) if group.may.ask => :moved
+    none | some(:moved | :declined | :withdrawn) => before_asking(group)
   }
+}
+
+fn before_asking(group: Report) -> Situation {
+  if group.may.ask { return :ready_to_ask }
+  if group.correction is not none { return during_correction(group) }
+  missing_figures(group, group.servers)
 }
 
 fn during_correction(group: Report) -> Situation {
@@ -41,25 +53,17 @@ fn during_correction(group: Report) -> Situation {
   if lacks_my_figures { :needs_my_figures } else { :needs_confirmation }
 }
 
-fn during_offer(group: Report, offer: Proposal) -> Situation {
-  match offer.outlook.awaits {
-    :another_offer => :with_engineers
-    :figures => missing_figures(group, [copy group.home, copy offer.server])
-    :agreement if my_slowdown(group, offer)?.consent is some(:not_given | :lapsed) =>
-      :needs_my_agreement
-    :agreement => :needs_agreement
-    :acceptance => :ready_to_move
-    :start => :accepted
-    :end => :moving
-  }
-}
-
 fn missing_figures(group: Report, wanted: [ListedServer]) -> Situation {
   are_mine = group.players.any(player => {
     player.is_me and wanted.any(server => not player.delays.has(server.id))
   })
 
   if are_mine { :needs_my_figures } else { :needs_figures }
+}
+
+fn awaits_my_agreement(group: Report) -> Bool {
+  offer_in(group) is some(offer)
+    and my_slowdown(group, offer)?.consent is some(:not_given | :lapsed)
 }
 
 // Returns none if the offer wouldn't slow down whoever is looking at it.
@@ -72,6 +76,9 @@ pub fn offer_in(group: Report) -> Proposal? {
   if group.progress?.status is some(:offered(offer)) { offer } else { none }
 }
 
-pub fn is_moving(group: Report) -> Bool { offer_in(group)?.started is not none }
-
-pub fn is_stalled(group: Report) -> Bool { group.progress?.is_stalled == true }
+// This is only drawn for someone whose figures are needed.
+pub view FiguresLink(group: Report) {
+  if Situation(group) is :needs_my_figures {
+    <a class="button primary" href="/groups/{group.id}/figures">"Enter my figures"</a>
+  }
+}
