@@ -1,4 +1,6 @@
 // A member's own figures. Nothing here takes a user's id, so there's no way to name someone else.
+// The `proof` and `spec` lines never run. proofs/figures.stet has what they and the claims refer
+// to.
 part proofs/figures
 
 import calls { Edit }
@@ -35,11 +37,13 @@ export mutation save(
 
 // Saves a member's form in one group, and returns it as it was saved.
 fn write(user: User, edit db: State, edit tx: Tx, id: Str, typed: Sheet) -> Sheet {
+  // It edits my entry in this group, and nothing else.
   claim if succeeds { is_own_edit(old db, db, user.id, stamp_of(old tx), id) }
   claim if succeeds {
     every other_id: Text { other_id == id or is_untouched(old db, db, other_id) }
   }
 
+  // It saves what was typed, and keeps my figures that aren't on the form.
   claim if succeeds {
     truth.is_sheet(db, id, user.id, result) and truth.is_sheet(db, id, user.id, typed)
   }
@@ -57,27 +61,34 @@ fn write(user: User, edit db: State, edit tx: Tx, id: Str, typed: Sheet) -> Shee
     fail calls.invalid("Those aren't the servers on the list. Reload the page, and try again.")
   }
 
+  // So each server gets just one figure or blank.
   proof lists_same_servers(db, changed, user.id, saved, typed)
-  spec earlier = changed
-  member = filled_in(changed.members[user.id], typed)
-  has_same_figures = member.delays == changed.members[user.id].delays
-  if not has_same_figures { changed.check_is_not_moving() }
-  changed.update_member(user.id, member)
-  prove keeps_figures(earlier, changed) == has_same_figures
-  prove has_same_figures or has_lapsed(earlier, changed)
-  prove rules.is_agreed_while_accepted(changed) or not rules.is_agreed_while_accepted(earlier)
-  prove replaces_entry(earlier, changed, user.id)
-  prove identical(db.groups.row(id), some(earlier))
-  prove has_same_figures or db.groups.row(id) != changed
-  prove truth.shows_entry(db, changed, user.id, typed)
-  if has_same_figures {
-    db.groups.put(id, changed)
-  } else {
+  has_new_figures = replace_entry(edit changed, user.id, filled_in(changed.members[user.id], typed))
+  if has_new_figures {
     history.save(edit db, edit tx, id, changed, :changed_figures(differences(saved, typed)))
+  } else {
+    db.groups.put(id, changed)
   }
 
-  prove identical(db.groups.row(id), some(changed))
   sheet_of(db, changed, user.id)
+}
+
+// Returns whether a figure has changed, which is refused during a move.
+fn replace_entry(edit of: Group, member_id: Str, take entry: Member) -> Bool {
+  proved require of.members.has(member_id)
+  claim if succeeds {
+    identical(of.members.get(member_id), some(old entry)) and replaces_entry(old of, of, member_id)
+  }
+
+  // `history.save` only adds its line if the group differs.
+  claim if succeeds {
+    result != keeps_figures(old of, of) and (not result or of != old of)
+  }
+
+  has_new_figures = entry.delays != of.members[member_id].delays
+  if has_new_figures { of.check_is_not_moving() }
+  of.update_member(member_id, entry)
+  has_new_figures
 }
 
 // Saves the form, and copies its figures to the member's other groups. The reply has to be the form
@@ -118,6 +129,7 @@ export mutation save_to_all(
     every group_id: Text { is_own_edit(old db, db, user.id, stamp_of(old tx), group_id) }
   }
 
+  // Nobody's receipts change but mine.
   claim if succeeds {
     db.receipts.differs_only_at(old db.receipts, (old tx).user_id)
   }
@@ -125,22 +137,44 @@ export mutation save_to_all(
   earlier = mine(user, db, id)
   saved = write(user, edit db, edit tx, id, change.over(earlier))
   delays = Map.of(saved.figures, figure => (figure.server_id, figure.delay))
-  own_groups = access.own_groups(db, user)
   spec first = db
-  prove are_on_form(first, user.id, id, delays)
+  receipt = copy_to_others(user, edit db, edit tx, id, delays, saved.figures != earlier.figures)
+
+  // The rules compare the start with the end, so the two stages have to be joined up.
+  proof copies_follow_form(old db, first, db, user.id, stamp_of(old tx), id, delays)
+  receipts.keep(edit db, tx.user_id, press_id, receipt)
+  saved
+}
+
+// Copies `delays` to each of the member's groups but `id`, which has been saved already. The
+// receipt names that one in its place among the rest, if `has_changed`.
+fn copy_to_others(
+  user: User,
+  edit db: State,
+  edit tx: Tx,
+  id: Str,
+  delays: Map<Text, Delay?>,
+  has_changed: Bool,
+) -> Receipt {
+  claim if succeeds {
+    is_copied_to_others(old db, db, user.id, stamp_of(old tx), id, delays)
+  }
+
+  own_groups = access.own_groups(db, user)
   var receipt = Receipt {}
   for at, (group_id, own) in own_groups {
+    // The groups so far have their copies, and the rest haven't been touched.
     invariant stamp_of(tx) == stamp_of(old tx)
     invariant every other_id: Text {
       if other_id != id and any it in own_groups[..at] { it.0 == other_id } {
         is_copied(old db, db, user.id, stamp_of(old tx), other_id, delays)
       } else {
-        is_untouched(first, db, other_id)
+        is_untouched(old db, db, other_id)
       }
     }
 
     if group_id == id {
-      if saved.figures != earlier.figures { receipt.changed.push(own.name) }
+      if has_changed { receipt.changed.push(own.name) }
       continue
     }
 
@@ -151,17 +185,11 @@ export mutation save_to_all(
       :same => {}
     }
 
-    proof one_more_copy(old db, first, so_far, db, user.id, stamp_of(old tx), group_id, delays)
+    // This group joins those that are done.
+    proof one_more_copy(old db, so_far, db, user.id, stamp_of(old tx), group_id, delays)
   }
 
-  prove is_own_edit(old db, db, user.id, stamp_of(old tx), id)
-  prove are_on_form(db, user.id, id, delays)
-  prove every other_id: Text {
-    other_id == id or is_copied(old db, db, user.id, stamp_of(old tx), other_id, delays)
-  }
-
-  receipts.keep(edit db, tx.user_id, press_id, receipt)
-  saved
+  receipt
 }
 
 type Copying = same | changed | held_still

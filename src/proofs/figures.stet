@@ -115,11 +115,45 @@ spec fn is_copied(
     }
 }
 
-// Copying to a group that nothing has touched yet adds it to those that are done, and leaves the
-// rest as they stood. `first` is the state after the form's own group was saved.
-proof fn one_more_copy(
+// Whether that's so of every group but `id`, which is untouched.
+spec fn is_copied_to_others(
+  before: State,
+  after: State,
+  user_id: Str,
+  stamp: Stamp,
+  id: Str,
+  delays: Map<Text, Delay?>,
+) -> Bool {
+  is_untouched(before, after, id) and every other_id: Text {
+    other_id == id or is_copied(before, after, user_id, stamp, other_id, delays)
+  }
+}
+
+// Saving the form in group `id`, and then copying it to the others, leaves each group with at most
+// one edit. `first` is the state between the two.
+proof fn copies_follow_form(
   start: State,
   first: State,
+  last: State,
+  user_id: Str,
+  stamp: Stamp,
+  id: Str,
+  delays: Map<Text, Delay?>,
+) {
+  require identical(start.servers, first.servers) and identical(first.servers, last.servers)
+  require is_own_edit(start, first, user_id, stamp, id) and are_on_form(first, user_id, id, delays)
+  require every other_id: Text { other_id == id or is_untouched(start, first, other_id) }
+  require is_copied_to_others(first, last, user_id, stamp, id, delays)
+  claim is_own_edit(start, last, user_id, stamp, id) and are_on_form(last, user_id, id, delays)
+  claim every other_id: Text {
+    other_id == id or is_copied(start, last, user_id, stamp, other_id, delays)
+  }
+}
+
+// Copying to a group that nothing has touched yet adds it to those that are done, and leaves the
+// rest as they stood.
+proof fn one_more_copy(
+  start: State,
   so_far: State,
   next: State,
   user_id: Str,
@@ -127,7 +161,7 @@ proof fn one_more_copy(
   id: Str,
   delays: Map<Text, Delay?>,
 ) {
-  require is_untouched(start, first, id) and is_untouched(first, so_far, id)
+  require is_untouched(start, so_far, id)
   require identical(start.servers, so_far.servers)
   require is_copied(so_far, next, user_id, stamp, id, delays)
   require every other_id: Text { other_id == id or is_untouched(so_far, next, other_id) }
@@ -139,14 +173,13 @@ proof fn one_more_copy(
   }
 
   claim every other_id: Text {
-    if other_id != id and is_untouched(first, so_far, other_id) {
-      is_untouched(first, next, other_id)
+    if other_id != id and is_untouched(start, so_far, other_id) {
+      is_untouched(start, next, other_id)
     }
   }
-
-  prove is_untouched(start, so_far, id)
 }
 
+// A sheet with the same servers as the saved one has each of the group's servers just once.
 proof fn lists_same_servers(db: State, of: Group, user_id: Str, saved: Sheet, typed: Sheet) {
   require truth.shows_entry(db, of, user_id, saved)
   require typed.figures.map(it => it.server_id) == saved.figures.map(it => it.server_id)
