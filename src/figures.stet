@@ -142,7 +142,7 @@ export mutation save_to_all(
 
   // The rules compare the start with the end, so the two stages have to be joined up.
   proof copies_follow_form(old db, first, db, user.id, stamp_of(old tx), id, delays)
-  receipts.keep(edit db, tx.user_id, press_id, receipt)
+  receipts.keep(edit db, tx, press_id, receipt)
   saved
 }
 

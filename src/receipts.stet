@@ -1,5 +1,5 @@
 // What a save to all groups did, kept for the page to ask about after the reply.
-import server/backend { User }
+import server/backend { Tx, User }
 import ./state { State }
 
 // The names of the groups in which a figure changed, and of those in which one would have if their
@@ -25,9 +25,11 @@ export query of_press(user: User, db: State, press_id: Int) -> Receipt? {
   own.last_where(it => it.press_id == press_id)?.receipt
 }
 
-pub fn keep(edit db: State, user_id: Str, press_id: Int, take receipt: Receipt) {
-  var own = db.receipts.get(user_id) else []
+// `tx.user_id` is the same id as the `user.id` that a query reads by. A proof doesn't know that,
+// and the rule that only my own saves change my receipts goes by `tx`, so this has to as well.
+pub fn keep(edit db: State, tx: Tx, press_id: Int, take receipt: Receipt) {
+  var own = db.receipts.get(tx.user_id) else []
   own.push(KeptReceipt { press_id, receipt })
   if own.size > kept_per_player { _ = own.remove(0) }
-  db.receipts.put(user_id, own)
+  db.receipts.put(tx.user_id, own)
 }

@@ -382,7 +382,7 @@ test "what became of a save to all is told wherever its saver has gone" (
   })
 }
 
-test "someone who leaves the form before the reply reads the report there, for as long as they like"
+test "someone who leaves the form before the reply reads the receipt there, for as long as they like"
     with scenarios, test_tabs {
   (link, title) = each(("Overview", "Larks"), ("Groups", "Your groups"))
   play(() => {
@@ -401,7 +401,7 @@ test "someone who leaves the form before the reply reads the report there, for a
   })
 }
 
-test "the report is shown even on the screen that says she's no longer in the group"
+test "the receipt is shown even on the screen that says she's no longer in the group"
     with scenarios, test_tabs {
   play(() => {
     (_, larks) = owls_and_larks()

@@ -11,7 +11,7 @@ import ../../src/report { Report }
 import ./figures_table { FiguresTable }
 import ./group_screen { GroupFrame }
 import ./layout { Field }
-import ./save_report
+import ./receipt_toast
 import ./saving
 import ./situation { offer_in }
 
@@ -70,7 +70,7 @@ view FiguresForm(
     skip if running
 
     if to_all {
-      await Server.figures.save_to_all(group_id, save_report.new_press(), change)
+      await Server.figures.save_to_all(group_id, receipt_toast.new_press(), change)
     } else {
       await Server.figures.save(group_id, change)
       toasts.show("Your figures are saved.", kind: :success)
@@ -92,7 +92,7 @@ view FiguresForm(
     key={group_id}
     on.submit={
       saving.refuse_if_running(save.running)
-      save_report.clear()
+      receipt_toast.clear()
       (change, to_all) = saving.read_figures(form)
       save(change, to_all)
     }

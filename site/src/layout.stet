@@ -5,7 +5,7 @@ import router
 import widgets/dialog
 import widgets/toasts
 import ../../src/account
-import ./save_report { SaveReport }
+import ./receipt_toast { ReceiptToast }
 import ./sign_in { SignInAgain }
 
 // Goes around every screen, including the sign-in form.
@@ -18,7 +18,7 @@ pub view Layout(children: view()) {
     children()
     <dialog.ConfirmDialog/>
     <toasts.ToastList/>
-    <SaveReport/>
+    <ReceiptToast/>
   </div>
 
   // The last title wins, and the screen's may be private.

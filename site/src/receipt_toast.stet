@@ -1,12 +1,12 @@
-// The report of a save to all groups. It belongs to the whole page, since its reader may have left
-// the form before the reply came.
+// Shows the receipt for a save to all groups. It belongs to the whole page, since its reader may
+// have left the form before the reply came.
 import widgets/toasts
 import ../../share/wording
 import ../../src/receipts { Receipt }
 
 var awaited_press: Int? = none
 
-// Returns an id to send with the save, which is reported once that has gone through.
+// Returns an id to send with the save, whose receipt is shown once it has gone through.
 pub fn new_press() -> Int {
   id = Random.below(1 << 50)
   @awaited_press = id
@@ -15,11 +15,11 @@ pub fn new_press() -> Int {
 
 pub fn clear() { @awaited_press = none }
 
-pub view SaveReport() {
-  if @awaited_press is some(id) { <ReceiptToast key={id} press_id={id}/> }
+pub view ReceiptToast() {
+  if @awaited_press is some(id) { <AwaitedReceipt key={id} press_id={id}/> }
 }
 
-view ReceiptToast(press_id: Int) {
+view AwaitedReceipt(press_id: Int) {
   live fetched = Server.receipts.of_press(press_id)
 
   // It may name twenty groups, so it has no time limit. A toast with a button goes with its task.
