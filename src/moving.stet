@@ -44,7 +44,9 @@ export mutation mark_done(engineer: Staff, edit db: State, edit tx: Tx, seen: Se
 
   var (id, moved) = desk.group_as_seen(db, engineer, tx, seen, :move_step)
 
-  // This held at the start, and none of it can have changed. A proof starts from any rows at all.
+  // This never refuses a move that's under way, since Start made the same check and the group has
+  // been held still since. It's here to prove that nobody is slowed without agreeing, and that the
+  // server is in service: a proof can't assume that a saved group came by way of Start.
   offer = progress.offer_to_go_ahead(db, moved)
   moves.finish(edit moved)
   history.save(edit db, edit tx, id, moved, :finished_move(offer.server_id))

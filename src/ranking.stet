@@ -18,6 +18,8 @@ pub fn Score.is_fairer_than(self, other: Score) -> Bool {
 // Returns none unless every member has given a figure for the server.
 pub fn score(group: Group, server_id: Str) -> Score? {
   claim (result is not none) == (not group.members.is_empty() and is_measured(group, server_id))
+
+  // The comment on `is_true_of` says why the worst and the best are claimed twice.
   claim if result is some(found) { found.server_id == server_id and is_true_of(found, group) }
   claim if result is some(found) {
     found.worst == truth.worst_on(group, server_id)
@@ -73,6 +75,10 @@ spec fn is_measured(group: Group, server_id: Str) -> Bool {
 }
 
 // Everyone's figure is between the best and the worst, and each of those is someone's.
+//
+// `score` and `rank` claim both this and `truth.worst_on` and `truth.best_on`. Those two name the
+// numbers, which the claims about each screen compare. But they take a max and a min just as the
+// code does, so one slip could be in both. This says what the numbers mean to the members.
 spec fn is_true_of(score: Score, group: Group) -> Bool {
   id = score.server_id
   (every _, member in group.members {

@@ -8,7 +8,6 @@ import ./standings { Standing, Unranked }
 import ./state { State }
 import ./truth
 
-// by server id
 pub data Player {
   key id: Text,
   name: Text,
@@ -16,7 +15,7 @@ pub data Player {
   is_me: Bool,
   is_captain: Bool,
   has_confirmed: Bool,
-  delays: Map<Text, Delay>,
+  delays: Map<Text, Delay>,  // by server id
 }
 
 // A correction that someone has yet to confirm. It has the names of the captain who made it, and of
