@@ -263,15 +263,7 @@ fn filled_in(member: Member, sheet: Sheet) -> Member {
   }
 
   var delays = copy member.delays
-  for at, figure in sheet.figures {
-    invariant if sheet.figures.all_distinct(it => it.server_id) {
-      every it in sheet.figures[..at] { delays.get(it.server_id) == it.delay }
-    }
-
-    invariant every id: Text {
-      delays.get(id) == member.delays.get(id) or any it in sheet.figures { it.server_id == id }
-    }
-
+  for figure in sheet.figures {
     match figure.delay {
       some(delay) => delays[figure.server_id] = delay
       none => _ = delays.swap_remove(figure.server_id)

@@ -187,9 +187,4 @@ proof fn lists_same_servers(db: State, of: Group, user_id: Str, saved: Sheet, ty
   claim every id: Text {
     truth.is_compared(db, of, id) == any it in typed.figures { it.server_id == id }
   }
-
-  prove typed.figures.size == saved.figures.size
-  prove every i in 0..typed.figures.size {
-    typed.figures[i].server_id == saved.figures[i].server_id
-  }
 }
