@@ -1,187 +1,119 @@
 # A Fairer Server for Us
 
-A game's lag desk for groups of friends. Each member types in the delay that the game shows them for
-each server. The app ranks the servers by the group's worst delay, and then by the gap between its
-best and worst, and shows who would gain or lose. The group asks for a move, and an engineer, who
-also sees private capacity notes, offers one or declines. A member can accept once everyone whom it
-slows down has agreed, on the figures as they are now. An engineer then starts the move, makes it in
-the game, and marks it as done or failed. [NOTES.md](NOTES.md) has the rules.
+This web app is an online game's lag desk, for friends who play from different countries. Each member of
+a group types in the delay that the game shows them for each server. The app ranks the servers by the
+group's worst delay, and then by the gap between its best and worst, and shows who would gain or lose.
 
-Figures belong to one group, and a player who is in several can save theirs to all of them at once.
+The group can then ask for a move. An engineer, who also sees private notes on each server's capacity,
+offers one or declines. A member can accept the offer once everyone whom it slows down has agreed. The
+app doesn't talk to the game, so an engineer starts the move here, makes it in the game, and marks it as
+done or failed. [NOTES.md](NOTES.md) has the rules in full.
 
-The app can't check against the game which server a group is on, so each member confirms it before
-the group can ask, and it takes an engineer's word for how a move went.
+## Trying it
 
-## Starting it
+The app is written in Stet, and needs Node 22.15 or later to build. Start it from this folder:
 
-It's written in Stet, and needs Node 22.15 or later to build and test.
+    ADMIN_EMAIL=admin@example.com ADMIN_PASSWORD=try-this-at-home stet run
 
-    ADMIN_EMAIL=you@example.com ADMIN_PASSWORD=… stet run --watch    # http://127.0.0.1:8081
-    stet prove --thorough && stet test --thorough --scripts          # the page tests need Chromium
+It serves http://127.0.0.1:8080, and saves its data in data/. This example has three people, so give each
+a browser or a browser profile of their own.
 
-Sign in as that admin, add the game's servers under Servers, and make engineers under People. Anyone
-can create a player's account, with a code that's mailed to them. With no mail settings, mail is
-printed. The app also starts with no settings at all, but then nobody can add a server. Any admin can
-demote or disable another.
+1. **The admin lists the servers.** Sign in with the address and the password above. Under Servers, use
+   "Add a server" to add London, Dallas and Tokyo. An admin is also an engineer.
+2. **Ann starts a group.** Press "Create an account", and join as Ann, with ann@example.com and the same
+   password. The code that it asks for is printed in the terminal, under "Your code to join". Press
+   "Start a group", and start the Owls on London, playing from Austin.
+3. **Bo joins it.** Copy the link from Ann's Members screen, and open it in Bo's browser. Create his
+   account with bo@example.com, say that he plays from Leeds, and press "Join the group".
+4. **They enter their figures.** Under Figures, each types their own column of this table and presses
+   "Save my figures". The Overview then ranks the servers in this order.
+
+   | Rank | Server | Ann | Bo  | Worst  | Gap    |
+   |------|--------|-----|-----|--------|--------|
+   | 1    | Dallas | 40  | 120 | 120 ms | 80 ms  |
+   | 2    | London | 200 | 15  | 200 ms | 185 ms |
+   | 3    | Tokyo  | 150 | 240 | 240 ms | 90 ms  |
+
+   It also shows that on Dallas, Ann would be 160 ms faster and Bo 105 ms slower.
+5. **Ann asks.** On the Overview, press "Ask for a move", say what's wrong, and press "Send the request".
+6. **The admin offers Dallas.** Under Desk, open the Owls, and press "Offer Dallas…" and "Send the offer".
+7. **Bo agrees and accepts.** On the Overview, press "Agree to 105 ms slower", and then "Accept the move"
+   and "Accept".
+8. **The admin makes the move.** Press "Start…" and "Start the move", and then "Done…" and "Mark it done".
+   Ann and Bo now read "You moved from London to Dallas".
+
+Only `stet run` prints mail when there are no mail settings. The built program lets nobody create an
+account until mail is set up, as "Putting it online" describes. Without an admin, nobody can add a server.
+An admin makes other engineers and admins under People.
 
 ## What's proved, and what's only tested
 
-These limits apply to every proof below.
+This command checks the proofs and runs the tests, some of which need Chromium:
 
-- **The whole page is only tested.** That includes what it sends for a form or a press, its wording and
-  warnings, and the sums that it does itself, such as a server's gap and the desk's saving. It also
-  includes that, on the forms for your figures, the group's settings and your name, a reply leaves your
-  typing alone, and you're told if a press wasn't saved.
-- **The proofs trust Stet's store and sign-in,** and say nothing about a call that panics. Who can make
-  someone an engineer is only tested.
-- **Nothing is checked against the game:** that a figure is the one it showed, that a group is on the
-  server that its members confirmed, or that a move was really made.
-- **They go by account and by server, and not by name.** Two people can share a name. A person or a
-  server that's renamed keeps its figures and agreements, and old lines of history show the new name.
-- **They go by who is in the group at the time.** A captain can remove someone between offers, and a
-  move then doesn't need their agreement. An engineer who has left a group counts as outside it.
+    stet prove --thorough && stet test --thorough --scripts
 
-### Proved for every change that the server can save
+The proofs are about the server. They trust Stet's store and sign-in, and say nothing about a call that
+panics. They go by account and not by name, and by who is in a group at the time. Nothing is checked
+against the game, so the app takes people's word for their figures, their server and how a move went.
 
-These also hold for a route that's added later (`State.rules` in src/state.stet, and src/rules.stet).
+**These are proved of every change that the server can save,** even by a route that's added later.
 
-- **Outsiders.** Nobody outside a group changes it, except by joining it, or as an engineer who answers
-  its request or starts or ends its move. An engineer changes only how far the request has got, and the
-  server when a move is done.
-- **Figures.** Only you can enter your figures, or put yourself in a group.
-- **Confirming.** Only you can confirm a server for yourself, which you also do by starting a group,
-  joining it or correcting its server. Only the captain corrects it, and only while no request is open.
-  That ends everyone else's confirmation. Nothing else does, so it carries over when a move is done.
-  While a request is open, every member has confirmed.
-- **Requests.** A request is in its asker's name, and isn't rewritten. Only they or the captain withdraw
-  it. Once it's closed it stays as it is, until a member asks again.
-- **Offers.** Only an engineer outside the group offers a move or declines, in their own name, and only
-  while the request is open. An offer is of another server, and is made only when everyone has a figure
-  for both. It's never rewritten. Only the captain, or someone whom it slows, turns it down.
-- **Agreeing.** Only you can agree to a move for yourself, or take that back. Every agreement ends when a
-  figure changes, or someone joins or leaves, and none passes to another offer.
-- **Accepting.** Only a member accepts an offer, in their own name, and only once everyone has a figure
-  for both servers and everyone whom it slows has agreed. While the offer is open, the acceptance ends
-  just when a figure changes, someone joins or leaves, or an agreement is taken back. It never passes to
-  another offer.
-- **Starting a move.** Only an engineer outside the group starts one, in their own name, and only while
-  its acceptance stands and nobody whom it slows is disabled. Until it ends, the members, the
-  figures and the request stay as they are, the group isn't deleted, and the new server isn't retired.
-- **Ending a move.** Only an engineer outside the group marks a move as done or failed, and only one that
-  has started. A failure is in their name. While a request is open, the group's server changes only when
-  its move is done, and only to the one on offer. The request is marked as moved just then, with both
-  servers. No member is slowed who hasn't agreed.
-- **Retired servers.** One isn't offered, agreed to, accepted or moved to, and no move to it starts.
-- **The captain** is always a member. Only they remove someone else, and not while an offer is open. Only
-  they change the group's name or link. Who takes over when they leave is only tested.
-- **Receipts.** Nobody else changes what's kept of your saves to all groups.
-- **Engineers** alone change the servers, their capacity notes, or someone else's name.
-- **History.** Only a group's members add to it, and engineers once it has asked for a move. A line is
-  saved with its author and its real time, is never edited, and is deleted only with its group. It can't
-  contradict the group as it was then saved. Any change to the members, figures, server, confirmations
-  or request adds a line. That it's about that change, and lists the right figures and lapsed
-  agreements, is only tested.
+- Only you can put yourself in a group, enter your figures, confirm its server, agree to a move or take
+  that agreement back.
+- A move never slows a member who hasn't agreed to it. Every agreement ends when a figure changes or
+  someone joins or leaves, and so does an acceptance. Neither passes to another offer.
+- While a request is open, every member has confirmed the group's server, and that changes only when a
+  move is done. At other times only the captain corrects it, and the others have to confirm it again.
+- Only an engineer outside the group offers, declines, starts or ends a move. They can only offer
+  another server that's in service, and only when everyone has a figure for both.
+- A move starts only once a member has accepted it, and never while someone whom it slows is disabled.
+  Until it ends, the members and their figures don't change, and the new server isn't retired.
+- Only the captain removes someone else, and never during an offer. An outsider changes a group only by
+  joining it, or by those steps of an engineer's. Only engineers change the servers and their notes.
+- A request, an offer or a line of history is never rewritten. Each is in its author's name, and a change
+  to the members, figures, server or request adds a line. That the line has the right details is only tested.
 
-Data that was saved earlier isn't held to these. But the server won't start if a captain isn't a member,
-if someone hasn't confirmed the server while a request is open, or if an accepted move lacks a figure
-or an agreement.
+Data that an earlier release saved isn't held to these, but the server won't start if a group lacks its
+captain, or a confirmation, figure or agreement that its request needs.
 
-### Proved of what the server answers
+**These are proved of today's queries and presses.** A new one needs claims of its own.
 
-These cover just the calls that are named (their claims, and src/truth.stet). A new one needs its own.
+- A server that's in service, or that the group is on, is ranked just when everyone has a figure for it.
+  The order, the worst and best delays, and each member's gain or loss are right. The order of ties is
+  only tested.
+- An offer lists just those whom it slows, and whether they've agreed. A request is marked as needing an
+  answer, or as waiting for figures, just when it is. Which other step it has reached is only tested.
+- The desk gets every open request, with the right fairest server. It gets just the moves that are
+  accepted or under way, in the right order. The order of the requests is only tested.
+- The queries for a group, its link and its history answer only its members. Once it has asked for a
+  move, engineers get the group and its history too.
+- No capacity note changes the answer to a query that a player can call.
+- Confirm, Agree, Accept, Offer, Decline, Start, Done and Failed go through just when the rules allow it
+  and the screen was up to date, though a daily limit can still refuse one. Each is then saved, but for
+  Decline that's only tested.
+- "Save to all my groups" copies your figures to each of your other groups that has those servers and
+  isn't moving. It blanks nothing there, and changes nobody else's figures. That a valid save goes
+  through, and which groups its receipt names, are only tested.
 
-- **The ranking** (`groups.show`, `groups.mine`, `desk.review`). A group compares its own server and
-  those in service. Each is ranked, once, if it has everyone's figure, and is otherwise listed as
-  unranked. They're in order of worst delay and then gap, with the right worst, best and place, and what
-  each member would gain or lose. The order of ties, and whom a server waits for, are only tested.
-- **A group's progress** (the same three). An offer lists just those whom it slows, by how much, and
-  whether they've agreed. Who has confirmed is right. An acceptance and a start are shown just when there
-  is one, with who and when. So is a finished move, with both servers, and a failed one, with its reason.
-  A request is marked as waiting for figures just when it needs an answer, another server is in service,
-  and none has the figures for an offer. Whose figures are asked for is only tested.
-  The rest is only tested, such as what an offer is said to need, and which buttons someone gets.
-- **The desk's requests** (`desk.queue`). Every open request is listed, with the right worst delay and
-  fairest server, and a finished move has the right servers. It's marked as waiting for figures just as
-  above. The order, and which other requests are shown as needing an answer, are only tested.
-- **The moves to make** (`move_list.all`). It has just the groups whose move is accepted or under way,
-  each with its name, size and servers, when it was accepted, and who started it and when. A move is
-  overdue just when it started over an hour ago. Those under way come first, by when they started, and
-  then the rest, by when they were accepted.
-- **The players to move** (`access.members_to_move`) are just the group's members, and only while its
-  move is accepted or under way. That the engineer gets the right email addresses is only tested.
-- **The moves that a disabled player holds up** (`disabled.holdups`) use the same proved test as Start.
-  That each is listed, with the right names, and that no player can tell who is disabled, are only tested.
-- **The list of removed players** (`removals.since_move`) has at most five, each once, and none who is a
-  member. That it names the right people, or anyone at all, is only tested.
-- **Who may look.** Only members get a group, their form or its link (`groups.show`, `groups.mine`,
-  `figures.mine`, `membership.invite_code`). The desk only gets groups that have asked for a move. An
-  invitation takes the group's current link. That no reply gives away anything else, such as another
-  group or an email address, is only tested.
-- **The receipt for a save to all** (`receipts.of_press`) is the caller's own, and is for the press that
-  they name.
-- **Reading the history** (`history.page`). It gives only that group's lines, and only to its members
-  or, once it has asked, to engineers. That all the lines are there, in order, with the right author and
-  words, is only tested.
+**These are checked on every call.** A name, a figure or a message is within its limits, and so are a
+player's lines for the day. A new offer's id differs from the last one's, which the proofs rest on.
 
-### Proved of what a press does
-
-These too cover just the calls that are named. The daily limits in NOTES.md can still refuse one.
-
-- **Confirming** (`groups.confirm`) goes through just when a member names the server that the group is
-  on, and is then saved.
-- **Joining** (`membership.join`) takes the group's current link. A newcomer also has to name the server
-  that the group is on, which is the one that the invitation shows.
-- **Agree, Accept, Offer, Decline, Start, Done and Failed** (in src/requests.stet, src/desk.stet and
-  src/moving.stet) go through just when the rules allow that step and the screen was up to date. A press
-  is refused if the request, the offer, the members or a figure isn't what was shown. It's also refused
-  if, during that offer, a figure or a member changed or an agreement was taken back, even if that was
-  then undone. An engineer's is refused too if a move has since been accepted, started or ended. Each
-  step is then saved, though for Decline that's only tested. A second acceptance changes nothing.
-- **Taking back an agreement** (`requests.take_back`) works at any time while the offer is open and its
-  move hasn't started.
-- **Leaving** (`membership.leave`) deletes the group just when the member was told that it would.
-- **"Save to all my groups"** (`figures.save_to_all`) changes nobody's figures but yours, and nothing in a
-  group that you aren't in. It saves the form that was sent, and copies each figure on it to your other
-  groups, wherever their form has that server and no move is under way. Your place and your other
-  figures there stay as they were, so nothing is blanked. A group gets one line of history if a figure
-  changed, and otherwise none. That a valid save goes through, that a refused one saves nothing, and
-  which groups are named afterward are only tested.
-
-For any other press, that it goes through when it should and saves what was sent is only tested. So is
-the reason that a refusal gives.
-
-### Capacity notes
-
-The compiler checks that only the engineers' list of servers and their form for one can read a note
-(`servers.managed` and `servers.update`), and both need an engineer. It's proved that saving a note puts
-none of it where players can see, and that no note changes the answer to any query that a player can
-call today (src/privacy.stet). That no note shows in the reply to a player's save is only tested.
-Nothing stops an engineer from typing a note into a message.
-
-### Checked on every call
-
-A name, a figure or a message is within its limits, and a player is within their daily limit. A new
-offer's id differs from that of the one it replaces, which the proofs about offers rest on.
-
-### Only tested
-
-Everything else is only tested, such as the limits on a group's size and a player's groups, the figures
-that a group needs before it asks, that removing someone replaces the link, the upgrade of earlier data,
-the mail and the accounts. The tests include races, lost replies, crashes, and generated histories that
-are compared with plain models.
+**The rest is only tested.** That includes the whole page, with its wording, its buttons and its own
+sums, such as a server's gap. It includes the accounts and roles, the mail, the other presses, the reason
+that a refusal gives, the limits on groups, and the upgrade of earlier data. It's also only tested that no
+reply gives away another group, an email address or who is disabled. The tests cover races, lost replies
+and crashes, and compare generated histories with plain models.
 
 ## The code
 
-- src/ is the server. Start with group.stet, ranking.stet and moves.stet, which work on plain values,
-  and then state.stet and access.stet. moving.stet has an engineer's steps in a move. rules.stet and
-  truth.stet say what's proved, and don't call the code that they judge. receipts.stet keeps the reports
-  of each player's last ten saves to all groups, since such a save can only reply with its form.
-  routes.stet lists the files whose exports the page calls. src/proofs/ has the
-  steps that carry the rules through a save to many groups.
-- site/src/ is the page, and share/ has what both use.
-- The .tests files are the tests. Most use the group in src/owls.tests.
-- After changing a saved type, run `stet accept`. src/upgrade.stet reads groups in their first form,
-  and its tests open the data in src/golden/.
+- src/ is the server. Start with group.stet, ranking.stet and moves.stet, which work on plain values. Then
+  read state.stet for what's saved, access.stet for who may do what, and routes.stet for the files that
+  the page calls.
+- state_rules.stet lists the rules for every change, by topic, and rules.stet spells them out. truth.stet
+  says what the page has to be told. Those two repeat the code on purpose, so that one slip can't be in both.
+- site/src/ is the page, and share/ has what both sides use.
+- The .tests files are the tests, and src/scenes/ has the groups and the steps that they share.
+- After changing a saved type, run `stet accept`. src/upgrade.stet reads groups in their first form.
 
 The page uses Stet's look, data tables, dialogs, menus, toasts, avatars, icons and relative times. It
 leaves out widgets/tabs, since a group's three parts are links with addresses of their own;
