@@ -1,6 +1,5 @@
 // A member's own figures. Nothing here takes a user's id, so there's no way to name someone else.
-// The `proof` and `spec` lines never run. proofs/figures.stet has what they and the claims refer
-// to.
+// The `proof` and `spec` lines never run, and what they refer to is in proofs/figures.stet.
 part proofs/figures
 
 import calls { Edit }
